@@ -1,0 +1,96 @@
+// Turns a value into a phrase. spelling_proofs.stet shows that the phrase has that same value.
+import ./money { Paise, Scale, Style, paise_per_rupee }
+import ./numerals { Numeral, Places, ten_to }
+import ./phrases { Phrase, Term }
+
+pub fn in_figures(value: Paise, shows_zero_paise: Bool) -> Phrase {
+  fraction = value % paise_per_rupee
+  places = if fraction > 0 or shows_zero_paise { 2 } else { 0 }
+  Phrase { rupees: [:digits(Numeral { whole: value / paise_per_rupee, fraction, places })] }
+}
+
+table largest_scale(style: Style, rupees: Int) -> Scale? {
+  _              | ..1_000             => none
+  _              | ..100_000           => :thousand
+  :indian        | ..10_000_000        => :lakh
+  :indian        | _                   => :crore
+  :international | ..1_000_000         => :thousand
+  :international | ..1_000_000_000     => :million
+  :international | ..1_000_000_000_000 => :billion
+  :international | _                   => :trillion
+}
+
+// A mixture such as "2.5 crore". It takes as many decimals as it needs to be exact.
+pub fn in_short(value: Paise, style: Style) -> Phrase {
+  scale = largest_scale(style, value / paise_per_rupee) else return in_figures(value, false)
+  Phrase { rupees: [:digits(count_of(scale, value)), :scale(scale)] }
+}
+
+fn count_of(scale: Scale, value: Paise) -> Numeral {
+  claim result.whole == value / scale.paise()
+  claim result.fraction * scale.paise() == value % scale.paise() * ten_to(result.places)
+
+  var fraction = value % scale.paise(), places: Places = scale.places
+  while places > 0 and fraction % 10 == 0 {
+    invariant fraction * scale.paise() == value % scale.paise() * ten_to(places)
+
+    fraction /= 10
+    places -= 1
+  }
+
+  Numeral { whole: value / scale.paise(), fraction, places }
+}
+
+pub fn in_words(value: Paise, style: Style) -> Phrase {
+  if value == 0 { return Phrase { rupees: [:word(0)] } }
+  rupees = match style {
+    :indian => in_crores(value / paise_per_rupee)
+    :international => in_millions(value / paise_per_rupee)
+  }
+
+  Phrase { rupees, paise: with_count([], value % paise_per_rupee) }
+}
+
+pub fn in_millions(rupees: Int) -> List<Term> {
+  trillions = with_group([], rupees / 1_000_000_000_000, :trillion)
+  billions = with_group(trillions, rupees / 1_000_000_000 % 1000, :billion)
+  millions = with_group(billions, rupees / 1_000_000 % 1000, :million)
+  with_count(with_group(millions, rupees / 1000 % 1000, :thousand), rupees % 1000)
+}
+
+pub fn in_crores(rupees: Int) -> List<Term> {
+  with_lakhs(whole_crores(rupees / 10_000_000), rupees % 10_000_000)
+}
+
+// Banks use no word above crore, so crores are themselves counted in lakhs and thousands.
+pub fn whole_crores(count: Int) -> List<Term> {
+  var terms = with_lakhs([], count)
+  if count > 0 { terms.push(:scale(:crore)) }
+  terms
+}
+
+pub fn with_lakhs(take terms: List<Term>, count: Int) -> List<Term> {
+  lakhs = with_group(terms, count / 100_000, :lakh)
+  with_count(with_group(lakhs, count / 1000 % 100, :thousand), count % 1000)
+}
+
+pub fn with_group(take terms: List<Term>, count: Int, scale: Scale) -> List<Term> {
+  var group = with_count(terms, count)
+  if count > 0 { group.push(:scale(scale)) }
+  group
+}
+
+pub fn with_count(take terms: List<Term>, count: Int) -> List<Term> {
+  require 0 <= count < 1000
+
+  if count >= 100 {
+    terms.push(:word(u8(count / 100)))
+    terms.push(:hundred)
+  }
+
+  rest = count % 100
+  tens = if rest >= 20 { rest - rest % 10 } else { 0 }
+  if tens > 0 { terms.push(:word(u8(tens))) }
+  if rest > tens { terms.push(:word(u8(rest - tens))) }
+  terms
+}
