@@ -1,0 +1,13 @@
+// A stretch of a letter, counted in bytes.
+pub data Span { start: Int, end: Int }
+
+pub fn Span.size(self) -> Int { @end - @start }
+
+pub fn Span.of_text(self, text: Str) -> Str { text[@start..@end] }
+
+// A caret at either end counts as inside.
+pub fn Span.touches(self, position: Int) -> Bool { @start <= position <= @end }
+
+pub fn Span.contains(self, other: Span) -> Bool { @start <= other.start and other.end <= @end }
+
+pub fn Span.overlaps(self, other: Span) -> Bool { @start < other.end and other.start < @end }

@@ -1,0 +1,138 @@
+// Cuts a letter into words, runs of digits and symbols.
+import unicode
+import ./money { Scale }
+import ./spans { Span }
+import ./vocabulary { number_named, scale_abbreviated, scale_named }
+
+pub type Kind =
+  | numeral
+  | number(u8)
+  | hundred
+  | scale(Scale)
+  | half
+  // ₹, Rs or INR.
+  | rupee_sign
+  | rupees
+  | paise
+  | only
+  | word
+  | symbol
+  // What lies before the first token and after the last.
+  | edge
+
+// What separates a token from the one before it. `wide` is a tab or the gap between columns.
+pub type Gap = glued | space | wide | line | paragraph
+
+pub data Token { span: Span, lower: Text, kind: Kind, gap: Gap }
+
+pub data Tokens { text: Text, all: List<Token> }
+
+const edge = Token { span: Span { start: 0, end: 0 }, lower: "", kind: :edge, gap: :paragraph }
+
+pub fn Tokens.new(text: Str) -> Tokens {
+  var tokens = Tokens { text, all: [] }, rest = text
+  loop {
+    (blank, ahead) = unicode.split_prefix_where(rest, is_blank)
+    (piece, kind) = first_piece(ahead) else break
+    start = text.size - ahead.size
+    span = Span { start, end: start + piece.size }
+    tokens.all.push(Token { span, lower: piece.lower_ascii(), kind, gap: gap_of(blank) })
+    rest = ahead[piece.size..]
+  }
+
+  for at in 0..tokens.all.size { tokens.all[at].kind = tokens.meaning(at) }
+
+  tokens
+}
+
+pub fn Tokens.token(self, at: Int) -> read Token {
+  if 0 <= at < @all.size { @all[at] } else { edge }
+}
+
+pub fn Tokens.kind(self, at: Int) -> Kind { @token(at).kind }
+pub fn Tokens.lower(self, at: Int) -> Str { @token(at).lower }
+pub fn Tokens.gap(self, at: Int) -> Gap { @token(at).gap }
+pub fn Tokens.as_written(self, at: Int) -> Str { @token(at).span.of_text(@text) }
+pub fn Tokens.is_glued(self, at: Int) -> Bool { @gap(at) == :glued }
+pub fn Tokens.is_near(self, at: Int) -> Bool { @gap(at) is :glued | :space }
+pub fn Tokens.starts_line(self, at: Int) -> Bool { at == 0 or @gap(at) is :line | :paragraph }
+pub fn Tokens.is_count(self, at: Int) -> Bool { @kind(at) is :numeral | :number(_) }
+
+pub fn Tokens.is_among(self, at: Int, words: [Text]) -> Bool { words.has(@token(at).lower) }
+
+// Digits with no comma or point.
+pub fn Tokens.is_plain_digits(self, at: Int) -> Bool {
+  @kind(at) == :numeral and @lower(at).bytes.all(byte => byte.is_digit())
+}
+
+pub fn Tokens.follows_currency(self, at: Int) -> Bool {
+  @kind(at - 1) is :rupee_sign | :rupees or @lower(at - 1) == "." and @kind(at - 2) == :rupee_sign
+}
+
+// The text from the token at `from` up to, but not including, the one at `to`.
+pub fn Tokens.span(self, from: Int, to: Int) -> Span {
+  Span { start: @token(from).span.start, end: @token(to - 1).span.end }
+}
+
+fn Tokens.meaning(self, at: Int) -> Kind {
+  word = @lower(at)
+  if number_named(word) is some(number) { return :number(number) }
+  if scale_named(word) is some(scale) { return :scale(scale) }
+  if scale_abbreviated(word) is some(scale) and @can_be_abbreviation(at) { return :scale(scale) }
+  match word {
+    "hundred" => :hundred
+    "half" | "½" => :half
+    "₹" | "₨" | "rs" | "inr" => :rupee_sign
+    // "Re. 1" is one rupee, but "Re. 4471" is a subject line.
+    "re" if @lower(at + 1) == "." and @lower(at + 2) is "1" | "1.00" => :rupee_sign
+    "rupee" | "rupees" => :rupees
+    "paisa" | "paise" => :paise
+    "only" => :only
+    else => @kind(at)
+  }
+}
+
+// One letter is a scale in "₹5L", but not in "Flat 5L", "₹500 M/s Rao" or "₹500 K. Rao".
+fn Tokens.can_be_abbreviation(self, at: Int) -> Bool {
+  if @kind(at - 1) != :numeral or not @is_near(at) { return false }
+  if @lower(at).size > 1 { return true }
+  begins_name = @lower(at + 1) is "/" | "." and @is_near(at + 2) and @kind(at + 2) == :word
+  @follows_currency(at - 1) and (@is_glued(at) or not begins_name)
+}
+
+fn first_piece(text: Str) -> (Str, Kind)? {
+  var rest = text
+  first = try rest.next_char()
+  if first.is_digit() { return (text[..numeral_size(text)], Kind.numeral) }
+  if unicode.is_letter(first) {
+    return (unicode.split_prefix_where(text, unicode.is_letter).0, Kind.word)
+  }
+
+  (text[..first.utf8_size()], Kind.symbol)
+}
+
+// A comma or a point belongs to a numeral only if a digit follows it.
+fn numeral_size(text: Str) -> Int {
+  for at, byte in text.bytes {
+    is_inner = byte is ',' | '.' and text.get(at + 1) is some('0'..='9')
+    if not byte.is_digit() and not is_inner { return at }
+  }
+
+  text.size
+}
+
+// Pasted text often has non-breaking, thin or zero-width spaces.
+fn is_blank(char: Char) -> Bool {
+  char.is_space()
+    or char is '\u{a0}' | '\u{2000}'..='\u{200f}' | '\u{202f}' | '\u{2060}' | '\u{feff}'
+}
+
+fn gap_of(blank: Str) -> Gap {
+  match blank.count("\n") {
+    0 if blank.is_empty() => :glued
+    0 if blank.char_count() <= 2 and not blank.has('\t') => :space
+    0 => :wide
+    1 => :line
+    else => :paragraph
+  }
+}

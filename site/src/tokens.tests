@@ -1,0 +1,22 @@
+fn pieces(text: Str) -> List<Text> { Tokens(text).all.map(token => token.lower) }
+
+fn kinds(text: Str) -> List<Kind> { Tokens(text).all.map(token => token.kind) }
+
+expect pieces("Rs.12,50,000.50/-, paid.") == ["rs", ".", "12,50,000.50", "/", "-", ",", "paid", "."]
+expect kinds("₹\u{a0}2.5cr") == [:rupee_sign, :numeral, :scale(:crore)]
+expect kinds("RUPEES Ninety Lacs Only") == [:rupees, :number(90), :scale(:lakh), :only]
+
+test "a single letter is a scale only after a rupee figure" {
+  expect kinds(each("₹5L", "Rs. 5 L")).has(:scale(:lakh))
+  expect not kinds(each("Flat 5L", "₹500 M/s Rao", "₹500 K. Rao")).any(kind => kind is :scale(_))
+}
+
+test "gaps tell spaces, columns, lines and paragraphs apart" {
+  gaps = Tokens("a b\tc\nd\n\ne.").all.map(token => token.gap)
+  expect gaps == [:glued, :space, :wide, :line, :paragraph, :glued]
+}
+
+test "tokens hold all of a text but its blanks, in order" (text: Text) {
+  joined = Tokens(text).all.map(token => Text(token.span.of_text(text))).join("")
+  expect joined.char_list() == text.char_list().filter(char => not is_blank(char))
+}
