@@ -17,6 +17,8 @@ pub type Kind =
   | only
   | word
   | symbol
+  // Part of a date or a reference number. No rule for reading an amount accepts one.
+  | shielded
   // What lies before the first token and after the last.
   | edge
 
@@ -67,6 +69,33 @@ pub fn Tokens.is_plain_digits(self, at: Int) -> Bool {
 
 pub fn Tokens.follows_currency(self, at: Int) -> Bool {
   @kind(at - 1) is :rupee_sign | :rupees or @lower(at - 1) == "." and @kind(at - 2) == :rupee_sign
+}
+
+// Whether this is the "lakh" of "25 lakh" or the "rupees" of "25 rupees", spelled out.
+pub fn Tokens.is_unit(self, at: Int) -> Bool {
+  @is_near(at) and match @kind(at) {
+    :scale(_) => scale_named(@lower(at)) is not none
+    :rupees | :paise => not @is_count(at + 1)
+    else => false
+  }
+}
+
+// Where a run of letters and digits with no blanks in it ends, as in SETT/2027/00125 or 14:30.
+pub fn Tokens.cluster_end(self, from: Int) -> Int {
+  var at = from + 1
+  while @is_glued(at) {
+    is_time = @lower(at) == ":" and @is_plain_digits(at - 1) and @is_plain_digits(at + 1)
+    is_joint = is_time or @lower(at) is "-" | "–" | "/" | "_"
+    if @kind(at) != :symbol {
+      at += 1
+    } else if is_joint and @is_glued(at + 1) and @kind(at + 1) != :symbol {
+      at += 2
+    } else {
+      break
+    }
+  }
+
+  at
 }
 
 // The text from the token at `from` up to, but not including, the one at `to`.

@@ -1,0 +1,43 @@
+// Numbers that aren't rupees, which the page shows but never treats as money.
+import ./dates { date_end }
+import ./references { reference_end }
+import ./spans { Span }
+import ./tokens { Tokens }
+
+pub table AsideKind | label: Str {
+  reference         | "Reference"
+  date              | "Date"
+}
+
+pub data Aside { span: Span, kind: AsideKind }
+
+// Blanks out the dates and references, so that whatever reads amounts afterward can't see them.
+pub fn shield(edit tokens: Tokens) -> List<Aside> {
+  var asides = List<Aside>(), at = 0
+  while at < tokens.all.size {
+    if tokens.kind(at) == :symbol {
+      at += 1
+    } else if aside_at(tokens, at) is some((kind, end)) {
+      asides.push(Aside { span: tokens.span(at, end), kind })
+      for inside in at..end {
+        tokens.all[inside].kind = :shielded
+        tokens.all[inside].lower = ""
+      }
+
+      at = end
+    } else {
+      at = tokens.cluster_end(at)
+    }
+  }
+
+  asides
+}
+
+fn aside_at(tokens: Tokens, at: Int) -> (AsideKind, Int)? {
+  reference = reference_end(tokens, at)
+  if date_end(tokens, at) is some(end) and end >= (reference else end) {
+    return (AsideKind.date, end)
+  }
+
+  (AsideKind.reference, try reference)
+}

@@ -1,0 +1,73 @@
+fn found(text: Str) -> List<Text> {
+  var tokens = Tokens(text)
+  shield(edit tokens).map(aside => "{aside.kind.name} {aside.span.of_text(text)}")
+}
+
+test "a date is found whole" {
+  date = each(
+    "15/01/2027",
+    "15-01-27",
+    "15.01.2027",
+    "2027-01-15",
+    "15-Jan-2027",
+    "15 January 2027",
+    "08 Jan 2027",
+    "1st of March, 2027",
+    "January 8, 2027",
+    "March 2027",
+    "15 May",
+    "2026-27",
+    "14:30",
+  )
+  expect found("Value INR {date} Rs. 500") == ["date {date}"]
+}
+
+test "a reference is known by its shape" {
+  code = each(
+    "SETT/2027/00125",
+    "HDFC0001234",
+    "INV-12CR-44",
+    "RS2024001",
+    "INR-2027-118",
+    "INR20270108",
+    "12CR",
+    "004512",
+    "50100123456789",
+    "CR/2.5/LAKH",
+    "2027/114",
+    "MAR2027/114",
+  )
+  expect found("See {code} today") == ["reference {code}"]
+}
+
+test "a reference is known by its label, even if it looks like money" {
+  label = each("Ref:", "Our ref.", "UTR", "Cheque No.", "A/c", "invoice", "#", "The reference is")
+  number = each("4471", "12,50,000", "1250.50", "5010 0123 4567")
+  expect found("{label} {number} INR") == ["reference {number}"]
+}
+
+test "money isn't taken for a date or a reference" {
+  text = each(
+    "Rs. 15 may be charged",
+    "In March 25 lakh was paid",
+    "credit your account 5 lakh",
+    "Rs500",
+    "₹500",
+    "INR1,250,000",
+    "2.5cr",
+    "₹5L",
+    "Rs. 5L",
+    "Rs. 500/month",
+    "a 2.5-crore limit",
+    "Rs. 1250000000",
+    "₹2027.50",
+    "2-3 crore",
+    "0.50 rupees",
+    "to your account. 12,50,000 is due",
+  )
+  expect found(text) == []
+}
+
+expect found("On 5 March 2000 rupees were paid") == ["date 5 March"]
+expect found(each("the 2026 rupee settlement", "in 2026 rupees")) == ["date 2026"]
+expect found("A/c No. 123456 Cr") == ["reference 123456"]

@@ -1,0 +1,86 @@
+// Finds dates, times and years.
+import ./tokens { Tokens }
+import ./vocabulary { linking_words, word_list }
+
+const months = word_list("""
+  january february march april may june july august september october november december
+  jan feb mar apr jun jul aug sep sept oct nov dec
+  """)
+
+const before_a_year = word_list("in since during until year fy cy")
+
+// Where the date that starts at this token ends, if one does.
+pub fn date_end(tokens: Tokens, at: Int) -> Int? {
+  if is_month(tokens, at) { return month_first_end(tokens, at) }
+  if tokens.kind(at) != :numeral { return none }
+  end = tokens.cluster_end(at)
+  if is_compact_date(tokens.span(at, end).of_text(tokens.text)) and not tokens.is_unit(end) {
+    return end
+  }
+
+  if is_lone_year(tokens, at) { at + 1 } else { day_first_end(tokens, at) }
+}
+
+pub fn is_year(digits: Str) -> Bool {
+  digits.size == 4 and digits.parse_digits(10) is some(1900..=2099)
+}
+
+fn is_day(digits: Str) -> Bool { digits.size <= 2 and digits.parse_digits(10) is some(1..=31) }
+
+// "15/01/2027", "2027-01-15", "15.01.27", "15-Jan-27", "2026-27" or "14:30".
+fn is_compact_date(text: Str) -> Bool {
+  lower = text.lower_ascii().replace("–", "-")
+  match lower.split_in(ascii_set("/-.")) {
+    [first, second, third] => {
+      has_ends =
+        is_day(first) and (is_year(third) or third.size == 2) or is_year(first) and is_day(third)
+      has_ends and (is_day(second) or months.any(month => month == second))
+    }
+    [year, next] if is_year(year) => next.size == 2 and not text.has('.')
+    else => text.has(':')
+  }
+}
+
+// "May" is a month only with its capital, since "Rs. 15 may be charged".
+fn is_month(tokens: Tokens, at: Int) -> Bool {
+  tokens.is_among(at, months) and tokens.as_written(at) != "may"
+}
+
+// "15 January 2027" or "15th of Jan."
+fn day_first_end(tokens: Tokens, at: Int) -> Int? {
+  after_day = try day_end(tokens, at)
+  month = if tokens.lower(after_day) == "of" { after_day + 1 } else { after_day }
+  if not is_month(tokens, month) or not tokens.is_near(month) { return none }
+  year_end(tokens, month + 1) else month + 1
+}
+
+// "January 15, 2027" or "March 2027".
+fn month_first_end(tokens: Tokens, at: Int) -> Int? {
+  after_day = day_end(tokens, at + 1) else return year_end(tokens, at + 1)
+  if not tokens.is_near(at + 1) { return none }
+  year_end(tokens, after_day) else after_day
+}
+
+fn day_end(tokens: Tokens, at: Int) -> Int? {
+  if not is_day(tokens.lower(at)) or has_unit(tokens, at) { return none }
+  if tokens.lower(at + 1) is "st" | "nd" | "rd" | "th" { at + 2 } else { at + 1 }
+}
+
+fn year_end(tokens: Tokens, from: Int) -> Int? {
+  at = if tokens.lower(from) is "," | "." { from + 1 } else { from }
+  if is_year(tokens.lower(at)) and not has_unit(tokens, at) { at + 1 } else { none }
+}
+
+// "In 2026" or "the 2026 rupee settlement".
+fn is_lone_year(tokens: Tokens, at: Int) -> Bool {
+  if not is_year(tokens.lower(at)) or tokens.follows_currency(at) { return false }
+  if tokens.is_among(at - 1, before_a_year) { return tokens.kind(at + 1) is not :scale(_) }
+  tokens.lower(at + 1) is "inr" | "rupee"
+    and tokens.kind(at + 2) == :word
+    and not tokens.is_among(at + 2, linking_words)
+}
+
+// "In March 25 lakh was paid" has no day in it.
+fn has_unit(tokens: Tokens, at: Int) -> Bool {
+  tokens.is_unit(at + 1) or tokens.kind(at + 1) is :scale(_)
+}

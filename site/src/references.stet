@@ -1,0 +1,99 @@
+// Finds reference numbers, by the label before them or by their own shape.
+import ./tokens { Tokens }
+import ./vocabulary { word_list }
+
+// Whatever follows one of these is a reference.
+const firm_labels = word_list("""
+  # ref refs reference references no nos number numbers id ids code utr rrn arn urn umrn ifsc micr
+  swift iban gstin pan cin lei pin
+  """)
+
+// One of these may also come before money, as in "credit your account 5 lakh".
+const loose_labels = word_list("""
+  account accounts acct invoice invoices inv cheque cheques check chq draft drafts dd batch batches
+  order orders po txn transaction voucher vouchers receipt ticket case circular mandate serial cycle
+  clause clauses section sections para paragraph page pages item items annexure phone tel mobile fax
+  """)
+
+// Nobody writes this many digits of money with neither commas nor a rupee sign before them.
+const long_number_digits = 9
+
+// Where the reference that starts at this token ends, if one does.
+pub fn reference_end(tokens: Tokens, at: Int) -> Int? {
+  end = tokens.cluster_end(at)
+  if not tokens.all[at..end].any(token => token.kind == :numeral) { return none }
+  if is_labelled(tokens, at, end) { return end_of_digit_groups(tokens, end) }
+  is_reference = if end == at + 1 { is_serial_number(tokens, at) } else { is_code(tokens, at, end) }
+  if is_reference { end } else { none }
+}
+
+fn is_labelled(tokens: Tokens, at: Int, end: Int) -> Bool {
+  var label = at - 1
+  while label > at - 4 and is_filler(tokens, label) { label -= 1 }
+  if tokens.gap(at) == :paragraph or tokens.as_written(at) == "Rs" { return false }
+  if tokens.is_among(label, firm_labels) { return true }
+  is_account = tokens.lower(label) == "c" and tokens.lower(label - 1) == "/"
+  names_money =
+    tokens.is_unit(end) or tokens.kind(at) == :rupee_sign or tokens.kind(end - 1) is :scale(_)
+  (is_account or tokens.is_among(label, loose_labels)) and not names_money
+}
+
+// What may come between a label and its number. A point after a whole word ends the sentence.
+fn is_filler(tokens: Tokens, at: Int) -> Bool {
+  match tokens.lower(at) {
+    ":" | "-" | "–" => true
+    "." => tokens.lower(at - 1).size <= 4
+    "is" => tokens.is_among(at - 1, firm_labels)
+    else => false
+  }
+}
+
+// An account or a phone number is often written in groups, as in "A/c 5010 0123 4567".
+fn end_of_digit_groups(tokens: Tokens, from: Int) -> Int {
+  var at = from
+  while tokens.is_plain_digits(at) and tokens.is_near(at) and not tokens.is_unit(at + 1) { at += 1 }
+
+  at
+}
+
+fn is_serial_number(tokens: Tokens, at: Int) -> Bool {
+  digits = tokens.lower(at)
+  is_long = digits.size >= long_number_digits and not tokens.follows_currency(at)
+  tokens.is_plain_digits(at) and not tokens.is_unit(at + 1) and (is_long or is_zero_padded(digits))
+}
+
+fn is_zero_padded(digits: Str) -> Bool {
+  digits.starts_with("0") and digits.get(1) is some('0'..='9')
+}
+
+// Letters and digits that run together are a code, unless they plainly spell money.
+fn is_code(tokens: Tokens, at: Int, end: Int) -> Bool {
+  parts = tokens.all[at..end]
+  if parts.any(token => token.lower == "₹") { return false }
+  if parts.any(token => is_zero_padded(token.lower)) { return true }
+  has_one_numeral = parts.count(token => token.kind == :numeral) == 1
+  match parts.map(token => token.kind) {
+    // "Rs500" and "INR1,250,000", but not "RS2024".
+    [:rupee_sign, :numeral] => tokens.is_plain_digits(at + 1) and not is_glued_figure(tokens, at)
+    [:rupee_sign, :numeral, :scale(_)] => false
+    // "2.5cr", "5lakh/month" and "a 2.5-crore limit", but not "12CR".
+    [:numeral, :scale(_) | :rupees, ..] | [:numeral, :symbol, :scale(_), ..] if has_one_numeral => {
+      is_shouted = tokens.as_written(at + 1) == tokens.lower(at + 1).upper_ascii()
+        and tokens.kind(at + 1) != :symbol
+      is_shouted and tokens.is_plain_digits(at) and not tokens.follows_currency(at)
+    }
+    // The ranges "2-3 crore" and "₹500-600", and the fraction in "1/2 crore".
+    [:numeral, :symbol, :numeral] => {
+      is_range = tokens.follows_currency(at) and tokens.lower(at + 1) is "-" | "–"
+      not is_range and tokens.kind(end) is not :scale(_)
+    }
+    // "₹500/month" and "Rs.500-Rs.600".
+    [:numeral, ..] => not (has_one_numeral and (tokens.follows_currency(at) or tokens.is_unit(end)))
+    else => true
+  }
+}
+
+fn is_glued_figure(tokens: Tokens, at: Int) -> Bool {
+  tokens.as_written(at) is "Rs" | "rs"
+    or tokens.lower(at) == "inr" and tokens.lower(at + 1).size <= 3
+}
