@@ -3,7 +3,7 @@ import ./money { Paise, Scale, paise_per_rupee, too_many_paise }
 import ./numerals { Numeral, ten_to }
 
 // A `word` is a number that has a word to itself: up to nineteen, and then the tens.
-pub type Term = word(u8) | digits(Numeral) | hundred | scale(Scale) | half
+pub type Term = word(u8) | digits(Numeral) | hundred | scale(Scale) | half | unknown
 
 pub data Phrase { rupees: List<Term>, paise: List<Term> = [] }
 
@@ -87,7 +87,7 @@ pub fn Tally.after(self, term: Term) -> Tally {
   match term {
     :word(number) => @after_word(number)
     :digits(count) if @stage == :empty => Tally { ..self, count, stage: :complete }
-    :digits(_) => failed(:garbled)
+    :digits(_) | :unknown => failed(:garbled)
     :hundred => @after_hundred()
     :half => @after_half() catch flaw { failed(flaw) }
     :scale(scale) => @after_scale(scale) catch flaw { failed(flaw) }

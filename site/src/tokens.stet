@@ -1,6 +1,8 @@
 // Cuts a letter into words, runs of digits and symbols.
 import unicode
 import ./money { Scale }
+import ./numerals { Numeral }
+import ./phrases { Term }
 import ./spans { Span }
 import ./vocabulary { number_named, scale_abbreviated, scale_named }
 
@@ -61,6 +63,18 @@ pub fn Tokens.starts_line(self, at: Int) -> Bool { at == 0 or @gap(at) is :line 
 pub fn Tokens.is_count(self, at: Int) -> Bool { @kind(at) is :numeral | :number(_) }
 
 pub fn Tokens.is_among(self, at: Int, words: [Text]) -> Bool { words.has(@token(at).lower) }
+
+// A numeral that makes no sense, such as 1.250.000, becomes a term that has no value.
+pub fn Tokens.term(self, at: Int) -> Term? {
+  match @kind(at) {
+    :numeral => if Numeral.read(@lower(at)) is some(numeral) { :digits(numeral) } else { :unknown }
+    :number(number) => :word(number)
+    :hundred => :hundred
+    :scale(scale) => :scale(scale)
+    :half => :half
+    else => none
+  }
+}
 
 // Digits with no comma or point.
 pub fn Tokens.is_plain_digits(self, at: Int) -> Bool {

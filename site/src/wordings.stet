@@ -1,0 +1,160 @@
+// The grammar of one amount: its currency, its number, its paise and its closing "only".
+import ./phrases { Phrase }
+import ./runs { follows_joint, number_run, terms_of }
+import ./tokens { Tokens }
+import ./vocabulary { linking_words }
+
+// The token positions of an amount's parts. Any part but the number may be empty.
+//
+//     from   number   unit     unit_end          tail   to
+//     | Rs.  | five   | rupees | and fifty paise | only |
+pub data Wording {
+  from: Int,
+  number: Int,
+  unit: Int,
+  unit_end: Int,
+  tail: Int,
+  to: Int,
+  phrase: Phrase,
+}
+
+pub fn wording_at(tokens: Tokens, from: Int) -> Wording? {
+  number = after_currency(tokens, from)
+  if not starts_number(tokens, number, has_currency: number > from) { return none }
+  run = without_stray_count(tokens, number_run(tokens, number))
+  joints = List
+    .filled_by(run.size - 1, index => index + 1)
+    .filter(index => follows_joint(tokens, run[index]))
+  whole = wording_of(tokens, from, run)
+  first_joint = joints.first() else return whole
+  shortest = wording_of(tokens, from, run[..first_joint])
+  if is_listed(tokens, whole) { return shortest }
+  if whole.has_value() { return whole }
+
+  // "Two lakh and five lakh" makes no sense as one amount, so it's two.
+  for joint in reverse joints {
+    shorter = wording_of(tokens, from, run[..joint])
+    if shorter.has_value() { return shorter }
+  }
+
+  shortest
+}
+
+fn Wording.has_value(self) -> Bool {
+  _ = @phrase.value() catch _ { return false }
+  true
+}
+
+fn after_currency(tokens: Tokens, from: Int) -> Int {
+  var at = if tokens.lower(from) == "indian" { from + 1 } else { from }
+  if tokens.kind(at) == :rupees { return at + 1 }
+  if tokens.kind(at) != :rupee_sign { return from }
+  at += if tokens.lower(at) is "rs" | "re" and tokens.lower(at + 1) == "." { 2 } else { 1 }
+  if tokens.lower(at) is "-" | "−" and tokens.is_glued(at + 1) { at + 1 } else { at }
+}
+
+fn starts_number(tokens: Tokens, at: Int, has_currency: Bool) -> Bool {
+  // The "2" that numbers the next paragraph isn't the figure for an "INR" that ended this one.
+  is_cut_off = tokens.gap(at) == :paragraph
+    or tokens.gap(at) == :line and tokens.lower(at).size <= 2 and tokens.lower(at + 1) is "." | ")"
+  if has_currency and is_cut_off { return false }
+  match tokens.kind(at) {
+    :numeral | :number(_) | :half => true
+    :hundred | :scale(_) =>
+      tokens.kind(at - 1) == :rupees and tokens.kind(at + 1) is :only | :number(_)
+    else => tokens.lower(at) == "a" and tokens.kind(at + 1) is :hundred | :scale(_)
+  }
+}
+
+// The "two" of "₹5 lakh two days later" counts the days.
+fn without_stray_count(tokens: Tokens, take run: List<Int>) -> List<Int> {
+  last_scale = run.find_last_where(at => tokens.kind(at) is :scale(_) | :hundred) else return run
+  stray = run.get(last_scale + 1) else return run
+  next = run[run.size - 1] + 1
+  word = tokens.lower(next)
+  is_word = tokens.kind(next) == :word and tokens.is_near(next)
+  is_singular = tokens.lower(stray) is "one" | "1"
+  is_counted = not tokens.is_among(next, linking_words) and (is_singular or word.ends_with("s"))
+  is_compound = word == "-" and tokens.is_glued(next + 1) and tokens.kind(next + 1) == :word
+  if is_compound or is_word and (is_counted or word == "of") { run.truncate(last_scale + 1) }
+  run
+}
+
+// "Between fifty lakh and two crore" would make sense as one amount, but the sentence says it's
+// two.
+fn is_listed(tokens: Tokens, whole: Wording) -> Bool {
+  if tokens.lower(whole.from - 1) == "between" { return tokens.lower(whole.to) != "and" }
+  if whole.tail < whole.to or follows_joint(tokens, whole.from) { return false }
+  tokens.lower(whole.to) == "respectively" or tokens.lower(whole.to + 1) == "respectively"
+}
+
+fn wording_of(tokens: Tokens, from: Int, run: [Int]) -> Wording {
+  end = run[run.size - 1] + 1
+  if tokens.kind(end) == :paise and paise_first_at(tokens, end) is none {
+    // The run has taken in the paise, as in "five hundred and fifty paise".
+    split =
+      run.size - (if run.size > 1 and is_compound_ten(tokens, run[run.size - 2]) { 2 } else { 1 })
+    unit = if split > 0 { run[split - 1] + 1 } else { end }
+    phrase = Phrase {
+      rupees: terms_of(tokens, run[..split]),
+      paise: terms_of(tokens, run[split..]),
+    }
+
+    return Wording {
+      from,
+      number: run[0],
+      unit,
+      unit_end: unit,
+      tail: end + 1,
+      to: after_tail(tokens, end + 1),
+      phrase,
+    }
+  }
+
+  unit_end = after_unit(tokens, end)
+  (paise, tail) = paise_clause(tokens, unit_end) else (List<Int>(), unit_end)
+  phrase = Phrase { rupees: terms_of(tokens, run), paise: terms_of(tokens, paise) }
+  Wording { from, number: run[0], unit: end, unit_end, tail, to: after_tail(tokens, tail), phrase }
+}
+
+// Whether this is the "fifty" of "fifty-five".
+fn is_compound_ten(tokens: Tokens, at: Int) -> Bool {
+  ones = if tokens.lower(at + 1) is "-" | "‑" { at + 2 } else { at + 1 }
+  tokens.kind(at) is :number(20..=90) and tokens.kind(ones) is :number(1..=9)
+}
+
+// A currency after a number belongs to it, unless it opens the next amount.
+fn after_unit(tokens: Tokens, from: Int) -> Int {
+  at = if tokens.lower(from) == "indian" { from + 1 } else { from }
+  is_noun = tokens.as_written(at) is "rupees" | "rupee"
+  is_close = tokens.is_near(from) or is_noun and tokens.gap(from) == :line
+  if tokens.kind(at) is not :rupees | :rupee_sign or not is_close { return from }
+  next = after_currency(tokens, at)
+  opens_next =
+    tokens.is_count(next) and not tokens.starts_line(next) and paise_clause(tokens, next) is none
+  if opens_next and not is_noun { from } else { at + 1 }
+}
+
+// The number in "and fifty paise" or "and paise fifty", and where the clause ends.
+fn paise_clause(tokens: Tokens, from: Int) -> (List<Int>, Int)? {
+  at = if tokens.lower(from) is "and" | "&" { from + 1 } else { from }
+  if tokens.gap(from) is :paragraph | :wide { return none }
+  if not tokens.is_count(at) { return paise_first_at(tokens, at) }
+  run = number_run(tokens, at)
+  end = run[run.size - 1] + 1
+  if tokens.kind(end) == :paise and run.size <= 2 { (run, end + 1) } else { none }
+}
+
+fn paise_first_at(tokens: Tokens, at: Int) -> (List<Int>, Int)? {
+  if tokens.kind(at) != :paise or not tokens.is_count(at + 1) { return none }
+  if tokens.starts_line(at + 1) and not follows_joint(tokens, at) { return none }
+  run = number_run(tokens, at + 1)
+  end = run[run.size - 1] + 1
+  if run.all(part => tokens.is_count(part)) { (run, end) } else { none }
+}
+
+fn after_tail(tokens: Tokens, from: Int) -> Int {
+  has_stroke = tokens.lower(from) == "/" and tokens.lower(from + 1) is "-" | "–" | "="
+  at = if has_stroke { from + 2 } else { from }
+  if tokens.kind(at) == :only and tokens.gap(at) != :paragraph { at + 1 } else { at }
+}
