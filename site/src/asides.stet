@@ -7,6 +7,9 @@ import ./tokens { Tokens }
 pub table AsideKind | label: Str {
   reference         | "Reference"
   date              | "Date"
+  foreign           | "Other currency"
+  rate              | "Rate"
+  count             | "Count"
 }
 
 pub data Aside { span: Span, kind: AsideKind }

@@ -1,0 +1,106 @@
+// Tells from its surroundings what a number is about.
+import ./dates { is_year }
+import ./mentions { Mention }
+import ./money { Scale }
+import ./tokens { Tokens }
+import ./vocabulary { word_list }
+import ./wordings { Wording }
+
+pub type Subject =
+  | rupees
+  // Money if it's paired with an amount, as the words in "₹500 (five hundred)" are.
+  | maybe_rupees
+  // Bare digits that may well be a reference. They're money only if the words beside them agree.
+  | bare_digits
+  | foreign
+  | rate
+  | count
+
+const foreign_signs =
+  word_list("$ € £ ¥ usd eur gbp jpy chf aed sar sgd hkd aud cad cny npr lkr pkr bdt")
+
+const foreign_names = word_list("""
+  dollar dollars euro euros pound pounds sterling yen yuan dirham dirhams riyal riyals franc francs
+  taka cents
+  """)
+
+const other_countries = word_list("us u singapore australian canadian swiss japanese uae")
+
+// These countries have rupees of their own.
+const other_rupees = word_list("nepalese nepali pakistani sri lankan mauritian")
+
+const counted_things = word_list("""
+  transactions txns payments transfers remittances refunds chargebacks disputes cheques invoices
+  mandates accounts cards terminals atms branches banks merchants customers users people employees
+  items entries records messages requests cases units shares times percent %
+  """)
+
+const kinds_of_thing =
+  word_list("upi imps neft rtgs card pos new active failed successful retail daily monthly")
+
+const before_a_sum =
+  word_list("of pay paid remit remitted credit credited debit debited amount sum total")
+
+pub fn subject_of(tokens: Tokens, wording: Wording, mention: Mention) -> Subject {
+  (whole, decimals) = tokens.lower(wording.number).cut('.')
+  is_figure = mention.shape.form == :figures
+  if tokens.is_among(wording.from - 1, other_rupees) { return :foreign }
+  if mention.shape.names_currency() {
+    // An exchange rate has four decimals. Three are likelier to be a point typed for a comma.
+    return if is_figure and (decimals else "").size == 4 { :rate } else { :rupees }
+  }
+
+  if is_foreign(tokens, wording) { return :foreign }
+  if is_counting(tokens, wording.to) { return :count }
+  if not wording.phrase.paise.is_empty() or mention.shape.tail.has('/') { return :rupees }
+  if not is_figure {
+    return if is_large(tokens, wording, mention) { :rupees } else { :maybe_rupees }
+  }
+
+  if whole.has(',') and mention.meaning is :sure(_) and not is_serial_list(whole) { return :rupees }
+  is_announced = tokens.starts_line(wording.from) or tokens.is_among(wording.from - 1, before_a_sum)
+  if not tokens.is_plain_digits(wording.number) or is_announced and not is_year(whole) {
+    :maybe_rupees
+  } else {
+    :bare_digits
+  }
+}
+
+fn is_foreign(tokens: Tokens, wording: Wording) -> Bool {
+  before = if tokens.lower(wording.from - 1) is "-" | ":" {
+    wording.from - 2
+  } else {
+    wording.from - 1
+  }
+
+  if tokens.is_among(before, foreign_signs) and not tokens.starts_line(wording.from) { return true }
+  after = wording.to
+  tokens.is_near(after)
+    and (tokens.is_among(after, foreign_signs) and not tokens.is_count(after + 1)
+      or tokens.is_among(after, foreign_names)
+      or tokens.is_among(after, other_countries)
+      or tokens.is_among(after, other_rupees))
+}
+
+fn is_counting(tokens: Tokens, after: Int) -> Bool {
+  var at = after
+  while tokens.is_among(at, kinds_of_thing) { at += 1 }
+
+  tokens.is_near(after) and tokens.is_among(at, counted_things)
+}
+
+// "2.5 crore" is money with no more said, but "two thousand" and "thanks a million" aren't.
+fn is_large(tokens: Tokens, wording: Wording, mention: Mention) -> Bool {
+  if not tokens.is_count(wording.number) { return false }
+  is_mixture = mention.shape.form == :mixture
+  (mention.value() else 0) >= Scale.lakh.paise()
+    or wording.phrase.rupees.any(
+      term => term is :scale(scale) and (is_mixture or scale != :thousand)
+    )
+}
+
+// "101,102,105" lists three things, and isn't a hundred and one million.
+fn is_serial_list(digits: Str) -> Bool {
+  numbers = digits.split(',').list().filter_map(group => group.parse_digits(10))
+  numbers[0] >= 100 and every at in 1..numbers.size { 0 < numbers[at] - numbers[at - 1] <= 10 }
+}
