@@ -1,0 +1,34 @@
+// All that the page understands of a letter. It's worked out afresh from the text after each
+// change.
+import ./asides { Aside, AsideKind, shield }
+import ./entries { Entry }
+import ./finding { find_numbers }
+import ./mentions { Mention }
+import ./pairing { pair_up }
+import ./subjects { Subject }
+import ./tokens { Tokens }
+
+// `counts` are such as "3 lakh transactions". They aren't money, but a change of style covers them.
+pub data Reading { entries: List<Entry>, asides: List<Aside>, counts: List<Mention> }
+
+pub fn Reading.new(text: Str) -> Reading {
+  var tokens = Tokens(text)
+  var asides = shield(edit tokens)
+  numbers = find_numbers(tokens)
+  for found in numbers {
+    if aside_kind(found.subject) is some(kind) {
+      asides.push(Aside { span: found.mention.span, kind })
+    }
+  }
+
+  asides.sort_by(aside => aside.span.start)
+  counts = numbers.filter(found => found.subject == :count).map(found => found.mention)
+  Reading { entries: pair_up(tokens, numbers), asides, counts }
+}
+
+table aside_kind(subject: Subject) -> AsideKind? {
+  :foreign                                 => :foreign
+  :rate                                    => :rate
+  :count                                   => :count
+  :rupees or :maybe_rupees or :bare_digits => none
+}

@@ -1,0 +1,47 @@
+import ./entries { Verdict }
+
+fn verdicts(text: Str) -> List<Verdict> { Reading(text).entries.map(entry => entry.verdict()) }
+
+test "a figure is paired with its written form" {
+  text = each(
+    "₹12,50,000 (Rupees Twelve Lakh Fifty Thousand Only)",
+    "Rupees Twelve Lakh Fifty Thousand [Rs. 12,50,000/-]",
+    "INR 1,250,000 (twelve lakh fifty thousand, inclusive of tax)",
+    "₹12.5 lakh (₹1.25 million)",
+    "12,50,000, i.e., 12.5 lakh",
+    "Rs. 12,50,000/- Rupees Twelve Lakh Fifty Thousand Only",
+    "Amount: ₹12,50,000\nAmount (in words): twelve lakh fifty thousand",
+    "totalling 1250000 (Rupees Twelve Lakh Fifty Thousand Only)",
+  )
+  expect verdicts(text) == [:agreed(12_50_000_00)]
+}
+
+test "a pair that disagrees gives both values, even if they're a paisa apart" {
+  expect verdicts("₹500.01 (Rupees Five Hundred Only)") == [:disputed(500_01, 500_00)]
+  expect verdicts("five hundred (₹5,000)") == [:disputed(500_00, 5_000_00)]
+  expect verdicts("a sum of 50000 (Rupees Five Thousand Only)") == [:disputed(50_000_00, 5_000_00)]
+  expect verdicts("₹12,50,00 (12.5 lakh)") == [:disputed(1_25_000_00, 12_50_000_00)]
+}
+
+test "neighbors that are different amounts aren't paired" {
+  text = each(
+    "₹500 (₹200)",
+    "₹500 and Rupees Two Hundred Only",
+    "₹500 (two hundred rupees each)",
+    "₹500. Rupees Two Hundred Only",
+    "₹500\n\n(Rupees Two Hundred Only)",
+  )
+  expect verdicts(text) == [:alone(500_00), :alone(200_00)]
+}
+
+test "words belong to the figure that they're most firmly tied to" {
+  expect verdicts("₹500, Rupees Six Hundred Only (₹600)") == [:alone(500_00), :agreed(600_00)]
+}
+
+test "a reference or a date is never the figure for the words after it" {
+  before = each("Invoice 4471", "Cheque No. 5000", "claim 448812", "on 15/01/2027", "March of 2027")
+  expect verdicts("{before} (Rupees Five Thousand Only)") == [:alone(5_000_00)]
+}
+
+expect verdicts("₹1,2500 (Rupees Twelve Thousand Five Hundred Only)") is [:doubtful(_)]
+expect verdicts("") == []
