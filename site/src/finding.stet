@@ -1,4 +1,5 @@
 // Goes through a letter and picks out every number that isn't a date or a reference.
+import ./ambiguities { as_range, could_mean_credit, is_denominator }
 import ./mentions { Mention }
 import ./subjects { Subject, subject_of }
 import ./tokens { Tokens }
@@ -14,17 +15,30 @@ pub fn find_numbers(tokens: Tokens) -> List<Found> {
       continue
     }
 
-    mention = Mention(tokens, wording)
-    var found = Found { wording, mention, subject: subject_of(tokens, wording, mention) }
-    if numbers.last() is some(previous) and spells_out_foreign(tokens, previous, found) {
-      found.subject = :foreign
-    }
-
-    numbers.push(found)
+    add(edit numbers, tokens, Found(tokens, wording))
     at = wording.to
   }
 
   numbers
+}
+
+fn Found.new(tokens: Tokens, wording: Wording) -> Found {
+  var mention = Mention(tokens, wording)
+  if could_mean_credit(tokens, wording) { mention.meaning = :unsure(:crore_or_credit) }
+  if is_denominator(tokens, wording) { mention.meaning = :unsure(:flaw(:garbled)) }
+  Found { wording, mention, subject: subject_of(tokens, wording, mention) }
+}
+
+fn add(edit numbers: List<Found>, tokens: Tokens, take found: Found) {
+  if numbers.last() is some(previous) {
+    if spells_out_foreign(tokens, previous, found) { found.subject = :foreign }
+    if as_range(tokens, previous, found) is some(range) {
+      found = range
+      _ = numbers.pop()
+    }
+  }
+
+  numbers.push(found)
 }
 
 // The words in "USD 2,000,000 (Two Million Only)" are dollars too.

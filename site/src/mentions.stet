@@ -1,9 +1,9 @@
 // One place where a letter gives an amount, and the manner in which it's written there.
 import ./money { Paise, Scale, Style }
 import ./numerals { has_sound_commas, is_grouped }
-import ./phrases { Flaw, Phrase }
+import ./phrases { Flaw }
 import ./spans { Span }
-import ./tokens { Tokens }
+import ./tokens { Token, Tokens }
 import ./vocabulary { scale_abbreviated }
 import ./wordings { Wording }
 
@@ -32,7 +32,12 @@ pub data Shape {
 }
 
 // Something that only the writer can clear up.
-pub type Doubt = flaw(Flaw) | commas(Paise)
+pub type Doubt =
+  | flaw(Flaw)
+  | commas(Paise)
+  | crore_or_credit
+  // The scale may also belong after the first `low_size` bytes, as in "₹2 to 3 crore".
+  | range(low_size: Int, scale: Scale)
 
 pub type Meaning = sure(Paise) | unsure(Doubt)
 
@@ -92,7 +97,7 @@ fn shape_of(tokens: Tokens, wording: Wording) -> Shape {
   // "Fifty paise" will need a word for its rupees if it ever gets any.
   needs_unit = wording.phrase.rupees.is_empty() and lead.is_empty()
   Shape {
-    form: form_of(wording.phrase),
+    form: form_of(tokens.all[wording.number..wording.tail]),
     lead,
     unit: if needs_unit {
       " rupees"
@@ -113,10 +118,10 @@ fn with_blank_before(tokens: Tokens, from: Int, to: Int) -> Str {
   tokens.text[tokens.token(from - 1).span.end..tokens.token(to - 1).span.end]
 }
 
-fn form_of(phrase: Phrase) -> Form {
-  terms = phrase.rupees + phrase.paise
-  numerals = terms.count(term => term is :digits(_) | :unknown)
-  if numerals == 0 { :words } else if numerals == terms.size { :figures } else { :mixture }
+fn form_of(parts: [Token]) -> Form {
+  if not parts.any(token => token.kind == :numeral) { return :words }
+  has_words = parts.any(token => token.kind is :number(_) | :hundred | :scale(_) | :misspelt)
+  if has_words { :mixture } else { :figures }
 }
 
 fn casing_of(tokens: Tokens, wording: Wording) -> Casing {

@@ -4,6 +4,7 @@ import ./asides { Aside, AsideKind, shield }
 import ./entries { Entry }
 import ./finding { find_numbers }
 import ./mentions { Mention }
+import ./misspellings { mark_misspellings }
 import ./pairing { pair_up }
 import ./subjects { Subject }
 import ./tokens { Tokens }
@@ -14,6 +15,7 @@ pub data Reading { entries: List<Entry>, asides: List<Aside>, counts: List<Menti
 pub fn Reading.new(text: Str) -> Reading {
   var tokens = Tokens(text)
   var asides = shield(edit tokens)
+  mark_misspellings(edit tokens)
   numbers = find_numbers(tokens)
   for found in numbers {
     if aside_kind(found.subject) is some(kind) {

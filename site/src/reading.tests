@@ -1,4 +1,5 @@
 import ./entries { Verdict }
+import ./mentions { Doubt }
 
 fn verdicts(text: Str) -> List<Verdict> { Reading(text).entries.map(entry => entry.verdict()) }
 
@@ -45,3 +46,49 @@ test "a reference or a date is never the figure for the words after it" {
 
 expect verdicts("₹1,2500 (Rupees Twelve Thousand Five Hundred Only)") is [:doubtful(_)]
 expect verdicts("") == []
+
+// The text of the one amount in doubt, and the reason.
+fn doubt(text: Str) -> (Text, Doubt)? {
+  [:doubtful(mention)] = verdicts(text) else return none
+  if mention.meaning is :unsure(reason) { (Text(mention.span.of_text(text)), reason) } else { none }
+}
+
+test "a misspelled amount is in doubt as a whole" {
+  words = each(
+    "Rupees Five Lakh Fivty Thousand Only",
+    "fourty-five lakh rupees",
+    "₹2.5 croer",
+    "Rupees Five Hundred and Ten Pasie Only",
+  )
+  expect doubt("We paid {words} today.") == (Text(words), Doubt.flaw(:garbled))
+}
+
+test "a figure doesn't agree with words that only begin well" {
+  words = each("Rupees Five Lakh Fi Only", "Rupes Five Lakh Only", "Rupees Five Lakh Six Lakh")
+  expect doubt("₹5,00,000 ({words})") == (Text(words), Doubt.flaw(:garbled))
+}
+
+test "ordinary words beside an amount aren't taken for slips" {
+  text = each(
+    "a ₹5 lakh fine",
+    "raise five lakh",
+    "five lakh for two banks",
+    "(Rupees five lakh by NEFT only)",
+  )
+  expect verdicts(text) == [:alone(5_00_000_00)]
+}
+
+test "a range whose ends share a scale is in doubt" {
+  range = each(
+    "₹2 to 3 crore",
+    "Rs. 2-3 crore",
+    "two or three lakh",
+    "2.5 and 3 million",
+    "₹2 to ₹3 crore",
+  )
+  expect doubt("between {range}.") is some((text, :range(_, _))) and text == range
+}
+
+expect verdicts("₹500 and 2 crore") == [:alone(500_00), :alone(2_00_00_000_00)]
+expect doubt("Balance ₹5,000.00 Cr") == (Text("₹5,000.00 Cr"), Doubt.crore_or_credit)
+expect doubt("1/2 crore") is some((_, :flaw(:garbled)))

@@ -32,7 +32,7 @@ pub fn follows_joint(tokens: Tokens, at: Int) -> Bool { tokens.lower(at - 1) is 
 fn next_part(tokens: Tokens, first: Int, last: Int) -> Int? {
   at = after_joints(tokens, last)
   if not every each in last + 1..=at { can_span_gap(tokens, first, each) } { return none }
-  is_after_scale = tokens.kind(last) is :scale(_) | :hundred
+  is_after_scale = tokens.kind(last) is :scale(_) | :hundred | :misspelt
   goes_on = match tokens.kind(at) {
     :numeral =>
       at == last + 1 and tokens.is_near(at) and (is_after_scale or is_digit_group(tokens, at))
@@ -41,6 +41,7 @@ fn next_part(tokens: Tokens, first: Int, last: Int) -> Int? {
     :number(_) => tokens.kind(last) != :numeral
     :scale(_) | :hundred => not follows_joint(tokens, at)
     :half => tokens.lower(at - 1) == "a" or tokens.lower(at) == "½"
+    :misspelt => true
     else => false
   }
 

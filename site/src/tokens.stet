@@ -18,6 +18,7 @@ pub type Kind =
   | paise
   | only
   | word
+  | misspelt
   | symbol
   // Part of a date or a reference number. No rule for reading an amount accepts one.
   | shielded
@@ -72,6 +73,7 @@ pub fn Tokens.term(self, at: Int) -> Term? {
     :hundred => :hundred
     :scale(scale) => :scale(scale)
     :half => :half
+    :misspelt => :unknown
     else => none
   }
 }

@@ -8,6 +8,11 @@ const below_twenty = word_list("""
 
 const tens = word_list("twenty thirty forty fifty sixty seventy eighty ninety")
 
+pub const scale_words =
+  word_list("hundred thousand lakh lakhs million crore crores billion trillion")
+
+pub const number_words = below_twenty + tens + scale_words + word_list("rupees paise only")
+
 // These hold a sentence together, so they're never a slip for a number or the name of a thing.
 pub const linking_words = word_list("""
   a after an and are as at be been before being but by each for from had has have if in into is

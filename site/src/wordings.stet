@@ -29,7 +29,7 @@ pub fn wording_at(tokens: Tokens, from: Int) -> Wording? {
   first_joint = joints.first() else return whole
   shortest = wording_of(tokens, from, run[..first_joint])
   if is_listed(tokens, whole) { return shortest }
-  if whole.has_value() { return whole }
+  if whole.has_value() or whole.phrase.rupees.has(:unknown) { return whole }
 
   // "Two lakh and five lakh" makes no sense as one amount, so it's two.
   for joint in reverse joints {
@@ -59,7 +59,7 @@ fn starts_number(tokens: Tokens, at: Int, has_currency: Bool) -> Bool {
     or tokens.gap(at) == :line and tokens.lower(at).size <= 2 and tokens.lower(at + 1) is "." | ")"
   if has_currency and is_cut_off { return false }
   match tokens.kind(at) {
-    :numeral | :number(_) | :half => true
+    :numeral | :number(_) | :half | :misspelt => true
     :hundred | :scale(_) =>
       tokens.kind(at - 1) == :rupees and tokens.kind(at + 1) is :only | :number(_)
     else => tokens.lower(at) == "a" and tokens.kind(at + 1) is :hundred | :scale(_)

@@ -1,0 +1,46 @@
+// Ways of writing in which the plain reading could be far too large or too small.
+import ./finding { Found }
+import ./mentions { Mention }
+import ./phrases { Phrase }
+import ./spans { Span }
+import ./tokens { Tokens }
+import ./wordings { Wording }
+
+// On a statement, "₹5,000.00 Cr" is a credit. A short figure, as in "₹2.5 Cr", is taken as crores.
+pub fn could_mean_credit(tokens: Tokens, wording: Wording) -> Bool {
+  wording.to == wording.number + 2
+    and tokens.as_written(wording.number + 1) is "Cr" | "CR"
+    and tokens.lower(wording.number).size > "1.25".size
+}
+
+// In "₹2 to 3 crore", the crore probably covers the 2, which "₹2 to 30 million" would lose. This
+// joins such ends into one amount to ask about.
+pub fn as_range(tokens: Tokens, low: Found, high: Found) -> Found? {
+  is_joined = high.wording.from == low.wording.to + 1
+    and tokens.lower(low.wording.to) is "to" | "or" | "and" | "-" | "–"
+  starts_afresh = low.mention.shape.lead.is_empty() and not high.mention.shape.lead.is_empty()
+  if not is_joined or starts_afresh or not low.mention.shape.unit.is_empty() { return none }
+
+  terms = high.wording.phrase.rupees
+  scale_at = try terms.find_where(term => term is :scale(_))
+  high_count = Phrase { rupees: terms[..scale_at] }.value() catch _ { return none }
+  if (try low.mention.value()) >= high_count { return none }
+
+  :scale(scale) = terms[scale_at] else return none
+  span = Span { start: low.mention.span.start, end: high.mention.span.end }
+  Found {
+    wording: Wording { ..high.wording, from: low.wording.from },
+    mention: Mention {
+      ..high.mention,
+      span,
+      meaning: :unsure(:range(low.mention.span.size(), scale)),
+    },
+    subject: if low.subject == :foreign { :foreign } else { high.subject },
+  }
+}
+
+// The "2 crore" in "1/2 crore" isn't two crore.
+pub fn is_denominator(tokens: Tokens, wording: Wording) -> Bool {
+  slash = wording.number - 1
+  tokens.lower(slash) == "/" and tokens.is_glued(slash) and tokens.is_plain_digits(slash - 1)
+}

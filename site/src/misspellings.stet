@@ -1,0 +1,69 @@
+// Marks slips such as "Five Lakh Fivty Thousand", so that the page asks about the whole amount, and
+// doesn't read just the part before the slip.
+import ./tokens { Tokens }
+import ./vocabulary { linking_words, number_words, scale_words }
+
+const most_formal_tokens = 60
+
+pub fn mark_misspellings(edit tokens: Tokens) {
+  for at in 0..tokens.all.size {
+    if is_slip(tokens, at) { tokens.all[at].kind = :misspelt }
+    end = formal_words_end(tokens, at) else continue
+    for inside in at..end {
+      if is_unknown(tokens, inside) { tokens.all[inside].kind = :misspelt }
+    }
+  }
+}
+
+// "(Rupees … Only)" holds nothing but an amount, unless it reads as a clause, with a "by" or a
+// "per".
+fn formal_words_end(tokens: Tokens, from: Int) -> Int? {
+  if tokens.lower(from) != "(" or tokens.kind(from + 1) != :rupees { return none }
+  for at in from + 1..from + most_formal_tokens {
+    if tokens.kind(at) == :only { return at }
+    is_clause = tokens.is_among(at, linking_words) and tokens.lower(at) is not "and" | "a"
+    if is_clause or tokens.lower(at) is "(" | ")" or tokens.gap(at) == :paragraph { break }
+  }
+
+  none
+}
+
+fn is_unknown(tokens: Tokens, at: Int) -> Bool {
+  tokens.kind(at) == :word and not tokens.is_among(at, linking_words)
+}
+
+// The shorter and commoner a word could be, the more its neighbors have to look like an amount.
+fn is_slip(tokens: Tokens, at: Int) -> Bool {
+  (has_before, has_after) = (is_amount_word(tokens, at, -1), is_amount_word(tokens, at, 1))
+  if not (has_before or has_after) or not is_unknown(tokens, at) { return false }
+  word = tokens.lower(at)
+  if tokens.is_count(at - 1) and scale_words.any(name => is_one_slip_from(word, name)) {
+    return true
+  }
+
+  is_inside =
+    (has_before or tokens.lower(at - 1) == "(") and (has_after or tokens.lower(at + 1) == ")")
+  (is_inside or has_after and word.size > 4)
+    and number_words.any(name => is_one_slip_from(word, name))
+}
+
+fn is_amount_word(tokens: Tokens, from: Int, step: Int) -> Bool {
+  at = if tokens.lower(from + step) == "-" { from + 2 * step } else { from + step }
+  match tokens.kind(at) {
+    :numeral | :rupee_sign => step < 0
+    :word | :symbol | :shielded | :edge => false
+    else => true
+  }
+}
+
+// Whether one letter after the first was added, dropped, changed or swapped with the next.
+fn is_one_slip_from(word: Str, name: Str) -> Bool {
+  head = word.common_prefix(name).size
+  tail = word[head..].common_suffix(name[head..]).size
+  (typed, meant) = (word.bytes[head..word.size - tail], name.bytes[head..name.size - tail])
+  head > 0
+    and (typed.size <= 1 and meant.size <= 1 or typed.size == 2 and typed.reversed() == meant)
+}
+
+expect is_one_slip_from(each("fourty", "fory", "forti", "froty"), "forty")
+expect not is_one_slip_from(each("sorty", "fort knox", "fifty"), "forty")
