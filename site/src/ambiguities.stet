@@ -16,15 +16,11 @@ pub fn could_mean_credit(tokens: Tokens, wording: Wording) -> Bool {
 // In "₹2 to 3 crore", the crore probably covers the 2, which "₹2 to 30 million" would lose. This
 // joins such ends into one amount to ask about.
 pub fn as_range(tokens: Tokens, low: Found, high: Found) -> Found? {
-  is_joined = high.wording.from == low.wording.to + 1
-    and tokens.lower(low.wording.to) is "to" | "or" | "and" | "-" | "–"
-  starts_afresh = low.mention.shape.lead.is_empty() and not high.mention.shape.lead.is_empty()
-  if not is_joined or starts_afresh or not low.mention.shape.unit.is_empty() { return none }
-
+  if not could_be_ends(tokens, low, high) { return none }
   terms = high.wording.phrase.rupees
   scale_at = try terms.find_where(term => term is :scale(_))
   high_count = Phrase { rupees: terms[..scale_at] }.value() catch _ { return none }
-  if (try low.mention.value()) >= high_count { return none }
+  if not 0 < (try low.mention.value()) < high_count { return none }
 
   :scale(scale) = terms[scale_at] else return none
   span = Span { start: low.mention.span.start, end: high.mention.span.end }
@@ -36,6 +32,18 @@ pub fn as_range(tokens: Tokens, low: Found, high: Found) -> Found? {
       meaning: :unsure(:range(low.mention.span.size(), scale)),
     },
     subject: if low.subject == :foreign { :foreign } else { high.subject },
+  }
+}
+
+fn could_be_ends(tokens: Tokens, low: Found, high: Found) -> Bool {
+  (first, second) = (low.mention.shape, high.mention.shape)
+  is_open = first.unit.is_empty() and first.tail.is_empty() and first.form != :mixture
+  is_alike = (first.form == :words) == (second.form == :words)
+  if not is_open or not is_alike or high.wording.from != low.wording.to + 1 { return false }
+  match tokens.lower(low.wording.to) {
+    "and" => second.lead.is_empty() or tokens.lower(low.wording.from - 1) == "between"
+    "to" | "or" | "-" | "–" => second.lead.is_empty() or not first.lead.is_empty()
+    else => false
   }
 }
 

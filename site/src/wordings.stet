@@ -1,4 +1,5 @@
 // The grammar of one amount: its currency, its number, its paise and its closing "only".
+import ./money { Style }
 import ./phrases { Phrase }
 import ./runs { follows_joint, number_run, terms_of }
 import ./tokens { Tokens }
@@ -29,20 +30,23 @@ pub fn wording_at(tokens: Tokens, from: Int) -> Wording? {
   first_joint = joints.first() else return whole
   shortest = wording_of(tokens, from, run[..first_joint])
   if is_listed(tokens, whole) { return shortest }
-  if whole.has_value() or whole.phrase.rupees.has(:unknown) { return whole }
+  if whole.is_coherent() or whole.phrase.rupees.has(:unknown) { return whole }
 
   // "Two lakh and five lakh" makes no sense as one amount, so it's two.
   for joint in reverse joints {
     shorter = wording_of(tokens, from, run[..joint])
-    if shorter.has_value() { return shorter }
+    if shorter.is_coherent() { return shorter }
   }
 
   shortest
 }
 
-fn Wording.has_value(self) -> Bool {
+// Nobody writes one amount in both millions and lakhs.
+fn Wording.is_coherent(self) -> Bool {
   _ = @phrase.value() catch _ { return false }
-  true
+  not Style.all.all(
+    style => @phrase.rupees.any(term => term is :scale(scale) and scale.style == style)
+  )
 }
 
 fn after_currency(tokens: Tokens, from: Int) -> Int {

@@ -1,0 +1,100 @@
+import ./writing { as_figure, as_mixture, as_words }
+
+test "each way of writing goes to the other style and back" {
+  (indian, international) = each(
+    (
+      "Rs. 12,50,000/- (Rupees Twelve Lakh Fifty Thousand only)",
+      "Rs. 1,250,000/- (Rupees One Million Two Hundred Fifty Thousand only)",
+    ),
+    ("INR 1,00,000.00", "INR 100,000.00"),
+    ("2.5 crore and 5 lakh", "25 million and 500 thousand"),
+    ("₹1,50,000 crore", "₹1.5 trillion"),
+    ("ONE CRORE RUPEES AND ONE PAISA", "TEN MILLION RUPEES AND ONE PAISA"),
+    ("32 lakh UPI transactions", "3.2 million UPI transactions"),
+    ("₹-2,00,000", "₹-200,000"),
+  )
+  expect restyle(indian, :international) == international
+  expect restyle(international, :indian) == indian
+}
+
+test "some things are never restyled" (style: Style) {
+  text = each(
+    "Ref: 12,50,000 of 15.01.2027",
+    "UTR 1250000",
+    "USD 2,500,000",
+    "₹5000 or twelve hundred rupees",
+    "₹12,50,00",
+    "₹2 to 3 crore",
+    "₹2.5 crore (₹25 million)",
+    "",
+  )
+  expect restyle(text, style) == text
+}
+
+expect restyle("₹1250000", :indian) == "₹12,50,000"
+
+test "a pair that disagrees keeps both of its values" {
+  expect restyle("₹1,20,000 (twelve lakh)", :international)
+    == "₹120,000 (one million two hundred thousand)"
+}
+
+test "two amounts never run together into one" {
+  expect restyle("₹1,000,000.\n\nPay twenty million and five million.", :indian)
+    == "₹10,00,000.\n\nPay twenty million and fifty lakh."
+}
+
+type Manner = figure | mixture | words | pair | bare
+
+table Link    | text: Str {
+  sentence    | ". We owe "
+  list        | ", "
+  conjunction | " and "
+  line        | "\n"
+  column      | "\t"
+  date        | " on 15 January 2027, "
+  reference   | " (ref. 12,50,000/A) plus "
+}
+
+fn letter_of(amounts: [(Paise, Manner, Link)], style: Style) -> Text {
+  var letter = ""
+  for (value, manner, link) in amounts {
+    letter.add(match manner {
+      :figure => as_figure(value, style)
+      :mixture => as_mixture(value, style)
+      :words => as_words(value, style)
+      :pair => "{as_figure(value, style)} ({as_words(value, style)})"
+      :bare => "some {as_mixture(value, style).trim_prefix("₹")} rupees"
+    })
+
+    letter.add(link.text)
+  }
+
+  letter
+}
+
+test "a restyled letter is the one that would have been written in that style" (
+  amounts: List<(Paise, Manner, Link)>,
+  from: Style,
+  to: Style,
+) {
+  restyled = restyle(letter_of(amounts, from), to)
+  expect restyled == letter_of(amounts, to)
+
+  var values = List<Paise?>()
+  for (value, manner, _) in amounts {
+    values.grow_by(if manner == :pair { 2 } else { 1 }, value)
+  }
+
+  expect Reading(restyled).entries.flat_map(entry => entry.halves()).map(half => half.value())
+    == values
+}
+
+const scraps: List<Text> = [
+  "₹", "Rs. ", "INR", "rupees ", "paise ", "only ", "five ", "twenty ", "hundred ", "lakh ",
+  "crore ", "million ", "a ", "half ", "and ", "to ", "2", "2.5", "12,50,000",
+  "99999999999999999999", " ", ",", "-", "/", "(", ")", "\n", "Ref ", "May ", "Cr", "fivty ", "é",
+]
+
+test "no jumble of amount words makes reading or restyling panic" (picks: List<u8>, style: Style) {
+  _ = restyle(picks.map(pick => scraps[pick % scraps.size]).join(""), style)
+}
