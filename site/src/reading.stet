@@ -9,8 +9,14 @@ import ./pairing { pair_up }
 import ./subjects { Subject }
 import ./tokens { Tokens }
 
-// `counts` are such as "3 lakh transactions". They aren't money, but a change of style covers them.
-pub data Reading { entries: List<Entry>, asides: List<Aside>, counts: List<Mention> }
+pub data Reading {
+  entries: List<Entry>,
+  asides: List<Aside>,
+  // Such as "3 lakh transactions". They aren't money, but a change of style covers them.
+  counts: List<Mention>,
+  // Numbers that are money only as one half of a pair.
+  maybes: List<Mention>,
+}
 
 pub fn Reading.new(text: Str) -> Reading {
   var tokens = Tokens(text)
@@ -25,7 +31,10 @@ pub fn Reading.new(text: Str) -> Reading {
 
   asides.sort_by(aside => aside.span.start)
   counts = numbers.filter(found => found.subject == :count).map(found => found.mention)
-  Reading { entries: pair_up(tokens, numbers), asides, counts }
+  maybes = numbers
+    .filter(found => found.subject is :maybe_rupees | :bare_digits)
+    .map(found => found.mention)
+  Reading { entries: pair_up(tokens, numbers), asides, counts, maybes }
 }
 
 table aside_kind(subject: Subject) -> AsideKind? {

@@ -1,0 +1,155 @@
+// A letter as it's being typed. While one half of a pair is edited, the other half follows it.
+import ./mentions { Mention }
+import ./money { Style }
+import ./numerals { grouped }
+import ./reading { Reading }
+import ./replacements { Replacement, difference }
+import ./spans { Span }
+import ./writing { write }
+
+// Half-typed words can't be read, so the pair has to be remembered from one key to the next.
+type Link {
+  edited: Span,
+  partner: Span,
+  // The partner before the editing began. It goes back to this whenever the edited half has no
+  // value, or else deleting "Twelve Lakh" a letter at a time would leave a figure of ₹12.
+  original: Mention,
+  original_text: Text,
+  style: Style?,
+  // Commas that someone types are theirs, so they're checked and not silently moved.
+  has_typed_comma: Bool = false,
+}
+
+pub type Draft {
+  pub readonly text: Text,
+  pub readonly caret: Int,
+  // What has been typed since the caret last jumped.
+  fresh: Span? = none,
+  link: Link? = none,
+}
+
+pub fn Draft.new(text: Str, caret: Int = 0) -> Draft { Draft { text, caret } }
+
+// The half that's being kept in step, if any.
+pub fn Draft.follower(self) -> Span? {
+  link = try @link
+  if link.partner.of_text(@text) == link.original_text { none } else { link.partner }
+}
+
+// Whether this key carries on from the last one.
+pub fn Draft.is_continued_by(self, text: Str, caret: Int) -> Bool {
+  @fresh is not none and difference(@text, text, caret).span.touches(@caret)
+}
+
+// Takes in the text after one key. Call `follow` next, once any input method has finished its word.
+pub fn Draft.take_key(edit self, text: Str, caret: Int, style: Style) {
+  change = difference(@text, text, caret)
+  fresh = if @is_continued_by(text, caret) { @fresh } else { none }
+  changes_digits = (change.text + change.span.of_text(@text)).bytes.any(byte => byte.is_digit())
+  @link = @link_for(change.span, fresh)
+  start = min(fresh?.start else change.span.start, change.span.start)
+  @fresh = Span { start, end: change.span.end }
+  @apply(change)
+  @caret = caret
+  if edit @link is some(link) and change.text.has(',') { link.has_typed_comma = true }
+  if changes_digits { @regroup(style) }
+}
+
+pub fn Draft.follow(edit self, style: Style) {
+  link = @link else return
+  text = match @edited_mention(link)?.value() {
+    some(value) if value != link.original.value() =>
+      write(value, link.original.shape, link.style else style)
+    else => link.original_text
+  }
+
+  @apply(Replacement { span: link.partner, text })
+}
+
+fn Draft.link_for(self, changed: Span, fresh: Span?) -> Link? {
+  current = if @link is some(link) and link.edited.contains(changed) { @link } else { none }
+  if current is not none and fresh is not none { return current }
+  link = @new_link(changed) else return current
+
+  // A pair that's still being typed for the first time may agree in passing, as "(₹500" does on its
+  // way to "(₹5000)". That mustn't overwrite the half that was meant.
+  is_unfinished = fresh is some(typed) and typed.size() > 0 and typed.contains(link.edited)
+  if is_unfinished { none } else { link }
+}
+
+fn Draft.new_link(self, changed: Span) -> Link? {
+  for entry in Reading(@text).entries {
+    second = entry.second else continue
+    (edited, partner) = if second.span.contains(changed) {
+      (second, entry.first)
+    } else {
+      (entry.first, second)
+    }
+
+    // With nothing between the halves, a key at their border would belong to both.
+    is_apart = entry.first.span.end < second.span.start
+    if is_apart and edited.span.contains(changed) and entry.verdict() is :agreed(_) {
+      return Link {
+        edited: edited.span,
+        partner: partner.span,
+        original: partner,
+        original_text: partner.span.of_text(@text),
+        style: partner.style else edited.style,
+      }
+    }
+  }
+
+  none
+}
+
+// This is none if another amount has been typed between the edited half and its partner.
+fn Draft.edited_mention(self, link: Link) -> Mention? {
+  reading = Reading(@text)
+  amounts = reading.entries
+    .flat_map(entry => entry.halves())
+    .filter(half => half.span.overlaps(link.edited))
+  numbers = if amounts.is_empty() {
+    reading.maybes.filter(number => number.span.overlaps(link.edited))
+  } else {
+    amounts
+  }
+
+  if numbers.size > 1 and link.edited.start < link.partner.start { none } else { numbers.first() }
+}
+
+// Moves the edited figure's commas as its digits come and go.
+fn Draft.regroup(edit self, style: Style) {
+  link = @link else return
+  figure = @edited_mention(link) else return
+  if figure.shape.form != :figures or figure.value() is none or link.has_typed_comma { return }
+  start = figure.span.start + figure.shape.lead.size
+  span = Span { start, end: min(@text.bytes.skip(start, digits_and_commas), figure.span.end) }
+  if not span.touches(@caret) or not link.edited.contains(span) { return }
+
+  text = grouped(span.of_text(@text).replace(",", ""), link.style else style).utf8_lossy()
+  digits_before_caret = @text.bytes[start..@caret].count(byte => byte != ',')
+  @apply(Replacement { span, text })
+  @caret = start + after_digits(text, digits_before_caret)
+}
+
+const digits_and_commas = ascii_set("0123456789,")
+
+fn after_digits(figure: Str, count: Int) -> Int {
+  var seen = 0
+  for at, byte in figure.bytes {
+    if seen == count { return at }
+    if byte != ',' { seen += 1 }
+  }
+
+  figure.size
+}
+
+fn Draft.apply(edit self, change: Replacement) {
+  @text = change.applied_to(@text)
+  if @caret >= change.span.end { @caret += change.growth() }
+  @fresh = @fresh.map(span => change.moved(span))
+  if edit @link is some(link) {
+    link.edited = change.moved(link.edited)
+    link.partner = change.moved(link.partner)
+  }
+}

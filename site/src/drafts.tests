@@ -1,0 +1,99 @@
+const pair = "Pay ₹12,50,000 (Rupees Twelve Lakh Fifty Thousand Only) today."
+
+// Presses keys with the caret just after `place`. A "<" is Backspace.
+fn Draft.press(edit self, place: Str, keys: Str, style: Style = :indian) {
+  var caret = @text.cut_text(place).0.size + place.size
+  for key in keys.chars {
+    var before = @text[..caret]
+    if key == '<' { _ = before.next_back() }
+    typed = if key == '<' { Text(before) } else { "{before}{key}" }
+    @take_key(typed + @text[caret..], typed.size, style)
+    @follow(style)
+    caret = @caret
+  }
+}
+
+fn after(text: Str, place: Str, keys: Str, style: Style = :indian) -> Text {
+  var draft = Draft(text)
+  draft.press(place, keys, style)
+  draft.text
+}
+
+test "the words follow the figure, whose commas move as it grows" {
+  expect after(pair, "₹12", "34")
+    == "Pay ₹12,34,50,000 (Rupees Twelve Crore Thirty-Four Lakh Fifty Thousand Only) today."
+  expect after(pair, ",000", "<<<")
+    == "Pay ₹1,250 (Rupees One Thousand Two Hundred Fifty Only) today."
+  expect after(pair, ",000", ".05")
+    == "Pay ₹12,50,000.05 (Rupees Twelve Lakh Fifty Thousand and Five Paise Only) today."
+}
+
+test "the figure follows the words" {
+  expect after(pair, "Lakh", "<<<<Crore")
+    == "Pay ₹12,00,50,000 (Rupees Twelve Crore Fifty Thousand Only) today."
+  expect after("five lakh (Rs. 5,00,000/-)", "lakh", " forty") == "five lakh forty (Rs. 5,00,040/-)"
+  expect after("₹2,50,00,000 (2.5 crore)", "2.", "7") == "₹2,75,00,000 (2.75 crore)"
+}
+
+test "a pair keeps its own style, and a small one takes the letter's" {
+  expect after("₹100,000 (one hundred thousand)", ",000", "0") == "₹1,000,000 (one million)"
+  expect after("₹10,000 (ten thousand)", ",000", "00", :international) == "₹1,000,000 (one million)"
+  expect after("just 500 (Rupees Five Hundred)", "500", "000") == "just 5,00,000 (Rupees Five Lakh)"
+}
+
+test "deleting one half a key at a time leaves the other as it was" {
+  expect after(pair, "Only)", "<".repeat(41)) == "Pay ₹12,50,000 today."
+  expect after(pair, ",000", "<".repeat(8))
+    == "Pay  (Rupees Twelve Lakh Fifty Thousand Only) today."
+}
+
+test "a half can be emptied and typed again" {
+  expect after(pair, ",000", "<<<<<<<7,00,000") == "Pay ₹7,00,000 (Rupees Seven Lakh Only) today."
+}
+
+test "commas that someone types stay where they were put" {
+  expect after(pair, ",000", "<<<<<<<7,00,00")
+    == "Pay ₹7,00,00 (Rupees Seventy Thousand Only) today."
+}
+
+test "typing out a new pair never changes its first half" {
+  text = each("Rupees Five Hundred Only (₹5000)", "₹5,00,000, i.e. Rupees Five Lakh Fifty Thousand")
+  expect after("", "", text) == text
+}
+
+test "a pair that disagrees doesn't follow, since either half may be right" {
+  expect after("₹50 (Rupees Six Hundred)", "₹50", "0") == "₹500 (Rupees Six Hundred)"
+}
+
+test "words typed beside a figure don't disturb its pair" {
+  expect after("₹500 (five hundred)", "₹500", "0 for 2 days") == "₹5,000 for 2 days (five thousand)"
+  expect after("₹500 (five hundred)", "₹500", " plus ₹20") == "₹500 plus ₹20 (five hundred)"
+}
+
+test "each half can be edited in turn" {
+  var draft = Draft(pair)
+  draft.press("₹12", "<3")
+  draft.press("Fifty", "<<<<<Ten")
+  expect draft.text == "Pay ₹13,10,000 (Rupees Thirteen Lakh Ten Thousand Only) today."
+}
+
+test "whichever digits are typed in a figure, its pair agrees and nothing else moves" (
+  digits: List<u8>,
+) {
+  keys = digits[..min(digits.size, 8)].map(digit => "{digit % 10}").join("")
+  text = after("Ref 12. {pair} Fee ₹7 (seven).", each("₹1", "₹12,", ",000"), keys)
+  expect Reading(text).entries.map(entry => entry.verdict()) is [:agreed(_), :agreed(7_00)]
+  expect text.starts_with("Ref 12. Pay ₹") and text.ends_with(" Only) today. Fee ₹7 (seven).")
+}
+
+expect after("five only₹5", "only", "<0<") == "five onl₹5"
+
+const keyboard = "<<<<019,. ()₹aL\n".char_list()
+
+test "no keys, wherever they're pressed, make it panic" (bursts: List<(u8, List<u8>)>) {
+  var draft = Draft(each(pair, "Rs. 500 Rupees Five Hundred Only", "five only₹5"))
+  for (place, picks) in bursts {
+    keys = picks.map(pick => "{keyboard[pick % keyboard.size]}").join("")
+    draft.press(Text(draft.text.first_chars(place % 64)), keys)
+  }
+}
