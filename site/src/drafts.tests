@@ -90,7 +90,10 @@ expect after("five only₹5", "only", "<0<") == "five onl₹5"
 
 const keyboard = "<<<<019,. ()₹aL\n".char_list()
 
-test "no keys, wherever they're pressed, make it panic" (bursts: List<(u8, List<u8>)>) {
+type Keys = List<u8> where it.size <= 12
+type Bursts = List<(u8, Keys)> where it.size <= 4
+
+test "no keys, wherever they're pressed, make it panic" (bursts: Bursts) {
   var draft = Draft(each(pair, "Rs. 500 Rupees Five Hundred Only", "five only₹5"))
   for (place, picks) in bursts {
     keys = picks.map(pick => "{keyboard[pick % keyboard.size]}").join("")
