@@ -36,6 +36,36 @@ body {
   padding: 1.5rem var(--gutter);
 }
 
+.margin {
+  display: grid;
+  grid-template-columns: minmax(0, 1fr);
+  gap: 1rem;
+}
+
+.panel {
+  padding: 0.9rem 1rem;
+  border: 1px solid var(--border);
+  border-radius: 10px;
+  background: var(--paper);
+  overflow-wrap: anywhere;
+}
+
+.panel h2 {
+  margin: 0;
+  font-size: 0.95rem;
+}
+
+/* Beside the letter, the margin stays in view and scrolls by itself. */
+@media not (max-width: 58rem) {
+  .margin {
+    position: sticky;
+    top: 5.5rem;
+    max-height: calc(100dvh - 6.5rem);
+    overflow-y: auto;
+    scrollbar-width: thin;
+  }
+}
+
 @media (max-width: 58rem) {
   .desk {
     grid-template-columns: minmax(0, 1fr);

@@ -1,3 +1,4 @@
+import ./question_cards { Questions }
 import ./sheet { Sheet }
 import ./toolbar { Toolbar }
 
@@ -6,6 +7,9 @@ view Page() {
     <Toolbar/>
     <main class="desk">
       <Sheet/>
+      <aside class="margin" aria-label="Amounts in the letter">
+        <Questions/>
+      </aside>
     </main>
   </div>
 }

@@ -123,7 +123,8 @@ fn Draft.regroup(edit self, style: Style) {
   figure = @edited_mention(link) else return
   if figure.shape.form != :figures or figure.value() is none or link.has_typed_comma { return }
   start = figure.span.start + figure.shape.lead.size
-  span = Span { start, end: min(@text.bytes.skip(start, digits_and_commas), figure.span.end) }
+  size = Span { start, end: figure.span.end }.of_text(@text).bytes.skip(0, digits_and_commas)
+  span = Span { start, end: start + size }
   if not span.touches(@caret) or not link.edited.contains(span) { return }
 
   text = grouped(span.of_text(@text).replace(",", ""), link.style else style).utf8_lossy()

@@ -2,8 +2,10 @@
 import ./drafts { Draft }
 import ./money { Style }
 import ./reading { Reading }
+import ./replacements { Replacement, replace_all }
 import ./restyling
 import ./samples
+import ./spans { Span }
 
 pub const field_id = "letter"
 
@@ -19,8 +21,9 @@ pub fn take_input(text: Str, event: TextEvent) {
   if is_key(event) {
     @draft.take_key(text, caret, @style)
     if not event.is_composing { @draft.follow(@style) }
+    wait_for_pause()
   } else {
-    @draft = Draft(text, caret)
+    start_from(text, caret)
   }
 }
 
@@ -28,8 +31,31 @@ pub fn take_input(text: Str, event: TextEvent) {
 pub fn finish_composing() { @draft.follow(@style) }
 
 pub fn restyle(style: Style) {
-  @draft = Draft(restyling.restyle(@text, style))
+  start_from(restyling.restyle(@text, style), 0)
   @style = style
+}
+
+pub fn apply(changes: [Replacement]) {
+  start_from(replace_all(@text, changes), changes.first()?.new_end() else 0)
+}
+
+pub fn go_to(position: Int) {
+  Window.focus(field_id)
+  Window.place_caret(field_id, @text[..position])
+}
+
+pub fn is_typing_in(span: Span) -> Bool { wait_for_pause.running and span.touches(@draft.caret) }
+
+action wait_for_pause() {
+  restart if running
+
+  await sleep(1500ms)
+}
+
+// Every change but typing comes through here.
+fn start_from(text: Str, caret: Int) {
+  wait_for_pause.stop()
+  @draft = Draft(text, caret)
 }
 
 // A phone's keyboard reports a paste from its own clipboard as typing, but of several words at

@@ -7,10 +7,10 @@ import ./tokens { Token, Tokens }
 import ./vocabulary { scale_abbreviated }
 import ./wordings { Wording }
 
-pub table Form | label: Str {
-  figures      | "In figures"
-  mixture      | "In short"
-  words        | "In words"
+pub table Form | noun: Str {
+  figures      | "figure"
+  mixture      | "short form"
+  words        | "words"
 }
 
 pub type Casing = lower | sentence | title | upper

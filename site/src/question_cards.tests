@@ -1,0 +1,62 @@
+import test_tabs { css, wait }
+import ./helpers { open_with, press_from_end, style_switch }
+
+with test_tabs
+
+const disputed = "₹1,25,000 (Rupees Twelve Lakh Fifty Thousand Only)"
+
+test "a pasted pair that disagrees is left alone, and both values are shown" {
+  tab = open_with(disputed)
+  expect tab.value("Letter") == disputed
+  expect tab.texts(css(".choice .label")) == ["Keep the figure", "Keep the words"]
+  expect tab.texts(css(".choice strong")) == ["₹1,25,000", "₹12,50,000"]
+  expect tab.texts(css(".detail"))
+    == ["They're ₹11,25,000 apart. One is exactly 10 times the other."]
+}
+
+test "either half can be kept" {
+  (answer, letter) = each(
+    ("Keep the figure", "₹1,25,000 (Rupees One Lakh Twenty-Five Thousand Only)"),
+    ("Keep the words", "₹12,50,000 (Rupees Twelve Lakh Fifty Thousand Only)"),
+  )
+  tab = open_with(disputed)
+  tab.click(css(".choice", showing: answer))
+  expect tab.value("Letter") == letter
+  expect tab.count(css(".question")) == 0
+}
+
+test "the question outlasts a change of style" {
+  tab = open_with(disputed)
+  tab.click(style_switch)
+  expect tab.texts(css(".choice strong")) == ["₹125,000", "₹1,250,000"]
+}
+
+test "a pair pasted over one that differs only in its figure is asked about" {
+  tab = open_with("₹500 (five hundred)")
+  tab.press_in("Letter", "ctrl+a")
+  tab.paste("Letter", "₹600 (five hundred)")
+  expect tab.texts(css(".choice strong")) == ["₹600", "₹500"]
+}
+
+test "so is a digit that's pasted into a figure" {
+  tab = open_with("five hundred (₹500)")
+  press_from_end(tab, 1, [])
+  tab.paste("Letter", "0")
+  expect tab.texts(css(".choice strong")) == ["₹500", "₹5,000"]
+}
+
+test "a double click answers only one question" {
+  tab = open_with("₹5 (six), ₹7 (ten)")
+  tab.double_click(css(".choice", showing: "₹5"))
+  expect tab.value("Letter") == "₹5 (five), ₹7 (ten)"
+}
+
+test "half-typed words are asked about only after a pause" {
+  tab = open_with("₹6 (Rupees Six Only)")
+  press_from_end(tab, " Only)".size, ["t"])
+  expect tab.count(css(".question")) == 0
+  wait(2s)
+  expect tab.texts(css(".question h2")) == ["What should this say?"]
+  tab.press("y")
+  expect tab.value("Letter") == "₹60 (Rupees Sixty Only)"
+}
