@@ -1,3 +1,4 @@
+import ./amount_list { Amounts, Asides }
 import ./question_cards { Questions }
 import ./sheet { Sheet }
 import ./toolbar { Toolbar }
@@ -9,6 +10,8 @@ view Page() {
       <Sheet/>
       <aside class="margin" aria-label="Amounts in the letter">
         <Questions/>
+        <Amounts/>
+        <Asides/>
       </aside>
     </main>
   </div>

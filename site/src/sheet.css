@@ -57,6 +57,10 @@ mark {
   box-shadow: 0 1.5px 0 color-mix(in srgb, var(--tone) 60%, transparent);
 }
 
+mark.current {
+  background: color-mix(in srgb, var(--tone) 24%, transparent);
+}
+
 mark.tone-aside {
   background: none;
   box-shadow: none;

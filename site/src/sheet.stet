@@ -1,4 +1,5 @@
 // The letter itself: a plain textarea, over a copy of its text that carries the highlights.
+import browser
 import ./editor
 import ./highlights { stretches }
 
@@ -8,7 +9,11 @@ pub view Sheet() {
       for i, stretch in stretches(editor.text, editor.reading) key i {
         text = stretch.span.of_text(editor.text)
         if stretch.tone is some(tone) {
-          <mark class="tone-{tone.name}" class.following={editor.draft.follower() == stretch.span}>
+          <mark
+            class="tone-{tone.name}"
+            class.current={editor.current?.span().contains(stretch.span) else false}
+            class.following={editor.draft.follower() == stretch.span}
+          >
             {text}
           </mark>
         } else {
@@ -22,8 +27,16 @@ pub view Sheet() {
       placeholder="Write or paste a letter. Try “We have paid 2.5 crore.”"
       spellcheck="false"
       value={editor.text}
+      on.mount={watch_caret(element)}
       on.input={editor.take_input(value, event)}
       on.compositionend={editor.finish_composing()}
     ></textarea>
   </div>
+}
+
+fn watch_caret(field: HTMLTextAreaElement) {
+  document.on_selectionchange(_ => {
+    if not field.matches(":focus") { return }
+    editor.move_caret(String.slice(field.value, 0, field.selection_end).size)
+  })
 }

@@ -1,0 +1,65 @@
+// The margin's lists of what was read as money, and what wasn't.
+import icons { Icon }
+import ./editor
+import ./entries { Entry }
+import ./highlights { tone_of }
+import ./money { Paise }
+import ./writing { as_figure, as_mixture }
+
+pub view Amounts() {
+  <section class="panel">
+    <h2>"Amounts"</h2>
+    if editor.reading.entries.is_empty() {
+      <p class="muted">"None yet. Write one as ₹12,50,000, as “2.5 crore” or in words."</p>
+    }
+    <ul class="amounts">
+      for i, entry in editor.reading.entries key i { <Amount entry={entry}/> }
+    </ul>
+  </section>
+}
+
+view Amount(entry: Entry) {
+  <li class="tone-{tone_of(entry).name}" class.current={editor.current == entry} tabindex="-1">
+    <button class="plain value" on.click={editor.go_to(entry.first.span.end)}>
+      if entry.value() is some(amount) {
+        {as_figure(amount, editor.style)}
+      } else {
+        "“{entry.first.span.of_text(editor.text)}”"
+      }
+    </button>
+    match entry.verdict() {
+      :agreed(_) => <span class="verdict"><Icon name={icons.check}/>"Pair agrees"</span>
+      :disputed(_, _) => <span class="verdict">"Pair disagrees"</span>
+      :doubtful(_) => <span class="verdict">"In doubt"</span>
+      :alone(amount) => <AddOtherForm entry={entry} amount={amount}/>
+    }
+  </li>
+}
+
+view AddOtherForm(entry: Entry, amount: Paise) {
+  label = if entry.first.shape.form == :words { "Add figure" } else { "Add words" }
+
+  <button
+    class="small"
+    aria-label="{label} for {entry.first.span.of_text(editor.text)}"
+    on.click={editor.add_other_form(entry.first, amount)}
+  >
+    <Icon name={icons.plus}/>{label}
+  </button>
+}
+
+pub view Asides() {
+  if editor.reading.asides.is_empty() { return }
+  <section class="panel">
+    <h2>"Not rupee amounts"</h2>
+    <ul class="asides">
+      for i, aside in editor.reading.asides key i {
+        <li>
+          <button class="plain" on.click={editor.go_to(aside.span.end)}>
+            <span class="muted">"{aside.kind.label} "</span>{aside.span.of_text(editor.text)}
+          </button>
+        </li>
+      }
+    </ul>
+  </section>
+}

@@ -1,0 +1,46 @@
+import test_tabs { css, open_tab }
+import ./helpers { open_with, press_from_end, style_switch }
+
+with test_tabs
+
+test "the sample's amounts are listed by value, apart from its other numbers" {
+  tab = open_tab("/")
+  expect tab.texts(css(".amounts .value"))
+    == ["₹2,50,00,000", "₹1,23,45,678.50", "₹12,50,000", "₹75,00,000"]
+  expect tab.texts(css(".asides li")) == [
+    "Reference KPL/SETT/2027/00125", "Date 8 January 2027", "Date 31/12/2026", "Count 3.2 lakh",
+    "Reference 50100125000000", "Reference KPLN27008125000", "Date 15.02.2027",
+  ]
+  tab.click(style_switch)
+  expect tab.texts(css(".amounts .value"))
+    == ["₹25,000,000", "₹12,345,678.50", "₹1,250,000", "₹7,500,000"]
+}
+
+test "an amount with a question is quoted, and given no value" {
+  tab = open_with("₹5 (five), Rs. 5 (six), Rs. 1,2500")
+  expect tab.texts(css(".amounts .value")) == ["₹5", "“Rs. 5”", "“Rs. 1,2500”"]
+  expect tab.texts(css(".verdict")) == ["Pair agrees", "Pair disagrees", "In doubt"]
+}
+
+test "an amount that's written once can be given its other form" {
+  tab = open_with("Pay 2.5 crore, less ten rupees.")
+  tab.click("Add words for 2.5 crore")
+  tab.click("Add figure for ten rupees")
+  expect tab.value("Letter")
+    == "Pay 2.5 crore (Rupees Two Crore Fifty Lakh Only), less ten rupees (₹10)."
+  expect tab.texts(css(".verdict")) == ["Pair agrees", "Pair agrees"]
+}
+
+test "the list and the caret follow each other" {
+  tab = open_with("₹5, ₹6 and ₹7")
+  press_from_end(tab, 7, [])
+  expect tab.texts(css(".current .value")) == ["₹6"]
+  tab.click(css(".value", text: "₹5"))
+  tab.press("0")
+  expect tab.texts(css(".current .value")) == ["₹50"]
+}
+
+test "an empty letter says what to write" {
+  tab = open_with("")
+  expect tab.has_text(css(".margin"), "None yet.")
+}
