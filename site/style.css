@@ -59,7 +59,7 @@ body {
 @media not (max-width: 58rem) {
   .margin {
     position: sticky;
-    top: 5.5rem;
+    top: 5rem;
     max-height: calc(100dvh - 6.5rem);
     overflow-y: auto;
     scrollbar-width: thin;

@@ -1,5 +1,6 @@
 import ./amount_list { Amounts, Asides }
 import ./question_cards { Questions }
+import ./ruler { Ruler }
 import ./sheet { Sheet }
 import ./toolbar { Toolbar }
 
@@ -10,6 +11,7 @@ view Page() {
       <Sheet/>
       <aside class="margin" aria-label="Amounts in the letter">
         <Questions/>
+        <Ruler/>
         <Amounts/>
         <Asides/>
       </aside>
