@@ -1,11 +1,14 @@
+import widgets/shortcuts
+import widgets/tooltips
 import ./amount_list { Amounts, Asides }
+import ./editor
 import ./question_cards { Questions }
 import ./ruler { Ruler }
 import ./sheet { Sheet }
 import ./toolbar { Toolbar }
 
 view Page() {
-  <div>
+  <div on.keydown={press(event)}>
     <Toolbar/>
     <main class="desk">
       <Sheet/>
@@ -16,5 +19,16 @@ view Page() {
         <Asides/>
       </aside>
     </main>
+    <tooltips.Tooltips/>
   </div>
+}
+
+fn press(event: KeyEvent) {
+  match shortcuts.keys_of(event) {
+    some("mod+z") => editor.undo()
+    some("mod+shift+z" | "mod+y") => editor.redo()
+    else => return
+  }
+
+  event.prevent_default()
 }

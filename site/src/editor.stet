@@ -1,4 +1,7 @@
 // The letter that's open, and every way of changing it.
+import json { Json }
+import storage
+import extra/undo { History }
 import ./drafts { Draft }
 import ./mentions { Mention }
 import ./money { Paise, Style }
@@ -11,12 +14,27 @@ import ./writing { as_figure, as_words }
 
 pub const field_id = "letter"
 
-pub var draft = Draft(samples.settlement_advice)
-pub var style = Style.indian
+data Saved { text: Text, style: Style }
+Saved is Json
+
+data Version { text: Text, style: Style, caret: Int }
+
+live saved = storage.slot(
+  "letter",
+  Saved { text: samples.settlement_advice, style: :indian },
+  on.outside_change: take_saved_letter(),
+)
+
+pub var draft = Draft(@saved.value.text)
+pub var style = @saved.value.style
 var caret = 0
+var history = History<Version>.new(max_steps: 200)
 
 pub live text = @draft.text
 pub live reading = Reading(@text)
+pub live can_undo = @history.can_undo()
+pub live can_redo = @history.can_redo()
+live version = Version { text: @text, style: @style, caret: @caret }
 
 // The amount at the caret, or else the nearest one.
 pub live current =
@@ -26,31 +44,40 @@ pub fn move_caret(position: Int) { @caret = position }
 
 // Only keys make a pair follow. What's pasted or dropped goes in as it is, to be asked about.
 pub fn take_input(text: Str, event: TextEvent) {
-  @caret = event.selection?.1 else text.size
-  if is_key(event) {
-    @draft.take_key(text, @caret, @style)
-    if not event.is_composing { @draft.follow(@style) }
-    @caret = @draft.caret
-    wait_for_pause()
-  } else {
-    start_from(text, @caret)
+  position = event.selection?.1 else text.size
+  if not is_key(event) {
+    return step_to(Version { ..@version, text, caret: position })
   }
+
+  // A burst of typing is one step to undo.
+  if not wait_for_pause.running or not @draft.is_continued_by(text, position) {
+    @history.record(@version)
+  }
+
+  wait_for_pause()
+  @draft.take_key(text, position, @style)
+
+  // Changing the text under a phone's keyboard would break its word, so the pair waits for its end.
+  if event.is_composing { finish_change() } else { follow() }
 }
 
-// Changing the text under a phone's keyboard would break its word, so a pair waits for this.
-pub fn finish_composing() { @draft.follow(@style) }
+pub fn follow() {
+  @draft.follow(@style)
+  finish_change()
+}
 
 pub fn restyle(style: Style) {
   restyled = restyling.restyle(@text, style)
 
   // The same amount stays the current one.
   index = @reading.entries.find_where(entry => @current == entry) else 0
-  start_from(restyled, Reading(restyled).entries.get(index)?.first.span.end else 0)
-  @style = style
+  position = Reading(restyled).entries.get(index)?.first.span.end else 0
+  step_to(Version { text: restyled, style, caret: position })
 }
 
 pub fn apply(changes: [Replacement]) {
-  start_from(replace_all(@text, changes), changes.first()?.new_end() else 0)
+  position = changes.first()?.new_end() else @caret
+  step_to(Version { ..@version, text: replace_all(@text, changes), caret: position })
 }
 
 pub fn add_other_form(mention: Mention, value: Paise) {
@@ -61,6 +88,16 @@ pub fn add_other_form(mention: Mention, value: Paise) {
   }
 
   apply([Replacement.insertion(mention.span.end, " ({other})")])
+}
+
+pub fn undo() {
+  var earlier = copy @version
+  if @history.undo(edit earlier) { return_to(earlier) }
+}
+
+pub fn redo() {
+  var later = copy @version
+  if @history.redo(edit later) { return_to(later) }
 }
 
 pub fn go_to(position: Int) {
@@ -77,11 +114,34 @@ action wait_for_pause() {
   await sleep(1500ms)
 }
 
-// Every change but typing comes through here.
-fn start_from(text: Str, caret: Int) {
+// Every new change but typing comes through here.
+fn step_to(next: Version) {
+  @history.record(@version)
+  show(next)
+  finish_change()
+}
+
+fn return_to(other: Version) {
+  show(other)
+  finish_change()
+  Window.place_caret(field_id, @text.first_bytes(@caret))
+}
+
+// Undo would erase what the other tab did, so the history goes.
+fn take_saved_letter() {
+  @history.clear()
+  show(Version { text: @saved.value.text, style: @saved.value.style, caret: 0 })
+}
+
+fn show(other: Version) {
   wait_for_pause.stop()
-  @draft = Draft(text, caret)
-  @caret = caret
+  @draft = Draft(other.text, other.caret)
+  @style = other.style
+}
+
+fn finish_change() {
+  @caret = @draft.caret
+  @saved.set(Saved { text: @text, style: @style })
 }
 
 // A phone's keyboard reports a paste from its own clipboard as typing, but of several words at

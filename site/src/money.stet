@@ -1,4 +1,5 @@
 // What an amount is, and the two styles that it can be written in.
+import json { Json }
 
 pub const paise_per_rupee = 100
 
@@ -12,6 +13,8 @@ pub table Style | label: Str {
   indian        | "Lakh and crore"
   international | "Million"
 }
+
+pub Style is Json
 
 // `places` is how many decimals it takes to count single paise in that unit.
 pub table Scale | rupees: Int       | places: Int | style: Style? {

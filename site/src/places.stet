@@ -16,6 +16,9 @@ pub fn places_of(value: Paise, style: Style) -> List<Place> {
 
   paise = value % paise_per_rupee
   places.push(Place { digits: rest, name: "rupees", separator: if paise > 0 { "." } else { "" } })
-  if paise > 0 { places.push(Place { digits: paise.zero_pad(2), name: "paise", separator: "" }) }
+  if paise > 0 {
+    places.push(Place { digits: paise.zero_pad(2), name: "paise", separator: "" })
+  }
+
   places
 }

@@ -28,8 +28,9 @@ pub view Sheet() {
       spellcheck="false"
       value={editor.text}
       on.mount={watch_caret(element)}
+      on.beforeinput={take_over_undo(event)}
       on.input={editor.take_input(value, event)}
-      on.compositionend={editor.finish_composing()}
+      on.compositionend={editor.follow()}
     ></textarea>
   </div>
 }
@@ -39,4 +40,15 @@ fn watch_caret(field: HTMLTextAreaElement) {
     if not field.matches(":focus") { return }
     editor.move_caret(String.slice(field.value, 0, field.selection_end).size)
   })
+}
+
+// The browser's own history knows nothing of the page's changes, so its Edit menu uses the page's.
+fn take_over_undo(event: TextEvent) {
+  match event.input_type {
+    "historyUndo" => editor.undo()
+    "historyRedo" => editor.redo()
+    else => return
+  }
+
+  event.prevent_default()
 }

@@ -67,3 +67,9 @@ h1 {
   color: var(--style);
   background: color-mix(in srgb, var(--style) 11%, transparent);
 }
+
+.actions {
+  display: flex;
+  justify-content: end;
+  gap: 0.25rem;
+}

@@ -1,4 +1,5 @@
 // The bar along the top of the page.
+import icons { Icon }
 import ./editor
 import ./money { Style }
 import ./writing { as_figure }
@@ -9,6 +10,26 @@ pub view Toolbar() {
   <header>
     <h1><span class="seal" aria-hidden="true">"₹"</span>"Words & Figures"</h1>
     <StyleSwitch/>
+    <div class="actions">
+      <button
+        class="ghost icon"
+        aria-label="Undo"
+        data-tip="Undo"
+        disabled={not editor.can_undo}
+        on.click={editor.undo()}
+      >
+        <Icon name={icons.undo_2}/>
+      </button>
+      <button
+        class="ghost icon"
+        aria-label="Redo"
+        data-tip="Redo"
+        disabled={not editor.can_redo}
+        on.click={editor.redo()}
+      >
+        <Icon name={icons.redo_2}/>
+      </button>
+    </div>
   </header>
 }
 
