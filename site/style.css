@@ -72,3 +72,9 @@ body {
     padding-top: 0.75rem;
   }
 }
+
+@media print {
+  body { background: none }
+  .desk { display: block; padding: 0 }
+  .margin, .toasts { display: none }
+}

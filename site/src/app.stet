@@ -1,4 +1,6 @@
+import widgets/dialog
 import widgets/shortcuts
+import widgets/toasts
 import widgets/tooltips
 import ./amount_list { Amounts, Asides }
 import ./editor
@@ -20,6 +22,8 @@ view Page() {
       </aside>
     </main>
     <tooltips.Tooltips/>
+    <toasts.ToastList/>
+    <dialog.ConfirmDialog/>
   </div>
 }
 

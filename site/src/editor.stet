@@ -32,6 +32,7 @@ var history = History<Version>.new(max_steps: 200)
 
 pub live text = @draft.text
 pub live reading = Reading(@text)
+pub live question_count = @reading.entries.count(entry => entry.value() is none)
 pub live can_undo = @history.can_undo()
 pub live can_redo = @history.can_redo()
 live version = Version { text: @text, style: @style, caret: @caret }
@@ -108,6 +109,8 @@ pub fn go_to(position: Int) {
 
 pub fn is_typing_in(span: Span) -> Bool { wait_for_pause.running and span.touches(@draft.caret) }
 
+pub fn end_typing() { wait_for_pause.stop() }
+
 action wait_for_pause() {
   restart if running
 
@@ -134,7 +137,7 @@ fn take_saved_letter() {
 }
 
 fn show(other: Version) {
-  wait_for_pause.stop()
+  end_typing()
   @draft = Draft(other.text, other.caret)
   @style = other.style
 }

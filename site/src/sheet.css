@@ -79,3 +79,24 @@ mark.tone-doubtful {
 mark.following {
   outline: 1.5px dashed var(--tone);
 }
+
+/* A textarea can't run over several pages, so the copy behind it is what's printed. */
+@media print {
+  textarea { display: none }
+
+  .sheet,
+  .sheet:focus-within,
+  .sheet .backdrop mark {
+    background: none;
+    box-shadow: none;
+    outline: none;
+    text-decoration: none;
+  }
+
+  .backdrop {
+    padding: 1cm;
+    color: black;
+    font-size: 12pt;
+    line-height: 1.5;
+  }
+}

@@ -73,3 +73,7 @@ h1 {
   justify-content: end;
   gap: 0.25rem;
 }
+
+@media print {
+  header { display: none }
+}

@@ -1,7 +1,9 @@
 // The bar along the top of the page.
 import icons { Icon }
+import widgets/menus
 import ./editor
 import ./money { Style }
+import ./sending
 import ./writing { as_figure }
 
 const one_crore = 1_00_00_000_00
@@ -29,8 +31,21 @@ pub view Toolbar() {
       >
         <Icon name={icons.redo_2}/>
       </button>
+      <MoreMenu/>
+      <button class="primary" aria-label="Copy letter" on.click={sending.send(:clipboard)}>
+        <Icon name={icons.clipboard_copy}/>
+        <span class="wide-only">"Copy letter"</span>
+      </button>
     </div>
   </header>
+}
+
+view MoreMenu() {
+  <menus.Menu class="ghost icon" aria-label="More">
+    view label() { <Icon name={icons.ellipsis}/> }
+    <menus.MenuItem on.click={sending.send(:file)}>"Download as text"</menus.MenuItem>
+    <menus.MenuItem on.click={sending.send(:printer)}>"Print"</menus.MenuItem>
+  </menus.Menu>
 }
 
 view StyleSwitch() {

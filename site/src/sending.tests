@@ -1,0 +1,31 @@
+import test_tabs { css }
+import ./helpers { open_with, style_switch }
+
+with test_tabs
+
+test "the letter is copied and downloaded as it stands" {
+  tab = open_with("Pay 2.5 crore.")
+  tab.click(style_switch)
+  tab.click("Copy letter")
+  expect tab.copied() == "Pay 25 million."
+  tab.click("More")
+  tab.click("Download as text")
+  expect tab.downloads().map(file => file.text()) == ["Pay 25 million."]
+}
+
+test "a letter with an open question leaves only after a warning" {
+  tab = open_with("₹5 (six)")
+  tab.click("Copy letter")
+  expect tab.is_visible("This letter has 1 open question")
+  tab.click("Check first")
+  expect tab.copied() is none and tab.is_focused(css("#questions"))
+  tab.click("Copy letter")
+  tab.click("Go on anyway")
+  expect tab.copied() == "₹5 (six)"
+}
+
+test "a printout has the letter and nothing else" {
+  tab = open_with("Pay 2.5 crore.")
+  tab.set_printing(true)
+  expect tab.texts(css("body")) == ["Pay 2.5 crore."]
+}
