@@ -13,6 +13,7 @@
   scroll-padding-block: 8rem 3rem;
 }
 
+html,
 body {
   background: var(--desk);
 }
@@ -33,7 +34,7 @@ body {
   gap: 1.5rem;
   max-width: var(--page-width);
   margin: 0 auto;
-  padding: 1.5rem var(--gutter);
+  padding: 1rem var(--gutter) 2rem;
 }
 
 .margin {
@@ -59,7 +60,7 @@ body {
 @media not (max-width: 58rem) {
   .margin {
     position: sticky;
-    top: 5rem;
+    top: 4.85rem;
     max-height: calc(100dvh - 6.5rem);
     overflow-y: auto;
     scrollbar-width: thin;
@@ -74,7 +75,7 @@ body {
 }
 
 @media print {
-  body { background: none }
+  html, body { background: none }
   .desk { display: block; padding: 0 }
   .margin, .toasts { display: none }
 }

@@ -7,13 +7,17 @@ import ./editor
 import ./question_cards { Questions }
 import ./ruler { Ruler }
 import ./sheet { Sheet }
+import ./status_line { StatusLine }
 import ./toolbar { Toolbar }
 
 view Page() {
   <div on.keydown={press(event)}>
     <Toolbar/>
     <main class="desk">
-      <Sheet/>
+      <div>
+        <StatusLine/>
+        <Sheet/>
+      </div>
       <aside class="margin" aria-label="Amounts in the letter">
         <Questions/>
         <Ruler/>

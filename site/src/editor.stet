@@ -2,6 +2,7 @@
 import json { Json }
 import storage
 import extra/undo { History }
+import widgets/toasts
 import ./drafts { Draft }
 import ./mentions { Mention }
 import ./money { Paise, Style }
@@ -74,6 +75,19 @@ pub fn restyle(style: Style) {
   index = @reading.entries.find_where(entry => @current == entry) else 0
   position = Reading(restyled).entries.get(index)?.first.span.end else 0
   step_to(Version { text: restyled, style, caret: position })
+  if restyling.rewrites(@reading, style).first() is some(left) {
+    toasts.show(
+      "“{left.span.of_text(@text)}” wasn't restyled, since it would then read differently. Put “₹” or “Rupees” before it and its neighbors.",
+      kind: :warning,
+      duration: 12s,
+    )
+  }
+}
+
+pub fn open(text: Str) {
+  if not @text.is_blank() { toasts.show("Undo brings back the letter that you had.") }
+  step_to(Version { text, style: :indian, caret: 0 })
+  go_to(0)
 }
 
 pub fn apply(changes: [Replacement]) {

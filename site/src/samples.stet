@@ -18,3 +18,22 @@ pub const settlement_advice = """
   Yours sincerely,
   Meera Raghavan, Settlements
   """
+
+pub const letter_with_slips = """
+  Kaveri Payments Ltd
+  Our ref: 12,50,000
+  11 January 2027
+
+  The Manager, Deccan Mercantile Bank, Pune
+
+  Dear Mr Kulkarni,
+
+  Cheque no. 004512, for Rs. 4,75,000/- (Rupees Forty-Seven Lakh Fifty Thousand Only), is enclosed.
+
+  Your London office has confirmed receiving INR 3,200,000 (Rupees Three Million Two Hundred Thousand Only), which is about USD 38,000. Fees of ₹1,18,00 remain unpaid.
+
+  We expect to settle ₹2 to 3 crore in February 2027.
+
+  Yours sincerely,
+  Meera Raghavan, Settlements
+  """

@@ -74,6 +74,20 @@ h1 {
   gap: 0.25rem;
 }
 
+@media (max-width: 50rem) {
+  header {
+    grid-template-columns: 1fr auto;
+    column-gap: 0;
+  }
+
+  h1 {
+    gap: 0.4rem;
+    font-size: 1.05rem;
+  }
+
+  .style-switch { grid-area: 2 / 1 / 3 / 3 }
+}
+
 @media print {
   header { display: none }
 }

@@ -3,6 +3,7 @@ import icons { Icon }
 import widgets/menus
 import ./editor
 import ./money { Style }
+import ./samples
 import ./sending
 import ./writing { as_figure }
 
@@ -43,6 +44,14 @@ pub view Toolbar() {
 view MoreMenu() {
   <menus.Menu class="ghost icon" aria-label="More">
     view label() { <Icon name={icons.ellipsis}/> }
+    <menus.MenuItem on.click={editor.open("")}>"New letter"</menus.MenuItem>
+    <menus.MenuItem on.click={editor.open(samples.settlement_advice)}>
+      "Sample: a settlement advice"
+    </menus.MenuItem>
+    <menus.MenuItem on.click={editor.open(samples.letter_with_slips)}>
+      "Sample: a letter with slips"
+    </menus.MenuItem>
+    <hr/>
     <menus.MenuItem on.click={sending.send(:file)}>"Download as text"</menus.MenuItem>
     <menus.MenuItem on.click={sending.send(:printer)}>"Print"</menus.MenuItem>
   </menus.Menu>
