@@ -1,4 +1,4 @@
-import test_tabs { css, open_tab }
+import test_tabs { css, open_tab, wait }
 import ./helpers { open_with, press_from_end, style_switch }
 
 with test_tabs
@@ -33,3 +33,25 @@ test "typing in the words updates the figure" {
   press_from_end(tab, " Lakh Only)".size, ["t", "y"])
   expect tab.value("Letter") == "₹60,00,000 (Rupees Sixty Lakh Only)"
 }
+
+test "the page fits a phone, even with the largest amount in dispute" {
+  tab = open_with("₹99,99,99,99,99,99,999.99, or ₹99,99,99,99,99,99,999.99 (one paisa)")
+  tab.resize(360, 740)
+  tab.click(css(".tone-alone .value"))
+  expect not tab.overflows_horizontally(css("html"))
+    and not tab.overflows_horizontally(css(".panel"))
+}
+
+test "going to an amount far down a long letter brings it into view, and it stays there as it's edited" {
+  tab = open_with("₹1\n{"A line.\n".repeat(60)}seven (₹7)\n{"A line.\n".repeat(60)}")
+  tab.press_in("Letter", "ctrl+home")
+  tab.click(css(".value", text: "₹7"))
+  wait(1s)
+  expect 60.0 < tab.bounding_box(css("mark", text: "₹7")).y < 780.0
+  tab.press("t")
+  tab.press("y")
+  wait(1s)
+  expect 60.0 < tab.bounding_box(css("mark", text: "₹70")).y < 780.0
+}
+
+test "random use doesn't break it" { open_tab("/").run_random_steps(40) }

@@ -14,6 +14,7 @@ import ./spans { Span }
 import ./writing { as_figure, as_words }
 
 pub const field_id = "letter"
+pub const caret_mark_id = "at-caret"
 
 data Saved { text: Text, style: Style }
 Saved is Json
@@ -28,7 +29,7 @@ live saved = storage.slot(
 
 pub var draft = Draft(@saved.value.text)
 pub var style = @saved.value.style
-var caret = 0
+pub var caret = 0
 var history = History<Version>.new(max_steps: 200)
 
 pub live text = @draft.text
@@ -119,6 +120,7 @@ pub fn go_to(position: Int) {
   @caret = position
   Window.focus(field_id)
   Window.place_caret(field_id, @text[..position])
+  Window.scroll_into_view(caret_mark_id)
 }
 
 pub fn is_typing_in(span: Span) -> Bool { wait_for_pause.running and span.touches(@draft.caret) }

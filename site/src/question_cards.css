@@ -39,7 +39,7 @@ blockquote {
 
 .choice {
   display: grid;
-  align-content: start;
+  place-content: start;
   gap: 0.15rem;
   padding: 0.6rem 0.75rem;
   border: 1px solid var(--input);

@@ -54,7 +54,8 @@ fn keep(entry: Entry, kept: Mention, value: Paise, style: Style) -> Choice {
     Replacement { span: half.span, text: write(value, half.shape, kept.style else style) }
   })
 
-  Choice { label: "Keep the {kept.shape.form.noun}", value, changes }
+  aside = if kept.meaning is :sure(_) { "" } else { ", and move its commas" }
+  Choice { label: "Keep the {kept.shape.form.noun}{aside}", value, changes }
 }
 
 // A power of ten points to a slipped comma, or to a lakh that was taken for a million.

@@ -72,6 +72,10 @@ p {
   white-space: nowrap;
 }
 
+.crowded .digits { font-size: 1.05rem }
+.crowded .digits::before { inset-inline: 0.15rem }
+.crowded .name { font-size: 0.6rem }
+
 .words {
   font: 0.95rem / 1.3 var(--font-letter);
 }

@@ -4,6 +4,8 @@ import ./money { Paise, Style }
 import ./places { places_of }
 import ./writing { as_words }
 
+const most_roomy_digits = 11
+
 pub view Ruler() {
   entry = editor.current else return
 
@@ -19,7 +21,7 @@ pub view Ruler() {
 
 view InStyle(amount: Paise, style: Style) {
   <div class="reading style-{style.name}" role="group" aria-label="{style.label} style">
-    <div class="places">
+    <div class="places" class.crowded={"{amount}".size > most_roomy_digits}>
       for place in places_of(amount, style) key place.name {
         <div class="place" style.flex-grow={place.digits.size}>
           <div class="digits" data-separator={place.separator}>

@@ -26,7 +26,7 @@ textarea {
 }
 
 .backdrop {
-  min-height: 32rem;
+  min-height: min(32rem, 55vw);
   color: transparent;
 }
 

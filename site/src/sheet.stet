@@ -10,6 +10,7 @@ pub view Sheet() {
         text = stretch.span.of_text(editor.text)
         if stretch.tone is some(tone) {
           <mark
+            id={if stretch.span.end == editor.caret { some(editor.caret_mark_id) } else { none }}
             class="tone-{tone.name}"
             class.current={editor.current?.span().contains(stretch.span) else false}
             class.following={editor.draft.follower() == stretch.span}

@@ -17,6 +17,11 @@
   color: var(--tone);
 }
 
+button.small {
+  background: var(--paper);
+  box-shadow: 0 0 0 1px var(--input);
+}
+
 @media print {
   .status-line { display: none }
 }
