@@ -47,8 +47,14 @@ fn could_be_ends(tokens: Tokens, low: Found, high: Found) -> Bool {
   }
 }
 
-// The "2 crore" in "1/2 crore" isn't two crore.
-pub fn is_denominator(tokens: Tokens, wording: Wording) -> Bool {
-  slash = wording.number - 1
-  tokens.lower(slash) == "/" and tokens.is_glued(slash) and tokens.is_plain_digits(slash - 1)
+// Neither "1/5 crore", "2·5 crore" nor ".5 crore" is five crore.
+pub fn ends_a_fraction(tokens: Tokens, wording: Wording) -> Bool {
+  sign = wording.number - 1
+  tokens.is_glued(wording.number) and match tokens.lower(sign) {
+    "/" | "·" | "'" => tokens.is_plain_digits(sign - 1)
+    "." => tokens.kind(sign - 1) is :edge | :symbol
+      or tokens.lower(sign - 1) == "₹"
+      or not tokens.is_glued(sign)
+    else => false
+  }
 }

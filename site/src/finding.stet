@@ -1,5 +1,5 @@
 // Goes through a letter and picks out every number that isn't a date or a reference.
-import ./ambiguities { as_range, could_mean_credit, is_denominator }
+import ./ambiguities { as_range, could_mean_credit, ends_a_fraction }
 import ./mentions { Mention }
 import ./subjects { Subject, subject_of }
 import ./tokens { Tokens }
@@ -25,7 +25,7 @@ pub fn find_numbers(tokens: Tokens) -> List<Found> {
 fn Found.new(tokens: Tokens, wording: Wording) -> Found {
   var mention = Mention(tokens, wording)
   if could_mean_credit(tokens, wording) { mention.meaning = :unsure(:crore_or_credit) }
-  if is_denominator(tokens, wording) { mention.meaning = :unsure(:flaw(:garbled)) }
+  if ends_a_fraction(tokens, wording) { mention.meaning = :unsure(:flaw(:garbled)) }
   Found { wording, mention, subject: subject_of(tokens, wording, mention) }
 }
 

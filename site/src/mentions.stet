@@ -97,7 +97,7 @@ fn shape_of(tokens: Tokens, wording: Wording) -> Shape {
   // "Fifty paise" will need a word for its rupees if it ever gets any.
   needs_unit = wording.phrase.rupees.is_empty() and lead.is_empty()
   Shape {
-    form: form_of(tokens.all[wording.number..wording.tail]),
+    form: form_of(tokens.all[wording.number..wording.unit]),
     lead,
     unit: if needs_unit {
       " rupees"
@@ -110,7 +110,7 @@ fn shape_of(tokens: Tokens, wording: Wording) -> Shape {
       tokens.kind(at - 1) is :number(_) and tokens.kind(at) is :number(_)
     },
     shows_zero_paise: tokens.lower(wording.number).has('.'),
-    is_paise_first: not wording.phrase.paise.is_empty() and tokens.kind(wording.tail - 1) != :paise,
+    is_paise_first: any at in wording.number..wording.tail - 1 { tokens.kind(at) == :paise },
   }
 }
 

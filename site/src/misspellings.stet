@@ -7,7 +7,7 @@ const most_formal_tokens = 60
 
 pub fn mark_misspellings(edit tokens: Tokens) {
   for at in 0..tokens.all.size {
-    if is_slip(tokens, at) { tokens.all[at].kind = :misspelt }
+    if is_slip(tokens, at) or is_unread_number_word(tokens, at) { tokens.all[at].kind = :misspelt }
     end = formal_words_end(tokens, at) else continue
     for inside in at..end {
       if is_unknown(tokens, inside) { tokens.all[inside].kind = :misspelt }
@@ -30,6 +30,17 @@ fn formal_words_end(tokens: Tokens, from: Int) -> Int? {
 
 fn is_unknown(tokens: Tokens, at: Int) -> Bool {
   tokens.kind(at) == :word and not tokens.is_among(at, linking_words)
+}
+
+// These are spelled well but aren't read, and "two point five crore" mustn't pass for five crore.
+fn is_unread_number_word(tokens: Tokens, at: Int) -> Bool {
+  match tokens.lower(at) {
+    "point" =>
+      tokens.kind(at + 1) is :number(_) or tokens.is_count(at - 1) and tokens.is_count(at + 1)
+    "quarter" | "quarters" => tokens.kind(at + 1) is :scale(_)
+    "arab" | "kharab" => tokens.is_count(at - 1)
+    else => false
+  }
 }
 
 // The shorter and commoner a word could be, the more its neighbors have to look like an amount.

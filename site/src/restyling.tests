@@ -98,3 +98,21 @@ const scraps: List<Text> = [
 test "no jumble of amount words makes reading or restyling panic" (picks: List<u8>, style: Style) {
   _ = restyle(picks.map(pick => scraps[pick % scraps.size]).join(""), style)
 }
+
+test "the tail of a fraction is never restyled as if it were the whole" {
+  text = each(
+    "two point five crore rupees",
+    ".5 crore",
+    "₹.5 crore",
+    "2·5 crore",
+    "1/5 crore",
+    "₹2 arab 50 crore",
+  )
+  expect restyle(text, :international) == text
+  expect Reading(text).entries.map(entry => entry.value()) == [none]
+}
+
+expect restyle("Rupees Five Lakh and 50 Paise", :international)
+  == "Rupees Five Hundred Thousand and Fifty Paise"
+
+expect restyle("Rs.50 lakh-60 lakh", :international) == "Rs.5 million-6 million"

@@ -96,6 +96,14 @@ pub fn Tokens.is_unit(self, at: Int) -> Bool {
   }
 }
 
+// A cheque may give its paise as "and 50/100".
+pub fn Tokens.is_hundredths(self, at: Int) -> Bool {
+  @lower(at - 1) == "and"
+    and @is_plain_digits(at)
+    and @lower(at + 1) == "/"
+    and @lower(at + 2) == "100"
+}
+
 // Where a run of letters and digits with no blanks in it ends, as in SETT/2027/00125 or 14:30.
 pub fn Tokens.cluster_end(self, from: Int) -> Int {
   var at = from + 1

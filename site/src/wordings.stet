@@ -54,6 +54,7 @@ fn after_currency(tokens: Tokens, from: Int) -> Int {
   if tokens.kind(at) == :rupees { return at + 1 }
   if tokens.kind(at) != :rupee_sign { return from }
   at += if tokens.lower(at) is "rs" | "re" and tokens.lower(at + 1) == "." { 2 } else { 1 }
+  if tokens.lower(at) == ":" { at += 1 }
   if tokens.lower(at) is "-" | "−" and tokens.is_glued(at + 1) { at + 1 } else { at }
 }
 
@@ -143,6 +144,8 @@ fn after_unit(tokens: Tokens, from: Int) -> Int {
 fn paise_clause(tokens: Tokens, from: Int) -> (List<Int>, Int)? {
   at = if tokens.lower(from) is "and" | "&" { from + 1 } else { from }
   if tokens.gap(from) is :paragraph | :wide { return none }
+  if tokens.is_hundredths(at) { return ([at], at + 3) }
+  if tokens.lower(at) is "no" | "nil" and tokens.kind(at + 1) == :paise { return ([], at + 2) }
   if not tokens.is_count(at) { return paise_first_at(tokens, at) }
   run = number_run(tokens, at)
   end = run[run.size - 1] + 1

@@ -29,6 +29,9 @@ test "an amount is read whole, however it's written" {
     ("Rupees Five Hundred Fifty and Five Paise Only", 550_05),
     ("Rupees Five Hundred Fifty and Paise Twenty Five Only", 550_25),
     ("Rupees Five Hundred Fifty Paise Twenty Only", 550_20),
+    ("Rupees Five Hundred and 05/100 Only", 500_05),
+    ("Five Hundred Rupees and No Paise Only", 500_00),
+    ("Rs: 500", 500_00),
     ("seventy-five paise", 75),
   )
   expect first("We paid {text} today.") == (Text(text), paise)
