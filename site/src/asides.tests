@@ -71,3 +71,4 @@ test "money isn't taken for a date or a reference" {
 expect found("On 5 March 2000 rupees were paid") == ["date 5 March"]
 expect found(each("the 2026 rupee settlement", "in 2026 rupees")) == ["date 2026"]
 expect found("A/c No. 123456 Cr") == ["reference 123456"]
+expect found("Cheque nos. 4,471, 4,472 and 4,480 for 5,000") == ["reference 4,471, 4,472 and 4,480"]

@@ -50,7 +50,12 @@ fn bond_after(tokens: Tokens, numbers: [Found], at: Int) -> Bond {
   if depth == 1 and fills_brackets(tokens, second) { return :bracketed }
   is_punctuation =
     between.all(token => token.lower is "," | ":" | "-" | "–" | "—" | "=" | "/" | "|")
-  if is_punctuation and (is_formal(first) or is_formal(second)) { :adjacent } else { :loose }
+  is_same_line = not any each in from..=to { tokens.starts_line(each) }
+  if is_punctuation and (is_formal(first) and is_same_line or is_formal(second)) {
+    :adjacent
+  } else {
+    :loose
+  }
 }
 
 fn could_be_halves(first: Found, second: Found) -> Bool {

@@ -92,3 +92,10 @@ test "a range whose ends share a scale is in doubt" {
 expect verdicts("₹500 and 2 crore") == [:alone(500_00), :alone(2_00_00_000_00)]
 expect doubt("Balance ₹5,000.00 Cr") == (Text("₹5,000.00 Cr"), Doubt.crore_or_credit)
 expect doubt("1/2 crore") is some((_, :flaw(:garbled)))
+
+test "the number of the next row isn't the figure for these words" {
+  expect verdicts("1 Rupees Five Only\n2 - Rupees Six Only\n₹7")
+    == [:alone(5_00), :alone(6_00), :alone(7_00)]
+}
+
+expect doubt("12,50,00 was paid") == (Text("12,50,00"), Doubt.commas(1_25_000_00))

@@ -22,14 +22,23 @@ const long_number_digits = 9
 pub fn reference_end(tokens: Tokens, at: Int) -> Int? {
   end = tokens.cluster_end(at)
   if not tokens.all[at..end].any(token => token.kind == :numeral) { return none }
-  if is_labelled(tokens, at, end) { return end_of_digit_groups(tokens, end) }
+  if is_labelled(tokens, at, end) {
+    return end_of_list(tokens, at, end_of_digit_groups(tokens, end))
+  }
+
   is_reference = if end == at + 1 { is_serial_number(tokens, at) } else { is_code(tokens, at, end) }
   if is_reference { end } else { none }
 }
 
-fn is_labelled(tokens: Tokens, at: Int, end: Int) -> Bool {
+fn label_before(tokens: Tokens, at: Int) -> Int {
   var label = at - 1
   while label > at - 4 and is_filler(tokens, label) { label -= 1 }
+
+  label
+}
+
+fn is_labelled(tokens: Tokens, at: Int, end: Int) -> Bool {
+  label = label_before(tokens, at)
   if tokens.gap(at) == :paragraph or tokens.as_written(at) == "Rs" { return false }
   if tokens.is_among(label, firm_labels) { return true }
   is_account = tokens.lower(label) == "c" and tokens.lower(label - 1) == "/"
@@ -54,6 +63,20 @@ fn end_of_digit_groups(tokens: Tokens, from: Int) -> Int {
   while tokens.is_plain_digits(at) and tokens.is_near(at) and not tokens.is_unit(at + 1) { at += 1 }
 
   at
+}
+
+// A plural label covers each number of the same length, as in "nos. 4,471, 4,472 and 4,480".
+fn end_of_list(tokens: Tokens, first: Int, first_end: Int) -> Int {
+  var end = first_end
+  while tokens.lower(label_before(tokens, first)).ends_with("s")
+      and tokens.lower(end) is "," | "and" | "&" | "to"
+      and tokens.kind(end + 1) == :numeral
+      and tokens.lower(end + 1).size == tokens.lower(first).size
+      and not tokens.is_unit(end + 2) {
+    end = tokens.cluster_end(end + 1)
+  }
+
+  end
 }
 
 fn is_serial_number(tokens: Tokens, at: Int) -> Bool {

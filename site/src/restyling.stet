@@ -55,8 +55,15 @@ pub fn rewrites(reading: Reading, style: Style) -> List<Replacement> {
 fn rewrite(mention: Mention, style: Style) -> Replacement? {
   :sure(value) = mention.meaning else return none
 
-  // Below a lakh the styles are alike. Above it, a figure that shows neither is lacking its commas.
-  is_in_style = if mention.style is some(own) { own == style } else { value < Scale.lakh.paise() }
+  // A large amount that shows neither style is lacking its commas. Digits with no currency could be
+  // a reference after all, so they don't get any.
+  is_bare = mention.shape.form == :figures and not mention.shape.names_currency()
+  is_in_style = if mention.style is some(own) {
+    own == style
+  } else {
+    is_bare or value < Scale.lakh.paise()
+  }
+
   if is_in_style {
     none
   } else {

@@ -21,6 +21,7 @@ test "some things are never restyled" (style: Style) {
   text = each(
     "Ref: 12,50,000 of 15.01.2027",
     "UTR 1250000",
+    "448812 (Rupees Five Only)",
     "USD 2,500,000",
     "₹5000 or twelve hundred rupees",
     "₹12,50,00",

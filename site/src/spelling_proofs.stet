@@ -1,7 +1,7 @@
 // Every amount, written in any form and either style, is a phrase with exactly that value.
 import ./money { Paise, Scale, Style, too_many_paise }
 import ./numerals { Numeral }
-import ./phrases { Tally, Term, tallied }
+import ./phrases { Tally, Term, tallied, times }
 import ./spelling {
   in_crores, in_figures, in_millions, in_short, in_words, whole_crores, with_count, with_group,
   with_lakhs,
@@ -13,6 +13,10 @@ pub proof fn figures_keep_the_value(value: Paise, shows_zero_paise: Bool) {
 
 pub proof fn mixtures_keep_the_value(value: Paise, style: Style) {
   claim in_short(value, style).value() == value
+
+  if in_short(value, style).rupees is [:digits(count), :scale(scale)] {
+    prove times(count, scale.paise()) == value
+  }
 }
 
 pub proof fn words_keep_the_value(value: Paise, style: Style) {

@@ -42,28 +42,40 @@ const before_a_sum =
   word_list("of pay paid remit remitted credit credited debit debited amount sum total")
 
 pub fn subject_of(tokens: Tokens, wording: Wording, mention: Mention) -> Subject {
-  (whole, decimals) = tokens.lower(wording.number).cut('.')
-  is_figure = mention.shape.form == :figures
   if tokens.is_among(wording.from - 1, other_rupees) { return :foreign }
   if mention.shape.names_currency() {
-    // An exchange rate has four decimals. Three are likelier to be a point typed for a comma.
-    return if is_figure and (decimals else "").size == 4 { :rate } else { :rupees }
+    return if is_rate(wording) { :rate } else { :rupees }
   }
 
   if is_foreign(tokens, wording) { return :foreign }
-  if is_counting(tokens, wording.to) { return :count }
-  if not wording.phrase.paise.is_empty() or mention.shape.tail.has('/') { return :rupees }
-  if not is_figure {
-    return if is_large(tokens, wording, mention) { :rupees } else { :maybe_rupees }
+  if looks_like_money(tokens, wording, mention) {
+    return if is_counting(tokens, wording.to) { :count } else { :rupees }
   }
 
-  if whole.has(',') and mention.meaning is :sure(_) and not is_serial_list(whole) { return :rupees }
   is_announced = tokens.starts_line(wording.from) or tokens.is_among(wording.from - 1, before_a_sum)
-  if not tokens.is_plain_digits(wording.number) or is_announced and not is_year(whole) {
+  could_be_figure =
+    is_announced and tokens.lower(wording.to) == "(" and not is_year(tokens.lower(wording.number))
+  if could_be_figure or not tokens.is_plain_digits(wording.number) {
     :maybe_rupees
   } else {
     :bare_digits
   }
+}
+
+// An exchange rate has four decimals. Three are likelier to be a point typed for a comma.
+fn is_rate(wording: Wording) -> Bool {
+  wording.phrase.rupees is [:digits(numeral)] and numeral.places == 4
+}
+
+fn looks_like_money(tokens: Tokens, wording: Wording, mention: Mention) -> Bool {
+  if not wording.phrase.paise.is_empty() or mention.shape.tail.has('/') { return true }
+  if mention.shape.form != :figures { return is_large(tokens, wording, mention) }
+
+  // With odd commas, "12,50,00" is round enough to be a slip, while "3,7,12" is a list.
+  (whole, _) = tokens.lower(wording.number).cut('.')
+  whole.has(',')
+    and (mention.meaning is :sure(_) or whole.ends_with("00"))
+    and not is_serial_list(whole)
 }
 
 fn is_foreign(tokens: Tokens, wording: Wording) -> Bool {
@@ -102,5 +114,6 @@ fn is_large(tokens: Tokens, wording: Wording, mention: Mention) -> Bool {
 // "101,102,105" lists three things, and isn't a hundred and one million.
 fn is_serial_list(digits: Str) -> Bool {
   numbers = digits.split(',').list().filter_map(group => group.parse_digits(10))
-  numbers[0] >= 100 and every at in 1..numbers.size { 0 < numbers[at] - numbers[at - 1] <= 10 }
+  numbers.first() is some(100..=999)
+    and every at in 1..numbers.size { 0 < numbers[at] - numbers[at - 1] <= 10 }
 }
