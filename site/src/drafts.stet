@@ -69,7 +69,10 @@ pub fn Draft.follow(edit self, style: Style) {
 fn Draft.link_for(self, changed: Span, fresh: Span?) -> Link? {
   current = if @link is some(link) and link.edited.contains(changed) { @link } else { none }
   if current is not none and fresh is not none { return current }
-  link = @new_link(changed) else return current
+  link = @new_link(changed) else {
+    // After the caret jumps, an old link lasts only to let a half-typed amount be finished.
+    return if @edited_mention(try current)?.value() is none { current } else { none }
+  }
 
   // A pair that's still being typed for the first time may agree in passing, as "(₹500" does on its
   // way to "(₹5000)". That mustn't overwrite the half that was meant.
@@ -102,7 +105,8 @@ fn Draft.new_link(self, changed: Span) -> Link? {
   none
 }
 
-// This is none if another amount has been typed between the edited half and its partner.
+// This is none if the edited half has been cut in two, or another amount has been typed between it
+// and its partner.
 fn Draft.edited_mention(self, link: Link) -> Mention? {
   reading = Reading(@text)
   amounts = reading.entries
@@ -114,7 +118,9 @@ fn Draft.edited_mention(self, link: Link) -> Mention? {
     amounts
   }
 
-  if numbers.size > 1 and link.edited.start < link.partner.start { none } else { numbers.first() }
+  if numbers.size > 1 and link.edited.start < link.partner.start { return none }
+  mention = try numbers.first()
+  if max(mention.span.end, @caret) < link.edited.end { none } else { mention }
 }
 
 // Moves the edited figure's commas as its digits come and go.
@@ -122,27 +128,31 @@ fn Draft.regroup(edit self, style: Style) {
   link = @link else return
   figure = @edited_mention(link) else return
   if figure.shape.form != :figures or figure.value() is none or link.has_typed_comma { return }
-  start = figure.span.start + figure.shape.lead.size
-  size = Span { start, end: figure.span.end }.of_text(@text).bytes.skip(0, digits_and_commas)
-  span = Span { start, end: start + size }
+  span = whole_rupees(figure, @text)
   if not span.touches(@caret) or not link.edited.contains(span) { return }
 
-  text = grouped(span.of_text(@text).replace(",", ""), link.style else style).utf8_lossy()
-  digits_before_caret = @text.bytes[start..@caret].count(byte => byte != ',')
+  (text, caret) = regrouped(span.of_text(@text), @caret - span.start, link.style else style)
   @apply(Replacement { span, text })
-  @caret = start + after_digits(text, digits_before_caret)
+  @caret = span.start + caret
 }
 
 const digits_and_commas = ascii_set("0123456789,")
 
-fn after_digits(figure: Str, count: Int) -> Int {
-  var seen = 0
-  for at, byte in figure.bytes {
-    if seen == count { return at }
-    if byte != ',' { seen += 1 }
+fn whole_rupees(figure: Mention, letter: Str) -> Span {
+  start = figure.span.start + figure.shape.lead.size
+  Span { start, end: min(letter.bytes.skip(start, digits_and_commas), figure.span.end) }
+}
+
+// The caret stays after the same digit.
+fn regrouped(figure: Str, caret: Int, style: Style) -> (Text, Int) {
+  text = grouped(figure.replace(",", ""), style).utf8_lossy()
+  var digits_left = figure.bytes[..caret].count(byte => byte != ','), at = 0
+  while digits_left > 0 {
+    if text[at] != ',' { digits_left -= 1 }
+    at += 1
   }
 
-  figure.size
+  (text, at)
 }
 
 fn Draft.apply(edit self, change: Replacement) {

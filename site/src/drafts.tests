@@ -70,6 +70,19 @@ test "words typed beside a figure don't disturb its pair" {
   expect after("₹500 (five hundred)", "₹500", " plus ₹20") == "₹500 plus ₹20 (five hundred)"
 }
 
+test "cutting a half in two doesn't pass a part of its value to the other" {
+  expect after(pair, "Lakh", "\n\n").starts_with("Pay ₹12,50,000 (")
+  expect after(pair, "₹12,50", " ").ends_with("(Rupees Twelve Lakh Fifty Thousand Only) today.")
+}
+
+test "half-typed words can be finished after moving the caret" {
+  var draft = Draft(pair)
+  draft.press("Fifty", "<<<<<Forti")
+  draft.press("Twelve", "<<<<<en")
+  draft.press("Forti", "<y")
+  expect draft.text == "Pay ₹10,40,000 (Rupees Ten Lakh Forty Thousand Only) today."
+}
+
 test "each half can be edited in turn" {
   var draft = Draft(pair)
   draft.press("₹12", "<3")
