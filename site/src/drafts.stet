@@ -105,22 +105,30 @@ fn Draft.new_link(self, changed: Span) -> Link? {
   none
 }
 
-// This is none if the edited half has been cut in two, or another amount has been typed between it
-// and its partner.
+// This is none if the edited half has been cut in two, or has given way to some other amount.
 fn Draft.edited_mention(self, link: Link) -> Mention? {
   reading = Reading(@text)
-  amounts = reading.entries
-    .flat_map(entry => entry.halves())
-    .filter(half => half.span.overlaps(link.edited))
-  numbers = if amounts.is_empty() {
-    reading.maybes.filter(number => number.span.overlaps(link.edited))
+  numbers = numbers_in(reading, link.edited)
+  mention = try numbers.first()
+  is_cut = max(mention.span.end, @caret) < link.edited.end
+  is_displaced = if link.edited.start < link.partner.start {
+    numbers.size > 1
+  } else {
+    mention.span.start > link.edited.start
+      and not reading.entries.any(entry => entry.second == mention)
+  }
+
+  if is_cut or is_displaced { none } else { mention }
+}
+
+fn numbers_in(reading: Reading, span: Span) -> List<Mention> {
+  amounts =
+    reading.entries.flat_map(entry => entry.halves()).filter(half => half.span.overlaps(span))
+  if amounts.is_empty() {
+    reading.maybes.filter(number => number.span.overlaps(span))
   } else {
     amounts
   }
-
-  if numbers.size > 1 and link.edited.start < link.partner.start { return none }
-  mention = try numbers.first()
-  if max(mention.span.end, @caret) < link.edited.end { none } else { mention }
 }
 
 // Moves the edited figure's commas as its digits come and go.

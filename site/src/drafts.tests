@@ -83,6 +83,11 @@ test "half-typed words can be finished after moving the caret" {
   expect draft.text == "Pay ₹10,40,000 (Rupees Ten Lakh Forty Thousand Only) today."
 }
 
+test "a remark that replaces one half isn't followed" {
+  expect after("Rupees Ten Only (₹10)", "₹10", "<<<plus a fee of ₹2")
+    == "Rupees Ten Only (plus a fee of ₹2)"
+}
+
 test "each half can be edited in turn" {
   var draft = Draft(pair)
   draft.press("₹12", "<3")

@@ -78,7 +78,8 @@ pub fn restyle(style: Style) {
   step_to(Version { text: restyled, style, caret: position })
   if restyling.rewrites(@reading, style).first() is some(left) {
     toasts.show(
-      "“{left.span.of_text(@text)}” wasn't restyled, since it would then read differently. Put “₹” or “Rupees” before it and its neighbors.",
+      "“{left.span.of_text(@text)}” wasn't restyled, since it would then read differently. "
+        + "Put “₹” or “Rupees” before it and its neighbors.",
       kind: :warning,
       duration: 12s,
     )
