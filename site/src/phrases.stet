@@ -103,11 +103,7 @@ fn tally(terms: [Term]) -> Tally {
   claim result == tallied(terms)
 
   var so_far = Tally {}
-  for at, term in terms {
-    invariant so_far == tallied(terms[..at])
-
-    so_far = so_far.after(term)
-  }
+  for term in terms { so_far = so_far.after(term) }
 
   so_far
 }

@@ -79,6 +79,7 @@ proof fn lakhs_add_up(terms: List<Term>, count: Int) {
 
   group_adds_up(terms, count / 100_000, :lakh)
   if with_group(terms, count / 100_000, :lakh) returns lakhs {
+    // The thousands fit under the ceiling that the lakhs left.
     group_adds_up(lakhs, count / 1000 % 100, :thousand)
     if with_group(lakhs, count / 1000 % 100, :thousand) returns thousands {
       count_adds_up(thousands, count % 1000)
