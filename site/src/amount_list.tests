@@ -31,6 +31,15 @@ test "an amount that's written once can be given its other form" {
   expect tab.texts(css(".verdict")) == ["Pair agrees", "Pair agrees"]
 }
 
+test "what's added is in the letter's style" {
+  tab = open_with("Pay 2.5 crore, less ten lakh.")
+  tab.click(style_switch)
+  tab.click("Add words for 25 million")
+  tab.click("Add figure for one million")
+  expect tab.value("Letter")
+    == "Pay 25 million (Rupees Twenty-Five Million Only), less one million (₹1,000,000)."
+}
+
 test "the list and the caret follow each other" {
   tab = open_with("₹5, ₹6 and ₹7")
   press_from_end(tab, 7, [])

@@ -29,6 +29,10 @@ test "the question outlasts a change of style" {
   tab = open_with(disputed)
   tab.click(style_switch)
   expect tab.texts(css(".choice strong")) == ["₹125,000", "₹1,250,000"]
+  expect tab.texts(css(".choice small")) == [
+    "Rupees One Hundred Twenty-Five Thousand Only",
+    "Rupees One Million Two Hundred Fifty Thousand Only",
+  ]
 }
 
 test "a pair pasted over one that differs only in its figure is asked about" {

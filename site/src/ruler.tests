@@ -27,3 +27,9 @@ test "it takes no side in a pair that disagrees" {
   tab = open_with("₹5 (six)")
   expect tab.texts(css(".ruler p")) == ["The amount at the cursor has no clear value yet."]
 }
+
+test "a point comes before the paise, and commas between the other groups" {
+  tab = open_with("₹1,234.50")
+  expect tab.texts(css(".style-indian [data-separator=',']")) == ["1"]
+  expect tab.texts(css(".style-indian [data-separator='.']")) == ["2 3 4"]
+}
