@@ -53,3 +53,20 @@ test "an empty letter says what to write" {
   tab = open_with("")
   expect tab.has_text(css(".margin"), "None yet.")
 }
+
+test "a labelled pair is one amount, whose words follow its figure" {
+  words = "\nAmount payable (in words): Rupees Five Lakh Only"
+  tab = open_with("Total: Rs. 5,00,000{words}")
+  expect tab.texts(css(".amounts .value")) == ["₹5,00,000"]
+  expect tab.texts(css(".verdict")) == ["Pair agrees"]
+  press_from_end(tab, words.size, ["0"])
+  expect tab.value("Letter")
+    == "Total: Rs. 50,00,000\nAmount payable (in words): Rupees Fifty Lakh Only"
+}
+
+test "a cheque's number isn't the figure for the words below it" {
+  tab = open_with("Cheque No. 500123\nAmount in words: Rupees Five Lakh Only")
+  expect tab.texts(css(".summary")) == ["1 amount, no questions"]
+  expect tab.texts(css(".amounts .value")) == ["₹5,00,000"]
+  expect tab.texts(css(".asides li")) == ["Reference 500123"]
+}

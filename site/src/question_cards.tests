@@ -64,3 +64,38 @@ test "half-typed words are asked about only after a pause" {
   tab.press("y")
   expect tab.value("Letter") == "₹60 (Rupees Sixty Only)"
 }
+
+test "a labelled pair on two lines is asked about, and the answer leaves its labels" {
+  letter = "Net amount: Rs. 50,00,000\nNet amount in words: Rupees Five Lakh Only"
+  tab = open_with(letter)
+  expect tab.value("Letter") == letter
+  expect tab.texts(css(".summary")) == ["1 question to answer"]
+  expect tab.texts(css(".choice strong")) == ["₹50,00,000", "₹5,00,000"]
+  tab.click(css(".choice", showing: "Keep the figure"))
+  expect tab.value("Letter")
+    == "Net amount: Rs. 50,00,000\nNet amount in words: Rupees Fifty Lakh Only"
+}
+
+test "digits with no commas after 'in figures' are asked about" {
+  tab = open_with("Amount in words: Rupees Five Lakh Only\nAmount in figures: 5000000")
+  expect tab.texts(css(".summary")) == ["1 question to answer"]
+  expect tab.texts(css(".choice strong")) == ["₹5,00,000", "₹50,00,000"]
+}
+
+test "'Paise Nil' disagrees with one paisa, and agrees with none" {
+  tab = open_with("Rs. 5,00,000.01 (Rupees Five Lakh and Paise Nil Only)")
+  expect tab.texts(css(".summary")) == ["1 question to answer"]
+  expect tab.texts(css(".choice strong")) == ["₹5,00,000.01", "₹5,00,000"]
+  tab.click(css(".choice", showing: "Keep the words"))
+  expect tab.value("Letter") == "Rs. 5,00,000.00 (Rupees Five Lakh and Paise Nil Only)"
+  expect tab.texts(css(".verdict")) == ["Pair agrees"]
+}
+
+test "once 'Cr' is known to be a credit, the pair is asked about" {
+  tab = open_with("Rs. 50,00,000.00 Cr (Rupees Five Lakh Only)")
+  tab.click(css(".choice", showing: "credit"))
+  expect tab.texts(css(".choice strong")) == ["₹50,00,000", "₹5,00,000"]
+  wait(1s)
+  tab.click(css(".choice", showing: "Keep the words"))
+  expect tab.value("Letter") == "Rs. 5,00,000.00 credit (Rupees Five Lakh Only)"
+}
