@@ -1,5 +1,11 @@
+import ./drafts { Draft }
 import ./entries { Verdict }
+import ./money { Paise, Style }
+import ./questions { question_about }
 import ./reading { Reading }
+import ./replacements { replace_all }
+import ./restyling { Piece, restyle, rewrites, substance }
+import ./writing { as_figure, as_words }
 
 fn verdicts(text: Str) -> List<Verdict> { Reading(text).entries.map(entry => entry.verdict()) }
 
@@ -41,4 +47,113 @@ test "'Paise Nil', a colon or a 'Dr.' doesn't hide a pair" {
     "Rs. 50,00,000 Dr. (Rupees Five Lakh Only)",
   )
   expect verdicts(text) == [:disputed(50_00_000_00, 5_00_000_00)]
+}
+
+// The ways of laying out a pair that README.md gives. FIGURE, DIGITS and WORDS stand for its
+// halves, and NAME for a label's other words.
+const layouts: List<Text> = [
+  "FIGURE (WORDS)",
+  "FIGURE Dr (WORDS)",
+  "FIGURE Dr. (WORDS)",
+  "FIGURE debit (WORDS)",
+  "FIGURE credit [WORDS]",
+  "Net amount: FIGURE\nNAME in words: WORDS",
+  "Total: FIGURE\nNAME (in words): WORDS",
+  "FIGURE is due in two parts by 15/01/2027.\nNAME In Words - WORDS",
+  "FIGURE; NAME in words:\nWORDS",
+  "FIGURE (being the NAME in words: WORDS)",
+  "NAME in figures: FIGURE\nNAME in words: WORDS",
+  "NAME in words: WORDS\nNAME [in figures]: FIGURE",
+  "NAME in words: WORDS\nNAME in figures: DIGITS",
+  "NAME (in figures): DIGITS\nNAME (in words): WORDS",
+  "Amount: DIGITS (WORDS)",
+  "Amount: DIGITS Dr. (WORDS)",
+  "Amount DIGITS\nNAME in words: WORDS",
+]
+
+const label_parts: List<Text> = [
+  "Net amount", "Total", "Rs.", "Rupees", "(INR)", "payable to you after set-off", "for March 2027",
+  "under invoice no. 4471", "with 18% GST", "at 7.5 per cent", "of this cheque", "in two parts",
+]
+
+const ways_to_say_no_paise: List<Text> = ["", " and Paise Nil", " Paise Nil", " and Nil Paise"]
+
+type Picks = List<u8> where it.size <= 4
+data Manner { name: Picks, has_colon: Bool, no_paise: u8, style: Style }
+
+fn Manner.letter(self, layout: Str, figure: Paise, words: Paise) -> Text {
+  var written = as_words(words, @style)
+  if @has_colon { written = written.replace("Rupees", "Rupees:") }
+  if words % 100 == 0 {
+    written = written.replace(
+      " Only",
+      ways_to_say_no_paise[@no_paise % ways_to_say_no_paise.size] + " Only",
+    )
+  }
+
+  name = @name.map(pick => label_parts[pick % label_parts.size]).join(" ")
+  layout
+    .replace("NAME", name)
+    .replace("FIGURE", as_figure(figure, @style).replace("₹", "Rs. "))
+    .replace("DIGITS", as_figure(figure, @style).replace("₹", "").replace(",", ""))
+    .replace("WORDS", written)
+}
+
+// All of a letter but the halves of its amounts.
+fn surroundings(letter: Str) -> List<Piece> {
+  substance(letter).filter(piece => piece is :words(_))
+}
+
+test "a pair in any layout gives both values, which restyling keeps and either answer settles" (
+  manner: Manner,
+  one: u32,
+  other: u32,
+) {
+  set_time_limit(120s)
+  words = Int(one) * 100
+  for layout in layouts {
+    expect verdicts(manner.letter(layout, words, words)) == [:agreed(words)]
+    for figure in [words + 1, words * 10, Int(other) * 100].filter(value => value != words) {
+      letter = manner.letter(layout, figure, words)
+      is_figure_first = not layout.starts_with("NAME in words")
+      (first, second) = if is_figure_first { (figure, words) } else { (words, figure) }
+      expect (letter, verdicts(letter)) == (letter, [:disputed(first, second)])
+      for style in Style.all {
+        restyled = restyle(letter, style)
+        expect verdicts(restyled) == [:disputed(first, second)]
+        expect rewrites(Reading(restyled), style) == []
+      }
+
+      question =
+        question_about(Reading(letter).entries[0], letter, manner.style) else panic("no question")
+      for choice in question.choices {
+        answered = replace_all(letter, choice.changes)
+        expect verdicts(answered) is [:agreed(value)] and value == choice.value
+        expect surroundings(answered) == surroundings(letter)
+      }
+    }
+  }
+}
+
+fn typed(letter: Str, at: Int, keys: Str, style: Style) -> Text {
+  var draft = Draft(letter, at)
+  for key in keys.chars {
+    text = "{draft.text[..draft.caret]}{key}{draft.text[draft.caret..]}"
+    draft.take_key(text, draft.caret + 1, style)
+    draft.follow(style)
+  }
+
+  draft.text
+}
+
+test "in any layout each half follows the other, and nothing around them changes" (manner: Manner) {
+  set_time_limit(120s)
+  for layout in layouts {
+    letter = manner.letter(layout, 6_000_00, 6_000_00)
+    for (place, keys) in [("000", "0"), ("Six", "ty")] {
+      after = typed(letter, letter.cut_text(place).0.size + place.size, keys, manner.style)
+      expect (after, verdicts(after)) == (after, [:agreed(60_000_00)])
+      expect surroundings(after) == surroundings(letter)
+    }
+  }
 }
