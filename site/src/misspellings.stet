@@ -29,7 +29,8 @@ fn formal_words_end(tokens: Tokens, from: Int) -> Int? {
 }
 
 fn is_unknown(tokens: Tokens, at: Int) -> Bool {
-  tokens.kind(at) == :word and not tokens.is_among(at, linking_words)
+  is_zero_paise = tokens.lower(at) is "no" | "nil" and tokens.kind(at + 1) == :paise
+  tokens.kind(at) == :word and not tokens.is_among(at, linking_words) and not is_zero_paise
 }
 
 // These are spelled well but aren't read, and "two point five crore" mustn't pass for five crore.

@@ -45,6 +45,7 @@ test "a reference or a date is never the figure for the words after it" {
 }
 
 expect verdicts("₹1,2500 (Rupees Twelve Thousand Five Hundred Only)") is [:doubtful(_)]
+expect verdicts("₹500 (Rupees Five Hundred Nil Paise Only)") == [:agreed(500_00)]
 expect verdicts("") == []
 
 // The text of the one amount in doubt, and the reason.

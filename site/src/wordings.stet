@@ -153,8 +153,16 @@ fn paise_clause(tokens: Tokens, from: Int) -> (List<Int>, Int)? {
 }
 
 fn paise_first_at(tokens: Tokens, at: Int) -> (List<Int>, Int)? {
-  if tokens.kind(at) != :paise or not tokens.is_count(at + 1) { return none }
+  if tokens.kind(at) != :paise { return none }
   if tokens.starts_line(at + 1) and not follows_joint(tokens, at) { return none }
+
+  // In "fifty paise nil balance", the nil belongs to the word after it.
+  is_before_word = tokens.kind(at + 2) == :word and tokens.is_near(at + 2)
+  if tokens.lower(at + 1) == "nil" and (follows_joint(tokens, at) or not is_before_word) {
+    return ([], at + 2)
+  }
+
+  if not tokens.is_count(at + 1) { return none }
   run = number_run(tokens, at + 1)
   end = run[run.size - 1] + 1
   if run.all(part => tokens.is_count(part)) { (run, end) } else { none }

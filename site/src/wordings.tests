@@ -31,6 +31,9 @@ test "an amount is read whole, however it's written" {
     ("Rupees Five Hundred Fifty Paise Twenty Only", 550_20),
     ("Rupees Five Hundred and 05/100 Only", 500_05),
     ("Five Hundred Rupees and No Paise Only", 500_00),
+    ("Rupees Five Hundred Fifty and Paise Nil Only", 550_00),
+    ("Rupees Five Hundred Fifty Paise Nil Only", 550_00),
+    ("Rupees Five Hundred and Paise Nil", 500_00),
     ("Rs: 500", 500_00),
     ("seventy-five paise", 75),
   )
@@ -47,6 +50,7 @@ test "an amount stops where the sentence moves on" {
     ("₹5 lakh\n2. Fees", "₹5 lakh"),
     ("₹5 lakh 15 days later", "₹5 lakh"),
     ("five lakh and two copies", "five lakh"),
+    ("fifty paise nil balance", "fifty paise"),
     ("a five lakh one-time fee", "five lakh"),
     ("five hundred rupees two days later", "five hundred rupees"),
     ("12,500 Rupees Twelve Thousand Five Hundred Only", "12,500"),
