@@ -20,6 +20,7 @@ pub data Reading {
 
 pub fn Reading.new(text: Str) -> Reading {
   var tokens = Tokens(text)
+  tokens.drop_colons_after_rupees()
   var asides = shield(edit tokens)
   mark_misspellings(edit tokens)
   numbers = find_numbers(tokens)

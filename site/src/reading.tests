@@ -100,3 +100,22 @@ test "the number of the next row isn't the figure for these words" {
 }
 
 expect doubt("12,50,00 was paid") == (Text("12,50,00"), Doubt.commas(1_25_000_00))
+
+test "a colon after 'Rupees' changes nothing" {
+  text = each(
+    "₹500 (Rupees Five Hundred Only)",
+    "₹500 (Rupees Hundred Only)",
+    "500 Rupees Five Hundred Only",
+    "Invoice 4471 Rupees Five Hundred Only",
+    "Rupees 1250000000",
+    "Rupees 5L",
+    "Sri Lankan Rupees 5 lakh",
+  )
+  expect verdicts(text.replace("Rupees ", each("Rupees: ", "Rupees:", "Rupees : ")))
+    == verdicts(text)
+}
+
+expect doubt("₹50 (Rupees: Fivty Only)") == (Text("Rupees: Fivty Only"), Doubt.flaw(:garbled))
+
+expect verdicts("We sent five lakh rupees: only ₹200 is left")
+  == [:alone(5_00_000_00), :alone(200_00)]

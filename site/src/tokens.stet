@@ -45,9 +45,26 @@ pub fn Tokens.new(text: Str) -> Tokens {
     rest = ahead[piece.size..]
   }
 
-  for at in 0..tokens.all.size { tokens.all[at].kind = tokens.meaning(at) }
-
+  tokens.find_meanings()
   tokens
+}
+
+// "Rupees: Five Lakh" reads as if its colon were a space, so no other rule has to allow for one.
+// The colon in "five lakh rupees: ..." stays, since it ends a clause.
+pub fn Tokens.drop_colons_after_rupees(edit self) {
+  var colons = Set<Int>()
+  for at in 0..@all.size - 1 {
+    if @lower(at) != ":" or @kind(at - 1) != :rupees { continue }
+    if @as_written(at - 1) is "rupees" | "rupee" and @term(at - 2) is not none { continue }
+    _ = colons.add(@token(at).span.start)
+    if @is_glued(at + 1) { @all[at + 1].gap = :space }
+  }
+
+  if colons.is_empty() { return }
+  @all.retain(token => not colons.has(token.span.start))
+
+  // Only now does the "L" of "Rupees: 5L" follow a rupee figure.
+  @find_meanings()
 }
 
 pub fn Tokens.token(self, at: Int) -> read Token {
@@ -125,6 +142,10 @@ pub fn Tokens.cluster_end(self, from: Int) -> Int {
 // The text from the token at `from` up to, but not including, the one at `to`.
 pub fn Tokens.span(self, from: Int, to: Int) -> Span {
   Span { start: @token(from).span.start, end: @token(to - 1).span.end }
+}
+
+fn Tokens.find_meanings(edit self) {
+  for at in 0..@all.size { @all[at].kind = @meaning(at) }
 }
 
 fn Tokens.meaning(self, at: Int) -> Kind {
