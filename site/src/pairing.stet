@@ -43,10 +43,8 @@ fn bond_after(tokens: Tokens, numbers: [Found], at: Int) -> Bond {
     return if depth == 1 { :bracketed } else { :announced }
   }
 
-  if not words.is_empty() or tokens.all[from..=to].any(token => token.gap == :paragraph) {
-    return :loose
-  }
-
+  has_words = not words.is_empty() and not has_only_debit_or_credit(tokens, first, second)
+  if has_words or tokens.all[from..=to].any(token => token.gap == :paragraph) { return :loose }
   if depth == 1 and fills_brackets(tokens, second) { return :bracketed }
   is_punctuation =
     between.all(token => token.lower is "," | ":" | "-" | "–" | "—" | "=" | "/" | "|")
@@ -68,6 +66,15 @@ fn could_be_halves(first: Found, second: Found) -> Bool {
       first.mention.value() == second.mention.value()
     else => false
   }
+}
+
+// "₹500 Dr. (five hundred)" is a pair, while "₹5 lakh credit (₹2 lakh)" compares two periods.
+fn has_only_debit_or_credit(tokens: Tokens, first: Found, second: Found) -> Bool {
+  first.mention.shape.form != second.mention.shape.form
+    and tokens.lower(second.wording.from - 1) is "(" | "["
+    and every at in tokens.after_debit_or_credit(first.wording.to)..second.wording.from {
+      tokens.kind(at) == :symbol
+    }
 }
 
 // "(two lakh by NEFT and the rest by cheque)" only begins with an amount.

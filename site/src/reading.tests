@@ -119,3 +119,25 @@ expect doubt("₹50 (Rupees: Fivty Only)") == (Text("Rupees: Fivty Only"), Doubt
 
 expect verdicts("We sent five lakh rupees: only ₹200 is left")
   == [:alone(5_00_000_00), :alone(200_00)]
+
+test "a word for debit or credit doesn't part a figure from its words" {
+  figure = each(
+    "₹5,000 DR",
+    "₹5,000/- Cr.",
+    "₹5,000 credit.",
+    "₹5,000, debit",
+    "₹5,000 (Dr.)",
+    "a sum of 5000 debit",
+    "₹5 thousand Dr",
+  )
+  expect verdicts("{figure} (Rupees Five Hundred Only)") == [:disputed(5_000_00, 500_00)]
+}
+
+test "nor does it join two amounts" {
+  text = each(
+    "₹5 lakh credit (₹2 lakh)",
+    "₹5,00,000 (credit two lakh)",
+    "₹5,00,000 to Dr. Rao (two lakh)",
+  )
+  expect verdicts(text) == [:alone(5_00_000_00), :alone(2_00_000_00)]
+}

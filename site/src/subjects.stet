@@ -53,8 +53,8 @@ pub fn subject_of(tokens: Tokens, wording: Wording, mention: Mention) -> Subject
   }
 
   is_announced = tokens.starts_line(wording.from) or tokens.is_among(wording.from - 1, before_a_sum)
-  could_be_figure =
-    is_announced and tokens.lower(wording.to) == "(" and not is_year(tokens.lower(wording.number))
+  is_before_bracket = tokens.lower(tokens.after_debit_or_credit(wording.to)) == "("
+  could_be_figure = is_announced and is_before_bracket and not is_year(tokens.lower(wording.number))
   if could_be_figure or not tokens.is_plain_digits(wording.number) {
     :maybe_rupees
   } else {

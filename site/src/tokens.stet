@@ -121,6 +121,13 @@ pub fn Tokens.is_hundredths(self, at: Int) -> Bool {
     and @lower(at + 2) == "100"
 }
 
+// Steps over the word that says which side of an account a figure is on, as in "₹500 Dr."
+pub fn Tokens.after_debit_or_credit(self, from: Int) -> Int {
+  at = if @kind(from) == :symbol { from + 1 } else { from }
+  if @lower(at) is not "dr" | "cr" | "debit" | "credit" { return from }
+  if @lower(at + 1) == "." { at + 2 } else { at + 1 }
+}
+
 // Where a run of letters and digits with no blanks in it ends, as in SETT/2027/00125 or 14:30.
 pub fn Tokens.cluster_end(self, from: Int) -> Int {
   var at = from + 1
