@@ -1,6 +1,7 @@
 // Decides which neighbors are two ways of writing one amount.
 import ./entries { Entry }
 import ./finding { Found }
+import ./labels { form_label_before, is_within_reach }
 import ./tokens { Tokens }
 
 // How firmly the text between two amounts ties them together, from the weakest up.
@@ -14,14 +15,23 @@ const announcements: List<Text> = [
 const longest_joiner = 10
 
 pub fn pair_up(tokens: Tokens, numbers: [Found]) -> List<Entry> {
-  var entries = List<Entry>(), at = 0
+  // The numbers from `unpaired` up to `at` have no partner so far.
+  var entries = List<Entry>(), unpaired = 0, at = 0
   while at < numbers.size {
+    found = numbers[at]
     bond = bond_after(tokens, numbers, at)
-    if bond != :loose and Int(bond) >= Int(bond_after(tokens, numbers, at + 1)) {
-      entries.push(Entry { first: numbers[at].mention, second: numbers[at + 1].mention })
+    if bond != :bracketed
+        and partner_by_label(tokens, numbers[unpaired..at], found) is some(first) {
+      if first.subject == :rupees { _ = entries.pop() }
+      entries.push(Entry { first: first.mention, second: found.mention })
+      at += 1
+      unpaired = at
+    } else if bond != :loose and Int(bond) >= Int(bond_after(tokens, numbers, at + 1)) {
+      entries.push(Entry { first: found.mention, second: numbers[at + 1].mention })
       at += 2
+      unpaired = at
     } else {
-      if numbers[at].subject == :rupees { entries.push(Entry { first: numbers[at].mention }) }
+      if found.subject == :rupees { entries.push(Entry { first: found.mention }) }
       at += 1
     }
   }
@@ -29,18 +39,61 @@ pub fn pair_up(tokens: Tokens, numbers: [Found]) -> List<Entry> {
   entries
 }
 
+// A label that ends in "in words" or "in figures" refers to the last amount before it. Other
+// numbers may come between them, even in the label itself, as in "Total with 18% GST in words".
+fn partner_by_label(tokens: Tokens, unpaired: [Found], second: Found) -> Found? {
+  label = try form_label_before(tokens, second.wording.from)
+  amount = unpaired.last_where(found => is_amount(tokens, found))
+  fits = amount is some(first) and can_be_restated(tokens, first, second, label)
+
+  // The "500.50" of "Total: 500.50" isn't money by itself, so it gives way to a number that is,
+  // unless it has the very same value.
+  nearest = try unpaired.last()
+  could_be_nearest = can_be_restated(tokens, nearest, second, label)
+    and (tokens.starts_line(nearest.wording.to) or is_announced(tokens, nearest, second))
+  if could_be_nearest and (not fits or nearest.mention.value() == second.mention.value()) {
+    return nearest
+  }
+
+  if fits { amount } else { none }
+}
+
+fn is_amount(tokens: Tokens, found: Found) -> Bool {
+  found.subject == :rupees or form_label_before(tokens, found.wording.from) is not none
+}
+
+fn can_be_restated(tokens: Tokens, first: Found, second: Found, label: Int) -> Bool {
+  is_other_form = first.mention.shape.form != second.mention.shape.form
+  could_be_halves(first, second)
+    and (is_announced(tokens, first, second)
+      or is_other_form and is_within_reach(tokens, first.wording.to, label))
+}
+
+fn is_announced(tokens: Tokens, first: Found, second: Found) -> Bool {
+  joining_words(tokens, first, second) is some(words) and announcements.has(words)
+}
+
+// This is none if there are many, or if a date or a reference is among them.
+fn joining_words(tokens: Tokens, first: Found, second: Found) -> Text? {
+  between = tokens.all[first.wording.to..second.wording.from]
+  if between.size > longest_joiner or between.any(token => token.kind == :shielded) { return none }
+  between.filter(token => token.kind != :symbol).map(token => token.lower).join(" ")
+}
+
 fn bond_after(tokens: Tokens, numbers: [Found], at: Int) -> Bond {
   [first, second, ..] = numbers[at..] else return :loose
   (from, to) = (first.wording.to, second.wording.from)
-  if not could_be_halves(first, second) or to - from > longest_joiner { return :loose }
-  if tokens.all[from..=to].any(token => token.kind == :shielded) { return :loose }
+  if not could_be_halves(first, second) { return :loose }
+  words = joining_words(tokens, first, second) else return :loose
 
   between = tokens.all[from..to]
-  words = between.filter(token => token.kind != :symbol).map(token => token.lower).join(" ")
   depth = between.count(token => token.lower is "(" | "[")
     - between.count(token => token.lower is ")" | "]")
+  is_same_line = not any each in from..=to { tokens.starts_line(each) }
   if announcements.has(words) {
-    return if depth == 1 { :bracketed } else { :announced }
+    // A label never takes an amount from its partner, so it's left to `partner_by_label`.
+    is_label = form_label_before(tokens, to) is not none and not (depth == 1 and is_same_line)
+    return if is_label { :loose } else if depth == 1 { :bracketed } else { :announced }
   }
 
   has_words = not words.is_empty() and not has_only_debit_or_credit(tokens, first, second)
@@ -48,7 +101,6 @@ fn bond_after(tokens: Tokens, numbers: [Found], at: Int) -> Bond {
   if depth == 1 and fills_brackets(tokens, second) { return :bracketed }
   is_punctuation =
     between.all(token => token.lower is "," | ":" | "-" | "–" | "—" | "=" | "/" | "|")
-  is_same_line = not any each in from..=to { tokens.starts_line(each) }
   if is_punctuation and (is_formal(first) and is_same_line or is_formal(second)) {
     :adjacent
   } else {

@@ -34,6 +34,49 @@ test "a label doesn't take an amount that has a partner" {
     == [:agreed(500_00), :agreed(5_00_000_00)]
 }
 
+test "a label's other words don't matter, even if they have numbers in them" {
+  name =
+    each("Instalment two", "Tranche 2.1", "Total for 2026-27 under invoice 4471, with 18% GST,")
+  expect verdicts("₹500\n{name} in words: two hundred") == [:disputed(500_00, 200_00)]
+  expect verdicts("Rupees Five Hundred\n{name} in figures: ₹200") == [:disputed(500_00, 200_00)]
+}
+
+test "a label takes only an amount that's near, and in the other form" {
+  text = each(
+    "₹500\nThank you.\nNet amount in words: Rupees Two Hundred Only",
+    "₹500\n\nNet amount in words: Rupees Two Hundred Only",
+    "₹500\nNet amount in figures: ₹200",
+    "Rupees Five Hundred Only\nNet amount in words: Rupees Two Hundred Only",
+    "₹500 must be written in words. Rupees Two Hundred Only is the fee.",
+  )
+  expect verdicts(text) == [:alone(500_00), :alone(200_00)]
+}
+
+test "a label takes the amount just before it, and no earlier one" {
+  expect verdicts("₹5 and ₹6\nNet in words: Rupees Five Only")
+    == [:alone(5_00), :disputed(6_00, 5_00)]
+  expect verdicts("₹5 and six rupees\nNet in words: Rupees Five Only")
+    == [:alone(5_00), :alone(6_00), :alone(5_00)]
+  expect verdicts("₹5 and ₹6 (six)\nNet in words: Rupees Five Only")
+    == [:alone(5_00), :agreed(6_00), :alone(5_00)]
+}
+
+test "labelled words stay with a figure in their brackets, but not with one that's only beside them" {
+  expect verdicts("₹5\nNet in words: Rupees Six Only (₹6)") == [:alone(5_00), :agreed(6_00)]
+  expect verdicts("₹5\nNet in words: Rupees Six Only, ₹2 being tax")
+    == [:disputed(5_00, 6_00), :alone(2_00)]
+}
+
+test "a number with no currency is taken if it agrees, or if there's no amount to take" {
+  words = "\nNet in words: Rupees Six Only"
+  expect verdicts("Total: 6.50{words}") == [:disputed(6_50, 6_00)]
+  expect verdicts("Fee ₹5, total 6.00{words}") == [:alone(5_00), :agreed(6_00)]
+  expect verdicts("₹5 at 83.25{words}") == [:disputed(5_00, 6_00)]
+  expect verdicts("Interest at 7.5% applies{words}") == [:alone(6_00)]
+}
+
+expect verdicts("₹500\n\nAmount in words: two hundred") == [:disputed(500_00, 200_00)]
+
 test "digits after an amount's label pair with words that disagree" {
   expect verdicts("Amount: 5000000 (Rupees Five Lakh Only)")
     == [:disputed(50_00_000_00, 5_00_000_00)]

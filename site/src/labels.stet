@@ -1,0 +1,36 @@
+// Labels that announce an amount, such as "Net amount (in words):".
+import ./tokens { Tokens }
+
+// Where the "in" is, if a label that ends in "in words" or "in figures" comes just before this
+// token.
+pub fn form_label_before(tokens: Tokens, at: Int) -> Int? {
+  last = try last_label_word(tokens, at)
+  if tokens.lower(last) is "words" | "figures" and tokens.lower(last - 1) == "in" {
+    last - 1
+  } else {
+    none
+  }
+}
+
+// Whether an amount that stops at `end` is on the same line as the label, or on the line above.
+pub fn is_within_reach(tokens: Tokens, end: Int, label: Int) -> Bool {
+  var lines = 0
+  for at in reverse end..=label {
+    if tokens.starts_line(at) { lines += 1 }
+    if lines > 1 or tokens.gap(at) == :paragraph { return false }
+  }
+
+  true
+}
+
+// Steps back over punctuation, dotted lines and a "(Rs.)", but not into the sentence before.
+fn last_label_word(tokens: Tokens, from: Int) -> Int? {
+  for at in reverse 0..from {
+    is_full_stop =
+      tokens.lower(at) == "." and tokens.kind(at - 1) == :word and tokens.kind(at + 1) != :symbol
+    if is_full_stop or tokens.gap(at + 1) == :paragraph { break }
+    if tokens.kind(at) is not :symbol | :rupee_sign | :rupees { return at }
+  }
+
+  none
+}
