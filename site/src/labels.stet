@@ -12,6 +12,15 @@ pub fn form_label_before(tokens: Tokens, at: Int) -> Int? {
   }
 }
 
+// Whether a label that ends in "amount" or "in figures" comes just before this token.
+pub fn follows_figure_label(tokens: Tokens, at: Int) -> Bool {
+  // The "1" under a heading of "Amount" numbers the first row.
+  if tokens.starts_line(at) and tokens.lower(at).size <= 2 { return false }
+  last = last_label_word(tokens, at) else return false
+  tokens.lower(last) == "amount"
+    or tokens.lower(last) == "figures" and tokens.lower(last - 1) == "in"
+}
+
 // Whether an amount that stops at `end` is on the same line as the label, or on the line above.
 pub fn is_within_reach(tokens: Tokens, end: Int, label: Int) -> Bool {
   var lines = 0

@@ -59,7 +59,8 @@ fn partner_by_label(tokens: Tokens, unpaired: [Found], second: Found) -> Found? 
 }
 
 fn is_amount(tokens: Tokens, found: Found) -> Bool {
-  found.subject == :rupees or form_label_before(tokens, found.wording.from) is not none
+  found.subject is :rupees | :labelled_digits
+    or form_label_before(tokens, found.wording.from) is not none
 }
 
 fn can_be_restated(tokens: Tokens, first: Found, second: Found, label: Int) -> Bool {
@@ -113,7 +114,8 @@ fn could_be_halves(first: Found, second: Found) -> Bool {
   form = first.mention.shape.form
   if form == second.mention.shape.form and form != :mixture { return false }
   match (first.subject, second.subject) {
-    (:rupees, :rupees | :maybe_rupees) | (:maybe_rupees, :rupees) => true
+    (:rupees | :labelled_digits, :rupees | :labelled_digits | :maybe_rupees) => true
+    (:maybe_rupees, :rupees | :labelled_digits) => true
     (:rupees, :bare_digits) | (:bare_digits, :rupees) =>
       first.mention.value() == second.mention.value()
     else => false

@@ -82,6 +82,34 @@ test "digits after an amount's label pair with words that disagree" {
     == [:disputed(50_00_000_00, 5_00_000_00)]
 }
 
+test "the label makes a figure of digits that would pass for a year or a reference" {
+  (digits, value) = each(("2027", 2_027_00), ("125000000", 12_50_00_000_00), ("00500", 500_00))
+  label = each("Amount: ", "Net amount ", "Amount-", "Total (in figures):\n", "Amount (Rs.) ..... ")
+  words = each(" (Rupees Six Only)", " (six)", " Rupees Six Only", "\nIn words: Six Only")
+  expect verdicts(label + digits + words) == [:disputed(value, 6_00)]
+}
+
+test "no label makes money of a reference or a date" (number: u32, manner: Manner) {
+  words = as_words(Int(number) * 100, manner.style)
+  for aside in [
+    "Cheque No. {number}", "Amount ref: {number}", "Amount #{number}", "Invoice {number}",
+    "Cheque No. in figures: {number}", "Account number (in figures): {number}",
+    "Amount: SETT/{number}", "Amount: 15/01/2027", "Date in figures: 15.01.2027",
+  ] {
+    for letter in [
+      "{aside} ({words})",
+      "{aside}\n{manner.label()} in words: {words}",
+      "Net amount in words: {words}\n{aside}",
+    ] {
+      expect (letter, verdicts(letter)) == (letter, [:alone(Int(number) * 100)])
+      expect Reading(letter).asides.first()?.kind is some(:reference | :date)
+    }
+  }
+}
+
+expect verdicts("Amount: 5000000") == []
+expect verdicts("Row\tAmount\n1 Rupees Five Only") == [:alone(5_00)]
+
 test "'Paise Nil', a colon or a 'Dr.' doesn't hide a pair" {
   text = each(
     "Rs. 50,00,000 (Rupees Five Lakh and Paise Nil Only)",
@@ -124,6 +152,10 @@ const ways_to_say_no_paise: List<Text> = ["", " and Paise Nil", " Paise Nil", " 
 type Picks = List<u8> where it.size <= 4
 data Manner { name: Picks, has_colon: Bool, no_paise: u8, style: Style }
 
+fn Manner.label(self) -> Text {
+  @name.map(pick => label_parts[pick % label_parts.size]).join(" ")
+}
+
 fn Manner.letter(self, layout: Str, figure: Paise, words: Paise) -> Text {
   var written = as_words(words, @style)
   if @has_colon { written = written.replace("Rupees", "Rupees:") }
@@ -134,9 +166,8 @@ fn Manner.letter(self, layout: Str, figure: Paise, words: Paise) -> Text {
     )
   }
 
-  name = @name.map(pick => label_parts[pick % label_parts.size]).join(" ")
   layout
-    .replace("NAME", name)
+    .replace("NAME", @label())
     .replace("FIGURE", as_figure(figure, @style).replace("₹", "Rs. "))
     .replace("DIGITS", as_figure(figure, @style).replace("₹", "").replace(",", ""))
     .replace("WORDS", written)

@@ -33,14 +33,14 @@ pub fn Reading.new(text: Str) -> Reading {
   asides.sort_by(aside => aside.span.start)
   counts = numbers.filter(found => found.subject == :count).map(found => found.mention)
   maybes = numbers
-    .filter(found => found.subject is :maybe_rupees | :bare_digits)
+    .filter(found => found.subject is :labelled_digits | :maybe_rupees | :bare_digits)
     .map(found => found.mention)
   Reading { entries: pair_up(tokens, numbers), asides, counts, maybes }
 }
 
 table aside_kind(subject: Subject) -> AsideKind? {
-  :foreign                                 => :foreign
-  :rate                                    => :rate
-  :count                                   => :count
-  :rupees or :maybe_rupees or :bare_digits => none
+  :foreign => :foreign
+  :rate    => :rate
+  :count   => :count
+  :rupees or :labelled_digits or :maybe_rupees or :bare_digits => none
 }

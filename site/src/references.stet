@@ -1,4 +1,5 @@
 // Finds reference numbers, by the label before them or by their own shape.
+import ./labels { follows_figure_label, form_label_before }
 import ./tokens { Tokens }
 import ./vocabulary { word_list }
 
@@ -26,6 +27,10 @@ pub fn reference_end(tokens: Tokens, at: Int) -> Int? {
     return end_of_list(tokens, at, end_of_digit_groups(tokens, end))
   }
 
+  // "Amount: 125000000" and "Amount-5000" have the shape of a reference, but say what they are.
+  is_figure = tokens.kind(end - 1) == :numeral and follows_figure_label(tokens, end - 1)
+  if is_figure and (end == at + 1 or end == at + 3 and tokens.lower(at + 1) != "/") { return none }
+
   is_reference = if end == at + 1 { is_serial_number(tokens, at) } else { is_code(tokens, at, end) }
   if is_reference { end } else { none }
 }
@@ -40,11 +45,20 @@ fn label_before(tokens: Tokens, at: Int) -> Int {
 fn is_labelled(tokens: Tokens, at: Int, end: Int) -> Bool {
   label = label_before(tokens, at)
   if tokens.gap(at) == :paragraph or tokens.as_written(at) == "Rs" { return false }
-  if tokens.is_among(label, firm_labels) { return true }
+  if tokens.is_among(label, firm_labels) or is_reference_in_figures(tokens, at) { return true }
   is_account = tokens.lower(label) == "c" and tokens.lower(label - 1) == "/"
   names_money =
     tokens.is_unit(end) or tokens.kind(at) == :rupee_sign or tokens.kind(end - 1) is :scale(_)
   (is_account or tokens.is_among(label, loose_labels)) and not names_money
+}
+
+// "Account number (in figures): 500123" is still a reference, unlike "Cheque in figures: 500123".
+fn is_reference_in_figures(tokens: Tokens, at: Int) -> Bool {
+  ending = form_label_before(tokens, at) else return false
+  start = if tokens.lower(ending - 1) is "(" | "[" { ending - 1 } else { ending }
+  tokens.is_plain_digits(at)
+    and not tokens.follows_currency(at)
+    and tokens.is_among(label_before(tokens, start), firm_labels)
 }
 
 // What may come between a label and its number. A point after a whole word ends the sentence.

@@ -1,5 +1,6 @@
 // Tells from its surroundings what a number is about.
 import ./dates { is_year }
+import ./labels { follows_figure_label }
 import ./mentions { Mention }
 import ./money { Scale }
 import ./tokens { Tokens }
@@ -8,6 +9,8 @@ import ./wordings { Wording }
 
 pub type Subject =
   | rupees
+  // The digits in "Amount: 5000". They're money if they have words, whatever those say.
+  | labelled_digits
   // Money if it's paired with an amount, as the words in "₹500 (five hundred)" are.
   | maybe_rupees
   // Bare digits that may well be a reference. They're money only if the words beside them agree.
@@ -50,6 +53,10 @@ pub fn subject_of(tokens: Tokens, wording: Wording, mention: Mention) -> Subject
   if is_foreign(tokens, wording) { return :foreign }
   if looks_like_money(tokens, wording, mention) {
     return if is_counting(tokens, wording.to) { :count } else { :rupees }
+  }
+
+  if mention.shape.form == :figures and follows_figure_label(tokens, wording.from) {
+    return :labelled_digits
   }
 
   is_announced = tokens.starts_line(wording.from) or tokens.is_among(wording.from - 1, before_a_sum)
