@@ -72,3 +72,12 @@ expect found("On 5 March 2000 rupees were paid") == ["date 5 March"]
 expect found(each("the 2026 rupee settlement", "in 2026 rupees")) == ["date 2026"]
 expect found("A/c No. 123456 Cr") == ["reference 123456"]
 expect found("Cheque nos. 4,471, 4,472 and 4,480 for 5,000") == ["reference 4,471, 4,472 and 4,480"]
+
+test "the 'Rupees' that opens a label doesn't make money of the number before it" {
+  label = each("Rupees in words:", "Rupees (in words):")
+  expect found("For March 2027 {label} Five Only") == ["date March 2027"]
+  expect found("Invoice 4471 {label} Five Only") == ["reference 4471"]
+  expect found("125000000 {label} Five Only") == []
+}
+
+expect found("credit your account 5000 Rupees (in words: five thousand)") == []

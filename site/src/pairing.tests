@@ -152,8 +152,10 @@ const ways_to_say_no_paise: List<Text> = ["", " and Paise Nil", " Paise Nil", " 
 type Picks = List<u8> where it.size <= 4
 data Manner { name: Picks, has_colon: Bool, no_paise: u8, style: Style }
 
+// In the middle of a label, "2027 Rupees" would be an amount of its own.
 fn Manner.label(self) -> Text {
-  @name.map(pick => label_parts[pick % label_parts.size]).join(" ")
+  label = @name.map(pick => label_parts[pick % label_parts.size]).join(" ")
+  label.replace("2027 Rupees ", "2027, Rupees ").replace("4471 Rupees ", "4471, Rupees ")
 }
 
 fn Manner.letter(self, layout: Str, figure: Paise, words: Paise) -> Text {

@@ -96,7 +96,8 @@ fn end_of_list(tokens: Tokens, first: Int, first_end: Int) -> Int {
 fn is_serial_number(tokens: Tokens, at: Int) -> Bool {
   digits = tokens.lower(at)
   is_long = digits.size >= long_number_digits and not tokens.follows_currency(at)
-  tokens.is_plain_digits(at) and not tokens.is_unit(at + 1) and (is_long or is_zero_padded(digits))
+  has_unit = tokens.is_unit(at + 1) or tokens.is_near(at + 1) and tokens.opens_label(at + 1)
+  tokens.is_plain_digits(at) and not has_unit and (is_long or is_zero_padded(digits))
 }
 
 fn is_zero_padded(digits: Str) -> Bool {

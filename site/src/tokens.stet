@@ -108,9 +108,17 @@ pub fn Tokens.follows_currency(self, at: Int) -> Bool {
 pub fn Tokens.is_unit(self, at: Int) -> Bool {
   @is_near(at) and match @kind(at) {
     :scale(_) => scale_named(@lower(at)) is not none
-    :rupees | :paise => not @is_count(at + 1)
+    :rupees | :paise => not @is_count(at + 1) and not @opens_label(at)
     else => false
   }
+}
+
+// Whether this is the "Rupees" of "Rupees in words:" or "Rupees (in figures):".
+pub fn Tokens.opens_label(self, at: Int) -> Bool {
+  next = if @lower(at + 1) is "(" | "[" and @lower(at + 4) is ")" | "]" { at + 2 } else { at + 1 }
+  @as_written(at) is "Rupees" | "RUPEES"
+    and @lower(next) == "in"
+    and @lower(next + 1) is "words" | "figures"
 }
 
 // A cheque may give its paise as "and 50/100".
