@@ -70,3 +70,27 @@ test "a cheque's number isn't the figure for the words below it" {
   expect tab.texts(css(".amounts .value")) == ["₹5,00,000"]
   expect tab.texts(css(".asides li")) == ["Reference 500123"]
 }
+
+test "dollars in words aren't listed as rupees, and the switch leaves them" {
+  dollars = "We have remitted USD 150,000 (US Dollars One Hundred Fifty Thousand Only), being"
+  letter = "{dollars} Rs. 1,25,00,000 (Rupees One Crore Twenty-Five Lakh Only)."
+  tab = open_with(letter)
+  expect tab.texts(css(".amounts .value")) == ["₹1,25,00,000"]
+  expect tab.texts(css(".asides li"))
+    == ["Other currency 150,000", "Other currency One Hundred Fifty Thousand Only"]
+  tab.click(style_switch)
+  expect tab.value("Letter")
+    == "{dollars} Rs. 12,500,000 (Rupees Twelve Million Five Hundred Thousand Only)."
+  tab.click(style_switch)
+  expect tab.value("Letter") == letter
+}
+
+test "QAR is a currency, and GST isn't" {
+  letter = "QAR 1,500,000 and Euros Two Million Only, less GST 2,25,000"
+  tab = open_with(letter)
+  expect tab.texts(css(".amounts .value")) == ["₹2,25,000"]
+  tab.click(style_switch)
+  expect tab.value("Letter") == "QAR 1,500,000 and Euros Two Million Only, less GST 225,000"
+  tab.click(style_switch)
+  expect tab.value("Letter") == letter
+}

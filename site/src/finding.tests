@@ -45,3 +45,12 @@ expect subjects("USD 300,000 (2.5 crore)") == [:foreign, :rupees]
 expect subjects("2.5 crore USD 300,000") == [:rupees, :foreign]
 expect subjects(each("3 lakh UPI transactions", "4,812 merchants")) == [:count]
 expect subjects("₹83.2575 to the dollar") == [:rate]
+
+test "a currency's name or code before a number marks it" {
+  expect subjects(each("US Dollars 1,250,000", "QAR 1,500,000")) == [:foreign]
+  pair = each(
+    "EUR 2,000,000 (Euros Two Million Only)",
+    "GBP 500,000 (Pounds Sterling Five Hundred Thousand Only)",
+  )
+  expect subjects(pair) == [:foreign, :foreign]
+}
