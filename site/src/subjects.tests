@@ -1,0 +1,89 @@
+import ./mentions { Form, Shape }
+import ./money { Paise, Style }
+import ./reading { Reading }
+import ./restyling { restyle }
+import ./writing { as_figure, write }
+
+// ISO 4217, without INR and the everyday words ALL and TOP.
+const iso_codes = word_list("""
+  AED AFN AMD AOA ARS AUD AWG AZN BAM BBD BDT BHD BIF BMD BND BOB BOV BRL BSD BTN BWP BYN BZD CAD
+  CDF CHE CHF CHW CLF CLP CNY COP COU CRC CUP CVE CZK DJF DKK DOP DZD EGP ERN ETB EUR FJD FKP GBP
+  GEL GHS GIP GMD GNF GTQ GYD HKD HNL HTG HUF IDR ILS IQD IRR ISK JMD JOD JPY KES KGS KHR KMF KPW
+  KRW KWD KYD KZT LAK LBP LKR LRD LSL LYD MAD MDL MGA MKD MMK MNT MOP MRU MUR MVR MWK MXN MXV MYR
+  MZN NAD NGN NIO NOK NPR NZD OMR PAB PEN PGK PHP PKR PLN PYG QAR RON RSD RUB RWF SAR SBD SCR SDG
+  SEK SGD SHP SLE SOS SRD SSP STN SVC SYP SZL THB TJS TMT TND TRY TTD TWD TZS UAH UGX USD USN UYI
+  UYU UYW UZS VED VES VND VUV WST XAD XAF XAG XAU XBA XBB XBC XBD XCD XCG XDR XOF XPD XPF XPT XSU
+  XTS XUA XXX YER ZAR ZMW ZWG
+  """)
+
+const names_in_full: List<Text> = [
+  "US Dollars",
+  "U.S. dollars",
+  "Dollars",
+  "Hong Kong Dollars",
+  "New Zealand Dollars",
+  "Euro",
+  "EUROS",
+  "Pounds Sterling",
+  "British pounds",
+  "Japanese Yen",
+  "Chinese Yuan",
+  "Renminbi",
+  "Swiss Francs",
+  "UAE Dirhams",
+  "Saudi Riyals",
+  "Qatari Riyals",
+  "Omani Rials",
+  "Kuwaiti Dinars",
+  "Thai Baht",
+  "Malaysian Ringgit",
+  "South African Rand",
+  "Korean Won",
+  "Russian Roubles",
+  "Bangladeshi Taka",
+]
+
+const foreign_layouts: List<Text> = [
+  "CURRENCY SUM", "CURRENCY: SUM", "(CURRENCY SUM Only)", "SUM CURRENCY", "(SUM CURRENCY Only)",
+  "Net amount in words: CURRENCY SUM Only", "Amount in figures: SUM CURRENCY",
+]
+
+// The sum is set between two rupee amounts, which have to be read and restyled as ever.
+fn expect_to_be_left_alone(sum: Str) {
+  for (from, to) in [(Style.indian, Style.international), (Style.international, Style.indian)] {
+    letter = between_rupees(sum, from)
+    reading = Reading(letter)
+    expect (sum, reading.entries.map(entry => entry.verdict()))
+      == (sum, [:alone(5_00_000_00), :alone(2_25_000_00)])
+    expect (sum, reading.asides.map(aside => aside.kind)) == (sum, [:foreign])
+    expect restyle(letter, to) == between_rupees(sum, to)
+  }
+}
+
+fn between_rupees(sum: Str, style: Style) -> Text {
+  tax = as_figure(2_25_000_00, style).replace("₹", "")
+  "We hold {as_figure(5_00_000_00, style)}, and sent {sum}\n{tax} is the tax."
+}
+
+test "a sum in any other currency, however it's written, is never rupees or restyled" (
+  units: u32,
+  form: Form,
+  style: Style,
+  pick: u8,
+) {
+  sum = write(Int(units) * 100, Shape { form, casing: :title }, style)
+  for currency in [iso_codes[pick % iso_codes.size], names_in_full[pick % names_in_full.size]] {
+    for layout in foreign_layouts {
+      expect_to_be_left_alone(layout.replace("SUM", sum).replace("CURRENCY", currency))
+    }
+  }
+}
+
+test "every code and name is known on either side" {
+  for currency in iso_codes + names_in_full {
+    for sum in ["1,500,000", "2.5 million", "Two Million"] {
+      expect_to_be_left_alone("({currency} {sum} Only)")
+      expect_to_be_left_alone("({sum} {currency} Only)")
+    }
+  }
+}
