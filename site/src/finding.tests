@@ -54,3 +54,34 @@ test "a currency's name or code before a number marks it" {
   )
   expect subjects(pair) == [:foreign, :foreign]
 }
+
+test "other words beside a number, or a currency beside one that names rupees, don't make it foreign" {
+  text = each(
+    "GST 2,25,000",
+    "2,25,000 TDS",
+    "INR 2,25,000",
+    "ALL 2,25,000",
+    "try 2,25,000",
+    "we won 5 lakh",
+    "5 lakh New Delhi",
+    "for the dollars Rs. 2,25,000",
+    "paid in Euros\n2,25,000 is due",
+    "paid in Euros. 2,25,000 is due",
+  )
+  expect subjects(text) == [:rupees]
+}
+
+test "a currency between two sums belongs to the nearer" {
+  text = each(
+    "2 million US dollars - 16.6 crore",
+    "1,500,000 QAR\t3,45,00,000",
+    "1,500,000 QAR: 3,45,00,000",
+    "1,500,000 Qatari riyals\nThree Crore Only",
+  )
+  expect subjects(text) == [:foreign, :rupees]
+}
+
+expect subjects("1,500,000 QAR two days ago")[0] == :foreign
+expect subjects("Tranche 2 QAR: 1,500,000")[1] == :foreign
+expect subjects(each("QAR\t1,500,000", "(US Dollars\nTwo Million Only)")) == [:foreign]
+expect subjects(each("Two Million Five Hundred Fifty Dollars", "One Hundred One AED")) == [:foreign]

@@ -1,4 +1,5 @@
 // Tells from its surroundings what a number is about.
+import ./currencies { is_foreign, other_rupees }
 import ./dates { is_year }
 import ./labels { follows_figure_label }
 import ./mentions { Mention }
@@ -19,19 +20,6 @@ pub type Subject =
   | rate
   | count
 
-const foreign_signs =
-  word_list("$ € £ ¥ usd eur gbp jpy chf aed sar sgd hkd aud cad cny npr lkr pkr bdt")
-
-const foreign_names = word_list("""
-  dollar dollars euro euros pound pounds sterling yen yuan dirham dirhams riyal riyals franc francs
-  taka cents
-  """)
-
-const other_countries = word_list("us u singapore australian canadian swiss japanese uae")
-
-// These countries have rupees of their own.
-const other_rupees = word_list("nepalese nepali pakistani sri lankan mauritian")
-
 const counted_things = word_list("""
   transactions txns payments transfers remittances refunds chargebacks disputes cheques invoices
   mandates accounts cards terminals atms branches banks merchants customers users people employees
@@ -50,7 +38,7 @@ pub fn subject_of(tokens: Tokens, wording: Wording, mention: Mention) -> Subject
     return if is_rate(wording) { :rate } else { :rupees }
   }
 
-  if is_foreign(tokens, wording) { return :foreign }
+  if is_foreign(tokens, wording, mention.shape) { return :foreign }
   if looks_like_money(tokens, wording, mention) {
     return if is_counting(tokens, wording.to) { :count } else { :rupees }
   }
@@ -83,22 +71,6 @@ fn looks_like_money(tokens: Tokens, wording: Wording, mention: Mention) -> Bool 
   whole.has(',')
     and (mention.meaning is :sure(_) or whole.ends_with("00"))
     and not is_serial_list(whole)
-}
-
-fn is_foreign(tokens: Tokens, wording: Wording) -> Bool {
-  before = if tokens.lower(wording.from - 1) is "-" | ":" {
-    wording.from - 2
-  } else {
-    wording.from - 1
-  }
-
-  if tokens.is_among(before, foreign_signs) and not tokens.starts_line(wording.from) { return true }
-  after = wording.to
-  tokens.is_near(after)
-    and (tokens.is_among(after, foreign_signs) and not tokens.is_count(after + 1)
-      or tokens.is_among(after, foreign_names)
-      or tokens.is_among(after, other_countries)
-      or tokens.is_among(after, other_rupees))
 }
 
 fn is_counting(tokens: Tokens, after: Int) -> Bool {

@@ -1,4 +1,5 @@
 // The grammar of one amount: its currency, its number, its paise and its closing "only".
+import ./currencies { is_before_other_currency }
 import ./money { Style }
 import ./phrases { Phrase }
 import ./runs { follows_joint, number_run, terms_of }
@@ -22,7 +23,7 @@ pub data Wording {
 pub fn wording_at(tokens: Tokens, from: Int) -> Wording? {
   number = after_currency(tokens, from)
   if not starts_number(tokens, number, has_currency: number > from) { return none }
-  run = without_stray_count(tokens, number_run(tokens, number))
+  run = without_stray_count(tokens, number_run(tokens, number), has_currency: number > from)
   joints = List
     .filled_by(run.size - 1, index => index + 1)
     .filter(index => follows_joint(tokens, run[index]))
@@ -71,11 +72,12 @@ fn starts_number(tokens: Tokens, at: Int, has_currency: Bool) -> Bool {
   }
 }
 
-// The "two" of "₹5 lakh two days later" counts the days.
-fn without_stray_count(tokens: Tokens, take run: List<Int>) -> List<Int> {
+// The "two" of "₹5 lakh two days later" counts the days, but "one million two dollars" is one sum.
+fn without_stray_count(tokens: Tokens, take run: List<Int>, has_currency: Bool) -> List<Int> {
   last_scale = run.find_last_where(at => tokens.kind(at) is :scale(_) | :hundred) else return run
   stray = run.get(last_scale + 1) else return run
   next = run[run.size - 1] + 1
+  if not has_currency and is_before_other_currency(tokens, next) { return run }
   word = tokens.lower(next)
   is_word = tokens.kind(next) == :word and tokens.is_near(next)
   is_singular = tokens.lower(stray) is "one" | "1"

@@ -1,0 +1,103 @@
+// Finds the sign, code or name that marks a number as another currency.
+import ./mentions { Shape }
+import ./tokens { Tokens }
+import ./vocabulary { linking_words, word_list }
+import ./wordings { Wording }
+
+// ISO 4217, with a few that were withdrawn lately, and without INR and the words ALL and TOP.
+const codes = word_list("""
+  AED AFN AMD ANG AOA ARS AUD AWG AZN BAM BBD BDT BGN BHD BIF BMD BND BOB BOV BRL BSD BTN BWP BYN
+  BZD CAD CDF CHE CHF CHW CLF CLP CNY COP COU CRC CUC CUP CVE CZK DJF DKK DOP DZD EGP ERN ETB EUR
+  FJD FKP GBP GEL GHS GIP GMD GNF GTQ GYD HKD HNL HRK HTG HUF IDR ILS IQD IRR ISK JMD JOD JPY KES
+  KGS KHR KMF KPW KRW KWD KYD KZT LAK LBP LKR LRD LSL LYD MAD MDL MGA MKD MMK MNT MOP MRU MUR MVR
+  MWK MXN MXV MYR MZN NAD NGN NIO NOK NPR NZD OMR PAB PEN PGK PHP PKR PLN PYG QAR RON RSD RUB RWF
+  SAR SBD SCR SDG SEK SGD SHP SLE SLL SOS SRD SSP STN SVC SYP SZL THB TJS TMT TND TRY TTD TWD TZS
+  UAH UGX USD USN UYI UYU UYW UZS VED VES VND VUV WST XAD XAF XAG XAU XBA XBB XBC XBD XCD XCG XDR
+  XOF XPD XPF XPT XSU XTS XUA XXX YER ZAR ZMW ZWG ZWL
+  """)
+
+// These needn't be in capitals.
+const signs = word_list("$ € £ ¥ usd eur gbp jpy chf aed sar sgd hkd aud cad cny npr lkr pkr bdt")
+
+const names = word_list("""
+  dollar dollars euro euros pound pounds sterling yen yuan renminbi dirham dirhams riyal riyals rial
+  rials dinar dinars franc francs taka baht ringgit rupiah rand peso pesos rouble roubles ruble
+  rubles lira krona kronor krone kroner shilling shillings naira shekel shekels cents
+  """)
+
+// After a number, one of these marks it whatever comes next.
+const other_countries = word_list("us u singapore australian canadian swiss japanese uae")
+
+// One of these has to lead on to a name, as in "Hong Kong dollars".
+const name_openings = word_list("""
+  american bahraini bangladeshi british chinese danish egyptian hong kong indonesian israeli
+  jordanian kenyan korean kuwaiti malaysian mexican new zealand nigerian norwegian omani philippine
+  qatari russian saudi south african swedish thai turkish united states
+  """)
+
+// These countries have rupees of their own.
+pub const other_rupees = word_list("nepalese nepali pakistani sri lankan mauritian")
+
+pub fn is_foreign(tokens: Tokens, wording: Wording, shape: Shape) -> Bool {
+  // TWD and LAK look like slips for "two" and "lakh", so the number may have taken one in.
+  is_code(tokens, wording.from)
+    or is_code(tokens, wording.tail - 1)
+    or is_after_other_currency(tokens, wording, shape)
+    or is_before_other_currency(tokens, wording.to)
+}
+
+fn is_after_other_currency(tokens: Tokens, wording: Wording, shape: Shape) -> Bool {
+  from = wording.from
+  before = if tokens.lower(from - 1) is "-" | ":" { from - 2 } else { from - 1 }
+  if not is_sign(tokens, before) and not is_name(tokens, before) { return false }
+  if before == from - 1 and tokens.is_near(from) { return true }
+
+  // Formal words may wrap after their currency, but any other number that begins a line is new.
+  can_wrap = shape.form == :words and (not shape.tail.is_empty() or tokens.lower(wording.to) == ")")
+  (can_wrap or not tokens.starts_line(from)) and not closes_a_sum(tokens, before)
+}
+
+// The dollars in "2 million US dollars: 16.6 crore" belong to the first number alone.
+fn closes_a_sum(tokens: Tokens, currency: Int) -> Bool {
+  var at = currency
+  while tokens.is_among(at - 1, other_countries) or tokens.is_among(at - 1, name_openings) {
+    at -= 1
+  }
+
+  tokens.is_near(at) and tokens.term(at - 1) is not none and not is_small_count(tokens, at - 1)
+}
+
+pub fn is_before_other_currency(tokens: Tokens, after: Int) -> Bool {
+  if not tokens.is_near(after) { return false }
+  if is_sign(tokens, after) { return not begins_a_sum(tokens, after + 1) }
+  var name = after
+  while tokens.is_among(name, name_openings) { name += 1 }
+
+  is_name(tokens, name)
+    or tokens.is_among(after, other_countries)
+    or tokens.is_among(after, other_rupees)
+}
+
+// The code goes with the next number in "2.5 crore USD 300,000", but not in "5,000 USD two days
+// ago".
+fn begins_a_sum(tokens: Tokens, at: Int) -> Bool {
+  is_before_noun = tokens.kind(at + 1) == :word
+    and tokens.is_near(at + 1)
+    and not tokens.is_among(at + 1, linking_words)
+  tokens.is_count(at) and tokens.is_near(at) and not (is_small_count(tokens, at) and is_before_noun)
+}
+
+fn is_small_count(tokens: Tokens, at: Int) -> Bool {
+  tokens.kind(at) is :number(_) or tokens.is_plain_digits(at) and tokens.lower(at).size <= 2
+}
+
+fn is_code(tokens: Tokens, at: Int) -> Bool {
+  word = tokens.as_written(at)
+  word.size == 3 and word[2] is 'A'..='Z' and codes.any(code => code == word)
+}
+
+fn is_sign(tokens: Tokens, at: Int) -> Bool { tokens.is_among(at, signs) or is_code(tokens, at) }
+
+fn is_name(tokens: Tokens, at: Int) -> Bool {
+  tokens.is_among(at, names) or tokens.lower(at) == "won" and tokens.lower(at - 1) == "korean"
+}
