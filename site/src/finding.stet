@@ -1,6 +1,8 @@
 // Goes through a letter and picks out every number that isn't a date or a reference.
 import ./ambiguities { as_range, could_mean_credit, ends_a_fraction }
+import ./labels { form_label_before, is_within_reach }
 import ./mentions { Mention }
+import ./pairing { is_announced, joining_words }
 import ./subjects { Subject, subject_of }
 import ./tokens { Tokens }
 import ./wordings { Wording, wording_at }
@@ -31,7 +33,10 @@ fn Found.new(tokens: Tokens, wording: Wording) -> Found {
 
 fn add(edit numbers: List<Found>, tokens: Tokens, take found: Found) {
   if numbers.last() is some(previous) {
-    if spells_out_foreign(tokens, previous, found) { found.subject = :foreign }
+    if spells_out_foreign(tokens, previous, found) or repeats_foreign(tokens, previous, found) {
+      found.subject = :foreign
+    }
+
     if as_range(tokens, previous, found) is some(range) {
       found = range
       _ = numbers.pop()
@@ -50,4 +55,21 @@ fn spells_out_foreign(tokens: Tokens, previous: Found, found: Found) -> Bool {
     and not found.mention.shape.names_currency()
     and found.mention.shape.form == :words
     and found.mention.style != :indian
+}
+
+// So is the same number in its other form, in brackets or after a label, whatever it's called
+// there.
+fn repeats_foreign(tokens: Tokens, previous: Found, found: Found) -> Bool {
+  is_same_sum = previous.subject == :foreign
+    and not found.mention.shape.names_currency()
+    and found.mention.shape.form != previous.mention.shape.form
+    and found.mention.value() == previous.mention.value()
+  if not is_same_sum { return false }
+
+  (from, to) = (previous.wording.to, found.wording.from)
+  is_bracketed = joining_words(tokens, previous, found) is not none
+    and tokens.all[from..to].last_where(token => token.lower is "(" | ")")?.lower == "("
+  is_labelled =
+    form_label_before(tokens, to) is some(label) and is_within_reach(tokens, from, label)
+  is_bracketed or is_labelled or is_announced(tokens, previous, found)
 }

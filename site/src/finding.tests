@@ -85,3 +85,20 @@ expect subjects("1,500,000 QAR two days ago")[0] == :foreign
 expect subjects("Tranche 2 QAR: 1,500,000")[1] == :foreign
 expect subjects(each("QAR\t1,500,000", "(US Dollars\nTwo Million Only)")) == [:foreign]
 expect subjects(each("Two Million Five Hundred Fifty Dollars", "One Hundred One AED")) == [:foreign]
+
+test "a foreign sum's other form is foreign too" {
+  text = each(
+    "VND 2,000,000 (Vietnamese Dong Two Million Only)",
+    "2,000,000 QAR (Two Million Only)",
+    "Euros Two Million Only (2,000,000)",
+    "USD 2,000,000, i.e. two million",
+    "Total: USD 2,000,000\nNet amount in words: Two Million Only",
+    "In words: Euros Two Million Only\nIn figures: 2,000,000",
+  )
+  expect subjects(text) == [:foreign, :foreign]
+}
+
+test "but another sum isn't, even if it's the same number" {
+  text = each("USD 500,000 and a fee of 5 lakh", "USD 500,000 (plus Rupees Five Lakh Only)")
+  expect subjects(text) == [:foreign, :rupees]
+}

@@ -70,12 +70,12 @@ fn can_be_restated(tokens: Tokens, first: Found, second: Found, label: Int) -> B
       or is_other_form and is_within_reach(tokens, first.wording.to, label))
 }
 
-fn is_announced(tokens: Tokens, first: Found, second: Found) -> Bool {
+pub fn is_announced(tokens: Tokens, first: Found, second: Found) -> Bool {
   joining_words(tokens, first, second) is some(words) and announcements.has(words)
 }
 
 // This is none if there are many, or if a date or a reference is among them.
-fn joining_words(tokens: Tokens, first: Found, second: Found) -> Text? {
+pub fn joining_words(tokens: Tokens, first: Found, second: Found) -> Text? {
   between = tokens.all[first.wording.to..second.wording.from]
   if between.size > longest_joiner or between.any(token => token.kind == :shielded) { return none }
   between.filter(token => token.kind != :symbol).map(token => token.lower).join(" ")

@@ -107,6 +107,15 @@ test "no label makes money of a reference or a date" (number: u32, manner: Manne
   }
 }
 
+test "a label never pairs rupees with another currency" {
+  expect verdicts("₹5,00,000\nNet amount in words: US Dollars Six Thousand Only")
+    == [:alone(5_00_000_00)]
+  expect verdicts("Amount: 6000 QAR\nNet amount in words: Rupees Five Lakh Only")
+    == [:alone(5_00_000_00)]
+  expect verdicts("₹50,00,000 (USD 60,000)\nNet amount in words: Rupees Five Lakh Only")
+    == [:disputed(50_00_000_00, 5_00_000_00)]
+}
+
 expect verdicts("Amount: 5000000") == []
 expect verdicts("Row\tAmount\n1 Rupees Five Only") == [:alone(5_00)]
 
