@@ -1,4 +1,5 @@
 // Finds dates, times and years.
+import ./labels { form_label_before }
 import ./tokens { Tokens }
 import ./vocabulary { linking_words, word_list }
 
@@ -18,7 +19,11 @@ pub fn date_end(tokens: Tokens, at: Int) -> Int? {
     return end
   }
 
-  if is_lone_year(tokens, at) { at + 1 } else { day_first_end(tokens, at) }
+  if is_lone_year(tokens, at) or is_date_in_figures(tokens, at) {
+    at + 1
+  } else {
+    day_first_end(tokens, at)
+  }
 }
 
 pub fn is_year(digits: Str) -> Bool {
@@ -78,6 +83,27 @@ fn is_lone_year(tokens: Tokens, at: Int) -> Bool {
   tokens.lower(at + 1) is "inr" | "rupee"
     and tokens.kind(at + 2) == :word
     and not tokens.is_among(at + 2, linking_words)
+}
+
+// Whether a label such as "Date of issue in figures" or "Year in words" comes just before this
+// token.
+pub fn follows_date_label(tokens: Tokens, at: Int) -> Bool {
+  ending = form_label_before(tokens, at) else return false
+  any word in ending - 4..ending { tokens.lower(word) is "date" | "dated" | "year" }
+}
+
+// The digits have to fit too, since "Paid to date in figures: 500000" is money.
+fn is_date_in_figures(tokens: Tokens, at: Int) -> Bool {
+  if not tokens.is_plain_digits(at) or tokens.follows_currency(at) { return false }
+  digits = tokens.lower(at)
+  fits = match digits.size {
+    6 => is_day(digits[..2]) and is_day(digits[2..4])
+    8 => is_compact_date("{digits[..2]}/{digits[2..4]}/{digits[4..]}")
+      or is_compact_date("{digits[..4]}/{digits[4..6]}/{digits[6..]}")
+    else => is_year(digits)
+  }
+
+  fits and follows_date_label(tokens, at)
 }
 
 // "In March 25 lakh was paid" has no day in it.

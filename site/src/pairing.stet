@@ -1,7 +1,9 @@
 // Decides which neighbors are two ways of writing one amount.
+import ./dates { follows_date_label }
 import ./entries { Entry }
 import ./finding { Found }
 import ./labels { form_label_before, is_within_reach }
+import ./references { follows_reference_label }
 import ./tokens { Tokens }
 
 // How firmly the text between two amounts ties them together, from the weakest up.
@@ -67,7 +69,19 @@ fn can_be_restated(tokens: Tokens, first: Found, second: Found, label: Int) -> B
   is_other_form = first.mention.shape.form != second.mention.shape.form
   could_be_halves(first, second)
     and (is_announced(tokens, first, second)
-      or is_other_form and is_within_reach(tokens, first.wording.to, label))
+      or is_other_form
+        and not spells_something_else(tokens, second)
+        and is_within_reach(tokens, first.wording.to, label))
+}
+
+// As in "Cheque number in words: five hundred twelve" or "Rate in words: five percent".
+fn spells_something_else(tokens: Tokens, found: Found) -> Bool {
+  from = found.wording.from
+  found.subject == :maybe_rupees
+    and not is_formal(found)
+    and (not fills_brackets(tokens, found)
+      or follows_date_label(tokens, from)
+      or follows_reference_label(tokens, from))
 }
 
 pub fn is_announced(tokens: Tokens, first: Found, second: Found) -> Bool {

@@ -107,6 +107,30 @@ test "no label makes money of a reference or a date" (number: u32, manner: Manne
   }
 }
 
+test "nor does a label that spells out a date, a reference or a rate" {
+  line = each(
+    "Date in figures: 15012027",
+    "Date of issue (in figures): 20270115",
+    "Value date in figures: 150127",
+    "Year in figures: 2027",
+    "Ref no. in figures: 1,25,000",
+    "Date in words: Eight January Two Thousand Twenty-Seven",
+    "Year in words: Two Thousand Twenty-Seven",
+    "Cheque number in words: Five Hundred Twelve",
+    "Rate in words: five percent",
+  )
+  expect verdicts("{each("₹500", "Rupees Five Hundred Only")}\n{line}") == [:alone(500_00)]
+}
+
+test "an amount's label may still mention a date" {
+  text = each(
+    "Rupees Five Only\nPaid to date in figures: 500000",
+    "Rupees Five Only\nTotal for the year in figures: 500000",
+    "₹5\nTotal for the year in words: Five Lakh",
+  )
+  expect verdicts(text) == [:disputed(5_00, 5_00_000_00)]
+}
+
 test "a label never pairs rupees with another currency" {
   expect verdicts("₹5,00,000\nNet amount in words: US Dollars Six Thousand Only")
     == [:alone(5_00_000_00)]

@@ -45,20 +45,20 @@ fn label_before(tokens: Tokens, at: Int) -> Int {
 fn is_labelled(tokens: Tokens, at: Int, end: Int) -> Bool {
   label = label_before(tokens, at)
   if tokens.gap(at) == :paragraph or tokens.as_written(at) == "Rs" { return false }
-  if tokens.is_among(label, firm_labels) or is_reference_in_figures(tokens, at) { return true }
+  if tokens.is_among(label, firm_labels) { return true }
+  is_bare = tokens.kind(at) == :numeral and not tokens.follows_currency(at)
+  if is_bare and follows_reference_label(tokens, at) { return true }
   is_account = tokens.lower(label) == "c" and tokens.lower(label - 1) == "/"
   names_money =
     tokens.is_unit(end) or tokens.kind(at) == :rupee_sign or tokens.kind(end - 1) is :scale(_)
   (is_account or tokens.is_among(label, loose_labels)) and not names_money
 }
 
-// "Account number (in figures): 500123" is still a reference, unlike "Cheque in figures: 500123".
-fn is_reference_in_figures(tokens: Tokens, at: Int) -> Bool {
+// "Account number (in figures)" still labels a reference, unlike "Amount of cheque in figures".
+pub fn follows_reference_label(tokens: Tokens, at: Int) -> Bool {
   ending = form_label_before(tokens, at) else return false
   start = if tokens.lower(ending - 1) is "(" | "[" { ending - 1 } else { ending }
-  tokens.is_plain_digits(at)
-    and not tokens.follows_currency(at)
-    and tokens.is_among(label_before(tokens, start), firm_labels)
+  tokens.is_among(label_before(tokens, start), firm_labels)
 }
 
 // What may come between a label and its number. A point after a whole word ends the sentence.
