@@ -90,9 +90,21 @@ pub fn is_announced(tokens: Tokens, first: Found, second: Found) -> Bool {
 
 // This is none if there are many, or if a date or a reference is among them.
 pub fn joining_words(tokens: Tokens, first: Found, second: Found) -> Text? {
-  between = tokens.all[first.wording.to..second.wording.from]
+  between = tokens.all[joiner_start(tokens, first, second)..second.wording.from]
   if between.size > longest_joiner or between.any(token => token.kind == :shielded) { return none }
   between.filter(token => token.kind != :symbol).map(token => token.lower).join(" ")
+}
+
+// The "Dr." of "₹500 Dr. (five hundred)" doesn't count. "₹5 lakh credit (₹2 lakh)" compares two
+// periods.
+fn joiner_start(tokens: Tokens, first: Found, second: Found) -> Int {
+  if first.mention.shape.form == second.mention.shape.form { return first.wording.to }
+  for at in tokens.after_debit_or_credit(first.wording.to)..second.wording.from {
+    if tokens.lower(at) is "(" | "[" { return at }
+    if tokens.kind(at) != :symbol { break }
+  }
+
+  first.wording.to
 }
 
 fn bond_after(tokens: Tokens, numbers: [Found], at: Int) -> Bond {
@@ -111,8 +123,15 @@ fn bond_after(tokens: Tokens, numbers: [Found], at: Int) -> Bond {
     return if is_label { :loose } else if depth == 1 { :bracketed } else { :announced }
   }
 
-  has_words = not words.is_empty() and not has_only_debit_or_credit(tokens, first, second)
-  if has_words or tokens.all[from..=to].any(token => token.gap == :paragraph) { return :loose }
+  if tokens.all[from..=to].any(token => token.gap == :paragraph) { return :loose }
+
+  // "Amount: 5000" may come after its words, if they have a label or it's in brackets.
+  if words == "amount" and second.mention.shape.form == :figures {
+    is_tied = depth == 1 or form_label_before(tokens, first.wording.from) is not none
+    return if is_tied { :adjacent } else { :loose }
+  }
+
+  if not words.is_empty() { return :loose }
   if depth == 1 and fills_brackets(tokens, second) { return :bracketed }
   is_punctuation =
     between.all(token => token.lower is "," | ":" | "-" | "–" | "—" | "=" | "/" | "|")
@@ -134,15 +153,6 @@ fn could_be_halves(first: Found, second: Found) -> Bool {
       first.mention.value() == second.mention.value()
     else => false
   }
-}
-
-// "₹500 Dr. (five hundred)" is a pair, while "₹5 lakh credit (₹2 lakh)" compares two periods.
-fn has_only_debit_or_credit(tokens: Tokens, first: Found, second: Found) -> Bool {
-  first.mention.shape.form != second.mention.shape.form
-    and tokens.lower(second.wording.from - 1) is "(" | "["
-    and every at in tokens.after_debit_or_credit(first.wording.to)..second.wording.from {
-      tokens.kind(at) == :symbol
-    }
 }
 
 // "(two lakh by NEFT and the rest by cheque)" only begins with an amount.

@@ -140,6 +140,13 @@ test "a label never pairs rupees with another currency" {
     == [:disputed(50_00_000_00, 5_00_000_00)]
 }
 
+test "the words may come before 'Amount'" {
+  text = each("In words: Rupees Five Only\nAmount: 500", "Rupees Five Only (Amount: 500)")
+  expect verdicts(text) == [:disputed(5_00, 500_00)]
+  expect verdicts("Fee: Rupees Five Only\nAmount: 500\nIn words: Five Hundred Only")
+    == [:alone(5_00), :agreed(500_00)]
+}
+
 expect verdicts("Amount: 5000000") == []
 expect verdicts("Row\tAmount\n1 Rupees Five Only") == [:alone(5_00)]
 
@@ -159,6 +166,7 @@ const layouts: List<Text> = [
   "FIGURE (WORDS)",
   "FIGURE Dr (WORDS)",
   "FIGURE Dr. (WORDS)",
+  "FIGURE Dr. (i.e. WORDS)",
   "FIGURE debit (WORDS)",
   "FIGURE credit [WORDS]",
   "Net amount: FIGURE\nNAME in words: WORDS",
