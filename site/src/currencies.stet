@@ -48,8 +48,11 @@ pub fn is_foreign(tokens: Tokens, wording: Wording, shape: Shape) -> Bool {
 
 fn is_after_other_currency(tokens: Tokens, wording: Wording, shape: Shape) -> Bool {
   from = wording.from
-  before = if tokens.lower(from - 1) is "-" | ":" { from - 2 } else { from - 1 }
-  if not is_sign(tokens, before) and not is_name(tokens, before) { return false }
+  var before = from - 1
+  if tokens.lower(before) is "-" | "–" { before -= 1 }
+  if tokens.lower(before) == ":" { before -= 1 }
+  if tokens.lower(before) == ")" and tokens.lower(before - 2) == "(" { before -= 1 }
+  if not is_other_currency(tokens, before) { return false }
   if before == from - 1 and tokens.is_near(from) { return true }
 
   // Formal words may wrap after their currency, but any other number that begins a line is new.
@@ -89,6 +92,10 @@ fn begins_a_sum(tokens: Tokens, at: Int) -> Bool {
 
 fn is_small_count(tokens: Tokens, at: Int) -> Bool {
   tokens.kind(at) is :number(_) or tokens.is_plain_digits(at) and tokens.lower(at).size <= 2
+}
+
+pub fn is_other_currency(tokens: Tokens, at: Int) -> Bool {
+  is_sign(tokens, at) or is_name(tokens, at)
 }
 
 fn is_code(tokens: Tokens, at: Int) -> Bool {

@@ -1,4 +1,5 @@
 // Finds reference numbers, by the label before them or by their own shape.
+import ./currencies { is_other_currency }
 import ./labels { follows_figure_label, form_label_before }
 import ./tokens { Tokens }
 import ./vocabulary { word_list }
@@ -16,7 +17,7 @@ const loose_labels = word_list("""
   clause clauses section sections para paragraph page pages item items annexure phone tel mobile fax
   """)
 
-// Nobody writes this many digits of money with neither commas nor a rupee sign before them.
+// Nobody writes this many digits of money with neither commas nor a currency before them.
 const long_number_digits = 9
 
 // Where the reference that starts at this token ends, if one does.
@@ -95,7 +96,9 @@ fn end_of_list(tokens: Tokens, first: Int, first_end: Int) -> Int {
 
 fn is_serial_number(tokens: Tokens, at: Int) -> Bool {
   digits = tokens.lower(at)
-  is_long = digits.size >= long_number_digits and not tokens.follows_currency(at)
+  is_long = digits.size >= long_number_digits
+    and not tokens.follows_currency(at)
+    and not (tokens.is_near(at) and is_other_currency(tokens, at - 1))
   has_unit = tokens.is_unit(at + 1) or tokens.is_near(at + 1) and tokens.opens_label(at + 1)
   tokens.is_plain_digits(at) and not has_unit and (is_long or is_zero_padded(digits))
 }
@@ -117,6 +120,8 @@ fn is_code(tokens: Tokens, at: Int, end: Int) -> Bool {
     // "Rs500" and "INR1,250,000", but not "RS2024".
     [:rupee_sign, :numeral] => tokens.is_plain_digits(at + 1) and not is_glued_figure(tokens, at)
     [:rupee_sign, :numeral, :scale(_)] => false
+    // "USD150,000", but not "USD2024".
+    [:word, :numeral] if is_other_currency(tokens, at) => tokens.is_plain_digits(at + 1)
     // "2.5cr", "5lakh/month" and "a 2.5-crore limit", but not "12CR".
     [:numeral, :scale(_) | :rupees, ..] | [:numeral, :symbol, :scale(_), ..] if has_one_numeral => {
       is_shouted = tokens.as_written(at + 1) == tokens.lower(at + 1).upper_ascii()

@@ -44,8 +44,14 @@ const names_in_full: List<Text> = [
 ]
 
 const foreign_layouts: List<Text> = [
-  "CURRENCY SUM", "CURRENCY: SUM", "(CURRENCY SUM Only)", "SUM CURRENCY", "(SUM CURRENCY Only)",
-  "Net amount in words: CURRENCY SUM Only", "Amount in figures: SUM CURRENCY",
+  "CURRENCY SUM",
+  "CURRENCY: SUM",
+  "CURRENCY:- SUM",
+  "(CURRENCY SUM Only)",
+  "SUM CURRENCY",
+  "(SUM CURRENCY Only)",
+  "Net amount in words: CURRENCY SUM Only",
+  "Amount in figures: SUM CURRENCY",
 ]
 
 // The sum is set between two rupee amounts, which have to be read and restyled as ever.
@@ -86,4 +92,14 @@ test "every code and name is known on either side" {
       expect_to_be_left_alone("({sum} {currency} Only)")
     }
   }
+}
+
+test "a code in brackets marks the sum after it" {
+  expect_to_be_left_alone("Amount (QAR): 1,250,000")
+}
+
+test "a foreign figure that's shaped like a reference still marks its words" {
+  reading =
+    Reading("{each("QAR 125000000", "QAR125,000,000")} (One Hundred Twenty-Five Million Only)")
+  expect reading.entries == [] and reading.asides.map(aside => aside.kind) == [:foreign, :foreign]
 }
