@@ -89,7 +89,15 @@ fn is_lone_year(tokens: Tokens, at: Int) -> Bool {
 // token.
 pub fn follows_date_label(tokens: Tokens, at: Int) -> Bool {
   ending = form_label_before(tokens, at) else return false
-  any word in ending - 4..ending { tokens.lower(word) is "date" | "dated" | "year" }
+  var names_date = false, word = ending
+  while not tokens.starts_line(word)
+      and (tokens.kind(word - 1) == :word or tokens.lower(word - 1) is "(" | "[") {
+    word -= 1
+    if tokens.lower(word) is "amount" | "total" | "sum" { return false }
+    if tokens.lower(word) is "date" | "dated" | "year" { names_date = true }
+  }
+
+  names_date
 }
 
 // The digits have to fit too, since "Paid to date in figures: 500000" is money.

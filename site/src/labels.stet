@@ -15,7 +15,8 @@ pub fn form_label_before(tokens: Tokens, at: Int) -> Int? {
 // Whether a label that ends in "amount" or "in figures" comes just before this token.
 pub fn follows_figure_label(tokens: Tokens, at: Int) -> Bool {
   // The "1" under a heading of "Amount" numbers the first row.
-  if tokens.starts_line(at) and tokens.lower(at).size <= 2 { return false }
+  could_number_a_row = tokens.lower(at - 1) != ":" or tokens.is_near(at + 1)
+  if tokens.starts_line(at) and tokens.lower(at).size <= 2 and could_number_a_row { return false }
   last = last_label_word(tokens, at) else return false
   tokens.lower(last) == "amount"
     or tokens.lower(last) == "figures" and tokens.lower(last - 1) == "in"

@@ -131,6 +131,14 @@ test "an amount's label may still mention a date" {
   expect verdicts(text) == [:disputed(5_00, 5_00_000_00)]
 }
 
+test "digits that could be a date are money unless their own label says otherwise" {
+  label = each("Date: 15.01.2027\nNet", "Due this year\nNet", "Amount on the due date")
+  expect verdicts("{label} in figures: 120100\nIn words: Rupees Five Only")
+    == [:disputed(1_20_100_00, 5_00)]
+}
+
+expect verdicts("Rupees Five Only\nNet in figures:\n50") == [:disputed(5_00, 50_00)]
+
 test "a label never pairs rupees with another currency" {
   expect verdicts("₹5,00,000\nNet amount in words: US Dollars Six Thousand Only")
     == [:alone(5_00_000_00)]
