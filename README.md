@@ -10,10 +10,39 @@ A letter editor that keeps rupee amounts in words and figures in agreement, in b
 ## Using it
 
 - **Write or paste a letter.** It reads `Rs. 12,50,000/-`, `INR 1,250,000.50`, `2.5 crore`, `₹5L`, `Rupees Twelve Lakh and Paise Fifty Only` and the like. The margin lists what was taken for money and what wasn't, and shows the amount at the cursor in both styles.
-- **Type in either half of a green pair, and the other follows.** A pair is an amount with its other form in brackets, after "i.e." or "in words", or directly beside it and ending in "only". *Add words* makes one.
+- **Type in either half of a green pair, and the other follows.** *Add words* makes a pair, and so do the wordings [below](#what-makes-a-pair).
 - **Flip the switch** to restyle the whole letter. Currency signs and capitals stay as you wrote them.
 - **Answer the questions.** It asks about a pair that disagrees, commas that fit neither style, a misspelled number, "₹2 to 3 crore", and a "Cr" that may mean credit. Try *Sample: a letter with slips* in the ⋯ menu.
 - **Copy, download or print it.** Each warns you if a question is open. The letter is kept in this browser, and Undo covers the page's changes as well as yours.
+
+## What makes a pair
+
+An amount is in one of three forms: a figure, words, or a short form such as "2.5 crore". Two amounts in different forms are a pair in these wordings. **In any other, they're listed separately and aren't compared,** so look for "Pair agrees" in the margin.
+
+| Wording | Example |
+|-|-|
+| One is in brackets after the other. "Dr", "Dr.", "debit" or "credit" may come between, and stays as written. | `Rs. 500 Dr. (Rupees Five Hundred Only)` |
+| Only "i.e.", "that is", "viz.", "say", "words" or "figures" comes between. | `Rs. 500, i.e. five hundred` |
+| They're side by side, and the words end in "only". | `Rs. 500/- Rupees Five Hundred Only` |
+| The second has a label that ends in "in words" or "in figures", bracketed or not. | `Total: Rs. 500`, and below it `Amount payable (in words): Rupees Five Hundred Only` |
+| A figure labelled just "Amount" comes next after words that have such a label, or is in brackets after words. | `Rupees Five Hundred Only (Amount: 500)` |
+
+- A label takes the amount just before it, on the same line or the line above, if that one has no partner yet. Its other words don't matter. "In words", "Amount in words", "Total in words", "In figures" and "Amount in figures" also reach over blank lines. A labelled amount that has its other form in brackets stays with that.
+- Digits with no commas or currency, directly after a label that ends in "amount" or "in figures", pair with their words whether or not they agree. So do those that begin a line, or follow a word such as "of", "pay" or "total", and have their words in brackets. Elsewhere, as in `Amount payable: 5000`, they may be a reference, and pair only if they agree.
+- Digits after a reference's label stay a reference, even in `Cheque No. in figures: 500123`, and `Date in figures: 15012027` is a date.
+- "Paise Nil", "Nil Paise" and "No Paise" are zero paise. A colon after "Rupees" changes nothing.
+- After a figure, "Cr" may mean crore, so the page asks about that first.
+
+## Other currencies
+
+A number that names no rupees is another currency if one of these stands directly before or after it. It's listed under "Not rupee amounts", and the switch leaves it as written.
+
+- **Codes:** every current ISO 4217 code, in capitals, but INR and the English words ALL and TOP. The lately withdrawn ANG, BGN, CUC, HRK, SLL and ZWL count too. USD, EUR, GBP, JPY, CHF, AED, SAR, SGD, HKD, AUD, CAD, CNY, NPR, LKR, PKR and BDT needn't be in capitals.
+- **Signs:** $, €, £ and ¥.
+- **Names,** singular or plural: dollar, euro, pound, sterling, yen, yuan, renminbi, dirham, riyal, rial, dinar, franc, taka, baht, ringgit, rupiah, rand, peso, rouble or ruble, krona, krone, shilling and shekel, and also lira, naira, Korean won and cents. After a number, the name may begin with one of the countries in site/src/currencies.stet, as in "2 million Hong Kong dollars".
+- **Other rupees:** Nepalese, Nepali, Pakistani, Sri Lankan and Mauritian.
+
+A colon or a dash may follow a currency that comes first. It has to be on the number's line, unless the number is in words that end in "only" or a bracket. The same sum in its other form, in brackets or after a label, is that currency too, unless it says "Rupees".
 
 ## Its rules
 
@@ -23,6 +52,8 @@ A letter editor that keeps rupee amounts in words and figures in agreement, in b
 - *Only tested:* reading amounts out of prose, the English for each number, where the commas go, and that restyling does reach the other style.
 
 **Reference numbers and dates are never treated as money.** They're found first, by their labels and shapes, and blanked out before anything reads amounts. This is *only tested.* A reference that's written just like money, such as `1,25,000`, is recognized only if a label such as "Ref" or "No." comes directly before it.
+
+**A sum that's marked as another currency is never listed as rupees or restyled.** This is *only tested,* with every current code on either side of a number.
 
 **When a pasted pair disagrees, the page shows both values and asks.**
 - *Proved:* a pair is called agreed exactly when both halves clearly give one value. If they give two, there's a question, and it offers both.
@@ -34,7 +65,7 @@ A letter editor that keeps rupee amounts in words and figures in agreement, in b
 
 - "2.5 crore" or "12,50,000" with no currency is rupees, unless another currency or a counted thing is beside it. Digits with no commas need a currency, or their words beside them.
 - A count such as "3 lakh transactions" isn't money, but the switch restyles it for the reader's sake. It leaves other currencies alone, and also "₹2.5 crore (₹25 million)", which serves both readers.
-- Switching back restores the value, but not always the wording: "two and a half crore" returns as "two crore fifty lakh". Undo restores the wording.
+- Switching back restores the value, but not always the wording: "two and a half crore" returns as "two crore fifty lakh", and words that are rewritten lose their "Paise Nil". Undo restores the wording.
 - Pasting a new figure over an old one asks, as any paste does.
 - A minus sign is kept, but isn't part of the value that's compared. Only English words and the digits 0 to 9 are read.
 
@@ -45,7 +76,7 @@ It's all in site/src, and only the last row has vars or views.
 | Job | Files |
 |-|-|
 | Values and their spelling | money, numerals, phrases, spelling, spelling_proofs, vocabulary, writing |
-| Reading a letter, in order | tokens, asides (dates, references), misspellings, finding (runs, wordings, mentions, subjects, ambiguities), pairing, entries, reading |
+| Reading a letter, in order | tokens, labels, asides (dates, references), misspellings, finding (runs, wordings, mentions, subjects, currencies, ambiguities), pairing, entries, reading |
 | Changing a letter | spans, replacements, restyling, drafts, questions |
 | What's drawn | highlights, places, samples |
 | The page | editor, sending, app, toolbar, status_line, sheet, question_cards, ruler, amount_list |
