@@ -45,7 +45,7 @@ pub fn pair_up(tokens: Tokens, numbers: [Found]) -> List<Entry> {
 // numbers may come between them, even in the label itself, as in "Total with 18% GST in words".
 fn partner_by_label(tokens: Tokens, unpaired: [Found], second: Found) -> Found? {
   label = try form_label_before(tokens, second.wording.from)
-  amount = unpaired.last_where(found => is_amount(tokens, found))
+  amount: read Found? = unpaired.last_where(found => is_amount(tokens, found))
   fits = amount is some(first) and can_be_restated(tokens, first, second, label)
 
   // The "500.50" of "Total: 500.50" isn't money by itself, so it gives way to a number that is,
