@@ -16,17 +16,19 @@ pub data Aside { span: Span, kind: AsideKind }
 
 // Blanks out the dates and references, so that whatever reads amounts afterward can't see them.
 pub fn shield(edit tokens: Tokens) -> List<Aside> {
+  claim tokens.has_places_of(old tokens)
+  claim every aside in result { tokens.hides(aside.span) }
+
   var asides = List<Aside>(), at = 0
   while at < tokens.all.size {
+    invariant at >= 0 and tokens.has_places_of(old tokens)
+    invariant every aside in asides { tokens.hides(aside.span) }
+
     if tokens.kind(at) == :symbol {
       at += 1
     } else if aside_at(tokens, at) is some((kind, end)) {
       asides.push(Aside { span: tokens.span(at, end), kind })
-      for inside in at..end {
-        tokens.all[inside].kind = :shielded
-        tokens.all[inside].lower = ""
-      }
-
+      tokens.blank_out(at, end)
       at = end
     } else {
       at = tokens.cluster_end(at)
@@ -37,6 +39,9 @@ pub fn shield(edit tokens: Tokens) -> List<Aside> {
 }
 
 fn aside_at(tokens: Tokens, at: Int) -> (AsideKind, Int)? {
+  proved require 0 <= at < tokens.all.size
+  claim if result is some((_, end)) { at < end <= tokens.all.size }
+
   reference = reference_end(tokens, at)
   if date_end(tokens, at) is some(end) and end >= (reference else end) {
     return (AsideKind.date, end)

@@ -6,11 +6,13 @@ import ./vocabulary { linking_words, number_words, scale_words }
 const most_formal_tokens = 60
 
 pub fn mark_misspellings(edit tokens: Tokens) {
+  claim tokens.hides_the_same_as(old tokens)
+
   for at in 0..tokens.all.size {
-    if is_slip(tokens, at) or is_unread_number_word(tokens, at) { tokens.all[at].kind = :misspelt }
+    if is_slip(tokens, at) or is_unread_number_word(tokens, at) { tokens.mark_misspelt(at) }
     end = formal_words_end(tokens, at) else continue
     for inside in at..end {
-      if is_unknown(tokens, inside) { tokens.all[inside].kind = :misspelt }
+      if is_unknown(tokens, inside) { tokens.mark_misspelt(inside) }
     }
   }
 }

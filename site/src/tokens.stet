@@ -30,13 +30,25 @@ pub type Gap = glued | space | wide | line | paragraph
 
 pub data Token { span: Span, lower: Text, kind: Kind, gap: Gap }
 
-pub data Tokens { text: Text, all: List<Token> }
+pub type Tokens { pub readonly text: Text, pub readonly all: List<Token> }
+  // The tokens are separate stretches of the text, in its order.
+  claim every token in @all { 0 <= token.span.start < token.span.end <= @text.size }
+  claim every later in 0..@all.size {
+    every earlier in 0..later { @all[earlier].span.end <= @all[later].span.start }
+  }
+  // No rule can find a word in a date or a reference.
+  claim every token in @all { token.kind != :shielded or token.lower == "" }
 
 const edge = Token { span: Span { start: 0, end: 0 }, lower: "", kind: :edge, gap: :paragraph }
 
 pub fn Tokens.new(text: Str) -> Tokens {
+  claim result.text == text
+
   var tokens = Tokens { text, all: [] }, rest = text
   loop {
+    invariant rest.size <= text.size
+    invariant every token in tokens.all { token.span.end <= text.size - rest.size }
+
     (blank, ahead) = unicode.split_prefix_where(rest, is_blank)
     (piece, kind) = first_piece(ahead) else break
     start = text.size - ahead.size
@@ -52,6 +64,8 @@ pub fn Tokens.new(text: Str) -> Tokens {
 // "Rupees: Five Lakh" reads as if its colon were a space, so no other rule has to allow for one.
 // The colon in "five lakh rupees: ..." stays, since it ends a clause.
 pub fn Tokens.drop_colons_after_rupees(edit self) {
+  claim @text == old @text
+
   var colons = Set<Int>()
   for at in 0..@all.size - 1 {
     if @lower(at) != ":" or @kind(at - 1) != :rupees { continue }
@@ -65,6 +79,48 @@ pub fn Tokens.drop_colons_after_rupees(edit self) {
 
   // Only now does the "L" of "Rupees: 5L" follow a rupee figure.
   @find_meanings()
+}
+
+// Hides the tokens from `from` up to `to` from every rule that reads amounts.
+pub fn Tokens.blank_out(edit self, from: Int, to: Int) {
+  claim @has_places_of(old self)
+  claim every at, token in @all {
+    token.kind == if from <= at < to { Kind.shielded } else { (old @all)[at].kind }
+  }
+
+  for at in from..to {
+    @all[at].lower = ""
+    @all[at].kind = :shielded
+  }
+}
+
+pub fn Tokens.mark_misspelt(edit self, at: Int) {
+  proved require @kind(at) != :shielded
+  claim @hides_the_same_as(old self)
+
+  @all[at].kind = :misspelt
+}
+
+pub spec fn Tokens.has_places_of(self, other: Tokens) -> Bool {
+  @text == other.text
+    and @all.size == other.all.size
+    and every at, token in @all { token.span == other.all[at].span }
+}
+
+pub spec fn Tokens.hides_the_same_as(self, other: Tokens) -> Bool {
+  @has_places_of(other) and every at, token in @all {
+    (token.kind == :shielded) == (other.all[at].kind == :shielded)
+  }
+}
+
+// Whether all of this stretch of the text has been blanked out.
+pub spec fn Tokens.hides(self, span: Span) -> Bool {
+  any from in 0..@all.size {
+    any last in from..@all.size {
+      span == Span { start: @all[from].span.start, end: @all[last].span.end }
+        and every at in from..=last { @all[at].kind == :shielded }
+    }
+  }
 }
 
 pub fn Tokens.token(self, at: Int) -> read Token {
@@ -160,10 +216,14 @@ pub fn Tokens.span(self, from: Int, to: Int) -> Span {
 }
 
 fn Tokens.find_meanings(edit self) {
+  claim @text == old @text
+
   for at in 0..@all.size { @all[at].kind = @meaning(at) }
 }
 
 fn Tokens.meaning(self, at: Int) -> Kind {
+  claim if result == :shielded { @kind(at) == :shielded }
+
   word = @lower(at)
   if number_named(word) is some(number) { return :number(number) }
   if scale_named(word) is some(scale) { return :scale(scale) }
@@ -190,6 +250,8 @@ fn Tokens.can_be_abbreviation(self, at: Int) -> Bool {
 }
 
 fn first_piece(text: Str) -> (Str, Kind)? {
+  claim if result is some((piece, kind)) { 0 < piece.size <= text.size and kind != :shielded }
+
   var rest = text
   first = try rest.next_char()
   if first.is_digit() { return (text[..numeral_size(text)], Kind.numeral) }
