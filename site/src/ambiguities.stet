@@ -16,6 +16,16 @@ pub fn could_mean_credit(tokens: Tokens, wording: Wording) -> Bool {
 // In "₹2 to 3 crore", the crore probably covers the 2, which "₹2 to 30 million" would lose. This
 // joins such ends into one amount to ask about.
 pub fn as_range(tokens: Tokens, low: Found, high: Found) -> Found? {
+  claim if result is some(range) {
+    (range.wording.from, range.wording.to) == (low.wording.from, high.wording.to)
+      and range.mention.span == Span { start: low.mention.span.start, end: high.mention.span.end }
+  }
+
+  // If either end is in another currency, so is the range.
+  claim if result is some(range) and (low.subject == :foreign or high.subject == :foreign) {
+    range.subject == :foreign
+  }
+
   if not could_be_ends(tokens, low, high) { return none }
   terms = high.wording.phrase.rupees
   scale_at = try terms.find_where(term => term is :scale(_))

@@ -9,9 +9,29 @@ import ./wordings { Wording, wording_at }
 
 pub data Found { wording: Wording, mention: Mention, subject: Subject }
 
+pub spec fn Found.is_shown_in(self, tokens: Tokens) -> Bool {
+  @wording.is_shown_in(tokens)
+    and @mention.span.start == tokens.all[@wording.from].span.start
+    and @mention.span.end == tokens.all[@wording.to - 1].span.end
+}
+
+pub spec fn are_in_order(numbers: [Found]) -> Bool {
+  every later in 0..numbers.size {
+    every earlier in 0..later {
+      numbers[earlier].mention.span.is_before(numbers[later].mention.span)
+    }
+  }
+}
+
 pub fn find_numbers(tokens: Tokens) -> List<Found> {
+  claim every found in result { found.is_shown_in(tokens) }
+  claim are_in_order(result)
+
   var numbers = List<Found>(), at = 0
   while at < tokens.all.size {
+    invariant at >= 0 and are_in_order(numbers)
+    invariant every found in numbers { found.is_shown_in(tokens) and found.wording.to <= at }
+
     wording = wording_at(tokens, at) else {
       at += 1
       continue
@@ -25,6 +45,9 @@ pub fn find_numbers(tokens: Tokens) -> List<Found> {
 }
 
 fn Found.new(tokens: Tokens, wording: Wording) -> Found {
+  proved require wording.is_shown_in(tokens)
+  claim result.wording == wording and result.is_shown_in(tokens)
+
   var mention = Mention(tokens, wording)
   if could_mean_credit(tokens, wording) { mention.meaning = :unsure(:crore_or_credit) }
   if ends_a_fraction(tokens, wording) { mention.meaning = :unsure(:flaw(:garbled)) }
@@ -32,6 +55,17 @@ fn Found.new(tokens: Tokens, wording: Wording) -> Found {
 }
 
 fn add(edit numbers: List<Found>, tokens: Tokens, take found: Found) {
+  proved require found.is_shown_in(tokens) and are_in_order(numbers)
+  proved require every other in numbers {
+    other.is_shown_in(tokens) and other.wording.to <= found.wording.from
+  }
+
+  claim every other in numbers {
+    other.is_shown_in(tokens) and other.wording.to <= found.wording.to
+  }
+
+  claim are_in_order(numbers)
+
   if numbers.last() is some(previous) {
     if spells_out_foreign(tokens, previous, found) or repeats_foreign(tokens, previous, found) {
       found.subject = :foreign

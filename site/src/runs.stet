@@ -7,12 +7,20 @@ const longest_run = 40
 
 // The positions of the tokens that make up the number at `from`, without its commas and "and"s.
 pub fn number_run(tokens: Tokens, from: Int) -> List<Int> {
+  proved require tokens.shows(from, from + 1)
+  claim is_run(tokens, from, result)
+
   var run: List<Int> = [from]
   while run.size < longest_run and next_part(tokens, from, run[run.size - 1]) is some(next) {
     run.push(next)
   }
 
   run
+}
+
+// No date or reference comes between `from` and any part of the run.
+pub spec fn is_run(tokens: Tokens, from: Int, run: [Int]) -> Bool {
+  run.size > 0 and every at in run { from <= at and tokens.shows(from, at + 1) }
 }
 
 pub fn terms_of(tokens: Tokens, run: [Int]) -> List<Term> {
@@ -30,6 +38,9 @@ pub fn terms_of(tokens: Tokens, run: [Int]) -> List<Term> {
 pub fn follows_joint(tokens: Tokens, at: Int) -> Bool { tokens.lower(at - 1) is "," | "and" | "&" }
 
 fn next_part(tokens: Tokens, first: Int, last: Int) -> Int? {
+  proved require tokens.shows(last, last + 1)
+  claim if result is some(next) { last < next and tokens.shows(last, next + 1) }
+
   at = after_joints(tokens, last)
   if not every each in last + 1..=at { can_span_gap(tokens, first, each) } { return none }
   is_after_scale = tokens.kind(last) is :scale(_) | :hundred | :misspelt

@@ -11,3 +11,6 @@ pub fn Span.touches(self, position: Int) -> Bool { @start <= position <= @end }
 pub fn Span.contains(self, other: Span) -> Bool { @start <= other.start and other.end <= @end }
 
 pub fn Span.overlaps(self, other: Span) -> Bool { @start < other.end and other.start < @end }
+
+// Neither is empty, so no span is before itself.
+pub spec fn Span.is_before(self, other: Span) -> Bool { @start < @end <= other.start < other.end }

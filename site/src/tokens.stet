@@ -123,6 +123,11 @@ pub spec fn Tokens.hides(self, span: Span) -> Bool {
   }
 }
 
+// Whether there are tokens all the way from `from` up to `to`, and none has been blanked out.
+pub spec fn Tokens.shows(self, from: Int, to: Int) -> Bool {
+  0 <= from <= to <= @all.size and every at in from..to { @all[at].kind != :shielded }
+}
+
 pub fn Tokens.token(self, at: Int) -> read Token {
   if 0 <= at < @all.size { @all[at] } else { edge }
 }

@@ -2,7 +2,7 @@
 import ./currencies { is_before_other_currency }
 import ./money { Style }
 import ./phrases { Phrase }
-import ./runs { follows_joint, number_run, terms_of }
+import ./runs { follows_joint, is_run, number_run, terms_of }
 import ./tokens { Tokens }
 import ./vocabulary { linking_words }
 
@@ -20,7 +20,16 @@ pub data Wording {
   phrase: Phrase,
 }
 
+pub spec fn Wording.is_shown_in(self, tokens: Tokens) -> Bool {
+  @from < @to and tokens.shows(@from, @to)
+}
+
 pub fn wording_at(tokens: Tokens, from: Int) -> Wording? {
+  proved require 0 <= from < tokens.all.size
+
+  // An amount never takes in any part of a date or a reference, or reaches across one.
+  claim if result is some(wording) { wording.from == from and wording.is_shown_in(tokens) }
+
   number = after_currency(tokens, from)
   if not starts_number(tokens, number, has_currency: number > from) { return none }
   run = without_stray_count(tokens, number_run(tokens, number), has_currency: number > from)
@@ -51,6 +60,9 @@ fn Wording.is_coherent(self) -> Bool {
 }
 
 fn after_currency(tokens: Tokens, from: Int) -> Int {
+  proved require 0 <= from <= tokens.all.size
+  claim tokens.shows(from, result)
+
   var at = if tokens.lower(from) == "indian" { from + 1 } else { from }
   if tokens.kind(at) == :rupees { return at + 1 }
   if tokens.kind(at) != :rupee_sign { return from }
@@ -74,6 +86,8 @@ fn starts_number(tokens: Tokens, at: Int, has_currency: Bool) -> Bool {
 
 // The "two" of "₹5 lakh two days later" counts the days, but "one million two dollars" is one sum.
 fn without_stray_count(tokens: Tokens, take run: List<Int>, has_currency: Bool) -> List<Int> {
+  claim result.is_prefix_of(run) and result.is_empty() == run.is_empty()
+
   last_scale = run.find_last_where(at => tokens.kind(at) is :scale(_) | :hundred) else return run
   stray = run.get(last_scale + 1) else return run
   next = run[run.size - 1] + 1
@@ -96,6 +110,9 @@ fn is_listed(tokens: Tokens, whole: Wording) -> Bool {
 }
 
 fn wording_of(tokens: Tokens, from: Int, run: [Int]) -> Wording {
+  proved require is_run(tokens, from, run)
+  claim result.from == from and result.is_shown_in(tokens)
+
   end = run[run.size - 1] + 1
   if tokens.kind(end) == :paise and paise_first_at(tokens, end) is none {
     // The run has taken in the paise, as in "five hundred and fifty paise".
@@ -132,6 +149,9 @@ fn is_compound_ten(tokens: Tokens, at: Int) -> Bool {
 
 // A currency after a number belongs to it, unless it opens the next amount.
 fn after_unit(tokens: Tokens, from: Int) -> Int {
+  proved require 0 <= from <= tokens.all.size
+  claim tokens.shows(from, result)
+
   at = if tokens.lower(from) == "indian" { from + 1 } else { from }
   is_noun = tokens.as_written(at) is "rupees" | "rupee"
   is_close = tokens.is_near(from) or is_noun and tokens.gap(from) == :line
@@ -144,6 +164,9 @@ fn after_unit(tokens: Tokens, from: Int) -> Int {
 
 // The number in "and fifty paise" or "and paise fifty", and where the clause ends.
 fn paise_clause(tokens: Tokens, from: Int) -> (List<Int>, Int)? {
+  proved require 0 <= from <= tokens.all.size
+  claim if result is some((_, end)) { tokens.shows(from, end) }
+
   at = if tokens.lower(from) is "and" | "&" { from + 1 } else { from }
   if tokens.gap(from) is :paragraph | :wide { return none }
   if tokens.is_hundredths(at) { return ([at], at + 3) }
@@ -155,6 +178,8 @@ fn paise_clause(tokens: Tokens, from: Int) -> (List<Int>, Int)? {
 }
 
 fn paise_first_at(tokens: Tokens, at: Int) -> (List<Int>, Int)? {
+  claim if result is some((_, end)) { tokens.shows(at, end) }
+
   if tokens.kind(at) != :paise { return none }
   if tokens.starts_line(at + 1) and not follows_joint(tokens, at) { return none }
 
@@ -171,6 +196,9 @@ fn paise_first_at(tokens: Tokens, at: Int) -> (List<Int>, Int)? {
 }
 
 fn after_tail(tokens: Tokens, from: Int) -> Int {
+  proved require 0 <= from <= tokens.all.size
+  claim tokens.shows(from, result)
+
   has_stroke = tokens.lower(from) == "/" and tokens.lower(from + 1) is "-" | "–" | "="
   at = if has_stroke { from + 2 } else { from }
   if tokens.kind(at) == :only and tokens.gap(at) != :paragraph { at + 1 } else { at }
