@@ -50,3 +50,21 @@ pub fn Entry.halves(self) -> List<Mention> {
 pub fn Entry.span(self) -> Span {
   Span { start: @first.span.start, end: @second?.span.end else @first.span.end }
 }
+
+pub spec fn Entry.has(self, mention: Mention) -> Bool { @first == mention or @second == mention }
+
+// Each half comes wholly before the next, so no amount is listed twice.
+pub spec fn follow_the_letter(entries: [Entry]) -> Bool {
+  every later, entry in entries {
+    entry.has_halves_in_order()
+      and every earlier in 0..later { entries[earlier].span().is_before(entry.span()) }
+  }
+}
+
+pub spec fn Entry.has_halves_in_order(self) -> Bool {
+  if @second is some(second) {
+    @first.span.is_before(second.span)
+  } else {
+    @first.span.start < @first.span.end
+  }
+}

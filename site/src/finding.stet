@@ -16,10 +16,9 @@ pub spec fn Found.is_shown_in(self, tokens: Tokens) -> Bool {
 }
 
 pub spec fn are_in_order(numbers: [Found]) -> Bool {
-  every later in 0..numbers.size {
-    every earlier in 0..later {
-      numbers[earlier].mention.span.is_before(numbers[later].mention.span)
-    }
+  every later, found in numbers {
+    found.mention.span.start < found.mention.span.end
+      and every earlier in 0..later { numbers[earlier].mention.span.is_before(found.mention.span) }
   }
 }
 

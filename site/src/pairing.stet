@@ -1,8 +1,9 @@
 // Decides which neighbors are two ways of writing one amount.
 import ./dates { follows_date_label }
-import ./entries { Entry }
-import ./finding { Found }
+import ./entries { Entry, follow_the_letter }
+import ./finding { Found, are_in_order }
 import ./labels { form_label_before, is_within_reach }
+import ./mentions { Mention }
 import ./references { follows_reference_label }
 import ./tokens { Tokens }
 
@@ -17,9 +18,36 @@ const announcements: List<Text> = [
 const longest_joiner = 10
 
 pub fn pair_up(tokens: Tokens, numbers: [Found]) -> List<Entry> {
+  // Every rupee amount that was found is listed, once and in the letter's order.
+  claim every found in numbers { is_kept(found, result) }
+  claim if are_in_order(numbers) { follow_the_letter(result) }
+
+  // Nothing is made up, and no other currency, rate or count is listed, even as half of a pair.
+  claim every entry in result { is_made_of(entry, numbers) }
+
   // The numbers from `unpaired` up to `at` have no partner so far.
   var entries = List<Entry>(), unpaired = 0, at = 0
+
+  // The numbers from `listed` up to `at` are in no entry.
+  spec var listed = 0
   while at < numbers.size {
+    invariant 0 <= unpaired <= at <= numbers.size
+    invariant every done in 0..at { is_kept(numbers[done], entries) }
+    invariant every entry in entries { is_made_of(entry, numbers) }
+    invariant if are_in_order(numbers) { follow_the_letter(entries) }
+
+    // A label can only take back the latest entry, and only if that has no partner.
+    invariant unpaired <= listed <= at and (listed == 0) == entries.is_empty()
+    invariant every later in listed..at { numbers[later].subject != :rupees }
+    invariant if listed > 0 {
+      entries[entries.size - 1].span().end == numbers[listed - 1].mention.span.end
+    }
+
+    invariant if listed > unpaired {
+      numbers[listed - 1].subject == :rupees
+        and entries.last() == Entry { first: numbers[listed - 1].mention }
+    }
+
     found = numbers[at]
     bond = bond_after(tokens, numbers, at)
     if bond != :bracketed
@@ -36,14 +64,40 @@ pub fn pair_up(tokens: Tokens, numbers: [Found]) -> List<Entry> {
       if found.subject == :rupees { entries.push(Entry { first: found.mention }) }
       at += 1
     }
+
+    spec listed = if unpaired == at or found.subject == :rupees { at } else { listed }
   }
 
   entries
 }
 
+pub spec fn is_kept(found: Found, entries: [Entry]) -> Bool {
+  found.subject != :rupees or any entry in entries { entry.has(found.mention) }
+}
+
+// A number that only might be money is listed only as half of a pair.
+pub spec fn is_made_of(entry: Entry, numbers: [Found]) -> Bool {
+  second = entry.second
+    else return any found in numbers { found.mention == entry.first and found.subject == :rupees }
+
+  could_be_rupees(entry.first, numbers) and could_be_rupees(second, numbers)
+}
+
+spec fn could_be_rupees(half: Mention, numbers: [Found]) -> Bool {
+  any found in numbers {
+    found.mention == half and found.subject is not :foreign | :rate | :count
+  }
+}
+
 // A label that ends in "in words" or "in figures" refers to the last amount before it. Other
 // numbers may come between them, even in the label itself, as in "Total with 18% GST in words".
 fn partner_by_label(tokens: Tokens, unpaired: [Found], second: Found) -> Found? {
+  claim if result is some(first) {
+    could_be_halves(first, second) and any at, found in unpaired {
+      found == first and every later in at + 1..unpaired.size { unpaired[later].subject != :rupees }
+    }
+  }
+
   label = try form_label_before(tokens, second.wording.from)
   amount: read Found? = unpaired.last_where(found => is_amount(tokens, found))
   fits = amount is some(first) and can_be_restated(tokens, first, second, label)
@@ -108,6 +162,10 @@ fn joiner_start(tokens: Tokens, first: Found, second: Found) -> Int {
 }
 
 fn bond_after(tokens: Tokens, numbers: [Found], at: Int) -> Bond {
+  claim if result != :loose {
+    at + 1 < numbers.size and could_be_halves(numbers[at], numbers[at + 1])
+  }
+
   [first, second, ..] = numbers[at..] else return :loose
   (from, to) = (first.wording.to, second.wording.from)
   if not could_be_halves(first, second) { return :loose }
