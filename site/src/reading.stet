@@ -1,29 +1,77 @@
 // All that the page understands of a letter. It's worked out afresh from the text after each
 // change.
 import ./asides { Aside, AsideKind, shield }
-import ./entries { Entry }
-import ./finding { find_numbers }
+import ./entries { Entry, follow_the_letter }
+import ./finding { Found, are_in_order, find_numbers }
 import ./mentions { Mention }
 import ./misspellings { mark_misspellings }
-import ./pairing { pair_up }
+import ./pairing { is_kept, pair_up }
+import ./spans { Span }
 import ./subjects { Subject }
 import ./tokens { Tokens }
 
-pub data Reading {
-  entries: List<Entry>,
-  asides: List<Aside>,
+pub type Reading {
+  pub readonly entries: List<Entry>,
+  pub readonly asides: List<Aside>,
   // Such as "3 lakh transactions". They aren't money, but a change of style covers them.
-  counts: List<Mention>,
+  pub readonly counts: List<Mention>,
   // Numbers that are money only as one half of a pair.
-  maybes: List<Mention>,
+  pub readonly maybes: List<Mention>,
+}
+  claim follow_the_letter(@entries)
+  // Nothing that the page may rewrite overlaps a reference, a date or a sum in another currency.
+  claim every entry in @entries { are_halves_clear_of(entry, @asides) }
+  claim every count in @counts { is_clear_of(count.span, @asides) }
+  claim every maybe in @maybes { is_clear_of(maybe.span, @asides) }
+
+// Whether rewriting this span would leave every reference, date, foreign sum and rate as written.
+pub spec fn is_clear_of(span: Span, asides: [Aside]) -> Bool {
+  every aside in asides {
+    aside.kind == :count or span.end <= aside.span.start or aside.span.end <= span.start
+  }
+}
+
+pub spec fn are_halves_clear_of(entry: Entry, asides: [Aside]) -> Bool {
+  is_clear_of(entry.first.span, asides)
+    and if entry.second is some(second) { is_clear_of(second.span, asides) } else { true }
 }
 
 pub fn Reading.new(text: Str) -> Reading {
+  // All that was found is listed, so the claims above can't be met by leaving something out.
+  claim any shield(_) returned hidden {
+    every aside in hidden { result.asides.has(aside) }
+  }
+
+  claim any find_numbers(_) returned all {
+    every found in all {
+      is_kept(found, result.entries) and is_set_aside(found, result.asides)
+    }
+  }
+
   var tokens = Tokens(text)
   tokens.drop_colons_after_rupees()
   var asides = shield(edit tokens)
   mark_misspellings(edit tokens)
   numbers = find_numbers(tokens)
+  prove every aside in asides { tokens.hides(aside.span) }
+  set_aside(edit asides, numbers)
+  counts = numbers.filter(found => found.subject == :count).map(found => found.mention)
+  maybes = numbers
+    .filter(found => found.subject is :labelled_digits | :maybe_rupees | :bare_digits)
+    .map(found => found.mention)
+  Reading { entries: pair_up(tokens, numbers), asides, counts, maybes }
+}
+
+// Adds the numbers that aren't rupees to the dates and references.
+fn set_aside(edit asides: List<Aside>, numbers: [Found]) {
+  proved require are_in_order(numbers)
+  proved require every found in numbers { is_clear_of(found.mention.span, asides) }
+  claim every aside in old asides { asides.has(aside) }
+  claim every found in numbers { is_set_aside(found, asides) }
+  claim every found in numbers {
+    found.subject is :foreign | :rate or is_clear_of(found.mention.span, asides)
+  }
+
   for found in numbers {
     if aside_kind(found.subject) is some(kind) {
       asides.push(Aside { span: found.mention.span, kind })
@@ -31,11 +79,10 @@ pub fn Reading.new(text: Str) -> Reading {
   }
 
   asides.sort_by(aside => aside.span.start)
-  counts = numbers.filter(found => found.subject == :count).map(found => found.mention)
-  maybes = numbers
-    .filter(found => found.subject is :labelled_digits | :maybe_rupees | :bare_digits)
-    .map(found => found.mention)
-  Reading { entries: pair_up(tokens, numbers), asides, counts, maybes }
+}
+
+spec fn is_set_aside(found: Found, asides: [Aside]) -> Bool {
+  found.subject != :foreign or asides.has(Aside { span: found.mention.span, kind: :foreign })
 }
 
 table aside_kind(subject: Subject) -> AsideKind? {
