@@ -1,5 +1,6 @@
 // Numbers in digits, such as 12,50,000.50 or the 2.5 of "2.5 crore".
 import ./money { Style }
+import ./plain_reading { has_commas_of, is_figure_for }
 
 // One paisa is the fourteenth decimal of a trillion rupees.
 pub type Places = Int where 0 <= it <= 14
@@ -19,14 +20,40 @@ table is_comma_before(style: Style, digits_left: Int) -> Bool {
 pub fn grouped(digits: [u8], style: Style) -> List<u8> {
   claim result.filter(byte => byte != ',') == digits.filter(byte => byte != ',')
   claim result.has('.') == digits.has('.')
+  claim every byte in result { byte == ',' or digits.has(byte) }
+  claim if not digits.has(',') { has_commas_of(result, style) }
 
   var bytes = List<u8>()
   for at, digit in digits {
+    invariant if at == 0 {
+      bytes.size == 0
+    } else {
+      bytes.size + width(digits.size - at + 1, style) - 1 == width(digits.size, style)
+    }
+
+    invariant if not digits.has(',') {
+      every done, byte in bytes {
+        place = width(digits.size, style) - done
+        is_comma_place = if style == :indian {
+          place >= 4 and place % 3 == 1
+        } else {
+          place % 4 == 0
+        }
+
+        (byte == ',') == is_comma_place and (done > 0 or byte != ',')
+      }
+    }
+
     if at > 0 and is_comma_before(style, digits.size - at) { bytes.push(',') }
     bytes.push(digit)
   }
 
   bytes
+}
+
+// How many characters this many digits take, with the commas between them.
+spec fn width(digits: Int, style: Style) -> Int {
+  digits + (if style == :indian { max(digits - 2, 0) / 2 } else { max(digits - 1, 0) / 3 })
 }
 
 pub fn Numeral.written(self, style: Style) -> List<u8> {
@@ -58,6 +85,10 @@ pub fn has_sound_commas(text: Str) -> Bool {
   not text.has(',') or Style.all.any(style => is_grouped(text, style))
 }
 
+pub spec fn Numeral.comes_to(self, unit: Int, paise: Int) -> Bool {
+  (@whole * 10.power(@places) + @fraction) * unit == paise * 10.power(@places)
+}
+
 proof fn fits_its_places(number: Int, places: Int) {
   require 1 <= places and 0 <= number < 10.power(places)
   claim decimal(number).size <= places
@@ -68,6 +99,14 @@ proof fn fits_its_places(number: Int, places: Int) {
 // Wherever the commas go, the digits that are written read back as the same number.
 pub proof fn digits_read_back(numeral: Numeral, style: Style) {
   claim Numeral.read(numeral.written(style)) == numeral
+
+  // So they do to a plain reader, who finds the commas where that style has them.
+  claim every byte in numeral.written(style) { byte is '0'..='9' | ',' | '.' }
+  claim every unit: Int {
+    every paise: Int {
+      if numeral.comes_to(unit, paise) { is_figure_for(numeral.written(style), unit, paise, style) }
+    }
+  }
 
   number_reads_back(numeral.whole, 0)
   number_reads_back(numeral.fraction, numeral.places)
