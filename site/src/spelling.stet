@@ -2,6 +2,7 @@
 import ./money { Paise, Scale, Style, paise_per_rupee }
 import ./numerals { Numeral, Places, ten_to }
 import ./phrases { Phrase, Term }
+import ./plain_reading { is_known_in }
 
 pub fn in_figures(value: Paise, shows_zero_paise: Bool) -> Phrase {
   fraction = value % paise_per_rupee
@@ -42,6 +43,8 @@ fn count_of(scale: Scale, value: Paise) -> Numeral {
 }
 
 pub fn in_words(value: Paise, style: Style) -> Phrase {
+  claim are_words_of(result.rupees, style) and are_words_of(result.paise, style)
+
   if value == 0 { return Phrase { rupees: [:word(0)] } }
   rupees = match style {
     :indian => in_crores(value / paise_per_rupee)
@@ -49,6 +52,20 @@ pub fn in_words(value: Paise, style: Style) -> Phrase {
   }
 
   Phrase { rupees, paise: with_count([], value % paise_per_rupee) }
+}
+
+// The number that a term's word stands for, or -1 if there's no word for it.
+pub spec fn number_in(term: Term) -> Int {
+  match term {
+    :word(number) if number < 20 or number < 100 and number % 10 == 0 => Int(number)
+    :hundred => 100
+    :scale(scale) => scale.rupees
+    else => -1
+  }
+}
+
+pub spec fn are_words_of(terms: [Term], style: Style) -> Bool {
+  every term in terms { is_known_in(number_in(term), style) }
 }
 
 pub fn in_millions(rupees: Int) -> List<Term> {
@@ -82,6 +99,7 @@ pub fn with_group(take terms: List<Term>, count: Int, scale: Scale) -> List<Term
 
 pub fn with_count(take terms: List<Term>, count: Int) -> List<Term> {
   require 0 <= count < 1000
+  claim every term in result { terms.has(term) or 0 <= number_in(term) <= 100 }
 
   if count >= 100 {
     terms.push(:word(u8(count / 100)))

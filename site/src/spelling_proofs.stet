@@ -2,9 +2,10 @@
 import ./money { Paise, Scale, Style, too_many_paise }
 import ./numerals { Numeral }
 import ./phrases { Tally, Term, tallied, times }
+import ./plain_reading { Sum, sum_of }
 import ./spelling {
-  in_crores, in_figures, in_millions, in_short, in_words, whole_crores, with_count, with_group,
-  with_lakhs,
+  are_words_of, number_in, in_crores, in_figures, in_millions, in_short, in_words, whole_crores,
+  with_count, with_group, with_lakhs,
 }
 
 pub proof fn figures_keep_the_value(value: Paise, shows_zero_paise: Bool) {
@@ -25,6 +26,63 @@ pub proof fn words_keep_the_value(value: Paise, style: Style) {
   crores_add_up(value / 100)
   millions_add_up(value / 100)
   count_adds_up([], value % 100)
+}
+
+// A plain reader gets the same from those words, and knows them all in that style.
+pub proof fn words_read_plainly(value: Paise, style: Style) {
+  claim if in_words(value, style) returns phrase {
+    spell(phrase.rupees, value / 100, style) and spell(phrase.paise, value % 100, style)
+  }
+
+  crores_add_up(value / 100)
+  millions_add_up(value / 100)
+  count_adds_up([], value % 100)
+  if in_words(value, style) returns phrase {
+    readers_agree(phrase.rupees, style)
+    readers_agree(phrase.paise, style)
+  }
+}
+
+pub spec fn spell(terms: [Term], count: Int, style: Style) -> Bool {
+  sum = sum_of(terms.map(number_in))
+  are_words_of(terms, style) and sum.scaled + sum.rest == count
+}
+
+// Whichever of a style's words the page's reader accepts, it adds them up as a plain reader does.
+proof fn readers_agree(terms: [Term], style: Style) {
+  require are_words_of(terms, style)
+  claim is_in_step(tallied(terms), sum_of(terms.map(number_in)))
+
+  if terms.last() is some(last) {
+    spec earlier = terms[..terms.size - 1]
+    readers_agree(earlier, style)
+    prove terms.map(number_in)[..terms.size - 1] == earlier.map(number_in)
+    stay_in_step(tallied(earlier), sum_of(earlier.map(number_in)), last)
+  }
+}
+
+proof fn stay_in_step(tally: Tally, sum: Sum, term: Term) {
+  require is_in_step(tally, sum) and number_in(term) >= 0
+  claim tally.after(term) returns _
+  claim is_in_step(tally.after(term), sum.after(number_in(term)))
+}
+
+spec fn is_in_step(tally: Tally, sum: Sum) -> Bool {
+  if tally.stage is :failed(_) { return true }
+  most = match tally.stage {
+    :empty => 0
+    :hundreds => 9900
+    :tens => 9990
+    else => 9999
+  }
+
+  tally.closed == 100 * sum.scaled
+    and tally.count.whole == sum.rest
+    and tally.count.places == 0
+    and sum.rest <= most
+    and tally.ceiling == (if sum.scale == 0 { too_many_paise } else { 100 * sum.scale })
+    and (sum.scale != 0 or sum.scaled == 0)
+    and (sum.scale <= 100_000 or not tally.can_multiply)
 }
 
 // The terms are at the start of a phrase, or have just ended with a scale.

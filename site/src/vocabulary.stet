@@ -1,5 +1,6 @@
 // The words that amounts are made of, all in lower case.
 import ./money { Scale }
+import ./plain_reading { number_for }
 
 const below_twenty = word_list("""
   zero one two three four five six seven eight nine ten eleven twelve thirteen fourteen fifteen
@@ -28,7 +29,13 @@ pub fn number_named(word: Str) -> u8? {
 }
 
 pub fn name_of(number: u8) -> Str {
+  claim if number < 20 or number % 10 == 0 { is_name_for(result, number) }
+
   if number < 20 { below_twenty[number] } else { tens[number / 10 - 2] }
+}
+
+pub spec fn is_name_for(word: [u8], number: Int) -> Bool {
+  number_for(word) == number and every byte in word { 'a' <= byte <= 'z' }
 }
 
 pub table scale_named(word: Str) -> Scale? {
