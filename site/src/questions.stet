@@ -3,14 +3,48 @@ import ./entries { Entry }
 import ./mentions { Doubt, Mention }
 import ./money { Paise, Style }
 import ./phrases { Flaw }
-import ./replacements { Replacement }
+import ./reading { Reading, asides_survive }
+import ./replacements { Replacement, replace_all }
 import ./spans { Span }
-import ./writing { as_figure, write }
+import ./writing { as_figure, says, write }
 
 // `value` is what the amount comes to if this is chosen.
 pub data Choice { label: Text, value: Paise? = none, changes: List<Replacement> }
 
 pub data Question { span: Span, title: Text, detail: Text, choices: List<Choice> }
+
+// An answer rewrites nothing but the amount's own halves. If it shows a value, it leaves each half
+// at that value.
+pub spec fn Choice.is_answer_for(self, entry: Entry) -> Bool {
+  stays_inside = every change in @changes {
+    change.span == entry.first.span or change.span == entry.second?.span
+  }
+
+  value = @value else return stays_inside
+  stays_inside
+    and settle(@changes, entry.first, value)
+    and settle(@changes, entry.second else entry.first, value)
+}
+
+spec fn settle(changes: [Replacement], half: Mention, value: Paise) -> Bool {
+  if half.meaning == :sure(value) {
+    return every change in changes { change.span != half.span }
+  }
+
+  any change in changes {
+    change.span == half.span and any style: Style { says(change.text, value, half.shape, style) }
+  }
+}
+
+// In any letter, any answer leaves every reference, date and sum in another currency as written.
+pub proof fn answers_spare_the_asides(letter: Str, entry: Entry, style: Style, choice: Choice) {
+  require Reading(letter).entries.has(entry)
+  require question_about(entry, letter, style) is some(question) and question.choices.has(choice)
+  claim choice.is_answer_for(entry)
+  claim if replace_all(letter, choice.changes) returns after {
+    asides_survive(letter, choice.changes, after)
+  }
+}
 
 pub fn question_about(entry: Entry, letter: Str, style: Style) -> Question? {
   // The page asks about every amount that it has no value for, and about no other.
@@ -19,6 +53,10 @@ pub fn question_about(entry: Entry, letter: Str, style: Style) -> Question? {
   // A pair that disagrees is offered with both of its values.
   claim if entry.verdict() is :disputed(one, other) {
     result?.choices is some([first, second]) and first.value == one and second.value == other
+  }
+
+  claim if entry.has_halves_in_order() and result is some(question) {
+    every choice in question.choices { choice.is_answer_for(entry) }
   }
 
   match entry.verdict() {
@@ -50,6 +88,9 @@ fn with_closing_bracket(span: Span, letter: Str) -> Span {
 }
 
 fn keep(entry: Entry, kept: Mention, value: Paise, style: Style) -> Choice {
+  claim result.value == value
+  claim if entry.has_halves_in_order() { result.is_answer_for(entry) }
+
   changes = entry.halves().filter(half => half.meaning != :sure(value)).map(half => {
     Replacement { span: half.span, text: write(value, half.shape, kept.style else style) }
   })
@@ -89,6 +130,11 @@ fn explanation(doubt: Doubt) -> (Text, Text) {
 }
 
 fn ways_out(entry: Entry, span: Span, written: Str, doubt: Doubt, style: Style) -> List<Choice> {
+  proved require span == entry.first.span or span == entry.second?.span
+  claim if entry.has_halves_in_order() {
+    every choice in result { choice.is_answer_for(entry) }
+  }
+
   match doubt {
     :crore_or_credit => {
       figure = written[..written.size - "Cr".size].trim_end()

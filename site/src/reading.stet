@@ -6,6 +6,7 @@ import ./finding { Found, are_in_order, find_numbers }
 import ./mentions { Mention }
 import ./misspellings { mark_misspellings }
 import ./pairing { is_kept, pair_up }
+import ./replacements { Replacement, survives }
 import ./spans { Span }
 import ./subjects { Subject }
 import ./tokens { Tokens }
@@ -34,6 +35,13 @@ pub spec fn is_clear_of(span: Span, asides: [Aside]) -> Bool {
 pub spec fn are_halves_clear_of(entry: Entry, asides: [Aside]) -> Bool {
   is_clear_of(entry.first.span, asides)
     and if entry.second is some(second) { is_clear_of(second.span, asides) } else { true }
+}
+
+// Whether every reference, date, foreign sum and rate is still as written after these changes.
+pub spec fn asides_survive(letter: Str, changes: [Replacement], after: [u8]) -> Bool {
+  every aside in Reading(letter).asides {
+    aside.kind == :count or survives(aside.span, letter, changes, after)
+  }
 }
 
 pub fn Reading.new(text: Str) -> Reading {
