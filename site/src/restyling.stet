@@ -4,21 +4,29 @@ import ./mentions { Mention }
 import ./money { Paise, Scale, Style }
 import ./reading { Reading }
 import ./replacements { Replacement, replace_all }
+import ./spans { Span }
 import ./writing { write }
 
-pub type Piece = words(Text) | value(Paise)
+pub type Piece = words(Text) | value(Paise) | dispute(Paise, Paise)
 
-// What a letter says, whatever its style: the value of each clear amount, and every other byte.
+// What a letter says, whatever its style: the value of each clear amount, every other byte, and
+// which pairs disagree.
 pub fn substance(letter: Str) -> List<Piece> {
+  reading = Reading(letter)
   var pieces = List<Piece>(), done = 0
-  for mention in in_order(Reading(letter), _ => true) {
+  for mention in in_order(reading, _ => true) {
     :sure(value) = mention.meaning else continue
     pieces.push(:words(letter[done..mention.span.start]))
     pieces.push(:value(value))
     done = mention.span.end
   }
 
-  pieces + [:words(letter[done..])]
+  pieces.push(:words(letter[done..]))
+  for entry in reading.entries {
+    if entry.verdict() is :disputed(one, other) { pieces.push(:dispute(one, other)) }
+  }
+
+  pieces
 }
 
 // New words can run into their neighbors, as "twenty million and five million" would into the
@@ -28,22 +36,45 @@ pub fn restyle(letter: Str, style: Style) -> Text {
   claim substance(result) == substance(letter)
 
   meant = substance(letter)
-  whole = replace_all(letter, rewrites(Reading(letter), style))
+  wanted = rewrites(Reading(letter), style)
+  whole = replace_all(letter, wanted)
   if substance(whole) == meant { return whole }
-  careful =
-    letter.split_text("\n\n").map(paragraph => restyle_one_by_one(paragraph, style)).join("\n\n")
+
+  // Reading a paragraph again is quick, but a label can tie its amount to the paragraph before.
+  by_paragraph = replace_all(letter, harmless(letter, paragraphs(letter), wanted))
+  if substance(by_paragraph) == meant { return by_paragraph }
+  careful = replace_all(letter, harmless(letter, [Span { start: 0, end: letter.size }], wanted))
   if substance(careful) == meant { careful } else { letter }
 }
 
-fn restyle_one_by_one(paragraph: Str, style: Style) -> Text {
-  meant = substance(paragraph)
-  var text = Text(paragraph)
-  for rewrite in reverse rewrites(Reading(paragraph), style) {
-    attempt = rewrite.applied_to(text)
-    if substance(attempt) == meant { text = attempt }
+fn paragraphs(letter: Str) -> List<Span> {
+  var spans = List<Span>(), start = 0
+  for paragraph in letter.split_text("\n\n") {
+    spans.push(Span { start, end: start + paragraph.size })
+    start += paragraph.size + "\n\n".size
   }
 
-  text
+  spans
+}
+
+// Tries the rewrites one by one, and keeps those after which their part still says the same.
+fn harmless(letter: Str, parts: [Span], wanted: [Replacement]) -> List<Replacement> {
+  var kept = List<Replacement>()
+  for part in reverse parts {
+    var text = Text(part.of_text(letter))
+    meant = substance(text)
+    for change in reverse wanted {
+      if not part.contains(change.span) { continue }
+      span = Span { start: change.span.start - part.start, end: change.span.end - part.start }
+      attempt = Replacement { ..change, span }.applied_to(text)
+      if substance(attempt) == meant {
+        text = attempt
+        kept.push(change)
+      }
+    }
+  }
+
+  kept.reversed()
 }
 
 // A replacement for each number that isn't in this style yet.

@@ -44,6 +44,18 @@ test "two amounts never run together into one" {
     == "₹10,00,000.\n\nPay twenty million and fifty lakh."
 }
 
+test "an amount that has to stay doesn't hold back the others" {
+  dollars = "USD 2,000,000\n\nAmount in words: Two Million Only"
+  expect restyle("₹1,000,000. Pay twenty million and five million.\n\n{dollars}", :indian)
+    == "₹10,00,000. Pay twenty million and fifty lakh.\n\n{dollars}"
+}
+
+// "₹0.005 lakh" would turn into "₹500", and two figures aren't a pair.
+test "restyling never makes a pair's question go away" {
+  other = each(" (₹0.005 lakh)", "\n\nIn words: ₹0.005 lakh")
+  expect restyle("₹5,00,000{other}", :international) == "₹500,000{other}"
+}
+
 type Manner = figure | mixture | words | pair | bare
 
 table Link    | text: Str {
