@@ -43,7 +43,6 @@ pub fn replace_all(letter: Str, replacements: [Replacement]) -> Text {
   }
 
   claim result == replaced(letter, replacements)
-  claim every replacement in replacements { replacement.fits(letter) }
 
   // Whatever no replacement touches is still there, byte for byte, and in its place.
   claim every span: Span {

@@ -2,10 +2,10 @@
 import ./entries { Entry }
 import ./mentions { Mention }
 import ./money { Paise, Scale, Style }
-import ./reading { Reading }
-import ./replacements { Replacement, replace_all }
+import ./reading { Reading, asides_survive, is_clear_of }
+import ./replacements { Replacement, replace_all, replaced }
 import ./spans { Span }
-import ./writing { write }
+import ./writing { says, write }
 
 pub type Piece = words(Text) | value(Paise) | dispute(Paise, Paise)
 
@@ -35,16 +35,54 @@ pub fn substance(letter: Str) -> List<Piece> {
 pub fn restyle(letter: Str, style: Style) -> Text {
   claim substance(result) == substance(letter)
 
+  // Every number is rewritten, unless the letter would then read differently.
+  spec in_full = replace_all(letter, rewrites(Reading(letter), style))
+  claim if substance(in_full) == substance(letter) { result == in_full }
+
+  // Only clear amounts and counts change, each to text in which a plain reader finds its value.
+  claim any changes: List<Replacement> { is_restyling(letter, changes, result, style) }
+
   meant = substance(letter)
   wanted = rewrites(Reading(letter), style)
-  whole = replace_all(letter, wanted)
+  whole = rewritten(letter, wanted, style)
   if substance(whole) == meant { return whole }
 
   // Reading a paragraph again is quick, but a label can tie its amount to the paragraph before.
-  by_paragraph = replace_all(letter, harmless(letter, paragraphs(letter), wanted))
+  by_paragraph = rewritten(letter, harmless(letter, paragraphs(letter), wanted), style)
   if substance(by_paragraph) == meant { return by_paragraph }
-  careful = replace_all(letter, harmless(letter, [Span { start: 0, end: letter.size }], wanted))
+  careful =
+    rewritten(letter, harmless(letter, [Span { start: 0, end: letter.size }], wanted), style)
+  prove is_restyling(letter, [], letter, style)
   if substance(careful) == meant { careful } else { letter }
+}
+
+fn rewritten(letter: Str, changes: [Replacement], style: Style) -> Text {
+  proved require every change in changes { is_rewrite(change, Reading(letter), style) }
+  claim result == replace_all(letter, changes)
+  claim is_restyling(letter, changes, result, style)
+
+  replace_all(letter, changes)
+}
+
+spec fn is_restyling(letter: Str, changes: [Replacement], after: [u8], style: Style) -> Bool {
+  after == replaced(letter, changes)
+    and asides_survive(letter, changes, after)
+    and every change in changes { is_rewrite(change, Reading(letter), style) }
+}
+
+spec fn is_rewrite(change: Replacement, reading: Reading, style: Style) -> Bool {
+  is_clear_of(change.span, reading.asides)
+    and any mention: Mention { lists(reading, mention) and restates(change, mention, style) }
+}
+
+spec fn lists(reading: Reading, mention: Mention) -> Bool {
+  reading.counts.has(mention) or any entry in reading.entries { entry.has(mention) }
+}
+
+spec fn restates(change: Replacement, mention: Mention, style: Style) -> Bool {
+  change.span == mention.span
+    and mention.meaning is :sure(value)
+    and says(change.text, value, mention.shape, style)
 }
 
 fn paragraphs(letter: Str) -> List<Span> {
@@ -59,6 +97,8 @@ fn paragraphs(letter: Str) -> List<Span> {
 
 // Tries the rewrites one by one, and keeps those after which their part still says the same.
 fn harmless(letter: Str, parts: [Span], wanted: [Replacement]) -> List<Replacement> {
+  claim every change in result { wanted.has(change) }
+
   var kept = List<Replacement>()
   for part in reverse parts {
     var text = Text(part.of_text(letter))
@@ -79,11 +119,36 @@ fn harmless(letter: Str, parts: [Span], wanted: [Replacement]) -> List<Replaceme
 
 // A replacement for each number that isn't in this style yet.
 pub fn rewrites(reading: Reading, style: Style) -> List<Replacement> {
+  claim every change in result { is_rewrite(change, reading, style) }
+
+  // None that shows the other style is missed, unless it's in a pair of one form and two styles.
+  claim every count in reading.counts { is_covered(count, result, style) }
+  claim every entry in reading.entries {
+    second = entry.second else entry.first
+    if second.shape.form != entry.first.shape.form or second.style == entry.first.style {
+      is_covered(entry.first, result, style) and is_covered(second, result, style)
+    }
+  }
+
   in_order(reading, entry => not gives_both_styles(entry))
     .filter_map(mention => rewrite(mention, style))
 }
 
+spec fn is_covered(mention: Mention, changes: [Replacement], style: Style) -> Bool {
+  not is_out_of_style(mention, style) or any change in changes { change.span == mention.span }
+}
+
+spec fn is_out_of_style(mention: Mention, style: Style) -> Bool {
+  mention.meaning is :sure(_) and mention.style is some(own) and own != style
+}
+
 fn rewrite(mention: Mention, style: Style) -> Replacement? {
+  claim if result is some(change) {
+    restates(change, mention, style)
+  } else {
+    not is_out_of_style(mention, style)
+  }
+
   :sure(value) = mention.meaning else return none
 
   // A large amount that shows neither style is lacking its commas. Digits with no currency could be
@@ -110,6 +175,21 @@ fn gives_both_styles(entry: Entry) -> Bool {
 }
 
 fn in_order(reading: Reading, includes: fn(Entry) -> Bool) -> List<Mention> {
-  amounts = reading.entries.filter(entry => includes(entry)).flat_map(entry => entry.halves())
-  (amounts + reading.counts).sorted_by(mention => mention.span.start)
+  claim every mention in result {
+    lists(reading, mention) and is_clear_of(mention.span, reading.asides)
+  }
+
+  claim every count in reading.counts { result.has(count) }
+  claim every entry in reading.entries {
+    if includes(entry) {
+      result.has(entry.first) and result.has(entry.second else entry.first)
+    }
+  }
+
+  var numbers = reading.counts
+  for entry in reading.entries {
+    if includes(entry) { numbers.append(entry.halves()) }
+  }
+
+  numbers.sorted_by(mention => mention.span.start)
 }
