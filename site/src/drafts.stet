@@ -57,7 +57,14 @@ pub fn Draft.take_key(edit self, text: Str, caret: Int, style: Style) {
 
 pub fn Draft.follow(edit self, style: Style) {
   link = @link else return
-  text = match @edited_mention(link)?.value() {
+  reading = Reading(@text)
+
+  // The keys may have made it something else, as "USD" after a figure does to its words.
+  if reading.asides.any(aside => aside.kind != :count and aside.span.overlaps(link.partner)) {
+    return
+  }
+
+  text = match @edited_mention(link, reading)?.value() {
     some(value) if value != link.original.value() =>
       write(value, link.original.shape, link.style else style)
     else => link.original_text
@@ -71,7 +78,11 @@ fn Draft.link_for(self, changed: Span, fresh: Span?) -> Link? {
   if current is not none and fresh is not none { return current }
   link = @new_link(changed) else {
     // After the caret jumps, an old link lasts only to let a half-typed amount be finished.
-    return if @edited_mention(try current)?.value() is none { current } else { none }
+    return if @edited_mention(try current, Reading(@text))?.value() is none {
+      current
+    } else {
+      none
+    }
   }
 
   // A pair that's still being typed for the first time may agree in passing, as "(₹500" does on its
@@ -106,8 +117,7 @@ fn Draft.new_link(self, changed: Span) -> Link? {
 }
 
 // This is none if the edited half has been cut in two, or has given way to some other amount.
-fn Draft.edited_mention(self, link: Link) -> Mention? {
-  reading = Reading(@text)
+fn Draft.edited_mention(self, link: Link, reading: Reading) -> Mention? {
   numbers = numbers_in(reading, link.edited)
   mention = try numbers.first()
   is_cut = max(mention.span.end, @caret) < link.edited.end
@@ -134,7 +144,7 @@ fn numbers_in(reading: Reading, span: Span) -> List<Mention> {
 // Moves the edited figure's commas as its digits come and go.
 fn Draft.regroup(edit self, style: Style) {
   link = @link else return
-  figure = @edited_mention(link) else return
+  figure = @edited_mention(link, Reading(@text)) else return
   if figure.shape.form != :figures or figure.value() is none or link.has_typed_comma { return }
   span = whole_rupees(figure, @text)
   if not span.touches(@caret) or not link.edited.contains(span) { return }

@@ -88,6 +88,10 @@ test "a remark that replaces one half isn't followed" {
     == "Rupees Ten Only (plus a fee of ₹2)"
 }
 
+test "words that have become another currency aren't rewritten" {
+  expect after("5,000 (five thousand)", "5,000", "0 USD") == "50,000 USD (fifty thousand)"
+}
+
 test "each half can be edited in turn" {
   var draft = Draft(pair)
   draft.press("₹12", "<3")
