@@ -1,11 +1,12 @@
 // A letter as it's being typed. While one half of a pair is edited, the other half follows it.
 import ./mentions { Mention }
-import ./money { Style }
+import ./money { Paise, Style }
 import ./numerals { grouped }
-import ./reading { Reading }
-import ./replacements { Replacement, difference }
+import ./plain_reading { has_commas_of }
+import ./reading { Reading, is_clear_of }
+import ./replacements { Replacement, between, difference }
 import ./spans { Span }
-import ./writing { write }
+import ./writing { says, write }
 
 // Half-typed words can't be read, so the pair has to be remembered from one key to the next.
 type Link {
@@ -28,7 +29,13 @@ pub type Draft {
   link: Link? = none,
 }
 
-pub fn Draft.new(text: Str, caret: Int = 0) -> Draft { Draft { text, caret } }
+pub fn Draft.new(text: Str, caret: Int = 0) -> Draft {
+  claim result.text == text and not result.is_following()
+
+  Draft { text, caret }
+}
+
+pub spec fn Draft.is_following(self) -> Bool { @link is not none }
 
 // The half that's being kept in step, if any.
 pub fn Draft.follower(self) -> Span? {
@@ -43,6 +50,9 @@ pub fn Draft.is_continued_by(self, text: Str, caret: Int) -> Bool {
 
 // Takes in the text after one key. Call `follow` next, once any input method has finished its word.
 pub fn Draft.take_key(edit self, text: Str, caret: Int, style: Style) {
+  // The letter is as it was typed, except that the commas of one amount may have moved.
+  claim has_only_commas_moved(text, @text)
+
   change = difference(@text, text, caret)
   fresh = if @is_continued_by(text, caret) { @fresh } else { none }
   changes_digits = (change.text + change.span.of_text(@text)).bytes.any(byte => byte.is_digit())
@@ -50,12 +60,28 @@ pub fn Draft.take_key(edit self, text: Str, caret: Int, style: Style) {
   start = min(fresh?.start else change.span.start, change.span.start)
   @fresh = Span { start, end: change.span.end }
   @apply(change)
+  prove @text == text
   @caret = caret
   if edit @link is some(link) and change.text.has(',') { link.has_typed_comma = true }
   if changes_digits { @regroup(style) }
 }
 
 pub fn Draft.follow(edit self, style: Style) {
+  claim if not (old self).is_following() { @text == old @text }
+
+  // Only the other half changes, and not if it's now a reference, a date or another currency.
+  claim if old @link is some(link) {
+    if is_clear_of(link.partner, Reading(old @text).asides) {
+      edited = (old self).edited_mention(link, Reading(old @text))
+      any half: Text {
+        is_spliced(old @text, link.partner, half, @text)
+          and follows(half, edited?.value(), link, style)
+      }
+    } else {
+      @text == old @text
+    }
+  }
+
   link = @link else return
   reading = Reading(@text)
 
@@ -73,7 +99,49 @@ pub fn Draft.follow(edit self, style: Style) {
   @apply(Replacement { span: link.partner, text })
 }
 
+// The other half says the edited one's new value. If there's none, it's as it was to begin with.
+spec fn follows(half: [u8], edited: Paise?, link: Link, style: Style) -> Bool {
+  if edited is some(value) and link.original.value() != value {
+    says(half, value, link.original.shape, link.style else style)
+  } else {
+    half == link.original_text
+  }
+}
+
+spec fn is_spliced(before: [u8], span: Span, text: [u8], after: [u8]) -> Bool {
+  0 <= span.start <= span.end <= before.size
+    and after == before[..span.start] + text + before[span.end..]
+}
+
+spec fn has_only_commas_moved(typed: Str, after: [u8]) -> Bool {
+  after == typed or any change: Replacement {
+    is_spliced(typed, change.span, change.text, after)
+      and is_clear_of(change.span, Reading(typed).asides)
+      and is_regrouping(between(typed, change.span.start, change.span.end), change.text)
+  }
+}
+
+spec fn is_regrouping(before: [u8], after: [u8]) -> Bool {
+  after.filter(byte => byte != ',') == before.filter(byte => byte != ',')
+    and any style: Style { has_commas_of(after, style) }
+}
+
+spec fn Link.joins_a_pair_in(self, letter: Str) -> Bool {
+  @original_text == between(letter, @partner.start, @partner.end)
+    and @original.span == @partner
+    and any entry in Reading(letter).entries {
+      entry.verdict() is :agreed(_)
+        and (entry.first == @original and entry.second?.span == @edited
+          or entry.second == @original and entry.first.span == @edited)
+    }
+}
+
 fn Draft.link_for(self, changed: Span, fresh: Span?) -> Link? {
+  // Following only starts with a key in one half of a pair that agrees.
+  claim if result is some(link) {
+    link.edited.contains(changed) and (result == @link or link.joins_a_pair_in(@text))
+  }
+
   current = if @link is some(link) and link.edited.contains(changed) { @link } else { none }
   if current is not none and fresh is not none { return current }
   link = @new_link(changed) else {
@@ -92,6 +160,10 @@ fn Draft.link_for(self, changed: Span, fresh: Span?) -> Link? {
 }
 
 fn Draft.new_link(self, changed: Span) -> Link? {
+  claim if result is some(link) {
+    link.edited.contains(changed) and link.joins_a_pair_in(@text)
+  }
+
   for entry in Reading(@text).entries {
     second = entry.second else continue
     (edited, partner) = if second.span.contains(changed) {
@@ -118,6 +190,10 @@ fn Draft.new_link(self, changed: Span) -> Link? {
 
 // This is none if the edited half has been cut in two, or has given way to some other amount.
 fn Draft.edited_mention(self, link: Link, reading: Reading) -> Mention? {
+  claim if result is some(found) {
+    found.span.overlaps(link.edited) and is_clear_of(found.span, reading.asides)
+  }
+
   numbers = numbers_in(reading, link.edited)
   mention = try numbers.first()
   is_cut = max(mention.span.end, @caret) < link.edited.end
@@ -132,6 +208,10 @@ fn Draft.edited_mention(self, link: Link, reading: Reading) -> Mention? {
 }
 
 fn numbers_in(reading: Reading, span: Span) -> List<Mention> {
+  claim every number in result {
+    number.span.overlaps(span) and is_clear_of(number.span, reading.asides)
+  }
+
   amounts =
     reading.entries.flat_map(entry => entry.halves()).filter(half => half.span.overlaps(span))
   if amounts.is_empty() {
@@ -143,6 +223,8 @@ fn numbers_in(reading: Reading, span: Span) -> List<Mention> {
 
 // Moves the edited figure's commas as its digits come and go.
 fn Draft.regroup(edit self, style: Style) {
+  claim has_only_commas_moved(old @text, @text)
+
   link = @link else return
   figure = @edited_mention(link, Reading(@text)) else return
   if figure.shape.form != :figures or figure.value() is none or link.has_typed_comma { return }
@@ -163,7 +245,12 @@ fn whole_rupees(figure: Mention, letter: Str) -> Span {
 
 // The caret stays after the same digit.
 fn regrouped(figure: Str, caret: Int, style: Style) -> (Text, Int) {
-  text = grouped(figure.replace(",", ""), style).utf8_lossy()
+  proved require every byte in figure.bytes { byte < 128 }
+  claim is_regrouping(figure, result.0)
+
+  bytes = grouped(figure.bytes.filter(byte => byte != ','), style)
+  proof utf8_ascii(bytes)
+  text = bytes.utf8_lossy()
   var digits_left = figure.bytes[..caret].count(byte => byte != ','), at = 0
   while digits_left > 0 {
     if text[at] != ',' { digits_left -= 1 }
@@ -174,6 +261,18 @@ fn regrouped(figure: Str, caret: Int, style: Style) -> (Text, Int) {
 }
 
 fn Draft.apply(edit self, change: Replacement) {
+  claim is_spliced(old @text, change.span, change.text, @text)
+
+  // The link keeps hold of the other half, whether that's the one that changed or the edited one
+  // is.
+  claim if old @link is some(was)
+      and (was.edited.end < was.partner.start or was.partner.end < was.edited.start) {
+    held = if @link is some(now) { between(@text, now.partner.start, now.partner.end) } else { [] }
+    (change.span != was.partner or held == change.text)
+      and (not was.edited.contains(change.span)
+        or held == between(old @text, was.partner.start, was.partner.end))
+  }
+
   @text = change.applied_to(@text)
   if @caret >= change.span.end { @caret += change.growth() }
   @fresh = @fresh.map(span => change.moved(span))
