@@ -3,12 +3,16 @@ import widgets/shortcuts
 import widgets/toasts
 import widgets/tooltips
 import ./amount_list { Amounts, Asides }
+import ./drafts { Draft }
 import ./editor
 import ./question_cards { Questions }
 import ./ruler { Ruler }
 import ./sheet { Sheet }
 import ./status_line { StatusLine }
 import ./toolbar { Toolbar }
+
+// No handler can go around the test for a paste.
+claim never uses Draft.take_key except [Draft.take_input]
 
 view Page() {
   <div on.keydown={press(event)}>

@@ -29,6 +29,15 @@ pub type Draft {
   link: Link? = none,
 }
 
+// What the browser says of one change. `text` is the whole letter, and `kind` is its inputType.
+pub data Input { text: Str, caret: Int, kind: Str, added: Str, is_composing: Bool }
+
+// A phone's keyboard reports a paste from its own clipboard as typing, but of several words at
+// once.
+pub fn Input.is_key(self) -> Bool {
+  not @kind.starts_with("insertFrom") and @added.words().list().size <= 1
+}
+
 pub fn Draft.new(text: Str, caret: Int = 0) -> Draft {
   claim result.text == text and not result.is_following()
 
@@ -46,6 +55,23 @@ pub fn Draft.follower(self) -> Span? {
 // Whether this key carries on from the last one.
 pub fn Draft.is_continued_by(self, text: Str, caret: Int) -> Bool {
   @fresh is not none and difference(@text, text, caret).span.touches(@caret)
+}
+
+pub fn Draft.take_input(edit self, input: Input, style: Style) {
+  // What's pasted or dropped goes in as it is, to be asked about, and no half follows it later.
+  claim if input.kind is "insertFromPaste" | "insertFromDrop" {
+    @text == input.text and not @is_following()
+  }
+
+  if not input.is_key() {
+    self = Draft(input.text, input.caret)
+    return
+  }
+
+  @take_key(input.text, input.caret, style)
+
+  // Changing the text under a phone's keyboard would break its word, so the pair waits for its end.
+  if not input.is_composing { @follow(style) }
 }
 
 // Takes in the text after one key. Call `follow` next, once any input method has finished its word.

@@ -92,6 +92,31 @@ test "words that have become another currency aren't rewritten" {
   expect after("5,000 (five thousand)", "5,000", "0 USD") == "50,000 USD (fifty thousand)"
 }
 
+fn after_input(kind: Str, added: Str, is_composing: Bool = false) -> Draft {
+  var draft = Draft("₹6 (six)")
+  draft.press("six", "ty")
+  text = "₹60 (sixty{added})"
+  draft.take_input(Input { text, caret: text.size - 1, kind, added, is_composing }, :indian)
+  draft
+}
+
+test "a paste ends the following, even from a phone's keyboard" {
+  (kind, added) =
+    each(("insertFromPaste", " lakh"), ("insertFromDrop", " lakh"), ("insertText", " two lakh"))
+  var draft = after_input(kind, added)
+  draft.follow(:indian)
+  expect draft.text == "₹60 (sixty{added})"
+}
+
+test "the other half follows a key at once, but waits for an input method's word" {
+  expect after_input("insertText", " lakh").text == "₹60,00,000 (sixty lakh)"
+
+  var draft = after_input("insertCompositionText", " lakh", is_composing: true)
+  expect draft.text == "₹60 (sixty lakh)"
+  draft.follow(:indian)
+  expect draft.text == "₹60,00,000 (sixty lakh)"
+}
+
 test "each half can be edited in turn" {
   var draft = Draft(pair)
   draft.press("₹12", "<3")

@@ -3,7 +3,7 @@ import json { Json }
 import storage
 import extra/undo { History }
 import widgets/toasts
-import ./drafts { Draft }
+import ./drafts { Draft, Input }
 import ./mentions { Mention }
 import ./money { Paise, Style }
 import ./reading { Reading }
@@ -45,23 +45,23 @@ pub live current =
 
 pub fn move_caret(position: Int) { @caret = position }
 
-// Only keys make a pair follow. What's pasted or dropped goes in as it is, to be asked about.
 pub fn take_input(text: Str, event: TextEvent) {
-  position = event.selection?.1 else text.size
-  if not is_key(event) {
-    return step_to(Version { ..@version, text, caret: position })
+  input = Input {
+    text,
+    caret: event.selection?.1 else text.size,
+    kind: event.input_type,
+    added: event.text,
+    is_composing: event.is_composing,
   }
 
   // A burst of typing is one step to undo.
-  if not wait_for_pause.running or not @draft.is_continued_by(text, position) {
-    @history.record(@version)
-  }
+  is_in_burst =
+    input.is_key() and wait_for_pause.running and @draft.is_continued_by(text, input.caret)
+  if not is_in_burst { @history.record(@version) }
+  if input.is_key() { wait_for_pause() } else { end_typing() }
 
-  wait_for_pause()
-  @draft.take_key(text, position, @style)
-
-  // Changing the text under a phone's keyboard would break its word, so the pair waits for its end.
-  if event.is_composing { finish_change() } else { follow() }
+  @draft.take_input(input, @style)
+  finish_change()
 }
 
 pub fn follow() {
@@ -162,10 +162,4 @@ fn show(other: Version) {
 fn finish_change() {
   @caret = @draft.caret
   @saved.set(Saved { text: @text, style: @style })
-}
-
-// A phone's keyboard reports a paste from its own clipboard as typing, but of several words at
-// once.
-fn is_key(event: TextEvent) -> Bool {
-  not event.input_type.starts_with("insertFrom") and event.text.words().list().size <= 1
 }
