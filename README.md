@@ -46,26 +46,42 @@ A colon or a dash may follow a currency that comes first. It has to be on the nu
 
 ## Its rules
 
+The proofs start from what the page has found in a letter. **Finding it in prose is only tested:** what's an amount, a reference, a date, another currency or a pair, and what an amount that you wrote is worth. The proofs also don't rule out a panic, which ends that one key or click.
+
+What the page writes is judged by a *plain reading*, in site/src/plain_reading.stet, which has its own list of words and its own arithmetic. So a slip that the page's reader and writer share doesn't pass.
+
 **Every amount keeps its exact value to the paisa through any restyling.**
-- *Proved:* for every value under a thousand trillion rupees, in either style, the numbers and scales that are chosen for its figure, its mixture or its words add up to exactly that value. Digits read back as the same number, whichever style's commas they're given.
-- *Checked on every call:* a restyled letter is read again, and is used only if it has the same values with the same text around them. An amount that fails this is left as it was, and the page says so. The check uses the page's own reader, so it can't notice an amount that was misread to begin with.
-- *Only tested:* reading amounts out of prose, the English for each number, where the commas go, and that restyling does reach the other style.
+- *Proved:* for every value under a thousand trillion rupees, the figure, short form or words that are written come to exactly that value on a plain reading. The commas are where the chosen style has them, and the other style's words aren't used.
+- *Proved:* restyling changes only clear amounts and counts, each to such a text for the value that was read. Every other byte stays.
+- *Proved:* it rewrites every one of them that was read as being in the other style, except in a pair such as "₹2.5 crore (₹25 million)", provided that the letter then passes the check below.
+- *Checked on every call:* the page reads a restyled letter again, and uses it only if it has the same values, the same text around them and the same disagreements. An amount that fails this is left as it was, and the page says so.
+- *Only tested:* that the other amounts are then still restyled, that the page's own reader gets back what was written, and which text is copied as an amount's currency and closing.
 
-**Reference numbers and dates are never treated as money.** They're found first, by their labels and shapes, and blanked out before anything reads amounts. This is *only tested.* A reference that's written just like money, such as `1,25,000`, is recognized only if a label such as "Ref" or "No." comes directly before it.
+**Reference numbers and dates are never treated as money, and a sum that's marked as another currency is never listed as rupees or restyled.**
+- *Proved:* no amount overlaps a reference, a date or a foreign sum that was found. Restyling and answering leave each of those byte for byte. When you type, the page moves no comma and rewrites no half that overlaps one, as the letter reads at that key.
+- *Only tested:* finding them, by their labels and shapes, and with every current code on either side of a number. A reference that's written just like money, such as `1,25,000`, is recognized only if a label such as "Ref" or "No." comes directly before it.
 
-**A sum that's marked as another currency is never listed as rupees or restyled.** This is *only tested,* with every current code on either side of a number.
+**No rupee amount is lost or listed twice.**
+- *Proved:* each one that was found is listed once, alone or as half of a pair, and in the letter's order.
 
 **When a pasted pair disagrees, the page shows both values and asks.**
+- *Proved:* what the browser reports as a paste or a drop goes in unchanged, and no half follows it.
 - *Proved:* a pair is called agreed exactly when both halves clearly give one value. If they give two, there's a question, and it offers both.
-- *Only tested:* finding the pairs, drawing the question, what each answer writes, and that a paste never changes either half.
+- *Proved:* an answer changes nothing outside that amount's halves. If it shows a value, each half either clearly has that value and is left alone, or is rewritten to say it on a plain reading.
+- *Only tested:* a phone's paste that's reported as typing, the wording of the answers about "Cr" and ranges, and that the answered pair is then listed as agreeing.
 
-**One half of a pair follows the other as it's typed.** This is *only tested,* and not with a phone's keyboard. While the edited half can't be read, or once it's deleted, the other goes back to what it was. A pair that disagrees doesn't follow, and nor does one that's still being typed for the first time.
+**One half of a pair follows the other as it's typed.** A pair that disagrees doesn't follow, and nor does one that's still being typed for the first time.
+- *Proved:* following starts only with a key inside a pair that agrees. Apart from the key itself, only the commas of one number and the other half change. That half is rewritten to say the edited half's new value on a plain reading. While the edited half can't be read, or once it's deleted, the other goes back to what it was. If it has itself become a reference, a date or another currency, it stays as it is.
+- *Only tested,* and not with a phone's keyboard: that following does start, when it ends, keeping track of both halves from key to key, and where the caret goes.
+
+For all of these, handing the letter between the rules and the screen, drawing it, *Add words*, Undo and saving are *only tested.*
 
 ## Where the brief was silent
 
 - "2.5 crore" or "12,50,000" with no currency is rupees, unless another currency or a counted thing is beside it. Digits with no commas need a currency, or their words beside them.
 - A count such as "3 lakh transactions" isn't money, but the switch restyles it for the reader's sake. It leaves other currencies alone, and also "₹2.5 crore (₹25 million)", which serves both readers.
 - Switching back restores the value, but not always the wording: "two and a half crore" returns as "two crore fifty lakh", and words that are rewritten lose their "Paise Nil". Undo restores the wording.
+- Under a thousand rupees, a short form is written as a figure, and a figure has no commas. So an answer or a key can leave "₹500 (₹500)" or "500 (five hundred)", which are right, but are no longer a pair.
 - Pasting a new figure over an old one asks, as any paste does.
 - A minus sign is kept, but isn't part of the value that's compared. Only English words and the digits 0 to 9 are read.
 
@@ -75,7 +91,7 @@ It's all in site/src, and only the last row has vars or views.
 
 | Job | Files |
 |-|-|
-| Values and their spelling | money, numerals, phrases, spelling, spelling_proofs, vocabulary, writing |
+| Values and their spelling | money, numerals, phrases, spelling, spelling_proofs, vocabulary, writing, plain_reading |
 | Reading a letter, in order | tokens, labels, asides (dates, references), misspellings, finding (runs, wordings, mentions, subjects, currencies, ambiguities), pairing, entries, reading |
 | Changing a letter | spans, replacements, restyling, drafts, questions |
 | What's drawn | highlights, places, samples |
