@@ -72,7 +72,7 @@ What the page writes is judged by a *plain reading*, in site/src/plain_reading.s
 
 **One half of a pair follows the other as it's typed.** A pair that disagrees doesn't follow, and nor does one that's still being typed for the first time.
 - *Proved:* following starts only with a key inside a pair that agrees. Apart from the key itself, only the commas of one number and the other half change. That half is rewritten to say the edited half's new value on a plain reading. While the edited half can't be read, or once it's deleted, the other goes back to what it was. If it has itself become a reference, a date or another currency, it stays as it is.
-- *Only tested,* and not with a phone's keyboard: that following does start, when it ends, keeping track of both halves from key to key, and where the caret goes.
+- *Only tested,* and not with a phone's keyboard: that following does start, when it ends, which number in the edited half is followed, and where the caret goes.
 
 For all of these, handing the letter between the rules and the screen, drawing it, *Add words*, Undo and saving are *only tested.*
 

@@ -28,6 +28,11 @@ pub type Draft {
   fresh: Span? = none,
   link: Link? = none,
 }
+  // The halves never touch, so what follows can't overwrite what's being typed.
+  claim if @link is some(link) {
+    link.edited.start <= link.edited.end < link.partner.start <= link.partner.end
+      or link.partner.start <= link.partner.end < link.edited.start <= link.edited.end
+  }
 
 // What the browser says of one change. `text` is the whole letter, and `kind` is its inputType.
 pub data Input { text: Str, caret: Int, kind: Str, added: Str, is_composing: Bool }
@@ -45,6 +50,11 @@ pub fn Draft.new(text: Str, caret: Int = 0) -> Draft {
 }
 
 pub spec fn Draft.is_following(self) -> Bool { @link is not none }
+
+spec fn Draft.other_half(self) -> [u8] {
+  link = @link else return []
+  between(@text, link.partner.start, link.partner.end)
+}
 
 // The half that's being kept in step, if any.
 pub fn Draft.follower(self) -> Span? {
@@ -79,6 +89,12 @@ pub fn Draft.take_key(edit self, text: Str, caret: Int, style: Style) {
   // The letter is as it was typed, except that the commas of one amount may have moved.
   claim has_only_commas_moved(text, @text)
 
+  // What `follow` will replace is still the other half, as it was written or as it last followed.
+  claim if @link is some(link) {
+    @other_half() == link.original_text
+      or (old self).is_following() and @other_half() == (old self).other_half()
+  }
+
   change = difference(@text, text, caret)
   fresh = if @is_continued_by(text, caret) { @fresh } else { none }
   changes_digits = (change.text + change.span.of_text(@text)).bytes.any(byte => byte.is_digit())
@@ -101,6 +117,7 @@ pub fn Draft.follow(edit self, style: Style) {
       edited = (old self).edited_mention(link, Reading(old @text))
       any half: Text {
         is_spliced(old @text, link.partner, half, @text)
+          and @other_half() == half
           and follows(half, edited?.value(), link, style)
       }
     } else {
@@ -155,6 +172,7 @@ spec fn is_regrouping(before: [u8], after: [u8]) -> Bool {
 spec fn Link.joins_a_pair_in(self, letter: Str) -> Bool {
   @original_text == between(letter, @partner.start, @partner.end)
     and @original.span == @partner
+    and (@edited.end < @partner.start or @partner.end < @edited.start)
     and any entry in Reading(letter).entries {
       entry.verdict() is :agreed(_)
         and (entry.first == @original and entry.second?.span == @edited
@@ -250,6 +268,8 @@ fn numbers_in(reading: Reading, span: Span) -> List<Mention> {
 // Moves the edited figure's commas as its digits come and go.
 fn Draft.regroup(edit self, style: Style) {
   claim has_only_commas_moved(old @text, @text)
+  claim @other_half() == (old self).other_half()
+    and @link?.original_text == (old @link)?.original_text
 
   link = @link else return
   figure = @edited_mention(link, Reading(@text)) else return
@@ -287,16 +307,19 @@ fn regrouped(figure: Str, caret: Int, style: Style) -> (Text, Int) {
 }
 
 fn Draft.apply(edit self, change: Replacement) {
+  proved require if @link is some(link) {
+    change.span == link.partner or link.edited.contains(change.span)
+  }
+
   claim is_spliced(old @text, change.span, change.text, @text)
 
-  // The link keeps hold of the other half, whether that's the one that changed or the edited one
-  // is.
-  claim if old @link is some(was)
-      and (was.edited.end < was.partner.start or was.partner.end < was.edited.start) {
-    held = if @link is some(now) { between(@text, now.partner.start, now.partner.end) } else { [] }
-    (change.span != was.partner or held == change.text)
-      and (not was.edited.contains(change.span)
-        or held == between(old @text, was.partner.start, was.partner.end))
+  // The link keeps hold of the other half, whichever half has changed.
+  claim (@link is none) == (old @link is none)
+  claim if old @link is some(was) and @link is some(now) {
+    now.original == was.original
+      and now.original_text == was.original_text
+      and @other_half()
+        == (if change.span == was.partner { change.text.bytes } else { (old self).other_half() })
   }
 
   @text = change.applied_to(@text)
