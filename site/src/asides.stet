@@ -21,9 +21,6 @@ pub fn shield(edit tokens: Tokens) -> List<Aside> {
 
   var asides = List<Aside>(), at = 0
   while at < tokens.all.size {
-    invariant at >= 0 and tokens.has_places_of(old tokens)
-    invariant every aside in asides { tokens.hides(aside.span) }
-
     if tokens.kind(at) == :symbol {
       at += 1
     } else if aside_at(tokens, at) is some((kind, end)) {

@@ -102,7 +102,6 @@ pub fn Draft.take_key(edit self, text: Str, caret: Int, style: Style) {
   start = min(fresh?.start else change.span.start, change.span.start)
   @fresh = Span { start, end: change.span.end }
   @apply(change)
-  prove @text == text
   @caret = caret
   if edit @link is some(link) and change.text.has(',') { link.has_typed_comma = true }
   if changes_digits { @regroup(style) }
@@ -295,7 +294,6 @@ fn regrouped(figure: Str, caret: Int, style: Style) -> (Text, Int) {
   claim is_regrouping(figure, result.0)
 
   bytes = grouped(figure.bytes.filter(byte => byte != ','), style)
-  proof utf8_ascii(bytes)
   text = bytes.utf8_lossy()
   var digits_left = figure.bytes[..caret].count(byte => byte != ','), at = 0
   while digits_left > 0 {

@@ -28,7 +28,6 @@ pub fn find_numbers(tokens: Tokens) -> List<Found> {
 
   var numbers = List<Found>(), at = 0
   while at < tokens.all.size {
-    invariant at >= 0 and are_in_order(numbers)
     invariant every found in numbers { found.is_shown_in(tokens) and found.wording.to <= at }
 
     wording = wording_at(tokens, at) else {

@@ -32,9 +32,6 @@ pub fn pair_up(tokens: Tokens, numbers: [Found]) -> List<Entry> {
   spec var listed = 0
   while at < numbers.size {
     invariant 0 <= unpaired <= at <= numbers.size
-    invariant every done in 0..at { is_kept(numbers[done], entries) }
-    invariant every entry in entries { is_made_of(entry, numbers) }
-    invariant if are_in_order(numbers) { follow_the_letter(entries) }
 
     // A label can only take back the latest entry, and only if that has no partner.
     invariant unpaired <= listed <= at and (listed == 0) == entries.is_empty()

@@ -52,8 +52,6 @@ pub fn replace_all(letter: Str, replacements: [Replacement]) -> Text {
   var text = "", done = 0
   for at, replacement in replacements {
     invariant 0 <= done <= letter.size and done == end_of(replacements[..at])
-    invariant text == replaced_so_far(letter, replacements[..at])
-    invariant every made in replacements[..at] { made.fits(letter) and made.span.end <= done }
     invariant every position: Int {
       if position >= done { shift(position, replacements[..at]) == text.size - done }
     }

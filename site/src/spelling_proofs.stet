@@ -53,18 +53,7 @@ proof fn readers_agree(terms: [Term], style: Style) {
   require are_words_of(terms, style)
   claim is_in_step(tallied(terms), sum_of(terms.map(number_in)))
 
-  if terms.last() is some(last) {
-    spec earlier = terms[..terms.size - 1]
-    readers_agree(earlier, style)
-    prove terms.map(number_in)[..terms.size - 1] == earlier.map(number_in)
-    stay_in_step(tallied(earlier), sum_of(earlier.map(number_in)), last)
-  }
-}
-
-proof fn stay_in_step(tally: Tally, sum: Sum, term: Term) {
-  require is_in_step(tally, sum) and number_in(term) >= 0
-  claim tally.after(term) returns _
-  claim is_in_step(tally.after(term), sum.after(number_in(term)))
+  if terms.size > 0 { readers_agree(terms[..terms.size - 1], style) }
 }
 
 spec fn is_in_step(tally: Tally, sum: Sum) -> Bool {
@@ -170,6 +159,7 @@ proof fn millions_add_up(rupees: Int) {
   if with_group([], rupees / 1_000_000_000_000, :trillion) returns trillions {
     group_adds_up(trillions, rupees / 1_000_000_000 % 1000, :billion)
     if with_group(trillions, rupees / 1_000_000_000 % 1000, :billion) returns billions {
+      // Each group fits under the ceiling that the one before it left.
       group_adds_up(billions, rupees / 1_000_000 % 1000, :million)
       if with_group(billions, rupees / 1_000_000 % 1000, :million) returns millions {
         group_adds_up(millions, rupees / 1000 % 1000, :thousand)

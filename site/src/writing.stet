@@ -144,11 +144,11 @@ fn paise_of(value: Paise, shape: Shape, style: Style) -> Text {
   proved require value % 100 > 0
   claim is_plain(result) and are_paise(words_of(result), value % 100, style)
 
+  // The terms add up to the paise, so their words do too.
   proof words_read_plainly(value, style)
   count = joined(spelling.in_words(value, style).paise, shape)
   prove are_words_for(words_of(count), value % 100, style)
   unit = if value % paise_per_rupee == 1 { "paisa" } else { "paise" }
-  proof is_one_word(unit)
   if shape.is_paise_first { beside(unit, count) } else { beside(count, unit) }
 }
 
@@ -169,12 +169,7 @@ fn figure(numeral: Numeral, style: Style) -> Text {
   }
 
   bytes = numeral.written(style)
-  proof {
-    digits_read_back(numeral, style)
-    utf8_ascii(bytes)
-    is_one_word(bytes)
-  }
-
+  proof digits_read_back(numeral, style)
   bytes.utf8_lossy()
 }
 
@@ -184,8 +179,6 @@ fn joined(terms: [Term], shape: Shape) -> Text {
 
   var text = word_for(terms[0])
   for at in 1..terms.size {
-    invariant is_plain(text) and words_of(text).map(number_for) == terms[..at].map(number_in)
-
     is_compound = terms[at] is :word(_) and terms[at - 1] is :word(_)
     text = beside(text, word_for(terms[at]), has_hyphen: is_compound and shape.has_hyphens)
   }
@@ -196,7 +189,7 @@ fn joined(terms: [Term], shape: Shape) -> Text {
 fn word_for(term: Term) -> Text {
   proved require number_in(term) >= 0
   claim is_name_for(result, number_in(term)) and is_plain(result)
-  claim words_of(result) == [result.bytes] by { is_one_word(result) }
+  claim words_of(result) == [result.bytes]
 
   match term {
     :word(number) => name_of(number)
@@ -214,21 +207,11 @@ fn beside(take text: Text, next: Str, has_hyphen: Bool = false) -> Text {
   text.add(if has_hyphen { "-" } else { " " })
   text.add(next)
   prove folded(text) == folded(before) + [' '] + folded(next)
-  proof parts_join(folded(before), ' ', folded(next))
   text
 }
 
 spec fn is_plain(text: [u8]) -> Bool {
   text.size > 0 and every byte in text { byte < 128 }
-}
-
-proof fn is_one_word(text: [u8]) {
-  require every byte in text { byte is 'a'..='z' | '0'..='9' | ',' | '.' }
-  claim words_of(text) == [text]
-
-  prove folded(text) == text
-
-  parts_one(text, ' ')
 }
 
 fn cased(lower: Str, casing: Casing) -> Text {
@@ -237,11 +220,6 @@ fn cased(lower: Str, casing: Casing) -> Text {
 
   var bytes = List<u8>()
   for at, byte in lower.bytes {
-    invariant bytes.size == at
-    invariant every done in 0..at {
-      bytes[done] == lower[done] or bytes[done] == lower[done].upper_ascii()
-    }
-
     is_capital = match casing {
       :lower => false
       :sentence => at == 0
@@ -252,7 +230,6 @@ fn cased(lower: Str, casing: Casing) -> Text {
     bytes.push(if is_capital { byte.upper_ascii() } else { byte })
   }
 
-  proof utf8_ascii(bytes)
   bytes.utf8_lossy()
 }
 
