@@ -65,6 +65,13 @@ test "a pair that disagrees doesn't follow, since either half may be right" {
   expect after("₹50 (Rupees Six Hundred)", "₹50", "0") == "₹500 (Rupees Six Hundred)"
 }
 
+test "a half that's filled in never changes the other, even if they agree in passing" {
+  form = "Amount in words: Rupees Five Lakh Only\nAmount in figures: Rs. "
+  expect after(form, "Rs. ", "5000000") == "{form}5000000"
+  expect after("₹5 (Rupees Five Hundred Only)", "₹5", "000") == "₹5000 (Rupees Five Hundred Only)"
+  expect after("₹5000 (five hundred)", "₹5000", "<<") == "₹50 (five hundred)"
+}
+
 test "words typed beside a figure don't disturb its pair" {
   expect after("₹500 (five hundred)", "₹500", "0 for 2 days") == "₹5,000 for 2 days (five thousand)"
   expect after("₹500 (five hundred)", "₹500", " plus ₹20") == "₹500 plus ₹20 (five hundred)"
