@@ -1,3 +1,5 @@
+import ./writing { as_figure, as_words }
+
 const pair = "Pay ₹12,50,000 (Rupees Twelve Lakh Fifty Thousand Only) today."
 
 // Presses keys with the caret just after `place`. A "<" is Backspace.
@@ -70,6 +72,29 @@ test "a half that's filled in never changes the other, even if they agree in pas
   expect after(form, "Rs. ", "5000000") == "{form}5000000"
   expect after("₹5 (Rupees Five Hundred Only)", "₹5", "000") == "₹5000 (Rupees Five Hundred Only)"
   expect after("₹5000 (five hundred)", "₹5000", "<<") == "₹50 (five hundred)"
+}
+
+type Zeros = Int where 0 <= it <= 6
+
+test "until a pair has agreed and the caret has moved, keys change only what they type" (
+  count: u8,
+  meant: Zeros,
+  had: Zeros,
+  typed: Zeros,
+) {
+  digits = "{Int(count) + 1}"
+  value = (Int(count) + 1) * 10.pow(meant) * 100
+  figure = digits + "0".repeat(typed)
+
+  // The figure is blank or wrong, and is then lengthened, shortened or typed afresh.
+  wrong = if had == meant { "" } else { digits + "0".repeat(had) }
+  start = "{as_words(value, :indian)} (Rs. "
+  retyped = after("{start}{wrong})", "Rs. {wrong}", "<".repeat(wrong.size) + figure)
+  expect retyped == "{start}{figure})"
+
+  words = as_words(value + Int(count) * 100, :indian).trim_prefix("Rupees ").trim_suffix(" Only")
+  blank = "{as_figure(value, :indian)} (Rupees "
+  expect after("{blank} Only)", blank, words) == "{blank}{words} Only)"
 }
 
 test "words typed beside a figure don't disturb its pair" {
