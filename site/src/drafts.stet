@@ -26,6 +26,8 @@ pub type Draft {
   pub readonly caret: Int,
   // What has been typed since the caret last jumped.
   fresh: Span? = none,
+  // Whether those keys have deleted from an amount that had a question.
+  is_mending: Bool = false,
   link: Link? = none,
 }
   // The halves never touch, so what follows can't overwrite what's being typed.
@@ -99,6 +101,7 @@ pub fn Draft.take_key(edit self, text: Str, caret: Int, style: Style) {
   fresh = if @is_continued_by(text, caret) { @fresh } else { none }
   changes_digits = (change.text + change.span.of_text(@text)).bytes.any(byte => byte.is_digit())
   @link = @link_for(change.span, fresh)
+  @is_mending = fresh is not none and @is_mending or @link is none and @is_questioned(change.span)
   start = min(fresh?.start else change.span.start, change.span.start)
   @fresh = Span { start, end: change.span.end }
   @apply(change)
@@ -196,10 +199,16 @@ fn Draft.link_for(self, changed: Span, fresh: Span?) -> Link? {
     }
   }
 
-  // A pair that's still being typed for the first time may agree in passing, as "(₹500" does on its
-  // way to "(₹5000)". That mustn't overwrite the half that was meant.
-  is_unfinished = fresh is some(typed) and typed.size() > 0 and typed.contains(link.edited)
+  // A half that's being filled in or mended may agree in passing, as "(₹500" does on its way to
+  // "(₹5000)". That mustn't overwrite the half that was meant.
+  is_unfinished = fresh is some(typed) and (@is_mending or typed.overlaps(link.edited))
   if is_unfinished { none } else { link }
+}
+
+fn Draft.is_questioned(self, removed: Span) -> Bool {
+  removed.size() > 0
+    and Reading(@text).entries
+      .any(entry => entry.value() is none and entry.span().overlaps(removed))
 }
 
 fn Draft.new_link(self, changed: Span) -> Link? {

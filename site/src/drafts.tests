@@ -149,6 +149,15 @@ test "the other half follows a key at once, but waits for an input method's word
   expect draft.text == "₹60,00,000 (sixty lakh)"
 }
 
+test "a pair that has been mended follows once the caret has moved" {
+  var draft = Draft("₹5000 (five hundred)")
+  draft.press("₹5000", "<")
+  draft.press("₹5", "1")
+  expect draft.text == "₹5,100 (five thousand one hundred)"
+}
+
+expect after("₹500 (five hundred).", ").", "<<<<<<<<<lakh)") == "₹5,00,000 (five lakh)"
+
 test "each half can be edited in turn" {
   var draft = Draft(pair)
   draft.press("₹12", "<3")
