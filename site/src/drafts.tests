@@ -102,6 +102,11 @@ test "words typed beside a figure don't disturb its pair" {
   expect after("₹500 (five hundred)", "₹500", " plus ₹20") == "₹500 plus ₹20 (five hundred)"
 }
 
+test "a date that's typed in front of a figure gets no commas" {
+  pair_of_lakhs = "5,00,000 (Rupees Five Lakh Only)"
+  expect after(pair_of_lakhs, "", "15 Jan: ") == "15 Jan: {pair_of_lakhs}"
+}
+
 test "cutting a half in two doesn't pass a part of its value to the other" {
   expect after(pair, "Lakh", "\n\n").starts_with("Pay ₹12,50,000 (")
   expect after(pair, "₹12,50", " ").ends_with("(Rupees Twelve Lakh Fifty Thousand Only) today.")
