@@ -107,6 +107,20 @@ test "a date that's typed in front of a figure gets no commas" {
   expect after(pair_of_lakhs, "", "15 Jan: ") == "15 Jan: {pair_of_lakhs}"
 }
 
+test "whatever is typed in front of a pair goes in as it is" (
+  number: u16,
+  rupees: u32,
+  style: Style,
+) {
+  value = (1_000 + Int(rupees)) * 100
+  for lead in ["", "₹", "Rs. "] {
+    letter = "{as_figure(value, style).replace("₹", lead)} ({as_words(value, style)})"
+    for typed in ["{number}. ", "{number}/A: ", "{number % 28 + 1}/01/2027 paid "] {
+      expect after(letter, "", typed, style) == typed + letter
+    }
+  }
+}
+
 test "cutting a half in two doesn't pass a part of its value to the other" {
   expect after(pair, "Lakh", "\n\n").starts_with("Pay ₹12,50,000 (")
   expect after(pair, "₹12,50", " ").ends_with("(Rupees Twelve Lakh Fifty Thousand Only) today.")
