@@ -69,6 +69,24 @@ test "a figure doesn't agree with words that only begin well" {
   expect doubt("₹5,00,000 ({words})") == (Text(words), Doubt.flaw(:garbled))
 }
 
+test "nor with words that break off and then go on" {
+  words = each(
+    "Rupees Five Lakh - Fifty Thousand Only",
+    "Rupees Five Lakh   Fifty Thousand Only",
+    "Five Lakh\nFifty Thousand Only",
+    "Rupees Five Lakh Twentyfive Thousand Only",
+    "Rupees Five Lakh and Fifty Ps. Only",
+  )
+  expect doubt("₹5,00,000\nAmount in words:\n{words}") == (Text(words), Doubt.flaw(:garbled))
+}
+
+expect verdicts(
+  "₹500 ({each("Rupees Five Hundred, Paise Ten Only", "five hundred rupees, ten paise")})"
+) == [:disputed(500_00, 500_10)]
+
+expect verdicts("one and half crore rupees") == [:alone(1_50_00_000_00)]
+expect doubt("₹2¼ crore") == (Text("₹2¼ crore"), Doubt.flaw(:garbled))
+
 test "ordinary words beside an amount aren't taken for slips" {
   text = each(
     "a ₹5 lakh fine",
