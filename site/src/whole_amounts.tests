@@ -1,0 +1,48 @@
+// Pasted text is often damaged. The page may then read an amount or ask about it, but it mustn't
+// stand behind a value that's only a part of what was written.
+import ./money { Paise, Style }
+import ./questions { question_about }
+import ./reading { Reading }
+import ./replacements { replace_all }
+import ./writing { as_figure, as_words }
+
+fn values(letter: Str) -> List<Paise?> { Reading(letter).entries.map(entry => entry.value()) }
+
+const breaks: List<Text> = ["", "   ", "\t", "\n", " - ", "–", ", ", ". ", "; ", " and "]
+
+const layouts: List<Text> = [
+  "FIGURE (Rupees WORDS Only)",
+  "FIGURE (Rs. WORDS Only)",
+  "FIGURE (WORDS)",
+  "FIGURE\nAmount in words: Rupees WORDS Only",
+  "FIGURE\nAmount in words:\nWORDS Only",
+]
+
+test "wherever its words are broken, a pair is read whole or asked about, and can be mended" (
+  paise: u32,
+  place: u8,
+  style: Style,
+) {
+  value = Int(paise) + 21_00
+  written = as_words(value, style).trim_prefix("Rupees ").trim_suffix(" Only").replace("-", " ")
+  words = written.words().list()
+  at = 1 + place % (words.size - 1)
+  for gap in breaks {
+    broken = words[..at].join(" ") + gap + words[at..].join(" ")
+    for layout in layouts {
+      letter = layout.replace("FIGURE", as_figure(value, style)).replace("WORDS", broken)
+      entries = Reading(letter).entries
+      expect (letter, entries.map(entry => entry.halves().size)) == (letter, [2])
+      question = question_about(entries[0], letter, style) else {
+        expect (letter, values(letter)) == (letter, [some(value)])
+        continue
+      }
+
+      mended = replace_all(letter, question.choices[0].changes)
+      expect (mended, values(mended)) == (mended, [some(value)])
+
+      // None of the broken words is left over.
+      expect Reading(mended).maybes.all(number => Reading(mended).entries[0].second == number)
+    }
+  }
+}
