@@ -35,15 +35,25 @@ fn is_unknown(tokens: Tokens, at: Int) -> Bool {
   tokens.kind(at) == :word and not tokens.is_among(at, linking_words) and not is_zero_paise
 }
 
-// These are spelled well but aren't read, and "two point five crore" mustn't pass for five crore.
+// These aren't read, and "two point five crore" mustn't pass for five crore.
 fn is_unread_number_word(tokens: Tokens, at: Int) -> Bool {
   match tokens.lower(at) {
     "point" =>
       tokens.kind(at + 1) is :number(_) or tokens.is_count(at - 1) and tokens.is_count(at + 1)
     "quarter" | "quarters" => tokens.kind(at + 1) is :scale(_)
-    "arab" | "kharab" => tokens.is_count(at - 1)
-    else => false
+    "arab" | "kharab" | "¼" | "¾" => tokens.is_count(at - 1)
+    else => tokens.kind(at) == :word and is_run_together(tokens.lower(at))
   }
+}
+
+// As in "twentyfive", "fiftythousand" or "lakhand".
+fn is_run_together(word: Str) -> Bool {
+  number_words.any(first => word.strip_prefix(first) is some(rest) and is_amount_ending(rest))
+    or word.strip_prefix("and") is some(rest) and is_amount_ending(rest)
+}
+
+fn is_amount_ending(word: Str) -> Bool {
+  word is "and" | "paisa" or number_words.any(name => name == word)
 }
 
 // The shorter and commoner a word could be, the more its neighbors have to look like an amount.

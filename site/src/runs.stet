@@ -3,7 +3,7 @@ import ./phrases { Phrase, Term }
 import ./tokens { Tokens }
 
 // The longest amount takes 26 words, so a run of this many is nonsense however it goes on.
-const longest_run = 40
+pub const longest_run = 40
 
 // The positions of the tokens that make up the number at `from`, without its commas and "and"s.
 pub fn number_run(tokens: Tokens, from: Int) -> List<Int> {
@@ -51,7 +51,9 @@ fn next_part(tokens: Tokens, first: Int, last: Int) -> Int? {
     :number(_) if follows_joint(tokens, at) => is_after_scale and tokens.kind(first) != :numeral
     :number(_) => tokens.kind(last) != :numeral
     :scale(_) | :hundred => not follows_joint(tokens, at)
-    :half => tokens.lower(at - 1) == "a" or tokens.lower(at) == "½"
+    :half => tokens.lower(at - 1) == "a"
+      or tokens.lower(at) == "½"
+      or tokens.lower(at - 1) == "and" and tokens.kind(at + 1) is :scale(_)
     :misspelt => true
     else => false
   }

@@ -1,8 +1,9 @@
 // The grammar of one amount: its currency, its number, its paise and its closing "only".
 import ./currencies { is_before_other_currency }
+import ./labels { form_label_before }
 import ./money { Style }
 import ./phrases { Phrase }
-import ./runs { follows_joint, is_run, number_run, terms_of }
+import ./runs { follows_joint, is_run, longest_run, number_run, terms_of }
 import ./tokens { Tokens }
 import ./vocabulary { linking_words }
 
@@ -32,6 +33,47 @@ pub fn wording_at(tokens: Tokens, from: Int) -> Wording? {
 
   number = after_currency(tokens, from)
   if not starts_number(tokens, number, has_currency: number > from) { return none }
+  wording = longest_wording(tokens, from, number)
+  end = broken_words_end(tokens, wording) else return wording
+  phrase = Phrase { rupees: wording.phrase.rupees + [:unknown] }
+  Wording { ..wording, unit: end, unit_end: end, tail: end, to: after_tail(tokens, end), phrase }
+}
+
+// "(Rupees Five Lakh - Fifty Thousand Only)" breaks off at its dash, but isn't five lakh. This is
+// where such words really end, if a closing "only" or bracket shows that they're one amount.
+fn broken_words_end(tokens: Tokens, wording: Wording) -> Int? {
+  proved require wording.is_shown_in(tokens)
+  claim if result is some(end) { wording.to <= end and tokens.shows(wording.from, end) }
+
+  is_bracketed = tokens.lower(wording.from - 1) is "(" | "["
+  is_announced =
+    wording.number > wording.from or form_label_before(tokens, wording.from) is not none
+  is_open = tokens.kind(wording.number) != :numeral and wording.tail == wording.to
+  if not is_open or not (is_bracketed or is_announced) { return none }
+
+  var goes_on = false
+  for at in wording.to..min(wording.to + longest_run, tokens.all.size) {
+    invariant tokens.shows(wording.from, at)
+
+    if tokens.gap(at) == :paragraph and not is_bracketed { break }
+    if tokens.kind(at) == :only or is_bracketed and tokens.lower(at) is ")" | "]" {
+      return if goes_on { at } else { none }
+    }
+
+    if tokens.kind(at) is :number(_) | :hundred | :scale(_) | :misspelt | :paise {
+      goes_on = true
+    } else if tokens.lower(at) is not "and" | "&" | "," | "." | ";" | "-" | "–" | "—" | "ps" {
+      break
+    }
+  }
+
+  none
+}
+
+fn longest_wording(tokens: Tokens, from: Int, number: Int) -> Wording {
+  proved require from <= number and tokens.shows(from, number + 1)
+  claim result.from == from and result.is_shown_in(tokens)
+
   run = without_stray_count(tokens, number_run(tokens, number), has_currency: number > from)
   joints = List
     .filled_by(run.size - 1, index => index + 1)
@@ -136,7 +178,11 @@ fn wording_of(tokens: Tokens, from: Int, run: [Int]) -> Wording {
   }
 
   unit_end = after_unit(tokens, end)
-  (paise, tail) = paise_clause(tokens, unit_end) else (List<Int>(), unit_end)
+
+  // After a figure, as in "Rs. 5, 50 paise", a comma may begin the next amount.
+  has_comma = tokens.lower(unit_end) == "," and tokens.kind(run[0]) != :numeral
+  (paise, tail) = paise_clause(tokens, if has_comma { unit_end + 1 } else { unit_end })
+    else (List<Int>(), unit_end)
   phrase = Phrase { rupees: terms_of(tokens, run), paise: terms_of(tokens, paise) }
   Wording { from, number: run[0], unit: end, unit_end, tail, to: after_tail(tokens, tail), phrase }
 }
