@@ -87,6 +87,31 @@ expect verdicts(
 expect verdicts("one and half crore rupees") == [:alone(1_50_00_000_00)]
 expect doubt("₹2¼ crore") == (Text("₹2¼ crore"), Doubt.flaw(:garbled))
 
+test "a figure that's broken up is in doubt as a whole" {
+  figure = each(
+    "INR 5 000 000",
+    "5 000 000 rupees",
+    "Rs. 12, 50, 000",
+    "Rs. 12, 50,000/-",
+    "Rs. 1'250'000",
+    "Rs. 1,250.000",
+    "Rs. 5,00,000-00",
+    "Rs. 5,00,000=50",
+  )
+  expect doubt("We paid {figure} today.") == (Text(figure), Doubt.flaw(:garbled))
+}
+
+test "other numbers after a figure aren't its groups" {
+  text = each(
+    "₹500, 20 days on",
+    "₹500, 1,000 and so on",
+    "₹500 15/01/2027",
+    "₹500\t250",
+    "₹500/30 days",
+  )
+  expect verdicts(text)[0] == :alone(500_00)
+}
+
 test "ordinary words beside an amount aren't taken for slips" {
   text = each(
     "a ₹5 lakh fine",
