@@ -46,3 +46,28 @@ test "wherever its words are broken, a pair is read whole or asked about, and ca
     }
   }
 }
+
+const slips_for_a_comma: List<Text> = [" ", "\u{a0}", ", ", " ,", "'", "."]
+
+// Most large amounts are round, and a group of zeros looks like a reference.
+test "whatever stands for a figure's commas, it's one amount that's asked about" (
+  count: u16,
+  zeros: u8,
+  place: u8,
+  style: Style,
+) {
+  value = (1_000 + Int(count)) * 10.pow(Int(zeros % 8)) * 100
+  groups = as_figure(value, style).trim_prefix("₹").split(',').list()
+  at = 1 + place % (groups.size - 1)
+  for slip in slips_for_a_comma {
+    for figure in [groups.join(slip), groups[..at].join(",") + slip + groups[at..].join(",")] {
+      for lead in ["₹", "Rs. ", "INR "] {
+        letter = "{lead}{figure} ({as_words(value, style)})"
+        expect (letter, values(letter), Reading(letter).asides) == (letter, [none], [])
+        question = question_about(Reading(letter).entries[0], letter, style) else panic("none")
+        expect replace_all(letter, question.choices[0].changes).replace(".00 ", " ")
+          == "{as_figure(value, style).replace("₹", lead)} ({as_words(value, style)})"
+      }
+    }
+  }
+}
