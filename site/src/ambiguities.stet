@@ -68,3 +68,8 @@ pub fn ends_a_fraction(tokens: Tokens, wording: Wording) -> Bool {
     else => false
   }
 }
+
+// "₹1,250.000" comes to whole paise, but its point was probably typed for a comma.
+pub fn has_point_for_comma(wording: Wording) -> Bool {
+  wording.phrase.rupees is [:digits(numeral)] and numeral.places == 3 and numeral.fraction % 10 == 0
+}

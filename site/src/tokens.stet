@@ -1,7 +1,7 @@
 // Cuts a letter into words, runs of digits and symbols.
 import unicode
 import ./money { Scale }
-import ./numerals { Numeral }
+import ./numerals { Numeral, has_sound_commas }
 import ./phrases { Term }
 import ./spans { Span }
 import ./vocabulary { number_named, scale_abbreviated, scale_named }
@@ -39,6 +39,9 @@ pub type Tokens { pub readonly text: Text, pub readonly all: List<Token> }
   // No rule can find a word in a date or a reference.
   claim every token in @all { token.kind != :shielded or token.lower == "" }
 
+// The largest amount has seven commas.
+const most_groups = 7
+
 const edge = Token { span: Span { start: 0, end: 0 }, lower: "", kind: :edge, gap: :paragraph }
 
 pub fn Tokens.new(text: Str) -> Tokens {
@@ -58,7 +61,61 @@ pub fn Tokens.new(text: Str) -> Tokens {
   }
 
   tokens.find_meanings()
+  tokens.join_broken_figures()
   tokens
+}
+
+// "Rs. 12, 50, 000" becomes one numeral that makes no sense, so that it's asked about. In pieces,
+// it would be twelve rupees and a reference.
+fn Tokens.join_broken_figures(edit self) {
+  claim @text == old @text
+
+  var at = 0
+  while at < @all.size {
+    if @broken_figure_end(at) is some(end) {
+      span = @span(at, end)
+      @all.remove_range(at + 1, end)
+      @all[at].span = span
+      @all[at].lower = span.of_text(@text)
+    }
+
+    at += 1
+  }
+}
+
+// The pieces count as one figure if they would be a sound one with commas between them.
+fn Tokens.broken_figure_end(self, from: Int) -> Int? {
+  claim if result is some(end) { 0 <= from < end <= @all.size and @kind(from) == :numeral }
+
+  if @kind(from) != :numeral { return none }
+  if @follows_currency(from) and @has_marked_paise(from) { return from + 3 }
+  var figure = Text(@lower(from)), at = from + 1, has_zeros = false
+  var end: Int? = none
+  for _ in 0..most_groups {
+    next = if @lower(at) is "," | "'" | "’" and @is_near(at) { at + 1 } else { at }
+    if @kind(next) != :numeral or not @is_near(next) or figure.has('.') { break }
+    figure.add(",{@lower(next)}")
+    has_zeros = has_zeros or @lower(next).starts_with("0")
+    at = next + 1
+
+    // With no currency before it, "March 5, 250 rupees" has to stay two numbers.
+    is_money = @follows_currency(from) or has_zeros and @is_unit(at)
+    if is_money and has_sound_commas(figure) { end = at }
+  }
+
+  end
+}
+
+// As in "5,00,000=50" or "5,00,000-00", but not "5,000/12 months" or "50,000-10 lakh".
+fn Tokens.has_marked_paise(self, at: Int) -> Bool {
+  is_mark = @lower(at + 1) is "=" | "-" or @lower(at + 1) == "/" and @lower(at + 2) == "00"
+  is_mark
+    and @lower(at).has(',')
+    and @is_glued(at + 1)
+    and @is_glued(at + 2)
+    and @is_plain_digits(at + 2)
+    and @lower(at + 2).size == 2
+    and @kind(at + 3) is not :scale(_)
 }
 
 // "Rupees: Five Lakh" reads as if its colon were a space, so no other rule has to allow for one.
