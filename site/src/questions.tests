@@ -17,6 +17,8 @@ expect outcomes("Rs. 12,50,00/-") == ["Rs. 1,25,000/-"]
 expect outcomes("₹45 (Rupees Fourty Five Only)") == ["₹45 (Rupees Forty-Five Only)"]
 expect outcomes("₹2 to 3 crore") == ["₹2 crore to 3 crore"]
 expect outcomes("₹5,000.00 Cr") == ["₹5,000.00 crore", "₹5,000.00 credit"]
+expect outcomes("Rs. 5,00,000.00 cr") == ["Rs. 5,00,000.00 crore", "Rs. 5,00,000.00 credit"]
+expect outcomes("₹5,000.00 Cr only") == ["₹5,000.00 crore only", "₹5,000.00 credit only"]
 expect outcomes("₹10.005") == []
 
 expect question("₹500.01 (five hundred)").detail == "They're ₹0.01 apart."
