@@ -1,0 +1,29 @@
+// The words beside an amount can look like a part of it. The check of a restyled letter can't tell,
+// since it reads both letters in the same way, so these tests know what each letter means.
+import ./money { Paise, Style }
+import ./questions { question_about }
+import ./reading { Reading }
+import ./replacements { replace_all }
+import ./restyling { restyle }
+import ./writing { write }
+import ./mentions { Shape }
+
+fn values(letter: Str) -> List<Paise?> { Reading(letter).entries.map(entry => entry.value()) }
+
+fn answers(letter: Str) -> List<Text> {
+  question = question_about(Reading(letter).entries[0], letter, :indian) else return []
+  question.choices.map(choice => replace_all(letter, choice.changes))
+}
+
+test "a balance marked as a credit is never restyled as crores" (paise: u32, style: Style) {
+  value = 1_000_00 + Int(paise)
+  figure = write(value, Shape { form: :figures, lead: "Rs. ", shows_zero_paise: true }, style)
+  for mark in [" Cr", " CR", " cr", "Cr"] {
+    for rest in ["", ".", " only", " INR", "/-", " 25 entries", " 250"] {
+      letter = figure + mark + rest
+      expect (letter, values(letter)) == (letter, [none])
+      expect Style.all.all(other => restyle(letter, other) == letter)
+      expect answers(letter) == ["{figure} crore{rest}", "{figure} credit{rest}"]
+    }
+  }
+}
