@@ -8,9 +8,13 @@ import ./wordings { Wording }
 
 // On a statement, "₹5,000.00 Cr" is a credit. A short figure, as in "₹2.5 Cr", is taken as crores.
 pub fn could_mean_credit(tokens: Tokens, wording: Wording) -> Bool {
-  wording.to == wording.number + 2
-    and tokens.as_written(wording.number + 1) is "Cr" | "CR"
-    and tokens.lower(wording.number).size > "1.25".size
+  mark = wording.number + 1
+
+  // In lower case it's more often crore, as in "₹1,250 cr".
+  longest_count = if tokens.as_written(mark) == "cr" { "1,250" } else { "1.25" }
+  mark < wording.unit
+    and tokens.lower(mark) == "cr"
+    and tokens.lower(wording.number).size > longest_count.size
 }
 
 // In "₹2 to 3 crore", the crore probably covers the 2, which "₹2 to 30 million" would lose. This

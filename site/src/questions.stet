@@ -137,8 +137,9 @@ fn ways_out(entry: Entry, span: Span, written: Str, doubt: Doubt, style: Style) 
 
   match doubt {
     :crore_or_credit => {
-      figure = written[..written.size - "Cr".size].trim_end()
-      [reword(span, "{figure} crore"), reword(span, "{figure} credit")]
+      mark = written.lower_ascii().find_bytes("cr") else panic("the doubt is about a Cr")
+      (figure, rest) = (written[..mark].trim_end(), written[mark + "Cr".size..])
+      [reword(span, "{figure} crore{rest}"), reword(span, "{figure} credit{rest}")]
     }
     :range(low_size, scale) => [
       reword(span, "{written[..low_size]} {scale.name}{written[low_size..]}"),
