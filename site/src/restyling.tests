@@ -32,6 +32,12 @@ test "some things are never restyled" (style: Style) {
   expect restyle(text, style) == text
 }
 
+test "an initial or a measure isn't restyled as a scale" {
+  expect restyle("Rs. 5,00,000 L & T Finance", :international) == "Rs. 500,000 L & T Finance"
+  text = each("Pay Rs. 5,000 K Rao", "rolls of 57 mm paper", "12 MN Road")
+  expect restyle(text, :indian) == text
+}
+
 expect restyle("₹1250000", :indian) == "₹12,50,000"
 
 test "a pair that disagrees keeps both of its values" {
