@@ -5,7 +5,7 @@ import ./questions { question_about }
 import ./reading { Reading }
 import ./replacements { replace_all }
 import ./restyling { restyle }
-import ./writing { write }
+import ./writing { as_figure, write }
 import ./mentions { Shape }
 
 fn values(letter: Str) -> List<Paise?> { Reading(letter).entries.map(entry => entry.value()) }
@@ -25,5 +25,32 @@ test "a balance marked as a credit is never restyled as crores" (paise: u32, sty
       expect Style.all.all(other => restyle(letter, other) == letter)
       expect answers(letter) == ["{figure} crore{rest}", "{figure} credit{rest}"]
     }
+  }
+}
+
+test "a name after a figure never multiplies it, whatever its initial" (rupees: u32, style: Style) {
+  value = Int(rupees) * 100
+  figure = as_figure(value, style)
+  for initial in "ABCDEFGHIJKLMNOPQRSTUVWXYZ".chars {
+    for name in ["{initial} Rao", "{initial}. Rao", "{initial} & T Ltd", "{initial} G Road"] {
+      letter = "Pay {figure} {name}"
+
+      // "₹5 L" could be either, and may be asked about.
+      expect (letter, values(letter)) == (letter, [some(value)])
+        or not figure.has(',') and values(letter) == [none]
+      expect Style.all.all(other => restyle(letter, other).ends_with(name))
+    }
+  }
+}
+
+test "a measure or an address is never money" (number: u16, style: Style) {
+  for letter in [
+    "rolls of {number} mm paper",
+    "{number}mm rolls",
+    "{number} MN Road",
+    "{number} CR Park",
+    "Chennai {600_000 + Int(number)} TN",
+  ] {
+    expect (letter, values(letter), restyle(letter, style)) == (letter, [], letter)
   }
 }
