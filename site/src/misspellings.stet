@@ -42,8 +42,19 @@ fn is_unread_number_word(tokens: Tokens, at: Int) -> Bool {
       tokens.kind(at + 1) is :number(_) or tokens.is_count(at - 1) and tokens.is_count(at + 1)
     "quarter" | "quarters" => tokens.kind(at + 1) is :scale(_)
     "arab" | "kharab" | "¼" | "¾" => tokens.is_count(at - 1)
+    "k" | "l" | "m" | "b" => could_be_scale_or_initial(tokens, at)
     else => tokens.kind(at) == :word and is_run_together(tokens.lower(at))
   }
+}
+
+// "Rs. 5 L. Please" is five lakh, and "Rs. 500 K. Rao" is five hundred.
+fn could_be_scale_or_initial(tokens: Tokens, at: Int) -> Bool {
+  tokens.kind(at) == :word
+    and tokens.is_near(at)
+    and tokens.kind(at - 1) == :numeral
+    and tokens.follows_currency(at - 1)
+    and not tokens.lower(at - 1).has(',')
+    and tokens.lower(at + 1) != "/"
 }
 
 // As in "twentyfive", "fiftythousand" or "lakhand".

@@ -36,8 +36,8 @@ test "a name after a figure never multiplies it, whatever its initial" (rupees: 
       letter = "Pay {figure} {name}"
 
       // "₹5 L" could be either, and may be asked about.
-      expect (letter, values(letter)) == (letter, [some(value)])
-        or not figure.has(',') and values(letter) == [none]
+      is_asked_about = not figure.has(',') and values(letter) == [none]
+      expect is_asked_about or values(letter) == [some(value)]
       expect Style.all.all(other => restyle(letter, other).ends_with(name))
     }
   }

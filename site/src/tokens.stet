@@ -1,5 +1,6 @@
 // Cuts a letter into words, runs of digits and symbols.
 import unicode
+import ./currencies { is_other_currency }
 import ./money { Scale }
 import ./numerals { Numeral, has_sound_commas }
 import ./phrases { Term }
@@ -303,12 +304,31 @@ fn Tokens.meaning(self, at: Int) -> Kind {
   }
 }
 
-// One letter is a scale in "₹5L", but not in "Flat 5L", "₹500 M/s Rao" or "₹500 K. Rao".
+// One letter is a scale in "₹5L", but not in "Flat 5L", "₹500 M/s Rao" or "₹500 K Rao". With no
+// currency, nor are the letters in "57 mm", "Chennai 600001 TN" or "12 MN Road".
 fn Tokens.can_be_abbreviation(self, at: Int) -> Bool {
   if @kind(at - 1) != :numeral or not @is_near(at) { return false }
-  if @lower(at).size > 1 { return true }
-  begins_name = @lower(at + 1) is "/" | "." and @is_near(at + 2) and @kind(at + 2) == :word
-  @follows_currency(at - 1) and (@is_glued(at) or not begins_name)
+  if @lower(at).size == 1 { return @follows_currency(at - 1) and not @begins_name(at) }
+  has_currency = @follows_currency(at - 1)
+    or is_other_currency(self, at - 2)
+    or @lower(at + 1) is "rupees" | "inr"
+  is_address = @as_written(at) == "TN" or @is_plain_digits(at - 1) and @has_initials_at(at)
+  has_currency or not (@lower(at) == "mm" or is_address)
+}
+
+fn Tokens.begins_name(self, at: Int) -> Bool {
+  has_mark = @lower(at + 1) is "/" | "." and @is_near(at + 2) and @kind(at + 2) == :word
+  not @is_glued(at) and has_mark or @has_initials_at(at)
+}
+
+// Capitals that stand apart, before an "&" or a word with a capital.
+fn Tokens.has_initials_at(self, at: Int) -> Bool {
+  next = @as_written(at + 1)
+  not @is_glued(at)
+    and @as_written(at) == @lower(at).upper_ascii()
+    and @is_near(at + 1)
+    and (next == "&" or next.get(0) is some('A'..='Z'))
+    and @lower(at + 1) is not "only" | "rupees" | "rs" | "inr"
 }
 
 fn first_piece(text: Str) -> (Str, Kind)? {
