@@ -38,6 +38,14 @@ test "an initial or a measure isn't restyled as a scale" {
   expect restyle(text, :indian) == text
 }
 
+test "the next number in the sentence isn't restyled into an amount" {
+  expect restyle("₹5 lakh 18% GST extra", :international) == "₹500 thousand 18% GST extra"
+  expect restyle("Rupees five lakh and ten percent interest", :international)
+    == "Rupees five hundred thousand and ten percent interest"
+  text = each("₹5 lakh 2 working days before", "Rs. 5 crore 2027 limit")
+  expect restyle(text, :international) == text
+}
+
 expect restyle("₹1250000", :indian) == "₹12,50,000"
 
 test "a pair that disagrees keeps both of its values" {
