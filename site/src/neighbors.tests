@@ -54,3 +54,32 @@ test "a measure or an address is never money" (number: u16, style: Style) {
     expect (letter, values(letter), restyle(letter, style)) == (letter, [], letter)
   }
 }
+
+type Count = Int where 1 <= it <= 99
+
+test "the next number in a sentence is never added to an amount" (
+  thousands: u16,
+  count: Count,
+  style: Style,
+) {
+  value = (100 + Int(thousands)) * 1_000_00
+  short = write(value, Shape { form: :mixture, lead: "₹" }, style)
+  words = write(value, Shape { form: :words, lead: "Rupees " }, style)
+  spelled = write(count * 100, Shape { form: :words }, style)
+  for thing in [
+    "% GST",
+    " per cent",
+    " percent",
+    " working days before",
+    " day limit",
+    " days on",
+  ] {
+    for (amount, rest) in [(short, " {count}{thing}"), (words, ", {spelled}{thing}")] {
+      letter = amount + rest
+      expect (letter, values(letter).filter(read => read is some(other) and other != value))
+        == (letter, [])
+      expect values(letter).size == 1
+      expect Style.all.all(other => restyle(letter, other).ends_with(rest))
+    }
+  }
+}
