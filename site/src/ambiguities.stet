@@ -1,9 +1,11 @@
 // Ways of writing in which the plain reading could be far too large or too small.
+import ./currencies { is_before_other_currency }
 import ./finding { Found }
 import ./mentions { Mention }
 import ./phrases { Phrase }
 import ./spans { Span }
 import ./tokens { Tokens }
+import ./vocabulary { linking_words }
 import ./wordings { Wording }
 
 // On a statement, "₹5,000.00 Cr" is a credit. A short figure, as in "₹2.5 Cr", is taken as crores.
@@ -76,4 +78,17 @@ pub fn ends_a_fraction(tokens: Tokens, wording: Wording) -> Bool {
 // "₹1,250.000" comes to whole paise, but its point was probably typed for a comma.
 pub fn has_point_for_comma(wording: Wording) -> Bool {
   wording.phrase.rupees is [:digits(numeral)] and numeral.places == 3 and numeral.fraction % 10 == 0
+}
+
+// The last number of "₹5 lakh 2 working days" or "five lakh, two day limit" may be rupees, or may
+// go with the words after it.
+pub fn could_end_in_a_count(tokens: Tokens, wording: Wording) -> Bool {
+  is_before_word = wording.to == wording.unit
+    and tokens.kind(wording.to) == :word
+    and tokens.is_near(wording.to)
+    and not tokens.is_among(wording.to, linking_words)
+    and not is_before_other_currency(tokens, wording.to)
+  parts = tokens.all[wording.number..wording.unit]
+  scale = parts.find_last_where(token => token.kind is :scale(_) | :hundred) else return false
+  is_before_word and parts.get(scale + 1) is some(next) and (next.kind == :numeral or next.lower == ",")
 }

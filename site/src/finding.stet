@@ -1,5 +1,7 @@
 // Goes through a letter and picks out every number that isn't a date or a reference.
-import ./ambiguities { as_range, could_mean_credit, ends_a_fraction, has_point_for_comma }
+import ./ambiguities {
+  as_range, could_end_in_a_count, could_mean_credit, ends_a_fraction, has_point_for_comma,
+}
 import ./labels { form_label_before, is_within_reach }
 import ./mentions { Mention }
 import ./pairing { is_announced, joining_words }
@@ -48,10 +50,10 @@ fn Found.new(tokens: Tokens, wording: Wording) -> Found {
 
   var mention = Mention(tokens, wording)
   if could_mean_credit(tokens, wording) { mention.meaning = :unsure(:crore_or_credit) }
-  if ends_a_fraction(tokens, wording) or has_point_for_comma(wording) {
-    mention.meaning = :unsure(:flaw(:garbled))
-  }
-
+  is_unclear = ends_a_fraction(tokens, wording)
+    or has_point_for_comma(wording)
+    or could_end_in_a_count(tokens, wording)
+  if is_unclear { mention.meaning = :unsure(:flaw(:garbled)) }
   Found { wording, mention, subject: subject_of(tokens, wording, mention) }
 }
 

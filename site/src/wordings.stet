@@ -139,7 +139,11 @@ fn without_stray_count(tokens: Tokens, take run: List<Int>, has_currency: Bool) 
   is_singular = tokens.lower(stray) is "one" | "1"
   is_counted = not tokens.is_among(next, linking_words) and (is_singular or word.ends_with("s"))
   is_compound = word == "-" and tokens.is_glued(next + 1) and tokens.kind(next + 1) == :word
-  if is_compound or is_word and (is_counted or word == "of") { run.truncate(last_scale + 1) }
+  is_percent = word is "%" | "percent" or word == "per" and tokens.lower(next + 1) == "cent"
+  if is_compound or is_percent or is_word and (is_counted or word == "of") {
+    run.truncate(last_scale + 1)
+  }
+
   run
 }
 
