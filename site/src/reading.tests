@@ -35,6 +35,8 @@ test "neighbors that are different amounts aren't paired" {
   expect verdicts(text) == [:alone(500_00), :alone(200_00)]
 }
 
+expect verdicts("Rs. 5,00,000 ({each("one-time fee", "half-yearly")})") == [:alone(5_00_000_00)]
+
 test "words belong to the figure that they're most firmly tied to" {
   expect verdicts("₹500, Rupees Six Hundred Only (₹600)") == [:alone(500_00), :agreed(600_00)]
 }
