@@ -83,3 +83,13 @@ test "the next number in a sentence is never added to an amount" (
     }
   }
 }
+
+test "a remark in brackets isn't the words for a figure" (rupees: u32, count: Count, style: Style) {
+  value = Int(rupees) * 100
+  spelled = write(count * 100, Shape { form: :words }, style)
+  for thing in [" instalments", "-day notice", "-time fee", "‑year term", "% GST", "/month"] {
+    letter = "{as_figure(value, style)} ({spelled}{thing})"
+    expect (letter, Reading(letter).entries.map(entry => entry.verdict()))
+      == (letter, [:alone(value)])
+  }
+}
