@@ -210,12 +210,18 @@ fn could_be_halves(first: Found, second: Found) -> Bool {
   }
 }
 
-// "(two lakh by NEFT and the rest by cheque)" only begins with an amount.
+// "(two lakh by NEFT and the rest by cheque)" and "(one-time fee)" only begin with a number.
 fn fills_brackets(tokens: Tokens, found: Found) -> Bool {
   next = found.wording.to
+  is_joined = tokens.lower(next) is "-" | "‑" | "/"
+    and tokens.is_glued(next)
+    and tokens.is_glued(next + 1)
+    and tokens.kind(next + 1) == :word
+  is_count = found.subject != :rupees and (is_joined or tokens.lower(next) == "%")
   tokens.lower(next) is ")" | "]"
     or is_formal(found)
     or found.mention.shape.form == :words
+      and not is_count
       and (tokens.kind(next) != :word or tokens.starts_line(next))
 }
 
