@@ -16,6 +16,9 @@ expect outcomes("₹12,50,00 (12.5 lakh)") == ["₹1,25,000 (1.25 lakh)", "₹12
 expect outcomes("Rs. 12,50,00/-") == ["Rs. 1,25,000/-"]
 expect outcomes("₹45 (Rupees Fourty Five Only)") == ["₹45 (Rupees Forty-Five Only)"]
 expect outcomes("₹2 to 3 crore") == ["₹2 crore to 3 crore"]
+expect outcomes("₹2 to 3 lakh crore") == ["₹2 lakh crore to 3 lakh crore"]
+expect outcomes("Rs. 2—3 crore") == ["Rs. 2 crore—3 crore"]
+expect outcomes("cut from Rs. 50 to 2 crore") == ["cut from Rs. 50 crore to 2 crore"]
 expect outcomes("₹5,000.00 Cr") == ["₹5,000.00 crore", "₹5,000.00 credit"]
 expect outcomes("Rs. 5,00,000.00 cr") == ["Rs. 5,00,000.00 crore", "Rs. 5,00,000.00 credit"]
 expect outcomes("₹5,000.00 Cr only") == ["₹5,000.00 crore only", "₹5,000.00 credit only"]
