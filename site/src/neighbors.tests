@@ -93,3 +93,19 @@ test "a remark in brackets isn't the words for a figure" (rupees: u32, count: Co
       == (letter, [:alone(value)])
   }
 }
+
+test "a scale that may cover both ends is asked about, and the answer gives it to both" (
+  one: Count,
+  other: Count,
+  style: Style,
+) {
+  if one == other { return }
+  for (scale, unit) in [("crore", 10.pow(9)), ("million", 10.pow(8)), ("lakh crore", 10.pow(14))] {
+    for joint in [" to ", "-", " – ", "—", " or ", " through ", " up to "] {
+      letter = "from Rs. {one}{joint}{other} {scale}"
+      expect (letter, values(letter), restyle(letter, style)) == (letter, [none], letter)
+      expect (letter, answers(letter).map(answer => values(answer)))
+        == (letter, [[some(one * unit), some(other * unit)]])
+    }
+  }
+}
