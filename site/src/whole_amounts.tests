@@ -26,6 +26,7 @@ test "wherever its words are broken, a pair is read whole or asked about, and ca
   value = Int(paise) + 21_00
   written = as_words(value, style).trim_prefix("Rupees ").trim_suffix(" Only").replace("-", " ")
   words = written.words().list()
+  if words.size == 1 { return }
   at = 1 + place % (words.size - 1)
   for gap in breaks {
     broken = words[..at].join(" ") + gap + words[at..].join(" ")
