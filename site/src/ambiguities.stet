@@ -2,11 +2,14 @@
 import ./currencies { is_before_other_currency }
 import ./finding { Found }
 import ./mentions { Mention }
-import ./phrases { Phrase }
+import ./phrases { Phrase, Term }
 import ./spans { Span }
 import ./tokens { Tokens }
 import ./vocabulary { linking_words }
 import ./wordings { Wording }
+
+// Nobody counts more than a thousand of a scale without writing the scale.
+const most_falling_count = 1_000_00
 
 // On a statement, "₹5,000.00 Cr" is a credit. A short figure, as in "₹2.5 Cr", is taken as crores.
 pub fn could_mean_credit(tokens: Tokens, wording: Wording) -> Bool {
@@ -36,9 +39,16 @@ pub fn as_range(tokens: Tokens, low: Found, high: Found) -> Found? {
   terms = high.wording.phrase.rupees
   scale_at = try terms.find_where(term => term is :scale(_))
   high_count = Phrase { rupees: terms[..scale_at] }.value() catch _ { return none }
-  if not 0 < (try low.mention.value()) < high_count { return none }
+  low_count = try low.mention.value()
 
-  :scale(scale) = terms[scale_at] else return none
+  // It may fall, as in "cut from ₹50 to 2 crore", but "₹500 and 2 crore" is two amounts.
+  could_fall = low_count < most_falling_count
+    and low.mention.shape.names_currency()
+    and high.mention.shape.lead.is_empty()
+    and tokens.lower(low.wording.to) != "and"
+  if low_count == 0 or low_count >= high_count and not could_fall { return none }
+
+  scale = scale_names(terms[scale_at..])
   span = Span { start: low.mention.span.start, end: high.mention.span.end }
   Found {
     wording: Wording { ..high.wording, from: low.wording.from },
@@ -51,14 +61,26 @@ pub fn as_range(tokens: Tokens, low: Found, high: Found) -> Found? {
   }
 }
 
+// The scales that these terms begin with, such as "lakh crore".
+fn scale_names(terms: [Term]) -> Text {
+  var names = List<Str>()
+  for term in terms {
+    :scale(scale) = term else break
+    names.push(scale.name)
+  }
+
+  names.join(" ")
+}
+
 fn could_be_ends(tokens: Tokens, low: Found, high: Found) -> Bool {
   (first, second) = (low.mention.shape, high.mention.shape)
   is_open = first.unit.is_empty() and first.tail.is_empty() and first.form != :mixture
   is_alike = (first.form == :words) == (second.form == :words)
-  if not is_open or not is_alike or high.wording.from != low.wording.to + 1 { return false }
-  match tokens.lower(low.wording.to) {
+  joint = if tokens.lower(low.wording.to) == "up" { low.wording.to + 1 } else { low.wording.to }
+  if not is_open or not is_alike or high.wording.from != joint + 1 { return false }
+  match tokens.lower(joint) {
     "and" => second.lead.is_empty() or tokens.lower(low.wording.from - 1) == "between"
-    "to" | "or" | "-" | "–" => second.lead.is_empty() or not first.lead.is_empty()
+    "to" | "upto" | "through" | "or" | "-" | "–" | "—" => second.lead.is_empty() or not first.lead.is_empty()
     else => false
   }
 }

@@ -36,8 +36,8 @@ pub type Doubt =
   | flaw(Flaw)
   | commas(Paise)
   | crore_or_credit
-  // The scale may also belong after the first `low_size` bytes, as in "₹2 to 3 crore".
-  | range(low_size: Int, scale: Scale)
+  // The scale may also belong after the first `low_size` bytes, as in "₹2 to 3 lakh crore".
+  | range(low_size: Int, scale: Text)
 
 pub type Meaning = sure(Paise) | unsure(Doubt)
 

@@ -115,7 +115,7 @@ fn explanation(doubt: Doubt) -> (Text, Text) {
     )
     :crore_or_credit => ("Is “Cr” crore or credit?", "One is ten million times the other.")
     :range(_, scale) =>
-      ("Does “{scale.name}” cover both ends?", "If it doesn't, write “rupees” after the first.")
+      ("Does “{scale}” cover both ends?", "If it doesn't, write “rupees” after the first.")
     :flaw(:garbled) => (
       "What should this say?",
       "It can't be read as one amount. Look for a slip, or a word out of place.",
@@ -141,9 +141,7 @@ fn ways_out(entry: Entry, span: Span, written: Str, doubt: Doubt, style: Style) 
       (figure, rest) = (written[..mark].trim_end(), written[mark + "Cr".size..])
       [reword(span, "{figure} crore{rest}"), reword(span, "{figure} credit{rest}")]
     }
-    :range(low_size, scale) => [
-      reword(span, "{written[..low_size]} {scale.name}{written[low_size..]}"),
-    ]
+    :range(low_size, scale) => [reword(span, "{written[..low_size]} {scale}{written[low_size..]}")]
     :commas(_) | :flaw(_) =>
       entry.halves().filter_map(half => some(keep(entry, half, try half.value(), style)))
   }

@@ -112,8 +112,8 @@ fn is_code(tokens: Tokens, at: Int, end: Int) -> Bool {
   parts = tokens.all[at..end]
   if parts.any(token => token.lower == "₹") or tokens.is_hundredths(at) { return false }
 
-  // The middle of "5 lakh-6 lakh".
-  if tokens.is_unit(at) and tokens.is_count(at - 1) { return false }
+  // The middle of "5 lakh-6 lakh" or "5 lakh crore-6 lakh crore".
+  if tokens.is_unit(at) and (tokens.is_count(at - 1) or tokens.is_unit(at - 1)) { return false }
   if parts.any(token => is_zero_padded(token.lower)) { return true }
   has_one_numeral = parts.count(token => token.kind == :numeral) == 1
   match parts.map(token => token.kind) {
