@@ -24,6 +24,18 @@ test "a pair that disagrees gives both values, even if they're a paisa apart" {
   expect verdicts("₹12,50,00 (12.5 lakh)") == [:disputed(1_25_000_00, 12_50_000_00)]
 }
 
+test "a figure isn't set aside for a word that's merely near it" {
+  figure = each(
+    "Amount of cheque: 5,00,000",
+    "Limit per transaction 5,00,000/-",
+    "RS500000/-",
+    "Rs. 5,00,000.0000",
+  )
+  expect verdicts("{figure} (Rupees Fifty Lakh Only)") == [:disputed(5_00_000_00, 50_00_000_00)]
+}
+
+expect verdicts("TDS of 1,25,000 u/s 194C") == [:alone(1_25_000_00)]
+
 test "neighbors that are different amounts aren't paired" {
   text = each(
     "₹500 (₹200)",
