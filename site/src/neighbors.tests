@@ -109,3 +109,32 @@ test "a scale that may cover both ends is asked about, and the answer gives it t
     }
   }
 }
+
+const places_for_money: List<Text> = [
+  "Amount of cheque: SUM",
+  "Value of invoice: SUM",
+  "Limit per transaction: SUM",
+  "Per account SUM/-",
+  "Total-SUM/-",
+  "INRSUM/-",
+  "Rs. SUM.0000",
+  "SUM u/s 194C",
+  "SUM U/S 194C",
+  "SUM Singapore branch",
+  "SUM Swiss bank fee",
+  "SUM Sri Ram Finance",
+  "of SUM us and they paid",
+]
+
+test "rupees among words that could mark something else are listed and restyled" (
+  lakhs: u16,
+  from: Style,
+  to: Style,
+) {
+  value = (1 + Int(lakhs)) * 1_00_000_00
+  for place in places_for_money {
+    letter = place.replace("SUM", as_figure(value, from).trim_prefix("₹"))
+    expect (letter, values(letter)) == (letter, [some(value)])
+    expect restyle(letter, to).contains(as_figure(value, to).trim_prefix("₹"))
+  }
+}
