@@ -25,18 +25,16 @@ const names = word_list("""
   rubles lira krona kronor krone kroner shilling shillings naira shekel shekels cents
   """)
 
-// After a number, one of these marks it whatever comes next.
-const other_countries = word_list("us u singapore australian canadian swiss japanese uae")
-
-// One of these has to lead on to a name, as in "Hong Kong dollars".
+// One of these has to lead on to a name or a sign, as in "Hong Kong dollars".
 const name_openings = word_list("""
-  american bahraini bangladeshi british chinese danish egyptian hong kong indonesian israeli
-  jordanian kenyan korean kuwaiti malaysian mexican new zealand nigerian norwegian omani philippine
-  qatari russian saudi south african swedish thai turkish united states
+  american australian bahraini bangladeshi british canadian chinese danish egyptian hong kong
+  indonesian israeli japanese jordanian kenyan korean kuwaiti malaysian mexican new zealand nigerian
+  norwegian omani philippine qatari russian saudi singapore south african sri swedish swiss thai
+  turkish uae united states us
   """)
 
 // These countries have rupees of their own.
-pub const other_rupees = word_list("nepalese nepali pakistani sri lankan mauritian")
+pub const other_rupees = word_list("nepalese nepali pakistani lankan mauritian")
 
 pub fn is_foreign(tokens: Tokens, wording: Wording, shape: Shape) -> Bool {
   // TWD and LAK look like slips for "two" and "lakh", so the number may have taken one in.
@@ -63,9 +61,7 @@ fn is_after_other_currency(tokens: Tokens, wording: Wording, shape: Shape) -> Bo
 // The dollars in "2 million US dollars: 16.6 crore" belong to the first number alone.
 fn closes_a_sum(tokens: Tokens, currency: Int) -> Bool {
   var at = currency
-  while tokens.is_among(at - 1, other_countries) or tokens.is_among(at - 1, name_openings) {
-    at -= 1
-  }
+  while tokens.is_among(at - 1, name_openings) { at -= 1 }
 
   tokens.is_near(at) and tokens.term(at - 1) is not none and not is_small_count(tokens, at - 1)
 }
@@ -76,9 +72,13 @@ pub fn is_before_other_currency(tokens: Tokens, after: Int) -> Bool {
   var name = after
   while tokens.is_among(name, name_openings) { name += 1 }
 
-  is_name(tokens, name)
-    or tokens.is_among(after, other_countries)
-    or tokens.is_among(after, other_rupees)
+  is_other_currency(tokens, name) or tokens.is_among(name, other_rupees) or is_us(tokens, after)
+}
+
+// "2 million US" needs no more said, but "u/s" is "under section".
+fn is_us(tokens: Tokens, at: Int) -> Bool {
+  tokens.as_written(at) == "US"
+    or tokens.lower(at) == "u" and tokens.lower(at + 1) == "." and tokens.lower(at + 2) == "s"
 }
 
 // The code goes with the next number in "2.5 crore USD 300,000", but not in "5,000 USD two days

@@ -24,6 +24,7 @@ const long_number_digits = 9
 pub fn reference_end(tokens: Tokens, at: Int) -> Int? {
   end = tokens.cluster_end(at)
   if not tokens.all[at..end].any(token => token.kind == :numeral) { return none }
+  if is_marked_as_money(tokens, at, end) { return none }
   if is_labelled(tokens, at, end) {
     return end_of_list(tokens, at, end_of_digit_groups(tokens, end))
   }
@@ -34,6 +35,19 @@ pub fn reference_end(tokens: Tokens, at: Int) -> Int? {
 
   is_reference = if end == at + 1 { is_serial_number(tokens, at) } else { is_code(tokens, at, end) }
   if is_reference { end } else { none }
+}
+
+// A closing "/-", or a label such as "Amount of cheque:", outweighs a loose label or a code's shape.
+fn is_marked_as_money(tokens: Tokens, at: Int, end: Int) -> Bool {
+  label = label_before(tokens, at)
+  has_one_figure = tokens.all[at..end].find_where(token => token.kind == :numeral) == end - at - 1
+  if not has_one_figure or tokens.is_among(label, firm_labels) { return false }
+  has_stroke = tokens.lower(end) == "/" and tokens.lower(end + 1) is "-" | "–" | "="
+  has_stroke
+    or tokens.lower(label - 2) is "amount" | "value" | "limit"
+      and tokens.lower(label - 1) is "of" | "per"
+      and tokens.lower(label + 1) == ":"
+      and tokens.lower(at).has(',')
 }
 
 fn label_before(tokens: Tokens, at: Int) -> Int {

@@ -57,9 +57,9 @@ pub fn subject_of(tokens: Tokens, wording: Wording, mention: Mention) -> Subject
   }
 }
 
-// An exchange rate has four decimals. Three are likelier to be a point typed for a comma.
+// An exchange rate has four decimals, and is under a thousand rupees.
 fn is_rate(wording: Wording) -> Bool {
-  wording.phrase.rupees is [:digits(numeral)] and numeral.places == 4
+  wording.phrase.rupees is [:digits(numeral)] and numeral.places == 4 and numeral.whole < 1000
 }
 
 fn looks_like_money(tokens: Tokens, wording: Wording, mention: Mention) -> Bool {
