@@ -46,6 +46,14 @@ test "the next number in the sentence isn't restyled into an amount" {
   expect restyle(text, :international) == text
 }
 
+test "a reference or a date is left alone, even if its label isn't right before it" {
+  text =
+    each("UTR no. is 1,25,000", "Ref: SETT 1,25,000", "Ref: KPL 12 CR 2027", "Ref (ours): 1,25,000")
+  expect restyle(text, :international) == text
+}
+
+expect Reading("March 31,2027 (Rupees Five Only)").entries.map(entry => entry.value()) == [5_00]
+
 expect restyle("₹1250000", :indian) == "₹12,50,000"
 
 test "a pair that disagrees keeps both of its values" {
