@@ -138,3 +138,22 @@ test "rupees among words that could mark something else are listed and restyled"
     expect restyle(letter, to).contains(as_figure(value, to).trim_prefix("₹"))
   }
 }
+
+test "a reference that looks like money is never listed or restyled" (number: u32, style: Style) {
+  digits = as_figure((1_000 + Int(number)) * 100, style).trim_prefix("₹")
+  for label in ["Ref", "Our ref.", "UTR no.", "Reference number", "Batch ID"] {
+    for joint in [" ", ": ", " is ", " (ours): ", ": SETT ", ": KPL SETT ", ": SETT."] {
+      for reference in [digits, "{number % 1000} CR 2027"] {
+        letter = "{label}{joint}{reference}\nWe paid ₹500."
+        expect (letter, values(letter)) == (letter, [some(500_00)])
+        expect Style.all.all(other => restyle(letter, other) == letter)
+      }
+    }
+  }
+}
+
+test "but money in a subject line is still money" {
+  line =
+    each("Ref: INR 5,00,000 sent", "Ref: NEFT 5 lakh", "Ref: GST 5,00,000/-", "no GST 5,00,000")
+  expect values(line) == [some(5_00_000_00)]
+}
