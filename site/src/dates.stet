@@ -61,6 +61,11 @@ fn day_first_end(tokens: Tokens, at: Int) -> Int? {
 
 // "January 15, 2027" or "March 2027".
 fn month_first_end(tokens: Tokens, at: Int) -> Int? {
+  // With no space after its comma, "15,2027" is one token.
+  if tokens.lower(at + 1).cut(',') is (day, some(year)) and is_day(day) and is_year(year) {
+    return at + 2
+  }
+
   after_day = day_end(tokens, at + 1) else return year_end(tokens, at + 1)
   if not tokens.is_near(at + 1) { return none }
   year_end(tokens, after_day) else after_day

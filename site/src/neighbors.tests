@@ -153,7 +153,15 @@ test "a reference that looks like money is never listed or restyled" (number: u3
 }
 
 test "but money in a subject line is still money" {
-  line =
-    each("Ref: INR 5,00,000 sent", "Ref: NEFT 5 lakh", "Ref: GST 5,00,000/-", "no GST 5,00,000")
+  line = each(
+    "Ref: INR 5,00,000 sent",
+    "Ref: NEFT 5 lakh",
+    "Ref: GST 5,00,000/-",
+    "no NEFT 5,00,000",
+    "REF: PAYMENT OF 5,00,000",
+    "Sl. No. AMOUNT 5,00,000",
+    "Ref: TDS 5,00,000",
+    "Ref: NEFT 0.05 Cr",
+  )
   expect values(line) == [some(5_00_000_00)]
 }

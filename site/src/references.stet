@@ -1,8 +1,9 @@
 // Finds reference numbers, by the label before them or by their own shape.
 import ./currencies { is_other_currency }
 import ./labels { follows_figure_label, form_label_before }
+import ./subjects { before_a_sum }
 import ./tokens { Tokens }
-import ./vocabulary { word_list }
+import ./vocabulary { linking_words, word_list }
 
 // Whatever follows one of these is a reference.
 const firm_labels = word_list("""
@@ -19,6 +20,11 @@ const loose_labels = word_list("""
 
 // Nobody writes this many digits of money with neither commas nor a currency before them.
 const long_number_digits = 9
+
+// A subject line in capitals, such as "REF: PAYMENT OF 5,00,000", isn't a code.
+const never_in_a_code = firm_labels + linking_words + before_a_sum + word_list("gst tds")
+
+const most_prefix_tokens = 4
 
 // Where the reference that starts at this token ends, if one does.
 pub fn reference_end(tokens: Tokens, at: Int) -> Int? {
@@ -60,13 +66,39 @@ fn label_before(tokens: Tokens, at: Int) -> Int {
 fn is_labelled(tokens: Tokens, at: Int, end: Int) -> Bool {
   label = label_before(tokens, at)
   if tokens.gap(at) == :paragraph or tokens.as_written(at) == "Rs" { return false }
-  if tokens.is_among(label, firm_labels) { return true }
+  if tokens.is_among(label, firm_labels) or has_distant_label(tokens, at, end) { return true }
   is_bare = tokens.kind(at) == :numeral and not tokens.follows_currency(at)
   if is_bare and follows_reference_label(tokens, at) { return true }
   is_account = tokens.lower(label) == "c" and tokens.lower(label - 1) == "/"
   names_money =
     tokens.is_unit(end) or tokens.kind(at) == :rupee_sign or tokens.kind(end - 1) is :scale(_)
   (is_account or tokens.is_among(label, loose_labels)) and not names_money
+}
+
+// As in "Ref: KPL SETT 1,25,000" or "Ref (ours): 1,25,000", but not "Ref: NEFT 5 lakh".
+fn has_distant_label(tokens: Tokens, at: Int, end: Int) -> Bool {
+  is_short_form = tokens.is_unit(end) or tokens.kind(end) is :scale(_) and tokens.lower(at).has('.')
+  if tokens.kind(at) != :numeral or is_short_form { return false }
+  var start = at
+  while start > at - most_prefix_tokens and is_prefix(tokens, start) { start -= 1 }
+
+  var label = label_before(tokens, start)
+  if label == start - 1 { return false }
+  if tokens.lower(label) == ")" and tokens.lower(label - 2) == "(" and tokens.kind(label - 1) == :word {
+    label = label_before(tokens, label - 2)
+  }
+
+  tokens.is_among(label, firm_labels)
+}
+
+// Whether the token before this one is a part of a reference's code, such as "SETT" or its point.
+fn is_prefix(tokens: Tokens, next: Int) -> Bool {
+  at = if tokens.lower(next - 1) == "." and tokens.is_glued(next) { next - 2 } else { next - 1 }
+  tokens.is_near(next)
+    and tokens.kind(at) == :word
+    and tokens.as_written(at) == tokens.lower(at).upper_ascii()
+    and not tokens.is_among(at, never_in_a_code)
+    and not is_other_currency(tokens, at)
 }
 
 // "Account number (in figures)" still labels a reference, unlike "Amount of cheque in figures".
@@ -81,7 +113,7 @@ fn is_filler(tokens: Tokens, at: Int) -> Bool {
   match tokens.lower(at) {
     ":" | "-" | "–" => true
     "." => tokens.lower(at - 1).size <= 4
-    "is" => tokens.is_among(at - 1, firm_labels)
+    "is" => tokens.is_among(if tokens.lower(at - 1) == "." { at - 2 } else { at - 1 }, firm_labels)
     else => false
   }
 }

@@ -29,7 +29,7 @@ const counted_things = word_list("""
 const kinds_of_thing =
   word_list("upi imps neft rtgs card pos new active failed successful retail daily monthly")
 
-const before_a_sum =
+pub const before_a_sum =
   word_list("of pay paid remit remitted credit credited debit debited amount sum total")
 
 pub fn subject_of(tokens: Tokens, wording: Wording, mention: Mention) -> Subject {
