@@ -72,6 +72,14 @@ test "an amount that has to stay doesn't hold back the others" {
     == "₹10,00,000. Pay twenty million and fifty lakh.\n\n{dollars}"
 }
 
+// "101,105" would read as a list of two numbers.
+test "a long table is restyled in seconds, though one of its amounts has to stay" {
+  set_time_limit(30s)
+  row = "Merchant\tUTR N4471\t₹12,50,000.50\n"
+  expect restyle(row.repeat(2000) + "Fee\t1,01,105", :international)
+    == row.replace("12,50", "1,250").repeat(2000) + "Fee\t1,01,105"
+}
+
 // "₹0.005 lakh" would turn into "₹500", and two figures aren't a pair.
 test "restyling never makes a pair's question go away" {
   other = each(" (₹0.005 lakh)", "\n\nIn words: ₹0.005 lakh")
