@@ -80,6 +80,17 @@ test "a long table is restyled in seconds, though one of its amounts has to stay
     == row.replace("12,50", "1,250").repeat(2000) + "Fee\t1,01,105"
 }
 
+test "so is any long letter, wherever such amounts are in it, and just they stay" {
+  set_time_limit(30s)
+  gap = each("\n", "\n\n")
+
+  // The words of these dollars are in the next paragraph, so only the whole letter can be checked.
+  ending = each("", "\n\nUSD 2,000,000\n\nAmount in words: Two Million Only")
+  rows = "Merchant, UTR N4471, ₹2,00,000{gap}".repeat(1000)
+  letter = "1,01,105{gap}{rows}1,01,105{gap}{rows}1,01,105{ending}"
+  expect restyle(letter, :international) == letter.replace("₹2,00,000", "₹200,000")
+}
+
 // "₹0.005 lakh" would turn into "₹500", and two figures aren't a pair.
 test "restyling never makes a pair's question go away" {
   other = each(" (₹0.005 lakh)", "\n\nIn words: ₹0.005 lakh")
