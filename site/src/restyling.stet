@@ -95,7 +95,8 @@ fn paragraphs(letter: Str) -> List<Span> {
   spans
 }
 
-// Tries the rewrites one by one, and keeps those after which their part still says the same.
+// Keeps the rewrites after which their part still says the same. Few fail, so they're tried in
+// batches, from the end, and a batch that fails is halved.
 fn harmless(letter: Str, parts: [Span], wanted: [Replacement]) -> List<Replacement> {
   claim every change in result { wanted.has(change) }
 
@@ -103,18 +104,31 @@ fn harmless(letter: Str, parts: [Span], wanted: [Replacement]) -> List<Replaceme
   for part in reverse parts {
     var text = Text(part.of_text(letter))
     meant = substance(text)
-    for change in reverse wanted {
-      if not part.contains(change.span) { continue }
-      span = Span { start: change.span.start - part.start, end: change.span.end - part.start }
-      attempt = Replacement { ..change, span }.applied_to(text)
+    var untried = wanted.filter(change => part.contains(change.span))
+    var size = untried.size
+    while not untried.is_empty() {
+      start = max(0, untried.size - size)
+      attempt = replace_all(text, untried[start..].map(change => within(part, change)))
       if substance(attempt) == meant {
         text = attempt
-        kept.push(change)
+        kept.append(untried[start..].reversed())
+        untried.truncate(start)
+        size *= 2
+      } else if untried.size - start > 1 {
+        size = (untried.size - start) / 2
+      } else {
+        untried.truncate(start)
       }
     }
   }
 
   kept.reversed()
+}
+
+// The same change, counted from the start of its part.
+fn within(part: Span, change: Replacement) -> Replacement {
+  span = Span { start: change.span.start - part.start, end: change.span.end - part.start }
+  Replacement { ..change, span }
 }
 
 // A replacement for each number that isn't in this style yet.
