@@ -152,6 +152,20 @@ test "a reference that looks like money is never listed or restyled" (number: u3
   }
 }
 
+test "nor are plain digits after a label and letters that look like a currency" (
+  number: u32,
+  style: Style,
+) {
+  for letter in [
+    "Ref: RS 2024001",
+    "Ref: RS {number}",
+    "UTR: INR {number}",
+    "Ref. no. RS.{number}",
+  ] {
+    expect (letter, values(letter), restyle(letter, style)) == (letter, [], letter)
+  }
+}
+
 test "but money in a subject line is still money" {
   line = each(
     "Ref: INR 5,00,000 sent",
