@@ -80,7 +80,7 @@ fn has_distant_label(tokens: Tokens, at: Int, end: Int) -> Bool {
   is_short_form = tokens.is_unit(end) or tokens.kind(end) is :scale(_) and tokens.lower(at).has('.')
   if tokens.kind(at) != :numeral or is_short_form { return false }
   var start = at
-  while start > at - most_prefix_tokens and is_prefix(tokens, start) { start -= 1 }
+  while start > at - most_prefix_tokens and is_prefix(tokens, start, at) { start -= 1 }
 
   var label = label_before(tokens, start)
   if label == start - 1 { return false }
@@ -91,11 +91,12 @@ fn has_distant_label(tokens: Tokens, at: Int, end: Int) -> Bool {
   tokens.is_among(label, firm_labels)
 }
 
-// Whether the token before this one is a part of a reference's code, such as "SETT" or its point.
-fn is_prefix(tokens: Tokens, next: Int) -> Bool {
+// Whether the token before `next` is a part of a reference's code, such as "SETT" or its point. So
+// is the "RS" of "RS 2024001", whose digits have no commas.
+fn is_prefix(tokens: Tokens, next: Int, digits: Int) -> Bool {
   at = if tokens.lower(next - 1) == "." and tokens.is_glued(next) { next - 2 } else { next - 1 }
   tokens.is_near(next)
-    and tokens.kind(at) == :word
+    and (tokens.kind(at) == :word or tokens.lower(at) is "rs" | "inr" and tokens.is_plain_digits(digits))
     and tokens.as_written(at) == tokens.lower(at).upper_ascii()
     and not tokens.is_among(at, never_in_a_code)
     and not is_other_currency(tokens, at)
