@@ -94,6 +94,15 @@ test "every code and name is known on either side" {
   }
 }
 
+test "so is the sign of each currency that's known by name" {
+  for sign in "$€£¥₩₦₱₽₺₪฿৳".chars {
+    for sum in ["1,500,000", "2.5 million"] {
+      expect_to_be_left_alone("({sign}{sum})")
+      expect_to_be_left_alone("({sum} {sign})")
+    }
+  }
+}
+
 test "a code in brackets marks the sum after it" {
   expect_to_be_left_alone("Amount (QAR): 1,250,000")
 }
