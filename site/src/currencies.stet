@@ -17,7 +17,9 @@ const codes = word_list("""
   """)
 
 // These needn't be in capitals.
-const signs = word_list("$ € £ ¥ usd eur gbp jpy chf aed sar sgd hkd aud cad cny npr lkr pkr bdt")
+const signs = word_list("""
+  $ € £ ¥ ₩ ₦ ₱ ₽ ₺ ₪ ฿ ৳ usd eur gbp jpy chf aed sar sgd hkd aud cad cny npr lkr pkr bdt
+  """)
 
 const names = word_list("""
   dollar dollars euro euros pound pounds sterling yen yuan renminbi dirham dirhams riyal riyals rial
