@@ -1,3 +1,4 @@
+import ./questions { question_about }
 import ./writing { as_figure, as_mixture, as_words }
 
 test "each way of writing goes to the other style and back" {
@@ -147,10 +148,19 @@ const scraps: List<Text> = [
   "₹", "Rs. ", "INR", "rupees ", "paise ", "only ", "five ", "twenty ", "hundred ", "lakh ",
   "crore ", "million ", "a ", "half ", "and ", "to ", "2", "2.5", "12,50,000",
   "99999999999999999999", " ", ",", "-", "/", "(", ")", "\n", "Ref ", "May ", "Cr", "fivty ", "é",
+  "000", "'", "=", "%", " L ", "cr ", "Rao ", "up ", "SETT ", ": ", "¼", "in words ",
 ]
 
-test "no jumble of amount words makes reading or restyling panic" (picks: List<u8>, style: Style) {
-  _ = restyle(picks.map(pick => scraps[pick % scraps.size]).join(""), style)
+test "no jumble of amount words makes reading, restyling or answering panic" (
+  picks: List<u8>,
+  style: Style,
+) {
+  letter = picks.map(pick => scraps[pick % scraps.size]).join("")
+  _ = restyle(letter, style)
+  for entry in Reading(letter).entries {
+    question = question_about(entry, letter, style) else continue
+    for choice in question.choices { _ = Reading(replace_all(letter, choice.changes)) }
+  }
 }
 
 test "the tail of a fraction is never restyled as if it were the whole" {
