@@ -62,7 +62,7 @@ test "whatever stands for a figure's commas, it's one amount that's asked about"
   at = 1 + place % (groups.size - 1)
   for slip in slips_for_a_comma {
     for figure in [groups.join(slip), groups[..at].join(",") + slip + groups[at..].join(",")] {
-      for lead in ["₹", "Rs. ", "INR "] {
+      for lead in ["₹", "Rs. ", "INR ", "INR: ", "Rupees: ", "₹-"] {
         letter = "{lead}{figure} ({as_words(value, style)})"
         expect (letter, values(letter), Reading(letter).asides) == (letter, [none], [])
         question = question_about(Reading(letter).entries[0], letter, style) else panic("none")
