@@ -89,7 +89,9 @@ fn Tokens.broken_figure_end(self, from: Int) -> Int? {
   claim if result is some(end) { 0 <= from < end <= @all.size and @kind(from) == :numeral }
 
   if @kind(from) != :numeral { return none }
-  if @follows_currency(from) and @has_marked_paise(from) { return from + 3 }
+  has_currency =
+    @follows_currency(if @lower(from - 1) is ":" | "-" | "−" { from - 1 } else { from })
+  if has_currency and @has_marked_paise(from) { return from + 3 }
   var figure = Text(@lower(from)), at = from + 1, has_zeros = false
   var end: Int? = none
   for _ in 0..most_groups {
@@ -100,7 +102,7 @@ fn Tokens.broken_figure_end(self, from: Int) -> Int? {
     at = next + 1
 
     // With no currency before it, "March 5, 250 rupees" has to stay two numbers.
-    is_money = @follows_currency(from) or has_zeros and @is_unit(at)
+    is_money = has_currency or has_zeros and @is_unit(at)
     if is_money and has_sound_commas(figure) { end = at }
   }
 
