@@ -8,7 +8,7 @@ import ./tokens { Tokens }
 import ./vocabulary { linking_words }
 import ./wordings { Wording }
 
-// Nobody counts more than a thousand of a scale without writing the scale.
+// In paise. The ₹5,000 of "₹5,000 to 2 crore" is too many to be a count of crores.
 const most_falling_count = 1_000_00
 
 // On a statement, "₹5,000.00 Cr" is a credit. A short figure, as in "₹2.5 Cr", is taken as crores.
@@ -80,7 +80,8 @@ fn could_be_ends(tokens: Tokens, low: Found, high: Found) -> Bool {
   if not is_open or not is_alike or high.wording.from != joint + 1 { return false }
   match tokens.lower(joint) {
     "and" => second.lead.is_empty() or tokens.lower(low.wording.from - 1) == "between"
-    "to" | "upto" | "through" | "or" | "-" | "–" | "—" => second.lead.is_empty() or not first.lead.is_empty()
+    "to" | "upto" | "through" | "or" | "-" | "–" | "—" =>
+      second.lead.is_empty() or not first.lead.is_empty()
     else => false
   }
 }
@@ -112,5 +113,6 @@ pub fn could_end_in_a_count(tokens: Tokens, wording: Wording) -> Bool {
     and not is_before_other_currency(tokens, wording.to)
   parts = tokens.all[wording.number..wording.unit]
   scale = parts.find_last_where(token => token.kind is :scale(_) | :hundred) else return false
-  is_before_word and parts.get(scale + 1) is some(next) and (next.kind == :numeral or next.lower == ",")
+  next = parts.get(scale + 1) else return false
+  is_before_word and (next.kind == :numeral or next.lower == ",")
 }

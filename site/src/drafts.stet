@@ -286,8 +286,8 @@ fn Draft.regroup(edit self, style: Style) {
   if not span.touches(@caret) or not link.edited.contains(span) { return }
 
   // Digits typed in front of a figure that has no currency may be the start of something else.
-  is_in_front = @fresh?.start == figure.span.start and @text.get(@caret) is some('0'..='9')
-  if is_in_front and span.start == figure.span.start { return }
+  is_in_front = @fresh?.start == span.start and @text.get(@caret) is some('0'..='9')
+  if is_in_front and figure.shape.lead.is_empty() { return }
 
   (text, caret) = regrouped(span.of_text(@text), @caret - span.start, link.style else style)
   @apply(Replacement { span, text })

@@ -1,12 +1,12 @@
 // The words beside an amount can look like a part of it. The check of a restyled letter can't tell,
 // since it reads both letters in the same way, so these tests know what each letter means.
+import ./mentions { Shape }
 import ./money { Paise, Style }
 import ./questions { question_about }
 import ./reading { Reading }
 import ./replacements { replace_all }
 import ./restyling { restyle }
 import ./writing { as_figure, write }
-import ./mentions { Shape }
 
 fn values(letter: Str) -> List<Paise?> { Reading(letter).entries.map(entry => entry.value()) }
 

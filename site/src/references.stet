@@ -43,7 +43,7 @@ pub fn reference_end(tokens: Tokens, at: Int) -> Int? {
   if is_reference { end } else { none }
 }
 
-// A closing "/-", or a label such as "Amount of cheque:", outweighs a loose label or a code's shape.
+// A closing "/-" or an "Amount of cheque:" outweighs a loose label or a code's shape.
 fn is_marked_as_money(tokens: Tokens, at: Int, end: Int) -> Bool {
   label = label_before(tokens, at)
   has_one_figure = tokens.all[at..end].find_where(token => token.kind == :numeral) == end - at - 1
@@ -82,21 +82,22 @@ fn has_distant_label(tokens: Tokens, at: Int, end: Int) -> Bool {
   var start = at
   while start > at - most_prefix_tokens and is_prefix(tokens, start, at) { start -= 1 }
 
-  var label = label_before(tokens, start)
+  // With no colon or point, as in "no NEFT 5,00,000", it's just a word.
+  label = label_before(tokens, start)
   if label == start - 1 { return false }
-  if tokens.lower(label) == ")" and tokens.lower(label - 2) == "(" and tokens.kind(label - 1) == :word {
-    label = label_before(tokens, label - 2)
-  }
 
-  tokens.is_among(label, firm_labels)
+  has_remark =
+    tokens.lower(label - 2) == "(" and tokens.kind(label - 1) == :word and tokens.lower(label) == ")"
+  tokens.is_among(if has_remark { label_before(tokens, label - 2) } else { label }, firm_labels)
 }
 
 // Whether the token before `next` is a part of a reference's code, such as "SETT" or its point. So
 // is the "RS" of "RS 2024001", whose digits have no commas.
 fn is_prefix(tokens: Tokens, next: Int, digits: Int) -> Bool {
   at = if tokens.lower(next - 1) == "." and tokens.is_glued(next) { next - 2 } else { next - 1 }
+  is_like_currency = tokens.lower(at) is "rs" | "inr" and tokens.is_plain_digits(digits)
   tokens.is_near(next)
-    and (tokens.kind(at) == :word or tokens.lower(at) is "rs" | "inr" and tokens.is_plain_digits(digits))
+    and (tokens.kind(at) == :word or is_like_currency)
     and tokens.as_written(at) == tokens.lower(at).upper_ascii()
     and not tokens.is_among(at, never_in_a_code)
     and not is_other_currency(tokens, at)
