@@ -49,6 +49,22 @@ test "so is a digit that's pasted into a figure" {
   expect tab.texts(css(".choice strong")) == ["₹500", "₹5,000"]
 }
 
+test "so is a figure that's typed into a form's blank, and the words stay" {
+  form = "Amount in words: Rupees Five Hundred Only\nAmount in figures: Rs. "
+  tab = open_with(form)
+  press_from_end(tab, 0, ["5", "0", "0", "0"])
+  wait(2s)
+  expect tab.value("Letter") == "{form}5000"
+  expect tab.texts(css(".choice strong")) == ["₹500", "₹5,000"]
+}
+
+test "words that break off are asked about, and the answer replaces them all" {
+  tab = open_with("Rs. 5,00,000 (Rupees Five Lakh - Fifty Thousand Only)")
+  expect tab.texts(css(".verdict")) == ["In doubt"]
+  tab.click(css(".choice", showing: "Keep the figure"))
+  expect tab.value("Letter") == "Rs. 5,00,000 (Rupees Five Lakh Only)"
+}
+
 test "a double click answers only one question" {
   tab = open_with("₹5 (six), ₹7 (ten)")
   tab.double_click(css(".choice", showing: "₹5"))
