@@ -7,13 +7,24 @@ A letter editor that keeps rupee amounts in words and figures in agreement, in b
     stet prove          # proves the claims
     stet release        # writes the site to site/dist
 
+## Questions for the owner
+
+In each of these the page says nothing, though the letter may be wrong. The brief doesn't settle them.
+
+1. **Should a short figure before "Cr" be asked about?** `Rs. 500 Cr` and `Rs. 5000 Cr` are read as crores, and restyled as billions. Typing " Cr" after the figure of a pair makes its words crores too. Asking would catch a small credit, but would also question every `₹2.5 Cr`.
+2. **Should a minus sign count?** `₹-500 (Rupees Five Hundred Only)` agrees.
+3. **Should a third form be compared?** In `Rs. 2,50,00,000 (Rs. 2.5 crore) (Rupees Twenty-Five Crore Only)`, the words are listed separately. So are words after `per month`, and `(Paise Fifty Only)` isn't read at all.
+4. **May the page add a "₹" to keep a small pair together?** Under ₹1,000, an answer or a key can leave `₹500 (₹500)` or `500 (five hundred)`. Those are right, but no longer a pair, so a later slip in one isn't noticed.
+5. **Which of these are money?** `INR500000`, `Total-5,00,000` and `Invoice: 5,00,000` are taken for references and `₹500.0000` for a rate, so their words aren't compared. `101,105` is taken for a list. `Ref: Sett 1,25,000`, `Pakistan Rupees 5,00,000` and the second sum in `USD 2 million and 3 million` are taken for rupees, and restyled.
+6. **Should *New letter* and the samples ask first?** Only Undo brings back the letter that they replace, and a reload or a change in another tab ends that.
+
 ## Using it
 
 - **Write or paste a letter.** It reads `Rs. 12,50,000/-`, `INR 1,250,000.50`, `2.5 crore`, `₹5L`, `Rupees Twelve Lakh and Paise Fifty Only` and the like. The margin lists what was taken for money and what wasn't, and shows the amount at the cursor in both styles.
 - **Type in either half of a green pair, and the other follows.** *Add words* makes a pair, and so do the wordings [below](#what-makes-a-pair).
 - **Flip the switch** to restyle the whole letter. Currency signs and capitals stay as you wrote them.
-- **Answer the questions.** It asks about a pair that disagrees, commas that fit neither style, a misspelled number, "₹2 to 3 crore", and a "Cr" that may mean credit. Try *Sample: a letter with slips* in the ⋯ menu.
-- **Copy, download or print it.** Each warns you if a question is open. The letter is kept in this browser, and Undo covers the page's changes as well as yours.
+- **Answer the questions.** It asks about a pair that disagrees, commas that fit neither style, a misspelled number, "₹2 to 3 crore", a "Cr" that may mean credit, and [an amount whose end isn't clear](#where-an-amount-ends). Try *Sample: a letter with slips* in the ⋯ menu.
+- **Copy, download or print it.** Each warns you if a question is open, though the browser's own Copy and Print don't. The letter is kept in this browser, and Undo covers the page's changes as well as yours.
 
 ## What makes a pair
 
@@ -31,14 +42,28 @@ An amount is in one of three forms: a figure, words, or a short form such as "2.
 - Digits with no commas or currency, directly after a label that ends in "amount" or "in figures", pair with their words whether or not they agree. So do those that begin a line, or follow a word such as "of", "pay" or "total", and have their words in brackets. Elsewhere, as in `Amount payable: 5000`, they may be a reference, and pair only if they agree.
 - Digits after a reference's label stay a reference, even in `Cheque No. in figures: 500123`, and `Date in figures: 15012027` is a date.
 - "Paise Nil", "Nil Paise" and "No Paise" are zero paise. A colon after "Rupees" changes nothing.
-- After a figure, "Cr" may mean crore, so the page asks about that first.
+- After a figure of five characters or more, "Cr" may mean crore or credit, so the page asks about that first. So it does about "cr" after six or more.
+
+## Where an amount ends
+
+The page asks about these, and doesn't restyle them meanwhile.
+
+| What | Example |
+|-|-|
+| A figure that's broken up, or has three decimals. A list whose later numbers have no currency can look the same. | `Rs. 12, 50, 000`, `INR 5 000 000`, `Rs. 5,000=50`, `Rs. 1,250.000`, `Rs. 100, 200 and 500` |
+| Words that break off before their "only" or bracket, or are run together | `Rupees Five Lakh - Fifty Thousand Only`, `Twentyfive Lakh` |
+| A last number that may go with the next word | `₹5 lakh 2 working days before` |
+| A letter that may be a scale or an initial | `Rs. 5 L. Please`, `Rs. 500 K Rao` |
+| A scale that may cover both ends of a range | `₹2 to 3 crore`, `from Rs. 50 to 2 crore` |
+
+A percentage is never part of the amount before it. After a figure with commas, a capital before a name is an initial. With no currency, `57 mm`, `600001 TN` and `12 MN Road` aren't money.
 
 ## Other currencies
 
 A number that names no rupees is another currency if one of these stands directly before or after it. It's listed under "Not rupee amounts", and the switch leaves it as written.
 
 - **Codes:** every current ISO 4217 code, in capitals, but INR and the English words ALL and TOP. The lately withdrawn ANG, BGN, CUC, HRK, SLL and ZWL count too. USD, EUR, GBP, JPY, CHF, AED, SAR, SGD, HKD, AUD, CAD, CNY, NPR, LKR, PKR and BDT needn't be in capitals.
-- **Signs:** $, €, £ and ¥.
+- **Signs:** $, €, £, ¥, ₩, ₦, ₱, ₽, ₺, ₪, ฿ and ৳.
 - **Names,** singular or plural: dollar, euro, pound, sterling, yen, yuan, renminbi, dirham, riyal, rial, dinar, franc, taka, baht, ringgit, rupiah, rand, peso, rouble or ruble, krona, krone, shilling and shekel, and also lira, naira, Korean won and cents. After a number, the name may begin with one of the countries in site/src/currencies.stet, as in "2 million Hong Kong dollars".
 - **Other rupees:** Nepalese, Nepali, Pakistani, Sri Lankan and Mauritian.
 
@@ -48,18 +73,18 @@ A colon or a dash may follow a currency that comes first. It has to be on the nu
 
 The proofs start from what the page has found in a letter. **Finding it in prose is only tested:** what's an amount, a reference, a date, another currency or a pair, and what an amount that you wrote is worth. The proofs also don't rule out a panic, which ends that one key or click.
 
-What the page writes is judged by a *plain reading*, in site/src/plain_reading.stet, which has its own list of words and its own arithmetic. So a slip that the page's reader and writer share doesn't pass.
+What the page writes is judged by a *plain reading*, in site/src/plain_reading.stet, which has its own list of words and its own arithmetic. So a slip that the page's reader and writer share doesn't pass. It only adds the words up, and would accept "five twenty" for 25.
 
 **Every amount keeps its exact value to the paisa through any restyling.**
 - *Proved:* for every value under a thousand trillion rupees, the figure, short form or words that are written come to exactly that value on a plain reading. The commas are where the chosen style has them, and the other style's words aren't used.
 - *Proved:* restyling changes only clear amounts and counts, each to such a text for the value that was read. Every other byte stays.
 - *Proved:* it rewrites every one of them that was read as being in the other style, except in a pair such as "₹2.5 crore (₹25 million)", provided that the letter then passes the check below.
-- *Checked on every call:* the page reads a restyled letter again, and uses it only if it has the same values, the same text around them and the same disagreements. An amount that fails this is left as it was, and the page says so.
+- *Checked on every call:* the page reads a restyled letter again, and uses it only if it has the same values, the same text around them and the same disagreements. An amount that fails this is left as it was, and the page says so. The check can't notice an amount that was misread to begin with.
 - *Only tested:* that the other amounts are then still restyled, that the page's own reader gets back what was written, and which text is copied as an amount's currency and closing.
 
 **Reference numbers and dates are never treated as money, and a sum that's marked as another currency is never listed as rupees or restyled.**
 - *Proved:* no amount overlaps a reference, a date or a foreign sum that was found. Restyling and answering leave each of those byte for byte. When you type, the page moves no comma and rewrites no half that overlaps one, as the letter reads at that key.
-- *Only tested:* finding them, by their labels and shapes, and with every current code on either side of a number. A reference that's written just like money, such as `1,25,000`, is recognized only if a label such as "Ref" or "No." comes directly before it.
+- *Only tested:* finding them, by their labels and shapes, and with every current code on either side of a number. A reference that's written just like money, such as `1,25,000`, is recognized only if a label such as "Ref" or "No." comes before it, with at most a code's capitals or one bracketed word between, as in `Ref: SETT 1,25,000`. A closing `/-` makes it money unless such a label comes directly before it.
 
 **No rupee amount is lost or listed twice.**
 - *Proved:* each one that was found is listed once, alone or as half of a pair, and in the letter's order.
@@ -70,9 +95,9 @@ What the page writes is judged by a *plain reading*, in site/src/plain_reading.s
 - *Proved:* an answer changes nothing outside that amount's halves. If it shows a value, each half either clearly has that value and is left alone, or is rewritten to say it on a plain reading.
 - *Only tested:* a phone's paste that's reported as typing, the wording of the answers about "Cr" and ranges, and that the answered pair is then listed as agreeing.
 
-**One half of a pair follows the other as it's typed.** A pair that disagrees doesn't follow, and nor does one that's still being typed for the first time.
+**One half of a pair follows the other as it's typed.** A pair that disagrees doesn't follow. Nor does one that you've just filled in or mended by typing, until you type somewhere else in it.
 - *Proved:* following starts only with a key inside a pair that agrees. Apart from the key itself, only the commas of one number and the other half change. That half is rewritten to say the edited half's new value on a plain reading. While the edited half can't be read, or once it's deleted, the other goes back to what it was. If it has itself become a reference, a date or another currency, it stays as it is.
-- *Only tested,* and not with a phone's keyboard: that following does start, when it ends, which number in the edited half is followed, and where the caret goes.
+- *Only tested,* and not with a phone's keyboard: that following does start, that it doesn't when a pair agrees only in passing, when it ends, which number in the edited half is followed, and where the caret goes.
 
 For all of these, handing the letter between the rules and the screen, drawing it, *Add words*, Undo and saving are *only tested.*
 
@@ -81,7 +106,8 @@ For all of these, handing the letter between the rules and the screen, drawing i
 - "2.5 crore" or "12,50,000" with no currency is rupees, unless another currency or a counted thing is beside it. Digits with no commas need a currency, or their words beside them.
 - A count such as "3 lakh transactions" isn't money, but the switch restyles it for the reader's sake. It leaves other currencies alone, and also "₹2.5 crore (₹25 million)", which serves both readers.
 - Switching back restores the value, but not always the wording: "two and a half crore" returns as "two crore fifty lakh", and words that are rewritten lose their "Paise Nil". Undo restores the wording.
-- Under a thousand rupees, a short form is written as a figure, and a figure has no commas. So an answer or a key can leave "₹500 (₹500)" or "500 (five hundred)", which are right, but are no longer a pair.
+- Under a thousand rupees, a short form is written as a figure. With four decimals, such a figure is a rate.
+- A figure's commas move as you type in it, except for digits typed in front of one that has no currency.
 - Pasting a new figure over an old one asks, as any paste does.
 - A minus sign is kept, but isn't part of the value that's compared. Only English words and the digits 0 to 9 are read.
 
