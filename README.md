@@ -51,7 +51,7 @@ The page asks about these, and doesn't restyle them meanwhile.
 | What | Example |
 |-|-|
 | A figure that's broken up, or has three decimals. A list whose later numbers have no currency can look the same. | `Rs. 12, 50, 000`, `INR 5 000 000`, `Rs. 5,000=50`, `Rs. 1,250.000`, `Rs. 100, 200 and 500` |
-| Words that break off before their "only" or bracket, or are run together | `Rupees Five Lakh - Fifty Thousand Only`, `Twentyfive Lakh` |
+| Words that break off before their "only" or bracket, or are run together | `Rupees Five Lakh - Fifty Thousand Only`, `Rupees Twentyfive Lakh` |
 | A last number that may go with the next word | `₹5 lakh 2 working days before` |
 | A letter that may be a scale or an initial | `Rs. 5 L. Please`, `Rs. 500 K Rao` |
 | A scale that may cover both ends of a range | `₹2 to 3 crore`, `from Rs. 50 to 2 crore` |

@@ -86,8 +86,9 @@ fn has_distant_label(tokens: Tokens, at: Int, end: Int) -> Bool {
   label = label_before(tokens, start)
   if label == start - 1 { return false }
 
-  has_remark =
-    tokens.lower(label - 2) == "(" and tokens.kind(label - 1) == :word and tokens.lower(label) == ")"
+  has_remark = tokens.lower(label - 2) == "("
+    and tokens.kind(label - 1) == :word
+    and tokens.lower(label) == ")"
   tokens.is_among(if has_remark { label_before(tokens, label - 2) } else { label }, firm_labels)
 }
 
