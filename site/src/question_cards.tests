@@ -115,3 +115,22 @@ test "once 'Cr' is known to be a credit, the pair is asked about" {
   tab.click(css(".choice", showing: "Keep the words"))
   expect tab.value("Letter") == "Rs. 5,00,000.00 credit (Rupees Five Lakh Only)"
 }
+
+test "a small balance before 'Cr' is asked about, and isn't restyled meanwhile" {
+  tab = open_with("Closing balance Rs. 500 Cr; limit ₹2.5 Cr")
+  expect tab.texts(css(".question h2")) == ["Is “Cr” crore or credit?"]
+  expect tab.texts(css(".question blockquote")) == ["Rs. 500 Cr"]
+  tab.click(style_switch)
+  expect tab.value("Letter") == "Closing balance Rs. 500 Cr; limit ₹25 million"
+  tab.click(css(".choice", showing: "credit"))
+  expect tab.value("Letter") == "Closing balance Rs. 500 credit; limit ₹25 million"
+}
+
+test "typing 'Cr' after a figure asks, and leaves its words" {
+  words = " (Rupees Five Hundred Only)"
+  tab = open_with("Rs. 500{words}")
+  press_from_end(tab, words.size, ["space", "C", "r"])
+  wait(2s)
+  expect tab.value("Letter") == "Rs. 500 Cr{words}"
+  expect tab.texts(css(".question h2")) == ["Is “Cr” crore or credit?"]
+}
