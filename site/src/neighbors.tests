@@ -28,6 +28,37 @@ test "a balance marked as a credit is never restyled as crores" (paise: u32, sty
   }
 }
 
+type Width = Int where 1 <= it <= 6
+
+test "nor is one of any size, with no decimals or with two, wherever it stands" (
+  digits: u32,
+  size: Width,
+  style: Style,
+) {
+  rupees = Int(digits) % 10.pow(size)
+  whole = as_figure(rupees * 100, style).trim_prefix("₹")
+  for figure in [whole, "{rupees}", "{whole}.00", "{whole}.50", "{whole}.05"] {
+    for mark in [" Cr", " CR", " cr"] {
+      for place in ["Rs. SUM", "₹SUM.", "Balance SUM", "SUM (Rupees Five Only)", "₹2 lakh SUM"] {
+        letter = place.replace("SUM", figure + mark)
+        expect (letter, values(letter)) == (letter, [none])
+        expect Style.all.all(other => restyle(letter, other) == letter)
+        expect answers(letter)
+          == ["crore", "credit"].map(word => place.replace("SUM", "{figure} {word}"))
+      }
+    }
+  }
+}
+
+test "what can't be a credit balance is still crores" {
+  expect values(each("₹2.5 Cr", "₹2.5 cr", "2.5cr", "₹2.500 cr")) == [some(2_50_00_000_00)]
+  expect values(each("Rs. 500 Crs", "Rs. 500 crore")) == [some(500_00_00_000_00)]
+  expect restyle("2 cr transactions", :international) == "20 million transactions"
+  expect values(each("USD 5 Cr (50,000,000)", "USD 50,000,000 (5 Cr)")) == []
+}
+
+expect values(each("₹125.5 Cr", "₹2.125 CR", "₹1250.5 cr")) == [none]
+
 test "a name after a figure never multiplies it, whatever its initial" (rupees: u32, style: Style) {
   value = Int(rupees) * 100
   figure = as_figure(value, style)
