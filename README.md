@@ -11,7 +11,6 @@ A letter editor that keeps rupee amounts in words and figures in agreement, in b
 
 In each of these the page says nothing, though the letter may be wrong. The brief doesn't settle them.
 
-1. **Should a short figure before "Cr" be asked about?** `Rs. 500 Cr` and `Rs. 5000 Cr` are read as crores, and restyled as billions. Typing " Cr" after the figure of a pair makes its words crores too. Asking would catch a small credit, but would also question every `₹2.5 Cr`.
 2. **Should a minus sign count?** `₹-500 (Rupees Five Hundred Only)` agrees.
 3. **Should a third form be compared?** In `Rs. 2,50,00,000 (Rs. 2.5 crore) (Rupees Twenty-Five Crore Only)`, the words are listed separately. So are words after `per month`, and `(Paise Fifty Only)` isn't read at all.
 4. **May the page add a "₹" to keep a small pair together?** Under ₹1,000, an answer or a key can leave `₹500 (₹500)` or `500 (five hundred)`. Those are right, but no longer a pair, so a later slip in one isn't noticed.
@@ -42,7 +41,7 @@ An amount is in one of three forms: a figure, words, or a short form such as "2.
 - Digits with no commas or currency, directly after a label that ends in "amount" or "in figures", pair with their words whether or not they agree. So do those that begin a line, or follow a word such as "of", "pay" or "total", and have their words in brackets. Elsewhere, as in `Amount payable: 5000`, they may be a reference, and pair only if they agree.
 - Digits after a reference's label stay a reference, even in `Cheque No. in figures: 500123`, and `Date in figures: 15012027` is a date.
 - "Paise Nil", "Nil Paise" and "No Paise" are zero paise. A colon after "Rupees" changes nothing.
-- After a figure of five characters or more, "Cr" may mean crore or credit, so the page asks about that first. So it does about "cr" after six or more.
+- "Cr", "CR" or "cr" may mean crore or credit, so the page asks about that first, and neither restyles the figure nor lets its words follow meanwhile. It asks if the figure has no decimals or exactly two, or has five characters or more (six before "cr"). `₹2.5 Cr`, `Rs. 500 Crs` and the count in `2 cr transactions` are crores.
 
 ## Where an amount ends
 

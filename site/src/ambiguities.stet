@@ -11,15 +11,17 @@ import ./wordings { Wording }
 // In paise. The ₹5,000 of "₹5,000 to 2 crore" is too many to be a count of crores.
 const most_falling_count = 1_000_00
 
-// On a statement, "₹5,000.00 Cr" is a credit. A short figure, as in "₹2.5 Cr", is taken as crores.
-pub fn could_mean_credit(tokens: Tokens, wording: Wording) -> Bool {
-  mark = wording.number + 1
+// On a statement, "₹500 Cr" and "₹5,000.00 Cr" are credits. No balance is written "₹2.5 Cr".
+pub fn could_mean_credit(tokens: Tokens, found: Found) -> Bool {
+  parts = tokens.all[found.wording.number..found.wording.unit]
+  mark = parts.find_where(token => token.lower.starts_with("cr")) else return false
+  if parts[mark].lower != "cr" or parts[mark].kind != :scale(:crore) { return false }
+  figure = parts[mark - 1].lower
+  is_like_a_balance = found.subject == :rupees and (figure.cut('.').1?.size else 2) == 2
 
-  // In lower case it's more often crore, as in "₹1,250 cr".
-  longest_count = if tokens.as_written(mark) == "cr" { "1,250" } else { "1.25" }
-  mark < wording.unit
-    and tokens.lower(mark) == "cr"
-    and tokens.lower(wording.number).size > longest_count.size
+  // A long figure is doubted whatever its decimals. In lower case it's more often crore.
+  longest_count = if parts[mark].span.of_text(tokens.text) == "cr" { "125.5" } else { "12.5" }
+  is_like_a_balance or figure.size > longest_count.size
 }
 
 // In "₹2 to 3 crore", the crore probably covers the 2, which "₹2 to 30 million" would lose. This

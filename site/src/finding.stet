@@ -49,7 +49,6 @@ fn Found.new(tokens: Tokens, wording: Wording) -> Found {
   claim result.wording == wording and result.is_shown_in(tokens)
 
   var mention = Mention(tokens, wording)
-  if could_mean_credit(tokens, wording) { mention.meaning = :unsure(:crore_or_credit) }
   is_unclear = ends_a_fraction(tokens, wording)
     or has_point_for_comma(wording)
     or could_end_in_a_count(tokens, wording)
@@ -73,11 +72,12 @@ fn add(edit numbers: List<Found>, tokens: Tokens, take found: Found) {
     if spells_out_foreign(tokens, previous, found) or repeats_foreign(tokens, previous, found) {
       found.subject = :foreign
     }
+  }
 
-    if as_range(tokens, previous, found) is some(range) {
-      found = range
-      _ = numbers.pop()
-    }
+  if could_mean_credit(tokens, found) { found.mention.meaning = :unsure(:crore_or_credit) }
+  if numbers.last() is some(previous) and as_range(tokens, previous, found) is some(range) {
+    found = range
+    _ = numbers.pop()
   }
 
   numbers.push(found)

@@ -206,7 +206,9 @@ test "but money in a subject line is still money" {
     "REF: PAYMENT OF 5,00,000",
     "Sl. No. AMOUNT 5,00,000",
     "Ref: TDS 5,00,000",
-    "Ref: NEFT 0.05 Cr",
+    "Ref: NEFT 0.05 Crs",
   )
   expect values(line) == [some(5_00_000_00)]
 }
+
+expect answers("Ref: NEFT 0.05 Cr") == ["Ref: NEFT 0.05 crore", "Ref: NEFT 0.05 credit"]
