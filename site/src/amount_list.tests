@@ -94,3 +94,8 @@ test "QAR is a currency, and GST isn't" {
   tab.click(style_switch)
   expect tab.value("Letter") == letter
 }
+
+test "BOB is a bank, so the figure after it is compared with its words" {
+  tab = open_with("BOB 50,00,000 (Rupees Five Lakh Only)")
+  expect tab.texts(css(".choice strong")) == ["₹50,00,000", "₹5,00,000"]
+}
