@@ -112,3 +112,22 @@ test "a foreign figure that's shaped like a reference still marks its words" {
     Reading("{each("QAR 125000000", "QAR125,000,000")} (One Hundred Twenty-Five Million Only)")
   expect reading.entries == [] and reading.asides.map(aside => aside.kind) == [:foreign, :foreign]
 }
+
+test "rupees on either side of a bank's initials are listed and restyled" (
+  lakhs: u16,
+  form: Form,
+  from: Style,
+  to: Style,
+) {
+  value = (1 + Int(lakhs)) * 1_00_000_00
+  shape = Shape { form, casing: :title }
+  for bank in ["BOB", "SVC", "DOP", "SBI", "PNB"] {
+    for layout in foreign_layouts.map(layout => layout.replace("CURRENCY", bank)) {
+      letter = layout.replace("SUM", write(value, shape, from))
+      expect (letter, Reading(letter).entries.map(entry => entry.verdict()))
+        == (letter, [:alone(value)])
+      expect restyle(letter, to).lower_ascii()
+        == layout.replace("SUM", write(value, shape, to)).lower_ascii()
+    }
+  }
+}
