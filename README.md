@@ -61,7 +61,7 @@ A percentage is never part of the amount before it. After a figure with commas, 
 
 A number that names no rupees is another currency if one of these stands directly before or after it. It's listed under "Not rupee amounts", and the switch leaves it as written.
 
-- **Codes:** every current ISO 4217 code, in capitals, but INR and the English words ALL and TOP. The lately withdrawn ANG, BGN, CUC, HRK, SLL and ZWL count too. USD, EUR, GBP, JPY, CHF, AED, SAR, SGD, HKD, AUD, CAD, CNY, NPR, LKR, PKR and BDT needn't be in capitals.
+- **Codes:** every current ISO 4217 code, in capitals, but INR, the English words ALL and TOP, and BOB, SVC and DOP, which are two banks and the post office. The lately withdrawn ANG, BGN, CUC, HRK, SLL and ZWL count too. USD, EUR, GBP, JPY, CHF, AED, SAR, SGD, HKD, AUD, CAD, CNY, NPR, LKR, PKR and BDT needn't be in capitals.
 - **Signs:** $, €, £, ¥, ₩, ₦, ₱, ₽, ₺, ₪, ฿ and ৳.
 - **Names,** singular or plural: dollar, euro, pound, sterling, yen, yuan, renminbi, dirham, riyal, rial, dinar, franc, taka, baht, ringgit, rupiah, rand, peso, rouble or ruble, krona, krone, shilling and shekel, and also lira, naira, Korean won and cents. After a number, the name may begin with one of the countries in site/src/currencies.stet, as in "2 million Hong Kong dollars".
 - **Other rupees:** Nepalese, Nepali, Pakistani, Sri Lankan and Mauritian.
