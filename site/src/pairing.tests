@@ -168,6 +168,8 @@ test "'Paise Nil', a colon or a 'Dr.' doesn't hide a pair" {
   expect verdicts(text) == [:disputed(50_00_000_00, 5_00_000_00)]
 }
 
+expect verdicts("Rs. 50,00,000 (Rupees:- Five Lakh Only)") == [:disputed(50_00_000_00, 5_00_000_00)]
+
 // The ways of laying out a pair that README.md gives. FIGURE, DIGITS and WORDS stand for its
 // halves, and NAME for a label's other words.
 const layouts: List<Text> = [
