@@ -1,5 +1,7 @@
 import ./entries { Verdict }
 import ./mentions { Doubt }
+import ./money { Paise, Style }
+import ./writing { as_figure, as_words }
 
 fn verdicts(text: Str) -> List<Verdict> { Reading(text).entries.map(entry => entry.verdict()) }
 
@@ -170,6 +172,25 @@ test "a colon after 'Rupees' changes nothing" {
   )
   expect verdicts(text.replace("Rupees ", each("Rupees: ", "Rupees:", "Rupees : ")))
     == verdicts(text)
+}
+
+test "nor does a dash after a currency's colon" (one: u32, other: u32, style: Style) {
+  figure = as_figure(Int(one), style).trim_prefix("₹")
+  words = as_words(Int(other), style).trim_prefix("Rupees ")
+  for currency in ["Rupees", "RUPEES", "Rs.", "INR"] {
+    for layout in ["₹{figure} (LEAD{words})", "LEAD{figure} ({words})", "LEAD12, 50, 000"] {
+      plain = Reading(layout.replace("LEAD", "{currency} ")).entries
+      for mark in [":- ", ":-", " :- ", ":– ", ": - "] {
+        letter = layout.replace("LEAD", currency + mark)
+        expect (letter, values_in(Reading(letter).entries)) == (letter, values_in(plain))
+        expect Reading(letter).asides == []
+      }
+    }
+  }
+}
+
+fn values_in(entries: [Entry]) -> List<List<Paise?>> {
+  entries.map(entry => entry.halves().map(half => half.value()))
 }
 
 expect doubt("₹50 (Rupees: Fivty Only)") == (Text("Rupees: Fivty Only"), Doubt.flaw(:garbled))

@@ -23,6 +23,7 @@ const figures: List<Shape> = [
 const other_forms: List<Shape> = [
   Shape { form: :words, lead: "Rupees ", tail: " Only", casing: :title },
   Shape { form: :words, lead: "Rupees: ", tail: " only", casing: :sentence, is_paise_first: true },
+  Shape { form: :words, lead: "Rupees:- ", tail: " Only", casing: :title },
   Shape { form: :words, lead: "INR ", casing: :upper, has_hyphens: false },
   Shape { form: :words, unit: " rupees" },
   Shape { form: :words },
