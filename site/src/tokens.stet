@@ -89,8 +89,8 @@ fn Tokens.broken_figure_end(self, from: Int) -> Int? {
   claim if result is some(end) { 0 <= from < end <= @all.size and @kind(from) == :numeral }
 
   if @kind(from) != :numeral { return none }
-  has_currency =
-    @follows_currency(if @lower(from - 1) is ":" | "-" | "−" { from - 1 } else { from })
+  marks = if @is_dash_after_colon(from - 1) { from - 2 } else { from - 1 }
+  has_currency = @follows_currency(if @lower(marks) is ":" | "-" | "−" { marks } else { from })
   if has_currency and @has_marked_paise(from) { return from + 3 }
   var figure = Text(@lower(from)), at = from + 1, has_zeros = false
   var end: Int? = none
@@ -121,21 +121,22 @@ fn Tokens.has_marked_paise(self, at: Int) -> Bool {
     and @kind(at + 3) is not :scale(_)
 }
 
-// "Rupees: Five Lakh" reads as if its colon were a space, so no other rule has to allow for one.
-// The colon in "five lakh rupees: ..." stays, since it ends a clause.
+// "Rupees: Five Lakh" and "Rupees:- Five Lakh" read as if their marks were a space, so no other
+// rule has to allow for them. The colon in "five lakh rupees: ..." stays, since it ends a clause.
 pub fn Tokens.drop_colons_after_rupees(edit self) {
   claim @text == old @text
 
-  var colons = Set<Int>()
+  var marks = Set<Int>()
   for at in 0..@all.size - 1 {
     if @lower(at) != ":" or @kind(at - 1) != :rupees { continue }
     if @as_written(at - 1) is "rupees" | "rupee" and @term(at - 2) is not none { continue }
-    _ = colons.add(@token(at).span.start)
-    if @is_glued(at + 1) { @all[at + 1].gap = :space }
+    next = if @is_dash_after_colon(at + 1) { at + 2 } else { at + 1 }
+    for mark in at..next { _ = marks.add(@token(mark).span.start) }
+    if @is_glued(next) { @all[next].gap = :space }
   }
 
-  if colons.is_empty() { return }
-  @all.retain(token => not colons.has(token.span.start))
+  if marks.is_empty() { return }
+  @all.retain(token => not marks.has(token.span.start))
 
   // Only now does the "L" of "Rupees: 5L" follow a rupee figure.
   @find_meanings()
@@ -200,6 +201,12 @@ pub fn Tokens.is_glued(self, at: Int) -> Bool { @gap(at) == :glued }
 pub fn Tokens.is_near(self, at: Int) -> Bool { @gap(at) is :glued | :space }
 pub fn Tokens.starts_line(self, at: Int) -> Bool { at == 0 or @gap(at) is :line | :paragraph }
 pub fn Tokens.is_count(self, at: Int) -> Bool { @kind(at) is :numeral | :number(_) }
+
+pub fn Tokens.is_dash(self, at: Int) -> Bool { @lower(at) is "-" | "–" | "—" }
+
+pub fn Tokens.is_dash_after_colon(self, at: Int) -> Bool {
+  @is_dash(at) and @is_near(at) and @lower(at - 1) == ":"
+}
 
 pub fn Tokens.is_among(self, at: Int, words: [Text]) -> Bool { words.has(@token(at).lower) }
 

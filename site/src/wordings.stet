@@ -110,7 +110,8 @@ fn after_currency(tokens: Tokens, from: Int) -> Int {
   if tokens.kind(at) != :rupee_sign { return from }
   at += if tokens.lower(at) is "rs" | "re" and tokens.lower(at + 1) == "." { 2 } else { 1 }
   if tokens.lower(at) == ":" { at += 1 }
-  if tokens.lower(at) is "-" | "−" and tokens.is_glued(at + 1) { at + 1 } else { at }
+  is_minus = tokens.lower(at) is "-" | "−" and tokens.is_glued(at + 1)
+  if is_minus or tokens.is_dash_after_colon(at) { at + 1 } else { at }
 }
 
 fn starts_number(tokens: Tokens, at: Int, has_currency: Bool) -> Bool {
