@@ -100,6 +100,9 @@ expect verdicts(
   "₹500 ({each("Rupees Five Hundred, Paise Ten Only", "five hundred rupees, ten paise")})"
 ) == [:disputed(500_00, 500_10)]
 
+expect verdicts("₹0.05 (Paise Fifty)") == [:disputed(5, 50)]
+expect verdicts(each("to the nearest paise two days later", "Rupees\tPaise\n5\t50")) == []
+
 expect verdicts("one and half crore rupees") == [:alone(1_50_00_000_00)]
 expect doubt("₹2¼ crore") == (Text("₹2¼ crore"), Doubt.flaw(:garbled))
 

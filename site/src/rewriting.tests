@@ -96,6 +96,29 @@ fn answered(letter: Str, choice: Int, style: Style) -> Text {
   replace_all(letter, question.choices[choice].changes)
 }
 
+type Change = Int where 1 <= it <= 99
+
+test "paise alone are compared with 'Paise' first too, and either answer settles them" (
+  figure: u8,
+  paise: Change,
+  layout: u8,
+) {
+  if figure == paise { return }
+  count = write(paise * 100, Shape { form: :words, casing: :title }, :indian)
+  for words in ["Paise {count} Only", "PAISE {paise} ONLY", "Rupees Paise {count} Only"] {
+    pair = layouts[layout % layouts.size]
+      .replace("FIGURE", write(figure, figures[0], :indian))
+      .replace("OTHER", words)
+    letter = opening + pair + closing
+    is_figure_first = pair.cut_text(words).0.contains("₹")
+    values = if is_figure_first { [Int(figure), paise] } else { [paise, Int(figure)] }
+    expect_to_read(letter, :disputed(values[0], values[1]))
+    for at, value in values {
+      expect_to_read(answered(letter, at, :indian), :agreed(value))
+    }
+  }
+}
+
 test "an answer that's too small to stay a pair still gives both halves its value" {
   expect answered("₹500 (₹5 lakh)", 0, :indian) == "₹500 (₹500)"
   expect answered("5,000 (five hundred)", 1, :indian) == "500 (five hundred)"
