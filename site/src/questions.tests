@@ -22,8 +22,11 @@ expect outcomes("cut from Rs. 50 to 2 crore") == ["cut from Rs. 50 crore to 2 cr
 expect outcomes("₹5,000.00 Cr") == ["₹5,000.00 crore", "₹5,000.00 credit"]
 expect outcomes("Rs. 5,00,000.00 cr") == ["Rs. 5,00,000.00 crore", "Rs. 5,00,000.00 credit"]
 expect outcomes("₹5,000.00 Cr only") == ["₹5,000.00 crore only", "₹5,000.00 credit only"]
-expect outcomes("₹0.05 (Paise Fifty Only)") == ["₹0.05 (Paise Five Only)", "₹0.50 (Paise Fifty Only)"]
-expect outcomes("₹0.50 (Paise Fivty Only)") == ["₹0.50 (Paise Fifty Only)"]
+
+expect outcomes("₹0.05 (Paise Fifty Only)")
+  == ["₹0.05 (Paise Five Only)", "₹0.50 (Paise Fifty Only)"]
+
+expect outcomes("₹0.55 (Paise Fivty-Five Only)") == ["₹0.55 (Paise Fifty-Five Only)"]
 expect outcomes("₹10.005") == []
 
 expect question("₹500.01 (five hundred)").detail == "They're ₹0.01 apart."

@@ -32,11 +32,35 @@ pub fn wording_at(tokens: Tokens, from: Int) -> Wording? {
   claim if result is some(wording) { wording.from == from and wording.is_shown_in(tokens) }
 
   number = after_currency(tokens, from)
-  if not starts_number(tokens, number, has_currency: number > from) { return none }
-  wording = longest_wording(tokens, from, number)
+  wording = if starts_number(tokens, number, has_currency: number > from) {
+    longest_wording(tokens, from, number)
+  } else {
+    try paise_alone(tokens, from, number)
+  }
+
   end = broken_words_end(tokens, wording) else return wording
   phrase = Phrase { rupees: wording.phrase.rupees + [:unknown] }
   Wording { ..wording, unit: end, unit_end: end, tail: end, to: after_tail(tokens, end), phrase }
+}
+
+// "Paise Fifty" is an amount if "only" or a bracket closes it, unlike "to the paise two days
+// later".
+fn paise_alone(tokens: Tokens, from: Int, number: Int) -> Wording? {
+  proved require tokens.shows(from, number)
+  claim if result is some(wording) { wording.from == from and wording.is_shown_in(tokens) }
+
+  if tokens.kind(number) != :paise or not could_count_paise(tokens, number + 1) { return none }
+  run = number_run(tokens, number + 1)
+  tail = run[run.size - 1] + 1
+  is_closed = tokens.kind(tail) == :only or tokens.lower(tail) is ")" | "]"
+  if not is_closed or not run.all(at => could_count_paise(tokens, at)) { return none }
+  phrase = Phrase { rupees: [], paise: terms_of(tokens, run) }
+  to = after_tail(tokens, tail)
+  Wording { from, number, unit: number, unit_end: number, tail, to, phrase }
+}
+
+fn could_count_paise(tokens: Tokens, at: Int) -> Bool {
+  tokens.kind(at) is :numeral | :number(_) | :misspelt and tokens.gap(at) != :paragraph
 }
 
 // "(Rupees Five Lakh - Fifty Thousand Only)" breaks off at its dash, but isn't five lakh. This is

@@ -91,8 +91,8 @@ fn parts_of(value: Paise, shape: Shape, style: Style) -> Parts {
   )
 
   has_paise = shape.form == :words and value % paise_per_rupee > 0
-  has_rupees =
-    not has_paise or value >= paise_per_rupee or not shape.lead.is_empty() or shape.is_paise_first
+  needs_zero = not shape.lead.is_empty() or shape.is_paise_first and shape.tail.is_empty()
+  has_rupees = not has_paise or value >= paise_per_rupee or needs_zero
 
   // In a sentence's case, only the very first word has a capital.
   casing = if shape.casing == :sentence and has_rupees { Casing.lower } else { shape.casing }
