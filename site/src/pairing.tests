@@ -82,6 +82,11 @@ test "digits after an amount's label pair with words that disagree" {
     == [:disputed(50_00_000_00, 5_00_000_00)]
 }
 
+test "so do digits after 'Amount payable' or 'Total'" {
+  figure = each("Amount payable: 5000000", "Total-50,00,000")
+  expect verdicts("{figure} (Rupees Five Lakh Only)") == [:disputed(50_00_000_00, 5_00_000_00)]
+}
+
 test "the label makes a figure of digits that would pass for a year or a reference" {
   (digits, value) = each(("2027", 2_027_00), ("125000000", 12_50_00_000_00), ("00500", 500_00))
   label = each("Amount: ", "Net amount ", "Amount-", "Total (in figures):\n", "Amount (Rs.) ..... ")
