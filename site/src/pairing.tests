@@ -94,12 +94,56 @@ test "the label makes a figure of digits that would pass for a year or a referen
   expect verdicts(label + digits + words) == [:disputed(value, 6_00)]
 }
 
+// LABEL stands for a label and its mark, and NAME for the label alone.
+const labelled_layouts: List<Text> = [
+  "LABELFIGURE (WORDS)",
+  "Invoice LABELFIGURE (WORDS)",
+  "LABELFIGURE WORDS",
+  "LABEL\nFIGURE (WORDS)",
+  "LABELFIGURE\nIn words: WORDS",
+  "In words: WORDS\nLABELFIGURE",
+  "WORDS (LABELFIGURE)",
+  "LABELFIGURE\n\nNAME in words: WORDS",
+  "WORDS\n\nNAME in figures: FIGURE",
+]
+
+test "each label of an amount ties any figure to its words, with a colon or a dash" (
+  rupees: u32,
+  style: Style,
+  pick: u8,
+) {
+  value = (7 + Int(rupees)) * 100
+  grouped = as_figure(value, style).trim_prefix("₹")
+  figures = [grouped, "{value / 100}", "Rs{grouped}", "Rs. {grouped}/-"]
+  figure = figures[pick % figures.size]
+  layout = labelled_layouts[pick % labelled_layouts.size]
+  is_figure_first = layout.cut_text("WORDS").0.contains("FIGURE")
+  verdict: Verdict = if is_figure_first { :disputed(value, 6_00) } else { :disputed(6_00, value) }
+  for name in ["Amount", "Amount payable", "Amount due", "AMOUNT PAID", "Total"] {
+    for mark in [": ", ":", "-", " - ", "–", " — ", ":- "] {
+      letter = layout
+        .replace("LABEL", name + mark)
+        .replace("NAME", name)
+        .replace("FIGURE", figure)
+        .replace("WORDS", "Rupees Six Only")
+      expect (letter, verdicts(letter)) == (letter, [verdict])
+    }
+  }
+}
+
+test "a total of things isn't the figure for the words below it" {
+  things = each("Total: 25 transactions", "in total 3 instalments", "total 18% GST")
+  expect verdicts("₹500, {things}\nAmount in words: Rupees Five Hundred Only") == [:agreed(500_00)]
+}
+
 test "no label makes money of a reference or a date" (number: u32, manner: Manner) {
   words = as_words(Int(number) * 100, manner.style)
   for aside in [
     "Cheque No. {number}", "Amount ref: {number}", "Amount #{number}", "Invoice {number}",
     "Cheque No. in figures: {number}", "Account number (in figures): {number}",
     "Amount: SETT/{number}", "Amount: 15/01/2027", "Date in figures: 15.01.2027",
+    "Ref: TOTAL-{number}", "Invoice: TOTAL-{number}", "INV-TOTAL-{number}", "Total-A{number}",
+    "Total/{number}", "PAID-{number}", "Amount due-15/01/2027",
   ] {
     for letter in [
       "{aside} ({words})",
