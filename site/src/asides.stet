@@ -1,6 +1,6 @@
 // Numbers that aren't rupees, which the page shows but never treats as money.
 import ./dates { date_end }
-import ./references { reference_end }
+import ./references { is_label_before_dash, reference_end }
 import ./spans { Span }
 import ./tokens { Tokens }
 
@@ -21,7 +21,7 @@ pub fn shield(edit tokens: Tokens) -> List<Aside> {
 
   var asides = List<Aside>(), at = 0
   while at < tokens.all.size {
-    if tokens.kind(at) == :symbol {
+    if tokens.kind(at) == :symbol or is_label_before_dash(tokens, at) {
       at += 1
     } else if aside_at(tokens, at) is some((kind, end)) {
       asides.push(Aside { span: tokens.span(at, end), kind })

@@ -12,14 +12,25 @@ pub fn form_label_before(tokens: Tokens, at: Int) -> Int? {
   }
 }
 
-// Whether a label that ends in "amount" or "in figures" comes just before this token.
+pub const amount_labels: List<Text> =
+  ["amount", "amount payable", "amount due", "amount paid", "total"]
+
+// Whether a label that ends in one of those, or in "in figures", comes just before this token.
 pub fn follows_figure_label(tokens: Tokens, at: Int) -> Bool {
-  // The "1" under a heading of "Amount" numbers the first row.
-  could_number_a_row = tokens.lower(at - 1) != ":" or tokens.is_near(at + 1)
-  if tokens.starts_line(at) and tokens.lower(at).size <= 2 and could_number_a_row { return false }
   last = last_label_word(tokens, at) else return false
-  tokens.lower(last) == "amount"
-    or tokens.lower(last) == "figures" and tokens.lower(last - 1) == "in"
+
+  // The "1" under a heading of "Amount" numbers the first row.
+  has_mark = tokens.lower(at - 1) == ":"
+    or tokens.is_dash_after_colon(at - 1)
+    or tokens.is_dash(at - 1) and last == at - 2
+  could_number_a_row = not has_mark or tokens.is_near(at + 1)
+  if tokens.starts_line(at) and tokens.lower(at).size <= 2 and could_number_a_row { return false }
+  ends_figure_label(tokens, last)
+}
+
+pub fn ends_figure_label(tokens: Tokens, last: Int) -> Bool {
+  two_words = "{tokens.lower(last - 1)} {tokens.lower(last)}"
+  tokens.is_among(last, amount_labels) or amount_labels.has(two_words) or two_words == "in figures"
 }
 
 // Whether an amount that stops at `end` is on the same line as the label, or on the line above.
@@ -34,7 +45,7 @@ pub fn is_within_reach(tokens: Tokens, end: Int, label: Int) -> Bool {
 }
 
 // Steps back over punctuation, dotted lines and a "(Rs.)", but not into the sentence before.
-fn last_label_word(tokens: Tokens, from: Int) -> Int? {
+pub fn last_label_word(tokens: Tokens, from: Int) -> Int? {
   for at in reverse 0..from {
     is_full_stop =
       tokens.lower(at) == "." and tokens.kind(at - 1) == :word and tokens.kind(at + 1) != :symbol

@@ -2,7 +2,7 @@
 import ./dates { follows_date_label }
 import ./entries { Entry, follow_the_letter }
 import ./finding { Found, are_in_order }
-import ./labels { form_label_before, is_within_reach }
+import ./labels { amount_labels, form_label_before, is_within_reach }
 import ./mentions { Mention }
 import ./references { follows_reference_label }
 import ./tokens { Tokens }
@@ -10,10 +10,13 @@ import ./tokens { Tokens }
 // How firmly the text between two amounts ties them together, from the weakest up.
 type Bond = loose | adjacent | announced | bracketed
 
-const announcements: List<Text> = [
-  "i e", "ie", "that is", "viz", "say", "words", "in words", "amount in words", "total in words",
-  "figures", "in figures", "amount in figures",
+const plain_announcements: List<Text> = [
+  "i e", "ie", "that is", "viz", "say", "words", "in words", "figures", "in figures",
 ]
+
+const announcements = plain_announcements
+  + amount_labels.map(label => "{label} in words")
+  + amount_labels.map(label => "{label} in figures")
 
 const longest_joiner = 10
 
@@ -181,7 +184,7 @@ fn bond_after(tokens: Tokens, numbers: [Found], at: Int) -> Bond {
   if tokens.all[from..=to].any(token => token.gap == :paragraph) { return :loose }
 
   // "Amount: 5000" may come after its words, if they have a label or it's in brackets.
-  if words == "amount" and second.mention.shape.form == :figures {
+  if amount_labels.has(words) and second.mention.shape.form == :figures {
     is_tied = depth == 1 or form_label_before(tokens, first.wording.from) is not none
     return if is_tied { :adjacent } else { :loose }
   }

@@ -1,6 +1,6 @@
 // Finds reference numbers, by the label before them or by their own shape.
 import ./currencies { is_other_currency }
-import ./labels { follows_figure_label, form_label_before }
+import ./labels { ends_figure_label, follows_figure_label, form_label_before }
 import ./subjects { before_a_sum }
 import ./tokens { Tokens }
 import ./vocabulary { linking_words, word_list }
@@ -35,12 +35,20 @@ pub fn reference_end(tokens: Tokens, at: Int) -> Int? {
     return end_of_list(tokens, at, end_of_digit_groups(tokens, end))
   }
 
-  // "Amount: 125000000" and "Amount-5000" have the shape of a reference, but say what they are.
+  // "Amount: 125000000" and "Amount Rs-5000" have the shape of a reference, but say what they are.
   is_figure = tokens.kind(end - 1) == :numeral and follows_figure_label(tokens, end - 1)
   if is_figure and (end == at + 1 or end == at + 3 and tokens.lower(at + 1) != "/") { return none }
 
   is_reference = if end == at + 1 { is_serial_number(tokens, at) } else { is_code(tokens, at, end) }
   if is_reference { end } else { none }
+}
+
+// The dash of "Total-5,00,000" stands for a colon, but that of "Ref: TOTAL-4471" is part of a code.
+pub fn is_label_before_dash(tokens: Tokens, at: Int) -> Bool {
+  if not tokens.is_dash(at + 1) or not ends_figure_label(tokens, at) { return false }
+  label = label_before(tokens, at)
+  not tokens.is_among(label, firm_labels)
+    and (label == at - 1 or not is_labelled(tokens, at, tokens.cluster_end(at)))
 }
 
 // A closing "/-" or an "Amount of cheque:" outweighs a loose label or a code's shape.

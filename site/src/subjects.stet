@@ -1,11 +1,11 @@
 // Tells from its surroundings what a number is about.
 import ./currencies { is_foreign, other_rupees }
 import ./dates { is_year }
-import ./labels { follows_figure_label }
+import ./labels { follows_figure_label, last_label_word }
 import ./mentions { Mention }
 import ./money { Scale }
 import ./tokens { Tokens }
-import ./vocabulary { word_list }
+import ./vocabulary { linking_words, word_list }
 import ./wordings { Wording }
 
 pub type Subject =
@@ -43,9 +43,8 @@ pub fn subject_of(tokens: Tokens, wording: Wording, mention: Mention) -> Subject
     return if is_counting(tokens, wording.to) { :count } else { :rupees }
   }
 
-  if mention.shape.form == :figures and follows_figure_label(tokens, wording.from) {
-    return :labelled_digits
-  }
+  is_labelled = follows_figure_label(tokens, wording.from) and not totals_things(tokens, wording)
+  if mention.shape.form == :figures and is_labelled { return :labelled_digits }
 
   is_announced = tokens.starts_line(wording.from) or tokens.is_among(wording.from - 1, before_a_sum)
   is_before_bracket = tokens.lower(tokens.after_debit_or_credit(wording.to)) == "("
@@ -78,6 +77,17 @@ fn is_counting(tokens: Tokens, after: Int) -> Bool {
   while tokens.is_among(at, kinds_of_thing) { at += 1 }
 
   tokens.is_near(after) and tokens.is_among(at, counted_things)
+}
+
+// Unlike an amount, a total may be of anything, as in "Total: 25 instalments".
+fn totals_things(tokens: Tokens, wording: Wording) -> Bool {
+  next = wording.to
+  is_plural = tokens.kind(next) == :word
+    and tokens.is_near(next)
+    and tokens.lower(next).ends_with("s")
+    and not tokens.is_among(next, linking_words)
+  label = last_label_word(tokens, wording.from) else return false
+  tokens.lower(label) == "total" and (is_plural or is_counting(tokens, next))
 }
 
 // "2.5 crore" is money with no more said, but "two thousand" and "thanks a million" aren't.
