@@ -99,3 +99,13 @@ test "BOB is a bank, so the figure after it is compared with its words" {
   tab = open_with("BOB 50,00,000 (Rupees Five Lakh Only)")
   expect tab.texts(css(".choice strong")) == ["₹50,00,000", "₹5,00,000"]
 }
+
+test "a range of dollars and Pakistan's rupees aren't listed, and the switch leaves them" {
+  letter = "USD 2 million to 3 million, and Pakistan Rupees 5,00,000"
+  tab = open_with(letter)
+  expect tab.texts(css(".amounts .value")) == []
+  for _ in 0..2 {
+    tab.click(style_switch)
+    expect tab.value("Letter") == letter
+  }
+}
