@@ -1,3 +1,4 @@
+import ./asides { AsideKind }
 import ./mentions { Form, Shape }
 import ./money { Paise, Style }
 import ./reading { Reading }
@@ -41,6 +42,11 @@ const names_in_full: List<Text> = [
   "Korean Won",
   "Russian Roubles",
   "Bangladeshi Taka",
+  "Pakistani Rupees",
+  "Pakistan Rupees",
+  "Nepal rupees",
+  "Sri Lanka Rupees",
+  "MAURITIUS RUPEES",
 ]
 
 const foreign_layouts: List<Text> = [
@@ -55,13 +61,14 @@ const foreign_layouts: List<Text> = [
 ]
 
 // The sum is set between two rupee amounts, which have to be read and restyled as ever.
-fn expect_to_be_left_alone(sum: Str) {
+fn expect_to_be_left_alone(sum: Str, numbers: Int = 1) {
   for (from, to) in [(Style.indian, Style.international), (Style.international, Style.indian)] {
     letter = between_rupees(sum, from)
     reading = Reading(letter)
     expect (sum, reading.entries.map(entry => entry.verdict()))
       == (sum, [:alone(5_00_000_00), :alone(2_25_000_00)])
-    expect (sum, reading.asides.map(aside => aside.kind)) == (sum, [:foreign])
+    expect (sum, reading.asides.map(aside => aside.kind))
+      == (sum, List.filled(numbers, AsideKind.foreign))
     expect restyle(letter, to) == between_rupees(sum, to)
   }
 }
@@ -84,6 +91,68 @@ test "a sum in any other currency, however it's written, is never rupees or rest
     }
   }
 }
+
+const ranges: List<Text> = [
+  "LOW to HIGH",
+  "from LOW up to HIGH",
+  "LOW - HIGH",
+  "LOW – HIGH",
+  "between LOW and HIGH",
+]
+
+test "nor is the second end of a foreign range" (
+  one: u16,
+  other: u16,
+  form: Form,
+  style: Style,
+  pick: u8,
+) {
+  shape = Shape { form, casing: :title }
+  low = write((1 + Int(one)) * 1_00_000_00, shape, style)
+  high = write((1 + Int(other)) * 1_00_000_00, shape, style)
+  for currency in [iso_codes[pick % iso_codes.size], names_in_full[pick % names_in_full.size]] {
+    for range in ranges {
+      for first in ["{currency} {low}", "{low} {currency}"] {
+        sum = range.replace("LOW", first).replace("HIGH", high)
+
+        // Some ranges in words also make sense as one number.
+        numbers = Reading(sum).asides.size
+        expect (sum, numbers is 1 | 2) == (sum, true)
+        expect_to_be_left_alone(sum, numbers)
+      }
+    }
+  }
+}
+
+test "however its ends are joined or marked" {
+  range = each(
+    "US$2 million-3 million",
+    "$2,000,000—3,000,000",
+    "EUR2 million to\n3 million",
+    "between US$ 2 million and 3 million",
+    "USD 2 million (approx.) to 3 million",
+    "USD 2 lakh to 3 Cr",
+  )
+  expect_to_be_left_alone(range, numbers: 2)
+}
+
+test "but rupees that only come after a foreign sum, or a country, are still rupees" {
+  letter = each(
+    "USD 2 million and 3 million",
+    "USD 2 million to Rs. 3 million",
+    "USD 2 million to Rao, 3 million",
+    "USD 2 million\n- 3 million",
+    "USD 2 million\t-\t3 million",
+    "USD 2 million to\n\n3 million",
+    "remit to Nepal Rs. 30,00,000",
+    "remit to Pakistan 30,00,000",
+    "30,00,000 Mauritius branch",
+    "Colombo, Sri Lanka\nRupees Thirty Lakh Only",
+  )
+  expect Reading(letter).entries.map(entry => entry.verdict()) == [:alone(30_00_000_00)]
+}
+
+expect Reading("₹2 crore (USD 240,000) to 3 crore").entries.size == 2
 
 test "every code and name is known on either side" {
   for currency in iso_codes + names_in_full {
