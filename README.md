@@ -65,9 +65,11 @@ A number that names no rupees is another currency if one of these stands directl
 - **Codes:** every current ISO 4217 code, in capitals, but INR, the English words ALL and TOP, and BOB, SVC and DOP, which are two banks and the post office. The lately withdrawn ANG, BGN, CUC, HRK, SLL and ZWL count too. USD, EUR, GBP, JPY, CHF, AED, SAR, SGD, HKD, AUD, CAD, CNY, NPR, LKR, PKR and BDT needn't be in capitals.
 - **Signs:** $, €, £, ¥, ₩, ₦, ₱, ₽, ₺, ₪, ฿ and ৳.
 - **Names,** singular or plural: dollar, euro, pound, sterling, yen, yuan, renminbi, dirham, riyal, rial, dinar, franc, taka, baht, ringgit, rupiah, rand, peso, rouble or ruble, krona, krone, shilling and shekel, and also lira, naira, Korean won and cents. After a number, the name may begin with one of the countries in site/src/currencies.stet, as in "2 million Hong Kong dollars".
-- **Other rupees:** Nepalese, Nepali, Pakistani, Sri Lankan and Mauritian.
+- **Other rupees:** Nepalese, Nepali, Pakistani, Sri Lankan and Mauritian. So are Nepal, Pakistan, Sri Lanka and Mauritius Rupees, with "Rupees" in full on the country's line.
 
 A colon or a dash may follow a currency that comes first. It has to be on the number's line, unless the number is in words that end in "only" or a bracket. The same sum in its other form, in brackets or after a label, is that currency too, unless it says "Rupees".
+
+A range's second end that names no currency has the first end's, after "to", a dash or "between … and". `2 million US dollars - 16.6 crore` isn't a range, since it closes a sum in millions and goes on in lakhs and crores.
 
 ## Its rules
 
@@ -118,7 +120,7 @@ It's all in site/src, and only the last row has vars or views.
 | Job | Files |
 |-|-|
 | Values and their spelling | money, numerals, phrases, spelling, spelling_proofs, vocabulary, writing, plain_reading |
-| Reading a letter, in order | tokens, labels, asides (dates, references), misspellings, finding (runs, wordings, mentions, subjects, currencies, ambiguities), pairing, entries, reading |
+| Reading a letter, in order | tokens, labels, asides (dates, references), misspellings, finding (runs, wordings, mentions, subjects, currencies, foreign_ranges, ambiguities), pairing, entries, reading |
 | Changing a letter | spans, replacements, restyling, drafts, questions |
 | What's drawn | highlights, places, samples |
 | The page | editor, sending, app, toolbar, status_line, sheet, question_cards, ruler, amount_list |

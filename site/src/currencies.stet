@@ -37,7 +37,14 @@ const name_openings = word_list("""
   """)
 
 // These countries have rupees of their own.
-pub const other_rupees = word_list("nepalese nepali pakistani lankan mauritian")
+const other_rupees = word_list("nepalese nepali pakistani lankan mauritian")
+const countries = word_list("nepal pakistan lanka mauritius")
+
+// A country's bare name may be where Indian rupees are sent, as in "to Nepal Rs. 500".
+pub fn names_other_rupees(tokens: Tokens, at: Int) -> Bool {
+  tokens.is_among(at, other_rupees)
+    or tokens.kind(at + 1) == :rupees and tokens.is_near(at + 1) and tokens.is_among(at, countries)
+}
 
 pub fn is_foreign(tokens: Tokens, wording: Wording, shape: Shape) -> Bool {
   // TWD and LAK look like slips for "two" and "lakh", so the number may have taken one in.
@@ -75,7 +82,23 @@ pub fn is_before_other_currency(tokens: Tokens, after: Int) -> Bool {
   var name = after
   while tokens.is_among(name, name_openings) { name += 1 }
 
-  is_other_currency(tokens, name) or tokens.is_among(name, other_rupees) or is_us(tokens, after)
+  is_other_currency(tokens, name) or names_other_rupees(tokens, name) or is_us(tokens, after)
+}
+
+// Steps back over the words of a currency that end just before this token, if there are any.
+pub fn currency_start(tokens: Tokens, end: Int) -> Int {
+  var at = end
+  while is_part_of_currency(tokens, at - 1) { at -= 1 }
+
+  at
+}
+
+fn is_part_of_currency(tokens: Tokens, at: Int) -> Bool {
+  is_other_currency(tokens, at)
+    or tokens.is_among(at, name_openings)
+    or names_other_rupees(tokens, at)
+    or tokens.kind(at) == :rupees and names_other_rupees(tokens, at - 1)
+    or any start in at - 3..=at { tokens.lower(start) == "u" and is_us(tokens, start) }
 }
 
 // "2 million US" needs no more said, but "u/s" is "under section".

@@ -2,6 +2,7 @@
 import ./ambiguities {
   as_range, could_end_in_a_count, could_mean_credit, ends_a_fraction, has_point_for_comma,
 }
+import ./foreign_ranges { ends_a_foreign_range }
 import ./labels { form_label_before, is_within_reach }
 import ./mentions { Mention }
 import ./pairing { is_announced, joining_words }
@@ -68,6 +69,7 @@ fn add(edit numbers: List<Found>, tokens: Tokens, take found: Found) {
 
   claim are_in_order(numbers)
 
+  if ends_a_foreign_range(tokens, numbers, found) { found.subject = :foreign }
   if numbers.last() is some(previous) {
     if spells_out_foreign(tokens, previous, found) or repeats_foreign(tokens, previous, found) {
       found.subject = :foreign

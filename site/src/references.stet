@@ -177,8 +177,9 @@ fn is_code(tokens: Tokens, at: Int, end: Int) -> Bool {
     // "Rs500" and "INR1,250,000", but not "RS2024".
     [:rupee_sign, :numeral] => tokens.is_plain_digits(at + 1) and not is_glued_figure(tokens, at)
     [:rupee_sign, :numeral, :scale(_)] => false
-    // "USD150,000", but not "USD2024".
-    [:word, :numeral] if is_other_currency(tokens, at) => tokens.is_plain_digits(at + 1)
+    // "USD150,000" and "USD2 million", but not "USD2024".
+    [:word, :numeral] if is_other_currency(tokens, at) =>
+      tokens.is_plain_digits(at + 1) and not tokens.is_unit(end)
     // "2.5cr", "5lakh/month" and "a 2.5-crore limit", but not "12CR".
     [:numeral, :scale(_) | :rupees, ..] | [:numeral, :symbol, :scale(_), ..] if has_one_numeral => {
       is_shouted = tokens.as_written(at + 1) == tokens.lower(at + 1).upper_ascii()

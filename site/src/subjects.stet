@@ -1,5 +1,5 @@
 // Tells from its surroundings what a number is about.
-import ./currencies { is_foreign, other_rupees }
+import ./currencies { is_foreign, names_other_rupees }
 import ./dates { is_year }
 import ./labels { follows_figure_label, last_label_word }
 import ./mentions { Mention }
@@ -33,7 +33,7 @@ pub const before_a_sum =
   word_list("of pay paid remit remitted credit credited debit debited amount sum total")
 
 pub fn subject_of(tokens: Tokens, wording: Wording, mention: Mention) -> Subject {
-  if tokens.is_among(wording.from - 1, other_rupees) { return :foreign }
+  if names_other_rupees(tokens, wording.from - 1) { return :foreign }
   if mention.shape.names_currency() {
     return if is_rate(wording) { :rate } else { :rupees }
   }

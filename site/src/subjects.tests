@@ -200,3 +200,7 @@ test "rupees on either side of a bank's initials are listed and restyled" (
     }
   }
 }
+
+test "another country's rupees don't take in the figure on the next line" {
+  expect_to_be_left_alone("5 lakh {each("Pakistani", "Sri Lanka")} Rupees")
+}

@@ -282,6 +282,20 @@ pub fn Tokens.cluster_end(self, from: Int) -> Int {
   at
 }
 
+// Where the bracket that closes at this token opens, if that's on the same line.
+pub fn Tokens.bracket_opening(self, closing: Int) -> Int? {
+  if @lower(closing) is not ")" | "]" { return none }
+  var depth = 0
+  for at in reverse 0..=closing {
+    if @lower(at) is ")" | "]" { depth += 1 }
+    if @lower(at) is "(" | "[" { depth -= 1 }
+    if depth == 0 { return at }
+    if @starts_line(at) { break }
+  }
+
+  none
+}
+
 // The text from the token at `from` up to, but not including, the one at `to`.
 pub fn Tokens.span(self, from: Int, to: Int) -> Span {
   Span { start: @token(from).span.start, end: @token(to - 1).span.end }

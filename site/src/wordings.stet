@@ -1,5 +1,5 @@
 // The grammar of one amount: its currency, its number, its paise and its closing "only".
-import ./currencies { is_before_other_currency }
+import ./currencies { currency_start, is_before_other_currency, names_other_rupees }
 import ./labels { form_label_before }
 import ./money { Style }
 import ./phrases { Phrase }
@@ -142,13 +142,20 @@ fn starts_number(tokens: Tokens, at: Int, has_currency: Bool) -> Bool {
   // The "2" that numbers the next paragraph isn't the figure for an "INR" that ended this one.
   is_cut_off = tokens.gap(at) == :paragraph
     or tokens.gap(at) == :line and tokens.lower(at).size <= 2 and tokens.lower(at + 1) is "." | ")"
-  if has_currency and is_cut_off { return false }
+  if has_currency and (is_cut_off or follows_foreign_line(tokens, at)) { return false }
   match tokens.kind(at) {
     :numeral | :number(_) | :half | :misspelt => true
     :hundred | :scale(_) =>
       tokens.kind(at - 1) == :rupees and tokens.kind(at + 1) is :only | :number(_)
     else => tokens.lower(at) == "a" and tokens.kind(at + 1) is :hundred | :scale(_)
   }
+}
+
+// A line that ends in "5 lakh Nepal Rupees" has used its currency.
+fn follows_foreign_line(tokens: Tokens, at: Int) -> Bool {
+  tokens.starts_line(at)
+    and names_other_rupees(tokens, at - 2)
+    and tokens.term(currency_start(tokens, at) - 1) is not none
 }
 
 // The "two" of "₹5 lakh two days later" counts the days, but "one million two dollars" is one sum.
