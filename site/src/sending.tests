@@ -29,3 +29,14 @@ test "a printout has the letter and nothing else" {
   tab.set_printing(true)
   expect tab.texts(css("body")) == ["Pay 2.5 crore."]
 }
+
+test "Undo does nothing behind the warning, so what's copied is what was warned about" {
+  letter = "Rs. 500 (Rupees Six Hundred Only)"
+  tab = open_with(letter)
+  tab.click("Copy letter")
+  tab.press("ctrl+z")
+  tab.press("ctrl+z")
+  tab.click("Go on anyway")
+  expect tab.value("Letter") == letter
+  expect tab.copied() == letter
+}
