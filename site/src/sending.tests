@@ -1,4 +1,4 @@
-import test_tabs { css }
+import test_tabs { css, open_tab, wait }
 import ./helpers { open_with, style_switch }
 
 with test_tabs
@@ -39,4 +39,31 @@ test "Undo does nothing behind the warning, so what's copied is what was warned 
   tab.click("Go on anyway")
   expect tab.value("Letter") == letter
   expect tab.copied() == letter
+}
+
+test "no key changes the letter or its history while a dialog is open" {
+  key = each("ctrl+z", "ctrl+shift+z", "ctrl+y")
+  tab = open_with("₹5 (six)")
+  tab.paste("Letter", ".")
+  tab.click("Undo")
+  tab.click("More")
+  tab.click("Download as text")
+  tab.press(key)
+  tab.click(each("Check first", "Go on anyway"))
+  expect tab.value("Letter") == "₹5 (six)"
+  expect tab.downloads().all(file => file.text() == "₹5 (six)")
+  tab.press("ctrl+y")
+  expect tab.value("Letter") == "₹5 (six)."
+}
+
+test "if another tab changes the letter behind the warning, it warns again" {
+  first = open_with("₹5 (six)")
+  second = open_tab("/")
+  first.click("Copy letter")
+  second.type("Letter", "₹5 (six), ₹7 (ten)")
+  first.click("Go on anyway")
+  expect first.copied() is none and first.is_visible("This letter has 2 open questions")
+  wait(1s)
+  first.click("Go on anyway")
+  expect first.copied() == "₹5 (six), ₹7 (ten)"
 }
