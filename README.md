@@ -23,7 +23,7 @@ In each of these the page says nothing, though the letter may be wrong. The brie
 - **Type in either half of a green pair, and the other follows.** *Add words* makes a pair, and so do the wordings [below](#what-makes-a-pair).
 - **Flip the switch** to restyle the whole letter. Currency signs and capitals stay as you wrote them.
 - **Answer the questions.** It asks about a pair that disagrees, commas that fit neither style, a misspelled number, "₹2 to 3 crore", a "Cr" that may mean credit, and [an amount whose end isn't clear](#where-an-amount-ends). Try *Sample: a letter with slips* in the ⋯ menu.
-- **Copy, download or print it.** Each warns you if a question is open, though the browser's own Copy and Print don't. The letter is kept in this browser, and Undo covers the page's changes as well as yours.
+- **Copy, download or print it.** Each warns you if a question is open, and again if another tab has changed the letter meanwhile, though the browser's own Copy and Print don't. The letter is kept in this browser, and Undo covers the page's changes as well as yours. Undo and Redo do nothing while a dialog is open.
 
 ## What makes a pair
 

@@ -14,6 +14,9 @@ import ./toolbar { Toolbar }
 // No handler can go around the test for a paste.
 claim never uses Draft.take_key except [Draft.take_input]
 
+// Nor can one ask in a dialog without holding back Undo and Redo.
+claim never uses dialog.confirm except [editor.confirm]
+
 view Page() {
   <div on.keydown={press(event)}>
     <Toolbar/>

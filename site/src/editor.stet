@@ -2,6 +2,7 @@
 import json { Json }
 import storage
 import extra/undo { History }
+import widgets/dialog
 import widgets/toasts
 import ./drafts { Draft, Input }
 import ./mentions { Mention }
@@ -31,6 +32,7 @@ pub var draft = Draft(@saved.value.text)
 pub var style = @saved.value.style
 pub var caret = 0
 var history = History<Version>.new(max_steps: 200)
+var is_dialog_open = false
 
 pub live text = @draft.text
 pub live reading = Reading(@text)
@@ -107,12 +109,23 @@ pub fn add_other_form(mention: Mention, value: Paise) {
   apply([Replacement.insertion(mention.span.end, " ({other})")])
 }
 
+// The browser's own Undo and Redo reach the letter even behind a modal dialog, so every dialog is
+// opened here.
+pub fn confirm(title: Str, detail: Str, accept: Str, decline: Str) -> Bool {
+  @is_dialog_open = true
+  is_accepted = await dialog.confirm(title, detail: detail, accept: accept, decline: decline)
+  @is_dialog_open = false
+  is_accepted
+}
+
 pub fn undo() {
+  if @is_dialog_open { return }
   var earlier = copy @version
   if @history.undo(edit earlier) { return_to(earlier) }
 }
 
 pub fn redo() {
+  if @is_dialog_open { return }
   var later = copy @version
   if @history.redo(edit later) { return_to(later) }
 }

@@ -1,6 +1,5 @@
 // The ways that a letter leaves the page. Each of them warns first if a question is open.
 import browser
-import widgets/dialog
 import widgets/toasts
 import ./editor
 
@@ -9,7 +8,7 @@ pub type Way = clipboard | file | printer
 pub action send(way: Way) {
   skip if running
 
-  if editor.question_count > 0 and not await is_sure() {
+  if not await is_sure() {
     show_questions()
     return
   }
@@ -27,13 +26,21 @@ pub fn show_questions() {
   Window.scroll_into_view("questions")
 }
 
+// Another tab may change the letter while the warning is up, and then that letter needs its own.
 fn is_sure() -> Bool {
-  await dialog.confirm(
-    "This letter has {editor.question_count.with_noun("open question", "open questions")}",
-    detail: "The bank could read an amount differently from how you mean it.",
-    accept: "Go on anyway",
-    decline: "Check first",
-  )
+  var warned_about = ""
+  while editor.question_count > 0 and editor.text != warned_about {
+    warned_about = editor.text
+    goes_on = await editor.confirm(
+      "This letter has {editor.question_count.with_noun("open question", "open questions")}",
+      detail: "The bank could read an amount differently from how you mean it.",
+      accept: "Go on anyway",
+      decline: "Check first",
+    )
+    if not goes_on { return false }
+  }
+
+  true
 }
 
 fn copy_letter() {

@@ -42,13 +42,16 @@ test "Undo does nothing behind the warning, so what's copied is what was warned 
 }
 
 test "no key changes the letter or its history while a dialog is open" {
-  key = each("ctrl+z", "ctrl+shift+z", "ctrl+y")
   tab = open_with("₹5 (six)")
   tab.paste("Letter", ".")
   tab.click("Undo")
   tab.click("More")
   tab.click("Download as text")
-  tab.press(key)
+  for key in ["ctrl+z", "ctrl+shift+z", "ctrl+y"] {
+    tab.press(key)
+    expect (key, tab.value(css("textarea"))) == (key, "₹5 (six)")
+  }
+
   tab.click(each("Check first", "Go on anyway"))
   expect tab.value("Letter") == "₹5 (six)"
   expect tab.downloads().all(file => file.text() == "₹5 (six)")
