@@ -62,3 +62,20 @@ test "a letter of ten pages is restyled, and its last pair still follows" {
   press_from_end(tab, 1, ["0", "0", "0", "0", "0", "0"])
   expect tab.value("Letter").ends_with("five million (₹5,000,000)")
 }
+
+test "'New letter' asks first, and declining keeps the letter through a reload" {
+  tab = open_with("Pay Rs. 5,00,000")
+  tab.click("More")
+  tab.click("New letter")
+  expect tab.is_visible("Replace this letter?")
+  tab.click("Cancel")
+  tab.reload()
+  expect tab.value("Letter") == "Pay Rs. 5,00,000"
+
+  tab.click("More")
+  tab.click("New letter")
+  tab.click("Replace it")
+  expect tab.value("Letter") == ""
+  tab.click("Undo")
+  expect tab.value("Letter") == "Pay Rs. 5,00,000"
+}
