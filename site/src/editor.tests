@@ -79,3 +79,41 @@ test "'New letter' asks first, and declining keeps the letter through a reload" 
   tab.click("Undo")
   expect tab.value("Letter") == "Pay Rs. 5,00,000"
 }
+
+const openers: List<Text> = [
+  "New letter",
+  "Sample: a settlement advice",
+  "Sample: a letter with slips",
+]
+
+test "nothing replaces even a sample with one key typed in it, unless that's accepted" {
+  tab = open_tab("/")
+  tab.click(style_switch)
+  press_from_end(tab, 0, ["."])
+  (letter, stored) = (tab.value("Letter"), tab.stored(:local, "letter"))
+  for opener in openers {
+    tab.click("More")
+    tab.click(opener)
+    expect tab.is_visible("Replace this letter?")
+    tab.press("ctrl+z")
+    tab.press("escape")
+    expect tab.value("Letter") == letter and tab.is_checked(style_switch)
+    expect tab.stored(:local, "letter") == stored
+  }
+
+  tab.click("Undo")
+  expect tab.value("Letter") + "." == letter
+}
+
+test "a blank letter or an unchanged sample is replaced without asking" {
+  tab = open_with(" \n")
+  for (opener, letter) in [
+    (openers[1], samples.settlement_advice),
+    (openers[2], samples.letter_with_slips),
+    (openers[0], ""),
+  ] {
+    tab.click("More")
+    tab.click(opener)
+    expect tab.value("Letter") == letter
+  }
+}
