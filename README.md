@@ -15,7 +15,6 @@ In each of these the page says nothing, though the letter may be wrong. The brie
 3. **Should a third form be compared?** In `Rs. 2,50,00,000 (Rs. 2.5 crore) (Rupees Twenty-Five Crore Only)`, the words are listed separately. So are words after `per month`, and `(Paise Fifty Only)` isn't read at all.
 4. **May the page add a "₹" to keep a small pair together?** Under ₹1,000, an answer or a key can leave `₹500 (₹500)` or `500 (five hundred)`. Those are right, but no longer a pair, so a later slip in one isn't noticed.
 5. **Which of these are money?** `INR500000`, `Total-5,00,000` and `Invoice: 5,00,000` are taken for references and `₹500.0000` for a rate, so their words aren't compared. `101,105` is taken for a list. `Ref: Sett 1,25,000`, `Pakistan Rupees 5,00,000` and the second sum in `USD 2 million and 3 million` are taken for rupees, and restyled.
-6. **Should *New letter* and the samples ask first?** Only Undo brings back the letter that they replace, and a reload or a change in another tab ends that.
 
 ## Using it
 
@@ -23,6 +22,7 @@ In each of these the page says nothing, though the letter may be wrong. The brie
 - **Type in either half of a green pair, and the other follows.** *Add words* makes a pair, and so do the wordings [below](#what-makes-a-pair).
 - **Flip the switch** to restyle the whole letter. Currency signs and capitals stay as you wrote them.
 - **Answer the questions.** It asks about a pair that disagrees, commas that fit neither style, a misspelled number, "₹2 to 3 crore", a "Cr" that may mean credit, and [an amount whose end isn't clear](#where-an-amount-ends). Try *Sample: a letter with slips* in the ⋯ menu.
+- **Start afresh** with *New letter* or a sample. Each asks first, unless the letter is blank or an unchanged sample.
 - **Copy, download or print it.** Each warns you if a question is open, and again if another tab has changed the letter meanwhile, though the browser's own Copy and Print don't. The letter is kept in this browser, and Undo covers the page's changes as well as yours. Undo and Redo do nothing while a dialog is open.
 
 ## What makes a pair

@@ -88,7 +88,20 @@ pub fn restyle(style: Style) {
   }
 }
 
-pub fn open(text: Str) {
+pub action open(text: Text) {
+  skip if running
+
+  // Undo would bring the letter back, but not after a reload.
+  if not samples.is_blank_or_sample(@text) {
+    is_sure = await confirm(
+      "Replace this letter?",
+      detail: "Undo can bring it back, but not once this page is reloaded or closed.",
+      accept: "Replace it",
+      decline: "Cancel",
+    )
+    if not is_sure { return }
+  }
+
   if not @text.is_blank() { toasts.show("Undo brings back the letter that you had.") }
   step_to(Version { text, style: :indian, caret: 0 })
   go_to(0)

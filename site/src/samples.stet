@@ -37,3 +37,8 @@ pub const letter_with_slips = """
   Yours sincerely,
   Meera Raghavan, Settlements
   """
+
+// Nothing is lost if such a letter is replaced.
+pub fn is_blank_or_sample(letter: Str) -> Bool {
+  letter.is_blank() or letter == settlement_advice or letter == letter_with_slips
+}

@@ -28,6 +28,7 @@ test "starting a new letter can be undone" {
   tab = open_with("Pay ₹5.")
   tab.click("More")
   tab.click("New letter")
+  tab.click("Replace it")
   expect tab.texts(css(".summary")) == ["0 amounts, no questions"]
   tab.click("Undo")
   expect tab.value("Letter") == "Pay ₹5."
