@@ -134,3 +134,12 @@ test "typing 'Cr' after a figure asks, and leaves its words" {
   expect tab.value("Letter") == "Rs. 500 Cr{words}"
   expect tab.texts(css(".question h2")) == ["Is “Cr” crore or credit?"]
 }
+
+test "a third form is compared with its pair, and an answer settles all three" {
+  tab = open_with("Rs. 2,50,00,000 (Rs. 2.5 crore) (Rupees Twenty-Five Crore Only)")
+  expect tab.texts(css(".summary")) == ["1 question to answer"]
+  expect tab.texts(css(".choice strong")) == ["₹2,50,00,000", "₹25,00,00,000"]
+  tab.click(css(".choice", showing: "₹25,00,00,000"))
+  expect tab.value("Letter") == "Rs. 25,00,00,000 (Rs. 25 crore) (Rupees Twenty-Five Crore Only)"
+  expect tab.texts(css(".summary")) == ["1 amount, no questions"]
+}
