@@ -177,8 +177,9 @@ spec fn Link.joins_a_pair_in(self, letter: Str) -> Bool {
     and (@edited.end < @partner.start or @partner.end < @edited.start)
     and any entry in Reading(letter).entries {
       entry.verdict() is :agreed(_)
-        and (entry.first == @original and entry.second?.span == @edited
-          or entry.second == @original and entry.first.span == @edited)
+        and entry.others is [second]
+        and (entry.first == @original and second.span == @edited
+          or second == @original and entry.first.span == @edited)
     }
 }
 
@@ -217,7 +218,7 @@ fn Draft.new_link(self, changed: Span) -> Link? {
   }
 
   for entry in Reading(@text).entries {
-    second = entry.second else continue
+    [second] = entry.others else continue
     (edited, partner) = if second.span.contains(changed) {
       (second, entry.first)
     } else {
@@ -253,7 +254,7 @@ fn Draft.edited_mention(self, link: Link, reading: Reading) -> Mention? {
     numbers.size > 1
   } else {
     mention.span.start > link.edited.start
-      and not reading.entries.any(entry => entry.second == mention)
+      and not reading.entries.any(entry => entry.others.has(mention))
   }
 
   if is_cut or is_displaced { none } else { mention }
@@ -265,7 +266,7 @@ fn numbers_in(reading: Reading, span: Span) -> List<Mention> {
   }
 
   amounts =
-    reading.entries.flat_map(entry => entry.halves()).filter(half => half.span.overlaps(span))
+    reading.entries.flat_map(entry => entry.forms()).filter(half => half.span.overlaps(span))
   if amounts.is_empty() {
     reading.maybes.filter(number => number.span.overlaps(span))
   } else {

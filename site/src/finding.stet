@@ -18,6 +18,8 @@ pub spec fn Found.is_shown_in(self, tokens: Tokens) -> Bool {
     and @mention.span.end == tokens.all[@wording.to - 1].span.end
 }
 
+pub fn Found.could_be_rupees(self) -> Bool { @subject is not :foreign | :rate | :count }
+
 pub spec fn are_in_order(numbers: [Found]) -> Bool {
   every later, found in numbers {
     found.mention.span.start < found.mention.span.end

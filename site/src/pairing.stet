@@ -28,87 +28,106 @@ pub fn pair_up(tokens: Tokens, numbers: [Found]) -> List<Entry> {
   // Nothing is made up, and no other currency, rate or count is listed, even as half of a pair.
   claim every entry in result { is_made_of(entry, numbers) }
 
-  // The numbers from `unpaired` up to `at` have no partner so far.
-  var entries = List<Entry>(), unpaired = 0, at = 0
+  firsts = first_forms(tokens, numbers)
+  var others = List.filled(numbers.size, List<Int>())
+  for at, first in firsts {
+    if first != at { others[first].push(at) }
+  }
 
-  // The numbers from `listed` up to `at` are in no entry.
-  spec var listed = 0
-  while at < numbers.size {
-    invariant 0 <= unpaired <= at <= numbers.size
-
-    // A label can only take back the latest entry, and only if that has no partner.
-    invariant unpaired <= listed <= at and (listed == 0) == entries.is_empty()
-    invariant every later in listed..at { numbers[later].subject != :rupees }
-    invariant if listed > 0 {
-      entries[entries.size - 1].span().end == numbers[listed - 1].mention.span.end
+  var entries = List<Entry>()
+  for at, found in numbers {
+    if firsts[at] == at and (found.subject == :rupees or not others[at].is_empty()) {
+      mentions = others[at].map(other => numbers[other].mention)
+      entries.push(Entry { first: found.mention, others: mentions })
     }
-
-    invariant if listed > unpaired {
-      numbers[listed - 1].subject == :rupees
-        and entries.last() == Entry { first: numbers[listed - 1].mention }
-    }
-
-    found = numbers[at]
-    bond = bond_after(tokens, numbers, at)
-    if bond != :bracketed
-        and partner_by_label(tokens, numbers[unpaired..at], found) is some(first) {
-      if first.subject == :rupees { _ = entries.pop() }
-      entries.push(Entry { first: first.mention, second: found.mention })
-      at += 1
-      unpaired = at
-    } else if bond != :loose and Int(bond) >= Int(bond_after(tokens, numbers, at + 1)) {
-      entries.push(Entry { first: found.mention, second: numbers[at + 1].mention })
-      at += 2
-      unpaired = at
-    } else {
-      if found.subject == :rupees { entries.push(Entry { first: found.mention }) }
-      at += 1
-    }
-
-    spec listed = if unpaired == at or found.subject == :rupees { at } else { listed }
   }
 
   entries
+}
+
+// For each number, the position of its amount's first form. That's its own, unless it restates one.
+fn first_forms(tokens: Tokens, numbers: [Found]) -> List<Int> {
+  claim result.size == numbers.size
+  claim every at, first in result {
+    first == at
+      or 0 <= first < at
+        and result[first] == first
+        and numbers[at].could_be_rupees()
+        and numbers[first].could_be_rupees()
+  }
+
+  // The numbers from `unpaired` up to `at` have no partner so far.
+  var firsts = List.filled_by(numbers.size, at => at), unpaired = 0, at = 0
+  while at < numbers.size {
+    (first, second) = pair_at(tokens, numbers, unpaired, at) else {
+      at += 1
+      continue
+    }
+
+    firsts[second] = firsts[first]
+    at = second + 1
+    unpaired = at
+  }
+
+  firsts
+}
+
+// The positions of the pair that this number ends or begins, if there is one.
+fn pair_at(tokens: Tokens, numbers: [Found], unpaired: Int, at: Int) -> (Int, Int)? {
+  proved require 0 <= unpaired <= at < numbers.size
+  claim if result is some((first, second)) {
+    unpaired <= first <= at <= second < numbers.size
+      and first < second
+      and could_be_halves(numbers[first], numbers[second])
+  }
+
+  bond = bond_after(tokens, numbers, at)
+  if bond != :bracketed
+      and partner_by_label(tokens, numbers[unpaired..at], numbers[at]) is some(first) {
+    return (unpaired + first, at)
+  }
+
+  if bond != :loose and Int(bond) >= Int(bond_after(tokens, numbers, at + 1)) {
+    (at, at + 1)
+  } else {
+    none
+  }
 }
 
 pub spec fn is_kept(found: Found, entries: [Entry]) -> Bool {
   found.subject != :rupees or any entry in entries { entry.has(found.mention) }
 }
 
-// A number that only might be money is listed only as half of a pair.
+// A number that only might be money is listed only with another form.
 pub spec fn is_made_of(entry: Entry, numbers: [Found]) -> Bool {
-  second = entry.second
-    else return any found in numbers { found.mention == entry.first and found.subject == :rupees }
-
-  could_be_rupees(entry.first, numbers) and could_be_rupees(second, numbers)
-}
-
-spec fn could_be_rupees(half: Mention, numbers: [Found]) -> Bool {
-  any found in numbers {
-    found.mention == half and found.subject is not :foreign | :rate | :count
+  every form in entry.forms() {
+    any found in numbers {
+      found.mention == form
+        and (found.subject == :rupees or entry.others.size > 0 and found.could_be_rupees())
+    }
   }
 }
 
 // A label that ends in "in words" or "in figures" refers to the last amount before it. Other
 // numbers may come between them, even in the label itself, as in "Total with 18% GST in words".
-fn partner_by_label(tokens: Tokens, unpaired: [Found], second: Found) -> Found? {
-  claim if result is some(first) {
-    could_be_halves(first, second) and any at, found in unpaired {
-      found == first and every later in at + 1..unpaired.size { unpaired[later].subject != :rupees }
-    }
+fn partner_by_label(tokens: Tokens, unpaired: [Found], second: Found) -> Int? {
+  claim if result is some(at) {
+    0 <= at < unpaired.size
+      and could_be_halves(unpaired[at], second)
+      and every later in at + 1..unpaired.size { unpaired[later].subject != :rupees }
   }
 
   label = try form_label_before(tokens, second.wording.from)
-  amount: read Found? = unpaired.last_where(found => is_amount(tokens, found))
-  fits = amount is some(first) and can_be_restated(tokens, first, second, label)
+  amount = unpaired.find_last_where(found => is_amount(tokens, found))
+  fits = amount is some(at) and can_be_restated(tokens, unpaired[at], second, label)
 
-  // The "500.50" of "Total: 500.50" isn't money by itself, so it gives way to a number that is,
+  // The "500.50" of "Balance: 500.50" isn't money by itself, so it gives way to a number that is,
   // unless it has the very same value.
   nearest = try unpaired.last()
   could_be_nearest = can_be_restated(tokens, nearest, second, label)
     and (tokens.starts_line(nearest.wording.to) or is_announced(tokens, nearest, second))
   if could_be_nearest and (not fits or nearest.mention.value() == second.mention.value()) {
-    return nearest
+    return unpaired.size - 1
   }
 
   if fits { amount } else { none }

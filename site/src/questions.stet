@@ -13,26 +13,24 @@ pub data Choice { label: Text, value: Paise? = none, changes: List<Replacement> 
 
 pub data Question { span: Span, title: Text, detail: Text, choices: List<Choice> }
 
-// An answer rewrites nothing but the amount's own halves. If it shows a value, it leaves each half
-// at that value.
+// An answer rewrites nothing but the amount's own forms. If it shows a value, it leaves each of
+// them at that value.
 pub spec fn Choice.is_answer_for(self, entry: Entry) -> Bool {
   stays_inside = every change in @changes {
-    change.span == entry.first.span or change.span == entry.second?.span
+    any form in entry.forms() { change.span == form.span }
   }
 
   value = @value else return stays_inside
-  stays_inside
-    and settle(@changes, entry.first, value)
-    and settle(@changes, entry.second else entry.first, value)
+  stays_inside and every form in entry.forms() { settle(@changes, form, value) }
 }
 
-spec fn settle(changes: [Replacement], half: Mention, value: Paise) -> Bool {
-  if half.meaning == :sure(value) {
-    return every change in changes { change.span != half.span }
+spec fn settle(changes: [Replacement], form: Mention, value: Paise) -> Bool {
+  if form.meaning == :sure(value) {
+    return every change in changes { change.span != form.span }
   }
 
   any change in changes {
-    change.span == half.span and any style: Style { says(change.text, value, half.shape, style) }
+    change.span == form.span and any style: Style { says(change.text, value, form.shape, style) }
   }
 }
 
@@ -50,29 +48,27 @@ pub fn question_about(entry: Entry, letter: Str, style: Style) -> Question? {
   // The page asks about every amount that it has no value for, and about no other.
   claim (result is none) == (entry.value() is not none)
 
-  // A pair that disagrees is offered with both of its values.
-  claim if entry.verdict() is :disputed(one, other) {
-    result?.choices is some([first, second]) and first.value == one and second.value == other
+  // Forms that disagree are offered with each of their values, and no other.
+  claim if entry.verdict() is :disputed(_, _) {
+    result is some(question)
+      and question.choices.map(choice => choice.value) == entry.values().map(value => some(value))
   }
 
-  claim if entry.has_halves_in_order() and result is some(question) {
+  claim if entry.has_forms_in_order() and result is some(question) {
     every choice in question.choices { choice.is_answer_for(entry) }
   }
 
   match entry.verdict() {
     :alone(_) | :agreed(_) => none
-    :disputed(one, other) => {
-      second = entry.second else panic("a dispute takes two halves")
-      choices: List<Choice> = [
-        keep(entry, entry.first, one, style),
-        keep(entry, second, other, style),
-      ]
-      Question {
-        span: with_closing_bracket(entry.span(), letter),
-        title: "These disagree. Which is right?",
-        detail: gap_between(one, other, style),
-        choices,
-      }
+    :disputed(one, other) => Question {
+      span: with_closing_bracket(entry.span(), letter),
+      title: "These disagree. Which is right?",
+      detail: if entry.values().size == 2 {
+        gap_between(one, other, style)
+      } else {
+        "They give {entry.values().size} different values."
+      },
+      choices: each_value(entry, style),
     }
     :doubtful(mention) => {
       :unsure(doubt) = mention.meaning else panic("a doubtful mention has a doubt")
@@ -87,12 +83,25 @@ fn with_closing_bracket(span: Span, letter: Str) -> Span {
   if letter.get(span.end) is some(')' | ']') { Span { ..span, end: span.end + 1 } } else { span }
 }
 
+fn each_value(entry: Entry, style: Style) -> List<Choice> {
+  claim result.map(choice => choice.value) == entry.values().map(value => some(value))
+  claim if entry.has_forms_in_order() {
+    every choice in result { choice.is_answer_for(entry) }
+  }
+
+  forms = entry.forms()
+  entry.values().map(value => {
+    kept = forms.first_where(form => form.value() == value) else panic("a form gives each value")
+    keep(entry, kept, value, style)
+  })
+}
+
 fn keep(entry: Entry, kept: Mention, value: Paise, style: Style) -> Choice {
   claim result.value == value
-  claim if entry.has_halves_in_order() { result.is_answer_for(entry) }
+  claim if entry.has_forms_in_order() { result.is_answer_for(entry) }
 
-  changes = entry.halves().filter(half => half.meaning != :sure(value)).map(half => {
-    Replacement { span: half.span, text: write(value, half.shape, kept.style else style) }
+  changes = entry.forms().filter(form => form.meaning != :sure(value)).map(form => {
+    Replacement { span: form.span, text: write(value, form.shape, kept.style else style) }
   })
 
   aside = if kept.meaning is :sure(_) { "" } else { ", and move its commas" }
@@ -130,8 +139,8 @@ fn explanation(doubt: Doubt) -> (Text, Text) {
 }
 
 fn ways_out(entry: Entry, span: Span, written: Str, doubt: Doubt, style: Style) -> List<Choice> {
-  proved require span == entry.first.span or span == entry.second?.span
-  claim if entry.has_halves_in_order() {
+  proved require any form in entry.forms() { form.span == span }
+  claim if entry.has_forms_in_order() {
     every choice in result { choice.is_answer_for(entry) }
   }
 
@@ -143,7 +152,7 @@ fn ways_out(entry: Entry, span: Span, written: Str, doubt: Doubt, style: Style) 
     }
     :range(low_size, scale) => [reword(span, "{written[..low_size]} {scale}{written[low_size..]}")]
     :commas(_) | :flaw(_) =>
-      entry.halves().filter_map(half => some(keep(entry, half, try half.value(), style)))
+      entry.forms().filter_map(form => some(keep(entry, form, try form.value(), style)))
   }
 }
 

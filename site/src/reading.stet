@@ -21,7 +21,7 @@ pub type Reading {
 }
   claim follow_the_letter(@entries)
   // Nothing that the page may rewrite overlaps a reference, a date or a sum in another currency.
-  claim every entry in @entries { are_halves_clear_of(entry, @asides) }
+  claim every entry in @entries { are_forms_clear_of(entry, @asides) }
   claim every count in @counts { is_clear_of(count.span, @asides) }
   claim every maybe in @maybes { is_clear_of(maybe.span, @asides) }
 
@@ -32,9 +32,8 @@ pub spec fn is_clear_of(span: Span, asides: [Aside]) -> Bool {
   }
 }
 
-pub spec fn are_halves_clear_of(entry: Entry, asides: [Aside]) -> Bool {
-  is_clear_of(entry.first.span, asides)
-    and if entry.second is some(second) { is_clear_of(second.span, asides) } else { true }
+pub spec fn are_forms_clear_of(entry: Entry, asides: [Aside]) -> Bool {
+  every form in entry.forms() { is_clear_of(form.span, asides) }
 }
 
 // Whether every reference, date, foreign sum and rate is still as written after these changes.

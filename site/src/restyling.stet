@@ -1,6 +1,6 @@
 // Rewrites a whole letter in one style, without changing what it says.
 import ./entries { Entry }
-import ./mentions { Mention }
+import ./mentions { Form, Mention }
 import ./money { Paise, Scale, Style }
 import ./reading { Reading, asides_survive, is_clear_of }
 import ./replacements { Replacement, replace_all, replaced }
@@ -14,7 +14,7 @@ pub type Piece = words(Text) | value(Paise) | dispute(Paise, Paise)
 pub fn substance(letter: Str) -> List<Piece> {
   reading = Reading(letter)
   var pieces = List<Piece>(), done = 0
-  for mention in in_order(reading, _ => true) {
+  for mention in in_order(reading, (_, _) => true) {
     :sure(value) = mention.meaning else continue
     pieces.push(:words(letter[done..mention.span.start]))
     pieces.push(:value(value))
@@ -135,16 +135,18 @@ fn within(part: Span, change: Replacement) -> Replacement {
 pub fn rewrites(reading: Reading, style: Style) -> List<Replacement> {
   claim every change in result { is_rewrite(change, reading, style) }
 
-  // None that shows the other style is missed, unless it's in a pair of one form and two styles.
+  // None that shows the other style is missed, but for one amount's short forms in two styles.
   claim every count in reading.counts { is_covered(count, result, style) }
   claim every entry in reading.entries {
-    second = entry.second else entry.first
-    if second.shape.form != entry.first.shape.form or second.style == entry.first.style {
-      is_covered(entry.first, result, style) and is_covered(second, result, style)
+    every form in entry.forms() {
+      is_covered(form, result, style) or any other in entry.forms() {
+        (form.shape.form, other.shape.form) == (Form.mixture, Form.mixture)
+          and form.style != other.style
+      }
     }
   }
 
-  in_order(reading, entry => not gives_both_styles(entry))
+  in_order(reading, (entry, form) => not is_in_both_styles(entry, form))
     .filter_map(mention => rewrite(mention, style))
 }
 
@@ -182,27 +184,24 @@ fn rewrite(mention: Mention, style: Style) -> Replacement? {
 }
 
 // "₹2.5 crore (₹25 million)" already serves both readers.
-fn gives_both_styles(entry: Entry) -> Bool {
-  entry.second is some(second)
-    and second.shape.form == entry.first.shape.form
-    and second.style != entry.first.style
+fn is_in_both_styles(entry: Entry, form: Mention) -> Bool {
+  form.shape.form == :mixture
+    and entry.forms().any(other => other.shape.form == :mixture and other.style != form.style)
 }
 
-fn in_order(reading: Reading, includes: fn(Entry) -> Bool) -> List<Mention> {
+fn in_order(reading: Reading, includes: fn(Entry, Mention) -> Bool) -> List<Mention> {
   claim every mention in result {
     lists(reading, mention) and is_clear_of(mention.span, reading.asides)
   }
 
   claim every count in reading.counts { result.has(count) }
   claim every entry in reading.entries {
-    if includes(entry) {
-      result.has(entry.first) and result.has(entry.second else entry.first)
-    }
+    every form in entry.forms() { result.has(form) or not includes(entry, form) }
   }
 
   var numbers = reading.counts
   for entry in reading.entries {
-    if includes(entry) { numbers.append(entry.halves()) }
+    numbers.append(entry.forms().filter(form => includes(entry, form)))
   }
 
   numbers.sorted_by(mention => mention.span.start)
