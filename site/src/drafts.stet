@@ -1,4 +1,4 @@
-// A letter as it's being typed. While one half of a pair is edited, the other half follows it.
+// A letter as it's being typed. While one form of an amount is edited, its other forms follow it.
 import ./mentions { Mention }
 import ./money { Paise, Style }
 import ./numerals { grouped }
@@ -8,17 +8,21 @@ import ./replacements { Replacement, between, difference }
 import ./spans { Span }
 import ./writing { says, write }
 
-// Half-typed words can't be read, so the pair has to be remembered from one key to the next.
+// Half-typed words can't be read, so the amount has to be remembered from one key to the next.
 type Link {
   edited: Span,
-  partner: Span,
-  // The partner before the editing began. It goes back to this whenever the edited half has no
+  partners: List<Partner>,
+  // Commas that someone types are theirs, so they're checked and not silently moved.
+  has_typed_comma: Bool = false,
+}
+
+type Partner {
+  span: Span,
+  // The partner before the editing began. It goes back to this whenever the edited form has no
   // value, or else deleting "Twelve Lakh" a letter at a time would leave a figure of ₹12.
   original: Mention,
   original_text: Text,
   style: Style?,
-  // Commas that someone types are theirs, so they're checked and not silently moved.
-  has_typed_comma: Bool = false,
 }
 
 pub type Draft {
@@ -30,11 +34,16 @@ pub type Draft {
   is_mending: Bool = false,
   link: Link? = none,
 }
-  // The halves never touch, so what follows can't overwrite what's being typed.
-  claim if @link is some(link) {
-    link.edited.start <= link.edited.end < link.partner.start <= link.partner.end
-      or link.partner.start <= link.partner.end < link.edited.start <= link.edited.end
+  claim if @link is some(link) { link.has_forms_apart() }
+
+// The forms never touch, so what follows can't overwrite what's being typed.
+spec fn Link.has_forms_apart(self) -> Bool {
+  @edited.start <= @edited.end and every later, partner in @partners {
+    partner.span.start <= partner.span.end
+      and (@edited.end < partner.span.start or partner.span.end < @edited.start)
+      and every earlier in 0..later { @partners[earlier].span.end < partner.span.start }
   }
+}
 
 // What the browser says of one change. `text` is the whole letter, and `kind` is its inputType.
 pub data Input { text: Str, caret: Int, kind: Str, added: Str, is_composing: Bool }
@@ -53,15 +62,26 @@ pub fn Draft.new(text: Str, caret: Int = 0) -> Draft {
 
 pub spec fn Draft.is_following(self) -> Bool { @link is not none }
 
-spec fn Draft.other_half(self) -> [u8] {
-  link = @link else return []
-  between(@text, link.partner.start, link.partner.end)
+spec fn Draft.text_of(self, partner: Partner) -> [u8] {
+  between(@text, partner.span.start, partner.span.end)
 }
 
-// The half that's being kept in step, if any.
-pub fn Draft.follower(self) -> Span? {
-  link = try @link
-  if link.partner.of_text(@text) == link.original_text { none } else { link.partner }
+// Whether the same forms are being kept in step, and none has changed but the one at `changed`.
+spec fn Draft.has_partners_of(self, before: Draft, changed: Span?) -> Bool {
+  now = @link else return before.link is none
+  was = before.link else return false
+  now.partners.size == was.partners.size and every at, partner in was.partners {
+    now.partners[at] == Partner { ..partner, span: now.partners[at].span }
+      and (changed == partner.span or @text_of(now.partners[at]) == before.text_of(partner))
+  }
+}
+
+// Whether this is a form that has changed to keep in step.
+pub fn Draft.has_followed(self, span: Span) -> Bool {
+  link = @link else return false
+  link.partners.any(
+    partner => partner.span == span and span.of_text(@text) != partner.original_text
+  )
 }
 
 // Whether this key carries on from the last one.
@@ -70,7 +90,7 @@ pub fn Draft.is_continued_by(self, text: Str, caret: Int) -> Bool {
 }
 
 pub fn Draft.take_input(edit self, input: Input, style: Style) {
-  // What's pasted or dropped goes in as it is, to be asked about, and no half follows it later.
+  // What's pasted or dropped goes in as it is, to be asked about, and no form follows it later.
   claim if input.kind is "insertFromPaste" | "insertFromDrop" {
     @text == input.text and not @is_following()
   }
@@ -91,10 +111,10 @@ pub fn Draft.take_key(edit self, text: Str, caret: Int, style: Style) {
   // The letter is as it was typed, except that the commas of one amount may have moved.
   claim has_only_commas_moved(text, @text)
 
-  // What `follow` will replace is still the other half, as it was written or as it last followed.
+  // What `follow` will replace is still the other forms, as they were written or last followed.
   claim if @link is some(link) {
-    @other_half() == link.original_text
-      or (old self).is_following() and @other_half() == (old self).other_half()
+    @has_partners_of(old self, changed: none)
+      or every partner in link.partners { @text_of(partner) == partner.original_text }
   }
 
   change = difference(@text, text, caret)
@@ -113,44 +133,69 @@ pub fn Draft.take_key(edit self, text: Str, caret: Int, style: Style) {
 pub fn Draft.follow(edit self, style: Style) {
   claim if not (old self).is_following() { @text == old @text }
 
-  // Only the other half changes, and not if it's now a reference, a date or another currency.
-  claim if old @link is some(link) {
-    if is_clear_of(link.partner, Reading(old @text).asides) {
-      edited = (old self).edited_mention(link, Reading(old @text))
-      any half: Text {
-        is_spliced(old @text, link.partner, half, @text)
-          and @other_half() == half
-          and follows(half, edited?.value(), link, style)
-      }
-    } else {
-      @text == old @text
+  // Only the other forms change.
+  claim if old @link is some(was) {
+    @link is some(now) and any changes: List<Replacement> {
+      (old self).would_catch_up(was, changes, style)
+        and @text == spliced(old @text, changes)
+        and now.partners.size == changes.size
+        and every at, change in changes { @text_of(now.partners[at]) == change.text }
     }
   }
 
   link = @link else return
-  reading = Reading(@text)
-
-  // The keys may have made it something else, as "USD" after a figure does to its words.
-  if reading.asides.any(aside => aside.kind != :count and aside.span.overlaps(link.partner)) {
-    return
-  }
-
-  text = match @edited_mention(link, reading)?.value() {
-    some(value) if value != link.original.value() =>
-      write(value, link.original.shape, link.style else style)
-    else => link.original_text
-  }
-
-  @apply(Replacement { span: link.partner, text })
+  changes = @catch_up(link, style)
+  for change in reverse changes { @apply(change) }
 }
 
-// The other half says the edited one's new value. If there's none, it's as it was to begin with.
-spec fn follows(half: [u8], edited: Paise?, link: Link, style: Style) -> Bool {
-  if edited is some(value) and link.original.value() != value {
-    says(half, value, link.original.shape, link.style else style)
-  } else {
-    half == link.original_text
+// What each partner should now say.
+fn Draft.catch_up(self, link: Link, style: Style) -> List<Replacement> {
+  claim @would_catch_up(link, result, style)
+
+  reading = Reading(@text)
+  edited = @edited_mention(link, reading)?.value()
+  link.partners.map(partner => {
+    // The keys may have made it something else, as "USD" after a figure does to its words.
+    is_set_aside =
+      reading.asides.any(aside => aside.kind != :count and aside.span.overlaps(partner.span))
+    text = match edited {
+      _ if is_set_aside => Text(partner.span.of_text(@text))
+      some(value) if value != partner.original.value() =>
+        write(value, partner.original.shape, partner.style else style)
+      else => partner.original_text
+    }
+
+    Replacement { span: partner.span, text }
+  })
+}
+
+// Each partner follows, unless it's now a reference, a date or another currency.
+spec fn Draft.would_catch_up(self, link: Link, changes: [Replacement], style: Style) -> Bool {
+  edited = @edited_mention(link, Reading(@text))
+  changes.size == link.partners.size and every at, partner in link.partners {
+    changes[at].span == partner.span
+      and if is_clear_of(partner.span, Reading(@text).asides) {
+        follows(changes[at].text, edited?.value(), partner, style)
+      } else {
+        changes[at].text == @text_of(partner)
+      }
   }
+}
+
+// A partner says the edited form's new value. If there's none, it's as it was to begin with.
+spec fn follows(text: [u8], edited: Paise?, partner: Partner, style: Style) -> Bool {
+  if edited is some(value) and partner.original.value() != value {
+    says(text, value, partner.original.shape, partner.style else style)
+  } else {
+    text == partner.original_text
+  }
+}
+
+// The letter with these changes made in it, from the last to the first.
+spec fn spliced(letter: [u8], changes: [Replacement]) -> [u8] {
+  change = changes.first() else return letter
+  rest = spliced(letter, changes[1..])
+  between(rest, 0, change.span.start) + change.text + between(rest, change.span.end, rest.size)
 }
 
 spec fn is_spliced(before: [u8], span: Span, text: [u8], after: [u8]) -> Bool {
@@ -171,22 +216,25 @@ spec fn is_regrouping(before: [u8], after: [u8]) -> Bool {
     and any style: Style { has_commas_of(after, style) }
 }
 
-spec fn Link.joins_a_pair_in(self, letter: Str) -> Bool {
-  @original_text == between(letter, @partner.start, @partner.end)
-    and @original.span == @partner
-    and (@edited.end < @partner.start or @partner.end < @edited.start)
+spec fn Link.joins_an_amount_in(self, letter: Str) -> Bool {
+  @has_forms_apart()
+    and every partner in @partners {
+      partner.original_text == between(letter, partner.span.start, partner.span.end)
+        and partner.original.span == partner.span
+    }
     and any entry in Reading(letter).entries {
-      entry.verdict() is :agreed(_)
-        and entry.others is [second]
-        and (entry.first == @original and second.span == @edited
-          or second == @original and entry.first.span == @edited)
+      entry.verdict() is :agreed(_) and any at, edited in entry.forms() {
+        edited.span == @edited
+          and @partners.map(partner => partner.original)
+            == entry.forms()[..at] + entry.forms()[at + 1..]
+      }
     }
 }
 
 fn Draft.link_for(self, changed: Span, fresh: Span?) -> Link? {
-  // Following only starts with a key in one half of a pair that agrees.
+  // Following only starts with a key in one form of an amount whose forms agree.
   claim if result is some(link) {
-    link.edited.contains(changed) and (result == @link or link.joins_a_pair_in(@text))
+    link.edited.contains(changed) and (result == @link or link.joins_an_amount_in(@text))
   }
 
   current = if @link is some(link) and link.edited.contains(changed) { @link } else { none }
@@ -200,8 +248,8 @@ fn Draft.link_for(self, changed: Span, fresh: Span?) -> Link? {
     }
   }
 
-  // A half that's being filled in or mended may agree in passing, as "(₹500" does on its way to
-  // "(₹5000)". That mustn't overwrite the half that was meant.
+  // A form that's being filled in or mended may agree in passing, as "(₹500" does on its way to
+  // "(₹5000)". That mustn't overwrite the form that was meant.
   is_unfinished = fresh is some(typed) and (@is_mending or typed.overlaps(link.edited))
   if is_unfinished { none } else { link }
 }
@@ -214,34 +262,32 @@ fn Draft.is_questioned(self, removed: Span) -> Bool {
 
 fn Draft.new_link(self, changed: Span) -> Link? {
   claim if result is some(link) {
-    link.edited.contains(changed) and link.joins_a_pair_in(@text)
+    link.edited.contains(changed) and link.joins_an_amount_in(@text)
   }
 
   for entry in Reading(@text).entries {
-    [second] = entry.others else continue
-    (edited, partner) = if second.span.contains(changed) {
-      (second, entry.first)
-    } else {
-      (entry.first, second)
-    }
+    if entry.verdict() is not :agreed(_) { continue }
+    var forms = entry.forms()
 
-    // With nothing between the halves, a key at their border would belong to both.
-    is_apart = entry.first.span.end < second.span.start
-    if is_apart and edited.span.contains(changed) and entry.verdict() is :agreed(_) {
-      return Link {
-        edited: edited.span,
-        partner: partner.span,
-        original: partner,
-        original_text: partner.span.of_text(@text),
-        style: partner.style else edited.style,
-      }
+    // With nothing between two forms, a key at their border would belong to both.
+    is_apart = every at in 1..forms.size { forms[at - 1].span.end < forms[at].span.start }
+    if is_apart and forms.find_where(form => form.span.contains(changed)) is some(at) {
+      edited = forms.remove(at)
+      partners = forms.map(form => Partner {
+        span: form.span,
+        original: form,
+        original_text: form.span.of_text(@text),
+        style: form.style else edited.style,
+      })
+
+      return Link { edited: edited.span, partners }
     }
   }
 
   none
 }
 
-// This is none if the edited half has been cut in two, or has given way to some other amount.
+// This is none if the edited form has been cut in two, or has given way to some other amount.
 fn Draft.edited_mention(self, link: Link, reading: Reading) -> Mention? {
   claim if result is some(found) {
     found.span.overlaps(link.edited) and is_clear_of(found.span, reading.asides)
@@ -250,12 +296,12 @@ fn Draft.edited_mention(self, link: Link, reading: Reading) -> Mention? {
   numbers = numbers_in(reading, link.edited)
   mention = try numbers.first()
   is_cut = max(mention.span.end, @caret) < link.edited.end
-  is_displaced = if link.edited.start < link.partner.start {
+  is_displaced = link.partners.any(partner => if link.edited.start < partner.span.start {
     numbers.size > 1
   } else {
     mention.span.start > link.edited.start
       and not reading.entries.any(entry => entry.others.has(mention))
-  }
+  })
 
   if is_cut or is_displaced { none } else { mention }
 }
@@ -266,7 +312,7 @@ fn numbers_in(reading: Reading, span: Span) -> List<Mention> {
   }
 
   amounts =
-    reading.entries.flat_map(entry => entry.forms()).filter(half => half.span.overlaps(span))
+    reading.entries.flat_map(entry => entry.forms()).filter(form => form.span.overlaps(span))
   if amounts.is_empty() {
     reading.maybes.filter(number => number.span.overlaps(span))
   } else {
@@ -277,8 +323,7 @@ fn numbers_in(reading: Reading, span: Span) -> List<Mention> {
 // Moves the edited figure's commas as its digits come and go.
 fn Draft.regroup(edit self, style: Style) {
   claim has_only_commas_moved(old @text, @text)
-  claim @other_half() == (old self).other_half()
-    and @link?.original_text == (old @link)?.original_text
+  claim @has_partners_of(old self, changed: none)
 
   link = @link else return
   figure = @edited_mention(link, Reading(@text)) else return
@@ -290,7 +335,8 @@ fn Draft.regroup(edit self, style: Style) {
   is_in_front = @fresh?.start == span.start and @text.get(@caret) is some('0'..='9')
   if is_in_front and figure.shape.lead.is_empty() { return }
 
-  (text, caret) = regrouped(span.of_text(@text), @caret - span.start, link.style else style)
+  own_style = link.partners.first()?.style else style
+  (text, caret) = regrouped(span.of_text(@text), @caret - span.start, own_style)
   @apply(Replacement { span, text })
   @caret = span.start + caret
 }
@@ -320,18 +366,18 @@ fn regrouped(figure: Str, caret: Int, style: Style) -> (Text, Int) {
 
 fn Draft.apply(edit self, change: Replacement) {
   proved require if @link is some(link) {
-    change.span == link.partner or link.edited.contains(change.span)
+    link.edited.contains(change.span) or link.partners.any(partner => partner.span == change.span)
   }
 
   claim is_spliced(old @text, change.span, change.text, @text)
 
-  // The link keeps hold of the other half, whichever half has changed.
-  claim (@link is none) == (old @link is none)
+  // The link keeps hold of the other forms, whichever form has changed.
+  claim @has_partners_of(old self, changed: change.span)
   claim if old @link is some(was) and @link is some(now) {
-    now.original == was.original
-      and now.original_text == was.original_text
-      and @other_half()
-        == (if change.span == was.partner { change.text.bytes } else { (old self).other_half() })
+    every at, partner in was.partners {
+      (partner.span != change.span or @text_of(now.partners[at]) == change.text)
+        and (partner.span.end >= change.span.start or now.partners[at].span == partner.span)
+    }
   }
 
   @text = change.applied_to(@text)
@@ -339,6 +385,7 @@ fn Draft.apply(edit self, change: Replacement) {
   @fresh = @fresh.map(span => change.moved(span))
   if edit @link is some(link) {
     link.edited = change.moved(link.edited)
-    link.partner = change.moved(link.partner)
+    link.partners =
+      link.partners.map(partner => Partner { ..partner, span: change.moved(partner.span) })
   }
 }

@@ -13,7 +13,7 @@ pub view Sheet() {
             id={if stretch.span.end == editor.caret { some(editor.caret_mark_id) } else { none }}
             class="tone-{tone.name}"
             class.current={editor.current?.span().contains(stretch.span) else false}
-            class.following={editor.draft.follower() == stretch.span}
+            class.following={editor.draft.has_followed(stretch.span)}
           >
             {text}
           </mark>
