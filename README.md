@@ -37,6 +37,7 @@ An amount is in one of three forms: a figure, words, or a short form such as "2.
 | The second has a label that ends in "in words" or "in figures", bracketed or not. | `Total: Rs. 500`, and below it `Amount payable (in words): Rupees Five Hundred Only` |
 | A figure labelled just "Amount" comes next after words that have such a label, or is in brackets after words. | `Rupees Five Hundred Only (Amount: 500)` |
 
+- A form that a pair lacks, in brackets directly after it, is the same amount, as in `Rs. 2,50,00,000 (Rs. 2.5 crore) (Rupees Two Crore Fifty Lakh Only)`. The three are compared, answered and kept in step together.
 - "Amount payable", "Amount due", "Amount paid" and "Total" work as "Amount" does, here and in the table, and a dash after any of them as a colon does. A total of things, as in `Total: 25 transactions`, isn't a figure.
 - A label takes the amount just before it, on the same line or the line above, if that one has no partner yet. Its other words don't matter. "In words", "Amount in words", "In figures" and "Amount in figures" also reach over blank lines. A labelled amount that has its other form in brackets stays with that.
 - Digits with no commas or currency, directly after a label that ends in "amount" or "in figures", pair with their words whether or not they agree. So do those that begin a line, or follow a word such as "of", "pay" or "total", and have their words in brackets. Elsewhere, as in `Balance: 5000`, they may be a reference, and pair only if they agree.

@@ -1,4 +1,4 @@
-// Decides which neighbors are two ways of writing one amount.
+// Decides which neighbors are different ways of writing one amount.
 import ./dates { follows_date_label }
 import ./entries { Entry, follow_the_letter }
 import ./finding { Found, are_in_order }
@@ -6,6 +6,7 @@ import ./labels { amount_labels, form_label_before, is_within_reach }
 import ./mentions { Mention }
 import ./references { follows_reference_label }
 import ./tokens { Tokens }
+import ./wordings { Wording }
 
 // How firmly the text between two amounts ties them together, from the weakest up.
 type Bond = loose | adjacent | announced | bracketed
@@ -64,8 +65,10 @@ fn first_forms(tokens: Tokens, numbers: [Found]) -> List<Int> {
       continue
     }
 
+    last = third_form(tokens, numbers, first, second) else second
     firsts[second] = firsts[first]
-    at = second + 1
+    firsts[last] = firsts[first]
+    at = last + 1
     unpaired = at
   }
 
@@ -81,17 +84,41 @@ fn pair_at(tokens: Tokens, numbers: [Found], unpaired: Int, at: Int) -> (Int, In
       and could_be_halves(numbers[first], numbers[second])
   }
 
+  // A firmer bond with the next number wins, unless that number is this pair's third form.
   bond = bond_after(tokens, numbers, at)
-  if bond != :bracketed
-      and partner_by_label(tokens, numbers[unpaired..at], numbers[at]) is some(first) {
-    return (unpaired + first, at)
+  if partner_by_label(tokens, numbers[unpaired..at], numbers[at]) is some(offset) {
+    first = unpaired + offset
+    if bond != :bracketed or third_form(tokens, numbers, first, at) is not none {
+      return (first, at)
+    }
   }
 
-  if bond != :loose and Int(bond) >= Int(bond_after(tokens, numbers, at + 1)) {
+  if bond == :loose { return none }
+  is_firmest = Int(bond) >= Int(bond_after(tokens, numbers, at + 1))
+  if is_firmest or third_form(tokens, numbers, at, at + 1) is not none {
     (at, at + 1)
   } else {
     none
   }
+}
+
+// The form that a pair lacks, if it comes in brackets directly after the pair.
+fn third_form(tokens: Tokens, numbers: [Found], first: Int, second: Int) -> Int? {
+  proved require 0 <= first < second < numbers.size
+  claim if result is some(at) { second < at < numbers.size and numbers[at].could_be_rupees() }
+
+  (one, other, third) = (numbers[first], numbers[second], try numbers.get(second + 1))
+  form = third.mention.shape.form
+  if form == one.mention.shape.form or form == other.mention.shape.form { return none }
+  if not could_be_halves(one, third) and not could_be_halves(other, third) { return none }
+
+  // The pair ends with its own closing bracket, if it has one.
+  var end = other.wording.to
+  between = tokens.all[end..third.wording.from]
+  bracket = try between.find_where(token => token.lower is "(" | "[" | ")" | "]")
+  if between[bracket].lower is ")" | "]" { end += bracket + 1 }
+  pair = Found { ..other, wording: Wording { ..other.wording, to: end } }
+  if bond_between(tokens, pair, third) == :bracketed { second + 1 } else { none }
 }
 
 pub spec fn is_kept(found: Found, entries: [Entry]) -> Bool {
@@ -186,8 +213,11 @@ fn bond_after(tokens: Tokens, numbers: [Found], at: Int) -> Bond {
   }
 
   [first, second, ..] = numbers[at..] else return :loose
+  if could_be_halves(first, second) { bond_between(tokens, first, second) } else { :loose }
+}
+
+fn bond_between(tokens: Tokens, first: Found, second: Found) -> Bond {
   (from, to) = (first.wording.to, second.wording.from)
-  if not could_be_halves(first, second) { return :loose }
   words = joining_words(tokens, first, second) else return :loose
 
   between = tokens.all[from..to]

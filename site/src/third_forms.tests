@@ -62,8 +62,10 @@ test "if any of three forms differs, each value is offered, and each answer sett
     question = question_about(Reading(letter).entries[0], letter, style) else panic("no question")
     expect question.choices.map(choice => choice.value) == offered.map(value => some(value))
     for at, value in offered {
-      expect replace_all(letter, question.choices[at].changes)
-        == trio.letter([value, value, value], style)
+      // A figure that had paise keeps its two decimals.
+      expect replace_all(letter, question.choices[at].changes).replace(".00", "")
+        == trio.letter([value, value, value], style).replace(".00", "")
+      expect values(replace_all(letter, question.choices[at].changes)) == [some(value)]
     }
   }
 }
