@@ -218,6 +218,10 @@ test "'Paise Nil', a colon or a 'Dr.' doesn't hide a pair" {
 }
 
 expect verdicts("Rs. 50,00,000 (Rupees:- Five Lakh Only)") == [:disputed(50_00_000_00, 5_00_000_00)]
+
+expect verdicts("Rs. 50,00,000 (inclusive of {each("", "18% ")}GST) (Rupees Five Lakh Only)")
+  == [:disputed(50_00_000_00, 5_00_000_00)]
+
 expect verdicts("Rs. 0.05 (Paise Fifty Only)") == [:disputed(5, 50)]
 
 // The ways of laying out a pair that README.md gives. FIGURE, DIGITS and WORDS stand for its

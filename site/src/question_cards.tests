@@ -143,3 +143,10 @@ test "a third form is compared with its pair, and an answer settles all three" {
   expect tab.value("Letter") == "Rs. 25,00,00,000 (Rs. 25 crore) (Rupees Twenty-Five Crore Only)"
   expect tab.texts(css(".summary")) == ["1 amount, no questions"]
 }
+
+test "words are compared with their figure across 'per month', which an answer leaves" {
+  tab = open_with("Rs. 50,00,000 per month (Rupees Five Lakh Only)")
+  expect tab.texts(css(".choice strong")) == ["₹50,00,000", "₹5,00,000"]
+  tab.click(css(".choice", showing: "Keep the words"))
+  expect tab.value("Letter") == "Rs. 5,00,000 per month (Rupees Five Lakh Only)"
+}
