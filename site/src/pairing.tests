@@ -224,6 +224,59 @@ expect verdicts("Rs. 50,00,000 (inclusive of {each("", "18% ")}GST) (Rupees Five
 
 expect verdicts("Rs. 0.05 (Paise Fifty Only)") == [:disputed(5, 50)]
 
+test "a short form reaches its words in the same way, and may have a third form" {
+  expect verdicts("₹50 lakh per month (Rupees Five Lakh Only)")
+    == [:disputed(50_00_000_00, 5_00_000_00)]
+  text = each(
+    "₹5,00,000 per month (Rupees Five Lakh Only) (₹50 lakh)",
+    "₹5,00,000, i.e. ₹5 lakh per month (Rupees Fifty Lakh Only)",
+  )
+  expect verdicts(text) == [:disputed(5_00_000_00, 50_00_000_00)]
+}
+
+test "bracketed words reach no further than that" {
+  before = each(
+    "After fees of Rs. 500, the balance",
+    "Rs. 500 and USD 6,000",
+    "Rs. 500 is the total fee",
+    "Rs. 500 for two months",
+    "Rs. 500 for 2 months",
+    "Rs. 500 p.m.",
+    "Rs. 500 per\nmonth",
+    "Rs. 500 per month\n",
+    "Rs. 500 (net)\n",
+    "Rs. 500 (net) (final)",
+    "Rs. 500 (net) per month",
+    "Rs. 500 (about USD 6)",
+  )
+  expect verdicts("{before} (Rupees Five Lakh Only) is paid")
+    == [:alone(500_00), :alone(5_00_000_00)]
+}
+
+test "nor if they don't end in 'Only', or the remark has rupees in it" {
+  expect verdicts("₹500 per month (Rupees Five Lakh)") == [:alone(500_00), :alone(5_00_000_00)]
+  expect verdicts("₹500 (with ₹90 as GST) (Rupees Five Lakh Only)")
+    == [:alone(500_00), :alone(90_00), :alone(5_00_000_00)]
+}
+
+test "nor to a reference, a date, a count, a rate or a foreign sum" {
+  before = each(
+    "Cheque No. 500123",
+    "Cheque No. 500123 is enclosed",
+    "on 15/01/2027 we paid",
+    "a total of 12 instalments",
+    "3,000 merchants were paid",
+    "interest of 7.25 per cent",
+    "within 2.5 working days",
+    "4471 for rent",
+    "USD 6,000 per month",
+  )
+  expect verdicts("{before} (Rupees Five Lakh Only)") == [:alone(5_00_000_00)]
+}
+
+expect verdicts("₹5,00,000 {each("in US dollars", "(in USD)")} (Six Thousand Only)")
+  == [:alone(5_00_000_00)]
+
 // The ways of laying out a pair that README.md gives. FIGURE, DIGITS and WORDS stand for its
 // halves, and NAME for a label's other words.
 const layouts: List<Text> = [
@@ -233,6 +286,12 @@ const layouts: List<Text> = [
   "FIGURE Dr. (i.e. WORDS)",
   "FIGURE debit (WORDS)",
   "FIGURE credit [WORDS]",
+  "FIGURE monthly (WORDS)",
+  "FIGURE per month [WORDS]",
+  "FIGURE as full settlement (WORDS)",
+  "FIGURE (inclusive of 18% GST) (WORDS)",
+  "FIGURE [due 15/01/2027, under clause 4(a), in two parts] (WORDS)",
+  "a sum of DIGITS per month (WORDS)",
   "Net amount: FIGURE\nNAME in words: WORDS",
   "Total: FIGURE\nNAME (in words): WORDS",
   "FIGURE is due in two parts by 15/01/2027.\nNAME In Words - WORDS",
