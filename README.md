@@ -32,6 +32,7 @@ An amount is in one of three forms: a figure, words, or a short form such as "2.
 | Wording | Example |
 |-|-|
 | One is in brackets after the other. "Dr", "Dr.", "debit" or "credit" may come between, and stays as written. | `Rs. 500 Dr. (Rupees Five Hundred Only)` |
+| Bracketed words that end in "Only" come after a figure or short form on their line, across one bracketed remark with no sum in it, or up to three words with no number or punctuation. What comes between stays as written. | `Rs. 500 per month (Rupees Five Hundred Only)` |
 | Only "i.e.", "that is", "viz.", "say", "words" or "figures" comes between. | `Rs. 500, i.e. five hundred` |
 | They're side by side, and the words end in "only". | `Rs. 500/- Rupees Five Hundred Only` |
 | The second has a label that ends in "in words" or "in figures", bracketed or not. | `Total: Rs. 500`, and below it `Amount payable (in words): Rupees Five Hundred Only` |
@@ -121,7 +122,7 @@ It's all in site/src, and only the last row has vars or views.
 | Job | Files |
 |-|-|
 | Values and their spelling | money, numerals, phrases, spelling, spelling_proofs, vocabulary, writing, plain_reading |
-| Reading a letter, in order | tokens, labels, asides (dates, references), misspellings, finding (runs, wordings, mentions, subjects, currencies, foreign_ranges, ambiguities), pairing, entries, reading |
+| Reading a letter, in order | tokens, labels, asides (dates, references), misspellings, finding (runs, wordings, mentions, subjects, currencies, foreign_ranges, ambiguities), remarks, pairing, entries, reading |
 | Changing a letter | spans, replacements, restyling, drafts, questions |
 | What's drawn | highlights, places, samples |
 | The page | editor, sending, app, toolbar, status_line, sheet, question_cards, ruler, amount_list |

@@ -1,10 +1,13 @@
 // Decides which neighbors are different ways of writing one amount.
+import ./currencies { is_other_currency }
 import ./dates { follows_date_label }
 import ./entries { Entry, follow_the_letter }
 import ./finding { Found, are_in_order }
 import ./labels { amount_labels, form_label_before, is_within_reach }
 import ./mentions { Mention }
 import ./references { follows_reference_label }
+import ./remarks { bracket_after_remark }
+import ./subjects { counts_nothing }
 import ./tokens { Tokens }
 import ./wordings { Wording }
 
@@ -84,8 +87,8 @@ fn pair_at(tokens: Tokens, numbers: [Found], unpaired: Int, at: Int) -> (Int, In
       and could_be_halves(numbers[first], numbers[second])
   }
 
-  // A firmer bond with the next number wins, unless that number is this pair's third form.
-  bond = bond_after(tokens, numbers, at)
+  // A firmer bond with a later number wins, unless that number is this pair's third form.
+  (bond, next) = bond_after(tokens, numbers, at)
   if partner_by_label(tokens, numbers[unpaired..at], numbers[at]) is some(offset) {
     first = unpaired + offset
     if bond != :bracketed or third_form(tokens, numbers, first, at) is not none {
@@ -94,31 +97,30 @@ fn pair_at(tokens: Tokens, numbers: [Found], unpaired: Int, at: Int) -> (Int, In
   }
 
   if bond == :loose { return none }
-  is_firmest = Int(bond) >= Int(bond_after(tokens, numbers, at + 1))
-  if is_firmest or third_form(tokens, numbers, at, at + 1) is not none {
-    (at, at + 1)
-  } else {
-    none
-  }
+  is_firmest = Int(bond) >= Int(bond_after(tokens, numbers, next).0)
+  if is_firmest or third_form(tokens, numbers, at, next) is not none { (at, next) } else { none }
 }
 
-// The form that a pair lacks, if it comes in brackets directly after the pair.
+// The form that a pair lacks, if it comes in brackets after the pair.
 fn third_form(tokens: Tokens, numbers: [Found], first: Int, second: Int) -> Int? {
   proved require 0 <= first < second < numbers.size
   claim if result is some(at) { second < at < numbers.size and numbers[at].could_be_rupees() }
 
-  (one, other, third) = (numbers[first], numbers[second], try numbers.get(second + 1))
+  (bond, at) = bond_after(tokens, numbers, second)
+  (one, other, third) = (numbers[first], numbers[second], try numbers.get(at))
   form = third.mention.shape.form
   if form == one.mention.shape.form or form == other.mention.shape.form { return none }
   if not could_be_halves(one, third) and not could_be_halves(other, third) { return none }
+  if bond == :bracketed { return at }
 
   // The pair ends with its own closing bracket, if it has one.
-  var end = other.wording.to
-  between = tokens.all[end..third.wording.from]
-  bracket = try between.find_where(token => token.lower is "(" | "[" | ")" | "]")
-  if between[bracket].lower is ")" | "]" { end += bracket + 1 }
-  pair = Found { ..other, wording: Wording { ..other.wording, to: end } }
-  if bond_between(tokens, pair, third) == :bracketed { second + 1 } else { none }
+  end = other.wording.to
+  closing = try tokens.all[end..third.wording.from].find_where(
+    token => token.lower is "(" | "[" | ")" | "]"
+  )
+  if not tokens.is_closing(end + closing) { return none }
+  pair = Found { ..other, wording: Wording { ..other.wording, to: end + closing + 1 } }
+  if bond_between(tokens, pair, third) == :bracketed { at } else { none }
 }
 
 pub spec fn is_kept(found: Found, entries: [Entry]) -> Bool {
@@ -207,13 +209,53 @@ fn joiner_start(tokens: Tokens, first: Found, second: Found) -> Int {
   first.wording.to
 }
 
-fn bond_after(tokens: Tokens, numbers: [Found], at: Int) -> Bond {
-  claim if result != :loose {
-    at + 1 < numbers.size and could_be_halves(numbers[at], numbers[at + 1])
+// How firmly this number is tied to a later one, and which that is.
+fn bond_after(tokens: Tokens, numbers: [Found], at: Int) -> (Bond, Int) {
+  proved require 0 <= at < numbers.size
+  claim at < result.1
+  claim if result.0 != :loose {
+    result.1 < numbers.size and could_be_halves(numbers[at], numbers[result.1])
   }
 
-  [first, second, ..] = numbers[at..] else return :loose
-  if could_be_halves(first, second) { bond_between(tokens, first, second) } else { :loose }
+  [first, second, ..] = numbers[at..] else return (Bond.loose, at + 1)
+  bond = if could_be_halves(first, second) {
+    bond_between(tokens, first, second)
+  } else {
+    Bond.loose
+  }
+
+  if bond == :loose and words_after_remark(tokens, numbers, at) is some(words) {
+    return (Bond.bracketed, words)
+  }
+
+  (bond, at + 1)
+}
+
+// The words in "₹500 per month (Rupees … Only)" or "₹500 (with 18% GST) (Rupees … Only)".
+fn words_after_remark(tokens: Tokens, numbers: [Found], at: Int) -> Int? {
+  proved require 0 <= at < numbers.size
+  claim if result is some(next) {
+    at < next < numbers.size and could_be_halves(numbers[at], numbers[next])
+  }
+
+  figure = numbers[at]
+  bracket = try bracket_after_remark(tokens, figure.wording.to)
+  next = at + 1 + try numbers[at + 1..].find_where(found => found.wording.from > bracket)
+  words = numbers[next]
+  is_spelled_out = words.wording.from == bracket + 1
+    and words.mention.shape.form == :words
+    and tokens.kind(words.wording.to - 1) == :only
+  if not is_spelled_out or not could_be_halves(figure, words) { return none }
+
+  is_figure = figure.subject != :maybe_rupees or counts_nothing(tokens, figure.wording.to)
+  has_sum = numbers[at + 1..next].any(
+    found => found.subject is :rupees | :labelled_digits | :foreign | :rate
+  )
+
+  // The words of "₹5,00,000 in dollars (Six Thousand Only)" aren't rupees.
+  is_converted = not words.mention.shape.names_currency()
+    and any each in figure.wording.to..bracket { is_other_currency(tokens, each) }
+  if is_figure and not has_sum and not is_converted { next } else { none }
 }
 
 fn bond_between(tokens: Tokens, first: Found, second: Found) -> Bond {

@@ -234,6 +234,13 @@ test "a short form reaches its words in the same way, and may have a third form"
   expect verdicts(text) == [:disputed(5_00_000_00, 50_00_000_00)]
 }
 
+test "so does a figure with no currency, unless it has the shape of a reference" {
+  figure = each("a sum of 5000000", "Rent 5000000.00", "Amount: 5000000")
+  expect verdicts("{figure} per month (Rupees Five Lakh Only)")
+    == [:disputed(50_00_000_00, 5_00_000_00)]
+  expect verdicts("a sum of 100000000 per month (Rupees Five Lakh Only)") == [:alone(5_00_000_00)]
+}
+
 test "bracketed words reach no further than that" {
   before = each(
     "After fees of Rs. 500, the balance",
@@ -291,7 +298,6 @@ const layouts: List<Text> = [
   "FIGURE as full settlement (WORDS)",
   "FIGURE (inclusive of 18% GST) (WORDS)",
   "FIGURE [due 15/01/2027, under clause 4(a), in two parts] (WORDS)",
-  "a sum of DIGITS per month (WORDS)",
   "Net amount: FIGURE\nNAME in words: WORDS",
   "Total: FIGURE\nNAME (in words): WORDS",
   "FIGURE is due in two parts by 15/01/2027.\nNAME In Words - WORDS",

@@ -4,6 +4,7 @@ import ./dates { is_year }
 import ./labels { follows_figure_label, last_label_word }
 import ./mentions { Mention }
 import ./money { Scale }
+import ./remarks { bracket_after_remark }
 import ./tokens { Tokens }
 import ./vocabulary { linking_words, word_list }
 import ./wordings { Wording }
@@ -48,12 +49,22 @@ pub fn subject_of(tokens: Tokens, wording: Wording, mention: Mention) -> Subject
 
   is_announced = tokens.starts_line(wording.from) or tokens.is_among(wording.from - 1, before_a_sum)
   is_before_bracket = tokens.lower(tokens.after_debit_or_credit(wording.to)) == "("
-  could_be_figure = is_announced and is_before_bracket and not is_year(tokens.lower(wording.number))
+  is_before_remark = tokens.is_among(wording.from - 1, before_a_sum)
+    and counts_nothing(tokens, wording.to)
+    and bracket_after_remark(tokens, wording.to) is not none
+  could_be_figure = (is_announced and is_before_bracket or is_before_remark)
+    and not is_year(tokens.lower(wording.number))
   if could_be_figure or not tokens.is_plain_digits(wording.number) {
     :maybe_rupees
   } else {
     :bare_digits
   }
+}
+
+// A number before "per month" or a remark may be a sum, but not one before "days" or "per cent".
+pub fn counts_nothing(tokens: Tokens, after: Int) -> Bool {
+  tokens.is_opening(after)
+    or tokens.is_among(after, linking_words) and tokens.lower(after + 1) != "cent"
 }
 
 // An exchange rate has four decimals, and is under a thousand rupees.

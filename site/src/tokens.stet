@@ -202,6 +202,8 @@ pub fn Tokens.is_near(self, at: Int) -> Bool { @gap(at) is :glued | :space }
 pub fn Tokens.starts_line(self, at: Int) -> Bool { at == 0 or @gap(at) is :line | :paragraph }
 pub fn Tokens.is_count(self, at: Int) -> Bool { @kind(at) is :numeral | :number(_) }
 
+pub fn Tokens.is_opening(self, at: Int) -> Bool { @lower(at) is "(" | "[" }
+pub fn Tokens.is_closing(self, at: Int) -> Bool { @lower(at) is ")" | "]" }
 pub fn Tokens.is_dash(self, at: Int) -> Bool { @lower(at) is "-" | "–" | "—" }
 
 pub fn Tokens.is_dash_after_colon(self, at: Int) -> Bool {
@@ -284,11 +286,11 @@ pub fn Tokens.cluster_end(self, from: Int) -> Int {
 
 // Where the bracket that closes at this token opens, if that's on the same line.
 pub fn Tokens.bracket_opening(self, closing: Int) -> Int? {
-  if @lower(closing) is not ")" | "]" { return none }
+  if not @is_closing(closing) { return none }
   var depth = 0
   for at in reverse 0..=closing {
-    if @lower(at) is ")" | "]" { depth += 1 }
-    if @lower(at) is "(" | "[" { depth -= 1 }
+    if @is_closing(at) { depth += 1 }
+    if @is_opening(at) { depth -= 1 }
     if depth == 0 { return at }
     if @starts_line(at) { break }
   }

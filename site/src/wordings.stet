@@ -52,7 +52,7 @@ fn paise_alone(tokens: Tokens, from: Int, number: Int) -> Wording? {
   if tokens.kind(number) != :paise or not could_count_paise(tokens, number + 1) { return none }
   run = number_run(tokens, number + 1)
   tail = run[run.size - 1] + 1
-  is_closed = tokens.kind(tail) == :only or tokens.lower(tail) is ")" | "]"
+  is_closed = tokens.kind(tail) == :only or tokens.is_closing(tail)
   if not is_closed or not run.all(at => could_count_paise(tokens, at)) { return none }
   phrase = Phrase { rupees: [], paise: terms_of(tokens, run) }
   to = after_tail(tokens, tail)
