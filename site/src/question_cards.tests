@@ -150,3 +150,14 @@ test "words are compared with their figure across 'per month', which an answer l
   tab.click(css(".choice", showing: "Keep the words"))
   expect tab.value("Letter") == "Rs. 5,00,000 per month (Rupees Five Lakh Only)"
 }
+
+test "words pair with the figure that shares their label, and not with the one above" {
+  gross = "Gross: Rs. 5,00,000\nNet amount in words: Rupees"
+  figure = "Only\nNet amount in figures: Rs. 50,00,000"
+  tab = open_with("{gross} Five Lakh {figure}")
+  expect tab.texts(css(".tone-alone .value")) == ["₹5,00,000"]
+  expect tab.texts(css(".summary")) == ["1 question to answer"]
+  expect tab.texts(css(".choice strong")) == ["₹5,00,000", "₹50,00,000"]
+  tab.click(css(".choice", showing: "Keep the figure"))
+  expect tab.value("Letter") == "{gross} Fifty Lakh {figure}"
+}
