@@ -109,3 +109,12 @@ test "a range of dollars and Pakistan's rupees aren't listed, and the switch lea
     expect tab.value("Letter") == letter
   }
 }
+
+test "an amount between the two lines of a pair is listed, and can be the current one" {
+  tab = open_with("Net in figures: ₹500, with ₹20 as tax\nNet in words: Rupees Five Hundred Only")
+  expect tab.texts(css(".amounts .value")) == ["₹500", "₹20"]
+  tab.click(css(".value", text: "₹20"))
+  expect tab.texts(css(".current .value")) == ["₹20"]
+  tab.click(css(".value", text: "₹500"))
+  expect tab.texts(css("mark.current")) == ["₹500", "Rupees Five Hundred Only"]
+}
