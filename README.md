@@ -35,12 +35,14 @@ An amount is in one of three forms: a figure, words, or a short form such as "2.
 | Bracketed words that end in "Only" come after a figure or short form on their line, across one bracketed remark with no sum in it, or up to three words with no number or punctuation. What comes between stays as written. | `Rs. 500 per month (Rupees Five Hundred Only)` |
 | Only "i.e.", "that is", "viz.", "say", "words" or "figures" comes between. | `Rs. 500, i.e. five hundred` |
 | They're side by side, and the words end in "only". | `Rs. 500/- Rupees Five Hundred Only` |
+| Their labels are on neighboring lines, or on one, and are the same but for "words" and "figures". This goes ahead of any amount above, and such lines are taken in twos from the top. | `Net in words: Rupees Five Hundred Only`, and below it `Net in figures: Rs. 500` |
 | The second has a label that ends in "in words" or "in figures", bracketed or not. | `Total: Rs. 500`, and below it `Amount payable (in words): Rupees Five Hundred Only` |
 | A figure labelled just "Amount" comes next after words that have such a label, or is in brackets after words. | `Rupees Five Hundred Only (Amount: 500)` |
 
 - A form that a pair lacks, in brackets directly after it, is the same amount, as in `Rs. 2,50,00,000 (Rs. 2.5 crore) (Rupees Two Crore Fifty Lakh Only)`. The three are compared, answered and kept in step together.
 - "Amount payable", "Amount due", "Amount paid" and "Total" work as "Amount" does, here and in the table, and a dash after any of them as a colon does. A total of things, as in `Total: 25 transactions`, isn't a figure.
 - A label takes the amount just before it, on the same line or the line above, if that one has no partner yet. Its other words don't matter. "In words", "Amount in words", "In figures" and "Amount in figures" also reach over blank lines. A labelled amount that has its other form in brackets stays with that.
+- In comparing two labels, capitals, punctuation, a line's number and an earlier sentence or amount on the line don't count. If either of two such lines has another form in brackets, all the forms are one amount.
 - Digits with no commas or currency, directly after a label that ends in "amount" or "in figures", pair with their words whether or not they agree. So do those that begin a line, or follow a word such as "of", "pay" or "total", and have their words in brackets. Elsewhere, as in `Balance: 5000`, they may be a reference, and pair only if they agree.
 - Digits after a reference's label stay a reference, even in `Cheque No. in figures: 500123`, and `Date in figures: 15012027` is a date.
 - "Paise Nil", "Nil Paise" and "No Paise" are zero paise. `Paise Fifty` is read with no rupees before it if "Only" or a bracket closes it. A ":" or a ":-" after "Rupees" or "Rs." changes nothing.
@@ -122,7 +124,7 @@ It's all in site/src, and only the last row has vars or views.
 | Job | Files |
 |-|-|
 | Values and their spelling | money, numerals, phrases, spelling, spelling_proofs, vocabulary, writing, plain_reading |
-| Reading a letter, in order | tokens, labels, asides (dates, references), misspellings, finding (runs, wordings, mentions, subjects, currencies, foreign_ranges, ambiguities), remarks, pairing, entries, reading |
+| Reading a letter, in order | tokens, labels, asides (dates, references), misspellings, finding (runs, wordings, mentions, subjects, currencies, foreign_ranges, ambiguities), remarks, twin_labels, pairing, entries, reading |
 | Changing a letter | spans, replacements, restyling, drafts, questions |
 | What's drawn | highlights, places, samples |
 | The page | editor, sending, app, toolbar, status_line, sheet, question_cards, ruler, amount_list |

@@ -42,8 +42,7 @@ pub live can_redo = @history.can_redo()
 live version = Version { text: @text, style: @style, caret: @caret }
 
 // The amount at the caret, or else the nearest one.
-pub live current =
-  @reading.entries.min_by(entry => max(entry.span().start - @caret, @caret - entry.span().end))
+pub live current = @reading.entries.min_by(entry => entry.distance_from(@caret))
 
 pub fn move_caret(position: Int) { @caret = position }
 

@@ -67,6 +67,18 @@ pub fn Entry.span(self) -> Span {
   Span { start: @first.span.start, end: @others.last()?.span.end else @first.span.end }
 }
 
+// How far a caret is from its nearest form. Another amount may lie between two of them.
+pub fn Entry.distance_from(self, caret: Int) -> Int {
+  var distance = @first.span.distance_from(caret)
+  for other in @others { distance = min(distance, other.span.distance_from(caret)) }
+
+  distance
+}
+
+pub fn Entry.has_form_at(self, span: Span) -> Bool {
+  @first.span == span or @others.any(other => other.span == span)
+}
+
 pub spec fn Entry.has(self, mention: Mention) -> Bool { @forms().has(mention) }
 
 // The amounts begin in the letter's order and share no text, so none is listed twice.

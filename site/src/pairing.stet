@@ -9,6 +9,7 @@ import ./references { follows_reference_label }
 import ./remarks { bracket_after_remark }
 import ./subjects { counts_nothing }
 import ./tokens { Tokens }
+import ./twin_labels { find_twins }
 import ./wordings { Wording }
 
 // How firmly the text between two amounts ties them together, from the weakest up.
@@ -62,9 +63,14 @@ fn first_forms(tokens: Tokens, numbers: [Found]) -> List<Int> {
 
   // The numbers from `unpaired` up to `at` have no partner so far.
   var firsts = List.filled_by(numbers.size, at => at), unpaired = 0, at = 0
+  twins = twin_of_each(tokens, numbers)
   while at < numbers.size {
-    (first, second) = pair_at(tokens, numbers, unpaired, at) else {
+    // Twins are one amount, together with any forms that either has on its own line.
+    twin = twins[at]
+    if twin is some(above) and above < at { firsts[at] = firsts[above] }
+    (first, second) = pair_at(tokens, numbers, unpaired, at, has_twin: twin is not none) else {
       at += 1
+      if twin is not none { unpaired = at }
       continue
     }
 
@@ -78,8 +84,27 @@ fn first_forms(tokens: Tokens, numbers: [Found]) -> List<Int> {
   firsts
 }
 
+fn twin_of_each(tokens: Tokens, numbers: [Found]) -> List<Int?> {
+  claim result.size == numbers.size
+  claim every at, twin in result {
+    if twin is some(other) {
+      0 <= other < numbers.size and numbers[at].could_be_rupees() and numbers[other].could_be_rupees()
+    }
+  }
+
+  var twins = List<Int?>.filled(numbers.size, none)
+  for (above, below) in find_twins(tokens, numbers) {
+    if could_be_halves(numbers[above], numbers[below]) and not spells_something_else(tokens, numbers[below]) {
+      twins[above] = below
+      twins[below] = above
+    }
+  }
+
+  twins
+}
+
 // The positions of the pair that this number ends or begins, if there is one.
-fn pair_at(tokens: Tokens, numbers: [Found], unpaired: Int, at: Int) -> (Int, Int)? {
+fn pair_at(tokens: Tokens, numbers: [Found], unpaired: Int, at: Int, has_twin: Bool) -> (Int, Int)? {
   proved require 0 <= unpaired <= at < numbers.size
   claim if result is some((first, second)) {
     unpaired <= first <= at <= second < numbers.size
@@ -89,14 +114,14 @@ fn pair_at(tokens: Tokens, numbers: [Found], unpaired: Int, at: Int) -> (Int, In
 
   // A firmer bond with a later number wins, unless that number is this pair's third form.
   (bond, next) = bond_after(tokens, numbers, at)
-  if partner_by_label(tokens, numbers[unpaired..at], numbers[at]) is some(offset) {
+  if not has_twin and partner_by_label(tokens, numbers[unpaired..at], numbers[at]) is some(offset) {
     first = unpaired + offset
     if bond != :bracketed or third_form(tokens, numbers, first, at) is not none {
       return (first, at)
     }
   }
 
-  if bond == :loose { return none }
+  if bond == :loose or has_twin and bond == :adjacent { return none }
   is_firmest = Int(bond) >= Int(bond_after(tokens, numbers, next).0)
   if is_firmest or third_form(tokens, numbers, at, next) is not none { (at, next) } else { none }
 }

@@ -12,7 +12,7 @@ pub view Sheet() {
           <mark
             id={if stretch.span.end == editor.caret { some(editor.caret_mark_id) } else { none }}
             class="tone-{tone.name}"
-            class.current={editor.current?.span().contains(stretch.span) else false}
+            class.current={editor.current?.has_form_at(stretch.span) else false}
             class.following={editor.draft.has_followed(stretch.span)}
           >
             {text}

@@ -8,6 +8,9 @@ pub fn Span.of_text(self, text: Str) -> Str { text[@start..@end] }
 // A caret at either end counts as inside.
 pub fn Span.touches(self, position: Int) -> Bool { @start <= position <= @end }
 
+// This is negative inside the span.
+pub fn Span.distance_from(self, position: Int) -> Int { max(@start - position, position - @end) }
+
 pub fn Span.contains(self, other: Span) -> Bool { @start <= other.start and other.end <= @end }
 
 pub fn Span.overlaps(self, other: Span) -> Bool { @start < other.end and other.start < @end }

@@ -44,7 +44,9 @@ pub fn subject_of(tokens: Tokens, wording: Wording, mention: Mention) -> Subject
     return if is_counting(tokens, wording.to) { :count } else { :rupees }
   }
 
-  is_labelled = follows_figure_label(tokens, wording.from) and not totals_things(tokens, wording)
+  is_labelled = follows_figure_label(tokens, wording.from)
+    and tokens.lower(wording.to) != "%"
+    and not totals_things(tokens, wording)
   if mention.shape.form == :figures and is_labelled { return :labelled_digits }
 
   is_announced = tokens.starts_line(wording.from) or tokens.is_among(wording.from - 1, before_a_sum)

@@ -13,9 +13,9 @@ fn amounts(letter: Str) -> List<List<Int>> {
 }
 
 const names: List<Text> = ["Amount ", "Net amount ", "", "Total with 18% GST ", "Invoice 4471 "]
-const labels: List<Text> = ["in FORM: ", "(in FORM) - ", "IN FORM:\n"]
+const endings: List<Text> = ["in FORM: ", "(in FORM) - ", "IN FORM:\n"]
 
-data Block { has_gross: Bool, name: u8, label: u8, is_figure_first: Bool, figure: u8, words: u8 }
+data Block { has_gross: Bool, name: u8, ending: u8, is_figure_first: Bool, figure: u8, words: u8 }
 type Blocks = List<Block> where it.size <= 4
 
 test "whatever is above or below them, two such lines are one pair" (blocks: Blocks, style: Style) {
@@ -28,7 +28,7 @@ test "whatever is above or below them, two such lines are one pair" (blocks: Blo
       meant.push([words])
     }
 
-    label = names[block.name % names.size] + labels[block.label % labels.size]
+    label = names[block.name % names.size] + endings[block.ending % endings.size]
     in_figures = "{label.replace("FORM", "figures")}{as_figure(figure * 100, style)}\n"
     in_words = "{label.replace("FORM", "words")}{as_words(words * 100, style)}\n"
     letter.add(if block.is_figure_first { in_figures + in_words } else { in_words + in_figures })
