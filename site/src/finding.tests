@@ -92,6 +92,7 @@ test "a foreign sum's other form is foreign too" {
     "2,000,000 QAR (Two Million Only)",
     "Euros Two Million Only (2,000,000)",
     "USD 2,000,000, i.e. two million",
+    "USD 2,000,000 per month (Three Million Only)",
     "Total: USD 2,000,000\nNet amount in words: Two Million Only",
     "In words: Euros Two Million Only\nIn figures: 2,000,000",
   )
@@ -102,3 +103,6 @@ test "but another sum isn't, even if it's the same number" {
   text = each("USD 500,000 and a fee of 5 lakh", "USD 500,000 (plus Rupees Five Lakh Only)")
   expect subjects(text) == [:foreign, :rupees]
 }
+
+expect subjects("USD 2,000,000 (with 18% GST) (Two Million Only)").last() == :foreign
+expect subjects("USD 6,000 per month (Five Lakh Only)") == [:foreign, :rupees]

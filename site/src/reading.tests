@@ -100,7 +100,12 @@ expect verdicts(
   "₹500 ({each("Rupees Five Hundred, Paise Ten Only", "five hundred rupees, ten paise")})"
 ) == [:disputed(500_00, 500_10)]
 
-expect verdicts("₹0.05 (Paise Fifty)") == [:disputed(5, 50)]
+test "'Paise Fifty' is the words for a figure in the other wordings too" {
+  words = each(" (Paise Fifty)", " Paise Fifty Only", "\nAmount in words: Paise Fifty")
+  expect verdicts("₹0.05{words}") == [:disputed(5, 50)]
+}
+
+expect verdicts("₹5 Paise Fifty Only") == [:alone(5_50)]
 expect verdicts(each("to the nearest paise two days later", "Rupees\tPaise\n5\t50")) == []
 
 expect verdicts("one and half crore rupees") == [:alone(1_50_00_000_00)]
