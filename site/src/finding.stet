@@ -6,6 +6,7 @@ import ./foreign_ranges { ends_a_foreign_range }
 import ./labels { form_label_before, is_within_reach }
 import ./mentions { Mention }
 import ./pairing { is_announced, joining_words }
+import ./remarks { bracket_after_remark }
 import ./subjects { Subject, subject_of }
 import ./tokens { Tokens }
 import ./wordings { Wording, wording_at }
@@ -71,13 +72,10 @@ fn add(edit numbers: List<Found>, tokens: Tokens, take found: Found) {
 
   claim are_in_order(numbers)
 
-  if ends_a_foreign_range(tokens, numbers, found) { found.subject = :foreign }
-  if numbers.last() is some(previous) {
-    if spells_out_foreign(tokens, previous, found) or repeats_foreign(tokens, previous, found) {
-      found.subject = :foreign
-    }
-  }
-
+  is_foreign = spells_out_foreign(tokens, numbers, found)
+    or numbers.last() is some(previous) and repeats_foreign(tokens, previous, found)
+    or ends_a_foreign_range(tokens, numbers, found)
+  if is_foreign { found.subject = :foreign }
   if could_mean_credit(tokens, found) { found.mention.meaning = :unsure(:crore_or_credit) }
   if numbers.last() is some(previous) and as_range(tokens, previous, found) is some(range) {
     found = range
@@ -87,15 +85,19 @@ fn add(edit numbers: List<Found>, tokens: Tokens, take found: Found) {
   numbers.push(found)
 }
 
-// The words in "USD 2,000,000 (Two Million Only)" are dollars too.
-fn spells_out_foreign(tokens: Tokens, previous: Found, found: Found) -> Bool {
-  is_bracketed =
-    found.wording.from == previous.wording.to + 1 and tokens.lower(previous.wording.to) == "("
-  previous.subject == :foreign
-    and is_bracketed
+// The words in "USD 2,000,000 (Two Million Only)" are dollars too, even after a "per month".
+fn spells_out_foreign(tokens: Tokens, earlier: [Found], found: Found) -> Bool {
+  bracket = found.wording.from - 1
+  could_be_foreign = tokens.lower(bracket) == "("
     and not found.mention.shape.names_currency()
     and found.mention.shape.form == :words
     and found.mention.style != :indian
+  if not could_be_foreign { return false }
+
+  sum = earlier.last_where(other => other.subject is :rupees | :foreign) else return false
+  is_after_remark = tokens.kind(found.wording.to - 1) == :only
+    and bracket_after_remark(tokens, sum.wording.to) == bracket
+  sum.subject == :foreign and (sum.wording.to == bracket or is_after_remark)
 }
 
 // So is the same number in its other form, in brackets or after a label, whatever it's called

@@ -88,13 +88,16 @@ fn twin_of_each(tokens: Tokens, numbers: [Found]) -> List<Int?> {
   claim result.size == numbers.size
   claim every at, twin in result {
     if twin is some(other) {
-      0 <= other < numbers.size and numbers[at].could_be_rupees() and numbers[other].could_be_rupees()
+      0 <= other < numbers.size
+        and numbers[at].could_be_rupees()
+        and numbers[other].could_be_rupees()
     }
   }
 
   var twins = List<Int?>.filled(numbers.size, none)
   for (above, below) in find_twins(tokens, numbers) {
-    if could_be_halves(numbers[above], numbers[below]) and not spells_something_else(tokens, numbers[below]) {
+    if could_be_halves(numbers[above], numbers[below])
+        and not spells_something_else(tokens, numbers[below]) {
       twins[above] = below
       twins[below] = above
     }
@@ -104,7 +107,13 @@ fn twin_of_each(tokens: Tokens, numbers: [Found]) -> List<Int?> {
 }
 
 // The positions of the pair that this number ends or begins, if there is one.
-fn pair_at(tokens: Tokens, numbers: [Found], unpaired: Int, at: Int, has_twin: Bool) -> (Int, Int)? {
+fn pair_at(
+  tokens: Tokens,
+  numbers: [Found],
+  unpaired: Int,
+  at: Int,
+  has_twin: Bool,
+) -> (Int, Int)? {
   proved require 0 <= unpaired <= at < numbers.size
   claim if result is some((first, second)) {
     unpaired <= first <= at <= second < numbers.size

@@ -43,8 +43,8 @@ pub fn wording_at(tokens: Tokens, from: Int) -> Wording? {
   Wording { ..wording, unit: end, unit_end: end, tail: end, to: after_tail(tokens, end), phrase }
 }
 
-// "Paise Fifty" is an amount if "only" or a bracket closes it, unlike "to the paise two days
-// later".
+// "Paise Fifty" is an amount after a label, or if "only" or a bracket closes it. The "paise two" of
+// "to the paise two days later" isn't.
 fn paise_alone(tokens: Tokens, from: Int, number: Int) -> Wording? {
   proved require tokens.shows(from, number)
   claim if result is some(wording) { wording.from == from and wording.is_shown_in(tokens) }
@@ -52,8 +52,10 @@ fn paise_alone(tokens: Tokens, from: Int, number: Int) -> Wording? {
   if tokens.kind(number) != :paise or not could_count_paise(tokens, number + 1) { return none }
   run = number_run(tokens, number + 1)
   tail = run[run.size - 1] + 1
-  is_closed = tokens.kind(tail) == :only or tokens.is_closing(tail)
-  if not is_closed or not run.all(at => could_count_paise(tokens, at)) { return none }
+  is_marked = tokens.kind(tail) == :only
+    or tokens.is_closing(tail)
+    or form_label_before(tokens, from) is not none
+  if not is_marked or not run.all(at => could_count_paise(tokens, at)) { return none }
   phrase = Phrase { rupees: [], paise: terms_of(tokens, run) }
   to = after_tail(tokens, tail)
   Wording { from, number, unit: number, unit_end: number, tail, to, phrase }
@@ -217,8 +219,11 @@ fn wording_of(tokens: Tokens, from: Int, run: [Int]) -> Wording {
 
   // After a figure, as in "Rs. 5, 50 paise", a comma may begin the next amount.
   has_comma = tokens.lower(unit_end) == "," and tokens.kind(run[0]) != :numeral
-  (paise, tail) = paise_clause(tokens, if has_comma { unit_end + 1 } else { unit_end })
-    else (List<Int>(), unit_end)
+  clause = paise_clause(tokens, if has_comma { unit_end + 1 } else { unit_end })
+
+  // "Rs. 0.50 Paise Fifty Only" has its paise already, and then spells them out.
+  is_restated = tokens.lower(end - 1).has('.') and tokens.kind(end) == :paise
+  (paise, tail) = (if is_restated { none } else { clause }) else (List<Int>(), unit_end)
   phrase = Phrase { rupees: terms_of(tokens, run), paise: terms_of(tokens, paise) }
   Wording { from, number: run[0], unit: end, unit_end, tail, to: after_tail(tokens, tail), phrase }
 }
