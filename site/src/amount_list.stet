@@ -20,11 +20,11 @@ pub view Amounts() {
 
 view Amount(entry: Entry) {
   <li class="tone-{tone_of(entry).name}" class.current={editor.current == entry} tabindex="-1">
-    <button class="plain value" on.click={editor.go_to(entry.first.span.end)}>
+    <button class="plain value" on.click={editor.go_to(entry.first().span.end)}>
       if entry.value() is some(amount) {
         {as_figure(amount, editor.style)}
       } else {
-        "“{entry.first.span.of_text(editor.text)}”"
+        "“{entry.first().span.of_text(editor.text)}”"
       }
     </button>
     match entry.verdict() {
@@ -37,12 +37,12 @@ view Amount(entry: Entry) {
 }
 
 view AddOtherForm(entry: Entry, amount: Paise) {
-  label = if entry.first.shape.form == :words { "Add figure" } else { "Add words" }
+  label = if entry.first().shape.form == :words { "Add figure" } else { "Add words" }
 
   <button
     class="small"
-    aria-label="{label} for {entry.first.span.of_text(editor.text)}"
-    on.click={editor.add_other_form(entry.first, amount)}
+    aria-label="{label} for {entry.first().span.of_text(editor.text)}"
+    on.click={editor.add_other_form(entry.first(), amount)}
   >
     <Icon name={icons.plus}/>{label}
   </button>

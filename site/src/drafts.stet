@@ -1,4 +1,5 @@
 // A letter as it's being typed. While one form of an amount is edited, its other forms follow it.
+import ./entries { Entry }
 import ./mentions { Mention }
 import ./money { Paise, Style }
 import ./numerals { grouped }
@@ -145,7 +146,22 @@ pub fn Draft.follow(edit self, style: Style) {
 
   link = @link else return
   changes = @catch_up(link, style)
-  for change in reverse changes { @apply(change) }
+  for at in reverse 0..changes.size {
+    invariant @text == spliced(old @text, changes[at..])
+    invariant @link is some(now)
+      and now.partners.size == changes.size
+      and every each, change in changes {
+        if each < at {
+          now.partners[each].span == change.span
+        } else {
+          @text_of(now.partners[each]) == change.text
+        }
+      }
+
+    @apply(changes[at])
+  }
+
+  prove @text == spliced(old @text, changes)
 }
 
 // What each partner should now say.
@@ -217,17 +233,20 @@ spec fn is_regrouping(before: [u8], after: [u8]) -> Bool {
 }
 
 spec fn Link.joins_an_amount_in(self, letter: Str) -> Bool {
-  @has_forms_apart()
-    and every partner in @partners {
-      partner.original_text == between(letter, partner.span.start, partner.span.end)
-        and partner.original.span == partner.span
-    }
-    and any entry in Reading(letter).entries {
-      entry.verdict() is :agreed(_) and any at, edited in entry.forms() {
-        edited.span == @edited
-          and @partners.map(partner => partner.original)
-            == entry.forms()[..at] + entry.forms()[at + 1..]
-      }
+  @has_forms_apart() and any entry in Reading(letter).entries {
+    entry.verdict() is :agreed(_)
+      and any at in 0..entry.forms.size { @is_made_from(entry, at, letter) }
+  }
+}
+
+// The form at `at` is the edited one, and all of the others are its partners.
+spec fn Link.is_made_from(self, entry: Entry, at: Int, letter: Str) -> Bool {
+  @edited == entry.forms[at].span
+    and @partners.size == entry.forms.size - 1
+    and every index, partner in @partners {
+      partner.original == entry.forms[if index < at { index } else { index + 1 }]
+        and partner.span == partner.original.span
+        and partner.original_text == between(letter, partner.span.start, partner.span.end)
     }
 }
 
@@ -267,24 +286,37 @@ fn Draft.new_link(self, changed: Span) -> Link? {
 
   for entry in Reading(@text).entries {
     if entry.verdict() is not :agreed(_) { continue }
-    var forms = entry.forms()
-
-    // With nothing between two forms, a key at their border would belong to both.
-    is_apart = every at in 1..forms.size { forms[at - 1].span.end < forms[at].span.start }
-    if is_apart and forms.find_where(form => form.span.contains(changed)) is some(at) {
-      edited = forms.remove(at)
-      partners = forms.map(form => Partner {
-        span: form.span,
-        original: form,
-        original_text: form.span.of_text(@text),
-        style: form.style else edited.style,
-      })
-
-      return Link { edited: edited.span, partners }
-    }
+    at = entry.forms.find_where(form => form.span.contains(changed)) else continue
+    if have_gaps(entry.forms) { return Link(entry, at, @text) }
   }
 
   none
+}
+
+// With nothing between two forms, a key at their border would belong to both.
+fn have_gaps(forms: [Mention]) -> Bool {
+  every later, form in forms {
+    every earlier in 0..later { forms[earlier].span.end < form.span.start }
+  }
+}
+
+fn Link.new(entry: Entry, at: Int, letter: Str) -> Link {
+  proved require 0 <= at < entry.forms.size and entry.has_forms_in_order()
+  proved require have_gaps(entry.forms)
+  claim result.is_made_from(entry, at, letter) and result.has_forms_apart()
+
+  edited = entry.forms[at]
+  partners = List.filled_by(entry.forms.size - 1, index => {
+    form = entry.forms[if index < at { index } else { index + 1 }]
+    Partner {
+      span: form.span,
+      original: form,
+      original_text: form.span.of_text(letter),
+      style: form.style else edited.style,
+    }
+  })
+
+  Link { edited: edited.span, partners }
 }
 
 // This is none if the edited form has been cut in two, or has given way to some other amount.
@@ -300,7 +332,7 @@ fn Draft.edited_mention(self, link: Link, reading: Reading) -> Mention? {
     numbers.size > 1
   } else {
     mention.span.start > link.edited.start
-      and not reading.entries.any(entry => entry.others.has(mention))
+      and not reading.entries.any(entry => entry.forms[1..].has(mention))
   })
 
   if is_cut or is_displaced { none } else { mention }
@@ -311,8 +343,7 @@ fn numbers_in(reading: Reading, span: Span) -> List<Mention> {
     number.span.overlaps(span) and is_clear_of(number.span, reading.asides)
   }
 
-  amounts =
-    reading.entries.flat_map(entry => entry.forms()).filter(form => form.span.overlaps(span))
+  amounts = reading.entries.flat_map(entry => entry.forms).filter(form => form.span.overlaps(span))
   if amounts.is_empty() {
     reading.maybes.filter(number => number.span.overlaps(span))
   } else {

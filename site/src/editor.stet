@@ -75,7 +75,7 @@ pub fn restyle(style: Style) {
 
   // The same amount stays the current one.
   index = @reading.entries.find_where(entry => @current == entry) else 0
-  position = Reading(restyled).entries.get(index)?.first.span.end else 0
+  position = Reading(restyled).entries.get(index)?.first().span.end else 0
   step_to(Version { text: restyled, style, caret: position })
   if restyling.rewrites(@reading, style).first() is some(left) {
     toasts.show(

@@ -21,7 +21,8 @@ pub fn ends_a_foreign_range(tokens: Tokens, earlier: [Found], high: Found) -> Bo
   }
 }
 
-// The "3 lakh" of "to 3 lakh merchants" and the "two" of "to two suppliers" count those who are paid.
+// The "3 lakh" of "to 3 lakh merchants" and the "two" of "to two suppliers" count those who are
+// paid.
 fn could_be_second_end(tokens: Tokens, found: Found) -> Bool {
   (from, to) = (found.wording.from, found.wording.to)
   has_joint = tokens.lower(from - 1) is "to" | "upto" | "and" or tokens.is_dash(from - 1)

@@ -12,8 +12,9 @@ pub fn form_label_before(tokens: Tokens, at: Int) -> Int? {
   }
 }
 
-pub const amount_labels: List<Text> =
-  ["amount", "amount payable", "amount due", "amount paid", "total"]
+pub const amount_labels: List<Text> = [
+  "amount", "amount payable", "amount due", "amount paid", "total",
+]
 
 // Whether a label that ends in one of those, or in "in figures", comes just before this token.
 pub fn follows_figure_label(tokens: Tokens, at: Int) -> Bool {

@@ -34,37 +34,72 @@ pub fn pair_up(tokens: Tokens, numbers: [Found]) -> List<Entry> {
   claim every entry in result { is_made_of(entry, numbers) }
 
   firsts = first_forms(tokens, numbers)
-  var others = List.filled(numbers.size, List<Int>())
-  for at, first in firsts {
-    if first != at { others[first].push(at) }
-  }
-
+  groups = grouped_by(firsts)
   var entries = List<Entry>()
-  for at, found in numbers {
-    if firsts[at] == at and (found.subject == :rupees or not others[at].is_empty()) {
-      mentions = others[at].map(other => numbers[other].mention)
-      entries.push(Entry { first: found.mention, others: mentions })
+  for at, group in groups {
+    invariant every entry in entries {
+      any done in 0..at { lists(entry, groups[done], numbers) }
+    }
+
+    invariant every done in 0..at {
+      if groups[done].size > 1 or groups[done].size == 1 and numbers[done].subject == :rupees {
+        any entry in entries { lists(entry, groups[done], numbers) }
+      }
+    }
+
+    invariant if are_in_order(numbers) { follow_the_letter(entries) }
+    invariant every entry in entries { is_made_of(entry, numbers) }
+
+    if group.size > 1 or group.size == 1 and numbers[at].subject == :rupees {
+      entries.push(Entry { forms: group.map(member => numbers[member].mention) })
     }
   }
 
   entries
 }
 
+spec fn lists(entry: Entry, group: [Int], numbers: [Found]) -> Bool {
+  entry.forms.size == group.size
+    and every at, member in group { entry.forms[at] == numbers[member].mention }
+}
+
+// For each position, the positions of the numbers whose first form is there.
+fn grouped_by(firsts: [Int]) -> List<List<Int>> {
+  proved require every at, first in firsts { 0 <= first <= at and firsts[first] == first }
+  claim result.size == firsts.size and are_groups(result, firsts, firsts.size)
+
+  var groups = List.filled(firsts.size, List<Int>())
+  for at, first in firsts {
+    invariant groups.size == firsts.size and are_groups(groups, firsts, at)
+
+    groups[first].push(at)
+  }
+
+  groups
+}
+
+// Each position below `end` is in the group of its first form, in order, and in no other.
+spec fn are_groups(groups: [List<Int>], firsts: [Int], end: Int) -> Bool {
+  (every at in 0..end { groups[firsts[at]].has(at) }) and every first, group in groups {
+    (group.is_empty() or group[0] == first) and every later, member in group {
+      0 <= member < end
+        and firsts[member] == first
+        and every earlier in 0..later { group[earlier] < member }
+    }
+  }
+}
+
 // For each number, the position of its amount's first form. That's its own, unless it restates one.
 fn first_forms(tokens: Tokens, numbers: [Found]) -> List<Int> {
-  claim result.size == numbers.size
-  claim every at, first in result {
-    first == at
-      or 0 <= first < at
-        and result[first] == first
-        and numbers[at].could_be_rupees()
-        and numbers[first].could_be_rupees()
-  }
+  claim are_first_forms(result, numbers)
 
   // The numbers from `unpaired` up to `at` have no partner so far.
   var firsts = List.filled_by(numbers.size, at => at), unpaired = 0, at = 0
   twins = twin_of_each(tokens, numbers)
   while at < numbers.size {
+    invariant 0 <= unpaired <= at and are_first_forms(firsts, numbers)
+    invariant every later in unpaired..numbers.size { firsts[later] == later }
+
     // Twins are one amount, together with any forms that either has on its own line.
     twin = twins[at]
     if twin is some(above) and above < at { firsts[at] = firsts[above] }
@@ -82,6 +117,16 @@ fn first_forms(tokens: Tokens, numbers: [Found]) -> List<Int> {
   }
 
   firsts
+}
+
+spec fn are_first_forms(firsts: [Int], numbers: [Found]) -> Bool {
+  firsts.size == numbers.size and every at, first in firsts {
+    first == at
+      or 0 <= first < at
+        and firsts[first] == first
+        and numbers[at].could_be_rupees()
+        and numbers[first].could_be_rupees()
+  }
 }
 
 fn twin_of_each(tokens: Tokens, numbers: [Found]) -> List<Int?> {
@@ -163,10 +208,10 @@ pub spec fn is_kept(found: Found, entries: [Entry]) -> Bool {
 
 // A number that only might be money is listed only with another form.
 pub spec fn is_made_of(entry: Entry, numbers: [Found]) -> Bool {
-  every form in entry.forms() {
+  every form in entry.forms {
     any found in numbers {
       found.mention == form
-        and (found.subject == :rupees or entry.others.size > 0 and found.could_be_rupees())
+        and (found.subject == :rupees or entry.forms.size > 1 and found.could_be_rupees())
     }
   }
 }

@@ -7,7 +7,7 @@ import ./writing { as_figure, as_words }
 
 pub view Questions() {
   <div id="questions" class="questions" tabindex="-1" aria-live="polite">
-    for entry in editor.reading.entries key entry.first.span.start {
+    for entry in editor.reading.entries key entry.first().span.start {
       // Half-typed words aren't a mistake yet.
       if editor.is_typing_in(entry.span()) { continue }
       question = question_about(entry, editor.text, editor.style) else continue

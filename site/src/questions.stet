@@ -17,11 +17,11 @@ pub data Question { span: Span, title: Text, detail: Text, choices: List<Choice>
 // them at that value.
 pub spec fn Choice.is_answer_for(self, entry: Entry) -> Bool {
   stays_inside = every change in @changes {
-    any form in entry.forms() { change.span == form.span }
+    any form in entry.forms { change.span == form.span }
   }
 
   value = @value else return stays_inside
-  stays_inside and every form in entry.forms() { settle(@changes, form, value) }
+  stays_inside and every form in entry.forms { settle(@changes, form, value) }
 }
 
 spec fn settle(changes: [Replacement], form: Mention, value: Paise) -> Bool {
@@ -89,9 +89,9 @@ fn each_value(entry: Entry, style: Style) -> List<Choice> {
     every choice in result { choice.is_answer_for(entry) }
   }
 
-  forms = entry.forms()
   entry.values().map(value => {
-    kept = forms.first_where(form => form.value() == value) else panic("a form gives each value")
+    kept =
+      entry.forms.first_where(form => form.value() == value) else panic("a form gives each value")
     keep(entry, kept, value, style)
   })
 }
@@ -100,7 +100,7 @@ fn keep(entry: Entry, kept: Mention, value: Paise, style: Style) -> Choice {
   claim result.value == value
   claim if entry.has_forms_in_order() { result.is_answer_for(entry) }
 
-  changes = entry.forms().filter(form => form.meaning != :sure(value)).map(form => {
+  changes = entry.forms.filter(form => form.meaning != :sure(value)).map(form => {
     Replacement { span: form.span, text: write(value, form.shape, kept.style else style) }
   })
 
@@ -139,7 +139,7 @@ fn explanation(doubt: Doubt) -> (Text, Text) {
 }
 
 fn ways_out(entry: Entry, span: Span, written: Str, doubt: Doubt, style: Style) -> List<Choice> {
-  proved require any form in entry.forms() { form.span == span }
+  proved require any form in entry.forms { form.span == span }
   claim if entry.has_forms_in_order() {
     every choice in result { choice.is_answer_for(entry) }
   }
@@ -152,7 +152,7 @@ fn ways_out(entry: Entry, span: Span, written: Str, doubt: Doubt, style: Style) 
     }
     :range(low_size, scale) => [reword(span, "{written[..low_size]} {scale}{written[low_size..]}")]
     :commas(_) | :flaw(_) =>
-      entry.forms().filter_map(form => some(keep(entry, form, try form.value(), style)))
+      entry.forms.filter_map(form => some(keep(entry, form, try form.value(), style)))
   }
 }
 

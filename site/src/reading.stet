@@ -33,7 +33,7 @@ pub spec fn is_clear_of(span: Span, asides: [Aside]) -> Bool {
 }
 
 pub spec fn are_forms_clear_of(entry: Entry, asides: [Aside]) -> Bool {
-  every form in entry.forms() { is_clear_of(form.span, asides) }
+  every form in entry.forms { is_clear_of(form.span, asides) }
 }
 
 // Whether every reference, date, foreign sum and rate is still as written after these changes.

@@ -198,7 +198,7 @@ test "nor does a dash after a currency's colon" (one: u32, other: u32, style: St
 }
 
 fn values_in(entries: [Entry]) -> List<List<Paise?>> {
-  entries.map(entry => entry.forms().map(half => half.value()))
+  entries.map(entry => entry.forms.map(half => half.value()))
 }
 
 expect doubt("₹50 (Rupees: Fivty Only)") == (Text("Rupees: Fivty Only"), Doubt.flaw(:garbled))

@@ -138,8 +138,8 @@ pub fn rewrites(reading: Reading, style: Style) -> List<Replacement> {
   // None that shows the other style is missed, but for one amount's short forms in two styles.
   claim every count in reading.counts { is_covered(count, result, style) }
   claim every entry in reading.entries {
-    every form in entry.forms() {
-      is_covered(form, result, style) or any other in entry.forms() {
+    every form in entry.forms {
+      is_covered(form, result, style) or any other in entry.forms {
         (form.shape.form, other.shape.form) == (Form.mixture, Form.mixture)
           and form.style != other.style
       }
@@ -186,7 +186,7 @@ fn rewrite(mention: Mention, style: Style) -> Replacement? {
 // "₹2.5 crore (₹25 million)" already serves both readers.
 fn is_in_both_styles(entry: Entry, form: Mention) -> Bool {
   form.shape.form == :mixture
-    and entry.forms().any(other => other.shape.form == :mixture and other.style != form.style)
+    and entry.forms.any(other => other.shape.form == :mixture and other.style != form.style)
 }
 
 fn in_order(reading: Reading, includes: fn(Entry, Mention) -> Bool) -> List<Mention> {
@@ -196,12 +196,12 @@ fn in_order(reading: Reading, includes: fn(Entry, Mention) -> Bool) -> List<Ment
 
   claim every count in reading.counts { result.has(count) }
   claim every entry in reading.entries {
-    every form in entry.forms() { result.has(form) or not includes(entry, form) }
+    every form in entry.forms { result.has(form) or not includes(entry, form) }
   }
 
   var numbers = reading.counts
   for entry in reading.entries {
-    numbers.append(entry.forms().filter(form => includes(entry, form)))
+    numbers.append(entry.forms.filter(form => includes(entry, form)))
   }
 
   numbers.sorted_by(mention => mention.span.start)

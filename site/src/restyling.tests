@@ -140,7 +140,7 @@ test "a restyled letter is the one that would have been written in that style" (
     values.grow_by(if manner == :pair { 2 } else { 1 }, value)
   }
 
-  expect Reading(restyled).entries.flat_map(entry => entry.forms()).map(half => half.value())
+  expect Reading(restyled).entries.flat_map(entry => entry.forms).map(half => half.value())
     == values
 }
 

@@ -131,7 +131,7 @@ test "in any manner, the other half follows a digit that's typed in the figure" 
 ) {
   value = (1_000 + Int(rupees)) * 100
   letter = pair.letter(value, value)
-  figure = Reading(letter).entries[0].forms().first_where(half => half.shape.form == :figures)
+  figure = Reading(letter).entries[0].forms.first_where(half => half.shape.form == :figures)
     else panic("no figure")
   at = figure.span.start + figure.shape.lead.size + 1
 

@@ -9,7 +9,7 @@ import ./writing { as_figure, as_words }
 // The values of each amount's forms, in rupees.
 fn amounts(letter: Str) -> List<List<Int>> {
   Reading(letter).entries
-    .map(entry => entry.forms().map(form => (form.value() else panic("it has no value")) / 100))
+    .map(entry => entry.forms.map(form => (form.value() else panic("it has no value")) / 100))
 }
 
 const names: List<Text> = ["Amount ", "Net amount ", "", "Total with 18% GST ", "Invoice 4471 "]

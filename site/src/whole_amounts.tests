@@ -33,7 +33,7 @@ test "wherever its words are broken, a pair is read whole or asked about, and ca
     for layout in layouts {
       letter = layout.replace("FIGURE", as_figure(value, style)).replace("WORDS", broken)
       entries = Reading(letter).entries
-      expect (letter, entries.map(entry => entry.forms().size)) == (letter, [2])
+      expect (letter, entries.map(entry => entry.forms.size)) == (letter, [2])
       question = question_about(entries[0], letter, style) else {
         expect (letter, values(letter)) == (letter, [some(value)])
         continue
@@ -43,7 +43,7 @@ test "wherever its words are broken, a pair is read whole or asked about, and ca
       expect (mended, values(mended)) == (mended, [some(value)])
 
       // None of the broken words is left over.
-      expect Reading(mended).maybes.all(number => Reading(mended).entries[0].others == [number])
+      expect Reading(mended).maybes.all(number => Reading(mended).entries[0].forms[1] == number)
     }
   }
 }
