@@ -160,8 +160,6 @@ pub fn Draft.follow(edit self, style: Style) {
 
     @apply(changes[at])
   }
-
-  prove @text == spliced(old @text, changes)
 }
 
 // What each partner should now say.

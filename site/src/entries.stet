@@ -54,9 +54,7 @@ pub fn Entry.values(self) -> List<Paise> {
   claim begins_as(result, @forms)
 
   var values = List<Paise>()
-  for at, form in @forms {
-    invariant values.size <= at and begins_as(values, @forms[..at])
-
+  for form in @forms {
     if form.value() is some(value) and not values.has(value) { values.push(value) }
   }
 

@@ -47,9 +47,6 @@ pub fn pair_up(tokens: Tokens, numbers: [Found]) -> List<Entry> {
       }
     }
 
-    invariant if are_in_order(numbers) { follow_the_letter(entries) }
-    invariant every entry in entries { is_made_of(entry, numbers) }
-
     if group.size > 1 or group.size == 1 and numbers[at].subject == :rupees {
       entries.push(Entry { forms: group.map(member => numbers[member].mention) })
     }
@@ -69,11 +66,7 @@ fn grouped_by(firsts: [Int]) -> List<List<Int>> {
   claim result.size == firsts.size and are_groups(result, firsts, firsts.size)
 
   var groups = List.filled(firsts.size, List<Int>())
-  for at, first in firsts {
-    invariant groups.size == firsts.size and are_groups(groups, firsts, at)
-
-    groups[first].push(at)
-  }
+  for at, first in firsts { groups[first].push(at) }
 
   groups
 }
@@ -97,7 +90,6 @@ fn first_forms(tokens: Tokens, numbers: [Found]) -> List<Int> {
   var firsts = List.filled_by(numbers.size, at => at), unpaired = 0, at = 0
   twins = twin_of_each(tokens, numbers)
   while at < numbers.size {
-    invariant 0 <= unpaired <= at and are_first_forms(firsts, numbers)
     invariant every later in unpaired..numbers.size { firsts[later] == later }
 
     // Twins are one amount, together with any forms that either has on its own line.

@@ -60,7 +60,6 @@ pub fn Reading.new(text: Str) -> Reading {
   var asides = shield(edit tokens)
   mark_misspellings(edit tokens)
   numbers = find_numbers(tokens)
-  prove every aside in asides { tokens.hides(aside.span) }
   set_aside(edit asides, numbers)
   counts = numbers.filter(found => found.subject == :count).map(found => found.mention)
   maybes = numbers

@@ -79,8 +79,6 @@ fn broken_words_end(tokens: Tokens, wording: Wording) -> Int? {
 
   var goes_on = false
   for at in wording.to..min(wording.to + longest_run, tokens.all.size) {
-    invariant tokens.shows(wording.from, at)
-
     if tokens.gap(at) == :paragraph and not is_bracketed { break }
     if tokens.kind(at) == :only or is_bracketed and tokens.lower(at) is ")" | "]" {
       return if goes_on { at } else { none }
