@@ -94,7 +94,11 @@ fn spells_out_foreign(tokens: Tokens, earlier: [Found], found: Found) -> Bool {
     and found.mention.style != :indian
   if not could_be_foreign { return false }
 
-  sum = earlier.last_where(other => other.subject is :rupees | :foreign) else return false
+  // A remark may have numbers in it, but no sum.
+  remark = tokens.bracket_opening(bracket - 1) else bracket
+  sum = earlier.last_where(
+    other => other.wording.from < remark or other.subject is :rupees | :foreign
+  ) else return false
   is_after_remark = tokens.kind(found.wording.to - 1) == :only
     and bracket_after_remark(tokens, sum.wording.to) == bracket
   sum.subject == :foreign and (sum.wording.to == bracket or is_after_remark)

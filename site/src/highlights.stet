@@ -17,10 +17,10 @@ pub fn tone_of(entry: Entry) -> Tone {
 }
 
 pub fn stretches(letter: Str, reading: Reading) -> List<Stretch> {
-  amounts = reading.entries.flat_map(entry => entry.forms.map(form => Stretch {
-    span: form.span,
-    tone: tone_of(entry),
-  }))
+  amounts = reading.entries.flat_map(entry => {
+    tone = tone_of(entry)
+    entry.forms.map(form => Stretch { span: form.span, tone })
+  })
 
   asides = reading.asides.map(aside => Stretch { span: aside.span, tone: :aside })
   var all = List<Stretch>(), done = 0

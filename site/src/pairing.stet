@@ -33,8 +33,7 @@ pub fn pair_up(tokens: Tokens, numbers: [Found]) -> List<Entry> {
   // Nothing is made up, and no other currency, rate or count is listed, even as half of a pair.
   claim every entry in result { is_made_of(entry, numbers) }
 
-  firsts = first_forms(tokens, numbers)
-  groups = grouped_by(firsts)
+  groups = grouped_by(first_forms(tokens, numbers))
   var entries = List<Entry>()
   for at, group in groups {
     invariant every entry in entries {
@@ -63,7 +62,14 @@ spec fn lists(entry: Entry, group: [Int], numbers: [Found]) -> Bool {
 // For each position, the positions of the numbers whose first form is there.
 fn grouped_by(firsts: [Int]) -> List<List<Int>> {
   proved require every at, first in firsts { 0 <= first <= at and firsts[first] == first }
-  claim result.size == firsts.size and are_groups(result, firsts, firsts.size)
+  claim result.size == firsts.size and every at, first in firsts { result[first].has(at) }
+  claim every first, group in result {
+    (group.is_empty() or group[0] == first) and every later, member in group {
+      0 <= member < firsts.size
+        and firsts[member] == first
+        and every earlier in 0..later { group[earlier] < member }
+    }
+  }
 
   var groups = List.filled(firsts.size, List<Int>())
   for at, first in firsts { groups[first].push(at) }
@@ -71,20 +77,15 @@ fn grouped_by(firsts: [Int]) -> List<List<Int>> {
   groups
 }
 
-// Each position below `end` is in the group of its first form, in order, and in no other.
-spec fn are_groups(groups: [List<Int>], firsts: [Int], end: Int) -> Bool {
-  (every at in 0..end { groups[firsts[at]].has(at) }) and every first, group in groups {
-    (group.is_empty() or group[0] == first) and every later, member in group {
-      0 <= member < end
-        and firsts[member] == first
-        and every earlier in 0..later { group[earlier] < member }
-    }
-  }
-}
-
 // For each number, the position of its amount's first form. That's its own, unless it restates one.
 fn first_forms(tokens: Tokens, numbers: [Found]) -> List<Int> {
-  claim are_first_forms(result, numbers)
+  claim result.size == numbers.size and every at, first in result {
+    first == at
+      or 0 <= first < at
+        and result[first] == first
+        and numbers[at].could_be_rupees()
+        and numbers[first].could_be_rupees()
+  }
 
   // The numbers from `unpaired` up to `at` have no partner so far.
   var firsts = List.filled_by(numbers.size, at => at), unpaired = 0, at = 0
@@ -111,16 +112,7 @@ fn first_forms(tokens: Tokens, numbers: [Found]) -> List<Int> {
   firsts
 }
 
-spec fn are_first_forms(firsts: [Int], numbers: [Found]) -> Bool {
-  firsts.size == numbers.size and every at, first in firsts {
-    first == at
-      or 0 <= first < at
-        and firsts[first] == first
-        and numbers[at].could_be_rupees()
-        and numbers[first].could_be_rupees()
-  }
-}
-
+// For each number, the position of the one whose label is the twin of its own, if they can pair.
 fn twin_of_each(tokens: Tokens, numbers: [Found]) -> List<Int?> {
   claim result.size == numbers.size
   claim every at, twin in result {
@@ -167,6 +159,7 @@ fn pair_at(
     }
   }
 
+  // A twin goes ahead of a number that's only beside this one, as any label does.
   if bond == :loose or has_twin and bond == :adjacent { return none }
   is_firmest = Int(bond) >= Int(bond_after(tokens, numbers, next).0)
   if is_firmest or third_form(tokens, numbers, at, next) is not none { (at, next) } else { none }
