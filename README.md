@@ -7,15 +7,6 @@ A letter editor that keeps rupee amounts in words and figures in agreement, in b
     stet prove          # proves the claims
     stet release        # writes the site to site/dist
 
-## Questions for the owner
-
-In each of these the page says nothing, though the letter may be wrong. The brief doesn't settle them.
-
-2. **Should a minus sign count?** `₹-500 (Rupees Five Hundred Only)` agrees.
-3. **Should a third form be compared?** In `Rs. 2,50,00,000 (Rs. 2.5 crore) (Rupees Twenty-Five Crore Only)`, the words are listed separately. So are words after `per month`, and `(Paise Fifty Only)` isn't read at all.
-4. **May the page add a "₹" to keep a small pair together?** Under ₹1,000, an answer or a key can leave `₹500 (₹500)` or `500 (five hundred)`. Those are right, but no longer a pair, so a later slip in one isn't noticed.
-5. **Which of these are money?** `INR500000`, `Total-5,00,000` and `Invoice: 5,00,000` are taken for references and `₹500.0000` for a rate, so their words aren't compared. `101,105` is taken for a list. `Ref: Sett 1,25,000`, `Pakistan Rupees 5,00,000` and the second sum in `USD 2 million and 3 million` are taken for rupees, and restyled.
-
 ## Using it
 
 - **Write or paste a letter.** It reads `Rs. 12,50,000/-`, `INR 1,250,000.50`, `2.5 crore`, `₹5L`, `Rupees Twelve Lakh and Paise Fifty Only` and the like. The margin lists what was taken for money and what wasn't, and shows the amount at the cursor in both styles.
@@ -75,6 +66,16 @@ A colon or a dash may follow a currency that comes first. It has to be on the nu
 
 A range's second end that names no currency has the first end's, after "to", a dash or "between … and". `2 million US dollars - 16.6 crore` isn't a range, since it closes a sum in millions and goes on in lakhs and crores.
 
+## Limits
+
+In each of these the page says nothing, though the letter may be wrong.
+
+- **A minus sign** is kept, but isn't compared, so `₹-500 (Rupees Five Hundred Only)` agrees.
+- **A small pair can stop being a pair.** Under ₹1,000, an answer or a key can leave `₹500 (₹500)` or `500 (five hundred)`. Those are right, but a later slip in one isn't noticed.
+- **Some money is taken for something else,** so its words aren't compared. `INR500000` and `Invoice: 5,00,000` are references, `₹500.0000` is a rate and `101,105` is a list.
+- **Some other numbers are taken for rupees,** and restyled: `Ref: Sett 1,25,000`, `Pakistan Rs. 5,00,000`, the second sum in `USD 2 million and 3 million`, and the first in `2 million to 3 million USD`.
+- **Only English words and the digits 0 to 9** are read.
+
 ## Its rules
 
 The proofs start from what the page has found in a letter. **Finding it in prose is only tested:** what's an amount, a reference, a date, another currency or a pair, and what an amount that you wrote is worth. The proofs also don't rule out a panic, which ends that one key or click.
@@ -84,28 +85,28 @@ What the page writes is judged by a *plain reading*, in site/src/plain_reading.s
 **Every amount keeps its exact value to the paisa through any restyling.**
 - *Proved:* for every value under a thousand trillion rupees, the figure, short form or words that are written come to exactly that value on a plain reading. The commas are where the chosen style has them, and the other style's words aren't used.
 - *Proved:* restyling changes only clear amounts and counts, each to such a text for the value that was read. Every other byte stays.
-- *Proved:* it rewrites every one of them that was read as being in the other style, except in a pair such as "₹2.5 crore (₹25 million)", provided that the letter then passes the check below.
+- *Proved:* it rewrites every one of them that was read as being in the other style, except one amount's short forms in two styles, as in "₹2.5 crore (₹25 million)", provided that the letter then passes the check below.
 - *Checked on every call:* the page reads a restyled letter again, and uses it only if it has the same values, the same text around them and the same disagreements. An amount that fails this is left as it was, and the page says so. The check can't notice an amount that was misread to begin with.
 - *Only tested:* that the other amounts are then still restyled, that the page's own reader gets back what was written, and which text is copied as an amount's currency and closing.
 
 **Reference numbers and dates are never treated as money, and a sum that's marked as another currency is never listed as rupees or restyled.**
-- *Proved:* no amount overlaps a reference, a date or a foreign sum that was found. Restyling and answering leave each of those byte for byte. When you type, the page moves no comma and rewrites no half that overlaps one, as the letter reads at that key.
+- *Proved:* no amount overlaps a reference, a date or a foreign sum that was found. Restyling and answering leave each of those byte for byte. When you type, the page moves no comma and rewrites no form that overlaps one, as the letter reads at that key.
 - *Only tested:* finding them, by their labels and shapes, and with every current code on either side of a number. A reference that's written just like money, such as `1,25,000`, is recognized only if a label such as "Ref" or "No." comes before it, with at most a code's capitals or one bracketed word between, as in `Ref: SETT 1,25,000`. A closing `/-` makes it money unless such a label comes directly before it.
 
 **No rupee amount is lost or listed twice.**
-- *Proved:* each one that was found is listed once, alone or as half of a pair, and in the letter's order.
+- *Proved:* each one that was found is listed once, alone or with its other forms. The amounts are in the order in which they begin.
 
 **When a pasted pair disagrees, the page shows both values and asks.**
-- *Proved:* what the browser reports as a paste or a drop goes in unchanged, and no half follows it.
-- *Proved:* a pair is called agreed exactly when both halves clearly give one value. If they give two, there's a question, and it offers both.
-- *Proved:* an answer changes nothing outside that amount's halves. If it shows a value, each half either clearly has that value and is left alone, or is rewritten to say it on a plain reading.
-- *Only tested:* a phone's paste that's reported as typing, the wording of the answers about "Cr" and ranges, and that the answered pair is then listed as agreeing.
+- *Proved:* what the browser reports as a paste or a drop goes in unchanged, and no other form follows it.
+- *Proved:* a pair is called agreed exactly when all of its forms clearly give one value. If any two differ, there's a question, and it offers each value that they give and no other.
+- *Proved:* an answer changes nothing outside that amount's forms. If it shows a value, each form either clearly has that value and is left alone, or is rewritten to say it on a plain reading.
+- *Only tested:* a phone's paste that's reported as typing, which figures before "Cr" are asked about, the wording of the answers about "Cr" and ranges, and that the answered pair is then listed as agreeing.
 
-**One half of a pair follows the other as it's typed.** A pair that disagrees doesn't follow. Nor does one that you've just filled in or mended by typing, until you type somewhere else in it.
-- *Proved:* following starts only with a key inside a pair that agrees. Apart from the key itself, only the commas of one number and the other half change. That half is rewritten to say the edited half's new value on a plain reading. While the edited half can't be read, or once it's deleted, the other goes back to what it was. If it has itself become a reference, a date or another currency, it stays as it is.
-- *Only tested,* and not with a phone's keyboard: that following does start, that it doesn't when a pair agrees only in passing, when it ends, which number in the edited half is followed, and where the caret goes.
+**As one form of an amount is typed, the others follow.** A pair that disagrees doesn't follow. Nor does one that you've just filled in or mended by typing, until you type somewhere else in it.
+- *Proved:* following starts only with a key inside a pair that agrees. Apart from the key itself, only the commas of one number and the amount's other forms change. Each of those is rewritten to say the edited form's new value on a plain reading. While the edited form can't be read, or once it's deleted, they go back to what they were. One that has itself become a reference, a date or another currency stays as it is.
+- *Only tested,* and not with a phone's keyboard: that following does start, that it doesn't when a pair agrees only in passing, when it ends, which number in the edited form is followed, and where the caret goes.
 
-For all of these, handing the letter between the rules and the screen, drawing it, *Add words*, Undo and saving are *only tested.*
+For all of these, handing the letter between the rules and the screen, drawing it, *Add words*, Undo, saving and asking before a letter is replaced are *only tested.* The compiler checks that every confirmation is asked through the one function that holds back Undo and Redo.
 
 ## Where the brief was silent
 
@@ -115,7 +116,6 @@ For all of these, handing the letter between the rules and the screen, drawing i
 - Under a thousand rupees, a short form is written as a figure. With four decimals, such a figure is a rate.
 - A figure's commas move as you type in it, except for digits typed in front of one that has no currency.
 - Pasting a new figure over an old one asks, as any paste does.
-- A minus sign is kept, but isn't part of the value that's compared. Only English words and the digits 0 to 9 are read.
 
 ## The code
 
