@@ -204,3 +204,7 @@ test "rupees on either side of a bank's initials are listed and restyled" (
 test "another country's rupees don't take in the figure on the next line" {
   expect_to_be_left_alone("5 lakh {each("Pakistani", "Sri Lanka")} Rupees")
 }
+
+test "a dash may follow another country's rupees, as it may any currency" {
+  expect_to_be_left_alone("{each("Pakistani", "Nepal", "Sri Lanka")} Rupees - 5,00,000")
+}
