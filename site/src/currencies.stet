@@ -46,6 +46,10 @@ pub fn names_other_rupees(tokens: Tokens, at: Int) -> Bool {
     or tokens.kind(at + 1) == :rupees and tokens.is_near(at + 1) and tokens.is_among(at, countries)
 }
 
+fn ends_other_rupees(tokens: Tokens, at: Int) -> Bool {
+  tokens.kind(at) == :rupees and names_other_rupees(tokens, at - 1)
+}
+
 pub fn is_foreign(tokens: Tokens, wording: Wording, shape: Shape) -> Bool {
   // TWD and LAK look like slips for "two" and "lakh", so the number may have taken one in.
   is_code(tokens, wording.from)
@@ -60,7 +64,7 @@ fn is_after_other_currency(tokens: Tokens, wording: Wording, shape: Shape) -> Bo
   if tokens.lower(before) is "-" | "–" { before -= 1 }
   if tokens.lower(before) == ":" { before -= 1 }
   if tokens.lower(before) == ")" and tokens.lower(before - 2) == "(" { before -= 1 }
-  if not is_other_currency(tokens, before) { return false }
+  if not is_other_currency(tokens, before) and not ends_other_rupees(tokens, before) { return false }
   if before == from - 1 and tokens.is_near(from) { return true }
 
   // Formal words may wrap after their currency, but any other number that begins a line is new.
@@ -70,7 +74,7 @@ fn is_after_other_currency(tokens: Tokens, wording: Wording, shape: Shape) -> Bo
 
 // The dollars in "2 million US dollars: 16.6 crore" belong to the first number alone.
 fn closes_a_sum(tokens: Tokens, currency: Int) -> Bool {
-  var at = currency
+  var at = if ends_other_rupees(tokens, currency) { currency - 1 } else { currency }
   while tokens.is_among(at - 1, name_openings) { at -= 1 }
 
   tokens.is_near(at) and tokens.term(at - 1) is not none and not is_small_count(tokens, at - 1)
@@ -97,7 +101,7 @@ fn is_part_of_currency(tokens: Tokens, at: Int) -> Bool {
   is_other_currency(tokens, at)
     or tokens.is_among(at, name_openings)
     or names_other_rupees(tokens, at)
-    or tokens.kind(at) == :rupees and names_other_rupees(tokens, at - 1)
+    or ends_other_rupees(tokens, at)
     or any start in at - 3..=at { tokens.lower(start) == "u" and is_us(tokens, start) }
 }
 
