@@ -64,7 +64,10 @@ fn is_after_other_currency(tokens: Tokens, wording: Wording, shape: Shape) -> Bo
   if tokens.lower(before) is "-" | "–" { before -= 1 }
   if tokens.lower(before) == ":" { before -= 1 }
   if tokens.lower(before) == ")" and tokens.lower(before - 2) == "(" { before -= 1 }
-  if not is_other_currency(tokens, before) and not ends_other_rupees(tokens, before) { return false }
+  if not is_other_currency(tokens, before) and not ends_other_rupees(tokens, before) {
+    return false
+  }
+
   if before == from - 1 and tokens.is_near(from) { return true }
 
   // Formal words may wrap after their currency, but any other number that begins a line is new.
