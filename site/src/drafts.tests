@@ -201,7 +201,15 @@ type Keys = List<u8> where it.size <= 12
 type Bursts = List<(u8, Keys)> where it.size <= 4
 
 test "no keys, wherever they're pressed, make it panic" (bursts: Bursts) {
-  var draft = Draft(each(pair, "Rs. 500 Rupees Five Hundred Only", "five only₹5"))
+  var draft = Draft(
+    each(
+      pair,
+      "Rs. 500 Rupees Five Hundred Only",
+      "five only₹5",
+      "₹5,000 (₹5 thousand) (Rupees Five Thousand Only)",
+      "In figures: ₹5, less ₹2\nIn words: Five Only",
+    )
+  )
   for (place, picks) in bursts {
     keys = picks.map(pick => "{keyboard[pick % keyboard.size]}").join("")
     draft.press(Text(draft.text.first_chars(place % 64)), keys)

@@ -45,6 +45,11 @@ test "they're taken in twos from the top" {
   expect amounts(gross + lines) == [[5], [5, 6], [7]]
 }
 
+expect amounts(
+  "Fee: Rs. 500\nFee in words: Rupees Five Hundred Only\n"
+    + "Net in figures: Rs. 5,00,000\nNet in words: Rupees Five Lakh Only"
+) == [[500, 500], [5_00_000, 5_00_000]]
+
 test "labels that differ, or aren't on neighboring lines, take the amount above as ever" {
   (fee, gap, net) = each(
     ("Fee", "\n", "Net"),
