@@ -403,3 +403,8 @@ test "in any layout each half follows the other, and nothing around them changes
     }
   }
 }
+
+test "a long line of unmatched brackets is read in seconds" {
+  set_time_limit(30s)
+  expect verdicts(each("₹5 (a ", "a) to 5 lakh ").repeat(40_000)).size == 40_000
+}

@@ -1,5 +1,5 @@
 // What may stand between a figure and its bracketed words, as in "₹500 per month (Rupees … Only)".
-import ./tokens { Tokens }
+import ./tokens { Tokens, deepest_brackets }
 
 const most_words = 3
 
@@ -13,7 +13,7 @@ pub fn bracket_after_remark(tokens: Tokens, from: Int) -> Int? {
 fn remark_end(tokens: Tokens, from: Int) -> Int? {
   var depth = 0
   for at in from..tokens.all.size {
-    if tokens.starts_line(at) { break }
+    if tokens.starts_line(at) or depth > deepest_brackets { break }
     if tokens.is_opening(at) { depth += 1 }
     if tokens.is_closing(at) { depth -= 1 }
     if depth == 0 { return at + 1 }

@@ -40,6 +40,10 @@ pub type Tokens { pub readonly text: Text, pub readonly all: List<Token> }
   // No rule can find a word in a date or a reference.
   claim every token in @all { token.kind != :shielded or token.lower == "" }
 
+// A remark may have brackets of its own, as in "(under clause 4(a)(ii))". Far deeper than that they
+// are unmatched, and following each one to the end of a long line would be slow.
+pub const deepest_brackets = 4
+
 // The largest amount has seven commas.
 const most_groups = 7
 
@@ -292,7 +296,7 @@ pub fn Tokens.bracket_opening(self, closing: Int) -> Int? {
     if @is_closing(at) { depth += 1 }
     if @is_opening(at) { depth -= 1 }
     if depth == 0 { return at }
-    if @starts_line(at) { break }
+    if @starts_line(at) or depth > deepest_brackets { break }
   }
 
   none
