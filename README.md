@@ -66,6 +66,24 @@ A colon or a dash may follow a currency that comes first. It has to be on the nu
 
 A range's second end that names no currency has the first end's, after "to", a dash or "between … and". `2 million US dollars - 16.6 crore` isn't a range, since it closes a sum in millions and goes on in lakhs and crores.
 
+## Schedules
+
+**Rows.** A row is a line that ends in an amount, a foreign sum, bare digits or "Nil", which is zero. Punctuation, a bracketed remark, a reference, a date, "Dr", "debit" or "credit" may follow. Only that last amount counts, and once, however many forms or lines it has. A schedule is a run of rows. Lines of dashes, or of just "Less" or "Add", don't break it. Any other line does, even a blank one.
+
+A row is subtracted if it begins with "Less", or its amount has a minus sign, stands alone in brackets, or is followed by "Dr" or "debit". Two marks still subtract. A dash that only separates a label isn't a minus. A line of just "Less" subtracts the rows under it, down to the next total or "Add". Capitals, colons and a line's number don't matter.
+
+**Totals.** A row with two or more rows above it is a total if it begins with "Total", "Sub-total", "Subtotal", "Grand total" or "Net", but not "Net banking". Totals are never added in. The last covers every row above it. An earlier one may cover either those or just the rows since the previous total. A total is negative if it has a subtracted row's mark, though one that covers only subtracted rows needs none. Typing or pasting in a row never changes a total.
+
+- If it's right, the margin says "Adds up".
+- If not, the page asks, showing the total, each sum that it could be, and the difference. Choosing a sum rewrites all of the total's forms and nothing else. A sum of the other sign is shown but can't be chosen.
+- The margin says "Not checked", and why, if the total or a row above it has an open question about its own amount, is foreign, or is bare digits that aren't an amount.
+
+**Headings.** A heading is a currency in brackets, with or without a scale, on either of the two lines above a schedule: `Amount (Rs.)`, `(₹ in lakh)`, `(INR crore)`, `(USD million)`. It covers each number that ends a row and has no currency or scale of its own, commas or not. References, dates and percentages stay what they are.
+
+- Under rupees, those numbers are amounts. Under another currency, they're foreign sums.
+- Under a scale, rupees are listed, paired, typed in, answered and summed at their full value. The switch changes the heading and its numbers together: lakh or crore to million, and million or billion to lakh. They get two decimals, or more if the value needs them.
+- If a row under a scale has a second such number, as with several columns, none of that schedule's numbers is listed. The switch leaves the schedule as written, and the page says so.
+
 ## Limits
 
 In each of these the page says nothing, though the letter may be wrong.
