@@ -7,6 +7,7 @@ import ./mentions { Mention }
 import ./misspellings { mark_misspellings }
 import ./pairing { is_kept, pair_up }
 import ./replacements { Replacement, survives }
+import ./schedules { Schedule, find_schedules }
 import ./spans { Span }
 import ./subjects { Subject }
 import ./tokens { Tokens }
@@ -18,6 +19,7 @@ pub type Reading {
   pub readonly counts: List<Mention>,
   // Numbers that are money only as one half of a pair.
   pub readonly maybes: List<Mention>,
+  pub readonly schedules: List<Schedule>,
 }
   claim follow_the_letter(@entries)
   // Nothing that the page may rewrite overlaps a reference, a date or a sum in another currency.
@@ -65,7 +67,9 @@ pub fn Reading.new(text: Str) -> Reading {
   maybes = numbers
     .filter(found => found.subject is :labelled_digits | :maybe_rupees | :bare_digits)
     .map(found => found.mention)
-  Reading { entries: pair_up(tokens, numbers), asides, counts, maybes }
+  entries = pair_up(tokens, numbers)
+  schedules = find_schedules(tokens, numbers, entries)
+  Reading { entries, asides, counts, maybes, schedules }
 }
 
 // Adds the numbers that aren't rupees to the dates and references.

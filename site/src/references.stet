@@ -43,6 +43,17 @@ pub fn reference_end(tokens: Tokens, at: Int) -> Int? {
   if is_reference { end } else { none }
 }
 
+// Whether this could be a part of a reference's label, as each word of "A/c No." or "Ref: SETT" is.
+pub fn is_label_word(tokens: Tokens, at: Int) -> Bool {
+  is_capitals =
+    tokens.kind(at) == :word and tokens.as_written(at) == tokens.lower(at).upper_ascii()
+  tokens.is_among(at, firm_labels)
+    or tokens.is_among(at, loose_labels)
+    or tokens.lower(at) == "a" and tokens.lower(at + 1) == "/"
+    or tokens.lower(at) == "c" and tokens.lower(at - 1) == "/"
+    or is_capitals and tokens.is_among(label_before(tokens, at), firm_labels)
+}
+
 // The dash of "Total-5,00,000" stands for a colon, but that of "Ref: TOTAL-4471" is part of a code.
 pub fn is_label_before_dash(tokens: Tokens, at: Int) -> Bool {
   if not tokens.is_dash(at + 1) or not ends_figure_label(tokens, at) { return false }

@@ -263,10 +263,14 @@ pub fn Tokens.is_hundredths(self, at: Int) -> Bool {
     and @lower(at + 2) == "100"
 }
 
+pub fn Tokens.is_debit_or_credit(self, at: Int) -> Bool {
+  @lower(at) is "dr" | "cr" | "debit" | "credit"
+}
+
 // Steps over the word that says which side of an account a figure is on, as in "₹500 Dr."
 pub fn Tokens.after_debit_or_credit(self, from: Int) -> Int {
   at = if @kind(from) == :symbol { from + 1 } else { from }
-  if @lower(at) is not "dr" | "cr" | "debit" | "credit" { return from }
+  if not @is_debit_or_credit(at) { return from }
   if @lower(at + 1) == "." { at + 2 } else { at + 1 }
 }
 

@@ -1,0 +1,175 @@
+import ./reading { Reading }
+
+// Each schedule's rows, in rupees. A total has "=" before it.
+fn rows(letter: Str) -> List<Text> {
+  Reading(letter.replace(" / ", "\n")).schedules.map(schedule => schedule.rows.map(shown).join(" "))
+}
+
+fn shown(row: Row) -> Text {
+  sign = "{if row.is_total { "=" } else { "" }}{if row.is_subtracted { "-" } else { "" }}"
+  match row.worth {
+    :foreign => "foreign"
+    :bare_digits => "digits"
+    else => if row.value() is some(value) { "{sign}{value / 100}" } else { "?" }
+  }
+}
+
+test "a row ends in an amount, a foreign sum, bare digits or Nil" {
+  (line, row) = each(
+    ("UPI 5,000", "5000"),
+    ("Fees: Rupees Five Hundred Only", "500"),
+    ("GST at 18% on Rs. 10,000: Rs. 1,800", "1800"),
+    ("Fees (about ₹500)", "500"),
+    ("Fees ₹5 (six)", "?"),
+    ("Visa USD 6,000", "foreign"),
+    ("Visa 2 million US dollars only.", "foreign"),
+    ("Visa USD (6,000)", "foreign"),
+    ("Visa 6,000 USD (Rs. 5,00,000)", "foreign"),
+    ("BOB 500", "digits"),
+    ("PNB 750.00", "digits"),
+    ("Wallets NIL", "0"),
+    ("Wallets Rs. Nil/-", "0"),
+  )
+  expect rows("₹1 / {line} / ₹2") == ["1 {row} 2"]
+}
+
+test "what may follow a row's amount doesn't count" {
+  rest = each(
+    ".",
+    "/-;",
+    " |",
+    " credit",
+    "/- Cr.",
+    " (net)",
+    " (with GST of Rs. 90) [note 2].",
+    " (2)",
+    " (₹450)",
+    " (USD 6)",
+    " (18%)",
+    " (by debit card)",
+    " (Dr. Rao)",
+    " SETT/2027/00125",
+    ", Cheque No. 500123",
+    " Ref: SETT 1,25,000",
+    " A/c 5010 0123",
+    " 15/01/2027",
+    " on 15 January 2027, UTR 4471",
+    " (Rupees Five Hundred Only)",
+    " per month (Rupees Five Hundred Only)",
+    ", i.e. five hundred",
+  )
+  expect rows("₹1 / Fees Rs. 500{rest} / ₹2") == ["1 500 2"]
+}
+
+test "any other line breaks a schedule" {
+  line = each(
+    "",
+    " \t",
+    "Receipts",
+    "₹5 was paid",
+    "Cheque No. 500123",
+    "3. Cheque No. 500123",
+    "15/01/2027",
+    "GST 18%",
+    "Share (18%)",
+    "Rate ₹83.2575",
+    "chapter five",
+    "Fees (see note 2)",
+    "* * *",
+    "Less fees",
+    "₹5 on account",
+  )
+  expect rows("₹1 / {line} / ₹2") == ["1", "2"]
+}
+
+expect rows("₹1 / {each("------", "— — —", "|---|---|", "Add", "(b) ADD:")} / ₹2") == ["1 2"]
+
+test "an amount counts once, however many lines it has" {
+  lines = each(
+    "Fees Rs. 500 / (Rupees Five Hundred Only)",
+    "Fees Rupees Five Hundred Only / (Rs. 500)",
+    "Fees Rs. 500 (Rupees Five / Hundred Only)",
+    "Fees in words: (Rupees Five Hundred Only) / Fees in figures: Rs. 500",
+    "Fees Rs. 500 / Net in words: Rupees Five Hundred Only",
+  )
+  expect rows("₹1 / ₹2 / {lines} / ₹3") == ["1 2 500 3"]
+}
+
+test "each mark subtracts a row, and so do two" {
+  line = each(
+    "Less: fees ₹500",
+    "LESS ₹500",
+    "3. Less ₹500",
+    "(iv) less: ₹500",
+    "12\tLess\t₹500",
+    "- Less ₹500",
+    "Fees -Rs. 500",
+    "Fees: -₹500",
+    "Fees ₹-500",
+    "Fees Rs. -500",
+    "Fees − ₹500",
+    "Fees - –₹500",
+    "Fees (-) Rs. 500",
+    "-₹500",
+    "Fees (Rs. 500)",
+    "Tier 2 [₹500].",
+    "(₹500)",
+    "Fees on ₹9,000: (₹500)",
+    "Fees ₹9,000\t(₹500)",
+    "Fees (₹500) (reversed)",
+    "Fees (₹500 (five hundred))",
+    "Fees (₹500) (Rupees Five Hundred Only)",
+    "Fees (Rupees Five Hundred Only)",
+    "Fees ₹500 Dr",
+    "Fees ₹500/- DEBIT.",
+    "Fees ₹500 (Dr.)",
+    "Fees ₹500 Dr. (five hundred)",
+    "Fees ₹500 (five hundred) Dr",
+    "Fees ₹500 15/01/2027 Dr",
+    "Fees in words: Rupees Five Hundred Only / Fees in figures: (₹500)",
+    "Fees in figures: ₹500 Dr / Fees in words: Rupees Five Hundred Only",
+    "Less: (-₹500) Dr",
+  )
+  expect rows("₹1 / {line} / ₹2") == ["1 -500 2"]
+}
+
+test "a dash that only separates a label doesn't, and nor does a word that looks like a mark" {
+  label = each(
+    "Fees - ",
+    "Fees-",
+    "Fees- ",
+    "Fees — ",
+    "Fees:-",
+    "Fees :- ",
+    "Fees: - ",
+    "Fees ----",
+    "- ",
+    "Fees\t-\t",
+    "Lessee ",
+    "Debit cards ",
+    "Dr Rao ",
+    "Fees less tax ",
+  )
+  expect rows("₹1 / {label}Rs. 500 / ₹2") == ["1 500 2"]
+}
+
+expect rows("Fees Rs.:-500 / ---- / ₹2") == ["500 2"]
+
+test "a line of just Less subtracts down to the next total or Add" {
+  less = each("Less", "LESS:", "2. Less:-")
+  expect rows("₹1 / {less} / ₹2 / --- / Add-on ₹3 / Add / ₹4") == ["1 -2 -3 4"]
+  expect rows("{less} / ₹2 / Add: interest ₹3 / ₹4") == ["-2 3 4"]
+  expect rows("₹1 / {less} / Total fees ₹2 / Total ₹3 / ₹4") == ["1 -2 =3 4"]
+  expect rows("₹1 / {less} / ₹2 /  / ₹3") == ["1 -2", "3"]
+}
+
+test "a total has its word, and two rows above it" {
+  label =
+    each("Total", "TOTAL:", "Sub-total", "Subtotal", "Grand Total -", "7. Net payable", "| Net")
+  expect rows("{label} ₹1 / {label} ₹2 / {label} ₹3 / {label} (₹4)") == ["1 2 =3 =-4"]
+}
+
+expect rows("₹1 / ₹2 / {each("Net banking", "NET-BANKING", "Network", "Grand", "Fee total")} ₹3")
+  == ["1 2 3"]
+
+expect rows("") == []
