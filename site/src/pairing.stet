@@ -8,7 +8,7 @@ import ./mentions { Mention }
 import ./references { follows_reference_label }
 import ./remarks { bracket_after_remark }
 import ./subjects { counts_nothing }
-import ./tokens { Tokens }
+import ./tokens { Token, Tokens }
 import ./twin_labels { find_twins }
 import ./wordings { Wording }
 
@@ -340,7 +340,9 @@ fn bond_between(tokens: Tokens, first: Found, second: Found) -> Bond {
 
   // "Amount: 5000" may come after its words, if they have a label or it's in brackets.
   if amount_labels.has(words) and second.mention.shape.form == :figures {
-    is_tied = depth == 1 or form_label_before(tokens, first.wording.from) is not none
+    // A line of "Total (₹500)" isn't in brackets. It's a negative total.
+    is_in_brackets = depth == 1 and (is_same_line or opens_before_words(between))
+    is_tied = is_in_brackets or form_label_before(tokens, first.wording.from) is not none
     return if is_tied { :adjacent } else { :loose }
   }
 
@@ -353,6 +355,10 @@ fn bond_between(tokens: Tokens, first: Found, second: Found) -> Bond {
   } else {
     :loose
   }
+}
+
+fn opens_before_words(between: [Token]) -> Bool {
+  between.first_where(token => token.kind != :symbol or token.lower is "(" | "[")?.kind == :symbol
 }
 
 fn could_be_halves(first: Found, second: Found) -> Bool {

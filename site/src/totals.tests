@@ -1,0 +1,142 @@
+import ./money { Paise, Style }
+import ./reading { Reading }
+import ./writing { as_figure, as_mixture, as_words }
+
+// What's said of each total. One that's wrong has its sums, in paise.
+pub fn checks(letter: Str) -> List<Text> {
+  Reading(letter.replace(" / ", "\n")).schedules
+    .flat_map(schedule => check_totals(schedule.rows))
+    .map(total => match total.check {
+      :adds_up => Text("adds up")
+      :differs(sums) => sums.map(sum => "{sum.paise}").join(" or ")
+      :not_checked(at) => "row {at + 1}"
+    })
+}
+
+test "a total adds up only if it's right to the paisa" {
+  rows = "₹0.10 / ₹0.20 / Less ₹0.05"
+  expect checks("{rows} / Net ₹0.25") == ["adds up"]
+  expect checks("{rows} / Net {each("₹0.24", "₹0.26", "₹0.35", "-₹0.25", "Nil")}") == ["25"]
+}
+
+test "the last total covers every row, and an earlier one may cover those since the one before" {
+  start = "₹1 / ₹2 / Total ₹3 / ₹4 / ₹5"
+  expect checks("{start} / Total ₹9") == ["adds up", "1200"]
+  expect checks("{start} / Total ₹9 / ₹6") == ["adds up", "1200"]
+  expect checks("{start} / Total {each("₹9", "₹12")} / Net ₹12") == List.filled(3, Text("adds up"))
+  expect checks("{start} / Total ₹8 / Net ₹12") == ["adds up", "900 or 1200", "adds up"]
+}
+
+// With no rows since the total before it, it isn't a total of nothing.
+expect checks("₹1 / ₹2 / Total ₹3 / Total Nil / Net ₹3") == ["adds up", "300", "adds up"]
+
+test "a negative total needs a mark, unless all of its rows are subtracted" {
+  marked = each("-₹3", "(₹3)", "₹3 Dr", "₹-3")
+  expect checks("₹1 / Less ₹4 / Net {marked}") == ["adds up"]
+  expect checks("₹1 / Less ₹4 / Net ₹3") == ["-300"]
+  expect checks("Less / ₹1 / ₹2 / Total {marked}") == ["adds up"]
+  expect checks("Less / ₹1 / ₹2 / Total ₹3") == ["adds up"]
+  expect checks("₹1 / Less ₹1 / Net {each("Nil", "₹0", "(₹0)")}") == ["adds up"]
+}
+
+test "a total in brackets isn't the figure for the row above it" {
+  row = each("₹1.5 lakh", "Rupees One Lakh Fifty Thousand Only")
+  expect checks("Less ₹2,00,000 / Cards {row} / Total ({each("", "-")}₹50,000)") == ["adds up"]
+}
+
+test "a total isn't checked if it or a row above it is unclear" {
+  unclear = each("₹5 (six)", "₹5.00 Cr", "USD 5", "5")
+  expect checks("₹1 / Fees {unclear} / Total ₹6") == ["row 2"]
+  expect checks("₹1 / ₹4 / Total {unclear} / Net ₹5") == ["row 3", "row 3"]
+  expect checks("₹1 / ₹4 / Total ₹5 / Fees {unclear}") == ["adds up"]
+}
+
+test "the largest amounts are added up exactly, however many there are" {
+  largest = "₹99,99,99,99,99,99,999.99"
+  expect checks("{"{largest} / ".repeat(200)}Total ₹1") == ["19999999999999999800"]
+  expect checks("{"{largest} / ".repeat(200)}Less / {"{largest} / ".repeat(199)}Net {largest}")
+    == ["adds up"]
+}
+
+table Mark | layout: Str    | subtracts: Bool {
+  plain    | "SUM"          | false
+  dash     | "- SUM"        | false
+  credit   | "SUM credit"   | false
+  remark   | "SUM (note 2)" | false
+  minus    | "-SUM"         | true
+  brackets | "(SUM)"        | true
+  debit    | "SUM Dr."      | true
+}
+
+type Manner = figure | mixture | pair
+type Lakhs = Int where 0 <= it <= 3
+
+// Few values, so that a total is often right.
+data Drawn { lakhs: Lakhs, has_paisa: Bool, mark: Mark, manner: Manner }
+
+type Step = row(Drawn) | less_row(Drawn) | total(Drawn) | less | add | dashes
+
+fn Drawn.value(self) -> Paise {
+  @lakhs * 1_00_000_00 + (if @has_paisa { 1 } else { 0 })
+}
+
+fn Drawn.written(self, style: Style) -> Text {
+  @mark.layout.replace("SUM", match @manner {
+    :figure => as_figure(@value(), style)
+    :mixture => as_mixture(@value(), style)
+    :pair => "{as_figure(@value(), style)} ({as_words(@value(), style)})"
+  })
+}
+
+fn letter_of(steps: [Step], style: Style) -> Text {
+  steps
+    .map(step => match step {
+      :row(drawn) => "Cards {drawn.written(style)}"
+      :less_row(drawn) => "Less: fees {drawn.written(style)}"
+      :total(drawn) => "Total {drawn.written(style)}"
+      :less => Text("Less")
+      :add => Text("Add")
+      :dashes => Text("-----")
+    })
+    .join("\n")
+}
+
+// The ticket's rules, applied to what was drawn and not to what was read.
+fn modelled(steps: [Step]) -> List<Text> {
+  var rows = List<(Paise, Bool)>(), totals = List<(Drawn, Int)>(), is_less = false
+  for step in steps {
+    match step {
+      :total(drawn) if rows.size >= 2 => {
+        totals.push((drawn, rows.size))
+        is_less = false
+      }
+      :row(drawn) | :total(drawn) => rows.push((drawn.value(), is_less or drawn.mark.subtracts))
+      :less_row(drawn) => rows.push((drawn.value(), true))
+      :less => is_less = true
+      :add => is_less = false
+      :dashes => {}
+    }
+  }
+
+  var said = List<Text>()
+  for at, (total, end) in totals {
+    starts: List<Int> = if 0 < at < totals.size - 1 { [totals[at - 1].1, 0] } else { [0] }
+    var sums = List<Int>()
+    for start in starts.filter(start => start < end) {
+      covered = rows[start..end]
+      net = covered.sum(((value, is_off)) => if is_off { -value } else { Int(value) })
+      sum = if covered.all(row => row.1) and not total.mark.subtracts { -net } else { net }
+      if not sums.has(sum) { sums.push(sum) }
+    }
+
+    stated = if total.mark.subtracts { -total.value() } else { Int(total.value()) }
+    said.push(if sums.has(stated) { "adds up" } else { sums.map(sum => "{sum}").join(" or ") })
+  }
+
+  said
+}
+
+test "any schedule is checked as the rules say" (steps: List<Step>, style: Style) {
+  letter = letter_of(steps, style)
+  expect (letter, checks(letter)) == (letter, modelled(steps))
+}
