@@ -15,8 +15,9 @@ li {
 
 .amounts li {
   display: flex;
+  flex-wrap: wrap;
   align-items: center;
-  gap: 0.6rem;
+  gap: 0 0.6rem;
   min-height: 2.25rem;
   padding: 0 0.5rem;
   border-radius: var(--radius);
@@ -39,6 +40,7 @@ li {
 .value {
   flex: 1;
   align-self: stretch;
+  min-height: 2.25rem;
   font-weight: 600;
   font-variant-numeric: tabular-nums;
   text-align: start;
@@ -50,6 +52,25 @@ li {
   align-items: center;
   gap: 0.25rem;
   color: var(--tone);
+}
+
+.check {
+  display: flex;
+  flex-basis: 100%;
+  flex-wrap: wrap;
+  align-items: center;
+  gap: 0 0.3rem;
+  padding-bottom: 0.4rem;
+  color: var(--tone);
+}
+
+.amounts .check {
+  padding-inline-start: 1.1rem;
+}
+
+.line {
+  font-weight: 600;
+  text-align: start;
 }
 
 .asides {

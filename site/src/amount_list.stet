@@ -4,6 +4,8 @@ import ./editor
 import ./entries { Entry }
 import ./highlights { tone_of }
 import ./money { Paise }
+import ./schedules { Row }
+import ./totals { Total }
 import ./writing { as_figure, as_mixture }
 
 pub view Amounts() {
@@ -33,7 +35,49 @@ view Amount(entry: Entry) {
       :doubtful(_) => <span class="verdict">"In doubt"</span>
       :alone(amount) => <AddOtherForm entry={entry} amount={amount}/>
     }
+    if editor.totals.first_where(total => total.is_of(entry)) is some(total) {
+      <TotalCheck total={total}/>
+    }
   </li>
+}
+
+view TotalCheck(total: Total) {
+  match total.check {
+    :adds_up => <span class="check tone-agreed"><Icon name={icons.equal}/>"Adds up"</span>
+    :differs(_) => <span class="check tone-disputed">"Differs from its rows"</span>
+    :not_checked(row) => <span class="check tone-doubtful">
+      <strong>"Not checked"</strong>
+      <span class="muted">"“{row.line.of_text(editor.text)}” {obstacle_in(row)}."</span>
+    </span>
+  }
+}
+
+fn obstacle_in(row: Row) -> Str {
+  match row.worth {
+    :amount(_) | :nil(_) => "has an open question"
+    :foreign => "is in another currency"
+    :bare_digits => "has digits that aren't marked as rupees"
+  }
+}
+
+// A total that's "Nil", foreign or bare digits has no place among the amounts.
+pub view OtherTotals() {
+  live unlisted = editor.totals.filter(total => total.row.worth is not :amount(_))
+
+  if @unlisted.is_empty() { return }
+  <section class="panel">
+    <h2>"Other totals"</h2>
+    <ul class="totals">
+      for i, total in @unlisted key i {
+        <li>
+          <button class="plain line" on.click={editor.go_to(total.row.line.end)}>
+            {total.row.line.of_text(editor.text)}
+          </button>
+          <TotalCheck total={total}/>
+        </li>
+      }
+    </ul>
+  </section>
 }
 
 view AddOtherForm(entry: Entry, amount: Paise) {

@@ -1,5 +1,5 @@
 import test_tabs { css, open_tab }
-import ./helpers { open_with, press_from_end, style_switch }
+import ./helpers { lines, mixed_marks, open_with, press_from_end, style_switch }
 
 with test_tabs
 
@@ -117,4 +117,30 @@ test "an amount between the two lines of a pair is listed, and can be the curren
   expect tab.texts(css(".current .value")) == ["₹20"]
   tab.click(css(".value", text: "₹500"))
   expect tab.texts(css("mark.current")) == ["₹500", "Rupees Five Hundred Only"]
+}
+
+test "a total that's right adds up in either style, and a row that only begins with Total doesn't" {
+  tab = open_with(lines(mixed_marks))
+  for net in ["₹6,23,500", "₹623,500"] {
+    expect tab.texts(css(".check")) == ["Adds up"]
+    expect tab.texts(css("li:has(.check) .value")) == [net]
+    expect tab.texts(css(".summary")) == ["6 amounts, no questions"]
+    tab.click(style_switch)
+  }
+}
+
+test "a total that can't be checked says why, and isn't asked about" {
+  (row, reason) = each(
+    ("Visa USD 6,000", "is in another currency"),
+    ("BOB 500", "has digits that aren't marked as rupees"),
+  )
+  tab = open_with(lines("UPI Rs. 5,00,000 / {row} / IMPS Rs. 2,50,000 / Total Rs. 7,50,000"))
+  expect tab.texts(css(".check")) == ["Not checked “{row}” {reason}."]
+  expect tab.texts(css(".summary")) == ["3 amounts, no questions"]
+}
+
+test "a total that isn't a rupee amount is listed apart" {
+  tab = open_with(lines("A ₹5 / Less ₹5 / Net Nil /  / A $1 / B $2 / Total $3"))
+  expect tab.texts(css(".totals li"))
+    == ["Net Nil Adds up", "Total $3 Not checked “A $1” is in another currency."]
 }

@@ -2,7 +2,7 @@ import widgets/dialog
 import widgets/shortcuts
 import widgets/toasts
 import widgets/tooltips
-import ./amount_list { Amounts, Asides }
+import ./amount_list { Amounts, Asides, OtherTotals }
 import ./drafts { Draft }
 import ./editor
 import ./question_cards { Questions }
@@ -29,6 +29,7 @@ view Page() {
         <Questions/>
         <Ruler/>
         <Amounts/>
+        <OtherTotals/>
         <Asides/>
       </aside>
     </main>

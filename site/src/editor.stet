@@ -36,6 +36,7 @@ var is_dialog_open = false
 
 pub live text = @draft.text
 pub live reading = Reading(@text)
+pub live totals = @reading.totals()
 pub live question_count = @reading.entries.count(entry => entry.value() is none)
 pub live can_undo = @history.can_undo()
 pub live can_redo = @history.can_redo()

@@ -15,3 +15,11 @@ pub fn press_from_end(tab: BrowserTab, distance: Int, keys: [Str]) {
   for _ in 0..distance { tab.press("left") }
   for key in keys { tab.press(key) }
 }
+
+// A slash with a space on each side stands for a new line.
+pub fn lines(letter: Str) -> Text { letter.replace(" / ", "\n") }
+
+pub const mixed_marks = "Total sales - Rs. 5,00,000 / Refunds (Rs. 25,000) / Net banking ₹1.5 lakh"
+  + " / Less: fees -Rs. 1,000 / Wallets Nil / Reversal Rs. 500 Dr / ------"
+  + " / Net in figures: Rs. 6,23,500"
+  + " / Net in words: Rupees Six Lakh Twenty-Three Thousand Five Hundred Only"

@@ -11,6 +11,7 @@ import ./schedules { Schedule, find_schedules }
 import ./spans { Span }
 import ./subjects { Subject }
 import ./tokens { Tokens }
+import ./totals { Total, check_totals }
 
 pub type Reading {
   pub readonly entries: List<Entry>,
@@ -70,6 +71,10 @@ pub fn Reading.new(text: Str) -> Reading {
   entries = pair_up(tokens, numbers)
   schedules = find_schedules(tokens, numbers, entries)
   Reading { entries, asides, counts, maybes, schedules }
+}
+
+pub fn Reading.totals(self) -> List<Total> {
+  @schedules.flat_map(schedule => check_totals(schedule.rows))
 }
 
 // Adds the numbers that aren't rupees to the dates and references.

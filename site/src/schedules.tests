@@ -1,8 +1,9 @@
+import ./helpers { lines }
 import ./reading { Reading }
 
 // Each schedule's rows, in rupees. A total has "=" before it.
 fn rows(letter: Str) -> List<Text> {
-  Reading(letter.replace(" / ", "\n")).schedules.map(schedule => schedule.rows.map(shown).join(" "))
+  Reading(lines(letter)).schedules.map(schedule => schedule.rows.map(shown).join(" "))
 }
 
 fn shown(row: Row) -> Text {
@@ -85,14 +86,14 @@ test "any other line breaks a schedule" {
 expect rows("₹1 / {each("------", "— — —", "|---|---|", "Add", "(b) ADD:")} / ₹2") == ["1 2"]
 
 test "an amount counts once, however many lines it has" {
-  lines = each(
+  fees = each(
     "Fees Rs. 500 / (Rupees Five Hundred Only)",
     "Fees Rupees Five Hundred Only / (Rs. 500)",
     "Fees Rs. 500 (Rupees Five / Hundred Only)",
     "Fees in words: (Rupees Five Hundred Only) / Fees in figures: Rs. 500",
     "Fees Rs. 500 / Net in words: Rupees Five Hundred Only",
   )
-  expect rows("₹1 / ₹2 / {lines} / ₹3") == ["1 2 500 3"]
+  expect rows("₹1 / ₹2 / {fees} / ₹3") == ["1 2 500 3"]
 }
 
 test "each mark subtracts a row, and so do two" {

@@ -1,4 +1,5 @@
 // Checks each total of a schedule against its rows.
+import ./entries { Entry }
 import ./schedules { Row }
 
 // What some rows come to, in paise. It may be negative, or more than any amount.
@@ -8,14 +9,20 @@ pub type Check =
   | adds_up
   // Each sum that the total could be.
   | differs(List<Sum>)
-  // The position of the first row that isn't clearly a number of rupees, which may be the total.
-  | not_checked(Int)
+  // The first row that isn't clearly a number of rupees, which may be the total itself.
+  | not_checked(Row)
 
 // `at` is the total's position among the rows.
-pub data Total { at: Int, check: Check }
+pub data Total { at: Int, row: Row, check: Check }
 
 // Some rows that have been added up, none of which is a total.
 data Run { paise: i128 = 0, has_added: Bool = false, has_subtracted: Bool = false }
+
+pub fn Total.is_wrong(self) -> Bool { @check is :differs(_) }
+
+pub fn Total.is_of(self, entry: Entry) -> Bool {
+  @row.worth is :amount(own) and own.first().span == entry.first().span
+}
 
 pub fn check_totals(rows: [Row]) -> List<Total> {
   last = rows.find_last_where(row => row.is_total) else return []
@@ -25,12 +32,12 @@ pub fn check_totals(rows: [Row]) -> List<Total> {
     if unclear is none and row.value() is none { unclear = at }
     if row.is_total {
       check: Check = if unclear is some(first) {
-        :not_checked(first)
+        :not_checked(rows[first])
       } else {
         compare(row, all, recent, is_last: at == last)
       }
 
-      totals.push(Total { at, check })
+      totals.push(Total { at, row, check })
       recent = Run {}
     } else if unclear is none {
       all = all.with_row(row)

@@ -1,16 +1,16 @@
+import ./helpers { lines }
 import ./money { Paise, Style }
 import ./reading { Reading }
 import ./writing { as_figure, as_mixture, as_words }
 
 // What's said of each total. One that's wrong has its sums, in paise.
-pub fn checks(letter: Str) -> List<Text> {
-  Reading(letter.replace(" / ", "\n")).schedules
-    .flat_map(schedule => check_totals(schedule.rows))
-    .map(total => match total.check {
-      :adds_up => Text("adds up")
-      :differs(sums) => sums.map(sum => "{sum.paise}").join(" or ")
-      :not_checked(at) => "row {at + 1}"
-    })
+fn checks(letter: Str) -> List<Text> {
+  text = lines(letter)
+  Reading(text).totals().map(total => match total.check {
+    :adds_up => Text("adds up")
+    :differs(sums) => sums.map(sum => "{sum.paise}").join(" or ")
+    :not_checked(row) => "row {text[..row.line.end].lines().size}"
+  })
 }
 
 test "a total adds up only if it's right to the paisa" {
