@@ -17,8 +17,9 @@ pub fn tone_of(entry: Entry) -> Tone {
 }
 
 pub fn stretches(letter: Str, reading: Reading) -> List<Stretch> {
+  wrong = reading.totals().filter(total => total.is_wrong())
   amounts = reading.entries.flat_map(entry => {
-    tone = tone_of(entry)
+    tone = if wrong.any(total => total.is_of(entry)) { Tone.disputed } else { tone_of(entry) }
     entry.forms.map(form => Stretch { span: form.span, tone })
   })
 

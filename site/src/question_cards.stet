@@ -3,6 +3,7 @@ import icons { Icon }
 import ./editor
 import ./highlights { Tone, tone_of }
 import ./questions { Choice, Question, question_about }
+import ./total_questions { question_about_total }
 import ./writing { as_figure, as_words }
 
 pub view Questions() {
@@ -12,6 +13,11 @@ pub view Questions() {
       if editor.is_typing_in(entry.span()) { continue }
       question = question_about(entry, editor.text, editor.style) else continue
       <QuestionCard question={question} tone={tone_of(entry)}/>
+    }
+    for total in editor.totals key total.row.line.start {
+      if editor.is_typing_in(total.row.line) { continue }
+      question = question_about_total(total, editor.style) else continue
+      <QuestionCard question={question} tone={:disputed}/>
     }
   </div>
 }
