@@ -100,7 +100,7 @@ pub fn currency_start(tokens: Tokens, end: Int) -> Int {
   at
 }
 
-fn is_part_of_currency(tokens: Tokens, at: Int) -> Bool {
+pub fn is_part_of_currency(tokens: Tokens, at: Int) -> Bool {
   is_other_currency(tokens, at)
     or tokens.is_among(at, name_openings)
     or names_other_rupees(tokens, at)

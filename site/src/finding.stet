@@ -2,7 +2,9 @@
 import ./ambiguities {
   as_range, could_end_in_a_count, could_mean_credit, ends_a_fraction, has_point_for_comma,
 }
+import ./covers { Covers }
 import ./foreign_ranges { ends_a_foreign_range }
+import ./headings { Unit }
 import ./labels { form_label_before, is_within_reach }
 import ./mentions { Mention }
 import ./pairing { is_announced, joining_words }
@@ -28,7 +30,7 @@ pub spec fn are_in_order(numbers: [Found]) -> Bool {
   }
 }
 
-pub fn find_numbers(tokens: Tokens) -> List<Found> {
+pub fn find_numbers(tokens: Tokens, covers: Covers = Map()) -> List<Found> {
   claim every found in result { found.is_shown_in(tokens) }
   claim are_in_order(result)
 
@@ -41,14 +43,14 @@ pub fn find_numbers(tokens: Tokens) -> List<Found> {
       continue
     }
 
-    add(edit numbers, tokens, Found(tokens, wording))
+    add(edit numbers, tokens, Found(tokens, wording, covers.get(at)))
     at = wording.to
   }
 
   numbers
 }
 
-fn Found.new(tokens: Tokens, wording: Wording) -> Found {
+fn Found.new(tokens: Tokens, wording: Wording, unit: Unit?) -> Found {
   proved require wording.is_shown_in(tokens)
   claim result.wording == wording and result.is_shown_in(tokens)
 
@@ -57,7 +59,12 @@ fn Found.new(tokens: Tokens, wording: Wording) -> Found {
     or has_point_for_comma(wording)
     or could_end_in_a_count(tokens, wording)
   if is_unclear { mention.meaning = :unsure(:flaw(:garbled)) }
-  Found { wording, mention, subject: subject_of(tokens, wording, mention) }
+  subject: Subject = match unit {
+    some(heading) => if heading.is_rupees { :rupees } else { :foreign }
+    none => subject_of(tokens, wording, mention)
+  }
+
+  Found { wording, mention, subject }
 }
 
 fn add(edit numbers: List<Found>, tokens: Tokens, take found: Found) {

@@ -1,6 +1,7 @@
 // All that the page understands of a letter. It's worked out afresh from the text after each
 // change.
 import ./asides { Aside, AsideKind, shield }
+import ./covers { find_covers }
 import ./entries { Entry, follow_the_letter }
 import ./finding { Found, are_in_order, find_numbers }
 import ./mentions { Mention }
@@ -62,14 +63,15 @@ pub fn Reading.new(text: Str) -> Reading {
   tokens.drop_colons_after_rupees()
   var asides = shield(edit tokens)
   mark_misspellings(edit tokens)
-  numbers = find_numbers(tokens)
+  covers = find_covers(tokens)
+  numbers = find_numbers(tokens, covers)
   set_aside(edit asides, numbers)
   counts = numbers.filter(found => found.subject == :count).map(found => found.mention)
   maybes = numbers
     .filter(found => found.subject is :labelled_digits | :maybe_rupees | :bare_digits)
     .map(found => found.mention)
   entries = pair_up(tokens, numbers)
-  schedules = find_schedules(tokens, numbers, entries)
+  schedules = find_schedules(tokens, numbers, entries, covers)
   Reading { entries, asides, counts, maybes, schedules }
 }
 

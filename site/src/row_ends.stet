@@ -1,5 +1,6 @@
 // Finds the number that a line ends in, and the marks that subtract it.
-import ./currencies { currency_start }
+import ./currencies { currency_start, is_other_currency }
+import ./entries { Entry }
 import ./finding { Found }
 import ./labels { form_label_before }
 import ./lines { Line }
@@ -9,8 +10,32 @@ import ./tokens { Tokens }
 // `number` is none for "Nil". Its tokens are those from `from` up to `to`.
 pub data RowEnd { from: Int, to: Int, number: Int? }
 
-// `is_listed` says of each number whether it's a form of an amount.
-pub data Numbers { all: [Found], is_listed: List<Bool> }
+// `entry_of` has, for each number, the position of the amount that it's a form of.
+pub data Numbers { all: [Found], entry_of: List<Int?> }
+
+pub type Currency = rupees | other
+
+pub fn Numbers.new(all: [Found], entries: [Entry]) -> Numbers {
+  var by_start = Map<Int, Int>()
+  for at, entry in entries {
+    for form in entry.forms { by_start[form.span.start] = at }
+  }
+
+  Numbers { all, entry_of: all.map(found => by_start.get(found.mention.span.start).map(at => at)) }
+}
+
+pub fn Numbers.entry_at(self, end: RowEnd) -> Int? { @entry_of[try end.number] }
+
+// The number that ends a row, with the other forms that it has on that line.
+pub fn Numbers.forms_on(self, line: Line, end: RowEnd) -> List<Found> {
+  entry = @entry_at(end)
+  var forms = List<Found>()
+  for at in line.numbers.start..line.numbers.end {
+    if at == end.number or entry is not none and @entry_of[at] == entry { forms.push(@all[at]) }
+  }
+
+  forms
+}
 
 pub fn row_end(tokens: Tokens, numbers: Numbers, line: Line) -> RowEnd? {
   // The amount in a remark counts if there's none before it, as in "Fees (about ₹500)".
@@ -72,7 +97,7 @@ fn ending_at(tokens: Tokens, numbers: Numbers, line: Line, to: Int) -> RowEnd? {
 }
 
 fn is_sum(numbers: Numbers, end: RowEnd) -> Bool {
-  end.number is some(at) and (numbers.is_listed[at] or numbers.all[at].subject == :foreign)
+  end.number is some(at) and (numbers.entry_of[at] is not none or numbers.all[at].subject == :foreign)
 }
 
 // Directly after a figure, as in "₹5,000 (₹4,500)" or "USD 600 (₹50,000)", brackets give another
@@ -125,13 +150,24 @@ fn is_minus_before(tokens: Tokens, at: Int) -> Bool {
 
 // `forms` are those that an amount has on one line. The brackets that only tie one form to another
 // don't count.
-pub fn is_bracketed(tokens: Tokens, forms: [Found], is_first_line: Bool, has_more: Bool) -> Bool {
+pub fn is_bracketed(tokens: Tokens, forms: [Found], entry: Entry) -> Bool {
   (first, last) = (forms[0], forms[forms.size - 1])
   is_restating = if first.mention.shape.form == :words {
-    has_more
+    entry.forms.size > forms.size
   } else {
-    not is_first_line and form_label_before(tokens, first.wording.from) is none
+    first.mention.span != entry.first().span
+      and form_label_before(tokens, first.wording.from) is none
   }
 
-  tokens.is_opening(first.wording.from - 1) and tokens.is_closing(last.wording.to) and not is_restating
+  tokens.is_opening(first.wording.from - 1)
+    and tokens.is_closing(last.wording.to)
+    and not is_restating
+}
+
+// The currency that stands outside a negative figure's bracket, as in "Rs. (500)".
+pub fn currency_before(tokens: Tokens, figure: Int) -> Currency? {
+  bracket = figure - 1
+  if not tokens.is_opening(bracket) or tokens.starts_line(bracket) { return none }
+  if is_other_currency(tokens, bracket - 1) { return :other }
+  if tokens.follows_currency(bracket) { :rupees } else { none }
 }

@@ -1,11 +1,13 @@
-// Finds a letter's schedules, which are runs of lines that each end in an amount.
-import ./currencies { is_other_currency }
+// Reads each schedule's rows: what they're worth, their signs, and which of them are totals.
+import ./blocks { Block, blocks_of }
+import ./covers { Covers }
 import ./entries { Entry }
 import ./finding { Found }
-import ./lines { Line, lines_of }
+import ./headings { headings_in }
+import ./lines { Line }
 import ./mentions { Mention, Shape }
 import ./money { Paise }
-import ./row_ends { Numbers, RowEnd, has_minus, is_bracketed, is_debit, row_end }
+import ./row_ends { Numbers, RowEnd, currency_before, has_minus, is_bracketed, is_debit }
 import ./spans { Span }
 import ./tokens { Tokens }
 
@@ -26,34 +28,38 @@ pub fn Row.value(self) -> Paise? {
   }
 }
 
-// A line that ends a row. `entry` is the position of its amount, whose forms on this line are
-// `forms`.
-data RowLine { line: Line, end: RowEnd, entry: Int?, forms: List<Found> }
+pub fn find_schedules(
+  tokens: Tokens,
+  found: [Found],
+  entries: [Entry],
+  covers: Covers,
+) -> List<Schedule> {
+  numbers = Numbers(found, entries)
+  blocks_of(tokens, numbers).map(block => schedule_of(tokens, numbers, entries, covers, block))
+}
 
-pub fn find_schedules(tokens: Tokens, found: [Found], entries: [Entry]) -> List<Schedule> {
-  entry_of = entry_of_each(found, entries)
-  numbers = Numbers { all: found, is_listed: entry_of.map(entry => entry is not none) }
-  var schedules = List<Schedule>(), rows = List<Row>(), is_under_less = false
+fn schedule_of(
+  tokens: Tokens,
+  numbers: Numbers,
+  entries: [Entry],
+  covers: Covers,
+  block: Block,
+) -> Schedule {
+  var rows = List<Row>(), is_under_less = false
 
-  // Where each amount of this schedule is among its rows.
+  // Where each amount is among the rows.
   var counted = Map<Int, Int>()
-  for line in lines_of(tokens, found) {
-    opening = line.opening(tokens)
-    if line.is_divider(tokens) {
+  for each in block.lines {
+    (line, opening) = (each.line, each.line.opening(tokens))
+    end = each.end else {
       if opening != :other { is_under_less = opening == :less }
       continue
     }
 
-    end = row_end(tokens, numbers, line) else {
-      if not rows.is_empty() { schedules.push(Schedule { rows: replace(edit rows, []) }) }
-      counted.clear()
-      is_under_less = false
-      continue
-    }
-
-    own = RowLine(line, end, found, entry_of)
-    is_marked = own.is_marked(tokens, entries)
-    if own.entry is some(entry) {
+    forms = numbers.forms_on(line, end)
+    var is_marked = is_debit(tokens, end, line) or forms.any(form => has_minus(tokens, form))
+    if numbers.entry_at(end) is some(entry) {
+      is_marked = is_marked or is_bracketed(tokens, forms, entries[entry])
       if counted.get(entry) is some(row) {
         if is_marked { rows[row].is_subtracted = true }
         continue
@@ -66,58 +72,38 @@ pub fn find_schedules(tokens: Tokens, found: [Found], entries: [Entry]) -> List<
     if is_total or opening == :add { is_under_less = false }
     rows.push(Row {
       line: tokens.span(line.from, line.to),
-      worth: own.worth(tokens, entries),
+      worth: worth_of(tokens, numbers, entries, covers, line, end),
       is_subtracted: is_marked or opening == :less or is_under_less,
       is_total,
     })
   }
 
-  if not rows.is_empty() { schedules.push(Schedule { rows }) }
-  schedules
+  Schedule { rows }
 }
 
-// For each number, the position of the amount that it's a form of.
-fn entry_of_each(numbers: [Found], entries: [Entry]) -> List<Int?> {
-  var by_start = Map<Int, Int>()
-  for at, entry in entries {
-    for form in entry.forms { by_start[form.span.start] = at }
-  }
-
-  numbers.map(found => by_start.get(found.mention.span.start).map(at => at))
+fn worth_of(
+  tokens: Tokens,
+  numbers: Numbers,
+  entries: [Entry],
+  covers: Covers,
+  line: Line,
+  end: RowEnd,
+) -> Worth {
+  at = end.number else return :nil(nil_at(tokens, end.from, covers))
+  if is_foreign(tokens, line, numbers.all[at]) { return :foreign }
+  if numbers.entry_at(end) is some(entry) { :amount(entries[entry]) } else { :bare_digits }
 }
 
-fn RowLine.new(line: Line, end: RowEnd, numbers: [Found], entry_of: [Int?]) -> RowLine {
-  last = end.number else return RowLine { line, end, entry: none, forms: [] }
-  entry = entry_of[last]
-  var forms = List<Found>()
-  for at in line.numbers.start..line.numbers.end {
-    if at == last or entry is not none and entry_of[at] == entry { forms.push(numbers[at]) }
-  }
-
-  RowLine { line, end, entry, forms }
+// "USD (6,000)" and "6,000 (USD)" are listed as rupees, but mustn't be added in.
+fn is_foreign(tokens: Tokens, line: Line, found: Found) -> Bool {
+  if found.subject == :foreign { return true }
+  not found.mention.shape.names_currency()
+    and (currency_before(tokens, found.wording.from) == :other
+      or headings_in(tokens, line.from, line.to).any(own => not own.unit.is_rupees))
 }
 
-fn RowLine.is_marked(self, tokens: Tokens, entries: [Entry]) -> Bool {
-  if is_debit(tokens, @end, @line) or @forms.any(form => has_minus(tokens, form)) { return true }
-  entry = entries[@entry else return false]
-  is_first_line = entry.first().span == @forms[0].mention.span
-  is_bracketed(tokens, @forms, is_first_line, has_more: entry.forms.size > @forms.size)
-}
-
-fn RowLine.worth(self, tokens: Tokens, entries: [Entry]) -> Worth {
-  first = @forms.first() else return :nil(nil_at(tokens, @end.from))
-
-  // A negative foreign sum may be written "USD (6,000)".
-  from = first.wording.from
-  is_after_currency = tokens.is_opening(from - 1)
-    and from - 1 > @line.from
-    and is_other_currency(tokens, from - 2)
-    and not first.mention.shape.names_currency()
-  if first.subject == :foreign or is_after_currency { return :foreign }
-  if @entry is some(at) { :amount(entries[at]) } else { :bare_digits }
-}
-
-fn nil_at(tokens: Tokens, at: Int) -> Mention {
-  shape = Shape { form: :figures, lead: if tokens.follows_currency(at) { "" } else { "₹" } }
+fn nil_at(tokens: Tokens, at: Int, covers: Covers) -> Mention {
+  is_marked = tokens.follows_currency(at) or covers.get(at) is some(unit) and unit.is_rupees
+  shape = Shape { form: :figures, lead: if is_marked { "" } else { "₹" } }
   Mention { span: tokens.span(at, at + 1), meaning: :sure(0), shape, style: none }
 }

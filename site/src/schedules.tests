@@ -25,6 +25,7 @@ test "a row ends in an amount, a foreign sum, bare digits or Nil" {
     ("Visa USD 6,000", "foreign"),
     ("Visa 2 million US dollars only.", "foreign"),
     ("Visa USD (6,000)", "foreign"),
+    ("Visa 6,000 (USD)", "foreign"),
     ("Visa 6,000 USD (Rs. 5,00,000)", "foreign"),
     ("BOB 500", "digits"),
     ("PNB 750.00", "digits"),

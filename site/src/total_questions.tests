@@ -31,6 +31,8 @@ test "a sum is written in each of the total's forms, in its own manner and style
   expect outcomes("UPI ₹5,00,000 / IMPS ₹2,50,000", before) == [after]
 }
 
+expect outcomes("(Rs.) / A 200 / B 300", "Total {each("Nil", "1,500")}") == ["Total 500"]
+
 test "a negative total keeps its mark, and a sum of the other sign can't be chosen" {
   total = each("Net (₹7)", "Net ₹-7", "Net -₹7", "Net ₹7 Dr")
   expect outcomes("₹1 / Less ₹4", total) == [total.replace("7", "3")]
