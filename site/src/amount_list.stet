@@ -57,6 +57,7 @@ fn obstacle_in(row: Row) -> Str {
     :amount(_) | :nil(_) => "has an open question"
     :foreign => "is in another currency"
     :bare_digits => "has digits that aren't marked as rupees"
+    :column => "is under a scale, where a row has more than one number"
   }
 }
 

@@ -6,10 +6,15 @@ import ./headings { Heading, Unit, headings_in }
 import ./lines { Line }
 import ./pairing { pair_up }
 import ./row_ends { Numbers, currency_before }
+import ./subjects { is_counting }
 import ./tokens { Tokens }
+import ./vocabulary { linking_words }
 
-// The unit of each covered number or "Nil", by the position of its first token.
-pub type Covers = Map<Int, Unit>
+// Under a scale, a second number in a row may be in that scale or not, so the page reads neither.
+pub type Cover = unit(Unit) | column
+
+// What each covered number or "Nil" is, by the position of its first token.
+pub type Covers = Map<Int, Cover>
 
 pub fn find_covers(tokens: Tokens) -> Covers {
   var covers = Covers()
@@ -18,8 +23,10 @@ pub fn find_covers(tokens: Tokens) -> Covers {
   numbers = Numbers(found, pair_up(tokens, found))
   for block in blocks_of(tokens, numbers) {
     heading = heading_of(tokens, block) else continue
-    if heading.unit.scale is not none { continue }
-    for at in covered(tokens, numbers, block, heading.unit) { covers[at] = heading.unit }
+    ends = covered(tokens, numbers, block, heading.unit)
+    others = if heading.unit.scale is none { [] } else { second_numbers(tokens, numbers, block) }
+    cover: Cover = if others.is_empty() { :unit(heading.unit) } else { :column }
+    for at in ends + others { covers[at] = cover }
   }
 
   covers
@@ -46,6 +53,42 @@ fn covered(tokens: Tokens, numbers: Numbers, block: Block, unit: Unit) -> List<I
   }
 
   positions
+}
+
+fn second_numbers(tokens: Tokens, numbers: Numbers, block: Block) -> List<Int> {
+  var positions = List<Int>()
+  for each in block.lines {
+    end = each.end else continue
+    forms = numbers.forms_on(each.line, end).map(form => form.wording.from)
+    for found in numbers.all[each.line.numbers.start..each.line.numbers.end] {
+      wording = found.wording
+      if not is_bare_figure(tokens, found) or wording.from < each.line.label { continue }
+
+      // "120 125" is found as one broken figure.
+      is_two = wording.unit > wording.number + 1
+      if is_two or not forms.has(wording.from) and not is_part_of_label(tokens, found) {
+        positions.push(wording.from)
+      }
+    }
+  }
+
+  positions
+}
+
+// A percentage or a count, or the small number in "Tier 2 cities" or "Tranche 2:".
+fn is_part_of_label(tokens: Tokens, found: Found) -> Bool {
+  (at, next) = (found.wording.from, found.wording.to)
+  if is_counting(tokens, next) or tokens.lower(next) == "per" and tokens.lower(next + 1) == "cent" {
+    return true
+  }
+
+  is_before_noun = tokens.kind(next) == :word
+    and tokens.is_near(next)
+    and not tokens.is_debit_or_credit(next)
+    and not tokens.is_among(next, linking_words)
+    and tokens.lower(next) != "nil"
+  is_name = tokens.lower(next) == ":" and not tokens.is_among(at - 1, linking_words)
+  tokens.is_plain_digits(at) and tokens.lower(at).size <= 2 and (is_before_noun or is_name)
 }
 
 // As in "Fees (Rs.) 500", in a schedule of dollars.

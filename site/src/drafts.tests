@@ -215,3 +215,13 @@ test "no keys, wherever they're pressed, make it panic" (bursts: Bursts) {
     draft.press(Text(draft.text.first_chars(place % 64)), keys)
   }
 }
+
+test "under a scale, each form follows the other at its full value" {
+  row = "(Rs. in lakh)\nUPI"
+  letter = "{row} 570.75 (Rupees Five Crore Seventy Lakh Seventy-Five Thousand Only)"
+  expect after(letter, "57", "2")
+    == "{row} 5,720.75 (Rupees Fifty-Seven Crore Twenty Lakh Seventy-Five Thousand Only)"
+  expect after(letter, ".75", "<<<") == "{row} 570 (Rupees Five Crore Seventy Lakh Only)"
+  expect after(letter, "Thousand", " Ten")
+    == "{row} 570.7501 (Rupees Five Crore Seventy Lakh Seventy-Five Thousand Ten Only)"
+}

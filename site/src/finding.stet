@@ -2,9 +2,8 @@
 import ./ambiguities {
   as_range, could_end_in_a_count, could_mean_credit, ends_a_fraction, has_point_for_comma,
 }
-import ./covers { Covers }
+import ./covers { Cover, Covers }
 import ./foreign_ranges { ends_a_foreign_range }
-import ./headings { Unit }
 import ./labels { form_label_before, is_within_reach }
 import ./mentions { Mention }
 import ./pairing { is_announced, joining_words }
@@ -21,7 +20,7 @@ pub spec fn Found.is_shown_in(self, tokens: Tokens) -> Bool {
     and @mention.span.end == tokens.all[@wording.to - 1].span.end
 }
 
-pub fn Found.could_be_rupees(self) -> Bool { @subject is not :foreign | :rate | :count }
+pub fn Found.could_be_rupees(self) -> Bool { @subject is not :foreign | :rate | :count | :column }
 
 pub spec fn are_in_order(numbers: [Found]) -> Bool {
   every later, found in numbers {
@@ -50,17 +49,19 @@ pub fn find_numbers(tokens: Tokens, covers: Covers = Map()) -> List<Found> {
   numbers
 }
 
-fn Found.new(tokens: Tokens, wording: Wording, unit: Unit?) -> Found {
+fn Found.new(tokens: Tokens, wording: Wording, cover: Cover?) -> Found {
   proved require wording.is_shown_in(tokens)
   claim result.wording == wording and result.is_shown_in(tokens)
 
-  var mention = Mention(tokens, wording)
+  scale = if cover is some(:unit(unit)) { unit.scale } else { none }
+  var mention = Mention(tokens, wording, scale)
   is_unclear = ends_a_fraction(tokens, wording)
-    or has_point_for_comma(wording)
+    or has_point_for_comma(wording) and scale is none
     or could_end_in_a_count(tokens, wording)
   if is_unclear { mention.meaning = :unsure(:flaw(:garbled)) }
-  subject: Subject = match unit {
-    some(heading) => if heading.is_rupees { :rupees } else { :foreign }
+  subject: Subject = match cover {
+    some(:unit(unit)) => if unit.is_rupees { :rupees } else { :foreign }
+    some(:column) => :column
     none => subject_of(tokens, wording, mention)
   }
 

@@ -29,6 +29,8 @@ pub data Shape {
   shows_zero_paise: Bool = false,
   // "Paise Fifty" in place of "Fifty Paise".
   is_paise_first: Bool = false,
+  // What a figure counts in, if its heading says so, as "(Rs. in lakh)" does.
+  scale: Scale? = none,
 }
 
 // Something that only the writer can clear up.
@@ -44,14 +46,14 @@ pub type Meaning = sure(Paise) | unsure(Doubt)
 // `style` is none if the amount shows neither, as with ₹5,000.
 pub data Mention { span: Span, meaning: Meaning, shape: Shape, style: Style? }
 
-pub fn Mention.new(tokens: Tokens, wording: Wording) -> Mention {
-  meaning = meaning_of(tokens, wording)
+pub fn Mention.new(tokens: Tokens, wording: Wording, scale: Scale? = none) -> Mention {
+  meaning = meaning_of(tokens, wording, scale)
   span = tokens.span(wording.from, wording.to)
   Mention {
     span,
     meaning,
-    shape: shape_of(tokens, wording),
-    style: style_of(tokens, wording, meaning),
+    shape: Shape { ..shape_of(tokens, wording), scale },
+    style: style_of(tokens, wording, meaning, scale?.style),
   }
 }
 
@@ -65,15 +67,17 @@ pub fn Mention.value(self) -> Paise? {
 
 pub fn Shape.names_currency(self) -> Bool { not @lead.is_empty() or not @unit.is_empty() }
 
-fn meaning_of(tokens: Tokens, wording: Wording) -> Meaning {
-  value = wording.phrase.value() catch flaw { return :unsure(:flaw(flaw)) }
+fn meaning_of(tokens: Tokens, wording: Wording, scale: Scale?) -> Meaning {
+  var phrase = copy wording.phrase
+  if scale is some(unit) { phrase.rupees.push(:scale(unit)) }
+  value = phrase.value() catch flaw { return :unsure(:flaw(flaw)) }
   is_sound = tokens.all[wording.from..wording.to].all(
     token => token.kind != :numeral or has_sound_commas(token.lower)
   )
   if is_sound { :sure(value) } else { :unsure(:commas(value)) }
 }
 
-fn style_of(tokens: Tokens, wording: Wording, meaning: Meaning) -> Style? {
+fn style_of(tokens: Tokens, wording: Wording, meaning: Meaning, of_heading: Style?) -> Style? {
   scales =
     wording.phrase.rupees.filter_map(term => if term is :scale(scale) { some(scale) } else { none })
   is_large = meaning is :sure(value) and value >= Scale.lakh.paise()
@@ -81,7 +85,8 @@ fn style_of(tokens: Tokens, wording: Wording, meaning: Meaning) -> Style? {
     commas_fit = tokens.all[wording.number..wording.unit].all(
       token => token.kind != :numeral or is_grouped(token.lower, style)
     )
-    words_fit = scales.all(scale => (scale.style else style) == style)
+    words_fit =
+      scales.all(scale => (scale.style else style) == style) and (of_heading else style) == style
 
     // "Five hundred thousand" has no word of the million style, but belongs to it all the same.
     lacks_lakh = style == :indian and is_large and scales == [:thousand]

@@ -106,5 +106,5 @@ table aside_kind(subject: Subject) -> AsideKind? {
   :foreign => :foreign
   :rate    => :rate
   :count   => :count
-  :rupees or :labelled_digits or :maybe_rupees or :bare_digits => none
+  :rupees or :labelled_digits or :maybe_rupees or :bare_digits or :column => none
 }

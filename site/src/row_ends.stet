@@ -88,7 +88,7 @@ fn ending_at(tokens: Tokens, numbers: Numbers, line: Line, to: Int) -> RowEnd? {
     found = numbers.all[at]
     ends_here = found.wording.to == to
       or found.subject == :foreign and currency_start(tokens, to) <= found.wording.to
-    is_digits = found.mention.shape.form == :figures and found.could_be_rupees()
+    is_digits = found.mention.shape.form == :figures and found.subject is not :rate | :count
     end = RowEnd { from: found.wording.from, to, number: at }
     if ends_here and (is_digits or is_sum(numbers, end)) { return end }
   }

@@ -12,7 +12,7 @@ import ./spans { Span }
 import ./tokens { Tokens }
 
 // The Mention of a "Nil" says how a sum would be written in its place.
-pub type Worth = amount(Entry) | nil(Mention) | foreign | bare_digits
+pub type Worth = amount(Entry) | nil(Mention) | foreign | bare_digits | column
 
 // A total that `is_subtracted` has a mark of its own, which makes it negative.
 pub data Row { line: Span, worth: Worth, is_subtracted: Bool, is_total: Bool }
@@ -24,7 +24,7 @@ pub fn Row.value(self) -> Paise? {
   match @worth {
     :amount(entry) => entry.value()
     :nil(_) => 0
-    :foreign | :bare_digits => none
+    :foreign | :bare_digits | :column => none
   }
 }
 
@@ -91,6 +91,7 @@ fn worth_of(
 ) -> Worth {
   at = end.number else return :nil(nil_at(tokens, end.from, covers))
   if is_foreign(tokens, line, numbers.all[at]) { return :foreign }
+  if numbers.all[at].subject == :column { return :column }
   if numbers.entry_at(end) is some(entry) { :amount(entries[entry]) } else { :bare_digits }
 }
 
@@ -103,7 +104,13 @@ fn is_foreign(tokens: Tokens, line: Line, found: Found) -> Bool {
 }
 
 fn nil_at(tokens: Tokens, at: Int, covers: Covers) -> Mention {
-  is_marked = tokens.follows_currency(at) or covers.get(at) is some(unit) and unit.is_rupees
-  shape = Shape { form: :figures, lead: if is_marked { "" } else { "₹" } }
+  shape = if tokens.follows_currency(at) {
+    Shape { form: :figures }
+  } else if covers.get(at) is some(:unit(unit)) and unit.is_rupees {
+    Shape { form: :figures, scale: unit.scale }
+  } else {
+    Shape { form: :figures, lead: "₹" }
+  }
+
   Mention { span: tokens.span(at, at + 1), meaning: :sure(0), shape, style: none }
 }

@@ -10,7 +10,7 @@ fn shown(row: Row) -> Text {
   sign = "{if row.is_total { "=" } else { "" }}{if row.is_subtracted { "-" } else { "" }}"
   match row.worth {
     :foreign => "foreign"
-    :bare_digits => "digits"
+    :bare_digits | :column => "digits"
     else => if row.value() is some(value) { "{sign}{value / 100}" } else { "?" }
   }
 }

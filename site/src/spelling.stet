@@ -27,12 +27,17 @@ pub fn in_short(value: Paise, style: Style) -> Phrase {
   Phrase { rupees: [:digits(count_of(scale, value)), :scale(scale)] }
 }
 
-fn count_of(scale: Scale, value: Paise) -> Numeral {
+// A figure under a heading such as "(Rs. in lakh)". It has two decimals, or more if it needs them.
+pub fn in_scale(value: Paise, scale: Scale) -> Phrase {
+  Phrase { rupees: [:digits(count_of(scale, value, fewest_places: 2))] }
+}
+
+fn count_of(scale: Scale, value: Paise, fewest_places: Places = 0) -> Numeral {
   claim result.whole == value / scale.paise()
   claim result.fraction * scale.paise() == value % scale.paise() * ten_to(result.places)
 
   var fraction = value % scale.paise(), places: Places = scale.places
-  while places > 0 and fraction % 10 == 0 {
+  while places > fewest_places and fraction % 10 == 0 {
     invariant fraction * scale.paise() == value % scale.paise() * ten_to(places)
 
     fraction /= 10

@@ -20,6 +20,8 @@ pub type Subject =
   | foreign
   | rate
   | count
+  // One of several numbers in a row under a scale, or any other in that schedule.
+  | column
 
 const counted_things = word_list("""
   transactions txns payments transfers remittances refunds chargebacks disputes cheques invoices
@@ -85,7 +87,7 @@ fn looks_like_money(tokens: Tokens, wording: Wording, mention: Mention) -> Bool 
     and not is_serial_list(whole)
 }
 
-fn is_counting(tokens: Tokens, after: Int) -> Bool {
+pub fn is_counting(tokens: Tokens, after: Int) -> Bool {
   var at = after
   while tokens.is_among(at, kinds_of_thing) { at += 1 }
 

@@ -33,6 +33,8 @@ test "a sum is written in each of the total's forms, in its own manner and style
 
 expect outcomes("(Rs.) / A 200 / B 300", "Total {each("Nil", "1,500")}") == ["Total 500"]
 
+expect outcomes("(Rs. in lakh) / A 2 / B 3", "Total Nil") == ["Total 5.00"]
+
 test "a negative total keeps its mark, and a sum of the other sign can't be chosen" {
   total = each("Net (₹7)", "Net ₹-7", "Net -₹7", "Net ₹7 Dr")
   expect outcomes("₹1 / Less ₹4", total) == [total.replace("7", "3")]

@@ -1,5 +1,5 @@
 // Writes a value out as text, in a given shape and style.
-import ./mentions { Casing, Form, Shape }
+import ./mentions { Casing, Shape }
 import ./money { Paise, Style, paise_per_rupee }
 import ./numerals { Numeral, digits_read_back }
 import ./phrases { Term }
@@ -13,12 +13,13 @@ import ./vocabulary { is_name_for, name_of }
 data Parts { lead: Text, rupees: Text, unit: Text, joint: Text, paise: Text, tail: Text }
 
 // Whether a plain reader finds exactly this value in the text, with this style's words and commas.
-// Beside its numbers, it has only the currency and the closing that the shape gives.
+// Beside its numbers, it has only the currency and the closing that the shape gives. A figure
+// under a heading is read in that heading's scale.
 pub spec fn says(text: [u8], value: Int, shape: Shape, style: Style) -> Bool {
   opaque
 
   any parts: Parts {
-    are_parts_of(text, parts, shape) and come_to(parts, value, shape.form, style)
+    are_parts_of(text, parts, shape) and come_to(parts, value, shape, style)
   }
 }
 
@@ -38,9 +39,9 @@ spec fn are_parts_of(text: [u8], parts: Parts, shape: Shape) -> Bool {
     and parts.tail == shape.tail
 }
 
-spec fn come_to(parts: Parts, value: Int, form: Form, style: Style) -> Bool {
-  if form != :words {
-    return is_in_digits(words_of(parts.rupees), value, form, style) and parts.paise == ""
+spec fn come_to(parts: Parts, value: Int, shape: Shape, style: Style) -> Bool {
+  if shape.form != :words {
+    return is_in_digits(words_of(parts.rupees), value, shape, style) and parts.paise == ""
   }
 
   has_rupees = if parts.rupees == "" {
@@ -58,9 +59,13 @@ spec fn come_to(parts: Parts, value: Int, form: Form, style: Style) -> Bool {
   has_rupees and has_paise
 }
 
-spec fn is_in_digits(words: [List<u8>], value: Int, form: Form, style: Style) -> Bool {
+spec fn is_in_digits(words: [List<u8>], value: Int, shape: Shape, style: Style) -> Bool {
+  if shape.form == :figures and shape.scale is some(scale) {
+    return words.size == 1 and is_figure_for(words[0], 100 * number_for(scale.name), value, style)
+  }
+
   if words.size == 1 { return is_figure_for(words[0], 100, value, style) }
-  form == :mixture
+  shape.form == :mixture
     and words.size == 2
     and number_for(words[1]) >= 1000
     and is_known_in(number_for(words[1]), style)
@@ -83,7 +88,7 @@ pub fn write(value: Paise, shape: Shape, style: Style) -> Text {
 }
 
 fn parts_of(value: Paise, shape: Shape, style: Style) -> Parts {
-  claim come_to(result, value, shape.form, style)
+  claim come_to(result, value, shape, style)
   claim are_parts_of(
     result.lead + result.rupees + result.unit + result.joint + result.paise + result.tail,
     result,
@@ -126,10 +131,12 @@ fn rupees_of(value: Paise, shape: Shape, style: Style) -> Text {
   claim if shape.form == :words {
     are_words_for(words_of(result), value / 100, style)
   } else {
-    is_in_digits(words_of(result), value, shape.form, style)
+    is_in_digits(words_of(result), value, shape, style)
   }
 
   match shape.form {
+    :figures if shape.scale is some(scale) =>
+      in_digits(spelling.in_scale(value, scale).rupees, style)
     :figures => in_digits(spelling.in_figures(value, shape.shows_zero_paise).rupees, style)
     :mixture => in_digits(spelling.in_short(value, style).rupees, style)
     :words => {
