@@ -33,7 +33,7 @@ pub fn find_covers(tokens: Tokens) -> Covers {
 }
 
 // The last one counts, but an "Amount (Rs.)" doesn't undo the "(Rs. in lakh)" above it.
-fn heading_of(tokens: Tokens, block: Block) -> Heading? {
+pub fn heading_of(tokens: Tokens, block: Block) -> Heading? {
   headings = block.above.flat_map(line => headings_in(tokens, line.from, line.to))
   last = try headings.last()
   headings.last_where(

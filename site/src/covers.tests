@@ -1,5 +1,5 @@
 import test_tabs { css }
-import ./helpers { lines, open_with, style_switch }
+import ./helpers { in_lakh, lines, open_with, style_switch }
 import ./money { Paise }
 import ./reading { Reading }
 
@@ -105,9 +105,6 @@ test "but a label may have a line's number, a percentage, a count, a date or a r
   )
   expect values("(Rs. in lakh) / {label} 1,250.50") == [12_50_50_000_00]
 }
-
-const in_lakh = "(Rs. in lakh) / UPI 1,250.50 / IMPS 320.25"
-  + " / Total 1,570.75 (Rupees Fifteen Crore Seventy Lakh Seventy-Five Thousand Only)"
 
 test "a schedule in lakh is listed, paired, summed and answered at its full value" with test_tabs {
   tab = open_with(lines(in_lakh))

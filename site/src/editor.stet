@@ -7,6 +7,7 @@ import widgets/toasts
 import ./drafts { Draft, Input }
 import ./mentions { Mention }
 import ./money { Paise, Style }
+import ./notices { notices_after_restyling }
 import ./reading { Reading }
 import ./replacements { Replacement, replace_all }
 import ./restyling
@@ -79,13 +80,8 @@ pub fn restyle(style: Style) {
   index = @reading.entries.find_where(entry => @current == entry) else 0
   position = Reading(restyled).entries.get(index)?.first().span.end else 0
   step_to(Version { text: restyled, style, caret: position })
-  if restyling.rewrites(@reading, style).first() is some(left) {
-    toasts.show(
-      "“{left.span.of_text(@text)}” wasn't restyled, since it would then read differently. "
-        + "Put “₹” or “Rupees” before it and its neighbors.",
-      kind: :warning,
-      duration: 12s,
-    )
+  for notice in notices_after_restyling(@text, @reading, style) {
+    toasts.show(notice, kind: :warning, duration: 12s)
   }
 }
 

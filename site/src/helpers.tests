@@ -23,3 +23,6 @@ pub const mixed_marks = "Total sales - Rs. 5,00,000 / Refunds (Rs. 25,000) / Net
   + " / Less: fees -Rs. 1,000 / Wallets Nil / Reversal Rs. 500 Dr / ------"
   + " / Net in figures: Rs. 6,23,500"
   + " / Net in words: Rupees Six Lakh Twenty-Three Thousand Five Hundred Only"
+
+pub const in_lakh = "(Rs. in lakh) / UPI 1,250.50 / IMPS 320.25"
+  + " / Total 1,570.75 (Rupees Fifteen Crore Seventy Lakh Seventy-Five Thousand Only)"

@@ -67,6 +67,10 @@ pub fn Mention.value(self) -> Paise? {
 
 pub fn Shape.names_currency(self) -> Bool { not @lead.is_empty() or not @unit.is_empty() }
 
+pub fn Shape.restyled(self, style: Style) -> Shape {
+  Shape { ..self, scale: @scale.map(scale => scale.restyled(style)) }
+}
+
 fn meaning_of(tokens: Tokens, wording: Wording, scale: Scale?) -> Meaning {
   var phrase = copy wording.phrase
   if scale is some(unit) { phrase.rupees.push(:scale(unit)) }

@@ -27,3 +27,9 @@ pub table Scale | rupees: Int       | places: Int | style: Style? {
 }
 
 pub fn Scale.paise(self) -> Int { @rupees * paise_per_rupee }
+
+// What a heading's scale becomes in a style.
+pub fn Scale.restyled(self, style: Style) -> Scale {
+  if (@style else style) == style { return self }
+  if style == :indian { :lakh } else { :million }
+}

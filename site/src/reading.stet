@@ -8,6 +8,7 @@ import ./mentions { Mention }
 import ./misspellings { mark_misspellings }
 import ./pairing { is_kept, pair_up }
 import ./replacements { Replacement, survives }
+import ./scaled_headings { ScaledHeading }
 import ./schedules { Schedule, find_schedules }
 import ./spans { Span }
 import ./subjects { Subject }
@@ -77,6 +78,10 @@ pub fn Reading.new(text: Str) -> Reading {
 
 pub fn Reading.totals(self) -> List<Total> {
   @schedules.flat_map(schedule => check_totals(schedule.rows))
+}
+
+pub fn Reading.scaled_headings(self) -> List<ScaledHeading> {
+  @schedules.filter_map(schedule => schedule.heading)
 }
 
 // Adds the numbers that aren't rupees to the dates and references.

@@ -4,21 +4,40 @@ import ./mentions { Form, Mention }
 import ./money { Paise, Scale, Style }
 import ./reading { Reading, asides_survive, is_clear_of }
 import ./replacements { Replacement, replace_all, replaced }
+import ./scaled_headings { ScaledHeading }
+import ./schedules { Row }
 import ./spans { Span }
-import ./writing { says, write }
+import ./writing { as_scale_word, says, write }
 
-pub type Piece = words(Text) | value(Paise) | dispute(Paise, Paise)
+pub type Piece =
+  | words(Text)
+  | value(Paise)
+  // A heading's scale, which is in the values below it.
+  | scale
+  | dispute(Paise, Paise)
+  | schedule(List<RowTerms>)
 
-// What a letter says, whatever its style: the value of each clear amount, every other byte, and
-// which pairs disagree.
+// All that a total's check goes by.
+pub data RowTerms { value: Paise?, is_subtracted: Bool, is_total: Bool }
+
+// What a letter says, whatever its style: the value of each clear amount, every other byte, which
+// pairs disagree, and the rows of each schedule.
 pub fn substance(letter: Str) -> List<Piece> {
   reading = Reading(letter)
-  var pieces = List<Piece>(), done = 0
+  var styled = List<(Span, Piece)>()
   for mention in in_order(reading, (_, _) => true) {
-    :sure(value) = mention.meaning else continue
-    pieces.push(:words(letter[done..mention.span.start]))
-    pieces.push(:value(value))
-    done = mention.span.end
+    if mention.meaning is :sure(value) { styled.push((mention.span, :value(value))) }
+  }
+
+  for heading in reading.scaled_headings() {
+    if heading.obstacle is none { styled.push((heading.word.span, :scale)) }
+  }
+
+  var pieces = List<Piece>(), done = 0
+  for (span, piece) in styled.sorted_by(each => each.0.start) {
+    pieces.push(:words(letter[done..span.start]))
+    pieces.push(piece)
+    done = span.end
   }
 
   pieces.push(:words(letter[done..]))
@@ -26,7 +45,13 @@ pub fn substance(letter: Str) -> List<Piece> {
     if entry.verdict() is :disputed(one, other) { pieces.push(:dispute(one, other)) }
   }
 
+  for schedule in reading.schedules { pieces.push(:schedule(schedule.rows.map(terms_of))) }
+
   pieces
+}
+
+fn terms_of(row: Row) -> RowTerms {
+  RowTerms { value: row.value(), is_subtracted: row.is_subtracted, is_total: row.is_total }
 }
 
 // New words can run into their neighbors, as "twenty million and five million" would into the
@@ -43,15 +68,21 @@ pub fn restyle(letter: Str, style: Style) -> Text {
   claim any changes: List<Replacement> { is_restyling(letter, changes, result, style) }
 
   meant = substance(letter)
-  wanted = rewrites(Reading(letter), style)
+  reading = Reading(letter)
+  wanted = rewrites(reading, style)
   whole = rewritten(letter, wanted, style)
   if substance(whole) == meant { return whole }
 
   // Reading a paragraph again is quick, but a label can tie its amount to the paragraph before.
-  by_paragraph = rewritten(letter, harmless(letter, paragraphs(letter), wanted), style)
+  wholes = reading.scaled_headings().map(heading => heading.reach)
+  by_paragraph =
+    rewritten(letter, harmless(letter, paragraphs(letter, wholes), wholes, wanted), style)
   if substance(by_paragraph) == meant { return by_paragraph }
-  careful =
-    rewritten(letter, harmless(letter, [Span { start: 0, end: letter.size }], wanted), style)
+  careful = rewritten(
+    letter,
+    harmless(letter, [Span { start: 0, end: letter.size }], wholes, wanted),
+    style,
+  )
   prove is_restyling(letter, [], letter, style)
   if substance(careful) == meant { careful } else { letter }
 }
@@ -82,22 +113,32 @@ spec fn lists(reading: Reading, mention: Mention) -> Bool {
 spec fn restates(change: Replacement, mention: Mention, style: Style) -> Bool {
   change.span == mention.span
     and mention.meaning is :sure(value)
-    and says(change.text, value, mention.shape, style)
+    and says(change.text, value, mention.shape.restyled(style), style)
 }
 
-fn paragraphs(letter: Str) -> List<Span> {
-  var spans = List<Span>(), start = 0
+// A blank line inside one of `wholes` doesn't end a paragraph.
+fn paragraphs(letter: Str, wholes: [Span]) -> List<Span> {
+  var spans = List<Span>(), start = 0, next = 0
   for paragraph in letter.split_text("\n\n") {
-    spans.push(Span { start, end: start + paragraph.size })
-    start += paragraph.size + "\n\n".size
+    end = next + paragraph.size
+    next = end + "\n\n".size
+    if wholes.any(whole => whole.start < end < whole.end) { continue }
+    spans.push(Span { start, end })
+    start = next
   }
 
   spans
 }
 
 // Keeps the rewrites after which their part still says the same. Few fail, so they're tried in
-// batches, from the end, and a batch that fails is halved.
-fn harmless(letter: Str, parts: [Span], wanted: [Replacement]) -> List<Replacement> {
+// batches, from the end, and a batch that fails is halved. Those in one of `wholes`, which are a
+// heading and its rows, are kept or left together.
+fn harmless(
+  letter: Str,
+  parts: [Span],
+  wholes: [Span],
+  wanted: [Replacement],
+) -> List<Replacement> {
   claim every change in result { wanted.has(change) }
 
   var kept = List<Replacement>()
@@ -107,15 +148,15 @@ fn harmless(letter: Str, parts: [Span], wanted: [Replacement]) -> List<Replaceme
     var untried = wanted.filter(change => part.contains(change.span))
     var size = untried.size
     while not untried.is_empty() {
-      start = max(0, untried.size - size)
+      start = batch_start(untried, max(0, untried.size - size), wholes)
       attempt = replace_all(text, untried[start..].map(change => within(part, change)))
       if substance(attempt) == meant {
         text = attempt
         kept.append(untried[start..].reversed())
         untried.truncate(start)
         size *= 2
-      } else if untried.size - start > 1 {
-        size = (untried.size - start) / 2
+      } else if min(size, untried.size - start) > 1 {
+        size = min(size, untried.size - start) / 2
       } else {
         untried.truncate(start)
       }
@@ -125,14 +166,30 @@ fn harmless(letter: Str, parts: [Span], wanted: [Replacement]) -> List<Replaceme
   kept.reversed()
 }
 
+fn batch_start(changes: [Replacement], at: Int, wholes: [Span]) -> Int {
+  whole = wholes.first_where(span => span.contains(changes[at].span)) else return at
+  changes.partition_point(change => change.span.start < whole.start)
+}
+
 // The same change, counted from the start of its part.
 fn within(part: Span, change: Replacement) -> Replacement {
   span = Span { start: change.span.start - part.start, end: change.span.end - part.start }
   Replacement { ..change, span }
 }
 
-// A replacement for each number that isn't in this style yet.
+// A replacement for each number and heading that isn't in this style yet.
 pub fn rewrites(reading: Reading, style: Style) -> List<Replacement> {
+  words = reading.scaled_headings().filter_map(heading => heading_rewrite(heading, style))
+  (number_rewrites(reading, style) + words).sorted_by(change => change.span.start)
+}
+
+fn heading_rewrite(heading: ScaledHeading, style: Style) -> Replacement? {
+  (word, scale) = (heading.word, heading.word.scale.restyled(style))
+  if heading.obstacle is not none or scale == word.scale { return none }
+  Replacement { span: word.span, text: as_scale_word(scale, word.casing, word.is_plural) }
+}
+
+pub fn number_rewrites(reading: Reading, style: Style) -> List<Replacement> {
   claim every change in result { is_rewrite(change, reading, style) }
 
   // None that shows the other style is missed, but for one amount's short forms in two styles.
@@ -146,7 +203,9 @@ pub fn rewrites(reading: Reading, style: Style) -> List<Replacement> {
     }
   }
 
+  held = reading.scaled_headings().filter(heading => heading.obstacle is not none)
   in_order(reading, (entry, form) => not is_in_both_styles(entry, form))
+    .filter(mention => not held.any(heading => heading.reach.contains(mention.span)))
     .filter_map(mention => rewrite(mention, style))
 }
 
@@ -172,6 +231,9 @@ fn rewrite(mention: Mention, style: Style) -> Replacement? {
   is_bare = mention.shape.form == :figures and not mention.shape.names_currency()
   is_in_style = if mention.style is some(own) {
     own == style
+  } else if mention.shape.scale?.style is not none {
+    // Its commas are of one style, and its heading of the other.
+    false
   } else {
     is_bare or value < Scale.lakh.paise()
   }
@@ -179,7 +241,7 @@ fn rewrite(mention: Mention, style: Style) -> Replacement? {
   if is_in_style {
     none
   } else {
-    Replacement { span: mention.span, text: write(value, mention.shape, style) }
+    Replacement { span: mention.span, text: write(value, mention.shape.restyled(style), style) }
   }
 }
 

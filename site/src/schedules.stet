@@ -8,6 +8,7 @@ import ./lines { Line }
 import ./mentions { Mention, Shape }
 import ./money { Paise }
 import ./row_ends { Numbers, RowEnd, currency_before, has_minus, is_bracketed, is_debit }
+import ./scaled_headings { ScaledHeading, scaled_heading_of }
 import ./spans { Span }
 import ./tokens { Tokens }
 
@@ -17,7 +18,7 @@ pub type Worth = amount(Entry) | nil(Mention) | foreign | bare_digits | column
 // A total that `is_subtracted` has a mark of its own, which makes it negative.
 pub data Row { line: Span, worth: Worth, is_subtracted: Bool, is_total: Bool }
 
-pub data Schedule { rows: List<Row> }
+pub data Schedule { rows: List<Row>, heading: ScaledHeading? }
 
 // This is none if the row isn't clearly a number of rupees.
 pub fn Row.value(self) -> Paise? {
@@ -78,7 +79,7 @@ fn schedule_of(
     })
   }
 
-  Schedule { rows }
+  Schedule { rows, heading: scaled_heading_of(tokens, numbers.all, block) }
 }
 
 fn worth_of(

@@ -1,11 +1,11 @@
 // The line above the letter, which says whether it's ready to go.
 import icons { Icon }
 import ./editor
-import ./restyling { rewrites }
+import ./restyling { number_rewrites }
 import ./sending
 
 pub view StatusLine() {
-  live unstyled = rewrites(editor.reading, editor.style).size
+  live unstyled = number_rewrites(editor.reading, editor.style).size
 
   <div class="status-line" tabindex="-1">
     if editor.question_count > 0 {

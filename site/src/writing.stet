@@ -1,6 +1,6 @@
 // Writes a value out as text, in a given shape and style.
 import ./mentions { Casing, Shape }
-import ./money { Paise, Style, paise_per_rupee }
+import ./money { Paise, Scale, Style, paise_per_rupee }
 import ./numerals { Numeral, digits_read_back }
 import ./phrases { Term }
 import ./plain_reading { are_words_for, folded, is_figure_for, is_known_in, number_for, words_of }
@@ -123,6 +123,10 @@ pub fn as_mixture(value: Paise, style: Style) -> Text {
 
 pub fn as_words(value: Paise, style: Style) -> Text {
   write(value, Shape { form: :words, lead: "Rupees ", tail: " Only", casing: :title }, style)
+}
+
+pub fn as_scale_word(scale: Scale, casing: Casing, is_plural: Bool) -> Text {
+  cased(scale.name, casing) + if not is_plural { "" } else if casing == :upper { "S" } else { "s" }
 }
 
 // In digits, this covers the paise too.

@@ -1,0 +1,112 @@
+import test_tabs { css }
+import ./helpers { in_lakh, lines, open_with, style_switch }
+import ./money { Style }
+import ./notices { notices_after_restyling }
+import ./reading { Reading }
+import ./restyling { restyle }
+
+test "a heading and its numbers go to the other style and back" {
+  (indian, international) = each(
+    ("(₹ in Lakhs) / A 12.50 / B (0.01) / C Nil", "(₹ in Millions) / A 1.25 / B (0.001) / C Nil"),
+    ("(INR LAKH) /  / A 12,50,000.00 Dr", "(INR MILLION) /  / A 125,000.00 Dr"),
+    ("(Rs. lakh) / A 0.0000001 / B Rs. 5,00,000", "(Rs. million) / A 0.00000001 / B Rs. 500,000"),
+    ("(Rs. in thousands) / A 1,25,000.00 / B 1,250", "(Rs. in thousands) / A 125,000.00 / B 1,250"),
+    ("Amount (Rs.) / A 1,25,000 / B 500", "Amount (Rs.) / A 125,000 / B 500"),
+  )
+  expect restyle(lines(indian), :international) == lines(international)
+  expect restyle(lines(international), :indian) == lines(indian)
+}
+
+test "crores go to millions and billions to lakhs, with two decimals or more" {
+  (before, style, after) = each(
+    ("(₹ crore) / A 12 / B 0.00001", Style.international, "(₹ million) / A 120.00 / B 0.0001"),
+    ("(₹ in Cr.) / A 1,250.5", Style.international, "(₹ in Million) / A 12,505.00"),
+    ("(INR bn) / A 12.5", Style.indian, "(INR lakh) / A 1,25,000.00"),
+    ("(₹ crore) / A 12 / B 125,000.5", Style.indian, "(₹ crore) / A 12 / B 1,25,000.50"),
+  )
+  expect restyle(lines(before), style) == lines(after)
+}
+
+// The rows with their own currency could have been meant in lakh.
+test "a heading stays if it's foreign, or covers nothing" (style: Style) {
+  letter = lines(each("(USD million) / A 1,250.50", "(Rs. in lakh) / A Rs. 12.50 / B Nil"))
+  expect restyle(letter, style) == letter
+}
+
+test "a schedule that can't change as a whole stays as written, and the page says why" {
+  (row, reason) = each(
+    ("B 1.00 | 2.00", "a row has more than one number"),
+    ("B 12,50.00", "one of its figures has an open question"),
+    ("B 5.00 Cr", "one of its figures has an open question"),
+    ("Total (in lakh) 5.00", "a scale is named in another place too"),
+    ("B ₹5,00,000 (₹0.005 lakh)", "it would then read differently"),
+  )
+  schedule = lines("(Rs. in lakh) /  / A 5.00 (Rupees Five Lakh Only) / {row}")
+  restyled = restyle("₹2 crore\n\n{schedule}\n\n₹3 crore", :international)
+  expect restyled == "₹20 million\n\n{schedule}\n\n₹30 million"
+  expect notices_after_restyling(restyled, Reading(restyled), :international)
+    == ["The schedule under “(Rs. in lakh)” wasn't restyled, since {reason}."]
+}
+
+test "an amount that has to stay doesn't hold back a schedule" {
+  stays = "Fee 1,01,105{each("\n", "\n\n")}Schedule"
+  expect restyle(lines("{stays} (Rs. in lakh) /  / A 5 / B 6"), :international)
+    == lines("{stays} (Rs. in million) /  / A 0.50 / B 0.60")
+}
+
+// Written by moving the point, and not by the page's own writer.
+fn in_units(paise: Int, scale: Scale) -> Text {
+  digits = paise.zero_pad(scale.places + 1)
+  "{digits[..digits.size - scale.places]}.{digits[digits.size - scale.places..]}"
+}
+
+test "in any scale, the switch keeps each row's worth and whether its total adds up" (
+  values: List<(u32, u8)>,
+  scale: Scale,
+  is_right: Bool,
+  styles: (Style, Style),
+) {
+  worths =
+    ([(u32(1), u8(0)), (2, 0)] + values).map(((count, zeros)) => Int(count) * 10.pow(zeros % 5))
+  total = worths.sum() + (if is_right { 0 } else { 1 })
+  rows = worths.map(worth => "Cards {in_units(worth, scale)}\n").join("")
+  var letter = "(Rs. in {scale.name})\n{rows}Total {in_units(total, scale)}"
+  for style in [styles.0, styles.1] {
+    letter = restyle(letter, style)
+    reading = Reading(letter)
+    expect reading.entries.map(entry => entry.value() else -1) == worths + [total]
+    expect reading.totals().map(each => each.check == :adds_up) == [is_right]
+    expect reading.scaled_headings().map(heading => heading.word.scale.style else style) == [style]
+  }
+}
+
+test "the switch puts a schedule in millions, and switching back restores it" with test_tabs {
+  tab = open_with(lines(in_lakh))
+  tab.click(style_switch)
+  expect tab.value("Letter") == lines(
+    "(Rs. in million) / UPI 125.05 / IMPS 32.025"
+      + " / Total 157.075 (Rupees One Hundred Fifty-Seven Million Seventy-Five Thousand Only)"
+  )
+  expect tab.texts(css(".summary")) == ["3 amounts, no questions"]
+  expect tab.texts(css(".check")) == ["Adds up"] and tab.count(css(".toast")) == 0
+  tab.click(style_switch)
+  expect tab.value("Letter") == lines(in_lakh)
+}
+
+test "a heading isn't counted among the numbers to restyle" with test_tabs {
+  tab = open_with(lines("(Rs. in million) / A 1 / B 2"))
+  tab.click("Put 2 numbers in lakh and crore style")
+  expect tab.value("Letter") == lines("(Rs. in lakh) / A 10.00 / B 20.00")
+}
+
+test "columns under a scale aren't listed, checked or restyled" with test_tabs {
+  letter = lines(
+    "(Rs. in crore) / UPI: 1,200.00 | 1,250.50 / IMPS: 300.00 | 320.25 / Total: 1,500.00 | 1,570.75"
+  )
+  tab = open_with(letter)
+  expect tab.texts(css(".amounts .value")) == []
+  expect tab.texts(css(".check strong")) == ["Not checked"] and not tab.screen().contains("Adds up")
+  tab.click(style_switch)
+  expect tab.value("Letter") == letter
+  expect tab.has_text(css(".toast"), "The schedule under “(Rs. in crore)” wasn't restyled")
+}
