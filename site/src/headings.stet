@@ -24,7 +24,7 @@ pub fn headings_in(tokens: Tokens, from: Int, to: Int) -> List<Heading> {
   headings
 }
 
-fn heading_at(tokens: Tokens, from: Int) -> Heading? {
+pub fn heading_at(tokens: Tokens, from: Int) -> Heading? {
   if not tokens.is_opening(from) { return none }
   var has_rupees = false, has_other = false
   var scale_at: Int? = none

@@ -27,3 +27,17 @@ pub fn notices_after_restyling(letter: Str, reading: Reading, style: Style) -> L
 
   notices
 }
+
+// This goes by the letter as it was, since only a heading that has changed needs a warning.
+pub fn notice_of_strays(before: Str, reading: Reading, style: Style) -> Text? {
+  for heading in reading.scaled_headings() {
+    scale = heading.word.scale
+    stray = heading.stray else continue
+    if heading.obstacle is none and scale.restyled(style) != scale {
+      return "“{stray.of_text(before)}” isn't in the schedule under “{heading.span.of_text(before)}”, "
+        + "so it wasn't converted. Check whether it, or any figure after it, was in {scale.name}."
+    }
+  }
+
+  none
+}

@@ -1,10 +1,12 @@
 // What the switch needs to know about a schedule whose heading has a scale.
 import ./blocks { Block }
 import ./covers { heading_of }
+import ./currencies { is_other_currency }
 import ./finding { Found }
-import ./headings { Heading }
+import ./headings { Heading, heading_at }
 import ./mentions { Casing }
 import ./money { Scale }
+import ./numerals { Numeral }
 import ./spans { Span }
 import ./tokens { Tokens }
 import ./vocabulary { scale_named }
@@ -19,8 +21,15 @@ pub table Obstacle | reason: Str {
 // The "Lakhs" of "(Rs. in Lakhs)".
 pub data ScaleWord { span: Span, scale: Scale, casing: Casing, is_plural: Bool }
 
-// `reach` goes from the start of the heading to the end of the last row.
-pub data ScaledHeading { span: Span, reach: Span, word: ScaleWord, obstacle: Obstacle? }
+pub data ScaledHeading {
+  span: Span,
+  // From the start of the heading to the end of the last row.
+  reach: Span,
+  word: ScaleWord,
+  obstacle: Obstacle?,
+  // A figure outside the schedule that a reader could still take to be under this heading.
+  stray: Span?,
+}
 
 // This is none if no number depends on such a heading.
 pub fn scaled_heading_of(tokens: Tokens, numbers: [Found], block: Block) -> ScaledHeading? {
@@ -41,8 +50,37 @@ pub fn scaled_heading_of(tokens: Tokens, numbers: [Found], block: Block) -> Scal
     none
   }
 
-  span = tokens.span(heading.from, heading.to)
-  ScaledHeading { span, reach: tokens.span(heading.from, last.to), word, obstacle }
+  ScaledHeading {
+    span: tokens.span(heading.from, heading.to),
+    reach: tokens.span(heading.from, last.to),
+    word,
+    obstacle,
+    stray: stray_figure(tokens, heading, block.lines[0].line.from, last.to),
+  }
+}
+
+// A blank line, a subheading or a row that passes for a reference, as "Cheques 320.25" does, cuts a
+// table short. So this looks on past the rows, to the next heading or the second blank line.
+fn stray_figure(tokens: Tokens, heading: Heading, rows_from: Int, rows_to: Int) -> Span? {
+  for at in heading.to..rows_from {
+    if ends_line_bare(tokens, at) { return tokens.span(at, at + 1) }
+  }
+
+  var blanks = 0
+  for at in rows_to..tokens.all.size {
+    if tokens.gap(at) == :paragraph { blanks += 1 }
+    if blanks > 1 or heading_at(tokens, at) is not none { break }
+    if ends_line_bare(tokens, at) { return tokens.span(at, at + 1) }
+  }
+
+  none
+}
+
+fn ends_line_bare(tokens: Tokens, at: Int) -> Bool {
+  end = tokens.after_debit_or_credit(if tokens.is_closing(at + 1) { at + 2 } else { at + 1 })
+  if not tokens.starts_line(end) or tokens.follows_currency(at) { return false }
+  digits = Numeral.read(tokens.as_written(at)) else return false
+  (digits.places > 0 or tokens.kind(at) == :numeral) and not is_other_currency(tokens, at - 1)
 }
 
 // The "5.00" of "5.00 Cr" is in the heading's scale if the answer is "credit".

@@ -1,7 +1,7 @@
 import test_tabs { css }
 import ./helpers { in_lakh, lines, open_with, style_switch }
 import ./money { Style }
-import ./notices { notices_after_restyling }
+import ./notices { notice_of_strays, notices_after_restyling }
 import ./reading { Reading }
 import ./restyling { restyle }
 
@@ -109,4 +109,31 @@ test "columns under a scale aren't listed, checked or restyled" with test_tabs {
   tab.click(style_switch)
   expect tab.value("Letter") == letter
   expect tab.has_text(css(".toast"), "The schedule under “(Rs. in crore)” wasn't restyled")
+}
+
+fn strays(letter: Str, style: Style = :international) -> Text? {
+  notice_of_strays(lines(letter), Reading(lines(letter)), style)
+}
+
+test "a figure that only seems to be under a changed heading is pointed out" {
+  rows = each(
+    "A 5 / Cheques 320.25 / B 6",
+    "Cheques 320.25 / A 5",
+    "A 5 /  / Total 320.25",
+    "A 5 / Payments / B (320.25)",
+    "A 5 / ===== / Net 320.25 Dr",
+  )
+  expect strays("(Rs. in lakh) / {rows}") is some(notice) and notice.starts_with("“320.25”")
+  expect strays("(Rs. in lakh) / {rows}", :indian) is none
+}
+
+test "but not one that's further off, or has its own currency or heading" {
+  rest = each(" / Dear Sir, /  / B 6", " / B Rs. 6", " / B USD 6", " / (Rs.) / B 6", "UTR 4471")
+  expect strays("(Rs. in lakh) / A 5 / {rest}") is none
+}
+
+test "the switch gives that warning" with test_tabs {
+  tab = open_with(lines("(Rs. in lakh) / A 5 / B 6 /  / Total 11"))
+  tab.click(style_switch)
+  expect tab.has_text(css(".toast"), "“11” isn't in the schedule under “(Rs. in lakh)”")
 }
