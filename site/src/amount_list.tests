@@ -5,15 +5,21 @@ with test_tabs
 
 test "the sample's amounts are listed by value, apart from its other numbers" {
   tab = open_tab("/")
-  expect tab.texts(css(".amounts .value"))
-    == ["₹2,50,00,000", "₹1,23,45,678.50", "₹12,50,000", "₹75,00,000"]
+  expect tab.texts(css(".amounts .value")) == [
+    "₹2,50,00,000", "₹1,82,50,000", "₹70,25,000", "₹2,75,000", "₹2,50,00,000", "₹1,23,45,678.50",
+    "₹12,50,000", "₹75,00,000",
+  ]
+  expect tab.texts(css(".check")) == ["Adds up"]
   expect tab.texts(css(".asides li")) == [
     "Reference KPL/SETT/2027/00125", "Date 8 January 2027", "Date 31/12/2026", "Count 3.2 lakh",
     "Reference 50100125000000", "Reference KPLN27008125000", "Date 15.02.2027",
   ]
   tab.click(style_switch)
-  expect tab.texts(css(".amounts .value"))
-    == ["₹25,000,000", "₹12,345,678.50", "₹1,250,000", "₹7,500,000"]
+  expect tab.texts(css(".amounts .value")) == [
+    "₹25,000,000", "₹18,250,000", "₹7,025,000", "₹275,000", "₹25,000,000", "₹12,345,678.50",
+    "₹1,250,000", "₹7,500,000",
+  ]
+  expect tab.texts(css(".check")) == ["Adds up"] and tab.count(css(".toast")) == 0
 }
 
 test "an amount with a question is quoted, and given no value" {

@@ -6,7 +6,8 @@ with test_tabs
 test "the first screen marks the sample's amounts, references and dates" {
   tab = open_tab("/")
   expect tab.count(css("mark.tone-agreed")) == 4
-  expect tab.texts(css("mark.tone-alone")) == ["2.5 crore", "₹75 lakh"]
+  expect tab.texts(css("mark.tone-alone"))
+    == ["2.5 crore", "182.50", "70.25", "2.75", "250.00", "₹75 lakh"]
   expect tab.count(css("mark.tone-aside")) == 7
 }
 

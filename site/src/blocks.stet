@@ -37,6 +37,9 @@ fn Block.has_rows(self) -> Bool { @lines.any(each => each.end is not none) }
 fn is_title(tokens: Tokens, line: Line, end: RowEnd) -> Bool {
   digits = tokens.lower(end.from)
   if end.to != end.from + 1 or not tokens.is_plain_digits(end.from) { return false }
-  if is_year(digits) { return not headings_in(tokens, line.from, line.to).is_empty() }
+  if is_year(digits) {
+    return not headings_in(tokens, line.from, line.to).is_empty()
+  }
+
   digits.size <= 2 and not headings_in(tokens, end.to, line.to).is_empty()
 }

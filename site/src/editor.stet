@@ -38,8 +38,10 @@ var is_dialog_open = false
 pub live text = @draft.text
 pub live reading = Reading(@text)
 pub live totals = @reading.totals()
+
 pub live question_count =
   @reading.entries.count(entry => entry.value() is none) + @totals.count(total => total.is_wrong())
+
 pub live can_undo = @history.can_undo()
 pub live can_redo = @history.can_redo()
 live version = Version { text: @text, style: @style, caret: @caret }

@@ -57,7 +57,7 @@ test "a letter of ten pages is restyled, and its last pair still follows" {
   set_time_limit(120s)
   tab = open_with("{samples.settlement_advice}\n\n".repeat(40) + "five (₹5)")
   tab.click(style_switch)
-  expect tab.texts(css(".summary")) == ["161 amounts, no questions"]
+  expect tab.texts(css(".summary")) == ["321 amounts, no questions"]
   expect not tab.value("Letter").lower_ascii().contains("lakh")
   press_from_end(tab, 1, ["0", "0", "0", "0", "0", "0"])
   expect tab.value("Letter").ends_with("five million (₹5,000,000)")

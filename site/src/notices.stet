@@ -11,8 +11,7 @@ pub fn notices_after_restyling(letter: Str, reading: Reading, style: Style) -> L
     is_left = left.any(change => heading.reach.contains(change.span))
     if heading.obstacle is none and not is_left { continue }
     reason = heading.obstacle?.reason else "it would then read differently"
-    notice =
-      "The schedule under “{heading.span.of_text(letter)}” wasn't restyled, since {reason}."
+    notice = "The schedule under “{heading.span.of_text(letter)}” wasn't restyled, since {reason}."
     if not notices.has(notice) { notices.push(notice) }
   }
 

@@ -45,8 +45,7 @@ pub fn reference_end(tokens: Tokens, at: Int) -> Int? {
 
 // Whether this could be a part of a reference's label, as each word of "A/c No." or "Ref: SETT" is.
 pub fn is_label_word(tokens: Tokens, at: Int) -> Bool {
-  is_capitals =
-    tokens.kind(at) == :word and tokens.as_written(at) == tokens.lower(at).upper_ascii()
+  is_capitals = tokens.kind(at) == :word and tokens.as_written(at) == tokens.lower(at).upper_ascii()
   tokens.is_among(at, firm_labels)
     or tokens.is_among(at, loose_labels)
     or tokens.lower(at) == "a" and tokens.lower(at + 1) == "/"

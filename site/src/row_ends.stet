@@ -97,7 +97,8 @@ fn ending_at(tokens: Tokens, numbers: Numbers, line: Line, to: Int) -> RowEnd? {
 }
 
 fn is_sum(numbers: Numbers, end: RowEnd) -> Bool {
-  end.number is some(at) and (numbers.entry_of[at] is not none or numbers.all[at].subject == :foreign)
+  end.number is some(at)
+    and (numbers.entry_of[at] is not none or numbers.all[at].subject == :foreign)
 }
 
 // Directly after a figure, as in "₹5,000 (₹4,500)" or "USD 600 (₹50,000)", brackets give another
@@ -139,7 +140,8 @@ fn is_minus_before(tokens: Tokens, at: Int) -> Bool {
   if tokens.starts_line(at) { return false }
   if tokens.lower(sign) == "−" { return true }
   if tokens.is_closing(sign) {
-    return tokens.is_opening(sign - 2) and (tokens.is_dash(sign - 1) or tokens.lower(sign - 1) == "−")
+    return tokens.is_opening(sign - 2)
+      and (tokens.is_dash(sign - 1) or tokens.lower(sign - 1) == "−")
   }
 
   is_clear_of_label = not tokens.is_glued(sign)

@@ -11,6 +11,12 @@ pub const settlement_advice = """
 
   In the cycle that closed on 31/12/2026 we cleared 3.2 lakh transactions for your bank, worth 2.5 crore in all.
 
+  By channel (Rs. in lakh)
+  UPI: 182.50
+  IMPS: 70.25
+  Less: refunds: 2.75
+  Total: 250.00
+
   After set-off, we have paid ₹1,23,45,678.50 (Rupees One Crore Twenty-Three Lakh Forty-Five Thousand Six Hundred Seventy-Eight and Fifty Paise Only) to account 50100125000000, under UTR KPLN27008125000.
 
   We are holding Rs. 12,50,000/- (Rupees Twelve Lakh Fifty Thousand Only) against chargebacks until 15.02.2027. Your daily limit stays at ₹75 lakh.
@@ -29,6 +35,11 @@ pub const letter_with_slips = """
   Dear Mr Kulkarni,
 
   Cheque no. 004512, for Rs. 4,75,000/- (Rupees Forty-Seven Lakh Fifty Thousand Only), is enclosed.
+
+  Gross settlement: Rs. 4,90,000
+  Less: chargebacks: Rs. 12,500
+  Less: fees: Rs. 3,400
+  Net payable: Rs. 4,75,000
 
   Your London office has confirmed receiving INR 3,200,000 (Rupees Three Million Two Hundred Thousand Only), which is about USD 38,000. Fees of ₹1,18,00 remain unpaid.
 

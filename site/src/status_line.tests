@@ -7,12 +7,13 @@ test "the letter with slips can be put right, one question at a time" {
   tab = open_tab("/")
   tab.click("More")
   tab.click("Sample: a letter with slips")
-  expect tab.texts(css(".summary")) == ["3 questions to answer"]
+  expect tab.texts(css(".summary")) == ["4 questions to answer"]
+  tab.click(css(".choice", showing: "₹4,74,100"))
   tab.click(css(".choice", showing: "₹2 crore to 3 crore"))
   tab.click(css(".choice", showing: "₹11,800"))
   tab.click(css(".choice", showing: "₹47,50,000"))
   tab.click("Put 2 numbers in lakh and crore style")
-  expect tab.texts(css(".summary")) == ["5 amounts, no questions"]
+  expect tab.texts(css(".summary")) == ["9 amounts, no questions"]
   expect tab.value("Letter")
     .contains("INR 32,00,000 (Rupees Thirty-Two Lakh Only), which is about USD 38,000.")
 }
