@@ -150,3 +150,10 @@ test "a total that isn't a rupee amount is listed apart" {
   expect tab.texts(css(".totals li"))
     == ["Net Nil Adds up", "Total $3 Not checked “A $1” is in another currency."]
 }
+
+test "a row keeps its sign and its scale when it's given its words" {
+  tab = open_with(lines("(Rs. in lakh) / A 9 / B (2) / C 3 Dr / D -1.50 / Total 2.50"))
+  for figure in ["9", "2", "3", "1.50", "2.50"] { tab.click("Add words for {figure}") }
+  expect tab.texts(css(".verdict")) == List.filled(5, Text("Pair agrees"))
+  expect tab.texts(css(".check")) == ["Adds up"]
+}

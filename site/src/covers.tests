@@ -156,3 +156,7 @@ test "under 'Amount (USD)' it isn't listed or restyled" with test_tabs {
     expect tab.value("Letter") == letter
   }
 }
+
+test "digits that look like a year still end a row among others" {
+  expect Reading(lines("A (Rs.) 5,000 / B (Rs.) 2000 / Total (Rs.) 7,000")).totals().size == 1
+}

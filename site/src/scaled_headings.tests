@@ -1,9 +1,12 @@
 import test_tabs { css }
 import ./helpers { in_lakh, lines, open_with, style_switch }
+import ./highlights { stretches }
 import ./money { Style }
 import ./notices { notice_of_strays, notices_after_restyling }
 import ./reading { Reading }
+import ./replacements { replace_all }
 import ./restyling { restyle }
+import ./total_questions { question_about_total }
 
 test "a heading and its numbers go to the other style and back" {
   (indian, international) = each(
@@ -136,4 +139,47 @@ test "the switch gives that warning" with test_tabs {
   tab = open_with(lines("(Rs. in lakh) / A 5 / B 6 /  / Total 11"))
   tab.click(style_switch)
   expect tab.has_text(css(".toast"), "“11” isn't in the schedule under “(Rs. in lakh)”")
+}
+
+const titles: List<Text> = [
+  "", "(Rs.)", "(Rs. in lakh)", "(₹ Cr.)\n", "(INR million)", "(USD million)", "(Rs. thousand)",
+]
+
+const scraps: List<Text> = [
+  "\nA ", "\nA ", "\nTotal ", "\nNet in words: ", "\nNet in figures: ", "\nLess", "\nAdd", "\n---",
+  "\n", "5", "12.50", "1,250", "1,01,105", "0.005", "99999999999", "Rs. ", "USD ", "Nil", " lakh",
+  " million", "five", " Only", " Dr", " Cr", " (", ")", "-", " | ", " ", "%", " Ref ", "1. ",
+  " (Rs. in lakh)", " (Rupees Five Lakh Only)", " 15/01/2027", "é",
+]
+
+type Picks = List<u8> where it.size <= 200
+
+// Each total's sums, which are none if it isn't checked.
+fn outcomes(reading: Reading) -> List<List<i128>?> {
+  reading.totals().map(total => match total.check {
+    :adds_up => some(List<i128>())
+    :differs(sums) => some(sums.map(sum => sum.paise))
+    :not_checked(_) => none
+  })
+}
+
+test "no jumble of rows makes it panic, or lets the switch change a value or a check" (
+  heading: u8,
+  picks: Picks,
+  style: Style,
+) {
+  letter = "{titles[heading % titles.size]}\nA 1,000\nA 2,000"
+    + picks.map(pick => scraps[pick % scraps.size]).join("")
+  before = Reading(letter)
+  restyled = restyle(letter, style)
+  after = Reading(restyled)
+  expect (letter, outcomes(after)) == (letter, outcomes(before))
+  expect after.schedules.map(each => each.rows.map(row => row.value()))
+    == before.schedules.map(each => each.rows.map(row => row.value()))
+  _ = notices_after_restyling(restyled, after, style)
+  _ = stretches(letter, before)
+  for total in before.totals() {
+    question = question_about_total(total, style) else continue
+    for choice in question.choices { _ = Reading(replace_all(letter, choice.changes)) }
+  }
 }
