@@ -17,7 +17,8 @@ pub fn blocks_of(tokens: Tokens, numbers: Numbers) -> List<Block> {
   for line in lines_of(tokens, numbers.all) {
     if line.is_divider(tokens) {
       block.lines.push(BlockLine { line, end: none })
-    } else if row_end(tokens, numbers, line) is some(end) and not is_title(tokens, line, end, block) {
+    } else if row_end(tokens, numbers, line) is some(end)
+        and not is_title(tokens, line, end, block) {
       block.lines.push(BlockLine { line, end })
     } else {
       if block.has_rows() { blocks.push(replace(edit block, Block {})) }

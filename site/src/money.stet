@@ -30,6 +30,8 @@ pub fn Scale.paise(self) -> Int { @rupees * paise_per_rupee }
 
 // What a heading's scale becomes in a style.
 pub fn Scale.restyled(self, style: Style) -> Scale {
+  claim result.style is none or result.style == style
+
   if (@style else style) == style { return self }
   if style == :indian { :lakh } else { :million }
 }

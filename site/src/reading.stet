@@ -29,6 +29,8 @@ pub type Reading {
   claim every entry in @entries { are_forms_clear_of(entry, @asides) }
   claim every count in @counts { is_clear_of(count.span, @asides) }
   claim every maybe in @maybes { is_clear_of(maybe.span, @asides) }
+  // Only those amounts are added up, so none of these ever is.
+  claim every schedule in @schedules { schedule.is_made_of(@entries) }
 
 // Whether rewriting this span would leave every reference, date, foreign sum and rate as written.
 pub spec fn is_clear_of(span: Span, asides: [Aside]) -> Bool {

@@ -7,7 +7,7 @@ import ./replacements { Replacement, replace_all, replaced }
 import ./scaled_headings { ScaledHeading }
 import ./schedules { Row }
 import ./spans { Span }
-import ./writing { as_scale_word, says, write }
+import ./writing { as_scale_word, is_word_for, says, write }
 
 pub type Piece =
   | words(Text)
@@ -64,7 +64,8 @@ pub fn restyle(letter: Str, style: Style) -> Text {
   spec in_full = replace_all(letter, rewrites(Reading(letter), style))
   claim if substance(in_full) == substance(letter) { result == in_full }
 
-  // Only clear amounts and counts change, each to text in which a plain reader finds its value.
+  // Only clear amounts and counts change, each to text in which a plain reader finds its value,
+  // and the scales of their headings.
   claim any changes: List<Replacement> { is_restyling(letter, changes, result, style) }
 
   meant = substance(letter)
@@ -103,7 +104,19 @@ spec fn is_restyling(letter: Str, changes: [Replacement], after: [u8], style: St
 
 spec fn is_rewrite(change: Replacement, reading: Reading, style: Style) -> Bool {
   is_clear_of(change.span, reading.asides)
-    and any mention: Mention { lists(reading, mention) and restates(change, mention, style) }
+    and ((any mention: Mention { lists(reading, mention) and restates(change, mention, style) })
+      or any heading in reading.scaled_headings() { renames(change, heading, style) })
+}
+
+// The new word is for the same scale that the heading's figures are rewritten in.
+spec fn renames(change: Replacement, heading: ScaledHeading, style: Style) -> Bool {
+  change.span == heading.word.span and is_word_for(change.text, heading.word.scale.restyled(style))
+}
+
+spec fn is_held(mention: Mention, reading: Reading) -> Bool {
+  any heading in reading.scaled_headings() {
+    heading.obstacle is not none and heading.reach.contains(mention.span)
+  }
 }
 
 spec fn lists(reading: Reading, mention: Mention) -> Bool {
@@ -143,11 +156,16 @@ fn harmless(
 
   var kept = List<Replacement>()
   for part in reverse parts {
+    invariant every change in kept { wanted.has(change) }
+
     var text = Text(part.of_text(letter))
     meant = substance(text)
     var untried = wanted.filter(change => part.contains(change.span))
     var size = untried.size
     while not untried.is_empty() {
+      invariant every change in kept { wanted.has(change) }
+      invariant every change in untried { wanted.has(change) }
+
       start = batch_start(untried, max(0, untried.size - size), wholes)
       attempt = replace_all(text, untried[start..].map(change => within(part, change)))
       if substance(attempt) == meant {
@@ -167,6 +185,9 @@ fn harmless(
 }
 
 fn batch_start(changes: [Replacement], at: Int, wholes: [Span]) -> Int {
+  proved require 0 <= at < changes.size
+  claim 0 <= result <= changes.size
+
   whole = wholes.first_where(span => span.contains(changes[at].span)) else return at
   changes.partition_point(change => change.span.start < whole.start)
 }
@@ -179,11 +200,18 @@ fn within(part: Span, change: Replacement) -> Replacement {
 
 // A replacement for each number and heading that isn't in this style yet.
 pub fn rewrites(reading: Reading, style: Style) -> List<Replacement> {
-  words = reading.scaled_headings().filter_map(heading => heading_rewrite(heading, style))
+  claim every change in result { is_rewrite(change, reading, style) }
+  claim misses_none(result, reading, style)
+
+  words = reading.scaled_headings()
+    .filter_map(heading => heading_rewrite(heading, style))
+    .filter(change => not reading.asides.any(aside => aside.span.overlaps(change.span)))
   (number_rewrites(reading, style) + words).sorted_by(change => change.span.start)
 }
 
 fn heading_rewrite(heading: ScaledHeading, style: Style) -> Replacement? {
+  claim if result is some(change) { renames(change, heading, style) }
+
   (word, scale) = (heading.word, heading.word.scale.restyled(style))
   if heading.obstacle is not none or scale == word.scale { return none }
   Replacement { span: word.span, text: as_scale_word(scale, word.casing, word.is_plural) }
@@ -191,22 +219,26 @@ fn heading_rewrite(heading: ScaledHeading, style: Style) -> Replacement? {
 
 pub fn number_rewrites(reading: Reading, style: Style) -> List<Replacement> {
   claim every change in result { is_rewrite(change, reading, style) }
-
-  // None that shows the other style is missed, but for one amount's short forms in two styles.
-  claim every count in reading.counts { is_covered(count, result, style) }
-  claim every entry in reading.entries {
-    every form in entry.forms {
-      is_covered(form, result, style) or any other in entry.forms {
-        (form.shape.form, other.shape.form) == (Form.mixture, Form.mixture)
-          and form.style != other.style
-      }
-    }
-  }
+  claim misses_none(result, reading, style)
 
   held = reading.scaled_headings().filter(heading => heading.obstacle is not none)
   in_order(reading, (entry, form) => not is_in_both_styles(entry, form))
     .filter(mention => not held.any(heading => heading.reach.contains(mention.span)))
     .filter_map(mention => rewrite(mention, style))
+}
+
+// No number that shows the other style is missed, but for one amount's short forms in two styles,
+// and those in a schedule that has to stay as written.
+spec fn misses_none(changes: [Replacement], reading: Reading, style: Style) -> Bool {
+  (every count in reading.counts { is_covered(count, changes, style) or is_held(count, reading) })
+    and every entry in reading.entries {
+      every form in entry.forms {
+        is_covered(form, changes, style) or is_held(form, reading) or any other in entry.forms {
+          (form.shape.form, other.shape.form) == (Form.mixture, Form.mixture)
+            and form.style != other.style
+        }
+      }
+    }
 }
 
 spec fn is_covered(mention: Mention, changes: [Replacement], style: Style) -> Bool {

@@ -29,12 +29,20 @@ pub fn Row.value(self) -> Paise? {
   }
 }
 
+pub spec fn Schedule.is_made_of(self, entries: [Entry]) -> Bool {
+  every row in @rows {
+    if row.worth is :amount(entry) { entries.has(entry) }
+  }
+}
+
 pub fn find_schedules(
   tokens: Tokens,
   found: [Found],
   entries: [Entry],
   covers: Covers,
 ) -> List<Schedule> {
+  claim every schedule in result { schedule.is_made_of(entries) }
+
   numbers = Numbers(found, entries)
   blocks_of(tokens, numbers).map(block => schedule_of(tokens, numbers, entries, covers, block))
 }
@@ -46,6 +54,8 @@ fn schedule_of(
   covers: Covers,
   block: Block,
 ) -> Schedule {
+  claim result.is_made_of(entries)
+
   var rows = List<Row>(), is_under_less = false
 
   // Where each amount is among the rows.
@@ -90,6 +100,8 @@ fn worth_of(
   line: Line,
   end: RowEnd,
 ) -> Worth {
+  claim if result is :amount(entry) { entries.has(entry) }
+
   at = end.number else return :nil(nil_at(tokens, end.from, covers))
   if is_foreign(tokens, line, numbers.all[at]) { return :foreign }
   if numbers.all[at].subject == :column { return :column }

@@ -29,6 +29,9 @@ pub fn in_short(value: Paise, style: Style) -> Phrase {
 
 // A figure under a heading such as "(Rs. in lakh)". It has two decimals, or more if it needs them.
 pub fn in_scale(value: Paise, scale: Scale) -> Phrase {
+  claim result.rupees is [:digits(numeral)] and numeral.comes_to(scale.paise(), value)
+  claim result.rupees is [:digits(numeral)] and numeral.places >= 2
+
   Phrase { rupees: [:digits(count_of(scale, value, fewest_places: 2))] }
 }
 

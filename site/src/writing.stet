@@ -125,8 +125,17 @@ pub fn as_words(value: Paise, style: Style) -> Text {
   write(value, Shape { form: :words, lead: "Rupees ", tail: " Only", casing: :title }, style)
 }
 
+pub spec fn is_word_for(text: [u8], scale: Scale) -> Bool {
+  word = folded(text)
+  number_for(word) == scale.rupees
+    or word.last() == 's' and number_for(word[..word.size - 1]) == scale.rupees
+}
+
 pub fn as_scale_word(scale: Scale, casing: Casing, is_plural: Bool) -> Text {
-  cased(scale.name, casing) + if not is_plural { "" } else if casing == :upper { "S" } else { "s" }
+  claim is_word_for(result, scale)
+
+  cased(word_for(:scale(scale)), casing)
+    + if not is_plural { "" } else if casing == :upper { "S" } else { "s" }
 }
 
 // In digits, this covers the paise too.
