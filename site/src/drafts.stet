@@ -1,7 +1,7 @@
 // A letter as it's being typed. While one form of an amount is edited, its other forms follow it.
 import ./entries { Entry }
 import ./mentions { Mention }
-import ./money { Paise, Style }
+import ./money { Paise, Scale, Style }
 import ./numerals { grouped }
 import ./plain_reading { has_commas_of }
 import ./reading { Reading, is_clear_of }
@@ -12,6 +12,8 @@ import ./writing { says, write }
 // Half-typed words can't be read, so the amount has to be remembered from one key to the next.
 type Link {
   edited: Span,
+  // The scale that its heading gave the edited form when the editing began.
+  scale: Scale?,
   partners: List<Partner>,
   // Commas that someone types are theirs, so they're checked and not silently moved.
   has_typed_comma: Bool = false,
@@ -314,10 +316,11 @@ fn Link.new(entry: Entry, at: Int, letter: Str) -> Link {
     }
   })
 
-  Link { edited: edited.span, partners }
+  Link { edited: edited.span, scale: edited.shape.scale, partners }
 }
 
-// This is none if the edited form has been cut in two, or has given way to some other amount.
+// This is none if the edited form has been cut in two, has given way to some other amount, or is a
+// figure that has left its heading's scale.
 fn Draft.edited_mention(self, link: Link, reading: Reading) -> Mention? {
   claim if result is some(found) {
     found.span.overlaps(link.edited) and is_clear_of(found.span, reading.asides)
@@ -333,7 +336,8 @@ fn Draft.edited_mention(self, link: Link, reading: Reading) -> Mention? {
       and not reading.entries.any(entry => entry.forms[1..].has(mention))
   })
 
-  if is_cut or is_displaced { none } else { mention }
+  is_rescaled = mention.shape.form == :figures and mention.shape.scale != link.scale
+  if is_cut or is_displaced or is_rescaled { none } else { mention }
 }
 
 fn numbers_in(reading: Reading, span: Span) -> List<Mention> {

@@ -225,3 +225,11 @@ test "under a scale, each form follows the other at its full value" {
   expect after(letter, "Thousand", " Ten")
     == "{row} 570.7501 (Rupees Five Crore Seventy Lakh Seventy-Five Thousand Ten Only)"
 }
+
+// With a word after it, the figure no longer ends a row, and reads as ₹1,570.
+test "a figure that leaves its heading doesn't pass its bare digits to its words" {
+  letter =
+    "(Rs. in lakh)\nNet in figures: 1,570\nNet in words: Rupees Fifteen Crore Seventy Lakh Only"
+  expect after(letter, "1,570", " approx") == letter.replace("1,570", "1,570 approx")
+  expect after(letter, "figures: ", "₹") == letter.replace("1,570", "₹1,570")
+}
