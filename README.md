@@ -24,6 +24,7 @@ An amount is in one of three forms: a figure, words, or a short form such as "2.
 |-|-|
 | One is in brackets after the other. "Dr", "Dr.", "debit" or "credit" may come between, and stays as written. | `Rs. 500 Dr. (Rupees Five Hundred Only)` |
 | Bracketed words that end in "Only" come after a figure or short form on their line, across one bracketed remark with no sum in it, or up to three words with no number or punctuation. What comes between stays as written. | `Rs. 500 per month (Rupees Five Hundred Only)` |
+| Such words come directly after a negative figure that's alone in brackets. | `Net (Rs. 500) (Rupees Five Hundred Only)` |
 | Only "i.e.", "that is", "viz.", "say", "words" or "figures" comes between. | `Rs. 500, i.e. five hundred` |
 | They're side by side, and the words end in "only". | `Rs. 500/- Rupees Five Hundred Only` |
 | Their labels are on neighboring lines, or on one, and are the same but for "words" and "figures". This goes ahead of any amount above, and such lines are taken in twos from the top. | `Net in words: Rupees Five Hundred Only`, and below it `Net in figures: Rs. 500` |

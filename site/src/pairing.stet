@@ -303,7 +303,12 @@ fn words_after_remark(tokens: Tokens, numbers: [Found], at: Int) -> Int? {
   }
 
   figure = numbers[at]
-  bracket = try bracket_after_remark(tokens, figure.wording.to)
+  bracket = if is_bracketed_negative(tokens, numbers, at) {
+    figure.wording.to + 1
+  } else {
+    try bracket_after_remark(tokens, figure.wording.to)
+  }
+
   next = at + 1 + try numbers[at + 1..].find_where(found => found.wording.from > bracket)
   words = numbers[next]
   is_spelled_out = words.wording.from == bracket + 1
@@ -320,6 +325,16 @@ fn words_after_remark(tokens: Tokens, numbers: [Found], at: Int) -> Int? {
   is_converted = not words.mention.shape.names_currency()
     and any each in figure.wording.to..bracket { is_other_currency(tokens, each) }
   if is_figure and not has_sum and not is_converted { next } else { none }
+}
+
+// As in "Net (₹500) (Rupees … Only)", but not "₹600 (₹500) (Rupees … Only)".
+fn is_bracketed_negative(tokens: Tokens, numbers: [Found], at: Int) -> Bool {
+  (from, to) = (numbers[at].wording.from, numbers[at].wording.to)
+  tokens.is_opening(from - 1)
+    and tokens.is_closing(to)
+    and tokens.is_opening(to + 1)
+    and not tokens.starts_line(to + 1)
+    and (at == 0 or numbers[at - 1].wording.to != from - 1 or tokens.starts_line(from - 1))
 }
 
 fn bond_between(tokens: Tokens, first: Found, second: Found) -> Bond {

@@ -284,6 +284,11 @@ test "nor to a reference, a date, a count, a rate or a foreign sum" {
 expect verdicts("₹5,00,000 {each("in US dollars", "(in USD)")} (Six Thousand Only)")
   == [:alone(5_00_000_00)]
 
+test "a figure that's alone in brackets has its words after it, unless it follows another" {
+  expect verdicts("Net (₹500) (Rupees Six Only)") == [:disputed(500_00, 6_00)]
+  expect verdicts("₹6 (₹500) (Rupees Six Only)") == [:alone(6_00), :alone(500_00), :alone(6_00)]
+}
+
 // The ways of laying out a pair that README.md gives. FIGURE, DIGITS and WORDS stand for its
 // halves, and NAME for a label's other words.
 const layouts: List<Text> = [

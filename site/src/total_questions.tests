@@ -42,6 +42,8 @@ test "a negative total keeps its mark, and a sum of the other sign can't be chos
   expect outcomes("₹4 / Less ₹1", total) == []
 }
 
+expect outcomes("₹1 / Less ₹4", "Net (₹7) (Rupees Seven Only)") == ["Net (₹3) (Rupees Three Only)"]
+
 test "a sum that's too large to write is only described" {
   largest = "₹99,99,99,99,99,99,999.99"
   [total] = Reading(lines("{largest} / ₹0.01 / Total ₹1")).totals() else panic("there's no total")
