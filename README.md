@@ -11,8 +11,9 @@ A letter editor that keeps rupee amounts in words and figures in agreement, in b
 
 - **Write or paste a letter.** It reads `Rs. 12,50,000/-`, `INR 1,250,000.50`, `2.5 crore`, `₹5L`, `Rupees Twelve Lakh and Paise Fifty Only` and the like. The margin lists what was taken for money and what wasn't, and shows the amount at the cursor in both styles.
 - **Type in either half of a green pair, and the other follows.** *Add words* makes a pair, and so do the wordings [below](#what-makes-a-pair).
+- **Write a [schedule](#schedules),** such as gross, less fees, net. The margin says whether its total adds up.
 - **Flip the switch** to restyle the whole letter. Currency signs and capitals stay as you wrote them.
-- **Answer the questions.** It asks about a pair that disagrees, commas that fit neither style, a misspelled number, "₹2 to 3 crore", a "Cr" that may mean credit, and [an amount whose end isn't clear](#where-an-amount-ends). Try *Sample: a letter with slips* in the ⋯ menu.
+- **Answer the questions.** It asks about a pair that disagrees, a total that differs from its rows, commas that fit neither style, a misspelled number, "₹2 to 3 crore", a "Cr" that may mean credit, and [an amount whose end isn't clear](#where-an-amount-ends). Try *Sample: a letter with slips* in the ⋯ menu.
 - **Start afresh** with *New letter* or a sample. Each asks first, unless the letter is blank or an unchanged sample.
 - **Copy, download or print it.** Each warns you if a question is open, and again if another tab has changed the letter meanwhile, though the browser's own Copy and Print don't. The letter is kept in this browser, and Undo covers the page's changes as well as yours. Undo and Redo do nothing while a dialog is open.
 
@@ -85,31 +86,48 @@ A row is subtracted if it begins with "Less", or its amount has a minus sign, st
 - Under a scale, rupees are listed, paired, typed in, answered and summed at their full value. The switch changes the heading and its numbers together: lakh or crore to million, and million or billion to lakh. They get two decimals, or more if the value needs them.
 - If a row under a scale has a second such number, as with several columns, none of that schedule's numbers is listed. The switch leaves the schedule as written, and the page says so.
 
+**Where those rules were silent:**
+- A reference or a date after a row's amount may have its label, as in `Rs. 500, UTR 4471` or `Rs. 500 on 15/01/2027`.
+- A bracketed amount directly after another is a remark, so `Rs. 5,000 (Rs. 4,500)` adds ₹5,000 and `USD 600 (Rs. 50,000)` is foreign. After a label, a colon or a tab, it's the row's amount and is subtracted.
+- A dash is a minus if it touches its amount and not the label, as in `Fees -Rs. 500` and `Fees Rs. -500`. So are "−" and "(-)". The dashes of `Fees - 500`, `Fees:-500` and `Rs. 500/-` aren't.
+- A row that begins with "Add" ends a "Less" too. A total with no rows since the previous one covers every row above it.
+- A total that's "Nil", foreign or bare digits is shown under "Other totals". A sum that's chosen for "Nil" is written in its place.
+- A heading may have words such as "All amounts in", and a scale such as "Cr" or "mn". Lines of dashes, "Less" or "Add" don't count among its two lines. Of two headings the last counts, unless only the other has a scale. The switch leaves "thousand", and a heading that covers no number.
+- A second number is any other figure with no currency or scale, but not a line's number, a count, or the small number in `Tier 2 cities` or `Tranche 2:`.
+- The switch also leaves a scaled schedule, and says why, while one of its figures has a question, or if its scale is named twice, as in `Total (in lakh)`.
+- If a word or a currency that you type takes a figure out of its heading's scale, its words don't follow.
+
 ## Limits
 
-In each of these the page says nothing, though the letter may be wrong.
+In most of these the page says nothing, though the letter may be wrong.
 
-- **A minus sign** is kept, but isn't compared, so `₹-500 (Rupees Five Hundred Only)` agrees.
+- **A total in any other layout isn't checked,** so look for "Adds up". That goes for one that's above its rows, in a sentence, named "Balance" or "Amount payable", or cut off by a blank line, a subheading or a line of "=". A line such as `Cheques 5,000` ends in a reference, and cuts a schedule too. With several columns and no scale, only the last is added up or covered by the heading.
+- **Other ways of subtracting** aren't read: "Deduct", "minus", or a dash after the figure.
+- **Other headings** aren't read: `(in lakh)` with no currency, `Rs. in lakh` with no brackets, `(Rs. '000)`, `(₹ lakh crore)`, or one on the row itself. Their figures are listed as plain rupees, or not at all.
+- **A heading ends with its schedule.** Figures below a break aren't converted when the switch changes it. The page warns of one that comes before the second blank line, but not of any further down.
+- **A minus sign** counts in a schedule, but isn't compared within a pair, so `₹-500 (Rupees Five Hundred Only)` agrees.
 - **A small pair can stop being a pair.** Under ₹1,000, an answer or a key can leave `₹500 (₹500)` or `500 (five hundred)`. Those are right, but a later slip in one isn't noticed.
+- **A small total can stop being an amount.** With no currency or heading, a chosen sum under ₹1,000 is bare digits, and is then "Not checked".
+- **A total that's only in words, after `Total in words:`,** is the other form of the row above it, as with any such label. It's compared with that row and follows it. Give it a line in figures too.
 - **Some money is taken for something else,** so its words aren't compared. `INR500000` and `Invoice: 5,00,000` are references, `₹500.0000` is a rate and `101,105` is a list.
 - **Some other numbers are taken for rupees,** and restyled: `Ref: Sett 1,25,000`, `Pakistan Rs. 5,00,000`, the second sum in `USD 2 million and 3 million`, and the first in `2 million to 3 million USD`.
 - **Only English words and the digits 0 to 9** are read.
 
 ## Its rules
 
-The proofs start from what the page has found in a letter. **Finding it in prose is only tested:** what's an amount, a reference, a date, another currency or a pair, and what an amount that you wrote is worth. The proofs also don't rule out a panic, which ends that one key or click.
+The proofs start from what the page has found in a letter. **Finding it in prose is only tested:** what's an amount, a reference, a date, another currency, a pair, a row or a heading, and what an amount that you wrote is worth. The proofs also don't rule out a panic, which ends that one key or click.
 
 What the page writes is judged by a *plain reading*, in site/src/plain_reading.stet, which has its own list of words and its own arithmetic. So a slip that the page's reader and writer share doesn't pass. It only adds the words up, and would accept "five twenty" for 25.
 
 **Every amount keeps its exact value to the paisa through any restyling.**
-- *Proved:* for every value under a thousand trillion rupees, the figure, short form or words that are written come to exactly that value on a plain reading. The commas are where the chosen style has them, and the other style's words aren't used.
-- *Proved:* restyling changes only clear amounts and counts, each to such a text for the value that was read. Every other byte stays.
-- *Proved:* it rewrites every one of them that was read as being in the other style, except one amount's short forms in two styles, as in "₹2.5 crore (₹25 million)", provided that the letter then passes the check below.
-- *Checked on every call:* the page reads a restyled letter again, and uses it only if it has the same values, the same text around them and the same disagreements. An amount that fails this is left as it was, and the page says so. The check can't notice an amount that was misread to begin with.
+- *Proved:* for every value under a thousand trillion rupees, the figure, short form or words that are written come to exactly that value on a plain reading, in the heading's scale if there is one. The commas are where the chosen style has them, and the other style's words aren't used.
+- *Proved:* restyling changes only clear amounts and counts, each to such a text for the value that was read, and a heading's scale, to a word for the new one. Every other byte stays.
+- *Proved:* it rewrites every one of them that was read as being in the other style, except one amount's short forms in two styles, as in "₹2.5 crore (₹25 million)", and those in a schedule that has to stay as written, provided that the letter then passes the check below.
+- *Checked on every call:* the page reads a restyled letter again, and uses it only if it has the same values, the same text around them, the same disagreements and the same rows. An amount that fails this is left as it was, with the rest of its schedule if that has a scale, and the page says so. The check can't notice an amount that was misread to begin with.
 - *Only tested:* that the other amounts are then still restyled, that the page's own reader gets back what was written, and which text is copied as an amount's currency and closing.
 
 **Reference numbers and dates are never treated as money, and a sum that's marked as another currency is never listed as rupees or restyled.**
-- *Proved:* no amount overlaps a reference, a date or a foreign sum that was found. Restyling and answering leave each of those byte for byte. When you type, the page moves no comma and rewrites no form that overlaps one, as the letter reads at that key.
+- *Proved:* no amount overlaps a reference, a date or a foreign sum that was found. Restyling, and answering a question about an amount, leave each of those byte for byte. When you type, the page moves no comma and rewrites no form that overlaps one, as the letter reads at that key.
 - *Only tested:* finding them, by their labels and shapes, and with every current code on either side of a number. A reference that's written just like money, such as `1,25,000`, is recognized only if a label such as "Ref" or "No." comes before it, with at most a code's capitals or one bracketed word between, as in `Ref: SETT 1,25,000`. A closing `/-` makes it money unless such a label comes directly before it.
 
 **No rupee amount is lost or listed twice.**
@@ -121,6 +139,17 @@ What the page writes is judged by a *plain reading*, in site/src/plain_reading.s
 - *Proved:* an answer changes nothing outside that amount's forms. If it shows a value, each form either clearly has that value and is left alone, or is rewritten to say it on a plain reading.
 - *Only tested:* a phone's paste that's reported as typing, which figures before "Cr" are asked about, the wording of the answers about "Cr" and ranges, and that the answered pair is then listed as agreeing.
 
+**A total says "Adds up" only when its rows come to it exactly, to the paisa. Any other is asked about or says "Not checked".**
+- *Proved:* every row that was taken for a total gets one of those three. It adds up exactly when it and every row above it clearly have a value, and it equals a sum that the rules allow. It's "Not checked" exactly when one of them has no clear value.
+- *Proved:* any other has a question, for which each allowed sum is worked out, and no other. Each sum that has the total's sign, and is under a thousand trillion rupees, can be chosen. That rewrites each of the total's forms to say the sum on a plain reading, and nothing else.
+- *Only tested,* by example and against a plain model: which lines are rows and totals, and which are subtracted. So are the question's wording, that an answered total then adds up, and that typing in a row leaves the total.
+
+**References, dates and foreign sums are never added in.**
+- *Proved:* all that's ever added is a "Nil" or a listed amount, and no listed amount overlaps a reference, a date or a foreign sum that was found.
+
+**The switch never changes what a row is worth, or whether a total adds up.**
+- *Checked on every call:* the restyled letter has the same rows, with the same values and signs, and the same ones are totals. This is also what keeps a heading and its numbers together.
+
 **As one form of an amount is typed, the others follow.** A pair that disagrees doesn't follow. Nor does one that you've just filled in or mended by typing, until you type somewhere else in it.
 - *Proved:* following starts only with a key inside a pair that agrees. Apart from the key itself, only the commas of one number and the amount's other forms change. Each of those is rewritten to say the edited form's new value on a plain reading. While the edited form can't be read, or once it's deleted, they go back to what they were. One that has itself become a reference, a date or another currency stays as it is.
 - *Only tested,* and not with a phone's keyboard: that following does start, that it doesn't when a pair agrees only in passing, when it ends, which number in the edited form is followed, and where the caret goes.
@@ -129,7 +158,7 @@ For all of these, handing the letter between the rules and the screen, drawing i
 
 ## Where the brief was silent
 
-- "2.5 crore" or "12,50,000" with no currency is rupees, unless another currency or a counted thing is beside it. Digits with no commas need a currency, or their words beside them.
+- "2.5 crore" or "12,50,000" with no currency is rupees, unless another currency or a counted thing is beside it. Digits with no commas need a currency, a heading, or their words beside them.
 - A count such as "3 lakh transactions" isn't money, but the switch restyles it for the reader's sake. It leaves other currencies alone, and also "₹2.5 crore (₹25 million)", which serves both readers.
 - Switching back restores the value, but not always the wording: "two and a half crore" returns as "two crore fifty lakh", and words that are rewritten lose their "Paise Nil". Undo restores the wording.
 - Under a thousand rupees, a short form is written as a figure. With four decimals, such a figure is a rate.
@@ -144,7 +173,8 @@ It's all in site/src, and only the last row has vars or views.
 |-|-|
 | Values and their spelling | money, numerals, phrases, spelling, spelling_proofs, vocabulary, writing, plain_reading |
 | Reading a letter, in order | tokens, labels, asides (dates, references), misspellings, finding (runs, wordings, mentions, subjects, currencies, foreign_ranges, ambiguities), remarks, twin_labels, pairing, entries, reading |
-| Changing a letter | spans, replacements, restyling, drafts, questions |
+| Its schedules | lines, row_ends, blocks, headings, covers, scaled_headings, schedules, totals |
+| Changing a letter | spans, replacements, restyling, notices, drafts, questions, total_questions |
 | What's drawn | highlights, places, samples |
 | The page | editor, sending, app, toolbar, status_line, sheet, question_cards, ruler, amount_list |
 
