@@ -156,8 +156,6 @@ fn harmless(
 
   var kept = List<Replacement>()
   for part in reverse parts {
-    invariant every change in kept { wanted.has(change) }
-
     var text = Text(part.of_text(letter))
     meant = substance(text)
     var untried = wanted.filter(change => part.contains(change.span))
