@@ -108,9 +108,13 @@ spec fn is_rewrite(change: Replacement, reading: Reading, style: Style) -> Bool 
       or any heading in reading.scaled_headings() { renames(change, heading, style) })
 }
 
-// The new word is for the same scale that the heading's figures are rewritten in.
+// The new word is for the same scale that the heading's figures are rewritten in, and no number
+// that could be under it is left in the old one.
 spec fn renames(change: Replacement, heading: ScaledHeading, style: Style) -> Bool {
-  change.span == heading.word.span and is_word_for(change.text, heading.word.scale.restyled(style))
+  change.span == heading.word.span
+    and is_word_for(change.text, heading.word.scale.restyled(style))
+    and heading.stray is none
+    and heading.obstacle is none
 }
 
 spec fn is_held(mention: Mention, reading: Reading) -> Bool {

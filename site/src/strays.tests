@@ -1,5 +1,10 @@
 import test_tabs { css }
 import ./helpers { in_lakh, lines, open_with, style_switch }
+import ./money { Scale, Style }
+import ./notices { notices_after_restyling }
+import ./numerals { Numeral }
+import ./reading { Reading }
+import ./restyling { restyle }
 
 test "a total below a blank line or a rule changes with its heading" with test_tabs {
   gap = each("", "======", "______")
@@ -52,4 +57,89 @@ test "numbers that don't matter don't hold it back" with test_tabs {
   expect tab.value("Letter")
     == lines("(Rs. in million) / UPI 12.50 / IMPS 3.20 / Total 15.70 /  / {restyled else rest}")
   expect tab.count(css(".toast")) == 0
+}
+
+table Label | text: Str     | is_for_references: Bool {
+  channel   | "UPI"         | false
+  deduction | "Less: fees:" | false
+  total     | "Total"       | false
+  net       | "Net payable" | false
+  cheques   | "Cheques"     | true
+  vouchers  | "Vouchers"    | true
+}
+
+table Mark | layout: Str {
+  plain    | "SUM"
+  brackets | "(SUM)"
+  minus    | "-SUM"
+  debit    | "SUM Dr."
+  cell     | "SUM |"
+  currency | "Rs. SUM"
+}
+
+table Gap    | text: Str {
+  blank      | ""
+  dashes     | "-----"
+  equals     | "====="
+  stars      | "* * *"
+  subheading | "Deductions"
+  no_figure  | "Wallets NA"
+  reference  | "Cheque No. 500123"
+  date       | "As on 15/01/2027"
+}
+
+type Digits = Int where 1 <= it <= 99_999
+data Figure { label: Label, digits: Digits, has_decimals: Bool, mark: Mark }
+type Step = figure(Figure) | gap(Gap)
+type Steps = List<Step> where it.size <= 12
+
+// Plain digits after a reference's label can't be told from a reference.
+fn Figure.line(self, style: Style) -> Text {
+  numeral = if @has_decimals or @label.is_for_references {
+    Numeral { whole: @digits, fraction: 25, places: 2 }.written(style).utf8_lossy()
+  } else {
+    "{@digits}"
+  }
+
+  "{@label.text} {@mark.layout.replace("SUM", numeral)}"
+}
+
+// In paise, as someone who takes every line to be under the first would read them.
+fn worths(letter: Str) -> List<i128> {
+  all = letter.lines()
+  scale = Scale.all.first_where(each => all[0].contains(each.name)) else panic("there's no scale")
+  all.filter(line => Label.all.any(label => line.starts_with(label.text))).map(line => {
+    from = line.bytes.find_where(byte => byte.is_digit()) else panic("there's no figure")
+    to = line.bytes.find_last_where(byte => byte.is_digit()) else from
+    (whole, part) = line[from..to + 1].cut('.')
+    digits = (whole.replace(",", "") + (part else "")).to_int() else panic("it isn't a number")
+    i128(digits) * scale.paise() / 10.pow(part?.size else 0)
+  })
+}
+
+test "however a table is broken up, the switch changes all of it, or none and says so" (
+  first: Figure,
+  steps: Steps,
+  scale: Scale,
+) {
+  (from, to) = if scale.style == :indian {
+    (Style.indian, Style.international)
+  } else {
+    (Style.international, Style.indian)
+  }
+
+  below = steps.map(step => match step {
+    :figure(figure) => figure.line(from)
+    :gap(gap) => Text(gap.text)
+  })
+
+  top = Figure { ..first, label: :channel }.line(from)
+  letter = "(Rs. in {scale.name})\n{top}\n{below.join("\n")}"
+  restyled = restyle(letter, to)
+  expect (letter, worths(restyled)) == (letter, worths(letter))
+
+  // A heading in thousands suits both styles.
+  is_left = scale != :thousand and restyled.lines()[0] == letter.lines()[0]
+  notices = notices_after_restyling(restyled, Reading(restyled), to)
+  expect (letter, notices.any(notice => notice.starts_with("The schedule"))) == (letter, is_left)
 }
