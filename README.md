@@ -86,6 +86,14 @@ A row is subtracted if it begins with "Less", or its amount has a minus sign, st
 - Under a scale, rupees are listed, paired, typed in, answered and summed at their full value. The switch changes the heading and its numbers together: lakh or crore to million, and million or billion to lakh. They get two decimals, or more if the value needs them.
 - If a row under a scale has a second such number, as with several columns, none of that schedule's numbers is listed. The switch leaves the schedule as written, and the page says so.
 
+**When the switch leaves a heading.** A letter can't always settle where a table ends. So before it changes a scale, the switch looks from that heading down to the next schedule with its own heading, or the letter's end, for a number that wouldn't be converted. These matter:
+
+- A number with no currency or scale that has commas or decimals, or has five digits or fewer and ends its line, punctuation aside. Dates, percentages and counts don't matter.
+- A reference that has commas or decimals and ends its line, as in `Vouchers 32.00`.
+- A row's own amount, if it's a figure with a currency but no scale, as in `Total Rs. 157.00`.
+
+If any number matters, the switch leaves that heading and its schedule as written, and the page says so, quoting the first. The rest of the letter is restyled. To have it changed, make that number a row of the schedule, give it its own scale, or put it in a schedule with its own heading.
+
 **Where those rules were silent:**
 - A reference or a date after a row's amount may have its label, as in `Rs. 500, UTR 4471` or `Rs. 500 on 15/01/2027`.
 - A bracketed amount directly after another is a remark, so `Rs. 5,000 (Rs. 4,500)` adds ₹5,000 and `USD 600 (Rs. 50,000)` is foreign. After a label, a colon or a tab, it's the row's amount and is subtracted.
@@ -95,6 +103,8 @@ A row is subtracted if it begins with "Less", or its amount has a minus sign, st
 - A heading may have words such as "All amounts in", and a scale such as "Cr" or "mn". Lines of dashes, "Less" or "Add" don't count among its two lines. Of two headings the last counts, unless only the other has a scale. The switch leaves "thousand", and a heading that covers no number.
 - A second number is any other figure with no currency or scale, but not a line's number, a count, or the small number in `Tier 2 cities` or `Tranche 2:`.
 - The switch also leaves a scaled schedule, and says why, while one of its figures has a question, or if its scale is named twice, as in `Total (in lakh)`.
+- Any line that ends in a figure is a row, so `We hold Rs. 5,000.` or `Visa USD 600` below a scaled heading holds it back, however far down. So does a line's number such as `1.1`, and a figure whose "Cr" is still in question. A number before "Dr", "debit" or "credit" still ends its line.
+- No number holds back a schedule whose heading the switch wouldn't change: one that's foreign, in thousands, or in the chosen style already.
 - If a word or a currency that you type takes a figure out of its heading's scale, its words don't follow.
 
 ## Limits
@@ -104,7 +114,7 @@ In most of these the page says nothing, though the letter may be wrong.
 - **A total in any other layout isn't checked,** so look for "Adds up". That goes for one that's above its rows, in a sentence, named "Balance" or "Amount payable", or cut off by a blank line, a subheading or a line of "=". A line such as `Cheques 5,000` ends in a reference, and cuts a schedule too. With several columns and no scale, only the last is added up or covered by the heading.
 - **Other ways of subtracting** aren't read: "Deduct", "minus", or a dash after the figure.
 - **Other headings** aren't read: `(in lakh)` with no currency, `Rs. in lakh` with no brackets, `(Rs. '000)`, `(₹ lakh crore)`, or one on the row itself. Their figures are listed as plain rupees, or not at all.
-- **A heading ends with its schedule.** Figures below a break aren't converted when the switch changes it. The page warns of one that comes before the second blank line, but not of any further down.
+- **A heading ends with its schedule,** so figures below a break are listed as plain rupees, or not at all. The switch misses one that [doesn't matter](#schedules), and changes the heading above it. That's plain digits that are six or more, as in `IMPS 123456`, have a remark or a date after them, as in `IMPS 320 (net)`, or pass for a reference or a date, as in `Vouchers 32` and `May 12`. It's also a reference that doesn't end its line.
 - **A minus sign** counts in a schedule, but isn't compared within a pair, so `₹-500 (Rupees Five Hundred Only)` agrees.
 - **A small pair can stop being a pair.** Under ₹1,000, an answer or a key can leave `₹500 (₹500)` or `500 (five hundred)`. Those are right, but a later slip in one isn't noticed.
 - **A small total can stop being an amount.** With no currency or heading, a chosen sum under ₹1,000 is bare digits, and is then "Not checked".

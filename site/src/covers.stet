@@ -77,11 +77,8 @@ fn second_numbers(tokens: Tokens, numbers: Numbers, block: Block) -> List<Int> {
 
 // A percentage or a count, or the small number in "Tier 2 cities" or "Tranche 2:".
 fn is_part_of_label(tokens: Tokens, found: Found) -> Bool {
+  if is_count_or_percentage(tokens, found) { return true }
   (at, next) = (found.wording.from, found.wording.to)
-  if is_counting(tokens, next) or tokens.lower(next) == "per" and tokens.lower(next + 1) == "cent" {
-    return true
-  }
-
   is_before_noun = tokens.kind(next) == :word
     and tokens.is_near(next)
     and not tokens.is_debit_or_credit(next)
@@ -89,6 +86,11 @@ fn is_part_of_label(tokens: Tokens, found: Found) -> Bool {
     and tokens.lower(next) != "nil"
   is_name = tokens.lower(next) == ":" and not tokens.is_among(at - 1, linking_words)
   tokens.is_plain_digits(at) and tokens.lower(at).size <= 2 and (is_before_noun or is_name)
+}
+
+pub fn is_count_or_percentage(tokens: Tokens, found: Found) -> Bool {
+  next = found.wording.to
+  is_counting(tokens, next) or tokens.lower(next) == "per" and tokens.lower(next + 1) == "cent"
 }
 
 // As in "Fees (Rs.) 500", in a schedule of dollars.
@@ -100,7 +102,12 @@ fn has_other_unit(tokens: Tokens, line: Line, unit: Unit) -> Bool {
 fn is_bare_figure(tokens: Tokens, found: Found) -> Bool {
   found.mention.shape.form == :figures
     and found.could_be_rupees()
-    and not found.mention.shape.names_currency()
-    and found.wording.phrase.paise.is_empty()
-    and currency_before(tokens, found.wording.from) is none
+    and not has_currency(tokens, found)
+}
+
+pub fn has_currency(tokens: Tokens, found: Found) -> Bool {
+  found.subject == :foreign
+    or found.mention.shape.names_currency()
+    or not found.wording.phrase.paise.is_empty()
+    or currency_before(tokens, found.wording.from) is not none
 }

@@ -7,7 +7,7 @@ import widgets/toasts
 import ./drafts { Draft, Input }
 import ./mentions { Mention }
 import ./money { Paise, Style }
-import ./notices { notice_of_strays, notices_after_restyling }
+import ./notices { notices_after_restyling }
 import ./reading { Reading }
 import ./replacements { Replacement, replace_all }
 import ./restyling
@@ -77,16 +77,15 @@ pub fn follow() {
 
 pub fn restyle(style: Style) {
   restyled = restyling.restyle(@text, style)
-  if notice_of_strays(@text, @reading, style) is some(notice) { warn(notice) }
 
   // The same amount stays the current one.
   index = @reading.entries.find_where(entry => @current == entry) else 0
   position = Reading(restyled).entries.get(index)?.first().span.end else 0
   step_to(Version { text: restyled, style, caret: position })
-  for notice in notices_after_restyling(@text, @reading, style) { warn(notice) }
+  for notice in notices_after_restyling(@text, @reading, style) {
+    toasts.show(notice, kind: :warning, duration: 12s)
+  }
 }
-
-fn warn(notice: Str) { toasts.show(notice, kind: :warning, duration: 12s) }
 
 pub action open(text: Text) {
   skip if running

@@ -55,7 +55,7 @@ test "typing goes on when the browser can't save" {
 
 test "a letter of ten pages is restyled, and its last pair still follows" {
   set_time_limit(120s)
-  tab = open_with("{samples.settlement_advice}\n\n".repeat(40) + "five (₹5)")
+  tab = open_with("{samples.settlement_advice}\n\n".repeat(40) + "Fee (Rs.)\nfive (₹5)")
   tab.click(style_switch)
   expect tab.texts(css(".summary")) == ["321 amounts, no questions"]
   expect not tab.value("Letter").lower_ascii().contains("lakh")

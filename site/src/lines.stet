@@ -57,6 +57,18 @@ pub fn Line.is_divider(self, tokens: Tokens) -> Bool {
 
 fn is_stroke(mark: Str) -> Bool { mark is "-" | "‑" | "–" | "—" | "―" | "−" | "─" }
 
+// Whether the line has only punctuation left at this token, or a "Dr" or the like.
+pub fn ends_line(tokens: Tokens, from: Int) -> Bool {
+  var at = from
+  while not tokens.starts_line(at) {
+    is_punctuation = tokens.kind(at) == :symbol and tokens.lower(at) != "%"
+    if not is_punctuation and not tokens.is_debit_or_credit(at) { return false }
+    at += 1
+  }
+
+  true
+}
+
 // Steps over a bullet, and the "7.", "(b)", "7" or "7.1" that numbers a line.
 fn label_start(tokens: Tokens, from: Int, to: Int) -> Int {
   at = after_symbols(tokens, from, to)

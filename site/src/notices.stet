@@ -2,6 +2,7 @@
 import ./money { Style }
 import ./reading { Reading }
 import ./restyling { number_rewrites }
+import ./scaled_headings { ScaledHeading }
 
 pub fn notices_after_restyling(letter: Str, reading: Reading, style: Style) -> List<Text> {
   left = number_rewrites(reading, style)
@@ -9,8 +10,8 @@ pub fn notices_after_restyling(letter: Str, reading: Reading, style: Style) -> L
   var notices = List<Text>()
   for heading in headings {
     is_left = left.any(change => heading.reach.contains(change.span))
-    if heading.obstacle is none and not is_left { continue }
-    reason = heading.obstacle?.reason else "it would then read differently"
+    if not heading.is_held(style) and not is_left { continue }
+    reason = reason_for_leaving(heading, letter)
     notice = "The schedule under “{heading.span.of_text(letter)}” wasn't restyled, since {reason}."
     if not notices.has(notice) { notices.push(notice) }
   }
@@ -27,16 +28,9 @@ pub fn notices_after_restyling(letter: Str, reading: Reading, style: Style) -> L
   notices
 }
 
-// This goes by the letter as it was, since only a heading that has changed needs a warning.
-pub fn notice_of_strays(before: Str, reading: Reading, style: Style) -> Text? {
-  for heading in reading.scaled_headings() {
-    scale = heading.word.scale
-    stray = heading.stray else continue
-    if heading.obstacle is none and scale.restyled(style) != scale {
-      return "“{stray.of_text(before)}” isn't in the schedule under “{heading.span.of_text(before)}”, "
-        + "so it wasn't converted. Check whether it, or any figure after it, was in {scale.name}."
-    }
-  }
-
-  none
+fn reason_for_leaving(heading: ScaledHeading, letter: Str) -> Text {
+  (obstacle, scale) = (heading.obstacle?.reason, heading.word.scale.name)
+  stray = heading.stray else return obstacle else "it would then read differently"
+  risk = "“{stray.of_text(letter)}” could be in {scale} too, but wouldn't be converted"
+  if obstacle is some(reason) { "{reason}. {risk}" } else { risk }
 }

@@ -74,7 +74,7 @@ pub fn Reading.new(text: Str) -> Reading {
     .filter(found => found.subject is :labelled_digits | :maybe_rupees | :bare_digits)
     .map(found => found.mention)
   entries = pair_up(tokens, numbers)
-  schedules = find_schedules(tokens, numbers, entries, covers)
+  schedules = find_schedules(tokens, numbers, entries, asides, covers)
   Reading { entries, asides, counts, maybes, schedules }
 }
 

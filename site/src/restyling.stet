@@ -30,7 +30,9 @@ pub fn substance(letter: Str) -> List<Piece> {
   }
 
   for heading in reading.scaled_headings() {
-    if heading.obstacle is none { styled.push((heading.word.span, :scale)) }
+    if heading.obstacle is none and heading.stray is none {
+      styled.push((heading.word.span, :scale))
+    }
   }
 
   var pieces = List<Piece>(), done = 0
@@ -103,9 +105,14 @@ spec fn is_restyling(letter: Str, changes: [Replacement], after: [u8], style: St
 }
 
 spec fn is_rewrite(change: Replacement, reading: Reading, style: Style) -> Bool {
-  is_clear_of(change.span, reading.asides)
-    and ((any mention: Mention { lists(reading, mention) and restates(change, mention, style) })
-      or any heading in reading.scaled_headings() { renames(change, heading, style) })
+  is_number = any mention: Mention {
+    lists(reading, mention)
+      and restates(change, mention, style)
+      and not is_held(mention, reading, style)
+  }
+
+  is_scale = any heading in reading.scaled_headings() { renames(change, heading, style) }
+  is_clear_of(change.span, reading.asides) and (is_number or is_scale)
 }
 
 // The new word is for the same scale that the heading's figures are rewritten in, and no number
@@ -117,9 +124,11 @@ spec fn renames(change: Replacement, heading: ScaledHeading, style: Style) -> Bo
     and heading.obstacle is none
 }
 
-spec fn is_held(mention: Mention, reading: Reading) -> Bool {
+spec fn is_held(mention: Mention, reading: Reading, style: Style) -> Bool {
   any heading in reading.scaled_headings() {
-    heading.obstacle is not none and heading.reach.contains(mention.span)
+    needs_new_scale = heading.word.scale.style is some(own) and own != style
+    heading.reach.contains(mention.span)
+      and (heading.obstacle is not none or heading.stray is not none and needs_new_scale)
   }
 }
 
@@ -215,7 +224,7 @@ fn heading_rewrite(heading: ScaledHeading, style: Style) -> Replacement? {
   claim if result is some(change) { renames(change, heading, style) }
 
   (word, scale) = (heading.word, heading.word.scale.restyled(style))
-  if heading.obstacle is not none or scale == word.scale { return none }
+  if heading.is_held(style) or scale == word.scale { return none }
   Replacement { span: word.span, text: as_scale_word(scale, word.casing, word.is_plural) }
 }
 
@@ -223,7 +232,7 @@ pub fn number_rewrites(reading: Reading, style: Style) -> List<Replacement> {
   claim every change in result { is_rewrite(change, reading, style) }
   claim misses_none(result, reading, style)
 
-  held = reading.scaled_headings().filter(heading => heading.obstacle is not none)
+  held = reading.scaled_headings().filter(heading => heading.is_held(style))
   in_order(reading, (entry, form) => not is_in_both_styles(entry, form))
     .filter(mention => not held.any(heading => heading.reach.contains(mention.span)))
     .filter_map(mention => rewrite(mention, style))
@@ -232,13 +241,17 @@ pub fn number_rewrites(reading: Reading, style: Style) -> List<Replacement> {
 // No number that shows the other style is missed, but for one amount's short forms in two styles,
 // and those in a schedule that has to stay as written.
 spec fn misses_none(changes: [Replacement], reading: Reading, style: Style) -> Bool {
-  (every count in reading.counts { is_covered(count, changes, style) or is_held(count, reading) })
+  (every count in reading.counts {
+    is_covered(count, changes, style) or is_held(count, reading, style)
+  })
     and every entry in reading.entries {
       every form in entry.forms {
-        is_covered(form, changes, style) or is_held(form, reading) or any other in entry.forms {
-          (form.shape.form, other.shape.form) == (Form.mixture, Form.mixture)
-            and form.style != other.style
-        }
+        is_covered(form, changes, style)
+          or is_held(form, reading, style)
+          or any other in entry.forms {
+            (form.shape.form, other.shape.form) == (Form.mixture, Form.mixture)
+              and form.style != other.style
+          }
       }
     }
 }

@@ -1,13 +1,14 @@
 // What the switch needs to know about a schedule whose heading has a scale.
+import ./asides { Aside }
 import ./blocks { Block }
 import ./covers { heading_of }
-import ./currencies { is_other_currency }
 import ./finding { Found }
-import ./headings { Heading, heading_at }
+import ./headings { Heading }
 import ./mentions { Casing }
-import ./money { Scale }
-import ./numerals { Numeral }
+import ./money { Scale, Style }
+import ./row_ends { Numbers }
 import ./spans { Span }
+import ./strays { first_stray }
 import ./tokens { Tokens }
 import ./vocabulary { scale_named }
 
@@ -27,21 +28,41 @@ pub data ScaledHeading {
   reach: Span,
   word: ScaleWord,
   obstacle: Obstacle?,
-  // A figure outside the schedule that a reader could still take to be under this heading.
+  // The first number that a reader could take to be in this scale, but that wouldn't change with
+  // it.
   stray: Span?,
 }
 
-// This is none if no number depends on such a heading.
-pub fn scaled_heading_of(tokens: Tokens, numbers: [Found], block: Block) -> ScaledHeading? {
+// Whether the switch has to leave its schedule as written. A stray only does harm under a new
+// scale.
+pub fn ScaledHeading.is_held(self, style: Style) -> Bool {
+  @obstacle is not none or @stray is not none and @word.scale.restyled(style) != @word.scale
+}
+
+// The heading of the first of these blocks. This is none if no number could depend on its scale.
+pub fn scaled_heading_of(
+  tokens: Tokens,
+  numbers: Numbers,
+  asides: [Aside],
+  blocks: [Block],
+) -> ScaledHeading? {
+  block = blocks[0]
   heading = try heading_of(tokens, block)
   word = scale_word(tokens, try heading.scale_at, try heading.unit.scale)
   (top, last) = (block.above[0], block.lines[block.lines.size - 1].line)
-  own = numbers[block.lines[0].line.numbers.start..last.numbers.end]
-  with_above = numbers[top.numbers.start..last.numbers.end]
+  own = numbers.all[block.lines[0].line.numbers.start..last.numbers.end]
+  with_above = numbers.all[top.numbers.start..last.numbers.end]
+  stray = if heading.unit.is_rupees {
+    first_stray(tokens, numbers, asides, heading, blocks)
+  } else {
+    none
+  }
+
   obstacle: Obstacle? = if own.any(found => found.subject == :column) {
     :columns
   } else if not heading.unit.is_rupees or own.all(found => found.mention.shape.scale is none) {
-    return none
+    if stray is none { return none }
+    none
   } else if own.any(found => could_be_in_scale(found) and found.mention.meaning is :unsure(_)) {
     :doubt
   } else if names_another_scale(tokens, with_above, heading, top.from, last.to) {
@@ -55,32 +76,8 @@ pub fn scaled_heading_of(tokens: Tokens, numbers: [Found], block: Block) -> Scal
     reach: tokens.span(heading.from, last.to),
     word,
     obstacle,
-    stray: stray_figure(tokens, heading, block.lines[0].line.from, last.to),
+    stray,
   }
-}
-
-// A blank line, a subheading or a row that passes for a reference, as "Cheques 320.25" does, cuts a
-// table short. So this looks on past the rows, to the next heading or the second blank line.
-fn stray_figure(tokens: Tokens, heading: Heading, rows_from: Int, rows_to: Int) -> Span? {
-  for at in heading.to..rows_from {
-    if ends_line_bare(tokens, at) { return tokens.span(at, at + 1) }
-  }
-
-  var blanks = 0
-  for at in rows_to..tokens.all.size {
-    if tokens.gap(at) == :paragraph { blanks += 1 }
-    if blanks > 1 or heading_at(tokens, at) is not none { break }
-    if ends_line_bare(tokens, at) { return tokens.span(at, at + 1) }
-  }
-
-  none
-}
-
-fn ends_line_bare(tokens: Tokens, at: Int) -> Bool {
-  end = tokens.after_debit_or_credit(if tokens.is_closing(at + 1) { at + 2 } else { at + 1 })
-  if not tokens.starts_line(end) or tokens.follows_currency(at) { return false }
-  digits = Numeral.read(tokens.as_written(at)) else return false
-  (digits.places > 0 or tokens.kind(at) == :numeral) and not is_other_currency(tokens, at - 1)
 }
 
 // The "5.00" of "5.00 Cr" is in the heading's scale if the answer is "credit".

@@ -2,7 +2,7 @@ import test_tabs { css }
 import ./helpers { in_lakh, lines, open_with, style_switch }
 import ./highlights { stretches }
 import ./money { Style }
-import ./notices { notice_of_strays, notices_after_restyling }
+import ./notices { notices_after_restyling }
 import ./reading { Reading }
 import ./replacements { replace_all }
 import ./restyling { restyle }
@@ -12,7 +12,10 @@ test "a heading and its numbers go to the other style and back" {
   (indian, international) = each(
     ("(₹ in Lakhs) / A 12.50 / B (0.01) / C Nil", "(₹ in Millions) / A 1.25 / B (0.001) / C Nil"),
     ("(INR LAKH) /  / A 12,50,000.00 Dr", "(INR MILLION) /  / A 125,000.00 Dr"),
-    ("(Rs. lakh) / A 0.0000001 / B Rs. 5,00,000", "(Rs. million) / A 0.00000001 / B Rs. 500,000"),
+    (
+      "(Rs. lakh) / A 0.0000001 / B Rs. 5 lakh",
+      "(Rs. million) / A 0.00000001 / B Rs. 500 thousand",
+    ),
     ("(Rs. in thousands) / A 1,25,000.00 / B 1,250", "(Rs. in thousands) / A 125,000.00 / B 1,250"),
     ("Amount (Rs.) / A 1,25,000 / B 500", "Amount (Rs.) / A 125,000 / B 500"),
   )
@@ -36,13 +39,18 @@ test "a heading stays if it's foreign, or covers nothing" (style: Style) {
   expect restyle(letter, style) == letter
 }
 
+const not_converted = "could be in lakh too, but wouldn't be converted"
+
 test "a schedule that can't change as a whole stays as written, and the page says why" {
   (row, reason) = each(
-    ("B 1.00 | 2.00", "a row has more than one number"),
+    ("B 1.00 | 2.00", "a row has more than one number. “1.00” {not_converted}"),
+    ("B 1 | 2", "a row has more than one number"),
     ("B 12,50.00", "one of its figures has an open question"),
-    ("B 5.00 Cr", "one of its figures has an open question"),
+    ("B 5.00 Cr", "one of its figures has an open question. “5.00 Cr” {not_converted}"),
     ("Total (in lakh) 5.00", "a scale is named in another place too"),
-    ("B ₹5,00,000 (₹0.005 lakh)", "it would then read differently"),
+    ("B ₹5,00,000 (₹0.005 lakh)", "“₹5,00,000” {not_converted}"),
+    ("B ₹0.005 lakh", "it would then read differently"),
+    ("On ₹5,00,000 (₹0.005 lakh) B 6", "it would then read differently"),
   )
   schedule = lines("(Rs. in lakh) /  / A 5.00 (Rupees Five Lakh Only) / {row}")
   restyled = restyle("₹2 crore\n\n{schedule}\n\n₹3 crore", :international)
@@ -112,33 +120,6 @@ test "columns under a scale aren't listed, checked or restyled" with test_tabs {
   tab.click(style_switch)
   expect tab.value("Letter") == letter
   expect tab.has_text(css(".toast"), "The schedule under “(Rs. in crore)” wasn't restyled")
-}
-
-fn strays(letter: Str, style: Style = :international) -> Text? {
-  notice_of_strays(lines(letter), Reading(lines(letter)), style)
-}
-
-test "a figure that only seems to be under a changed heading is pointed out" {
-  rows = each(
-    "A 5 / Cheques 320.25 / B 6",
-    "Cheques 320.25 / A 5",
-    "A 5 /  / Total 320.25",
-    "A 5 / Payments / B (320.25)",
-    "A 5 / ===== / Net 320.25 Dr",
-  )
-  expect strays("(Rs. in lakh) / {rows}") is some(notice) and notice.starts_with("“320.25”")
-  expect strays("(Rs. in lakh) / {rows}", :indian) is none
-}
-
-test "but not one that's further off, or has its own currency or heading" {
-  rest = each(" / Dear Sir, /  / B 6", " / B Rs. 6", " / B USD 6", " / (Rs.) / B 6", "UTR 4471")
-  expect strays("(Rs. in lakh) / A 5 / {rest}") is none
-}
-
-test "the switch gives that warning" with test_tabs {
-  tab = open_with(lines("(Rs. in lakh) / A 5 / B 6 /  / Total 11"))
-  tab.click(style_switch)
-  expect tab.has_text(css(".toast"), "“11” isn't in the schedule under “(Rs. in lakh)”")
 }
 
 const titles: List<Text> = [

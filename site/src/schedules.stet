@@ -1,4 +1,5 @@
 // Reads each schedule's rows: what they're worth, their signs, and which of them are totals.
+import ./asides { Aside }
 import ./blocks { Block, blocks_of }
 import ./covers { Covers }
 import ./entries { Entry }
@@ -39,22 +40,29 @@ pub fn find_schedules(
   tokens: Tokens,
   found: [Found],
   entries: [Entry],
+  asides: [Aside],
   covers: Covers,
 ) -> List<Schedule> {
   claim every schedule in result { schedule.is_made_of(entries) }
 
   numbers = Numbers(found, entries)
-  blocks_of(tokens, numbers).map(block => schedule_of(tokens, numbers, entries, covers, block))
+  blocks = blocks_of(tokens, numbers)
+  List.filled_by(blocks.size, at => Schedule {
+    rows: rows_of(tokens, numbers, entries, covers, blocks[at]),
+    heading: scaled_heading_of(tokens, numbers, asides, blocks[at..]),
+  })
 }
 
-fn schedule_of(
+fn rows_of(
   tokens: Tokens,
   numbers: Numbers,
   entries: [Entry],
   covers: Covers,
   block: Block,
-) -> Schedule {
-  claim result.is_made_of(entries)
+) -> List<Row> {
+  claim every row in result {
+    if row.worth is :amount(entry) { entries.has(entry) }
+  }
 
   var rows = List<Row>(), is_under_less = false
 
@@ -89,7 +97,7 @@ fn schedule_of(
     })
   }
 
-  Schedule { rows, heading: scaled_heading_of(tokens, numbers.all, block) }
+  rows
 }
 
 fn worth_of(

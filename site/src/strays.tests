@@ -59,6 +59,88 @@ test "numbers that don't matter don't hold it back" with test_tabs {
   expect tab.count(css(".toast")) == 0
 }
 
+// The number that's quoted, if the switch leaves this schedule for one.
+fn quoted(schedule: Str, style: Style = :international) -> Text? {
+  restyled = restyle(lines(schedule), style)
+  notice = try notices_after_restyling(restyled, Reading(restyled), style).first()
+  expect restyled == lines(schedule)
+  Text((try notice.cut_text("since “").1).cut_text("”").0)
+}
+
+test "a number matters however far down it is, if it has commas or decimals or ends its line" {
+  (rest, number) = each(
+    ("Payments / B (320.25)", "320.25"),
+    ("Payments / Net 320.25 Dr", "320.25"),
+    ("Payments / Net 320 Dr.", "320"),
+    ("Payments / | B | 99999 |", "99999"),
+    ("Payments / B 5.00 Cr", "5.00 Cr"),
+    (" / Dear Sir, /  /  / B 6", "6"),
+    (" / We hold 1,250 for now.", "1,250"),
+    (" / 12.5 is on hold.", "12.5"),
+    ("Fees (Rs.) 500", "500"),
+    ("Total (Rs. in crore) 0.05 / Receipts", "0.05"),
+    ("Vouchers 320.25 / B 6.50", "320.25"),
+    ("Payments / B 6.50 / Vouchers 320.25", "6.50"),
+    ("Ref: 1,250.", "1,250"),
+    ("UPI-320.25", "UPI-320.25"),
+    (" / See (Rs.) above. /  / Payments / B 6", "6"),
+  )
+  letter = lines("(Rs. in lakh) / A 5 / {rest}")
+  expect Reading(letter).scaled_headings().map(heading => heading.stray?.of_text(letter))
+    == [number]
+  expect restyle(letter, :international) == letter
+}
+
+test "so does one between the heading and its rows" {
+  expect quoted("(Rs. in lakh){each(" / Vouchers 320.25", ", with 320.25 on hold")} / A 5")
+    == "320.25"
+}
+
+test "a figure with a currency matters if it's a row's own amount" {
+  figure = each("Rs. 6", "6 rupees", "₹1,250.50", "50 paise")
+  above = each("A 5", "A 5 / Payments", "A Nil")
+  expect quoted("(Rs. in lakh) / {above} / B {figure}") == figure
+  expect quoted("(Rs. in lakh) / {above} / Visa USD 6") == "6"
+}
+
+test "other numbers don't matter" {
+  rest = each(
+    "UTR 4471",
+    "Cheque nos. 4471, 4472",
+    "Ref: 1,250 refers.",
+    "Paid on 15.02.2027",
+    "Share 12.5%",
+    "Share (12.5 per cent)",
+    "We cleared 1,250 transactions",
+    "Pay within 7 days.",
+    "Mumbai 400001.",
+    "GST on Rs. 1,250.50: 6",
+    "B 6.00 (Rs. 4,500.50)",
+    "USD 6.50 was paid.",
+    "B Rs. 2 thousand",
+    "B Rupees Five Only",
+    "Rate ₹83.2575",
+    "(Rs.) / B 6 /  / C 7.50",
+    "(USD million) / B 6.50",
+  )
+  expect restyle(lines("12.50 / (Rs. in lakh) / A 5 / {rest}"), :international)
+    .starts_with(lines("12.50 / (Rs. in million) / A 0.50 / "))
+}
+
+test "a schedule that's left doesn't hold back the next one, or the one before" {
+  (whole, restyled) = ("(Rs. in lakh) / A 5", "(Rs. in million) / A 0.50")
+  cut_short = "(Rs. in lakh) / A 1,25,000 (Rupees Five Lakh Only) / Payments / B 6"
+  expect restyle(lines("{whole} /  / {cut_short} /  / {whole}"), :international)
+    == lines("{restyled} /  / {cut_short} /  / {restyled}")
+}
+
+test "nothing is held back under a heading that the switch wouldn't change" {
+  heading = each("(Rs. in million)", "(Rs. in thousands)", "(USD crore)")
+  restyled = restyle(lines("{heading} / A Rs. 5,00,000 / Payments / B 6.50"), :international)
+  expect restyled == lines("{heading} / A Rs. 500,000 / Payments / B 6.50")
+  expect notices_after_restyling(restyled, Reading(restyled), :international) == []
+}
+
 table Label | text: Str     | is_for_references: Bool {
   channel   | "UPI"         | false
   deduction | "Less: fees:" | false

@@ -1,0 +1,87 @@
+// A letter can't always settle where a table ends. So this looks below a scaled heading for a
+// stray: a number that a reader could take to be in its scale, but that wouldn't change with it.
+import ./asides { Aside }
+import ./blocks { Block }
+import ./covers { has_currency, heading_of, is_count_or_percentage }
+import ./finding { Found }
+import ./headings { Heading }
+import ./lines { ends_line }
+import ./row_ends { Numbers }
+import ./spans { Span }
+import ./tokens { Tokens }
+
+// A PIN code has one more.
+const most_plain_digits = 5
+
+// `blocks` begins with the heading's own schedule, and `asides` are in the letter's order.
+pub fn first_stray(
+  tokens: Tokens,
+  numbers: Numbers,
+  asides: [Aside],
+  heading: Heading,
+  blocks: [Block],
+) -> Span? {
+  own_end = blocks[0].lines[blocks[0].lines.size - 1].line.to
+  var to = tokens.all.size, row_amounts = Set<Int>()
+  for at, block in blocks {
+    if at > 0 and heading_of(tokens, block) is some(next) {
+      to = next.from
+      break
+    }
+
+    for each in block.lines {
+      end = each.end else continue
+      for form in numbers.forms_on(each.line, end) { _ = row_amounts.add(form.wording.from) }
+    }
+  }
+
+  first = numbers.all.partition_point(found => found.wording.from < heading.to)
+  for found in numbers.all[first..] {
+    from = found.wording.from
+    if from >= to { break }
+    is_row_amount = row_amounts.has(from)
+    is_covered = found.mention.shape.scale is not none or found.subject == :column
+    if is_row_amount and is_covered and from < own_end { continue }
+    if matters(tokens, found, is_row_amount) {
+      return first_reference(tokens, asides, heading.to, from) else found.mention.span
+    }
+  }
+
+  first_reference(tokens, asides, heading.to, to)
+}
+
+fn matters(tokens: Tokens, found: Found, is_row_amount: Bool) -> Bool {
+  // The "5.00" of "5.00 Cr" has no scale if the answer is "credit".
+  has_no_scale =
+    found.mention.shape.form == :figures or found.mention.meaning is :unsure(:crore_or_credit)
+  if not has_no_scale or found.subject == :count { return false }
+  if has_currency(tokens, found) { return is_row_amount }
+  if is_count_or_percentage(tokens, found) { return false }
+  has_commas_or_decimals(found.mention.span.of_text(tokens.text))
+    or tokens.lower(found.wording.number).size <= most_plain_digits
+      and ends_line(tokens, found.wording.to)
+}
+
+// A row such as "Vouchers 32.00" passes for a reference. This is the first one that could be, among
+// the tokens from `from` up to `to`.
+fn first_reference(tokens: Tokens, asides: [Aside], from: Int, to: Int) -> Span? {
+  stretch = tokens.span(from, to)
+  for aside in asides[asides.partition_point(aside => aside.span.start < stretch.start)..] {
+    if aside.span.start >= stretch.end { break }
+    if aside.kind != :reference or not has_commas_or_decimals(aside.span.of_text(tokens.text)) {
+      continue
+    }
+
+    after = tokens.all.partition_point(token => token.span.start < aside.span.end)
+    if ends_line(tokens, after) { return aside.span }
+  }
+
+  none
+}
+
+// The comma of a list such as "4471, 4472" doesn't count.
+fn has_commas_or_decimals(text: Str) -> Bool {
+  any at in 1..text.size - 1 {
+    text[at] is ',' | '.' and text[at - 1].is_digit() and text[at + 1].is_digit()
+  }
+}
