@@ -70,7 +70,7 @@ A range's second end that names no currency has the first end's, after "to", a d
 
 ## Schedules
 
-**Rows.** A row is a line that ends in an amount, a foreign sum, bare digits or "Nil", which is zero. Punctuation, a bracketed remark, a reference, a date, "Dr", "debit" or "credit" may follow. Only that last amount counts, and once, however many forms or lines it has. A schedule is a run of rows. Lines of dashes, or of just "Less" or "Add", don't break it. Any other line does, even a blank one.
+**Rows.** A row is a line that ends in an amount, a foreign sum, bare digits or "Nil", which is zero. Punctuation, a bracketed remark, a reference, a date, "Dr", "debit" or "credit" may follow. Only that last amount counts, and once, however many forms or lines it has. A schedule is a run of rows. Lines of dashes, "=" or "_", or of just "Less" or "Add", don't break it. Nor do blank lines, where the next row would be a total and the row above isn't one. Any other line does, and so does any other blank one.
 
 A row is subtracted if it begins with "Less", or its amount has a minus sign, stands alone in brackets, or is followed by "Dr" or "debit". Two marks still subtract. A dash that only separates a label isn't a minus. A line of just "Less" subtracts the rows under it, down to the next total or "Add". Capitals, colons and a line's number don't matter.
 
@@ -100,7 +100,7 @@ If any number matters, the switch leaves that heading and its schedule as writte
 - A dash is a minus if it touches its amount and not the label, as in `Fees -Rs. 500` and `Fees Rs. -500`. So are "−" and "(-)". The dashes of `Fees - 500`, `Fees:-500` and `Rs. 500/-` aren't.
 - A row that begins with "Add" ends a "Less" too. A total with no rows since the previous one covers every row above it.
 - A total that's "Nil", foreign or bare digits is shown under "Other totals". A sum that's chosen for "Nil" is written in its place.
-- A heading may have words such as "All amounts in", and a scale such as "Cr" or "mn". Lines of dashes, "Less" or "Add" don't count among its two lines. Of two headings the last counts, unless only the other has a scale. The switch leaves "thousand", and a heading that covers no number.
+- A heading may have words such as "All amounts in", and a scale such as "Cr" or "mn". Lines of dashes, "=", "_", "Less" or "Add" don't count among its two lines. Of two headings the last counts, unless only the other has a scale. The switch leaves "thousand", and a heading that covers no number.
 - A second number is any other figure with no currency or scale, but not a line's number, a count, or the small number in `Tier 2 cities` or `Tranche 2:`.
 - The switch also leaves a scaled schedule, and says why, while one of its figures has a question, or if its scale is named twice, as in `Total (in lakh)`.
 - Any line that ends in a figure is a row, so `We hold Rs. 5,000.` or `Visa USD 600` below a scaled heading holds it back, however far down. So does a line's number such as `1.1`, and a figure whose "Cr" is still in question. A number before "Dr", "debit" or "credit" still ends its line.
@@ -111,7 +111,7 @@ If any number matters, the switch leaves that heading and its schedule as writte
 
 In most of these the page says nothing, though the letter may be wrong.
 
-- **A total in any other layout isn't checked,** so look for "Adds up". That goes for one that's above its rows, in a sentence, named "Balance" or "Amount payable", or cut off by a blank line, a subheading or a line of "=". A line such as `Cheques 5,000` ends in a reference, and cuts a schedule too. With several columns and no scale, only the last is added up or covered by the heading.
+- **A total in any other layout isn't checked,** so look for "Adds up". That goes for one that's above its rows, in a sentence, named "Balance" or "Amount payable", or cut off by a subheading, a row of "NA" or a blank line after another total. A total below such a break, or below a blank line between two rows, is checked against just the rows after it. A line such as `Cheques 5,000` ends in a reference, and cuts a schedule too. With several columns and no scale, only the last is added up or covered by the heading.
 - **Other ways of subtracting** aren't read: "Deduct", "minus", or a dash after the figure.
 - **Other headings** aren't read: `(in lakh)` with no currency, `Rs. in lakh` with no brackets, `(Rs. '000)`, `(₹ lakh crore)`, or one on the row itself. Their figures are listed as plain rupees, or not at all.
 - **A heading ends with its schedule,** so figures below a break are listed as plain rupees, or not at all. The switch misses one that [doesn't matter](#schedules), and changes the heading above it. That's plain digits that are six or more, as in `IMPS 123456`, have a remark or a date after them, as in `IMPS 320 (net)`, or pass for a reference or a date, as in `Vouchers 32` and `May 12`. It's also a reference that doesn't end its line.

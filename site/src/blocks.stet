@@ -5,22 +5,44 @@ import ./lines { Line, lines_of }
 import ./row_ends { Numbers, RowEnd, row_end }
 import ./tokens { Tokens }
 
-// `end` is none for a line of dashes, "Less" or "Add".
-pub data BlockLine { line: Line, end: RowEnd? }
+pub data BlockLine {
+  line: Line,
+  // This is none for a line of dashes, "Less" or "Add".
+  end: RowEnd?,
+  // The position of an earlier row, if this line only gives another form of its amount.
+  restates: Int? = none,
+  is_total: Bool = false,
+}
 
-pub data Block { above: List<Line> = [], lines: List<BlockLine> = [] }
+pub type Block {
+  pub readonly above: List<Line> = [],
+  pub readonly lines: List<BlockLine> = [],
+  row_count: Int = 0,
+  // Where each amount is among the rows.
+  row_of: Map<Int, Int> = Map(),
+  ends_in_total: Bool = false,
+}
 
 const heading_reach = 2
 
 pub fn blocks_of(tokens: Tokens, numbers: Numbers) -> List<Block> {
   var blocks = List<Block>(), block = Block {}
+
+  // Whether only blank lines have cut off the last of `blocks`.
+  var could_resume = false
   for line in lines_of(tokens, numbers.all) {
     if line.is_divider(tokens) {
       block.lines.push(BlockLine { line, end: none })
     } else if row_end(tokens, numbers, line) is some(end)
         and not is_title(tokens, line, end, block) {
-      block.lines.push(BlockLine { line, end })
+      if could_resume and blocks[blocks.size - 1].is_closed_by(tokens, numbers, line, end) {
+        block = blocks.remove(blocks.size - 1)
+      }
+
+      block.add(tokens, numbers, line, end)
+      could_resume = false
     } else {
+      could_resume = line.is_blank() and (could_resume or block.has_rows())
       if block.has_rows() { blocks.push(replace(edit block, Block {})) }
       block.lines.clear()
       block.above.push(line)
@@ -32,7 +54,30 @@ pub fn blocks_of(tokens: Tokens, numbers: Numbers) -> List<Block> {
   blocks
 }
 
-fn Block.has_rows(self) -> Bool { @lines.any(each => each.end is not none) }
+fn Block.has_rows(self) -> Bool { @row_count > 0 }
+
+// What this line would be, if it came next.
+fn Block.next(self, tokens: Tokens, numbers: Numbers, line: Line, end: RowEnd) -> BlockLine {
+  if numbers.entry_at(end) is some(entry) and @row_of.get(entry) is some(row) {
+    return BlockLine { line, end, restates: row }
+  }
+
+  BlockLine { line, end, is_total: line.opening(tokens) == :total and @row_count >= 2 }
+}
+
+// Whether this line would be a total that the block is still without.
+fn Block.is_closed_by(self, tokens: Tokens, numbers: Numbers, line: Line, end: RowEnd) -> Bool {
+  not @ends_in_total and @next(tokens, numbers, line, end).is_total
+}
+
+fn Block.add(edit self, tokens: Tokens, numbers: Numbers, line: Line, end: RowEnd) {
+  next = @next(tokens, numbers, line, end)
+  @lines.push(next)
+  if next.restates is not none { return }
+  if numbers.entry_at(end) is some(entry) { @row_of[entry] = @row_count }
+  @row_count += 1
+  @ends_in_total = next.is_total
+}
 
 // "Table 2 (Rs. in lakh)" and "(Rs. in lakh) 2027" head a schedule, though they end in digits.
 fn is_title(tokens: Tokens, line: Line, end: RowEnd, before: Block) -> Bool {

@@ -3,7 +3,7 @@
 import ./blocks { Block, blocks_of }
 import ./finding { Found, find_numbers }
 import ./headings { Heading, Unit, headings_in }
-import ./lines { Line }
+import ./lines { Line, ends_line }
 import ./pairing { pair_up }
 import ./row_ends { Numbers, currency_before }
 import ./subjects { is_counting }
@@ -20,7 +20,7 @@ pub fn find_covers(tokens: Tokens) -> Covers {
   var covers = Covers()
   if headings_in(tokens, 0, tokens.all.size).is_empty() { return covers }
   found = find_numbers(tokens)
-  numbers = Numbers(found, pair_up(tokens, found))
+  numbers = Numbers(found, pair_up(tokens, found.map(each => as_if_covered(tokens, each))))
   for block in blocks_of(tokens, numbers) {
     heading = heading_of(tokens, block) else continue
     ends = covered(tokens, numbers, block, heading.unit)
@@ -30,6 +30,16 @@ pub fn find_covers(tokens: Tokens) -> Covers {
   }
 
   covers
+}
+
+// Under a heading, digits that end a line pair with their words on the next. They have to do so
+// here too, or those words would count as a row, and a blank line could end the wrong schedule.
+fn as_if_covered(tokens: Tokens, found: Found) -> Found {
+  if found.subject == :bare_digits and ends_line(tokens, found.wording.to) {
+    Found { ..found, subject: :labelled_digits }
+  } else {
+    found
+  }
 }
 
 // The last one counts, but an "Amount (Rs.)" doesn't undo the "(Rs. in lakh)" above it.

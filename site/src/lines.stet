@@ -46,7 +46,9 @@ pub fn Line.opening(self, tokens: Tokens) -> Opening {
   }
 }
 
-// A line of dashes, or of just "Less" or "Add", doesn't break a schedule.
+pub fn Line.is_blank(self) -> Bool { @from == @to }
+
+// A line of dashes, "=" or "_", or of just "Less" or "Add", doesn't break a schedule.
 pub fn Line.is_divider(self, tokens: Tokens) -> Bool {
   if @opening(tokens) is :less | :add { return after_symbols(tokens, @label + 1, @to) == @to }
   marks = tokens.all[@from..@to]
@@ -55,7 +57,7 @@ pub fn Line.is_divider(self, tokens: Tokens) -> Bool {
     and marks.all(token => is_stroke(token.lower) or token.lower is "|" | "+" | ":")
 }
 
-fn is_stroke(mark: Str) -> Bool { mark is "-" | "‑" | "–" | "—" | "―" | "−" | "─" }
+fn is_stroke(mark: Str) -> Bool { mark is "-" | "‑" | "–" | "—" | "―" | "−" | "─" | "=" | "_" }
 
 // Whether the line has only punctuation left at this token, or a "Dr" or the like.
 pub fn ends_line(tokens: Tokens, from: Int) -> Bool {

@@ -130,7 +130,7 @@ const scraps: List<Text> = [
   "\nA ", "\nA ", "\nTotal ", "\nNet in words: ", "\nNet in figures: ", "\nLess", "\nAdd", "\n---",
   "\n", "5", "12.50", "1,250", "1,01,105", "0.005", "99999999999", "Rs. ", "USD ", "Nil", " lakh",
   " million", "five", " Only", " Dr", " Cr", " (", ")", "-", " | ", " ", "%", " Ref ", "1. ",
-  " (Rs. in lakh)", " (Rupees Five Lakh Only)", " 15/01/2027", "é",
+  " (Rs. in lakh)", " (Rupees Five Lakh Only)", " 15/01/2027", "é", "\n==", "\n\nTotal ",
 ]
 
 type Picks = List<u8> where it.size <= 200

@@ -65,9 +65,6 @@ fn rows_of(
   }
 
   var rows = List<Row>(), is_under_less = false
-
-  // Where each amount is among the rows.
-  var counted = Map<Int, Int>()
   for each in block.lines {
     (line, opening) = (each.line, each.line.opening(tokens))
     end = each.end else {
@@ -79,21 +76,19 @@ fn rows_of(
     var is_marked = is_debit(tokens, end, line) or forms.any(form => has_minus(tokens, form))
     if numbers.entry_at(end) is some(entry) {
       is_marked = is_marked or is_bracketed(tokens, forms, entries[entry])
-      if counted.get(entry) is some(row) {
-        if is_marked { rows[row].is_subtracted = true }
-        continue
-      }
-
-      counted[entry] = rows.size
     }
 
-    is_total = opening == :total and rows.size >= 2
-    if is_total or opening == :add { is_under_less = false }
+    if each.restates is some(row) {
+      if is_marked { rows[row].is_subtracted = true }
+      continue
+    }
+
+    if each.is_total or opening == :add { is_under_less = false }
     rows.push(Row {
       line: tokens.span(line.from, line.to),
       worth: worth_of(tokens, numbers, entries, covers, line, end),
       is_subtracted: is_marked or opening == :less or is_under_less,
-      is_total,
+      is_total: each.is_total,
     })
   }
 

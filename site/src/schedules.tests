@@ -84,7 +84,34 @@ test "any other line breaks a schedule" {
   expect rows("₹1 / {line} / ₹2") == ["1", "2"]
 }
 
-expect rows("₹1 / {each("------", "— — —", "|---|---|", "Add", "(b) ADD:")} / ₹2") == ["1 2"]
+test "a rule across the page, or just Add, doesn't break one" {
+  line = each("------", "— — —", "|---|---|", "======", "______", "+==+__+", "Add", "(b) ADD:")
+  expect rows("₹1 / {line} / ₹2") == ["1 2"]
+}
+
+test "blank lines don't break a schedule before its total" {
+  gap = each("", " / ", " \t", "--- / ", " / === / ", " / Less")
+  expect rows("₹1 / ₹2 / {gap} / Total ₹3 / ₹4 / {gap} / Net ₹7") == ["1 2 =3 4 =7"]
+}
+
+test "but they do after a total, and before any row that wouldn't be one" {
+  expect rows("₹1 / ₹2 / Total ₹3 /  / Net ₹4") == ["1 2 =3", "4"]
+  expect rows("₹1 / ₹2 / Total ₹3 / (Rupees Three Only) /  / Net ₹4") == ["1 2 =3", "4"]
+  expect rows("₹1 / ₹2 /  / {each("Cards", "Net banking", "Summary / Total")} ₹3") == ["1 2", "3"]
+  expect rows("₹1 / ₹2 / Summary /  / Total ₹3") == ["1 2", "3"]
+  expect rows("₹1{each("", " / (Rupees One Only)")} /  / Total ₹1") == ["1", "1"]
+  expect rows("₹1 / ₹2 /  / Total in words: Rupees Two Only") == ["1 2", "2"]
+}
+
+// The first row has the word, but no rows above it.
+expect rows("₹1 / Total sales ₹2 /  / Net ₹3") == ["1 2 =3"]
+
+test "a heading's scale stops where its schedule does, though words on their own line follow it" {
+  words = each("(Rupees Three Lakh Only)", "Rupees Four Lakh Only", "In words: Rupees Three Lakh")
+  expect rows("(Rs. in lakh) / A 1 / B 2 / Net payable 3 / {words} /  / Net exposure 9,000").last()
+    == "9000"
+  expect rows("(Rs. in lakh) / A 3 / {words} /  / Total 9,000").last() == "9000"
+}
 
 test "an amount counts once, however many lines it has" {
   fees = each(

@@ -120,10 +120,18 @@ test "a net that should be negative has no sum to choose, and adds up with Dr" w
   expect tab.texts(css(".check")) == ["Adds up"]
 }
 
-test "after a blank line it isn't a total" with test_tabs {
-  tab = open_with(lines(overdrawn).replace("Net", "\nNet"))
-  expect tab.texts(css(".summary")) == ["3 amounts, no questions"]
-  expect tab.count(css(".check")) == 0
+const refunded = "Sales Rs. 5,00,000 / Less: refunds Rs. 1,00,000"
+
+test "after a blank line it's still a total" with test_tabs {
+  tab = open_with(lines("{refunded} /  / Net Rs. 3,00,000"))
+  expect tab.texts(css(".summary")) == ["1 question to answer"]
+  expect tab.texts(css(".choice strong")) == ["₹4,00,000"]
+}
+
+test "but not if the schedule has its total already" with test_tabs {
+  tab = open_with(lines("{refunded} / Net Rs. 4,00,000 /  / Net exposure is Rs. 9,00,000."))
+  expect tab.texts(css(".summary")) == ["4 amounts, no questions"]
+  expect tab.texts(css(".check")) == ["Adds up"]
 }
 
 test "a total waits for the question about a row" with test_tabs {

@@ -68,13 +68,19 @@ table Mark | layout: Str    | subtracts: Bool {
   debit    | "SUM Dr."      | true
 }
 
+table Stroke | mark: Str {
+  dash       | "-"
+  equals     | "="
+  underscore | "_"
+}
+
 type Manner = figure | mixture | pair
 type Lakhs = Int where 0 <= it <= 3
 
 // Few values, so that a total is often right.
 data Drawn { lakhs: Lakhs, has_paisa: Bool, mark: Mark, manner: Manner }
 
-type Step = row(Drawn) | less_row(Drawn) | total(Drawn) | less | add | dashes
+type Step = row(Drawn) | less_row(Drawn) | total(Drawn) | less | add | rule(Stroke) | blank
 
 fn Drawn.value(self) -> Paise {
   @lakhs * 1_00_000_00 + (if @has_paisa { 1 } else { 0 })
@@ -96,13 +102,35 @@ fn letter_of(steps: [Step], style: Style) -> Text {
       :total(drawn) => "Total {drawn.written(style)}"
       :less => Text("Less")
       :add => Text("Add")
-      :dashes => Text("-----")
+      :rule(stroke) => stroke.mark.repeat(5)
+      :blank => Text("")
     })
     .join("\n")
 }
 
-// The ticket's rules, applied to what was drawn and not to what was read.
+// The tickets' rules, applied to what was drawn and not to what was read.
 fn modelled(steps: [Step]) -> List<Text> {
+  var said = List<Text>(), from = 0, rows = 0, is_after_total = false
+  for at, step in steps {
+    if is_row(step) {
+      is_after_total = step is :total(_) and rows >= 2
+      rows += 1
+    }
+
+    is_before_total = steps[at..].first_where(is_row) is some(:total(_)) and rows >= 2
+    if step == :blank and (is_after_total or not is_before_total) {
+      said.append(modelled_schedule(steps[from..at]))
+      from = at
+      rows = 0
+    }
+  }
+
+  said + modelled_schedule(steps[from..])
+}
+
+fn is_row(step: Step) -> Bool { step is :row(_) | :less_row(_) | :total(_) }
+
+fn modelled_schedule(steps: [Step]) -> List<Text> {
   var rows = List<(Paise, Bool)>(), totals = List<(Drawn, Int)>(), is_less = false
   for step in steps {
     match step {
@@ -114,7 +142,7 @@ fn modelled(steps: [Step]) -> List<Text> {
       :less_row(drawn) => rows.push((drawn.value(), true))
       :less => is_less = true
       :add => is_less = false
-      :dashes => {}
+      :rule(_) | :blank => {}
     }
   }
 
