@@ -168,3 +168,42 @@ test "any schedule is checked as the rules say" (steps: List<Step>, style: Style
   letter = letter_of(steps, style)
   expect (letter, checks(letter)) == (letter, modelled(steps))
 }
+
+const row_names: List<Text> = [
+  "UPI", "Cards", "Cheque", "Cheques:", "CHEQUES -", "Demand draft", "Drafts", "Invoice",
+  "2. Invoices", "Nodal account", "Escrow accounts\t", "Nodal A/c", "Current A/c.", "Escrow A/cs",
+]
+
+table Title | text: Str       | paise: Int {
+  rupees    | "Amount (Rs.)"  | 100
+  lakh      | "(Rs. in lakh)" | 1_00_000_00
+}
+
+// A thousand or more, so that it has a comma.
+type Units = Int where 1_000 <= it <= 99_99_999
+data Item { name: u8, units: Units, has_decimals: Bool, mark: Mark }
+
+fn Item.line(self, style: Style) -> Text {
+  figure =
+    as_figure(@units * 100, style).trim_prefix("₹") + (if @has_decimals { ".00" } else { "" })
+
+  // Under a scale, the 2 of a note would be a second number.
+  layout = @mark.layout.replace("note 2", "cleared")
+  "{row_names[@name % row_names.size]} {layout.replace("SUM", figure)}"
+}
+
+// A right total that's questioned invites its writer to put a wrong one in its place.
+test "whatever its rows are called, a right total adds up, and just its money is listed" (
+  title: Title,
+  first: (Item, Item),
+  rest: List<Item>,
+  style: Style,
+) {
+  items = [Item { ..first.0, mark: :plain }, first.1] + rest
+  net = items.sum(item => if item.mark.subtracts { -item.units } else { Int(item.units) })
+  letter = "{title.text}\n{items.map(item => item.line(style)).join("\n")}"
+    + "\nTotal {net.abs()}{if net < 0 { " Dr" } else { "" }}"
+  values = (items.map(item => Int(item.units)) + [net.abs()]).map(units => units * title.paise)
+  expect (letter, checks(letter)) == (letter, ["adds up"])
+  expect Reading(letter).entries.map(entry => entry.value() else -1) == values
+}
