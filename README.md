@@ -82,6 +82,7 @@ A row is subtracted if it begins with "Less", or its amount has a minus sign, st
 
 **Headings.** A heading is a currency in brackets, with or without a scale, on either of the two lines above a schedule: `Amount (Rs.)`, `(₹ in lakh)`, `(INR crore)`, `(USD million)`. It covers each number that ends a row and has no currency or scale of its own, commas or not. References, dates and percentages stay what they are.
 
+- In a schedule with a heading, a number that ends a line after "cheque", "draft", "invoice", "account" or "A/c", singular or plural, is that row's amount if it has commas, or two or more decimals. Plain digits there, and anything after "No." or "Ref", stay references.
 - Under rupees, those numbers are amounts. Under another currency, they're foreign sums.
 - Under a scale, rupees are listed, paired, typed in, answered and summed at their full value. The switch changes the heading and its numbers together: lakh or crore to million, and million or billion to lakh. They get two decimals, or more if the value needs them.
 - If a row under a scale has a second such number, as with several columns, none of that schedule's numbers is listed. The switch leaves the schedule as written, and the page says so.
@@ -101,6 +102,7 @@ If any number matters, the switch leaves that heading and its schedule as writte
 - A row that begins with "Add" ends a "Less" too. A total with no rows since the previous one covers every row above it.
 - A total that's "Nil", foreign or bare digits is shown under "Other totals". A sum that's chosen for "Nil" is written in its place.
 - A heading may have words such as "All amounts in", and a scale such as "Cr" or "mn". Lines of dashes, "=", "_", "Less" or "Add" don't count among its two lines. Of two headings the last counts, unless only the other has a scale. The switch leaves "thousand", and a heading that covers no number.
+- The number in `Cheques 50,000` may have punctuation, "Dr" or a remark after it. It stays a reference before a date, another reference or a figure that's alone in brackets, as in `Invoice 4,471 dated 15/01/2027`, and if its label has "Ref" or "No." anywhere, as in `Ref: our invoice 4,471`.
 - A second number is any other figure with no currency or scale, but not a line's number, a count, or the small number in `Tier 2 cities` or `Tranche 2:`.
 - The switch also leaves a scaled schedule, and says why, while one of its figures has a question, or if its scale is named twice, as in `Total (in lakh)`.
 - Any line that ends in a figure is a row, so `We hold Rs. 5,000.` or `Visa USD 600` below a scaled heading holds it back, however far down. So does a line's number such as `1.1`, and a figure whose "Cr" is still in question. A number before "Dr", "debit" or "credit" still ends its line.
@@ -111,7 +113,9 @@ If any number matters, the switch leaves that heading and its schedule as writte
 
 In most of these the page says nothing, though the letter may be wrong.
 
-- **A total in any other layout isn't checked,** so look for "Adds up". That goes for one that's above its rows, in a sentence, named "Balance" or "Amount payable", or cut off by a subheading, a row of "NA" or a blank line after another total. A total below such a break, or below a blank line between two rows, is checked against just the rows after it. A line such as `Cheques 5,000` ends in a reference, and cuts a schedule too. With several columns and no scale, only the last is added up or covered by the heading.
+- **A total in any other layout isn't checked,** so look for "Adds up". That goes for one that's above its rows, in a sentence, named "Balance" or "Amount payable", or cut off by a subheading, a row of "NA" or a blank line after another total. A total below such a break, or below a blank line between two rows, is checked against just the rows after it. With several columns and no scale, only the last is added up or covered by the heading.
+- **Some rows are still taken for references,** and cut their schedule: `Cheques 5,000` with no heading, and `Cheques 500`, `Chq 5,000` and `Vouchers 5,000` even with one. So is `Cheques 5,000` once an answer or a key leaves it under 1,000 with no decimals.
+- **A reference can be taken for a row** under a heading, as `Invoice 4,471` is, even after an amount on its line. Write `Invoice No. 4,471`.
 - **Other ways of subtracting** aren't read: "Deduct", "minus", or a dash after the figure.
 - **Other headings** aren't read: `(in lakh)` with no currency, `Rs. in lakh` with no brackets, `(Rs. '000)`, `(₹ lakh crore)`, or one on the row itself. Their figures are listed as plain rupees, or not at all.
 - **A heading ends with its schedule,** so figures below a break are listed as plain rupees, or not at all. The switch misses one that [doesn't matter](#schedules), and changes the heading above it. That's plain digits that are six or more, as in `IMPS 123456`, have a remark or a date after them, as in `IMPS 320 (net)`, or pass for a reference or a date, as in `Vouchers 32` and `May 12`. It's also a reference that doesn't end its line.
@@ -183,7 +187,7 @@ It's all in site/src, and only the last row has vars or views.
 |-|-|
 | Values and their spelling | money, numerals, phrases, spelling, spelling_proofs, vocabulary, writing, plain_reading |
 | Reading a letter, in order | tokens, labels, asides (dates, references), misspellings, finding (runs, wordings, mentions, subjects, currencies, foreign_ranges, ambiguities), remarks, twin_labels, pairing, entries, reading |
-| Its schedules | lines, row_ends, blocks, headings, covers, scaled_headings, schedules, totals |
+| Its schedules | lines, row_ends, blocks, headings, row_labels, covers, strays, scaled_headings, schedules, totals |
 | Changing a letter | spans, replacements, restyling, notices, drafts, questions, total_questions |
 | What's drawn | highlights, places, samples |
 | The page | editor, sending, app, toolbar, status_line, sheet, question_cards, ruler, amount_list |

@@ -15,7 +15,8 @@ pub table AsideKind | label: Str {
 pub data Aside { span: Span, kind: AsideKind }
 
 // Blanks out the dates and references, so that whatever reads amounts afterward can't see them.
-pub fn shield(edit tokens: Tokens) -> List<Aside> {
+// `row_amounts` has the positions of any numbers that only look like references.
+pub fn shield(edit tokens: Tokens, row_amounts: Set<Int> = Set()) -> List<Aside> {
   claim tokens.has_places_of(old tokens)
   claim every aside in result { tokens.hides(aside.span) }
 
@@ -23,7 +24,8 @@ pub fn shield(edit tokens: Tokens) -> List<Aside> {
   while at < tokens.all.size {
     if tokens.kind(at) == :symbol or is_label_before_dash(tokens, at) {
       at += 1
-    } else if aside_at(tokens, at) is some((kind, end)) {
+    } else if aside_at(tokens, at) is some((kind, end))
+        and not (kind == :reference and end == at + 1 and row_amounts.has(at)) {
       asides.push(Aside { span: tokens.span(at, end), kind })
       tokens.blank_out(at, end)
       at = end

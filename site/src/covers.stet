@@ -1,6 +1,7 @@
 // Works out which numbers each heading covers. That takes a first reading of the letter without
 // its headings, to find its schedules.
 import ./blocks { Block, blocks_of }
+import ./entries { Entry }
 import ./finding { Found, find_numbers }
 import ./headings { Heading, Unit, headings_in }
 import ./lines { Line, ends_line }
@@ -20,7 +21,7 @@ pub fn find_covers(tokens: Tokens) -> Covers {
   var covers = Covers()
   if headings_in(tokens, 0, tokens.all.size).is_empty() { return covers }
   found = find_numbers(tokens)
-  numbers = Numbers(found, pair_up(tokens, found.map(each => as_if_covered(tokens, each))))
+  numbers = Numbers(found, first_entries(tokens, found))
   for block in blocks_of(tokens, numbers) {
     heading = heading_of(tokens, block) else continue
     ends = covered(tokens, numbers, block, heading.unit)
@@ -30,6 +31,11 @@ pub fn find_covers(tokens: Tokens) -> Covers {
   }
 
   covers
+}
+
+// The letter's amounts, before any heading has been applied.
+pub fn first_entries(tokens: Tokens, found: [Found]) -> List<Entry> {
+  pair_up(tokens, found.map(each => as_if_covered(tokens, each)))
 }
 
 // Under a heading, digits that end a line pair with their words on the next. They have to do so

@@ -8,6 +8,7 @@ import ./mentions { Mention }
 import ./misspellings { mark_misspellings }
 import ./pairing { is_kept, pair_up }
 import ./replacements { Replacement, survives }
+import ./row_labels { find_row_amounts }
 import ./scaled_headings { ScaledHeading }
 import ./schedules { Schedule, find_schedules }
 import ./spans { Span }
@@ -52,9 +53,7 @@ pub spec fn asides_survive(letter: Str, changes: [Replacement], after: [u8]) -> 
 
 pub fn Reading.new(text: Str) -> Reading {
   // All that was found is listed, so the claims above can't be met by leaving something out.
-  claim any shield(_) returned hidden {
-    every aside in hidden { result.asides.has(aside) }
-  }
+  claim last shield(_, _) returned hidden and every aside in hidden { result.asides.has(aside) }
 
   claim any find_numbers(_) returned all {
     every found in all {
@@ -64,7 +63,8 @@ pub fn Reading.new(text: Str) -> Reading {
 
   var tokens = Tokens(text)
   tokens.drop_colons_after_rupees()
-  var asides = shield(edit tokens)
+  row_amounts = find_row_amounts(tokens)
+  var asides = shield(edit tokens, row_amounts: row_amounts)
   mark_misspellings(edit tokens)
   covers = find_covers(tokens)
   numbers = find_numbers(tokens, covers)

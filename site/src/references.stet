@@ -1,6 +1,7 @@
 // Finds reference numbers, by the label before them or by their own shape.
 import ./currencies { is_other_currency }
 import ./labels { ends_figure_label, follows_figure_label, form_label_before }
+import ./numerals { Numeral }
 import ./subjects { before_a_sum }
 import ./tokens { Tokens }
 import ./vocabulary { linking_words, word_list }
@@ -17,6 +18,9 @@ const loose_labels = word_list("""
   order orders po txn transaction voucher vouchers receipt ticket case circular mandate serial cycle
   clause clauses section sections para paragraph page pages item items annexure phone tel mobile fax
   """)
+
+// In a schedule with a heading, one of these may be the name of a row, and so may "A/c".
+const row_names = word_list("cheque cheques draft drafts invoice invoices account accounts")
 
 // Nobody writes this many digits of money with neither commas nor a currency before them.
 const long_number_digits = 9
@@ -49,8 +53,36 @@ pub fn is_label_word(tokens: Tokens, at: Int) -> Bool {
   tokens.is_among(at, firm_labels)
     or tokens.is_among(at, loose_labels)
     or tokens.lower(at) == "a" and tokens.lower(at + 1) == "/"
-    or tokens.lower(at) == "c" and tokens.lower(at - 1) == "/"
+    or ends_account_label(tokens, at)
     or is_capitals and tokens.is_among(label_before(tokens, at), firm_labels)
+}
+
+// Whether this has commas or two decimals, and such a name for its label, with no "Ref" or "No."
+pub fn could_be_row_amount(tokens: Tokens, at: Int) -> Bool {
+  if tokens.kind(at) != :numeral or tokens.starts_line(at) { return false }
+  label = label_before(tokens, at)
+  if not tokens.is_among(label, row_names) and not ends_account_label(tokens, label) {
+    return false
+  }
+
+  is_like_money = tokens.lower(at).has(',') or (Numeral.read(tokens.lower(at))?.places else 0) >= 2
+  is_like_money and not has_ref_or_no(tokens, label)
+}
+
+fn ends_account_label(tokens: Tokens, at: Int) -> Bool {
+  tokens.lower(at) == "c" and tokens.lower(at - 1) == "/"
+}
+
+// As in "Ref: our invoice", but not "Ref 4471, cheques", where it has its own number.
+fn has_ref_or_no(tokens: Tokens, label: Int) -> Bool {
+  var at = label
+  while not tokens.starts_line(at) and tokens.kind(at - 1) != :numeral {
+    at -= 1
+    if tokens.lower(at) is "ref" | "refs" | "reference" | "references" { return true }
+    if tokens.lower(at) is "no" | "nos" and tokens.lower(at + 1) == "." { return true }
+  }
+
+  false
 }
 
 // The dash of "Total-5,00,000" stands for a colon, but that of "Ref: TOTAL-4471" is part of a code.
@@ -87,10 +119,9 @@ fn is_labelled(tokens: Tokens, at: Int, end: Int) -> Bool {
   if tokens.is_among(label, firm_labels) or has_distant_label(tokens, at, end) { return true }
   is_bare = tokens.kind(at) == :numeral and not tokens.follows_currency(at)
   if is_bare and follows_reference_label(tokens, at) { return true }
-  is_account = tokens.lower(label) == "c" and tokens.lower(label - 1) == "/"
   names_money =
     tokens.is_unit(end) or tokens.kind(at) == :rupee_sign or tokens.kind(end - 1) is :scale(_)
-  (is_account or tokens.is_among(label, loose_labels)) and not names_money
+  (ends_account_label(tokens, label) or tokens.is_among(label, loose_labels)) and not names_money
 }
 
 // As in "Ref: KPL SETT 1,25,000" or "Ref (ours): 1,25,000", but not "Ref: NEFT 5 lakh".

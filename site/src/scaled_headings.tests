@@ -126,12 +126,18 @@ const titles: List<Text> = [
   "", "(Rs.)", "(Rs. in lakh)", "(₹ Cr.)\n", "(INR million)", "(USD million)", "(Rs. thousand)",
 ]
 
-const scraps: List<Text> = [
+const openings: List<Text> = [
   "\nA ", "\nA ", "\nTotal ", "\nNet in words: ", "\nNet in figures: ", "\nLess", "\nAdd", "\n---",
-  "\n", "5", "12.50", "1,250", "1,01,105", "0.005", "99999999999", "Rs. ", "USD ", "Nil", " lakh",
-  " million", "five", " Only", " Dr", " Cr", " (", ")", "-", " | ", " ", "%", " Ref ", "1. ",
-  " (Rs. in lakh)", " (Rupees Five Lakh Only)", " 15/01/2027", "é", "\n==", "\n\nTotal ",
+  "\n==", "\n", "\n\nTotal ", "\nCheques ",
 ]
+
+const fragments: List<Text> = [
+  "5", "12.50", "1,250", "1,01,105", "0.005", "99999999999", "Rs. ", "USD ", "Nil", " lakh",
+  " million", "five", " Only", " Dr", " Cr", " (", ")", "-", " | ", " ", "%", " Ref ", "1. ",
+  " (Rs. in lakh)", " (Rupees Five Lakh Only)", " 15/01/2027", "é",
+]
+
+const scraps = openings + fragments
 
 type Picks = List<u8> where it.size <= 200
 
