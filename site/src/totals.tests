@@ -192,6 +192,45 @@ fn Item.line(self, style: Style) -> Text {
   "{row_names[@name % row_names.size]} {layout.replace("SUM", figure)}"
 }
 
+const count_labels: List<Text> = [
+  "No. of transactions: ", "Number of refunds ", "NO OF CHEQUES - ", "3. Number of accounts\t",
+  "No. of txns. above Rs. 2,000: ", "No. of Tier 2 merchants (UPI): ",
+]
+
+type Numbering = with_commas | plain | short_form | small
+
+data Count { label: u8, units: Units, numbering: Numbering }
+
+fn Count.line(self, style: Style) -> Text {
+  count_labels[@label % count_labels.size] + match @numbering {
+    :with_commas => as_figure(@units * 100, style).replace("₹", "")
+    :plain => "{@units * @units}"
+    :short_form => as_mixture(@units * 100, style).replace("₹", "")
+    :small => (@units % 100).zero_pad(2)
+  }
+}
+
+test "counts among a schedule's lines change nothing that's listed or said of it" (
+  title: Title?,
+  steps: List<(List<Count>, Step)>,
+  style: Style,
+) {
+  top = "{title?.text else ""}\n"
+  without = top + letter_of(steps.map(each => each.1), style)
+  letter = top
+    + steps
+      .flat_map(
+        ((counts, step)) => counts.map(count => count.line(style)) + [letter_of([step], style)]
+      )
+      .join("\n")
+  expect (letter, checks(letter)) == (letter, checks(without))
+  expect Reading(letter).counts.size == steps.sum(each => each.0.size)
+
+  // One label has an amount in it.
+  listed = Reading(letter).entries.map(entry => entry.value()).filter(value => value != 2_000_00)
+  expect listed == Reading(without).entries.map(entry => entry.value())
+}
+
 // A right total that's questioned invites its writer to put a wrong one in its place.
 test "whatever its rows are called, a right total adds up, and just its money is listed" (
   title: Title,
