@@ -72,6 +72,8 @@ A range's second end that names no currency has the first end's, after "to", a d
 
 **Rows.** A row is a line that ends in an amount, a foreign sum, bare digits or "Nil", which is zero. Punctuation, a bracketed remark, a reference, a date, "Dr", "debit" or "credit" may follow. Only that last amount counts, and once, however many forms or lines it has. A schedule is a run of rows. Lines of dashes, "=" or "_", or of just "Less" or "Add", don't break it. Nor do blank lines, where the next row would be a total and the row above isn't one. Any other line does, and so does any other blank one.
 
+A number with no currency, whose label begins "No. of" or "Number of", is a count, even under a heading. The switch restyles it like any count. A line that ends in one isn't a row, and doesn't break a schedule.
+
 A row is subtracted if it begins with "Less", or its amount has a minus sign, stands alone in brackets, or is followed by "Dr" or "debit". Two marks still subtract. A dash that only separates a label isn't a minus. A line of just "Less" subtracts the rows under it, down to the next total or "Add". Capitals, colons and a line's number don't matter.
 
 **Totals.** A row with two or more rows above it is a total if it begins with "Total", "Sub-total", "Subtotal", "Grand total" or "Net", but not "Net banking". Totals are never added in. The last covers every row above it. An earlier one may cover either those or just the rows since the previous total. A total is negative if it has a subtracted row's mark, though one that covers only subtracted rows needs none. Typing or pasting in a row never changes a total.
@@ -101,8 +103,9 @@ If any number matters, the switch leaves that heading and its schedule as writte
 - A dash is a minus if it touches its amount and not the label, as in `Fees -Rs. 500` and `Fees Rs. -500`. So are "−" and "(-)". The dashes of `Fees - 500`, `Fees:-500` and `Rs. 500/-` aren't.
 - A row that begins with "Add" ends a "Less" too. A total with no rows since the previous one covers every row above it.
 - A total that's "Nil", foreign or bare digits is shown under "Other totals". A sum that's chosen for "Nil" is written in its place.
-- A heading may have words such as "All amounts in", and a scale such as "Cr" or "mn". Lines of dashes, "=", "_", "Less" or "Add" don't count among its two lines. Of two headings the last counts, unless only the other has a scale. The switch leaves "thousand", and a heading that covers no number.
+- A heading may have words such as "All amounts in", and a scale such as "Cr" or "mn". Lines of dashes, "=", "_", "Less" or "Add", and those that end in a count, aren't among its two lines. Of two headings the last counts, unless only the other has a scale. The switch leaves "thousand", and a heading that covers no number.
 - The number in `Cheques 50,000` may have punctuation, "Dr" or a remark after it. It stays a reference before a date, another reference or a figure that's alone in brackets, as in `Invoice 4,471 dated 15/01/2027`, and if its label has "Ref" or "No." anywhere, as in `Ref: our invoice 4,471`.
+- A count's label may begin after punctuation or a number, as in `UPI (no. of payments: 12) 5,000`, and may be on the line above if it ends in a colon. It ends with its bracket, its sentence or its count, so the 5,000 of `No. of refunds: 12 worth 5,000` is money. Further columns share it, and "Nil" after it is a count too.
 - A second number is any other figure with no currency or scale, but not a line's number, a count, or the small number in `Tier 2 cities` or `Tranche 2:`.
 - The switch also leaves a scaled schedule, and says why, while one of its figures has a question, or if its scale is named twice, as in `Total (in lakh)`.
 - Any line that ends in a figure is a row, so `We hold Rs. 5,000.` or `Visa USD 600` below a scaled heading holds it back, however far down. So does a line's number such as `1.1`, and a figure whose "Cr" is still in question. A number before "Dr", "debit" or "credit" still ends its line.
@@ -116,6 +119,7 @@ In most of these the page says nothing, though the letter may be wrong.
 - **A total in any other layout isn't checked,** so look for "Adds up". That goes for one that's above its rows, in a sentence, named "Balance" or "Amount payable", or cut off by a subheading, a row of "NA" or a blank line after another total. A total below such a break, or below a blank line between two rows, is checked against just the rows after it. With several columns and no scale, only the last is added up or covered by the heading.
 - **Some rows are still taken for references,** and cut their schedule: `Cheques 5,000` with no heading, and `Cheques 500`, `Chq 5,000` and `Vouchers 5,000` even with one. So is `Cheques 5,000` once an answer or a key leaves it under 1,000 with no decimals.
 - **A reference can be taken for a row** under a heading, as `Invoice 4,471` is, even after an amount on its line. Write `Invoice No. 4,471`.
+- **Other counts are still taken for money,** and added in: `Total no. of transactions: 1,25,000`, `Transactions: 1,25,000`, and a column of them. A line that ends in a count is left out even if it has money earlier, as in `UPI Rs. 500, no. of payments: 12`, so put such a count in brackets.
 - **Other ways of subtracting** aren't read: "Deduct", "minus", or a dash after the figure.
 - **Other headings** aren't read: `(in lakh)` with no currency, `Rs. in lakh` with no brackets, `(Rs. '000)`, `(₹ lakh crore)`, or one on the row itself. Their figures are listed as plain rupees, or not at all.
 - **A heading ends with its schedule,** so figures below a break are listed as plain rupees, or not at all. The switch misses one that [doesn't matter](#schedules), and changes the heading above it. That's plain digits that are six or more, as in `IMPS 123456`, have a remark or a date after them, as in `IMPS 320 (net)`, or pass for a reference or a date, as in `Vouchers 32` and `May 12`. It's also a reference that doesn't end its line.
@@ -129,7 +133,7 @@ In most of these the page says nothing, though the letter may be wrong.
 
 ## Its rules
 
-The proofs start from what the page has found in a letter. **Finding it in prose is only tested:** what's an amount, a reference, a date, another currency, a pair, a row or a heading, and what an amount that you wrote is worth. The proofs also don't rule out a panic, which ends that one key or click.
+The proofs start from what the page has found in a letter. **Finding it in prose is only tested:** what's an amount, a reference, a date, a count, another currency, a pair, a row or a heading, and what an amount that you wrote is worth. The proofs also don't rule out a panic, which ends that one key or click.
 
 What the page writes is judged by a *plain reading*, in site/src/plain_reading.stet, which has its own list of words and its own arithmetic. So a slip that the page's reader and writer share doesn't pass. It only adds the words up, and would accept "five twenty" for 25.
 
@@ -158,8 +162,13 @@ What the page writes is judged by a *plain reading*, in site/src/plain_reading.s
 - *Proved:* any other has a question, for which each allowed sum is worked out, and no other. Each sum that has the total's sign, and is under a thousand trillion rupees, can be chosen. That rewrites each of the total's forms to say the sum on a plain reading, and nothing else.
 - *Only tested,* by example and against a plain model: which lines are rows and totals, and which are subtracted. So are the question's wording, that an answered total then adds up, and that typing in a row leaves the total.
 
-**References, dates and foreign sums are never added in.**
-- *Proved:* all that's ever added is a "Nil" or a listed amount, and no listed amount overlaps a reference, a date or a foreign sum that was found.
+**References, dates, counts and foreign sums are never added in.**
+- *Proved:* all that's ever added is a "Nil" or a listed amount, and no listed amount overlaps a reference, a date, a count or a foreign sum that was found.
+- *Only tested,* by example and on drawn schedules: telling a count, or a row for cheques, by its label.
+
+**The switch never changes a heading's scale while it leaves a number that matters.**
+- *Proved:* if such a number was found below a heading, the switch doesn't rewrite that heading. Nor does it rewrite any number in its schedule, if the heading would otherwise have changed.
+- *Only tested,* by example and on tables that are broken up at random: finding that number, and that the page quotes it.
 
 **The switch never changes what a row is worth, or whether a total adds up.**
 - *Checked on every call:* the restyled letter has the same rows, with the same values and signs, and the same ones are totals. This is also what keeps a heading and its numbers together.
@@ -186,7 +195,7 @@ It's all in site/src, and only the last row has vars or views.
 | Job | Files |
 |-|-|
 | Values and their spelling | money, numerals, phrases, spelling, spelling_proofs, vocabulary, writing, plain_reading |
-| Reading a letter, in order | tokens, labels, asides (dates, references), misspellings, finding (runs, wordings, mentions, subjects, currencies, foreign_ranges, ambiguities), remarks, twin_labels, pairing, entries, reading |
+| Reading a letter, in order | tokens, labels, count_labels, asides (dates, references), misspellings, finding (runs, wordings, mentions, subjects, currencies, foreign_ranges, ambiguities), remarks, twin_labels, pairing, entries, reading |
 | Its schedules | lines, row_ends, blocks, headings, row_labels, covers, strays, scaled_headings, schedules, totals |
 | Changing a letter | spans, replacements, restyling, notices, drafts, questions, total_questions |
 | What's drawn | highlights, places, samples |

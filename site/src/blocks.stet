@@ -35,6 +35,7 @@ pub fn blocks_of(tokens: Tokens, numbers: Numbers) -> List<Block> {
       block.lines.push(BlockLine { line, end: none })
     } else if row_end(tokens, numbers, line) is some(end)
         and not is_title(tokens, line, end, block) {
+      if end.is_count { continue }
       if could_resume and blocks[blocks.size - 1].is_closed_by(tokens, numbers, line, end) {
         block = blocks.remove(blocks.size - 1)
       }
@@ -79,8 +80,10 @@ fn Block.add(edit self, tokens: Tokens, numbers: Numbers, line: Line, end: RowEn
   @ends_in_total = next.is_total
 }
 
-// "Table 2 (Rs. in lakh)" and "(Rs. in lakh) 2027" head a schedule, though they end in digits.
+// "Table 2 (Rs. in lakh)" and "(Rs. in lakh) 2027" head a schedule, though they end in digits. So
+// does "(Rs. in lakh) (no. of banks: 3)".
 fn is_title(tokens: Tokens, line: Line, end: RowEnd, before: Block) -> Bool {
+  if end.is_count { return not headings_in(tokens, line.from, line.to).is_empty() }
   digits = tokens.lower(end.from)
   if end.to != end.from + 1 or not tokens.is_plain_digits(end.from) { return false }
   if is_year(digits) {

@@ -32,7 +32,9 @@ pub type Reading {
   claim every maybe in @maybes { is_clear_of(maybe.span, @asides) }
   // No amount is also a count.
   claim every entry in @entries {
-    every form in entry.forms { every count in @counts { not form.span.overlaps(count.span) } }
+    every form in entry.forms {
+      every count in @counts { not form.span.overlaps(count.span) }
+    }
   }
   // Only those amounts are added up, so none of these ever is.
   claim every schedule in @schedules { schedule.is_made_of(@entries) }

@@ -1,4 +1,5 @@
 // Finds reference numbers, by the label before them or by their own shape.
+import ./count_labels { has_count_label }
 import ./currencies { is_other_currency }
 import ./labels { ends_figure_label, follows_figure_label, form_label_before }
 import ./numerals { Numeral }
@@ -34,7 +35,7 @@ const most_prefix_tokens = 4
 pub fn reference_end(tokens: Tokens, at: Int) -> Int? {
   end = tokens.cluster_end(at)
   if not tokens.all[at..end].any(token => token.kind == :numeral) { return none }
-  if is_marked_as_money(tokens, at, end) { return none }
+  if is_marked_as_money(tokens, at, end) or is_counted(tokens, at, end) { return none }
   if is_labelled(tokens, at, end) {
     return end_of_list(tokens, at, end_of_digit_groups(tokens, end))
   }
@@ -104,6 +105,14 @@ fn is_marked_as_money(tokens: Tokens, at: Int, end: Int) -> Bool {
       and tokens.lower(label - 1) is "of" | "per"
       and tokens.lower(label + 1) == ":"
       and tokens.lower(at).has(',')
+}
+
+// "No. of cheques: 1,250" and "No. of IDs: 05" are counts, but not "No. of cheques under Ref 4471".
+fn is_counted(tokens: Tokens, at: Int, end: Int) -> Bool {
+  if end != at + 1 or not has_count_label(tokens, at, end) { return false }
+  label = label_before(tokens, at)
+  is_one_reference = tokens.is_among(label, firm_labels) and not tokens.lower(label).ends_with("s")
+  not is_one_reference and not has_distant_label(tokens, at, end)
 }
 
 fn label_before(tokens: Tokens, at: Int) -> Int {

@@ -1,4 +1,5 @@
 // Finds the number that a line ends in, and the marks that subtract it.
+import ./count_labels { has_count_label }
 import ./currencies { currency_start, is_other_currency }
 import ./entries { Entry }
 import ./finding { Found }
@@ -7,8 +8,9 @@ import ./lines { Line }
 import ./references { is_label_word }
 import ./tokens { Tokens }
 
-// `number` is none for "Nil". Its tokens are those from `from` up to `to`.
-pub data RowEnd { from: Int, to: Int, number: Int? }
+// `number` is none for "Nil". Its tokens are those from `from` up to `to`. A line that ends in a
+// count isn't a row.
+pub data RowEnd { from: Int, to: Int, number: Int?, is_count: Bool }
 
 // `entry_of` has, for each number, the position of the amount that it's a form of.
 pub data Numbers { all: [Found], entry_of: List<Int?> }
@@ -50,7 +52,7 @@ pub fn row_end(tokens: Tokens, numbers: Numbers, line: Line) -> RowEnd? {
     if row_end(tokens, numbers, inside) is some(end) {
       is_alone = every each in opening..end.from { tokens.kind(each) == :symbol }
       if is_alone and not is_remark(tokens, numbers, line, end, opening) { return end }
-      if in_remark is none and is_sum(numbers, end) { in_remark = end }
+      if in_remark is none and (is_sum(numbers, end) or end.is_count) { in_remark = end }
     }
 
     at = opening
@@ -81,7 +83,7 @@ fn before_trailing(tokens: Tokens, numbers: Numbers, line: Line, from: Int) -> I
   at
 }
 
-// The amount, foreign sum, digits or "Nil" that stops just before this token.
+// The amount, foreign sum, digits, labelled count or "Nil" that stops just before this token.
 fn ending_at(tokens: Tokens, numbers: Numbers, line: Line, to: Int) -> RowEnd? {
   at = numbers.all.partition_point(found => found.wording.to <= to) - 1
   if at >= line.numbers.start and numbers.all[at].wording.from >= line.label {
@@ -89,11 +91,13 @@ fn ending_at(tokens: Tokens, numbers: Numbers, line: Line, to: Int) -> RowEnd? {
     ends_here = found.wording.to == to
       or found.subject == :foreign and currency_start(tokens, to) <= found.wording.to
     is_digits = found.mention.shape.form == :figures and found.subject is not :rate | :count
-    end = RowEnd { from: found.wording.from, to, number: at }
-    if ends_here and (is_digits or is_sum(numbers, end)) { return end }
+    is_count = found.subject == :count and has_count_label(tokens, found.wording.from, to)
+    end = RowEnd { from: found.wording.from, to, number: at, is_count }
+    if ends_here and (is_digits or is_count or is_sum(numbers, end)) { return end }
   }
 
-  if tokens.lower(to - 1) == "nil" { RowEnd { from: to - 1, to, number: none } } else { none }
+  if tokens.lower(to - 1) != "nil" { return none }
+  RowEnd { from: to - 1, to, number: none, is_count: has_count_label(tokens, to - 1, to) }
 }
 
 fn is_sum(numbers: Numbers, end: RowEnd) -> Bool {
@@ -110,6 +114,7 @@ fn is_remark(tokens: Tokens, numbers: Numbers, line: Line, end: RowEnd, opening:
 
   // The digits of "Tier 2 (₹500)" belong to its label, and those of "500 (2)" point to a note.
   is_sum(numbers, before)
+    or before.is_count
     or not tokens.is_plain_digits(before.from)
     or tokens.is_plain_digits(end.from) and tokens.lower(end.from).size <= 2
 }

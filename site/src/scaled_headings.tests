@@ -128,7 +128,7 @@ const titles: List<Text> = [
 
 const openings: List<Text> = [
   "\nA ", "\nA ", "\nTotal ", "\nNet in words: ", "\nNet in figures: ", "\nLess", "\nAdd", "\n---",
-  "\n==", "\n", "\n\nTotal ", "\nCheques ",
+  "\n==", "\n", "\n\nTotal ", "\nCheques ", "\nNo. of cheques ",
 ]
 
 const fragments: List<Text> = [

@@ -1,4 +1,5 @@
 // Tells from its surroundings what a number is about.
+import ./count_labels { has_count_label }
 import ./currencies { is_foreign, names_other_rupees }
 import ./dates { is_year }
 import ./labels { follows_figure_label, last_label_word }
@@ -42,6 +43,7 @@ pub fn subject_of(tokens: Tokens, wording: Wording, mention: Mention) -> Subject
   }
 
   if is_foreign(tokens, wording, mention.shape) { return :foreign }
+  if has_count_label(tokens, wording.from, wording.to) { return :count }
   if looks_like_money(tokens, wording, mention) {
     return if is_counting(tokens, wording.to) { :count } else { :rupees }
   }
