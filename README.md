@@ -84,10 +84,11 @@ A row is subtracted if it begins with "Less", or its amount has a minus sign, st
 
 **Headings.** A heading is a currency in brackets, with or without a scale, on either of the two lines above a schedule: `Amount (Rs.)`, `(₹ in lakh)`, `(INR crore)`, `(USD million)`. It covers each number that ends a row and has no currency or scale of its own, commas or not. References, dates and percentages stay what they are.
 
-- In a schedule with a heading, a number that ends a line after "cheque", "draft", "invoice", "account" or "A/c", singular or plural, is that row's amount if it has commas, or two or more decimals. Plain digits there, and anything after "No." or "Ref", stay references.
 - Under rupees, those numbers are amounts. Under another currency, they're foreign sums.
 - Under a scale, rupees are listed, paired, typed in, answered and summed at their full value. The switch changes the heading and its numbers together: lakh or crore to million, and million or billion to lakh. They get two decimals, or more if the value needs them.
 - If a row under a scale has a second such number, as with several columns, none of that schedule's numbers is listed. The switch leaves the schedule as written, and the page says so.
+
+In a schedule with a heading, a number that ends a line after "cheque", "draft", "invoice", "account" or "A/c", singular or plural, is that row's amount if it has commas, or two or more decimals. Plain digits there, and anything after "No." or "Ref", stay references.
 
 **When the switch leaves a heading.** A letter can't always settle where a table ends. So before it changes a scale, the switch looks from that heading down to the next schedule with its own heading, or the letter's end, for a number that wouldn't be converted. These matter:
 
@@ -109,25 +110,25 @@ If any number matters, the switch leaves that heading and its schedule as writte
 - A second number is any other figure with no currency or scale, but not a line's number, a count, or the small number in `Tier 2 cities` or `Tranche 2:`.
 - The switch also leaves a scaled schedule, and says why, while one of its figures has a question, or if its scale is named twice, as in `Total (in lakh)`.
 - Any line that ends in a figure is a row, so `We hold Rs. 5,000.` or `Visa USD 600` below a scaled heading holds it back, however far down. So does a line's number such as `1.1`, and a figure whose "Cr" is still in question. A number before "Dr", "debit" or "credit" still ends its line.
-- No number holds back a schedule whose heading the switch wouldn't change: one that's foreign, in thousands, or in the chosen style already.
+- Those numbers don't hold back a schedule whose heading the switch wouldn't change: one that's foreign, in thousands, or in the chosen style already.
 - If a word or a currency that you type takes a figure out of its heading's scale, its words don't follow.
 
 ## Limits
 
 In most of these the page says nothing, though the letter may be wrong.
 
-- **A total in any other layout isn't checked,** so look for "Adds up". That goes for one that's above its rows, in a sentence, named "Balance" or "Amount payable", or cut off by a subheading, a row of "NA" or a blank line after another total. A total below such a break, or below a blank line between two rows, is checked against just the rows after it. With several columns and no scale, only the last is added up or covered by the heading.
+- **A total in any other layout isn't checked,** so look for "Adds up". That goes for one that's above its rows, in a sentence, named "Balance" or "Amount payable", or cut off by a subheading, a row of "NA" or a blank line after another total. If two or more rows come between a break and a total, it's checked against just those, and may be offered a wrong sum. With several columns and no scale, only the last is added up or covered by the heading.
 - **Some rows are still taken for references,** and cut their schedule: `Cheques 5,000` with no heading, and `Cheques 500`, `Chq 5,000` and `Vouchers 5,000` even with one. So is `Cheques 5,000` once an answer or a key leaves it under 1,000 with no decimals.
 - **A reference can be taken for a row** under a heading, as `Invoice 4,471` is, even after an amount on its line. Write `Invoice No. 4,471`.
 - **Other counts are still taken for money,** and added in: `Total no. of transactions: 1,25,000`, `Transactions: 1,25,000`, and a column of them. A line that ends in a count is left out even if it has money earlier, as in `UPI Rs. 500, no. of payments: 12`, so put such a count in brackets.
 - **Other ways of subtracting** aren't read: "Deduct", "minus", or a dash after the figure.
 - **Other headings** aren't read: `(in lakh)` with no currency, `Rs. in lakh` with no brackets, `(Rs. '000)`, `(₹ lakh crore)`, or one on the row itself. Their figures are listed as plain rupees, or not at all.
-- **A heading ends with its schedule,** so figures below a break are listed as plain rupees, or not at all. The switch misses one that [doesn't matter](#schedules), and changes the heading above it. That's plain digits that are six or more, as in `IMPS 123456`, have a remark or a date after them, as in `IMPS 320 (net)`, or pass for a reference or a date, as in `Vouchers 32` and `May 12`. It's also a reference that doesn't end its line.
+- **A heading ends with its schedule,** so figures below a break are listed as plain rupees, or not at all. The switch still changes a heading above a figure that [doesn't matter](#schedules) by its rule: six or more plain digits (`IMPS 123456`), plain digits before a remark or a date (`IMPS 320 (net)`), or one that passes for a reference, a date or a count (`Vouchers 32`, `Vouchers 32.00 (net)`, `May 12`, `3.00 refunds`).
 - **A minus sign** counts in a schedule, but isn't compared within a pair, so `₹-500 (Rupees Five Hundred Only)` agrees.
 - **A small pair can stop being a pair.** Under ₹1,000, an answer or a key can leave `₹500 (₹500)` or `500 (five hundred)`. Those are right, but a later slip in one isn't noticed.
 - **A small total can stop being an amount.** With no currency or heading, a chosen sum under ₹1,000 is bare digits, and is then "Not checked".
 - **A total that's only in words, after `Total in words:`,** is the other form of the row above it, as with any such label. It's compared with that row and follows it. Give it a line in figures too.
-- **Some money is taken for something else,** so its words aren't compared. `INR500000` and `Invoice: 5,00,000` are references, `₹500.0000` is a rate and `101,105` is a list.
+- **Some money is taken for something else,** so its words aren't compared. `INR500000` is a reference, and so is `Invoice: 5,00,000` with no heading. `₹500.0000` is a rate, and `101,105` is a list.
 - **Some other numbers are taken for rupees,** and restyled: `Ref: Sett 1,25,000`, `Pakistan Rs. 5,00,000`, the second sum in `USD 2 million and 3 million`, and the first in `2 million to 3 million USD`.
 - **Only English words and the digits 0 to 9** are read.
 
@@ -182,7 +183,7 @@ For all of these, handing the letter between the rules and the screen, drawing i
 ## Where the brief was silent
 
 - "2.5 crore" or "12,50,000" with no currency is rupees, unless another currency or a counted thing is beside it. Digits with no commas need a currency, a heading, or their words beside them.
-- A count such as "3 lakh transactions" isn't money, but the switch restyles it for the reader's sake. It leaves other currencies alone, and also "₹2.5 crore (₹25 million)", which serves both readers.
+- A count such as "3 lakh transactions" or "No. of cheques: 1,250" isn't money, but the switch restyles it for the reader's sake. It leaves other currencies alone, and also "₹2.5 crore (₹25 million)", which serves both readers.
 - Switching back restores the value, but not always the wording: "two and a half crore" returns as "two crore fifty lakh", and words that are rewritten lose their "Paise Nil". Undo restores the wording.
 - Under a thousand rupees, a short form is written as a figure. With four decimals, such a figure is a rate.
 - A figure's commas move as you type in it, except for digits typed in front of one that has no currency.

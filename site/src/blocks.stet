@@ -7,7 +7,7 @@ import ./tokens { Tokens }
 
 pub data BlockLine {
   line: Line,
-  // This is none for a line of dashes, "Less" or "Add".
+  // This is none for a rule across the page, or a line of just "Less" or "Add".
   end: RowEnd?,
   // The position of an earlier row, if this line only gives another form of its amount.
   restates: Int? = none,
@@ -83,7 +83,10 @@ fn Block.add(edit self, tokens: Tokens, numbers: Numbers, line: Line, end: RowEn
 // "Table 2 (Rs. in lakh)" and "(Rs. in lakh) 2027" head a schedule, though they end in digits. So
 // does "(Rs. in lakh) (no. of banks: 3)".
 fn is_title(tokens: Tokens, line: Line, end: RowEnd, before: Block) -> Bool {
-  if end.is_count { return not headings_in(tokens, line.from, line.to).is_empty() }
+  if end.is_count {
+    return not headings_in(tokens, line.from, line.to).is_empty()
+  }
+
   digits = tokens.lower(end.from)
   if end.to != end.from + 1 or not tokens.is_plain_digits(end.from) { return false }
   if is_year(digits) {

@@ -36,7 +36,7 @@ pub type Reading {
       every count in @counts { not form.span.overlaps(count.span) }
     }
   }
-  // Only those amounts are added up, so none of these ever is.
+  // Only those amounts are added up, so no reference, date, foreign sum or count ever is.
   claim every schedule in @schedules { schedule.is_made_of(@entries) }
 
 // Whether rewriting this span would leave every reference, date, foreign sum and rate as written.
@@ -61,10 +61,10 @@ pub fn Reading.new(text: Str) -> Reading {
   // All that was found is listed, so the claims above can't be met by leaving something out.
   claim last shield(_, _) returned hidden and every aside in hidden { result.asides.has(aside) }
 
-  claim any find_numbers(_) returned all {
-    every found in all {
-      is_kept(found, result.entries) and is_set_aside(found, result.asides)
-    }
+  claim last find_numbers(_, _) returned all and every found in all {
+    is_kept(found, result.entries)
+      and is_set_aside(found, result.asides)
+      and (found.subject != :count or result.counts.has(found.mention))
   }
 
   var tokens = Tokens(text)

@@ -28,13 +28,11 @@ pub data ScaledHeading {
   reach: Span,
   word: ScaleWord,
   obstacle: Obstacle?,
-  // The first number that a reader could take to be in this scale, but that wouldn't change with
-  // it.
+  // The first number that could be in this scale, but wouldn't change with it.
   stray: Span?,
 }
 
-// Whether the switch has to leave its schedule as written. A stray only does harm under a new
-// scale.
+// Whether the switch has to leave its schedule as written. A stray harms only if the scale changes.
 pub fn ScaledHeading.is_held(self, style: Style) -> Bool {
   @obstacle is not none or @stray is not none and @word.scale.restyled(style) != @word.scale
 }
@@ -61,6 +59,7 @@ pub fn scaled_heading_of(
   obstacle: Obstacle? = if own.any(found => found.subject == :column) {
     :columns
   } else if not heading.unit.is_rupees or own.all(found => found.mention.shape.scale is none) {
+    // The heading covers no number, though a stray may still have been meant in its scale.
     if stray is none { return none }
     none
   } else if own.any(found => could_be_in_scale(found) and found.mention.meaning is :unsure(_)) {
