@@ -7,6 +7,12 @@ A letter editor that keeps rupee amounts in words and figures in agreement, in b
     stet prove          # proves the claims
     stet release        # writes the site to site/dist
 
+## A question for the owner
+
+**What should the page write when two decimals can't hold an amount?** Short forms are meant to be whole or have exactly two decimals, but ₹12.25 lakh is ₹1.225 million. Rounding that would move it by ₹5,000, and every amount has to keep its exact value. So [such a short form](#short-forms) still gets as many decimals as it needs.
+
+Two other ways are exact too, and the page takes neither. A smaller scale, as in "₹1,225 thousand", fits only some amounts and would mix a letter's scales. A full figure fits them all, but a figure beside a figure isn't a pair, so the two would no longer be compared or kept in step.
+
 ## Using it
 
 - **Write or paste a letter.** It reads `Rs. 12,50,000/-`, `INR 1,250,000.50`, `2.5 crore`, `₹5L`, `Rupees Twelve Lakh and Paise Fifty Only` and the like. The margin lists what was taken for money and what wasn't, and shows the amount at the cursor in both styles.
@@ -16,6 +22,16 @@ A letter editor that keeps rupee amounts in words and figures in agreement, in b
 - **Answer the questions.** It asks about a pair that disagrees, a total that differs from its rows, commas that fit neither style, a misspelled number, "₹2 to 3 crore", a "Cr" that may mean credit, and [an amount whose end isn't clear](#where-an-amount-ends). Try *Sample: a letter with slips* in the ⋯ menu.
 - **Start afresh** with *New letter* or a sample. Each asks first, unless the letter is blank or an unchanged sample.
 - **Copy, download or print it.** Each warns you if a question is open, and again if another tab has changed the letter meanwhile, though the browser's own Copy and Print don't. The letter is kept in this browser, and Undo covers the page's changes as well as yours. Undo and Redo do nothing while a dialog is open.
+
+## Short forms
+
+A short form that the page writes is a whole number or has exactly two decimals: `₹25 million`, `₹7.50 million`, `₹1.25 crore`. That goes for both styles, when the switch restyles an amount or a count, when a short form follows its partner, and when you answer a question about a pair or a total.
+
+- **Nothing is rounded.** It's in the largest scale that the amount fills, and if two decimals of that can't hold the amount, it has just as many as it needs: `₹12.25 lakh` becomes `₹1.225 million`.
+- **None is rewritten just for its decimals.** One that you type or paste stays as you wrote it, and the switch leaves one that's in the chosen style already. They're read with any number of decimals.
+- An answer about "Cr" or a range only adds a word to your digits, so `₹2.5 to 3 crore` becomes `₹2.5 crore to 3 crore`.
+- One that lacks its commas isn't in either style, so the switch writes `₹1500.5 crore` afresh, as `₹1,500.50 crore`.
+- Figures under a [schedule's heading](#schedules) aren't short forms, and have their own rule.
 
 ## What makes a pair
 
@@ -72,7 +88,7 @@ A range's second end that names no currency has the first end's, after "to", a d
 
 **Rows.** A row is a line that ends in an amount, a foreign sum, bare digits or "Nil", which is zero. Punctuation, a bracketed remark, a reference, a date, "Dr", "debit" or "credit" may follow. Only that last amount counts, and once, however many forms or lines it has. A schedule is a run of rows. Lines of dashes, "=" or "_", or of just "Less" or "Add", don't break it. Nor do blank lines, where the next row would be a total and the row above isn't one. Any other line does, and so does any other blank one.
 
-A number with no currency, whose label begins "No. of" or "Number of", is a count, even under a heading. The switch restyles it like any count. A line that ends in one isn't a row, and doesn't break a schedule.
+A number with no currency, whose label begins "No. of", "Number of", "Total no. of" or "Total number of", is a count, even under a heading. The switch restyles it like any count. A line that ends in one isn't a row, and doesn't break a schedule.
 
 A row is subtracted if it begins with "Less", or its amount has a minus sign, stands alone in brackets, or is followed by "Dr" or "debit". Two marks still subtract. A dash that only separates a label isn't a minus. A line of just "Less" subtracts the rows under it, down to the next total or "Add". Capitals, colons and a line's number don't matter.
 
@@ -94,7 +110,7 @@ In a schedule with a heading, a number that ends a line after "cheque", "draft",
 
 - A number with no currency or scale that has commas or decimals, or has five digits or fewer and ends its line, punctuation aside. Dates, percentages and counts don't matter.
 - A reference that has commas or decimals and ends its line, as in `Vouchers 32.00`.
-- A row's own amount, if it's a figure with a currency but no scale, as in `Total Rs. 157.00`.
+- A row's own amount, if it's a figure with a currency but no scale, as in `Total Rs. 157.00`. It doesn't matter if its words agree with it, or if it's below that schedule and a full stop ends its line.
 
 If any number matters, the switch leaves that heading and its schedule as written, and the page says so, quoting the first. The rest of the letter is restyled. To have it changed, make that number a row of the schedule, give it its own scale, or put it in a schedule with its own heading.
 
@@ -109,7 +125,9 @@ If any number matters, the switch leaves that heading and its schedule as writte
 - A count's label may begin after punctuation or a number, as in `UPI (no. of payments: 12) 5,000`, and may be on the line above if it ends in a colon. It ends with its bracket, its sentence or its count, so the 5,000 of `No. of refunds: 12 worth 5,000` is money. Further columns share it, and "Nil" after it is a count too.
 - A second number is any other figure with no currency or scale, but not a line's number, a count, or the small number in `Tier 2 cities` or `Tranche 2:`.
 - The switch also leaves a scaled schedule, and says why, while one of its figures has a question, or if its scale is named twice, as in `Total (in lakh)`.
-- Any line that ends in a figure is a row, so `We hold Rs. 5,000.` or `Visa USD 600` below a scaled heading holds it back, however far down. So does a line's number such as `1.1`, and a figure whose "Cr" is still in question. A number before "Dr", "debit" or "credit" still ends its line.
+- Any line that ends in a figure is a row, so `Fees Rs. 5,000` or `Visa USD 600` below a scaled heading holds it back, however far down. So does a line's number such as `1.1`, and a figure whose "Cr" is still in question. A number before "Dr", "debit" or "credit" still ends its line.
+- `We hold Rs. 5,000.` directly under a schedule's last row is one of its rows, so it still holds it back. Put a blank line between them. The point of "Dr.", "Cr." or "Rs." isn't taken for a full stop, and nor is a row of dots.
+- A short form isn't a figure's words, and if a figure has words twice, both have to agree. A foreign figure's words count too, in brackets or after a label, as in `USD 600 (Six Hundred Only)`.
 - Those numbers don't hold back a schedule whose heading the switch wouldn't change: one that's foreign, in thousands, or in the chosen style already.
 - If a word or a currency that you type takes a figure out of its heading's scale, its words don't follow.
 
@@ -120,7 +138,7 @@ In most of these the page says nothing, though the letter may be wrong.
 - **A total in any other layout isn't checked,** so look for "Adds up". That goes for one that's above its rows, in a sentence, named "Balance" or "Amount payable", or cut off by a subheading, a row of "NA" or a blank line after another total. If two or more rows come between a break and a total, it's checked against just those, and may be offered a wrong sum. With several columns and no scale, only the last is added up or covered by the heading.
 - **Some rows are still taken for references,** and cut their schedule: `Cheques 5,000` with no heading, and `Cheques 500`, `Chq 5,000` and `Vouchers 5,000` even with one. So is `Cheques 5,000` once an answer or a key leaves it under 1,000 with no decimals.
 - **A reference can be taken for a row** under a heading, as `Invoice 4,471` is, even after an amount on its line. Write `Invoice No. 4,471`.
-- **Other counts are still taken for money,** and added in: `Total no. of transactions: 1,25,000`, `Transactions: 1,25,000`, and a column of them. A line that ends in a count is left out even if it has money earlier, as in `UPI Rs. 500, no. of payments: 12`, so put such a count in brackets.
+- **Other counts are still taken for money,** and added in: `Grand total no. of transactions: 1,25,000`, `Transactions: 1,25,000`, and a column of them. A line that ends in a count is left out even if it has money earlier, as in `UPI Rs. 500, no. of payments: 12`, so put such a count in brackets.
 - **Other ways of subtracting** aren't read: "Deduct", "minus", or a dash after the figure.
 - **Other headings** aren't read: `(in lakh)` with no currency, `Rs. in lakh` with no brackets, `(Rs. '000)`, `(₹ lakh crore)`, or one on the row itself. Their figures are listed as plain rupees, or not at all.
 - **A heading ends with its schedule,** so figures below a break are listed as plain rupees, or not at all. The switch still changes a heading above a figure that [doesn't matter](#schedules) by its rule: six or more plain digits (`IMPS 123456`), plain digits before a remark or a date (`IMPS 320 (net)`), or one that passes for a reference, a date or a count (`Vouchers 32`, `Vouchers 32.00 (net)`, `May 12`, `3.00 refunds`).
