@@ -8,10 +8,10 @@ test "each way of writing goes to the other style and back" {
       "Rs. 1,250,000/- (Rupees One Million Two Hundred Fifty Thousand only)",
     ),
     ("INR 1,00,000.00", "INR 100,000.00"),
-    ("2.5 crore and 5 lakh", "25 million and 500 thousand"),
-    ("₹1,50,000 crore", "₹1.5 trillion"),
+    ("2.50 crore and 5 lakh", "25 million and 500 thousand"),
+    ("₹1,50,000 crore", "₹1.50 trillion"),
     ("ONE CRORE RUPEES AND ONE PAISA", "TEN MILLION RUPEES AND ONE PAISA"),
-    ("32 lakh UPI transactions", "3.2 million UPI transactions"),
+    ("32 lakh UPI transactions", "3.20 million UPI transactions"),
     ("₹-2,00,000", "₹-200,000"),
   )
   expect restyle(indian, :international) == international

@@ -21,10 +21,12 @@ table largest_scale(style: Style, rupees: Int) -> Scale? {
   :international | _                   => :trillion
 }
 
-// A mixture such as "2.5 crore". It takes as many decimals as it needs to be exact.
+// A mixture such as "25 million" or "2.50 crore". Nothing is ever rounded, so it takes more than
+// two decimals if it needs them to be exact.
 pub fn in_short(value: Paise, style: Style) -> Phrase {
   scale = largest_scale(style, value / paise_per_rupee) else return in_figures(value, false)
-  Phrase { rupees: [:digits(count_of(scale, value)), :scale(scale)] }
+  fewest_places: Places = if value % scale.paise() == 0 { 0 } else { 2 }
+  Phrase { rupees: [:digits(count_of(scale, value, fewest_places)), :scale(scale)] }
 }
 
 // A figure under a heading such as "(Rs. in lakh)". It has two decimals, or more if it needs them.
@@ -32,10 +34,10 @@ pub fn in_scale(value: Paise, scale: Scale) -> Phrase {
   claim result.rupees is [:digits(numeral)] and numeral.comes_to(scale.paise(), value)
   claim result.rupees is [:digits(numeral)] and numeral.places >= 2
 
-  Phrase { rupees: [:digits(count_of(scale, value, fewest_places: 2))] }
+  Phrase { rupees: [:digits(count_of(scale, value, 2))] }
 }
 
-fn count_of(scale: Scale, value: Paise, fewest_places: Places = 0) -> Numeral {
+fn count_of(scale: Scale, value: Paise, fewest_places: Places) -> Numeral {
   claim result.whole == value / scale.paise()
   claim result.fraction * scale.paise() == value % scale.paise() * ten_to(result.places)
 

@@ -26,7 +26,7 @@ test "a table that a subheading cuts short stays, and the rest is restyled" with
     + " / Net 1,550.75"
   tab = open_with(lines("{cut_short} /  / We hold ₹75 lakh."))
   tab.click(style_switch)
-  expect tab.value("Letter") == lines("{cut_short} /  / We hold ₹7.5 million.")
+  expect tab.value("Letter") == lines("{cut_short} /  / We hold ₹7.50 million.")
   expect tab.has_text(css(".toast"), "under “(Rs. in lakh)” wasn't restyled, since “20.00”")
 }
 

@@ -20,7 +20,7 @@ test "a sum is written in each of the total's forms, in its own manner and style
   (before, after) = each(
     ("Total Rs. 5/-, UTR 4471", "Total Rs. 7,50,000/-, UTR 4471"),
     ("Total INR 1,000,000.00 (ONE MILLION)", "Total INR 750,000.00 (SEVEN HUNDRED FIFTY THOUSAND)"),
-    ("Total ₹2.5 crore (₹25 million)", "Total ₹7.5 lakh (₹750 thousand)"),
+    ("Total ₹2.5 crore (₹25 million)", "Total ₹7.50 lakh (₹750 thousand)"),
     (
       "Net in words: Five Only / Net in figures: ₹5",
       "Net in words: Seven Lakh Fifty Thousand Only\nNet in figures: ₹7,50,000",
