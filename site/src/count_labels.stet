@@ -3,7 +3,8 @@ import ./references { is_label_word }
 import ./tokens { Tokens }
 import ./vocabulary { linking_words }
 
-// Whether the label of the number from `from` up to `to` begins "No. of" or "Number of".
+// Whether the label of the number from `from` up to `to` begins "No. of" or "Number of", with or
+// without a "Total" in front.
 pub fn has_count_label(tokens: Tokens, from: Int, to: Int) -> Bool {
   if is_inside_label(tokens, from, to) { return false }
   is_below = tokens.gap(from) == :line and tokens.lower(from - 1) == ":" and tokens.starts_line(to)
@@ -44,11 +45,13 @@ fn is_announced(tokens: Tokens, at: Int) -> Bool {
 // Those words don't begin the label in "A/c. No. of payee" or "a large number of payments", even if
 // the sentence wraps before them.
 fn opens_count_label(tokens: Tokens, of: Int) -> Bool {
-  first = if tokens.lower(of - 1) == "." { of - 2 } else { of - 1 }
-  if tokens.lower(first) is not "no" | "nos" | "number" { return false }
+  noun = if tokens.lower(of - 1) == "." { of - 2 } else { of - 1 }
+  if tokens.lower(noun) is not "no" | "nos" | "number" { return false }
+  has_total = tokens.is_near(noun) and tokens.lower(noun - 1) == "total"
+  first = if has_total { noun - 1 } else { noun }
   if tokens.is_near(first) {
-    return tokens.kind(first - 1) != :word
-      and not (tokens.lower(first - 1) is "." | "/" and is_label_word(tokens, first - 2))
+    is_after_label = tokens.lower(first - 1) is "." | "/" and is_label_word(tokens, first - 2)
+    return tokens.kind(first - 1) != :word and (has_total or not is_after_label)
   }
 
   not (tokens.gap(first) == :line

@@ -22,6 +22,18 @@ test "a count isn't added to the money, and is restyled like any count" with tes
   expect tab.texts(css(".check")) == ["Adds up"]
 }
 
+test "so is one whose label begins with 'Total'" with test_tabs {
+  label = each("Total no. of transactions:", "Total number of transactions:")
+  rows = "Gross Rs. 5,00,000 / Less: fees Rs. 10,000 / Net Rs. 4,90,000"
+  tab = open_with(lines("{label} 1,25,000 / {rows}"))
+  expect tab.texts(css(".amounts .value")) == ["₹5,00,000", "₹10,000", "₹4,90,000"]
+  expect tab.texts(css(".asides li")) == ["Count 1,25,000"]
+  expect tab.texts(css(".summary")) == ["3 amounts, no questions"]
+  expect tab.texts(css(".check")) == ["Adds up"]
+  tab.click(style_switch)
+  expect tab.value("Letter").lines()[0] == "{label} 125,000"
+}
+
 fn counts(letter: Str) -> List<Text> {
   text = lines(letter)
   Reading(text).counts.map(count => Text(count.span.of_text(text)))
@@ -40,6 +52,11 @@ test "a count is known by its label, whatever it looks like" {
     "No. of transactions: / ",
     "Thank you. Number of refunds is ",
     "UPI Rs. 500, no. of payments ",
+    "Total no. of cheques: ",
+    "(b) TOTAL NUMBER OF ACCOUNTS - ",
+    "Total No. of transactions: / ",
+    "We enclose the cheques. Total no. of cheques: ",
+    "UPI Rs. 500, total number of payments ",
   )
   number = each("1,25,000", "12", "05", "125000000", "1.25 lakh", "twelve")
   expect counts("{label}{number}").last() == number
@@ -62,6 +79,11 @@ test "money near such a label is still money" {
     "We paid a large / number of merchants 5,000",
     "Number of refunds is up. We paid 5,000",
     "Number of refunds rose, and we paid 5,000",
+    "Total no. of transactions: Rs. 5,000",
+    "Total no. of refunds: 12 worth 5,000",
+    "Total of refunds: 5,000",
+    "Fees by total number of cards: 5,000",
+    "Fees go by the / total number of cards: 5,000",
   )
   expect Reading(lines(letter)).entries.map(entry => entry.value()) == [5_000_00]
 }
@@ -86,6 +108,8 @@ test "a line that ends in a count isn't a row, and doesn't break a schedule" {
     "No. of refunds: 1,250 on 15/01/2027",
     "(No. of refunds: 12)",
     "Less: no. of refunds 12",
+    "Total no. of refunds: 12",
+    "Total number of refunds: Nil",
   )
   reading = Reading(lines("₹1 / {line} / ₹2 /  / {line} / Total ₹3"))
   expect reading.schedules.map(schedule => schedule.rows.size) == [3]

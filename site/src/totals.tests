@@ -194,7 +194,8 @@ fn Item.line(self, style: Style) -> Text {
 
 const count_labels: List<Text> = [
   "No. of transactions: ", "Number of refunds ", "NO OF CHEQUES - ", "3. Number of accounts\t",
-  "No. of txns. above Rs. 2,000: ", "No. of Tier 2 merchants (UPI): ",
+  "No. of txns. above Rs. 2,000: ", "No. of Tier 2 merchants (UPI): ", "Total no. of payments: ",
+  "Total number of cheques ",
 ]
 
 type Numbering = with_commas | plain | short_form | small
