@@ -114,7 +114,7 @@ fn spells_out_foreign(tokens: Tokens, earlier: [Found], found: Found) -> Bool {
 
 // So is the same number in its other form, in brackets or after a label, whatever it's called
 // there.
-fn repeats_foreign(tokens: Tokens, previous: Found, found: Found) -> Bool {
+pub fn repeats_foreign(tokens: Tokens, previous: Found, found: Found) -> Bool {
   is_same_sum = previous.subject == :foreign
     and not found.mention.shape.names_currency()
     and found.mention.shape.form != previous.mention.shape.form

@@ -2,6 +2,7 @@
 import ./asides { Aside }
 import ./blocks { Block }
 import ./covers { heading_of }
+import ./entries { Entry }
 import ./finding { Found }
 import ./headings { Heading }
 import ./mentions { Casing }
@@ -41,6 +42,7 @@ pub fn ScaledHeading.is_held(self, style: Style) -> Bool {
 pub fn scaled_heading_of(
   tokens: Tokens,
   numbers: Numbers,
+  entries: [Entry],
   asides: [Aside],
   blocks: [Block],
 ) -> ScaledHeading? {
@@ -51,7 +53,7 @@ pub fn scaled_heading_of(
   own = numbers.all[block.lines[0].line.numbers.start..last.numbers.end]
   with_above = numbers.all[top.numbers.start..last.numbers.end]
   stray = if heading.unit.is_rupees {
-    first_stray(tokens, numbers, asides, heading, blocks)
+    first_stray(tokens, numbers, entries, asides, heading, blocks)
   } else {
     none
   }

@@ -49,7 +49,7 @@ pub fn find_schedules(
   blocks = blocks_of(tokens, numbers)
   List.filled_by(blocks.size, at => Schedule {
     rows: rows_of(tokens, numbers, entries, covers, blocks[at]),
-    heading: scaled_heading_of(tokens, numbers, asides, blocks[at..]),
+    heading: scaled_heading_of(tokens, numbers, entries, asides, blocks[at..]),
   })
 }
 

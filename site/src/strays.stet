@@ -3,12 +3,16 @@
 import ./asides { Aside }
 import ./blocks { Block }
 import ./covers { has_currency, heading_of, is_count_or_percentage }
-import ./finding { Found }
+import ./currencies { currency_start }
+import ./entries { Entry }
+import ./finding { Found, repeats_foreign }
 import ./headings { Heading }
-import ./lines { ends_line }
+import ./lines { Line, ends_line }
+import ./mentions { Mention }
 import ./row_ends { Numbers }
 import ./spans { Span }
 import ./tokens { Tokens }
+import ./wordings { Wording }
 
 // A PIN code has one more.
 const most_plain_digits = 5
@@ -17,6 +21,7 @@ const most_plain_digits = 5
 pub fn first_stray(
   tokens: Tokens,
   numbers: Numbers,
+  entries: [Entry],
   asides: [Aside],
   heading: Heading,
   blocks: [Block],
@@ -31,17 +36,22 @@ pub fn first_stray(
 
     for each in block.lines {
       end = each.end else continue
+
+      // Below the schedule, such a line is a sentence, and not a row that's been cut off.
+      if at > 0 and ends_in_full_stop(tokens, each.line) { continue }
       for form in numbers.forms_on(each.line, end) { _ = row_amounts.add(form.wording.from) }
     }
   }
 
   first = numbers.all.partition_point(found => found.wording.from < heading.to)
-  for found in numbers.all[first..] {
+  for at in first..numbers.all.size {
+    found = numbers.all[at]
     from = found.wording.from
     if from >= to { break }
     is_row_amount = row_amounts.has(from)
     is_covered = found.mention.shape.scale is not none or found.subject == :column
     if is_row_amount and is_covered and from < own_end { continue }
+    if has_currency(tokens, found) and has_agreeing_words(tokens, numbers, entries, at) { continue }
     if matters(tokens, found, is_row_amount) {
       return first_reference(tokens, asides, heading.to, from) else found.mention.span
     }
@@ -60,6 +70,45 @@ fn matters(tokens: Tokens, found: Found, is_row_amount: Bool) -> Bool {
   has_commas_or_decimals(found.mention.span.of_text(tokens.text))
     or tokens.lower(found.wording.number).size <= most_plain_digits
       and ends_line(tokens, found.wording.to)
+}
+
+// The point of "Dr.", "Cr." or "Rs." ends a table's row as readily as a sentence, and so do dots.
+fn ends_in_full_stop(tokens: Tokens, line: Line) -> Bool {
+  tokens.as_written(line.to - 1) == "."
+    and tokens.lower(line.to - 2) is not "dr" | "cr" | "rs" | "."
+}
+
+// Words that agree with a figure show that it isn't in the heading's scale.
+fn has_agreeing_words(tokens: Tokens, numbers: Numbers, entries: [Entry], at: Int) -> Bool {
+  meaning = numbers.all[at].mention.meaning
+  forms = if numbers.entry_of[at] is some(entry) {
+    entries[entry].forms
+  } else {
+    foreign_partners(tokens, numbers.all, at)
+  }
+
+  words = forms.filter(form => form.shape.form == :words)
+  meaning is :sure(_) and not words.is_empty() and words.all(form => form.meaning == meaning)
+}
+
+// A foreign sum isn't among the amounts, so its other forms are looked for on either side of it.
+fn foreign_partners(tokens: Tokens, numbers: [Found], at: Int) -> List<Mention> {
+  var partners = List<Mention>()
+  if at > 0 and are_one_sum(tokens, numbers[at - 1], numbers[at]) {
+    partners.push(numbers[at - 1].mention)
+  }
+
+  if numbers.get(at + 1) is some(next) and are_one_sum(tokens, numbers[at], next) {
+    partners.push(next.mention)
+  }
+
+  partners
+}
+
+// The second may name its currency again after its label, as in "In words: USD Six Hundred Only".
+fn are_one_sum(tokens: Tokens, first: Found, second: Found) -> Bool {
+  from = max(first.wording.to, currency_start(tokens, second.wording.from))
+  repeats_foreign(tokens, first, Found { ..second, wording: Wording { ..second.wording, from } })
 }
 
 // A row such as "Vouchers 32.00" passes for a reference. This is the first one that could be, among

@@ -39,6 +39,7 @@ test "the switch leaves a table, and quotes the first number that it would miss"
     ("(Rs. in lakh) / UPI 125.00 / Vouchers 32.00", "32.00"),
     ("(Rs. in lakh) / UPI 125.00 / IMPS 32.00 / Total Rs. 157.00", "Rs. 157.00"),
     ("{summed} /  / Of this, 12.50 is on hold.", "12.50"),
+    ("{summed} /  / Fees Rs. 20.00", "Rs. 20.00"),
   )
   tab = open_with(lines(letter))
   tab.click(style_switch)
@@ -101,6 +102,85 @@ test "a figure with a currency matters if it's a row's own amount" {
   above = each("A 5", "A 5 / Payments", "A Nil")
   expect quoted("(Rs. in lakh) / {above} / B {figure}") == figure
   expect quoted("(Rs. in lakh) / {above} / Visa USD 6") == "6"
+}
+
+test "but not if its words agree, or if it's below and a full stop ends its line" with test_tabs {
+  tab = open_with(
+    lines(
+      "{summed} /  / We have remitted Rs. 1,57,00,000 (Rupees One Crore Fifty-Seven Lakh Only)"
+        + " / Our fee is Rs. 5,000."
+    )
+  )
+  tab.click(style_switch)
+  expect tab.value("Letter") == lines(
+    "(Rs. in million) / UPI 12.50 / IMPS 3.20 / Total 15.70 /  / We have remitted Rs. 15,700,000"
+      + " (Rupees Fifteen Million Seven Hundred Thousand Only) / Our fee is Rs. 5,000."
+  )
+  expect tab.count(css(".toast")) == 0
+}
+
+fn expect_to_convert(rest: Str) {
+  (indian, foreign) = ("(Rs. in lakh) / A 5 / B 6 / {rest}", "(Rs. in million) / A 0.50 / B 0.60")
+  restyled = restyle(lines(indian), :international)
+  expect restyled == lines("{foreign} / {rest}")
+  expect notices_after_restyling(restyled, Reading(restyled), :international) == []
+  expect restyle(restyled, :indian) == lines(indian.replace("A 5 / B 6", "A 5.00 / B 6.00"))
+}
+
+test "words that agree let a figure off, in the schedule or below it" {
+  row = each(
+    "C Rs. 500 (Rupees Five Hundred Only)",
+    "C Rupees Five Hundred Only (Rs. 500)",
+    "C (Rs. 500) (Rupees Five Hundred Only)",
+    "C Rs. 5,000 (Rs. 5 thousand) (Rupees Five Thousand Only)",
+    "C in figures: Rs. 500 / C in words: Rupees Five Hundred Only",
+    "Visa USD 600 (Six Hundred Only)",
+    "Visa USD 600 (US Dollars Six Hundred Only)",
+    "Visa USD 600 / Amount in words: Six Hundred Only",
+    "Visa USD 600 / Amount in words: US Dollars Six Hundred Only",
+    "Visa Dollars Six Hundred Only / In figures: USD 600",
+  )
+  expect_to_convert("{each("", " / ", "Payments / ")}{row}")
+}
+
+test "a full stop lets one off below the schedule" {
+  sentence = each(
+    "We hold Rs. 5,000.",
+    "We hold Rs. 5,000/-. ",
+    "We hold 50 rupees.",
+    "We hold USD 600.",
+    "We paid Rs. 5,000 on 15/01/2027.",
+    "We paid Rs. 5,000 (net).",
+    "We paid Rs. 500 (Rupees Six Hundred Only).",
+  )
+  expect_to_convert("{each(" / ", "Dear Sir, / ")}{sentence}")
+}
+
+test "any other figure with a currency still matters" {
+  (rest, number) = each(
+    ("We hold Rs. 5,000.", "Rs. 5,000"),
+    (" / Total Rs. 11.00.", "Rs. 11.00"),
+    (" / Fees Rs. 20.00 Dr.", "Rs. 20.00"),
+    (" / Fees Rs. 20.00 Cr.", "Rs. 20.00 Cr"),
+    (" / Fees Rs. 20.00 ...", "Rs. 20.00"),
+    (" / Fees Rs. 20.00;", "Rs. 20.00"),
+    (" / Fees. Rs. 20.00 / Thank you.", "Rs. 20.00"),
+    (" / We hold Rs. 5,000. / Fees Rs. 20.00", "Rs. 20.00"),
+    ("C Rs. 20.00 (Rupees Twenty Thousand Only)", "Rs. 20.00"),
+    ("C Rs. 5,000 (Rs. 5 thousand)", "Rs. 5,000"),
+    ("C Rs. 5,000 (Rs. 5 thousand) (Rupees Six Thousand Only)", "Rs. 5,000"),
+    ("C Rs. 5,00 (Rupees Five Hundred Only)", "Rs. 5,00"),
+    ("C in figures: Rs. 5 (Rupees Five Only) / C in words: Rupees Six Only", "Rs. 5"),
+    ("C Rs. 5 (Rupees Five Only) / D Rs. 5", "Rs. 5"),
+    ("Visa USD 600 (Seven Hundred Only)", "600"),
+    ("Visa USD 600 / Fees USD Six Hundred Only", "600"),
+  )
+  expect quoted("(Rs. in lakh) / A 5 / B 6 / {rest}") == number
+}
+
+test "neither lets off a number that has no currency" {
+  row = each("Fees 2,000.", "Fees 2,000 (Rupees Two Thousand Only)")
+  expect quoted("(Rs. in lakh) / A 5 /  / {row}") == "2,000"
 }
 
 test "other numbers don't matter" {
