@@ -141,7 +141,7 @@ In most of these the page says nothing, though the letter may be wrong.
 - **Other counts are still taken for money,** and added in: `Grand total no. of transactions: 1,25,000`, `Transactions: 1,25,000`, and a column of them. A line that ends in a count is left out even if it has money earlier, as in `UPI Rs. 500, no. of payments: 12`, so put such a count in brackets.
 - **Other ways of subtracting** aren't read: "Deduct", "minus", or a dash after the figure.
 - **Other headings** aren't read: `(in lakh)` with no currency, `Rs. in lakh` with no brackets, `(Rs. '000)`, `(₹ lakh crore)`, or one on the row itself. Their figures are listed as plain rupees, or not at all.
-- **A heading ends with its schedule,** so figures below a break are listed as plain rupees, or not at all. The switch still changes a heading above a figure that [doesn't matter](#schedules) by its rule: six or more plain digits (`IMPS 123456`), plain digits before a remark or a date (`IMPS 320 (net)`), or one that passes for a reference, a date or a count (`Vouchers 32`, `Vouchers 32.00 (net)`, `May 12`, `3.00 refunds`).
+- **A heading ends with its schedule,** so figures below a break are listed as plain rupees, or not at all. The switch still changes a heading above a figure that [doesn't matter](#schedules) by its rule: six or more plain digits (`IMPS 123456`), plain digits before a remark or a date (`IMPS 320 (net)`), one that passes for a reference, a date or a count (`Vouchers 32`, `Vouchers 32.00 (net)`, `May 12`, `3.00 refunds`), or a cut-off row with a currency and a full stop (`Fees Rs. 20.00.`).
 - **A minus sign** counts in a schedule, but isn't compared within a pair, so `₹-500 (Rupees Five Hundred Only)` agrees.
 - **A small pair can stop being a pair.** Under ₹1,000, an answer or a key can leave `₹500 (₹500)` or `500 (five hundred)`. Those are right, but a later slip in one isn't noticed.
 - **A small total can stop being an amount.** With no currency or heading, a chosen sum under ₹1,000 is bare digits, and is then "Not checked".
@@ -162,6 +162,14 @@ What the page writes is judged by a *plain reading*, in site/src/plain_reading.s
 - *Proved:* it rewrites every one of them that was read as being in the other style, except one amount's short forms in two styles, as in "₹2.5 crore (₹25 million)", and those in a schedule that has to stay as written, provided that the letter then passes the check below.
 - *Checked on every call:* the page reads a restyled letter again, and uses it only if it has the same values, the same text around them, the same disagreements and the same rows. An amount that fails this is left as it was, with the rest of its schedule if that has a scale, and the page says so. The check can't notice an amount that was misread to begin with.
 - *Only tested:* that the other amounts are then still restyled, that the page's own reader gets back what was written, and which text is copied as an amount's currency and closing.
+
+**A short form whose digits the page works out has no decimals or exactly two, unless its exact value needs more.**
+- *Proved:* each one that the switch, following or an answer writes counts at least one of its scale. It's a whole number if it can be, and otherwise has exactly two decimals if those can hold its value.
+- *Only tested:* that its scale is the largest, that it becomes a figure only under a thousand rupees, and that a longer one ends in no needless zero.
+
+**The page never rewrites a short form just to change its decimals.**
+- *Proved:* the switch rewrites no number that was read as being in the chosen style, nor any short form under a lakh that shows neither style. A partner that follows is as you wrote it whenever its value is what it was. An answer that shows a value leaves each form that clearly has it, and a total is asked about only if every sum differs from it.
+- *Only tested:* which style a short form is in, and that an answer about "Cr" or a range keeps your digits.
 
 **Reference numbers and dates are never treated as money, and a sum that's marked as another currency is never listed as rupees or restyled.**
 - *Proved:* no amount overlaps a reference, a date or a foreign sum that was found. Restyling, and answering a question about an amount, leave each of those byte for byte. When you type, the page moves no comma and rewrites no form that overlaps one, as the letter reads at that key.
@@ -187,7 +195,7 @@ What the page writes is judged by a *plain reading*, in site/src/plain_reading.s
 
 **The switch never changes a heading's scale while it leaves a number that matters.**
 - *Proved:* if such a number was found below a heading, the switch doesn't rewrite that heading. Nor does it rewrite any number in its schedule, if the heading would otherwise have changed.
-- *Only tested,* by example and on tables that are broken up at random: finding that number, and that the page quotes it.
+- *Only tested,* by example and on tables that are broken up at random: finding that number, and that the page quotes it. Which figures are let off by their words or a full stop is tested by example.
 
 **The switch never changes what a row is worth, or whether a total adds up.**
 - *Checked on every call:* the restyled letter has the same rows, with the same values and signs, and the same ones are totals. This is also what keeps a heading and its numbers together.

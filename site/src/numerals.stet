@@ -1,6 +1,6 @@
 // Numbers in digits, such as 12,50,000.50 or the 2.5 of "2.5 crore".
 import ./money { Style }
-import ./plain_reading { has_commas_of, is_figure_for }
+import ./plain_reading { decimals_in, has_commas_of, is_figure_for }
 
 // One paisa is the fourteenth decimal of a trillion rupees.
 pub type Places = Int where 0 <= it <= 14
@@ -102,6 +102,7 @@ pub proof fn digits_read_back(numeral: Numeral, style: Style) {
 
   // So they do to a plain reader, who finds the commas where that style has them.
   claim every byte in numeral.written(style) { byte is '0'..='9' | ',' | '.' }
+  claim decimals_in(numeral.written(style)) == numeral.places
   claim every unit: Int {
     every paise: Int {
       if numeral.comes_to(unit, paise) { is_figure_for(numeral.written(style), unit, paise, style) }

@@ -23,6 +23,8 @@ pub spec fn is_figure_for(figure: [u8], unit: Int, paise: Int, style: Style) -> 
     and (value_of_digits(digits, 10) * one + value_of_digits(decimals, 10)) * unit == paise * one
 }
 
+pub spec fn decimals_in(figure: [u8]) -> Int { (figure.cut('.').1 else []).size }
+
 pub spec fn are_digits(bytes: [u8]) -> Bool {
   bytes.size > 0 and every byte in bytes { '0' <= byte <= '9' }
 }

@@ -108,6 +108,7 @@ spec fn is_rewrite(change: Replacement, reading: Reading, style: Style) -> Bool 
   is_number = any mention: Mention {
     lists(reading, mention)
       and restates(change, mention, style)
+      and not is_already_in(mention, style)
       and not is_held(mention, reading, style)
   }
 
@@ -122,6 +123,12 @@ spec fn renames(change: Replacement, heading: ScaledHeading, style: Style) -> Bo
     and is_word_for(change.text, heading.word.scale.restyled(style))
     and heading.stray is none
     and heading.obstacle is none
+}
+
+// Such a number is never rewritten, whatever its decimals. Under a lakh, both styles are the same.
+spec fn is_already_in(mention: Mention, style: Style) -> Bool {
+  is_small = mention.shape.scale is none and mention.meaning is :sure(value) and value < 1_00_000_00
+  mention.style == style or mention.style is none and is_small
 }
 
 spec fn is_held(mention: Mention, reading: Reading, style: Style) -> Bool {
@@ -266,7 +273,7 @@ spec fn is_out_of_style(mention: Mention, style: Style) -> Bool {
 
 fn rewrite(mention: Mention, style: Style) -> Replacement? {
   claim if result is some(change) {
-    restates(change, mention, style)
+    restates(change, mention, style) and not is_already_in(mention, style)
   } else {
     not is_out_of_style(mention, style)
   }

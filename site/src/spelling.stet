@@ -24,6 +24,13 @@ table largest_scale(style: Style, rupees: Int) -> Scale? {
 // A mixture such as "25 million" or "2.50 crore". Nothing is ever rounded, so it takes more than
 // two decimals if it needs them to be exact.
 pub fn in_short(value: Paise, style: Style) -> Phrase {
+  claim if result.rupees is [:digits(numeral), :scale(scale)] {
+    numeral.comes_to(scale.paise(), value)
+      and value >= scale.paise()
+      and (value % scale.paise() != 0 or numeral.places == 0)
+      and (value % scale.paise() == 0 or value % scale.rupees != 0 or numeral.places == 2)
+  }
+
   scale = largest_scale(style, value / paise_per_rupee) else return in_figures(value, false)
   fewest_places: Places = if value % scale.paise() == 0 { 0 } else { 2 }
   Phrase { rupees: [:digits(count_of(scale, value, fewest_places)), :scale(scale)] }
@@ -40,6 +47,8 @@ pub fn in_scale(value: Paise, scale: Scale) -> Phrase {
 fn count_of(scale: Scale, value: Paise, fewest_places: Places) -> Numeral {
   claim result.whole == value / scale.paise()
   claim result.fraction * scale.paise() == value % scale.paise() * ten_to(result.places)
+  claim result.places >= min(fewest_places, scale.places)
+  claim result.places <= fewest_places or result.fraction % 10 != 0
 
   var fraction = value % scale.paise(), places: Places = scale.places
   while places > fewest_places and fraction % 10 == 0 {

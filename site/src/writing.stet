@@ -3,7 +3,9 @@ import ./mentions { Casing, Shape }
 import ./money { Paise, Scale, Style, paise_per_rupee }
 import ./numerals { Numeral, digits_read_back }
 import ./phrases { Term }
-import ./plain_reading { are_words_for, folded, is_figure_for, is_known_in, number_for, words_of }
+import ./plain_reading {
+  are_words_for, decimals_in, folded, is_figure_for, is_known_in, number_for, words_of,
+}
 import ./spelling { are_words_of, number_in }
 import ./spelling_proofs { spell, words_read_plainly }
 import ./vocabulary { is_name_for, name_of }
@@ -14,7 +16,7 @@ data Parts { lead: Text, rupees: Text, unit: Text, joint: Text, paise: Text, tai
 
 // Whether a plain reader finds exactly this value in the text, with this style's words and commas.
 // Beside its numbers, it has only the currency and the closing that the shape gives. A figure
-// under a heading is read in that heading's scale.
+// under a heading is read in that heading's scale, and a short form keeps to its pattern.
 pub spec fn says(text: [u8], value: Int, shape: Shape, style: Style) -> Bool {
   opaque
 
@@ -70,6 +72,18 @@ spec fn is_in_digits(words: [List<u8>], value: Int, shape: Shape, style: Style) 
     and number_for(words[1]) >= 1000
     and is_known_in(number_for(words[1]), style)
     and is_figure_for(words[0], 100 * number_for(words[1]), value, style)
+    and has_short_pattern(words[0], number_for(words[1]), value)
+}
+
+// A short form counts at least one of its scale. It's whole if it can be, and otherwise has two
+// decimals if they can hold the value. A hundredth of a scale has as many paise as it has rupees.
+spec fn has_short_pattern(figure: [u8], scale: Int, value: Int) -> Bool {
+  value >= 100 * scale
+    and if value % (100 * scale) == 0 {
+      decimals_in(figure) == 0
+    } else {
+      value % scale != 0 or decimals_in(figure) == 2
+    }
 }
 
 spec fn are_paise(words: [List<u8>], count: Int, style: Style) -> Bool {
@@ -182,6 +196,7 @@ fn in_digits(terms: [Term], style: Style) -> Text {
 
 fn figure(numeral: Numeral, style: Style) -> Text {
   claim is_plain(result) and words_of(result) == [result.bytes]
+  claim decimals_in(result) == numeral.places
   claim every unit: Int {
     every paise: Int {
       if numeral.comes_to(unit, paise) { is_figure_for(result, unit, paise, style) }
