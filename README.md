@@ -152,56 +152,63 @@ In most of these the page says nothing, though the letter may be wrong.
 
 ## Its rules
 
-The proofs start from what the page has found in a letter. **Finding it in prose is only tested:** what's an amount, a reference, a date, a count, another currency, a pair, a row or a heading, and what an amount that you wrote is worth. The proofs also don't rule out a panic, which ends that one key or click.
+Each rule in bold is what the page is meant to do. The lines under it say which part is proved. Three gaps apply to all of them:
 
-What the page writes is judged by a *plain reading*, in site/src/plain_reading.stet, which has its own list of words and its own arithmetic. So a slip that the page's reader and writer share doesn't pass. It only adds the words up, and would accept "five twenty" for 25.
+- **Reading your letter is only tested.** The proofs start from what the page took for an amount, a reference, a date, a count, another currency, a pair, a row or a heading, and from the value that it read. If it misreads something, the switch can change a date or write a wrong value with no warning. [Limits](#limits) and [REVIEWS.md](REVIEWS.md) have the known cases.
+- **An amount that the page writes is proved right by itself, and not in its sentence.** A heading above it or a word beside it may change its meaning. The switch reads the letter again to check for that. Typing and answers don't.
+- **A panic isn't ruled out.** It ends that one key or click.
+
+Below, a *plain reading* is a second, simpler reader that the proofs go by, in site/src/plain_reading.stet. It has its own words and arithmetic, so a slip that the page's reader and writer share doesn't pass. It only adds the words up, and would accept "five twenty" for 25.
 
 **Every amount keeps its exact value to the paisa through any restyling.**
-- *Proved:* for every value under a thousand trillion rupees, the figure, short form or words that are written come to exactly that value on a plain reading, in the heading's scale if there is one. The commas are where the chosen style has them, and the other style's words aren't used.
-- *Proved:* restyling changes only clear amounts and counts, each to such a text for the value that was read, and a heading's scale, to a word for the new one. Every other byte stays.
-- *Proved:* it rewrites every one of them that was read as being in the other style, except one amount's short forms in two styles, as in "₹2.5 crore (₹25 million)", and those in a schedule that has to stay as written, provided that the letter then passes the check below.
-- *Checked on every call:* the page reads a restyled letter again, and uses it only if it has the same values, the same text around them, the same disagreements and the same rows. An amount that fails this is left as it was, with the rest of its schedule if that has a scale, and the page says so. The check can't notice an amount that was misread to begin with.
+- *Proved:* for every value under a thousand trillion rupees, the figure, short form or words that are written come to exactly that value on a plain reading. A figure that was read in a heading's scale is written in that heading's scale. The commas are where the chosen style has them, and the other style's words aren't used.
+- *Proved:* the switch changes only the scales in headings, and amounts and counts that have a clear value. Each of those numbers is written with the value that was read.
+- *Proved:* if the letter passes the check below, the switch misses no such number that was read as being in the other style. The exceptions are a schedule that has to stay as written, and short forms in both styles, as in "₹2.5 crore (₹25 million)".
+- *Checked on every call:* the page reads a restyled letter again, and uses it only if it has the same values, the same text around them, the same disagreements and the same rows. An amount that fails this is left as it was, with the rest of its schedule if that has a scale, and the page says so.
 - *Only tested:* that the other amounts are then still restyled, that the page's own reader gets back what was written, and which text is copied as an amount's currency and closing.
 
 **A short form whose digits the page works out has no decimals or exactly two, unless its exact value needs more.**
-- *Proved:* each one that the switch, following or an answer writes counts at least one of its scale. It's a whole number if it can be, and otherwise has exactly two decimals if those can hold its value.
+- *Proved:* it's a whole number if it can be, and otherwise has exactly two decimals if those can hold its value. Its number is at least 1, so it's never "0.50 crore". That goes for the switch, typing and answers.
 - *Only tested:* that its scale is the largest, that it becomes a figure only under a thousand rupees, and that a longer one ends in no needless zero.
 
 **The page never rewrites a short form just to change its decimals.**
-- *Proved:* the switch rewrites no number that was read as being in the chosen style, nor any short form under a lakh that shows neither style. A partner that follows is as you wrote it whenever its value is what it was. An answer that shows a value leaves each form that clearly has it, and a total is asked about only if every sum differs from it.
+- *Proved:* the switch rewrites no number that was read as being in the chosen style, nor one such as "₹7.5 thousand" that's under a lakh and suits both.
+- *Proved:* if you type a value away and back in one edit, its other forms go back to their earlier wording.
+- *Proved:* an answer leaves any form that clearly has the chosen value already. A total that adds up isn't asked about, so it isn't rewritten.
 - *Only tested:* which style a short form is in, and that an answer about "Cr" or a range keeps your digits.
 
 **Reference numbers and dates are never treated as money, and a sum that's marked as another currency is never listed as rupees or restyled.**
-- *Proved:* no amount overlaps a reference, a date or a foreign sum that was found. Restyling, and answering a question about an amount, leave each of those byte for byte. When you type, the page moves no comma and rewrites no form that overlaps one, as the letter reads at that key.
-- *Only tested:* finding them, by their labels and shapes, and with every current code on either side of a number. A reference that's written just like money, such as `1,25,000`, is recognized only if a label such as "Ref" or "No." comes before it, with at most a code's capitals or one bracketed word between, as in `Ref: SETT 1,25,000`. A closing `/-` makes it money unless such a label comes directly before it.
+- *Proved:* no amount overlaps a reference, a date or a foreign sum that was found. The switch, an answer about an amount, and the page's changes as you type all leave those as written.
+- *Only tested:* finding them, by their labels and shapes, and with every current code on either side of a number. A reference that's written just like money, such as `1,25,000`, is recognized only if a label such as "Ref" or "No." comes before it, with at most a code's capitals or one bracketed word between, as in `Ref: SETT 1,25,000`. A closing `/-` makes it money unless such a label comes directly before it. Under a heading, even plain digits that end a line are money unless they're recognized, so the switch rescales the year in `Particulars 2026`.
 
 **No rupee amount is lost or listed twice.**
-- *Proved:* each one that was found is listed once, alone or with its other forms. The amounts are in the order in which they begin.
+- *Proved:* each number that was taken for rupees is listed once, alone or with its other forms. The amounts are in the order in which they begin.
 
 **When a pasted pair disagrees, the page shows both values and asks.**
 - *Proved:* what the browser reports as a paste or a drop goes in unchanged, and no other form follows it.
 - *Proved:* a pair is called agreed exactly when all of its forms clearly give one value. If any two differ, there's a question, and it offers each value that they give and no other.
 - *Proved:* an answer changes nothing outside that amount's forms. If it shows a value, each form either clearly has that value and is left alone, or is rewritten to say it on a plain reading.
-- *Only tested:* a phone's paste that's reported as typing, which figures before "Cr" are asked about, the wording of the answers about "Cr" and ranges, and that the answered pair is then listed as agreeing.
+- *Only tested:* which amounts are a pair, a phone's paste that's reported as typing, which figures before "Cr" are asked about, the wording of the answers about "Cr" and ranges, and that the answered pair is then listed as agreeing.
 
 **A total says "Adds up" only when its rows come to it exactly, to the paisa. Any other is asked about or says "Not checked".**
 - *Proved:* every row that was taken for a total gets one of those three. It adds up exactly when it and every row above it clearly have a value, and it equals a sum that the rules allow. It's "Not checked" exactly when one of them has no clear value.
-- *Proved:* any other has a question, for which each allowed sum is worked out, and no other. Each sum that has the total's sign, and is under a thousand trillion rupees, can be chosen. That rewrites each of the total's forms to say the sum on a plain reading, and nothing else.
-- *Only tested,* by example and against a plain model: which lines are rows and totals, and which are subtracted. So are the question's wording, that an answered total then adds up, and that typing in a row leaves the total.
+- *Proved:* a total that differs has a question, with just the sums that the rules allow. You can choose any that has the total's sign and is under a thousand trillion rupees. That rewrites each of the total's forms to say the sum on a plain reading, and nothing else.
+- *Only tested,* by example and against a plain model: which lines are rows and totals, which number in a row counts, and which rows are subtracted. A total that isn't recognized gets no message at all. Also only tested are the question's wording, that an answered total then adds up, and that typing in a row leaves the total.
 
 **References, dates, counts and foreign sums are never added in.**
 - *Proved:* all that's ever added is a "Nil" or a listed amount, and no listed amount overlaps a reference, a date, a count or a foreign sum that was found.
 - *Only tested,* by example and on drawn schedules: telling a count, or a row for cheques, by its label.
 
 **The switch never changes a heading's scale while it leaves a number that matters.**
-- *Proved:* if such a number was found below a heading, the switch doesn't rewrite that heading. Nor does it rewrite any number in its schedule, if the heading would otherwise have changed.
+- *Proved:* if [such a number](#schedules) was found below a heading, the switch doesn't rewrite that heading. Nor does it rewrite any number in its schedule, if the heading would otherwise have changed.
 - *Only tested,* by example and on tables that are broken up at random: finding that number, and that the page quotes it. Which figures are let off by their words or a full stop is tested by example.
 
 **The switch never changes what a row is worth, or whether a total adds up.**
 - *Checked on every call:* the restyled letter has the same rows, with the same values and signs, and the same ones are totals. This is also what keeps a heading and its numbers together.
 
 **As one form of an amount is typed, the others follow.** A pair that disagrees doesn't follow. Nor does one that you've just filled in or mended by typing, until you type somewhere else in it.
-- *Proved:* following starts only with a key inside a pair that agrees. Apart from the key itself, only the commas of one number and the amount's other forms change. Each of those is rewritten to say the edited form's new value on a plain reading. While the edited form can't be read, or once it's deleted, they go back to what they were. One that has itself become a reference, a date or another currency stays as it is.
+- *Proved:* following starts only with a key inside a pair that agrees. Apart from the key itself, only the commas of one number and the amount's other forms change.
+- *Proved:* each other form is rewritten to say the new value on a plain reading. While the page can read no value in the form that you're editing, they go back to what they were. One that has itself become a reference, a date or another currency stays as it is.
 - *Only tested,* and not with a phone's keyboard: that following does start, that it doesn't when a pair agrees only in passing, when it ends, which number in the edited form is followed, and where the caret goes.
 
 For all of these, handing the letter between the rules and the screen, drawing it, *Add words*, Undo, saving and asking before a letter is replaced are *only tested.* The compiler checks that every confirmation is asked through the one function that holds back Undo and Redo.
