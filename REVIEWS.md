@@ -90,3 +90,84 @@ README.md names these gaps, or its rules allow them. I tried each, and each coul
 **The last ticket's "Must hold"**
 - `₹12.25 lakh` becomes `₹1.225 million`, with three decimals. That's the open question at the top of README.md.
 - A switch to lakh and crore rewrites `₹1500.5 crore` as `₹1,500.50 crore`.
+
+## 8 January 2027, a second review, at 28fe346
+
+The code is the same as in the review above, so its bugs still stand and aren't repeated. I looked where it didn't: the words just after an amount, lists in prose, the mouse, two tabs, storage, and the ways that a letter leaves the page. I tried about 400 letters and edits in Chromium, with real pastes, keys and double clicks. The slash, "BLANK" and "TAB" mean what they do above.
+
+These showed no fault:
+- Retyping, deleting and cutting in either half of a pair, breaking its line, and typing through an input method.
+- *Add words* and *Add figure* in rows that are subtracted, or under a scale.
+- Copying and downloading a letter with Hindi, an emoji and HTML in it, pasting Windows line ends, and the print layout of a long letter.
+- Typing in a letter of 30 KB, which took about 0.15 seconds a key.
+
+### Bugs, worst first
+
+**1. The switch takes initials or a list's letter for a scale, and writes that value in.** SPEC.md says that restyling keeps every value, and README.md that "after a figure with commas, a capital before a name is an initial". The first figure in each of these is ₹2,50,000, and should become `Rs. 250,000`.
+
+| Paste | The switch to millions gives |
+|-|-|
+| `Paid Rs. 2,50,000 MM Traders` | `Paid Rs. 250 billion Traders` |
+| `Paid Rs. 2,50,000 BN Rao` | `Paid Rs. 250 trillion Rao` |
+| `We paid Rs. 2,50,000 m-wallet fees` | `We paid Rs. 250 billion-wallet fees` |
+| `We paid a) Rs. 2,50,000 b) Rs. 1,25,000.` | `We paid a) Rs. 250 trillion) Rs. 125,000.` |
+
+The page says "no questions" each time. Switching back doesn't restore the text, and the first gives `Rs. 25,000 crore Traders`. Typing does harm too. In `Amount in words: Rupees Five Lakh Only / Amount in figures: Rs. 5,00,000`, type ` MM Traders` at the end. The words become `Rupees Fifty Thousand Crore Only`, and "Pair agrees".
+
+**2. Two amounts in words are read as one, if a crore comes after a lakh.**
+- Paste `The limits are fifty lakh and one crore.` They're ₹50,00,000 and ₹1,00,00,000, so the switch should give `five million and ten million`, or the page should ask.
+- It lists one amount of ₹5,00,00,01,00,00,000, with no question. The switch gives `The limits are fifty trillion ten million.`
+- `The slabs are ten lakh, fifty lakh and one crore.` becomes `The slabs are one million, fifty trillion ten million.` The range `fifty lakh-two crore` becomes `fifty trillion twenty million`.
+
+**3. Words are read only as far as an odd mark, so a pair that differs "agrees".**
+- Paste `Rs. 5,00,000 (Rupees Five Lakh(s) Fifty Thousand Only)`. The forms are ₹50,000 apart, so SPEC.md has the page ask. README.md also says that it asks about "words that break off before their 'only' or bracket".
+- It says "Pair agrees". So it does for `(Rupees Five Lakh, 50 Thousand Only)` and `(Rupees Five Lakh & 50/100 Only)` after that figure.
+- The right pair, `Rs. 5,50,000 (Rupees Five Lakh(s) Fifty Thousand Only)`, is said to disagree. *Keep the figure* writes `Rupees Five Lakh Fifty Thousand(s) Fifty Thousand Only`, and *Keep the words* writes `Rs. 5,00,000`. Both then "agree".
+- A typeset hyphen (U+2010), which text from a PDF can have, cuts the words too. `Rupees Twenty‐Five Crore Only` is listed as ₹20 and ₹5,00,00,000, with no question. The switch gives `Rupees Twenty‐Fifty Million Only`, where two hundred fifty million is right.
+
+**4. A fee in paise is merged into the amount before it, even from the next line.**
+- Paste `Set-up fee Rs. 5,00,000 / 50 paise per transaction after that`. These are two fees, ₹5,00,000 once and ₹0.50 each time, and the switch should keep both.
+- The page lists one amount, ₹5,00,000.50, with no question. The switch gives one line, `Set-up fee Rs. 500,000.50 per transaction after that`.
+- `We charge a set-up fee of Rs. 5,00,000 and 50 paise per transaction.` goes the same way.
+
+**5. The switch changes the scale in a note below a table, and leaves that table's figures.**
+- Paste `UPI 1,125.00 / IMPS 1,032.00 / Total 2,157.00 / (All figures in Rs. lakh) / BLANK / Encl: 2`, and switch to millions. The note should stay, or the figures should change with it.
+- The table stays as it is, above `(All figures in Rs. million)`, so each figure is now ten times too large. There's no warning, and the total "Adds up". The last line becomes `Encl: 0.20`, which is a gap that the review above lists.
+- Two tables that each have `(Rs. in lakh)` below them both go wrong: `UPI 125.00 / IMPS 32.00 / Total 157.00 / (Rs. in lakh) / BLANK / Fees 5.00 / GST 0.90 / Total 5.90 / (Rs. in lakh)`. The first keeps its figures and gets `(Rs. in million)`. The second gets 0.50, 0.09 and 0.59, and keeps `(Rs. in lakh)`.
+
+**6. A double click on an answer about "Cr" also answers the question that comes next.**
+- Paste `Rs. 500 Cr (Rupees Five Thousand Only)`, and double-click *Write “Rs. 500 credit”*.
+- The page should then show ₹500 and ₹5,000 and ask, as SPEC.md says and as it does after a single click. A double click on a pair's answer settles only that pair.
+- The letter becomes `Rs. 5,000 credit (Rupees Five Thousand Only)`, with "no questions". The figure is ten times what the button said. I saw this with the clicks 0.05, 0.2 and 0.4 seconds apart.
+
+**7. "Lakh Cr" is read as lakh, which is ten million times too little.**
+- Paste `We settled Rs. 20 lakh Cr last year.` That's twenty lakh crore, which the page reads rightly when it's spelled out. README.md has the page read "Cr" as crore, or ask whether it's credit.
+- It does neither, and lists ₹20,00,000. The switch gives `Rs. 2 million Cr`, where `Rs. 20 trillion` is right. *Add words* writes `Rupees Twenty Lakh Only`, and "Pair agrees". `₹1.2L Cr` and `Rs. 2.5 lakh cr` are misread too.
+- The right pair, `Rs. 20 lakh Cr (Rupees Twenty Lakh Crore Only)`, is said to disagree. *Keep the words* writes `Rs. 20,00,000 crore Cr`.
+
+**8. Dollars and euros are listed as rupees and restyled, if a hyphen joins the name to the number.**
+- Paste `We drew on a 10-million-dollar facility.` with the switch on millions, and switch to lakh and crore. README.md says that a sum that's marked as another currency is never listed as rupees or restyled.
+- The page lists ₹10,000,000, and writes `a 1 crore-dollar facility`. Likewise `a 2.5 million-euro loan` becomes `a 25 lakh-euro loan`, and `USD. 2,500,000` becomes `USD. 25,00,000`.
+
+### For the owner to decide
+
+README.md's rules allow these, or a test shows that they're meant. The page gives no warning unless that's noted.
+
+**A letter can be lost**
+- All tabs share one letter. *New letter* in a second tab asks, and then blanks the first tab too. One key in the first tab then disables Undo in both, so the letter is gone, though the dialog said that Undo could bring it back until a reload. Pasting in the second tab replaces the first tab's letter without asking.
+- When the browser's storage is full, typing goes on but isn't saved, and a reload loses it. Should the page say so?
+
+**A wrong total says "Adds up"**
+- A slab that begins "Less than" is subtracted: `Above Rs. 2,000: Rs. 5,000 / Less than Rs. 2,000: Rs. 500 / Total: Rs. 4,500` adds up. The right total, Rs. 5,500, is asked about.
+- A mark before the amount's label or figure doesn't subtract: `Credit Rs. 5,000 / Debit Rs. 500 / Net Rs. 5,500` adds up, and so do rows of `Fees Dr. Rs. 500` and `(-) Fees Rs. 500`.
+
+**A right total is asked about, and the answer would spoil it**
+- A row such as `Of which P2M: 25.00` is added in a second time.
+
+**The switch changes what the letter says**
+- In `Amount (Rs. in lakh) TAB Count / Rs. 5.00 TAB 120 / Rs. 2.00 TAB 300`, the heading becomes million and the amounts stay, while the counts become 12.00 and 30.00.
+- In `(Rs. in lakh) / UPI-125 / IMPS 32 / NEFT 10`, the first row passes for a reference, and stays under the new heading.
+- Foreign sums with a local sign are listed as rupees and restyled: `RM 2,500,000`, `RMB 2,500,000`, `Dhs. 2,500,000` and `NRs. 2,500,000`.
+
+**An amount loses its scale**
+- `Rs. 25 (Twenty-Five) Lakh` is listed as ₹25, and `Rs. 2.50 TAB crore` as ₹2.50. The switch leaves both in the old style.
