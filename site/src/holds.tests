@@ -1,5 +1,9 @@
 import test_tabs { css }
 import ./helpers { lines, open_with, style_switch }
+import ./money { Style }
+import ./notices { notices_after_restyling }
+import ./reading { Reading }
+import ./restyling { restyle }
 
 const summed = "(Rs. in lakh) / UPI 125.00 / IMPS 32.00 / Total 157.00"
 const in_millions = "(Rs. in million) / UPI 12.50 / IMPS 3.20 / Total 15.70"
@@ -47,4 +51,72 @@ test "a year isn't money, and holds its schedule back" with test_tabs {
   tab.click(style_switch)
   expect tab.value("Letter") == letter
   expect tab.has_text(css(".toast"), "under “(Rs. in lakh)” wasn't restyled, since “2026”")
+}
+
+const date_labels: List<Text> = [
+  "", "Value date: ", "Dated ", "Date of issue - ", "Paid on ", "As at ",
+]
+
+const dates: List<Text> = ["15 Jan YY", "1st March, YY", "Jan 15, YY", "15 Jan 'YY", "15 Jan 20YY"]
+
+const reference_labels: List<Text> = [
+  "Cheque No.", "Ref", "UTR", "Invoice", "A/c", "Reference number of the payment",
+  "UTR for this transfer", "Our reference with the bank", "Batch ID at our end",
+]
+
+const joints: List<Text> = [" ", ": ", " ...... ", " ____ ", " … ", " ----- ", "\t", " is "]
+const year_layouts: List<Text> = ["Particulars 20YY", "20YY", "Quarter 20YY (audited)"]
+
+type TwoDigits = Int where 10 <= it <= 99
+type Serial = Int where 1_000 <= it <= 99_999_999
+
+type NotMoney =
+  | date(label: u8, layout: u8, year: TwoDigits)
+  | reference(label: u8, joint: u8, number: Serial)
+  | year(layout: u8, year: TwoDigits)
+
+fn pick(choices: [Text], at: u8) -> Str { choices[at % choices.size] }
+
+fn NotMoney.line(self) -> Text {
+  match self {
+    :date(label, layout, year) =>
+      "{pick(date_labels, label)}{pick(dates, layout).replace("YY", "{year}")}"
+    :reference(label, joint, number) =>
+      "{pick(reference_labels, label)}{pick(joints, joint)}{number}"
+    :year(layout, year) => pick(year_layouts, layout).replace("YY", "{year}")
+  }
+}
+
+// Its lines are those of a schedule in lakh or in million, with one more line among them.
+fn expect_to_survive(line: Str, place: Int, has_total: Bool, from: Style) {
+  (own, other) = if from == :indian { (summed, in_millions) } else { (in_millions, summed) }
+  [letter, converted] = [own, other].map(schedule => {
+    var all = lines(schedule).lines().map(each => Text(each))
+    if not has_total { all.truncate(3) }
+    all.insert(min(place, all.size), line)
+    all.join("\n")
+  }) else panic("there are two")
+
+  expect restyle(letter, from) == letter
+  to: Style = if from == :indian { :international } else { :indian }
+  restyled = restyle(letter, to)
+  is_said = not notices_after_restyling(restyled, Reading(restyled), to).is_empty()
+  expect restyled == if is_said { letter } else { converted }
+}
+
+type Place = Int where 1 <= it <= 4
+
+test "wherever a date, a reference or a year stands in a schedule, the switch leaves it" (
+  number: NotMoney,
+  place: Place,
+  has_total: Bool,
+  from: Style,
+) {
+  expect_to_survive(number.line(), place, has_total, from)
+}
+
+test "and it leaves any number below the last total" (digits: u32, from: Style) {
+  for number in ["{digits}", "{digits}.25", "({digits % 1000}.5)"] {
+    expect_to_survive("Rate {number}", 4, true, from)
+  }
 }
