@@ -219,6 +219,8 @@ For all of these, handing the letter between the rules and the screen, drawing i
 - A count such as "3 lakh transactions" or "No. of cheques: 1,250" isn't money, but the switch restyles it for the reader's sake. It leaves other currencies alone, and also "₹2.5 crore (₹25 million)", which serves both readers.
 - Switching back restores the value, but not always the wording: "two and a half crore" returns as "two crore fifty lakh", and words that are rewritten lose their "Paise Nil". Undo restores the wording.
 - Under a thousand rupees, a short form is written as a figure. With four decimals, such a figure is a rate.
+- A year of two digits is part of a date if it has an apostrophe, or if "date", "dated" or "dt" comes earlier on its line with no number between, as in `Value date: 15 Jan 27`. By itself, `15 Jan 27` is a row of 27.
+- A label such as "Ref", "No." or "UTR" reaches over dots or dashes on its line, and over "of" or "for" and up to six more words: `Cheque No. ...... 447123`, `Reference number of the payment: 44712345`.
 - A figure's commas move as you type in it, except for digits typed in front of one that has no currency.
 - Pasting a new figure over an old one asks, as any paste does.
 

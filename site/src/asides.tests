@@ -81,3 +81,56 @@ test "the 'Rupees' that opens a label doesn't make money of the number before it
 }
 
 expect found("credit your account 5000 Rupees (in words: five thousand)") == []
+
+test "a year of two digits is part of a date that has a label or an apostrophe" {
+  (label, date) = each(
+    ("Value date: ", "15 Jan 27"),
+    ("Dated ", "Jan 15, 27"),
+    ("Date of issue - Friday, ", "15th January 27"),
+    ("Paid on ", "15 Jan ’27"),
+    ("Fees for ", "Jan '27"),
+  )
+  expect found("{label}{date}") == ["date {date}"]
+}
+
+test "other digits after a day and a month aren't its year" {
+  text = each(
+    "15 Jan 27",
+    "Date\n15 Jan 27",
+    "Date: 15 Jan\t27",
+    "Date: 15 Jan 27.50",
+    "Date: 15 Jan 27 lakh",
+    "Dated ₹5, 15 Jan 27",
+  )
+  expect found(text) == ["date 15 Jan"]
+}
+
+test "a reference's label reaches over dots, and over the words that say what it's for" {
+  label = each(
+    "Cheque No. ...... ",
+    "Ref ____ ",
+    "Reference number of the payment: ",
+    "Ref. No. of our letter … ",
+    "A/c No. for this transfer is ",
+  )
+  number = each("447123", "4,47,123")
+  expect found("{label}{number}") == ["reference {number}"]
+}
+
+expect found("UTR of the payment 447123") == ["reference 447123"]
+
+test "but not to money" {
+  text = each(
+    "Cheques ...... 5,000",
+    "SWIFT ...... 500",
+    "Ref No.\n------\n500",
+    "Ref ...... Rs. 5,000",
+    "Ref ...... 5 lakh",
+    "Thank you for the reference. 5,000 is due",
+    "With reference to the fee: 5000",
+    "Reference for a payment of 5000",
+    "UTR for the amount paid: 5000",
+    "Fees by number of cards: 5000",
+  )
+  expect found(text) == []
+}

@@ -56,7 +56,7 @@ fn day_first_end(tokens: Tokens, at: Int) -> Int? {
   after_day = try day_end(tokens, at)
   month = if tokens.lower(after_day) == "of" { after_day + 1 } else { after_day }
   if not is_month(tokens, month) or not tokens.is_near(month) { return none }
-  year_end(tokens, month + 1) else month + 1
+  year_end(tokens, month + 1, date: at) else month + 1
 }
 
 // "January 15, 2027" or "March 2027".
@@ -66,9 +66,9 @@ fn month_first_end(tokens: Tokens, at: Int) -> Int? {
     return at + 2
   }
 
-  after_day = day_end(tokens, at + 1) else return year_end(tokens, at + 1)
+  after_day = day_end(tokens, at + 1) else return year_end(tokens, at + 1, date: at)
   if not tokens.is_near(at + 1) { return none }
-  year_end(tokens, after_day) else after_day
+  year_end(tokens, after_day, date: at) else after_day
 }
 
 fn day_end(tokens: Tokens, at: Int) -> Int? {
@@ -76,9 +76,35 @@ fn day_end(tokens: Tokens, at: Int) -> Int? {
   if tokens.lower(at + 1) is "st" | "nd" | "rd" | "th" { at + 2 } else { at + 1 }
 }
 
-fn year_end(tokens: Tokens, from: Int) -> Int? {
-  at = if tokens.lower(from) is "," | "." { from + 1 } else { from }
-  if is_year(tokens.lower(at)) and not has_unit(tokens, at) { at + 1 } else { none }
+// The 27 of "15 Jan 27" may be a row's amount, so it's a year only with an apostrophe or a label.
+fn year_end(tokens: Tokens, from: Int, date: Int) -> Int? {
+  next = if tokens.lower(from) is "," | "." { from + 1 } else { from }
+  has_apostrophe = tokens.lower(next) is "'" | "’" | "‘" and tokens.is_glued(next + 1)
+  at = if has_apostrophe { next + 1 } else { next }
+  is_short_year = has_two_digits(tokens, at)
+    and tokens.is_near(next)
+    and tokens.cluster_end(at) == at + 1
+    and (has_apostrophe or is_called_a_date(tokens, date))
+  if (is_year(tokens.lower(at)) or is_short_year) and not has_unit(tokens, at) {
+    at + 1
+  } else {
+    none
+  }
+}
+
+fn has_two_digits(tokens: Tokens, at: Int) -> Bool {
+  tokens.is_plain_digits(at) and tokens.lower(at).size == 2
+}
+
+// As in "Value date:", "Dated" or "Date of issue -", on the same line and with no number between.
+fn is_called_a_date(tokens: Tokens, from: Int) -> Bool {
+  var at = from
+  while not tokens.starts_line(at) and tokens.kind(at - 1) is :word | :symbol {
+    at -= 1
+    if tokens.lower(at) is "date" | "dated" | "dt" { return true }
+  }
+
+  false
 }
 
 // "In 2026" or "the 2026 rupee settlement".

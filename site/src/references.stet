@@ -30,6 +30,7 @@ const long_number_digits = 9
 const never_in_a_code = firm_labels + linking_words + before_a_sum + word_list("gst tds")
 
 const most_prefix_tokens = 4
+const most_label_words = 6
 
 // Where the reference that starts at this token ends, if one does.
 pub fn reference_end(tokens: Tokens, at: Int) -> Int? {
@@ -128,6 +129,7 @@ fn is_labelled(tokens: Tokens, at: Int, end: Int) -> Bool {
   if tokens.is_among(label, firm_labels) or has_distant_label(tokens, at, end) { return true }
   is_bare = tokens.kind(at) == :numeral and not tokens.follows_currency(at)
   if is_bare and follows_reference_label(tokens, at) { return true }
+  if has_long_label(tokens, at, end) { return true }
   names_money =
     tokens.is_unit(end) or tokens.kind(at) == :rupee_sign or tokens.kind(end - 1) is :scale(_)
   (ends_account_label(tokens, label) or tokens.is_among(label, loose_labels)) and not names_money
@@ -148,6 +150,59 @@ fn has_distant_label(tokens: Tokens, at: Int, end: Int) -> Bool {
     and tokens.kind(label - 1) == :word
     and tokens.lower(label) == ")"
   tokens.is_among(if has_remark { label_before(tokens, label - 2) } else { label }, firm_labels)
+}
+
+// As in "Cheque No. ...... 447123" or "Reference number of the payment: 44712345". "SWIFT" is more
+// often the name of a row there.
+fn has_long_label(tokens: Tokens, at: Int, end: Int) -> Bool {
+  if tokens.kind(at) != :numeral or tokens.is_unit(end) or follows_figure_label(tokens, at) {
+    return false
+  }
+
+  last = before_leaders(tokens, at)
+  is_marked = last < at - 1 or not tokens.is_near(at)
+  head = label_head(tokens, last) else return false
+  tokens.lower(head) != "swift"
+    and (is_marked or tokens.is_plain_digits(at) and not tokens.is_among(last, never_in_a_code))
+}
+
+// The token before any dots, dashes or colon that lead up to this one on its line.
+pub fn before_leaders(tokens: Tokens, from: Int) -> Int {
+  var at = from
+  while not tokens.starts_line(at) and is_leader(tokens, at - 1) { at -= 1 }
+
+  at - 1
+}
+
+// One point after a whole word ends its sentence.
+fn is_leader(tokens: Tokens, at: Int) -> Bool {
+  is_dot =
+    tokens.lower(at) == "." and (tokens.kind(at - 1) == :symbol or tokens.kind(at + 1) == :symbol)
+  is_dot or tokens.is_dash(at) or tokens.lower(at) is ":" | "…" | "_" | "is"
+}
+
+// The firm label that's at `last`, or that an "of" or a "for" and a few words lead on from.
+fn label_head(tokens: Tokens, last: Int) -> Int? {
+  if tokens.starts_line(last + 1) { return none }
+  if tokens.is_among(last, firm_labels) { return last }
+  for at in reverse last - most_label_words..=last {
+    if tokens.kind(at) != :word or tokens.starts_line(at) { break }
+    if tokens.lower(at) is "amount" | "sum" | "total" | "value" { break }
+    head = before_point(tokens, at)
+    if tokens.lower(at) is not "of" | "for" or not tokens.is_among(head, firm_labels) { continue }
+
+    // By itself, "number of" is a count's label.
+    is_number = tokens.lower(head) is "no" | "nos" | "number" | "numbers"
+    if not is_number or tokens.is_near(head) and is_label_word(tokens, before_point(tokens, head)) {
+      return head
+    }
+  }
+
+  none
+}
+
+fn before_point(tokens: Tokens, at: Int) -> Int {
+  if tokens.lower(at - 1) == "." { at - 2 } else { at - 1 }
 }
 
 // Whether the token before `next` is a part of a reference's code, such as "SETT" or its point. So
@@ -174,7 +229,7 @@ fn is_filler(tokens: Tokens, at: Int) -> Bool {
   match tokens.lower(at) {
     ":" | "-" | "–" => true
     "." => tokens.lower(at - 1).size <= 4
-    "is" => tokens.is_among(if tokens.lower(at - 1) == "." { at - 2 } else { at - 1 }, firm_labels)
+    "is" => tokens.is_among(before_point(tokens, at), firm_labels)
     else => false
   }
 }
