@@ -102,6 +102,7 @@ A row is subtracted if it begins with "Less", or its amount has a minus sign, st
 
 - Under rupees, those numbers are amounts. Under another currency, they're foreign sums.
 - Under a scale, rupees are listed, paired, typed in, answered and summed at their full value. The switch changes the heading and its numbers together: lakh or crore to million, and million or billion to lakh. They get two decimals, or more if the value needs them.
+- Under a scale, plain digits from 2000 to 2099 are a year, and not an amount, unless they have words. A total below one is "Not checked". Write `2,026` or `2026.00` for the amount.
 - If a row under a scale has a second such number, as with several columns, none of that schedule's numbers is listed. The switch leaves the schedule as written, and the page says so.
 
 In a schedule with a heading, a number that ends a line after "cheque", "draft", "invoice", "account" or "A/c", singular or plural, is that row's amount if it has commas, or two or more decimals. Plain digits there, and anything after "No." or "Ref", stay references.
@@ -113,6 +114,14 @@ In a schedule with a heading, a number that ends a line after "cheque", "draft",
 - A row's own amount, if it's a figure with a currency but no scale, as in `Total Rs. 157.00`. It doesn't matter if its words agree with it, or if it's below that schedule and a full stop ends its line.
 
 If any number matters, the switch leaves that heading and its schedule as written, and the page says so, quoting the first. The rest of the letter is restyled. To have it changed, make that number a row of the schedule, give it its own scale, or put it in a schedule with its own heading.
+
+**When the text can't settle a number.** The switch leaves a scaled schedule as written, says so and quotes the number, if it has one of these:
+
+- Such a year, as in `Particulars 2026`.
+- A row below its last total that the heading covers and that has no agreeing words, as in `Exchange rate 83.25`. It's still listed at the heading's scale. Put a later total below it, or give it its words.
+- A row with no agreeing words that could end in a date or a reference, unless the last total adds up. That's two digits after a day and a month (`Paid on 15 Jan 27`), unless there are several rows and each is named by its day. It's also four or more plain digits that have a reference's word in their label (`Invoice ...... 4471`, `Our reference with the bank: 4471`).
+
+These hold in either style, but the page mentions them only if the switch would have changed something.
 
 **Where those rules were silent:**
 - A reference or a date after a row's amount may have its label, as in `Rs. 500, UTR 4471` or `Rs. 500 on 15/01/2027`.
@@ -138,6 +147,7 @@ In most of these the page says nothing, though the letter may be wrong.
 - **A total in any other layout isn't checked,** so look for "Adds up". That goes for one that's above its rows, in a sentence, named "Balance" or "Amount payable", or cut off by a subheading, a row of "NA" or a blank line after another total. If two or more rows come between a break and a total, it's checked against just those, and may be offered a wrong sum. With several columns and no scale, only the last is added up or covered by the heading.
 - **Some rows are still taken for references,** and cut their schedule: `Cheques 5,000` with no heading, and `Cheques 500`, `Chq 5,000` and `Vouchers 5,000` even with one. So is `Cheques 5,000` once an answer or a key leaves it under 1,000 with no decimals.
 - **A reference can be taken for a row** under a heading, as `Invoice 4,471` is, even after an amount on its line. Write `Invoice No. 4,471`.
+- **Any other number that ends a line is a row** under a scale, and is converted, if it's above the last total or there's no total: `Exchange rate 83.25`, `Encl: 2`, `Particulars 1999`. A "Total" with only one row above it isn't a total. A date or a reference that [holds its schedule back](#schedules) is still listed and added in.
 - **Other counts are still taken for money,** and added in: `Grand total no. of transactions: 1,25,000`, `Transactions: 1,25,000`, and a column of them. A line that ends in a count is left out even if it has money earlier, as in `UPI Rs. 500, no. of payments: 12`, so put such a count in brackets.
 - **Other ways of subtracting** aren't read: "Deduct", "minus", or a dash after the figure.
 - **Other headings** aren't read: `(in lakh)` with no currency, `Rs. in lakh` with no brackets, `(Rs. '000)`, `(₹ lakh crore)`, or one on the row itself. Their figures are listed as plain rupees, or not at all.
@@ -179,7 +189,7 @@ Below, a *plain reading* is a second, simpler reader that the proofs go by, in s
 
 **Reference numbers and dates are never treated as money, and a sum that's marked as another currency is never listed as rupees or restyled.**
 - *Proved:* no amount overlaps a reference, a date or a foreign sum that was found. The switch, an answer about an amount, and the page's changes as you type all leave those as written.
-- *Only tested:* finding them, by their labels and shapes, and with every current code on either side of a number. A reference that's written just like money, such as `1,25,000`, is recognized only if a label such as "Ref" or "No." comes before it, with at most a code's capitals or one bracketed word between, as in `Ref: SETT 1,25,000`. A closing `/-` makes it money unless such a label comes directly before it. Under a heading, even plain digits that end a line are money unless they're recognized, so the switch rescales the year in `Particulars 2026`.
+- *Only tested:* finding them, by their labels and shapes, and with every current code on either side of a number. A reference that's written just like money, such as `1,25,000`, is recognized only if a label such as "Ref" or "No." comes before it, with at most a code's capitals or one bracketed word between, as in `Ref: SETT 1,25,000`. A closing `/-` makes it money unless such a label comes directly before it. Under a heading, even plain digits that end a line are money unless they're recognized. That the switch leaves a date, a reference or a year there is tested on drawn schedules.
 
 **No rupee amount is lost or listed twice.**
 - *Proved:* each number that was taken for rupees is listed once, alone or with its other forms. The amounts are in the order in which they begin.
@@ -202,6 +212,10 @@ Below, a *plain reading* is a second, simpler reader that the proofs go by, in s
 **The switch never changes a heading's scale while it leaves a number that matters.**
 - *Proved:* if [such a number](#schedules) was found below a heading, the switch doesn't rewrite that heading. Nor does it rewrite any number in its schedule, if the heading would otherwise have changed.
 - *Only tested,* by example and on tables that are broken up at random: finding that number, and that the page quotes it. Which figures are let off by their words or a full stop is tested by example.
+
+**The switch leaves a schedule whose numbers the text can't settle.**
+- *Proved:* if such a number was found, the switch rewrites nothing from that heading down to its last row.
+- *Only tested,* by example and on drawn schedules: finding it, and that the page quotes it.
 
 **The switch never changes what a row is worth, or whether a total adds up.**
 - *Checked on every call:* the restyled letter has the same rows, with the same values and signs, and the same ones are totals. This is also what keeps a heading and its numbers together.
@@ -232,7 +246,7 @@ It's all in site/src, and only the last row has vars or views.
 |-|-|
 | Values and their spelling | money, numerals, phrases, spelling, spelling_proofs, vocabulary, writing, plain_reading |
 | Reading a letter, in order | tokens, labels, count_labels, asides (dates, references), misspellings, finding (runs, wordings, mentions, subjects, currencies, foreign_ranges, ambiguities), remarks, twin_labels, pairing, entries, reading |
-| Its schedules | lines, row_ends, blocks, headings, row_labels, covers, strays, scaled_headings, schedules, totals |
+| Its schedules | lines, row_ends, blocks, headings, row_labels, covers, strays, scaled_headings, holds, schedules, totals |
 | Changing a letter | spans, replacements, restyling, notices, drafts, questions, total_questions |
 | What's drawn | highlights, places, samples |
 | The page | editor, sending, app, toolbar, status_line, sheet, question_cards, ruler, amount_list |

@@ -12,7 +12,7 @@ import ./tokens { Tokens }
 import ./vocabulary { linking_words }
 
 // Under a scale, a second number in a row may be in that scale or not, so the page reads neither.
-pub type Cover = unit(Unit) | column
+pub type Cover = unit(Unit) | column | year
 
 // What each covered number or "Nil" is, by the position of its first token.
 pub type Covers = Map<Int, Cover>
@@ -30,7 +30,36 @@ pub fn find_covers(tokens: Tokens) -> Covers {
     for at in ends + others { covers[at] = cover }
   }
 
+  for at in years_among(tokens, covers) { covers[at] = :year }
+
   covers
+}
+
+// Under a scale, plain digits from 2000 to 2099 are an amount only if they have words. Digits get
+// their words by being covered, so this reads the letter once more.
+fn years_among(tokens: Tokens, covers: Covers) -> List<Int> {
+  if not covers.any((at, cover) => is_like_a_year(tokens, at, cover)) { return [] }
+  found = find_numbers(tokens, covers)
+  entries = pair_up(tokens, found)
+  numbers = Numbers(found, entries)
+  var years = List<Int>()
+  for at, each in found {
+    from = each.wording.from
+    has_words = numbers.entry_of[at] is some(entry)
+      and entries[entry].forms.any(form => form.shape.form == :words)
+    if covers.get(from) is some(cover) and is_like_a_year(tokens, from, cover) and not has_words {
+      years.push(from)
+    }
+  }
+
+  years
+}
+
+fn is_like_a_year(tokens: Tokens, at: Int, cover: Cover) -> Bool {
+  cover is :unit(unit)
+    and unit.is_rupees
+    and unit.scale is not none
+    and tokens.lower(at).parse_digits(10) is some(2000..=2099)
 }
 
 // The letter's amounts, before any heading has been applied.

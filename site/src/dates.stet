@@ -92,6 +92,21 @@ fn year_end(tokens: Tokens, from: Int, date: Int) -> Int? {
   }
 }
 
+// Whether these digits could be the year of the date before them, as in "Paid on 15 Jan 27".
+pub fn could_be_short_year(tokens: Tokens, at: Int) -> Bool {
+  has_two_digits(tokens, at) and follows_day_and_month(tokens, at)
+}
+
+// This is asked once the date has been blanked out.
+pub fn follows_day_and_month(tokens: Tokens, at: Int) -> Bool {
+  last = if tokens.kind(at - 1) == :symbol { at - 2 } else { at - 1 }
+  is_after_month = any month in last - 2..=last {
+    months.has(tokens.as_written(month).lower_ascii())
+  }
+
+  is_after_month and tokens.kind(last) == :shielded and not is_year(tokens.as_written(last))
+}
+
 fn has_two_digits(tokens: Tokens, at: Int) -> Bool {
   tokens.is_plain_digits(at) and tokens.lower(at).size == 2
 }

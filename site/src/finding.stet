@@ -20,7 +20,9 @@ pub spec fn Found.is_shown_in(self, tokens: Tokens) -> Bool {
     and @mention.span.end == tokens.all[@wording.to - 1].span.end
 }
 
-pub fn Found.could_be_rupees(self) -> Bool { @subject is not :foreign | :rate | :count | :column }
+pub fn Found.could_be_rupees(self) -> Bool {
+  @subject is not :foreign | :rate | :count | :column | :year
+}
 
 pub spec fn are_in_order(numbers: [Found]) -> Bool {
   every later, found in numbers {
@@ -62,6 +64,7 @@ fn Found.new(tokens: Tokens, wording: Wording, cover: Cover?) -> Found {
   subject: Subject = match cover {
     some(:unit(unit)) => if unit.is_rupees { :rupees } else { :foreign }
     some(:column) => :column
+    some(:year) => :year
     none => subject_of(tokens, wording, mention)
   }
 

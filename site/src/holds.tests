@@ -57,7 +57,9 @@ const date_labels: List<Text> = [
   "", "Value date: ", "Dated ", "Date of issue - ", "Paid on ", "As at ",
 ]
 
-const dates: List<Text> = ["15 Jan YY", "1st March, YY", "Jan 15, YY", "15 Jan 'YY", "15 Jan 20YY"]
+const date_layouts: List<Text> = [
+  "15 Jan YY", "1st March, YY", "Jan 15, YY", "15 Jan 'YY", "15 Jan 20YY",
+]
 
 const reference_labels: List<Text> = [
   "Cheque No.", "Ref", "UTR", "Invoice", "A/c", "Reference number of the payment",
@@ -80,7 +82,7 @@ fn pick(choices: [Text], at: u8) -> Str { choices[at % choices.size] }
 fn NotMoney.line(self) -> Text {
   match self {
     :date(label, layout, year) =>
-      "{pick(date_labels, label)}{pick(dates, layout).replace("YY", "{year}")}"
+      "{pick(date_labels, label)}{pick(date_layouts, layout).replace("YY", "{year}")}"
     :reference(label, joint, number) =>
       "{pick(reference_labels, label)}{pick(joints, joint)}{number}"
     :year(layout, year) => pick(year_layouts, layout).replace("YY", "{year}")
@@ -119,4 +121,62 @@ test "and it leaves any number below the last total" (digits: u32, from: Style) 
   for number in ["{digits}", "{digits}.25", "({digits % 1000}.5)"] {
     expect_to_survive("Rate {number}", 4, true, from)
   }
+}
+
+// What the page says after a switch that has to leave this letter as it is.
+fn notices(letter: Str, style: Style = :international) -> List<Text> {
+  expect restyle(lines(letter), style) == lines(letter)
+  notices_after_restyling(lines(letter), Reading(lines(letter)), style)
+}
+
+const left = "The schedule under “(Rs. in lakh)” wasn't restyled, since"
+
+test "the page says why a number holds its schedule back" {
+  (letter, reason) = each(
+    ("(Rs. in lakh) / A 5 / B 2099", "“2099” could be a year. If it's an amount, give it a comma."),
+    (
+      "{summed} / Fees 5.00 (Rupees Six Lakh Only)",
+      "“5.00” is below its last total, and may not be an amount in lakh.",
+    ),
+    (
+      "(Rs. in lakh) / Paid on 15 Jan 27 / A 5 / B 6 / Total 11",
+      "“27” could be part of a date or a reference. If it's an amount, give it decimals.",
+    ),
+  )
+  expect notices(letter) == ["{left} {reason}"]
+}
+
+test "it holds in the heading's own style too, but is mentioned only if something was left" {
+  expect notices("{summed} / Exchange rate 83.25", :indian) == []
+  expect notices("{summed} / Lot 44712", :indian).size == 1
+}
+
+test "words, a comma, decimals or a right total show that a number is an amount" {
+  (before, after) = each(
+    ("A 1999 / B 2100 / C 2,026 / D 2026.00", "A 199.90 / B 210.00 / C 202.60 / D 202.60"),
+    ("A 2000 (Rupees Twenty Crore Only)", "A 200.00 (Rupees Two Hundred Million Only)"),
+    ("A 2000 / In words: Twenty Crore Only", "A 200.00 / In words: Two Hundred Million Only"),
+    (
+      "A 1 / B 2 / Total 3 / Fees 10 (Rupees Ten Lakh Only) / GST Nil",
+      "A 0.10 / B 0.20 / Total 0.30 / Fees 1.00 (Rupees One Million Only) / GST Nil",
+    ),
+    ("A 1 / Fees on 15 Jan 27 / Total 28", "A 0.10 / Fees on 15 Jan 2.70 / Total 2.80"),
+    ("A 1 / Cheques ..... 4471 / Total 4472", "A 0.10 / Cheques ..... 447.10 / Total 447.20"),
+    ("15 Jan 27 / 16 Jan 131.50", "15 Jan 2.70 / 16 Jan 13.15"),
+  )
+  expect restyle(lines("(Rs. in lakh) / {before}"), :international)
+    == lines("(Rs. in million) / {after}")
+}
+
+test "a year's digits are an amount if their words disagree, or if there's no scale" {
+  expect Reading(lines("(Rs. in lakh) / A 2000 (Rupees Five Only)")).entries
+      .map(entry => entry.verdict())
+    == [:disputed(20_00_00_000_00, 5_00)]
+  expect Reading(lines("(Rs.) / A 2000")).entries.map(entry => entry.value()) == [2_000_00]
+}
+
+test "the rest of the letter is still restyled" {
+  held = "{summed} / Exchange rate 83.25"
+  expect restyle(lines("₹2 crore /  / {held} /  / {summed}"), :international)
+    == lines("₹20 million /  / {held} /  / {in_millions}")
 }

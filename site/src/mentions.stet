@@ -65,6 +65,14 @@ pub fn Mention.value(self) -> Paise? {
   }
 }
 
+// Whether there are words among these forms, and they all clearly agree with the figure.
+pub fn have_words_for(forms: [Mention], figure: Mention) -> Bool {
+  words = forms.filter(form => form.shape.form == :words)
+  figure.meaning is :sure(_)
+    and not words.is_empty()
+    and words.all(form => form.meaning == figure.meaning)
+}
+
 pub fn Shape.names_currency(self) -> Bool { not @lead.is_empty() or not @unit.is_empty() }
 
 pub fn Shape.restyled(self, style: Style) -> Shape {

@@ -1,7 +1,8 @@
 // What the page says about the parts of a letter that the switch has left.
+import ./holds { Hold }
 import ./money { Style }
 import ./reading { Reading }
-import ./restyling { number_rewrites }
+import ./restyling { number_rewrites, out_of_style }
 import ./scaled_headings { ScaledHeading }
 
 pub fn notices_after_restyling(letter: Str, reading: Reading, style: Style) -> List<Text> {
@@ -14,6 +15,15 @@ pub fn notices_after_restyling(letter: Str, reading: Reading, style: Style) -> L
     reason = reason_for_leaving(heading, letter)
     notice = "The schedule under “{heading.span.of_text(letter)}” wasn't restyled, since {reason}."
     if not notices.has(notice) { notices.push(notice) }
+  }
+
+  // A hold that kept nothing from changing isn't worth a warning.
+  unstyled = out_of_style(reading, style)
+  for hold in reading.holds() {
+    is_felt =
+      hold.scale.restyled(style) != hold.scale or unstyled.any(span => hold.reach.overlaps(span))
+    notice = notice_of(hold, letter)
+    if is_felt and not notices.has(notice) { notices.push(notice) }
   }
 
   // A currency isn't the cure under a heading, where it would take away the scale.
@@ -33,4 +43,14 @@ fn reason_for_leaving(heading: ScaledHeading, letter: Str) -> Text {
   stray = heading.stray else return obstacle else "it would then read differently"
   risk = "“{stray.of_text(letter)}” could be in {scale} too, but wouldn't be converted"
   if obstacle is some(reason) { "{reason}. {risk}" } else { risk }
+}
+
+fn notice_of(hold: Hold, letter: Str) -> Text {
+  opening = "The schedule under “{hold.source.of_text(letter)}” wasn't restyled, since"
+  match hold.cause {
+    :year(number) =>
+      "{opening} “{number.of_text(letter)}” could be a year. If it's an amount, give it a comma."
+    :below_total(number) => "{opening} “{number.of_text(letter)}” is below its last total, and may not be an amount in {hold.scale.name}."
+    :date_or_reference(number) => "{opening} “{number.of_text(letter)}” could be part of a date or a reference. If it's an amount, give it decimals."
+  }
 }

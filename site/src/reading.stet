@@ -4,6 +4,7 @@ import ./asides { Aside, AsideKind, shield }
 import ./covers { find_covers }
 import ./entries { Entry, follow_the_letter }
 import ./finding { Found, are_in_order, find_numbers }
+import ./holds { Hold }
 import ./mentions { Mention }
 import ./misspellings { mark_misspellings }
 import ./pairing { is_kept, pair_up }
@@ -92,6 +93,8 @@ pub fn Reading.scaled_headings(self) -> List<ScaledHeading> {
   @schedules.filter_map(schedule => schedule.heading)
 }
 
+pub fn Reading.holds(self) -> List<Hold> { @schedules.flat_map(schedule => schedule.holds) }
+
 // Adds the numbers that aren't rupees to the dates and references.
 fn set_aside(edit asides: List<Aside>, numbers: [Found]) {
   proved require are_in_order(numbers)
@@ -119,5 +122,5 @@ table aside_kind(subject: Subject) -> AsideKind? {
   :foreign => :foreign
   :rate    => :rate
   :count   => :count
-  :rupees or :labelled_digits or :maybe_rupees or :bare_digits or :column => none
+  :rupees or :labelled_digits or :maybe_rupees or :bare_digits or :column or :year => none
 }

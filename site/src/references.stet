@@ -26,6 +26,9 @@ const row_names = word_list("cheque cheques draft drafts invoice invoices accoun
 // Nobody writes this many digits of money with neither commas nor a currency before them.
 const long_number_digits = 9
 
+// A reference seldom has fewer.
+const short_number_digits = 4
+
 // A subject line in capitals, such as "REF: PAYMENT OF 5,00,000", isn't a code.
 const never_in_a_code = firm_labels + linking_words + before_a_sum + word_list("gst tds")
 
@@ -69,6 +72,24 @@ pub fn could_be_row_amount(tokens: Tokens, at: Int) -> Bool {
 
   is_like_money = tokens.lower(at).has(',') or (Numeral.read(tokens.lower(at))?.places else 0) >= 2
   is_like_money and not has_ref_or_no(tokens, label)
+}
+
+// Whether digits that weren't taken for a reference could still be one, as in "Invoice ...... 4471"
+// or "Our reference with the bank: 4471".
+pub fn could_be_reference(tokens: Tokens, digits: Int) -> Bool {
+  if not tokens.is_plain_digits(digits) or tokens.lower(digits).size < short_number_digits {
+    return false
+  }
+
+  last = before_leaders(tokens, digits)
+  if tokens.is_among(last, loose_labels) or ends_account_label(tokens, last) { return true }
+  var at = digits
+  while not tokens.starts_line(at) and tokens.kind(at - 1) is not :numeral | :shielded {
+    at -= 1
+    if tokens.is_among(at, firm_labels) { return true }
+  }
+
+  false
 }
 
 fn ends_account_label(tokens: Tokens, at: Int) -> Bool {
@@ -167,7 +188,7 @@ fn has_long_label(tokens: Tokens, at: Int, end: Int) -> Bool {
 }
 
 // The token before any dots, dashes or colon that lead up to this one on its line.
-pub fn before_leaders(tokens: Tokens, from: Int) -> Int {
+fn before_leaders(tokens: Tokens, from: Int) -> Int {
   var at = from
   while not tokens.starts_line(at) and is_leader(tokens, at - 1) { at -= 1 }
 

@@ -113,7 +113,13 @@ spec fn is_rewrite(change: Replacement, reading: Reading, style: Style) -> Bool 
   }
 
   is_scale = any heading in reading.scaled_headings() { renames(change, heading, style) }
-  is_clear_of(change.span, reading.asides) and (is_number or is_scale)
+  is_clear_of(change.span, reading.asides)
+    and not is_in_a_hold(change.span, reading)
+    and (is_number or is_scale)
+}
+
+spec fn is_in_a_hold(span: Span, reading: Reading) -> Bool {
+  any hold in reading.holds() { hold.reach.overlaps(span) }
 }
 
 // The new word is for the same scale that the heading's figures are rewritten in, and no number
@@ -132,7 +138,7 @@ spec fn is_already_in(mention: Mention, style: Style) -> Bool {
 }
 
 spec fn is_held(mention: Mention, reading: Reading, style: Style) -> Bool {
-  any heading in reading.scaled_headings() {
+  is_in_a_hold(mention.span, reading) or any heading in reading.scaled_headings() {
     needs_new_scale = heading.word.scale.style is some(own) and own != style
     heading.reach.contains(mention.span)
       and (heading.obstacle is not none or heading.stray is not none and needs_new_scale)
@@ -221,8 +227,10 @@ pub fn rewrites(reading: Reading, style: Style) -> List<Replacement> {
   claim every change in result { is_rewrite(change, reading, style) }
   claim misses_none(result, reading, style)
 
+  holds = reading.holds()
   words = reading.scaled_headings()
     .filter_map(heading => heading_rewrite(heading, style))
+    .filter(change => not holds.any(hold => hold.reach.overlaps(change.span)))
     .filter(change => not reading.asides.any(aside => aside.span.overlaps(change.span)))
   (number_rewrites(reading, style) + words).sorted_by(change => change.span.start)
 }
@@ -240,9 +248,17 @@ pub fn number_rewrites(reading: Reading, style: Style) -> List<Replacement> {
   claim misses_none(result, reading, style)
 
   held = reading.scaled_headings().filter(heading => heading.is_held(style))
+  holds = reading.holds()
   in_order(reading, (entry, form) => not is_in_both_styles(entry, form))
     .filter(mention => not held.any(heading => heading.reach.contains(mention.span)))
+    .filter(mention => not holds.any(hold => hold.reach.overlaps(mention.span)))
     .filter_map(mention => rewrite(mention, style))
+}
+
+// Where the numbers are that the switch would rewrite, if nothing held it back.
+pub fn out_of_style(reading: Reading, style: Style) -> List<Span> {
+  in_order(reading, (entry, form) => not is_in_both_styles(entry, form))
+    .filter_map(mention => rewrite(mention, style)?.span)
 }
 
 // No number that shows the other style is missed, but for one amount's short forms in two styles,

@@ -5,6 +5,7 @@ import ./covers { Covers }
 import ./entries { Entry }
 import ./finding { Found }
 import ./headings { headings_in }
+import ./holds { Hold, unsettled_number }
 import ./lines { Line }
 import ./mentions { Mention, Shape }
 import ./money { Paise }
@@ -19,7 +20,7 @@ pub type Worth = amount(Entry) | nil(Mention) | foreign | bare_digits | column
 // A total that `is_subtracted` has a mark of its own, which makes it negative.
 pub data Row { line: Span, worth: Worth, is_subtracted: Bool, is_total: Bool }
 
-pub data Schedule { rows: List<Row>, heading: ScaledHeading? }
+pub data Schedule { rows: List<Row>, heading: ScaledHeading?, holds: List<Hold> }
 
 // This is none if the row isn't clearly a number of rupees.
 pub fn Row.value(self) -> Paise? {
@@ -47,9 +48,11 @@ pub fn find_schedules(
 
   numbers = Numbers(found, entries)
   blocks = blocks_of(tokens, numbers)
-  List.filled_by(blocks.size, at => Schedule {
-    rows: rows_of(tokens, numbers, entries, covers, blocks[at]),
-    heading: scaled_heading_of(tokens, numbers, entries, asides, blocks[at..]),
+  List.filled_by(blocks.size, at => {
+    rows = rows_of(tokens, numbers, entries, covers, blocks[at])
+    heading = scaled_heading_of(tokens, numbers, entries, asides, blocks[at..])
+    holds = [unsettled_number(tokens, numbers, blocks[at], rows)].filter_map(hold => hold)
+    Schedule { rows, heading, holds }
   })
 }
 

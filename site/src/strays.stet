@@ -8,7 +8,7 @@ import ./entries { Entry }
 import ./finding { Found, repeats_foreign }
 import ./headings { Heading }
 import ./lines { Line, ends_line }
-import ./mentions { Mention }
+import ./mentions { Mention, have_words_for }
 import ./row_ends { Numbers }
 import ./spans { Span }
 import ./tokens { Tokens }
@@ -49,7 +49,7 @@ pub fn first_stray(
     from = found.wording.from
     if from >= to { break }
     is_row_amount = row_amounts.has(from)
-    is_covered = found.mention.shape.scale is not none or found.subject == :column
+    is_covered = found.mention.shape.scale is not none or found.subject is :column | :year
     if is_row_amount and is_covered and from < own_end { continue }
     if has_currency(tokens, found) and has_agreeing_words(tokens, numbers, entries, at) { continue }
     if matters(tokens, found, is_row_amount) {
@@ -80,15 +80,13 @@ fn ends_in_full_stop(tokens: Tokens, line: Line) -> Bool {
 
 // Words that agree with a figure show that it isn't in the heading's scale.
 fn has_agreeing_words(tokens: Tokens, numbers: Numbers, entries: [Entry], at: Int) -> Bool {
-  meaning = numbers.all[at].mention.meaning
   forms = if numbers.entry_of[at] is some(entry) {
     entries[entry].forms
   } else {
     foreign_partners(tokens, numbers.all, at)
   }
 
-  words = forms.filter(form => form.shape.form == :words)
-  meaning is :sure(_) and not words.is_empty() and words.all(form => form.meaning == meaning)
+  have_words_for(forms, numbers.all[at].mention)
 }
 
 // A foreign sum isn't among the amounts, so its other forms are looked for on either side of it.

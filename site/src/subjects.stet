@@ -23,6 +23,8 @@ pub type Subject =
   | count
   // One of several numbers in a row under a scale, or any other in that schedule.
   | column
+  // Digits such as 2026 that end a row under a scale, and have no words.
+  | year
 
 const counted_things = word_list("""
   transactions txns payments transfers remittances refunds chargebacks disputes cheques invoices

@@ -241,8 +241,11 @@ test "whatever its rows are called, a right total adds up, and just its money is
 ) {
   items = [Item { ..first.0, mark: :plain }, first.1] + rest
   net = items.sum(item => if item.mark.subtracts { -item.units } else { Int(item.units) })
+
+  // Under a scale, these digits would be a year.
+  point = if title == :lakh and net.abs() is 2000..=2099 { ".00" } else { "" }
   letter = "{title.text}\n{items.map(item => item.line(style)).join("\n")}"
-    + "\nTotal {net.abs()}{if net < 0 { " Dr" } else { "" }}"
+    + "\nTotal {net.abs()}{point}{if net < 0 { " Dr" } else { "" }}"
   values = (items.map(item => Int(item.units)) + [net.abs()]).map(units => units * title.paise)
   expect (letter, checks(letter)) == (letter, ["adds up"])
   expect Reading(letter).entries.map(entry => entry.value() else -1) == values

@@ -1,0 +1,57 @@
+// Where the text can't settle what a scale covers, the switch leaves that stretch as it's written.
+import ./blocks { Block }
+import ./covers { heading_of }
+import ./dates { could_be_short_year, follows_day_and_month }
+import ./mentions { have_words_for }
+import ./money { Scale }
+import ./references { could_be_reference }
+import ./row_ends { Numbers }
+import ./schedules { Row }
+import ./spans { Span }
+import ./tokens { Tokens }
+import ./totals { check_totals }
+
+// Each has the number that may not be an amount.
+pub type Cause = year(Span) | below_total(Span) | date_or_reference(Span)
+
+// Nothing within `reach` is restyled. `source` is the heading that names the scale.
+pub data Hold { reach: Span, source: Span, scale: Scale, cause: Cause }
+
+// `rows` are the block's own.
+pub fn unsettled_number(tokens: Tokens, numbers: Numbers, block: Block, rows: [Row]) -> Hold? {
+  heading = try heading_of(tokens, block)
+  scale = try heading.unit.scale
+  if not heading.unit.is_rupees { return none }
+  cause = try first_cause(tokens, numbers, block, rows)
+  reach = tokens.span(heading.from, block.lines[block.lines.size - 1].line.to)
+  Hold { reach, source: tokens.span(heading.from, heading.to), scale, cause }
+}
+
+fn first_cause(tokens: Tokens, numbers: Numbers, block: Block, rows: [Row]) -> Cause? {
+  ends = block.lines.filter(each => each.restates is none).filter_map(each => each.end)
+  last_total = rows.find_last_where(row => row.is_total) else rows.size
+
+  // Rows that come to their total are amounts, whatever they look like.
+  is_summed = check_totals(rows).any(total => total.at == last_total and total.check == :adds_up)
+  is_by_day = rows.size > 1
+    and every at, row in rows { row.is_total or follows_day_and_month(tokens, ends[at].from) }
+
+  for at, row in rows {
+    found = numbers.all[ends[at].number else continue]
+    if found.subject == :year { return :year(found.mention.span) }
+    figure = figure_without_words(row) else continue
+    if at > last_total { return :below_total(figure) }
+    is_like_an_aside = could_be_short_year(tokens, ends[at].from) and not is_by_day
+      or could_be_reference(tokens, ends[at].from)
+    if is_like_an_aside and not is_summed { return :date_or_reference(figure) }
+  }
+
+  none
+}
+
+// A row's figure, if it's read in the heading's scale and has no words that agree with it.
+fn figure_without_words(row: Row) -> Span? {
+  :amount(entry) = row.worth else return none
+  figure = try entry.forms.first_where(form => form.shape.scale is not none)
+  if have_words_for(entry.forms, figure) { none } else { figure.span }
+}
