@@ -66,10 +66,18 @@ The page asks about these, and doesn't restyle them meanwhile.
 | A figure that's broken up, or has three decimals. A list whose later numbers have no currency can look the same. | `Rs. 12, 50, 000`, `INR 5 000 000`, `Rs. 5,000=50`, `Rs. 1,250.000`, `Rs. 100, 200 and 500` |
 | Words that break off before their "only" or bracket, or are run together | `Rupees Five Lakh - Fifty Thousand Only`, `Rupees Twentyfive Lakh` |
 | A last number that may go with the next word | `₹5 lakh 2 working days before` |
-| A letter that may be a scale or an initial | `Rs. 5 L. Please`, `Rs. 500 K Rao` |
+| Letters that may be a scale or begin a name | `Rs. 5 L. Please`, `Rs. 500 K Rao`, `Rs. 500 MM Traders`, `Rs. 500 m-wallet` |
 | A scale that may cover both ends of a range | `₹2 to 3 crore`, `from Rs. 50 to 2 crore` |
 
-A percentage is never part of the amount before it. After a figure with commas, a capital before a name is an initial. With no currency, `57 mm`, `600001 TN` and `12 MN Road` aren't money.
+A percentage is never part of the amount before it. With no currency, `57 mm`, `600001 TN` and `12 MN Road` aren't money.
+
+After a figure with commas, none of these is a scale, whether pasted or typed. After any other figure, the page asks.
+
+- Capitals before a name or a hyphen: `K Rao`, `MM Traders`, `BN Rao`, `TN-based`. "CR" is still asked about as crore or credit.
+- Capitals before a point and a word, if there's just one or the figure is a lakh or more: `Rs. 2,50,000 BN. Rao`.
+- One letter before a hyphen and a word: `m-wallet`.
+- A list's letter: a `b)` that closes no bracket, or a `b.` with more on its line. The M of `(Rs. 1,250 M)` is a scale.
+- A name that begins the next line: `Thousand Lights branch`.
 
 ## Other currencies
 
@@ -158,6 +166,7 @@ In most of these the page says nothing, though the letter may be wrong.
 - **A total that's only in words, after `Total in words:`,** is the other form of the row above it, as with any such label. It's compared with that row and follows it. Give it a line in figures too.
 - **Some money is taken for something else,** so its words aren't compared. `INR500000` is a reference, and so is `Invoice: 5,00,000` with no heading. `₹500.0000` is a rate, and `101,105` is a list.
 - **Some other numbers are taken for rupees,** and restyled: `Ref: Sett 1,25,000`, `Pakistan Rs. 5,00,000`, the second sum in `USD 2 million and 3 million`, and the first in `2 million to 3 million USD`.
+- **Other names are still taken for a scale:** one that isn't in capitals (`Mio Amore`), or whose next word is in lower case or on the next line (`MM traders`). While you type a name, the words follow its first letters as a scale, and go back once it's a name. The other way round, `Rs. 1,250 MN Loan` is read as ₹1,250, though the switch leaves its "MN".
 - **Only English words and the digits 0 to 9** are read.
 
 ## Its rules
@@ -245,7 +254,7 @@ It's all in site/src, and only the last row has vars or views.
 | Job | Files |
 |-|-|
 | Values and their spelling | money, numerals, phrases, spelling, spelling_proofs, vocabulary, writing, plain_reading |
-| Reading a letter, in order | tokens, labels, count_labels, asides (dates, references), misspellings, finding (runs, wordings, mentions, subjects, currencies, foreign_ranges, ambiguities), remarks, twin_labels, pairing, entries, reading |
+| Reading a letter, in order | tokens, initials, labels, count_labels, asides (dates, references), misspellings, finding (runs, wordings, mentions, subjects, currencies, foreign_ranges, ambiguities), remarks, twin_labels, pairing, entries, reading |
 | Its schedules | lines, row_ends, blocks, headings, row_labels, covers, strays, scaled_headings, holds, schedules, totals |
 | Changing a letter | spans, replacements, restyling, notices, drafts, questions, total_questions |
 | What's drawn | highlights, places, samples |

@@ -1,6 +1,7 @@
 // Goes through a letter and picks out every number that isn't a date or a reference.
 import ./ambiguities {
-  as_range, could_end_in_a_count, could_mean_credit, ends_a_fraction, has_point_for_comma,
+  as_range, could_end_in_a_count, could_end_in_a_name, could_mean_credit, ends_a_fraction,
+  has_point_for_comma,
 }
 import ./covers { Cover, Covers }
 import ./foreign_ranges { ends_a_foreign_range }
@@ -60,6 +61,7 @@ fn Found.new(tokens: Tokens, wording: Wording, cover: Cover?) -> Found {
   is_unclear = ends_a_fraction(tokens, wording)
     or has_point_for_comma(wording) and scale is none
     or could_end_in_a_count(tokens, wording)
+    or could_end_in_a_name(tokens, wording)
   if is_unclear { mention.meaning = :unsure(:flaw(:garbled)) }
   subject: Subject = match cover {
     some(:unit(unit)) => if unit.is_rupees { :rupees } else { :foreign }

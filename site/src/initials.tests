@@ -86,3 +86,25 @@ test "a name after a figure is never its scale, and is asked about if there are 
       == (letter, [if is_asked_about { none } else { some(value) }])
   }
 }
+
+test "nor is it after a figure with no currency, or with a point after the initials" {
+  letter = each("2,50,000 BN Rao", "Rs. 2,50,000 BN. Rao", "a. ₹2,50,000 b. ₹500")
+  expect restyle(letter, :international) == letter.replace("2,50,000", "250,000")
+}
+
+test "other letters after a figure are still its scale" {
+  letter = each(
+    "Rs. 1,250 MN",
+    "Rs. 1,250 MN. Please",
+    "Rs. 1,250 MN Only",
+    "RS. 1,250 MN TO THE BANK",
+    "Rs. 1,250 Mn Loan",
+    "Rs. 1,250 mn-plus",
+    "Rs. 1,250M Traders",
+    "Rs. 1,250 M-Rs. 1,500 M",
+    "a) (a sum of\nRs. 1,250 M) in all",
+    "Rs. 1,250\nmillion in all",
+    "Rs. 1,250\nMillion Only",
+  )
+  expect Reading(letter).entries[0].value() == 1_250_000_000_00
+}

@@ -1,4 +1,5 @@
 // Finds how far a number goes on, as in "two crore, fifty lakh and five".
+import ./initials { could_begin_name }
 import ./phrases { Phrase, Term }
 import ./tokens { Tokens }
 
@@ -76,7 +77,10 @@ fn after_joints(tokens: Tokens, last: Int) -> Int {
 // Words may wrap on to the next line, but not if they began their own, as they do in a list.
 fn can_span_gap(tokens: Tokens, first: Int, at: Int) -> Bool {
   if tokens.gap(at) != :line { return tokens.is_near(at) }
-  if tokens.kind(at) is :scale(_) | :hundred { return true }
+  if tokens.kind(at) is :scale(_) | :hundred {
+    return not (tokens.lower(at - 1).has(',') and could_begin_name(tokens, at))
+  }
+
   tokens.kind(first) != :numeral and not tokens.starts_line(first)
 }
 

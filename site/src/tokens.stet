@@ -1,6 +1,7 @@
 // Cuts a letter into words, runs of digits and symbols.
 import unicode
 import ./currencies { is_other_currency }
+import ./initials { could_begin_name, has_initials_at }
 import ./money { Scale }
 import ./numerals { Numeral, has_sound_commas }
 import ./phrases { Term }
@@ -292,15 +293,17 @@ pub fn Tokens.cluster_end(self, from: Int) -> Int {
   at
 }
 
-// Where the bracket that closes at this token opens, if that's on the same line.
-pub fn Tokens.bracket_opening(self, closing: Int) -> Int? {
+// Where the bracket that closes at this token opens, if that's on the same line. One that can wrap
+// may open anywhere in its paragraph.
+pub fn Tokens.bracket_opening(self, closing: Int, can_wrap: Bool = false) -> Int? {
   if not @is_closing(closing) { return none }
   var depth = 0
   for at in reverse 0..=closing {
     if @is_closing(at) { depth += 1 }
     if @is_opening(at) { depth -= 1 }
     if depth == 0 { return at }
-    if @starts_line(at) or depth > deepest_brackets { break }
+    is_at_start = if can_wrap { @gap(at) == :paragraph } else { @starts_line(at) }
+    if is_at_start or depth > deepest_brackets { break }
   }
 
   none
@@ -341,27 +344,16 @@ fn Tokens.meaning(self, at: Int) -> Kind {
 // currency, nor are the letters in "57 mm", "Chennai 600001 TN" or "12 MN Road".
 fn Tokens.can_be_abbreviation(self, at: Int) -> Bool {
   if @kind(at - 1) != :numeral or not @is_near(at) { return false }
-  if @lower(at).size == 1 { return @follows_currency(at - 1) and not @begins_name(at) }
+  is_name = could_begin_name(self, at)
+  if @lower(at).size == 1 { return @follows_currency(at - 1) and not is_name }
+
+  // After any other figure it's kept, to be asked about. So is "CR", which has its own question.
+  if is_name and @lower(at - 1).has(',') and @lower(at) != "cr" { return false }
   has_currency = @follows_currency(at - 1)
     or is_other_currency(self, at - 2)
     or @lower(at + 1) is "rupees" | "inr"
-  is_address = @as_written(at) == "TN" or @is_plain_digits(at - 1) and @has_initials_at(at)
+  is_address = @as_written(at) == "TN" or @is_plain_digits(at - 1) and has_initials_at(self, at)
   has_currency or not (@lower(at) == "mm" or is_address)
-}
-
-fn Tokens.begins_name(self, at: Int) -> Bool {
-  has_mark = @lower(at + 1) is "/" | "." and @is_near(at + 2) and @kind(at + 2) == :word
-  not @is_glued(at) and has_mark or @has_initials_at(at)
-}
-
-// Capitals that stand apart, before an "&" or a word with a capital.
-fn Tokens.has_initials_at(self, at: Int) -> Bool {
-  next = @as_written(at + 1)
-  not @is_glued(at)
-    and @as_written(at) == @lower(at).upper_ascii()
-    and @is_near(at + 1)
-    and (next == "&" or next.get(0) is some('A'..='Z'))
-    and @lower(at + 1) is not "only" | "rupees" | "rs" | "inr"
 }
 
 fn first_piece(text: Str) -> (Str, Kind)? {

@@ -1,0 +1,80 @@
+// Tells whether what looks like a figure's scale could begin a name, or number a list.
+import ./money { Scale }
+import ./numerals { Numeral }
+import ./tokens { Tokens }
+import ./vocabulary { linking_words, scale_named }
+
+// As in "₹500 K Rao", "₹500 MM Traders", "₹500 m-wallet" or "a) ₹500 b) ₹600". A scale that's
+// spelled out does so only on a new line, as "Thousand Lights" may.
+pub fn could_begin_name(tokens: Tokens, at: Int) -> Bool {
+  if tokens.is_glued(at) or tokens.kind(at - 1) != :numeral { return false }
+  if scale_named(tokens.lower(at)) is not none {
+    return tokens.starts_line(at)
+      and has_capital(tokens, at)
+      and (is_before_name(tokens, at) or is_hyphenated(tokens, at))
+  }
+
+  if tokens.lower(at).size == 1 {
+    return has_initials_at(tokens, at)
+      or is_before_mark(tokens, at)
+      or is_hyphenated(tokens, at)
+      or could_number_a_list(tokens, at)
+  }
+
+  // "₹1,250 MN. Please" ends a sentence, but a scale is seldom counted in lakhs.
+  has_lakhs = (Numeral.read(tokens.lower(at - 1))?.whole else 0) >= Scale.lakh.rupees
+  is_in_capitals(tokens, at)
+    and (is_before_name(tokens, at) and not is_shouted_link(tokens, at + 1)
+      or is_hyphenated(tokens, at)
+      or has_lakhs and is_before_mark(tokens, at))
+}
+
+// Capitals that stand apart, before an "&" or a word with a capital.
+pub fn has_initials_at(tokens: Tokens, at: Int) -> Bool {
+  not tokens.is_glued(at) and is_in_capitals(tokens, at) and is_before_name(tokens, at)
+}
+
+fn is_before_name(tokens: Tokens, at: Int) -> Bool {
+  tokens.is_near(at + 1)
+    and (tokens.lower(at + 1) == "&" or has_capital(tokens, at + 1))
+    and not is_part_of_amount(tokens, at + 1)
+}
+
+fn is_hyphenated(tokens: Tokens, at: Int) -> Bool {
+  word = tokens.lower(at + 2)
+  tokens.lower(at + 1) == "-"
+    and tokens.is_glued(at + 1)
+    and tokens.is_glued(at + 2)
+    and word.get(0) is some('a'..='z')
+    and not is_part_of_amount(tokens, at + 2)
+}
+
+fn is_before_mark(tokens: Tokens, at: Int) -> Bool {
+  tokens.lower(at + 1) is "/" | "." and tokens.is_near(at + 2) and tokens.kind(at + 2) == :word
+}
+
+// The bracket of "(₹1,250 M)" closes another, and the point of "₹1,250 M." ends a sentence.
+fn could_number_a_list(tokens: Tokens, at: Int) -> Bool {
+  match tokens.lower(at + 1) {
+    ")" => tokens.bracket_opening(at + 1, can_wrap: true) is none
+    "." => not has_capital(tokens, at) and tokens.gap(at + 2) == :space
+    else => false
+  }
+}
+
+fn is_part_of_amount(tokens: Tokens, at: Int) -> Bool {
+  tokens.lower(at) is "only" | "rupees" | "rs" | "inr"
+}
+
+// The "TO" of "RS. 1,250 MN TO THE BANK".
+fn is_shouted_link(tokens: Tokens, at: Int) -> Bool {
+  is_in_capitals(tokens, at)
+    and tokens.is_among(at, linking_words)
+    and tokens.lower(at) is not "a" | "and"
+}
+
+fn has_capital(tokens: Tokens, at: Int) -> Bool { tokens.as_written(at).get(0) is some('A'..='Z') }
+
+fn is_in_capitals(tokens: Tokens, at: Int) -> Bool {
+  tokens.as_written(at) == tokens.lower(at).upper_ascii()
+}
