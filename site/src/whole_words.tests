@@ -1,6 +1,11 @@
 // A pair agrees only if every number in its words was read.
 import test_tabs { css }
 import ./helpers { open_with, style_switch }
+import ./mentions { Shape }
+import ./money { Paise, Style }
+import ./reading { Reading }
+import ./restyling { restyle }
+import ./writing { as_figure, write }
 
 const with_plural = "(Rupees Five Lakh(s) Fifty Thousand Only)"
 
@@ -41,4 +46,84 @@ test "a bracket that ends in 'Only' is compared with the figure before it" with 
 test "a reference with no words is still a reference" with test_tabs {
   tab = open_with("Ref: 1,25,000")
   expect tab.texts(css(".asides li")) == ["Reference 1,25,000"]
+}
+
+fn spelled(value: Paise, style: Style = :indian) -> Text {
+  write(value, Shape { form: :words, casing: :title }, style)
+}
+
+const marks = `!"#$%&'*+,-./:;<=>?@\^_|~`.char_list() + "‐‑‒–—−·•…’\u{ad}\u{200b}".char_list()
+
+const breaks = marks.flat_map(mark => ["{mark}", "{mark} ", " {mark} "])
+  + ["(s) ", " plus ", " with ", " uh ", " Rupees ", " and Rupees "]
+
+const layouts: List<Text> = [
+  "FIGURE (Rupees WORDS Only)",
+  "FIGURE (WORDS only.)",
+  "FIGURE per month (Rs. WORDS Only)",
+  "FIGURE, i.e. WORDS only",
+  "FIGURE\nAmount in words: Rupees WORDS Only",
+  "In words: WORDS Only\nIn figures: FIGURE",
+]
+
+type Count = Int where 1 <= it <= 99
+
+test "whatever comes between two parts of its words, a pair never agrees with just one part" (
+  lakhs: Count,
+  thousands: Count,
+  has_digits: Bool,
+  pick: u8,
+) {
+  (high, low) = (lakhs * 1_00_000_00, thousands * 1_000_00)
+  rest = if has_digits { "{thousands} Thousand" } else { spelled(low) }
+  words = spelled(high) + breaks[pick % breaks.size] + rest
+  for layout in layouts {
+    for figure in [high, low, high + low] {
+      letter = layout.replace("FIGURE", as_figure(figure, :indian)).replace("WORDS", words)
+      values = Reading(letter).entries.map(entry => entry.value())
+
+      // It's read whole and agrees, or else there's a question.
+      is_right = figure == high + low and values == [some(figure)]
+      expect (letter, is_right or values.has(none)) == (letter, true)
+
+      // The switch rewrites all of the words, or none.
+      restyled = restyle(letter, :international)
+      is_whole = Reading(restyled).entries.any(
+        entry => entry.forms.any(form => form.shape.form != :figures and form.value() == high + low)
+      )
+      expect (restyled, is_whole or restyled.contains(words)) == (restyled, true)
+    }
+  }
+}
+
+const figure_layouts: List<Text> = [
+  "Rs. SUM", "₹SUM/-", "Ref: ₹SUM", "Cheque No. ₹SUM/-", "UTR INRSUM", "SUM rupees", "₹SUM Dr.",
+  "Amount: SUM", "(Rs.)\nFees SUM",
+]
+
+const openings: List<Text> = [
+  "Rupees ", "Rupees - ", "Rupees-", "Rs. = ", "being Rupees ", "in all, INR ", "net of tax: ₹",
+]
+
+const closings: List<Text> = [" Only", " only.", " per month only", " (net) Only", "/- ONLY"]
+
+test "a bracket that ends in 'Only' is compared with any rupee figure, whatever else it says" (
+  one: u32,
+  other: u32,
+  picks: (u8, u8, u8),
+  style: Style,
+) {
+  (figure, words) = ((1_000 + Int(one)) * 100, (1_000 + Int(other)) * 100)
+  before = figure_layouts[picks.0 % figure_layouts.size].replace(
+    "SUM",
+    as_figure(figure, style).trim_prefix("₹"),
+  )
+  for value in [figure, words] {
+    for amount in [spelled(value, style), Text(as_figure(value, style).trim_prefix("₹"))] {
+      letter = "{before} ({openings[picks.1 % openings.size]}{amount}"
+        + "{closings[picks.2 % closings.size]})"
+      expect (letter, Reading(letter).entries.map(entry => entry.forms.map(form => form.value())))
+        == (letter, [[some(figure), some(value)]])
+    }
+  }
 }
