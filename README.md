@@ -55,6 +55,7 @@ An amount is in one of three forms: a figure, words, or a short form such as "2.
 - Digits with no commas or currency, directly after a label that ends in "amount" or "in figures", pair with their words whether or not they agree. So do those that begin a line, or follow a word such as "of", "pay" or "total", and have their words in brackets. Elsewhere, as in `Balance: 5000`, they may be a reference, and pair only if they agree.
 - Digits after a reference's label stay a reference, even in `Cheque No. in figures: 500123`, and `Date in figures: 15012027` is a date.
 - "Paise Nil", "Nil Paise" and "No Paise" are zero paise. `Paise Fifty` is read with no rupees before it if it has a label, or "Only" or a bracket closes it. A ":" or a ":-" after "Rupees" or "Rs." changes nothing.
+- "Lakh(s)", "Crore(s)", "Rupee(s)" and the like are read without their "(s)". A typeset, unbreakable or soft hyphen is a hyphen. `and 50/100`, `& 50/100` and `50/100 Only` are fifty paise.
 - "Cr", "CR" or "cr" may mean crore or credit, so the page asks about that first, and neither restyles the figure nor lets its words follow meanwhile. It asks if the figure has no decimals or exactly two, or has five characters or more (six before "cr"). `₹2.5 Cr`, `Rs. 500 Crs` and the count in `2 cr transactions` are crores.
 
 ## Where an amount ends

@@ -15,7 +15,8 @@ pub fn date_end(tokens: Tokens, at: Int) -> Int? {
   if is_month(tokens, at) { return month_first_end(tokens, at) }
   if tokens.kind(at) != :numeral { return none }
   end = tokens.cluster_end(at)
-  if is_compact_date(tokens.span(at, end).of_text(tokens.text)) and not tokens.is_unit(end) {
+  if is_compact_date(tokens.all[at..end].map(token => token.lower).join(""))
+      and not tokens.is_unit(end) {
     return end
   }
 

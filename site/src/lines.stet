@@ -57,7 +57,7 @@ pub fn Line.is_divider(self, tokens: Tokens) -> Bool {
     and marks.all(token => is_stroke(token.lower) or token.lower is "|" | "+" | ":")
 }
 
-fn is_stroke(mark: Str) -> Bool { mark is "-" | "‑" | "–" | "—" | "―" | "−" | "─" | "=" | "_" }
+fn is_stroke(mark: Str) -> Bool { mark is "-" | "–" | "—" | "―" | "−" | "─" | "=" | "_" }
 
 // Whether the line has only punctuation left at this token, or a "Dr" or the like.
 pub fn ends_line(tokens: Tokens, from: Int) -> Bool {

@@ -392,7 +392,7 @@ fn could_be_halves(first: Found, second: Found) -> Bool {
 // "(two lakh by NEFT and the rest by cheque)" and "(one-time fee)" only begin with a number.
 fn fills_brackets(tokens: Tokens, found: Found) -> Bool {
   next = found.wording.to
-  is_joined = tokens.lower(next) is "-" | "‑" | "/"
+  is_joined = tokens.lower(next) is "-" | "/"
     and tokens.is_glued(next)
     and tokens.is_glued(next + 1)
     and tokens.kind(next + 1) == :word

@@ -46,6 +46,7 @@ fn next_part(tokens: Tokens, first: Int, last: Int) -> Int? {
   if not every each in last + 1..=at { can_span_gap(tokens, first, each) } { return none }
   is_after_scale = tokens.kind(last) is :scale(_) | :hundred | :misspelt
   goes_on = match tokens.kind(at) {
+    :numeral if tokens.is_hundredths(at) => false
     :numeral =>
       at == last + 1 and tokens.is_near(at) and (is_after_scale or is_digit_group(tokens, at))
     // "₹5 lakh and two thousand" changes from digits to words, so it's two things.
@@ -64,7 +65,7 @@ fn next_part(tokens: Tokens, first: Int, last: Int) -> Int? {
 
 fn after_joints(tokens: Tokens, last: Int) -> Int {
   var at = last + 1
-  if tokens.lower(at) is "-" | "‑" and tokens.is_glued(at) { return at + 1 }
+  if tokens.lower(at) == "-" and tokens.is_glued(at) { return at + 1 }
   if tokens.lower(at) == "," { at += 1 }
   if tokens.lower(at) is "and" | "&" { at += 1 }
   if tokens.lower(at) == "a" and (tokens.kind(last) == :half or tokens.kind(at + 1) == :half) {

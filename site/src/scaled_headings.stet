@@ -106,9 +106,9 @@ fn count_scales(tokens: Tokens, from: Int, to: Int) -> Int {
 fn scale_word(tokens: Tokens, at: Int, scale: Scale) -> ScaleWord {
   (written, lower) = (tokens.as_written(at), tokens.lower(at))
   is_in_full = scale_named(lower) is not none
-  casing: Casing = if written == lower {
+  casing: Casing = if written == written.lower_ascii() {
     :lower
-  } else if written.size > 1 and written == lower.upper_ascii() {
+  } else if written.size > 1 and written == written.upper_ascii() {
     :upper
   } else {
     :title

@@ -62,7 +62,7 @@ pub fn Tokens.new(text: Str) -> Tokens {
     (piece, kind) = first_piece(ahead) else break
     start = text.size - ahead.size
     span = Span { start, end: start + piece.size }
-    tokens.all.push(Token { span, lower: piece.lower_ascii(), kind, gap: gap_of(blank) })
+    tokens.all.push(Token { span, lower: spelling_of(piece), kind, gap: gap_of(blank) })
     rest = ahead[piece.size..]
   }
 
@@ -256,9 +256,9 @@ pub fn Tokens.opens_label(self, at: Int) -> Bool {
     and @lower(next + 1) is "words" | "figures"
 }
 
-// A cheque may give its paise as "and 50/100".
+// A cheque may give its paise as "and 50/100", "& 50/100" or "50/100 Only".
 pub fn Tokens.is_hundredths(self, at: Int) -> Bool {
-  @lower(at - 1) == "and"
+  (@lower(at - 1) is "and" | "&" or @kind(at + 3) == :only)
     and @is_plain_digits(at)
     and @lower(at + 1) == "/"
     and @lower(at + 2) == "100"
@@ -362,11 +362,25 @@ fn first_piece(text: Str) -> (Str, Kind)? {
   var rest = text
   first = try rest.next_char()
   if first.is_digit() { return (text[..numeral_size(text)], Kind.numeral) }
-  if unicode.is_letter(first) {
-    return (unicode.split_prefix_where(text, unicode.is_letter).0, Kind.word)
-  }
+  if unicode.is_letter(first) { return (first_word(text), Kind.word) }
 
   (text[..first.utf8_size()], Kind.symbol)
+}
+
+// A form's "Lakh(s)" or "Rupee(s)" is one word.
+fn first_word(text: Str) -> Str {
+  (word, rest) = unicode.split_prefix_where(text, unicode.is_letter)
+  if not rest.starts_with("(s)") and not rest.starts_with("(S)") { return word }
+  lower = word.lower_ascii()
+  is_unit = scale_named(lower) is not none or lower is "hundred" | "rupee"
+  if is_unit { text[..word.size + "(s)".size] } else { word }
+}
+
+// What the rules see of a token. Text from a PDF may have a typeset, unbreakable or soft hyphen.
+fn spelling_of(piece: Str) -> Text {
+  if piece is "\u{2010}" | "\u{2011}" | "\u{2012}" | "\u{ad}" { return "-" }
+  lower = piece.lower_ascii()
+  if lower.ends_with("(s)") { lower.trim_suffix("(s)") } else { lower }
 }
 
 // A comma or a point belongs to a numeral only if a digit follows it.

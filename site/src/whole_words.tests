@@ -127,3 +127,18 @@ test "a bracket that ends in 'Only' is compared with any rupee figure, whatever 
     }
   }
 }
+
+test "a form's plurals and a PDF's hyphens are read wherever they are" {
+  (indian, international) = each(
+    ("Rupee(s) Two Crore(s) Only", "Rupee(s) Twenty Million Only"),
+    ("RUPEES FIVE LAC(S) TWO HUNDRED(S) ONLY", "RUPEES FIVE HUNDRED THOUSAND TWO HUNDRED ONLY"),
+    ("₹25 lakh(s) in all", "₹2.50 million in all"),
+    ("(Rs. in lakh(s))\nUPI 5", "(Rs. in million)\nUPI 0.50"),
+    ("twenty\u{ad}five lakh", "two million five hundred thousand"),
+    ("Rupees Five Lakh 50/100 Only", "Rupees Five Hundred Thousand and Fifty Paise Only"),
+    ("INV\u{2010}1,25,000", "INV\u{2010}1,25,000"),
+  )
+  expect restyle(indian, :international) == international
+}
+
+expect Reading("15\u{2010}01\u{2010}2027").asides.map(aside => aside.kind) == [:date]

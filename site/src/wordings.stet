@@ -228,7 +228,7 @@ fn wording_of(tokens: Tokens, from: Int, run: [Int]) -> Wording {
 
 // Whether this is the "fifty" of "fifty-five".
 fn is_compound_ten(tokens: Tokens, at: Int) -> Bool {
-  ones = if tokens.lower(at + 1) is "-" | "‑" { at + 2 } else { at + 1 }
+  ones = if tokens.lower(at + 1) == "-" { at + 2 } else { at + 1 }
   tokens.kind(at) is :number(20..=90) and tokens.kind(ones) is :number(1..=9)
 }
 

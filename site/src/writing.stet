@@ -282,6 +282,7 @@ spec fn is_same_or_plural(text: [u8], currency: [u8]) -> Bool {
 fn inflected(currency: Str, value: Paise) -> Text {
   claim is_same_or_plural(result, currency)
 
-  if value == paise_per_rupee or currency.lower_ascii().contains("rupees") { return currency }
+  is_plural = currency.lower_ascii().replace("(s)", "s").contains("rupees")
+  if value == paise_per_rupee or is_plural { return currency }
   currency.replace("upee", "upees").replace("UPEE", "UPEES").replace("e.", "s.").replace("E.", "S.")
 }
