@@ -65,7 +65,7 @@ The page asks about these, and doesn't restyle them meanwhile.
 | What | Example |
 |-|-|
 | A figure that's broken up, or has three decimals. A list whose later numbers have no currency can look the same. | `Rs. 12, 50, 000`, `INR 5 000 000`, `Rs. 5,000=50`, `Rs. 1,250.000`, `Rs. 100, 200 and 500` |
-| Words that break off before their "only" or bracket, or are run together | `Rupees Five Lakh - Fifty Thousand Only`, `Rupees Twentyfive Lakh` |
+| Words that break off, and go on before their "only", their bracket or the end of their label's line. So are words that are run together. | `Rupees Five Lakh - Fifty Thousand Only`, `Rupees Five Lakh, 50 Thousand Only`, `Rupees Twentyfive Lakh` |
 | A last number that may go with the next word | `₹5 lakh 2 working days before` |
 | Letters that may be a scale or begin a name | `Rs. 5 L. Please`, `Rs. 500 K Rao`, `Rs. 500 MM Traders`, `Rs. 500 m-wallet` |
 | A scale that may cover both ends of a range | `₹2 to 3 crore`, `from Rs. 50 to 2 crore` |
@@ -255,7 +255,7 @@ It's all in site/src, and only the last row has vars or views.
 | Job | Files |
 |-|-|
 | Values and their spelling | money, numerals, phrases, spelling, spelling_proofs, vocabulary, writing, plain_reading |
-| Reading a letter, in order | tokens, initials, labels, count_labels, asides (dates, references), misspellings, finding (runs, wordings, mentions, subjects, currencies, foreign_ranges, ambiguities), remarks, twin_labels, pairing, entries, reading |
+| Reading a letter, in order | tokens, initials, labels, count_labels, asides (dates, references), misspellings, finding (runs, wordings, broken_words, mentions, subjects, currencies, foreign_ranges, ambiguities), remarks, twin_labels, pairing, entries, reading |
 | Its schedules | lines, row_ends, blocks, headings, row_labels, covers, strays, scaled_headings, holds, schedules, totals |
 | Changing a letter | spans, replacements, restyling, notices, drafts, questions, total_questions |
 | What's drawn | highlights, places, samples |

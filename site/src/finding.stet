@@ -3,6 +3,7 @@ import ./ambiguities {
   as_range, could_end_in_a_count, could_end_in_a_name, could_mean_credit, ends_a_fraction,
   has_point_for_comma,
 }
+import ./broken_words { broken_words_end }
 import ./covers { Cover, Covers }
 import ./foreign_ranges { ends_a_foreign_range }
 import ./labels { form_label_before, is_within_reach }
@@ -62,7 +63,12 @@ fn Found.new(tokens: Tokens, wording: Wording, cover: Cover?) -> Found {
     or has_point_for_comma(wording) and scale is none
     or could_end_in_a_count(tokens, wording)
     or could_end_in_a_name(tokens, wording)
-  if is_unclear { mention.meaning = :unsure(:flaw(:garbled)) }
+  if is_unclear {
+    mention.meaning = :unsure(:flaw(:garbled))
+  } else if mention.meaning is :sure(_) and broken_words_end(tokens, wording) is not none {
+    mention.meaning = :unsure(:unread)
+  }
+
   subject: Subject = match cover {
     some(:unit(unit)) => if unit.is_rupees { :rupees } else { :foreign }
     some(:column) => :column

@@ -38,6 +38,8 @@ pub type Doubt =
   | flaw(Flaw)
   | commas(Paise)
   | crore_or_credit
+  // Something that isn't part of it comes between it and its "Only", and may be more of its value.
+  | unread
   // The scale may also belong after the first `low_size` bytes, as in "₹2 to 3 lakh crore".
   | range(low_size: Int, scale: Text)
 

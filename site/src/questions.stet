@@ -123,6 +123,10 @@ fn explanation(doubt: Doubt) -> (Text, Text) {
       "These commas fit neither style. Check the figure against its source.",
     )
     :crore_or_credit => ("Is “Cr” crore or credit?", "One is ten million times the other.")
+    :unread => (
+      "Is this the whole amount?",
+      "Another number or word comes before the “Only”. Mend it, or move it after that.",
+    )
     :range(_, scale) =>
       ("Does “{scale}” cover both ends?", "If it doesn't, write “rupees” after the first.")
     :flaw(:garbled) => (
@@ -151,6 +155,8 @@ fn ways_out(entry: Entry, span: Span, written: Str, doubt: Doubt, style: Style) 
       [reword(span, "{figure} crore{rest}"), reword(span, "{figure} credit{rest}")]
     }
     :range(low_size, scale) => [reword(span, "{written[..low_size]} {scale}{written[low_size..]}")]
+    // Rewriting the amount would leave the rest of it unread.
+    :unread => []
     :commas(_) | :flaw(_) =>
       entry.forms.filter_map(form => some(keep(entry, form, try form.value(), style)))
   }

@@ -142,3 +142,36 @@ test "a form's plurals and a PDF's hyphens are read wherever they are" {
 }
 
 expect Reading("15\u{2010}01\u{2010}2027").asides.map(aside => aside.kind) == [:date]
+
+fn values(letter: Str) -> List<Paise?> { Reading(letter).entries.map(entry => entry.value()) }
+
+test "nor does it agree if a number follows its 'Only', or if there's no 'Only'" {
+  words = each(
+    " (Rupees Five Lakh Only and Fifty Paise)",
+    " (Rupees Five Lakh, 50 Thousand)",
+    " (Five Lakh - Fifty Thousand Rupees Only)",
+    "\nIn words: Rupees Five Lakh - Fifty Thousand.\nThank you.",
+    "\nIn words: Rupees Five Lakh Only and 50 Paise",
+    "\nIn words: Rupees Five Lakh,\n50 Thousand Only",
+    "\nIn words: Rupees Five Lakh 050 Only",
+    " Rupees Five Lakh / Fifty Thousand Only",
+  )
+  expect values("₹5,00,000{words}") == [none]
+}
+
+test "a number that's no part of the words doesn't stop a pair from agreeing" {
+  words = each(
+    " (Rupees Five Lakh, including 18% GST)",
+    " (five lakh, 2%)",
+    " (Rupees Five Lakh Only, one-time)",
+    " (Rupees Five Lakh Only, 15/01/2027)",
+    "\nIn words: Rupees Five Lakh. Enclosed two only.",
+    "\nIn words: Rupees Five Lakh, 2 cheques only",
+    "\nIn words: Rupees Five Lakh\t2",
+    "\nIn words: Rupees Five Lakh\n2. Only this is due.",
+    "\nIn words: Rupees Five Lakh Only\nTwo only",
+  )
+  expect values("₹5,00,000{words}") == [5_00_000_00]
+}
+
+expect values("Rupees five lakh, i.e. 5,00,000 only") == [5_00_000_00]

@@ -1,9 +1,10 @@
 // The grammar of one amount: its currency, its number, its paise and its closing "only".
+import ./broken_words { broken_words_end }
 import ./currencies { currency_start, is_before_other_currency, names_other_rupees }
 import ./labels { form_label_before }
 import ./money { Style }
 import ./phrases { Phrase }
-import ./runs { follows_joint, is_run, longest_run, number_run, terms_of }
+import ./runs { follows_joint, is_run, number_run, terms_of }
 import ./tokens { Tokens }
 import ./vocabulary { linking_words }
 
@@ -39,6 +40,9 @@ pub fn wording_at(tokens: Tokens, from: Int) -> Wording? {
   }
 
   end = broken_words_end(tokens, wording) else return wording
+
+  // Words that go on past a date or a reference can't take it in, and get a doubt of their own.
+  if tokens.all[wording.to..end].any(token => token.kind == :shielded) { return wording }
   phrase = Phrase { rupees: wording.phrase.rupees + [:unknown] }
   Wording { ..wording, unit: end, unit_end: end, tail: end, to: after_tail(tokens, end), phrase }
 }
@@ -63,35 +67,6 @@ fn paise_alone(tokens: Tokens, from: Int, number: Int) -> Wording? {
 
 fn could_count_paise(tokens: Tokens, at: Int) -> Bool {
   tokens.kind(at) is :numeral | :number(_) | :misspelt and tokens.gap(at) != :paragraph
-}
-
-// "(Rupees Five Lakh - Fifty Thousand Only)" breaks off at its dash, but isn't five lakh. This is
-// where such words really end, if a closing "only" or bracket shows that they're one amount.
-fn broken_words_end(tokens: Tokens, wording: Wording) -> Int? {
-  proved require wording.is_shown_in(tokens)
-  claim if result is some(end) { wording.to <= end and tokens.shows(wording.from, end) }
-
-  is_bracketed = tokens.lower(wording.from - 1) is "(" | "["
-  is_announced =
-    wording.number > wording.from or form_label_before(tokens, wording.from) is not none
-  is_open = tokens.kind(wording.number) != :numeral and wording.tail == wording.to
-  if not is_open or not (is_bracketed or is_announced) { return none }
-
-  var goes_on = false
-  for at in wording.to..min(wording.to + longest_run, tokens.all.size) {
-    if tokens.gap(at) == :paragraph and not is_bracketed { break }
-    if tokens.kind(at) == :only or is_bracketed and tokens.lower(at) is ")" | "]" {
-      return if goes_on { at } else { none }
-    }
-
-    if tokens.kind(at) is :number(_) | :hundred | :scale(_) | :misspelt | :paise {
-      goes_on = true
-    } else if tokens.lower(at) is not "and" | "&" | "," | "." | ";" | "-" | "–" | "—" | "ps" {
-      break
-    }
-  }
-
-  none
 }
 
 fn longest_wording(tokens: Tokens, from: Int, number: Int) -> Wording {
