@@ -40,6 +40,7 @@ An amount is in one of three forms: a figure, words, or a short form such as "2.
 | Wording | Example |
 |-|-|
 | One is in brackets after the other. "Dr", "Dr.", "debit" or "credit" may come between, and stays as written. | `Rs. 500 Dr. (Rupees Five Hundred Only)` |
+| A bracket that ends in "Only" comes directly after a rupee figure or short form, and holds a rupee amount, whatever else it says. | `Rs. 500 (Rupees - Five Hundred per month only)` |
 | Bracketed words that end in "Only" come after a figure or short form on their line, across one bracketed remark with no sum in it, or up to three words with no number or punctuation. What comes between stays as written. | `Rs. 500 per month (Rupees Five Hundred Only)` |
 | Such words come directly after a negative figure that's alone in brackets. | `Net (Rs. 500) (Rupees Five Hundred Only)` |
 | Only "i.e.", "that is", "viz.", "say", "words" or "figures" comes between. | `Rs. 500, i.e. five hundred` |
@@ -48,6 +49,8 @@ An amount is in one of three forms: a figure, words, or a short form such as "2.
 | The second has a label that ends in "in words" or "in figures", bracketed or not. | `Total: Rs. 500`, and below it `Amount payable (in words): Rupees Five Hundred Only` |
 | A figure labelled just "Amount" comes next after words that have such a label, or is in brackets after words. | `Rupees Five Hundred Only (Amount: 500)` |
 
+- **A pair agrees only if every number in its words was read.** If a bracket that ends in "Only" has a second number, even a date or a percentage, the page asks, unless that's in a label that ends in "in words". So it does if a word that it doesn't know follows the amount's words, as in `(Five Lakh Pachas Hazaar Only)`. It then restyles no amount in that bracket.
+- Such a bracket is compared even if it holds a figure, as in `Rs. 5,000 (Rs. 500 only)`, unless a tab or a new line comes before it. It makes money of a figure with a currency that would pass for a reference or a rate: `Ref: ₹1,25,000`, `INR500000`, `₹500.0000`. `Ref: 1,25,000` and `Ref: RS2024001` stay references.
 - A form that a pair lacks, in brackets directly after it, is the same amount, as in `Rs. 2,50,00,000 (Rs. 2.5 crore) (Rupees Two Crore Fifty Lakh Only)`. The three are compared, answered and kept in step together.
 - "Amount payable", "Amount due", "Amount paid" and "Total" work as "Amount" does, here and in the table, and a dash after any of them as a colon does. A total of things, as in `Total: 25 transactions`, isn't a figure.
 - A label takes the amount just before it, on the same line or the line above, if that one has no partner yet. Its other words don't matter. "In words", "Amount in words", "In figures" and "Amount in figures" also reach over blank lines. A labelled amount that has its other form in brackets stays with that.
@@ -165,7 +168,9 @@ In most of these the page says nothing, though the letter may be wrong.
 - **A small pair can stop being a pair.** Under ₹1,000, an answer or a key can leave `₹500 (₹500)` or `500 (five hundred)`. Those are right, but a later slip in one isn't noticed.
 - **A small total can stop being an amount.** With no currency or heading, a chosen sum under ₹1,000 is bare digits, and is then "Not checked".
 - **A total that's only in words, after `Total in words:`,** is the other form of the row above it, as with any such label. It's compared with that row and follows it. Give it a line in figures too.
-- **Some money is taken for something else,** so its words aren't compared. `INR500000` is a reference, and so is `Invoice: 5,00,000` with no heading. `₹500.0000` is a rate, and `101,105` is a list.
+- **Some money is taken for something else,** so its words aren't compared. `Invoice: 5,00,000` with no heading is a reference, and `101,105` is a list. With no bracket that ends in "Only" after them, `INR500000` is a reference and `₹500.0000` is a rate.
+- **A remark that ends in "only" is compared** if it has a rupee amount, as in `Rs. 5,000 (GST of Rs. 900 only)`. Reword it, and don't choose either value.
+- **Outside such a bracket, an amount's words end at a clause,** so `Rs. 5,00,000 (Rupees Five Lakh, and a fee of Fifty Thousand)` agrees. Words with no currency, label or bracket end at any mark.
 - **Some other numbers are taken for rupees,** and restyled: `Ref: Sett 1,25,000`, `Pakistan Rs. 5,00,000`, the second sum in `USD 2 million and 3 million`, and the first in `2 million to 3 million USD`.
 - **Other names are still taken for a scale:** one that isn't in capitals (`Mio Amore`), or whose next word is in lower case or on the next line (`MM traders`). While you type a name, the words follow its first letters as a scale, and go back once it's a name. The other way round, `Rs. 1,250 MN Loan` is read as ₹1,250, though the switch leaves its "MN".
 - **Only English words and the digits 0 to 9** are read.
@@ -209,6 +214,10 @@ Below, a *plain reading* is a second, simpler reader that the proofs go by, in s
 - *Proved:* a pair is called agreed exactly when all of its forms clearly give one value. If any two differ, there's a question, and it offers each value that they give and no other.
 - *Proved:* an answer changes nothing outside that amount's forms. If it shows a value, each form either clearly has that value and is left alone, or is rewritten to say it on a plain reading.
 - *Only tested:* which amounts are a pair, a phone's paste that's reported as typing, which figures before "Cr" are asked about, the wording of the answers about "Cr" and ranges, and that the answered pair is then listed as agreeing.
+
+**A pair agrees only if every number in its words was read.**
+- *Proved:* a form that's in doubt is never part of a pair that agrees, and the switch doesn't rewrite it.
+- *Only tested,* with any mark between two parts of the words and with drawn brackets that end in "Only": that such words are put in doubt, and that such a bracket is compared.
 
 **A total says "Adds up" only when its rows come to it exactly, to the paisa. Any other is asked about or says "Not checked".**
 - *Proved:* every row that was taken for a total gets one of those three. It adds up exactly when it and every row above it clearly have a value, and it equals a sum that the rules allow. It's "Not checked" exactly when one of them has no clear value.
@@ -255,7 +264,7 @@ It's all in site/src, and only the last row has vars or views.
 | Job | Files |
 |-|-|
 | Values and their spelling | money, numerals, phrases, spelling, spelling_proofs, vocabulary, writing, plain_reading |
-| Reading a letter, in order | tokens, initials, labels, count_labels, asides (dates, references), misspellings, finding (runs, wordings, broken_words, mentions, subjects, currencies, foreign_ranges, ambiguities), remarks, twin_labels, pairing, entries, reading |
+| Reading a letter, in order | tokens, initials, labels, count_labels, asides (dates, references), misspellings, finding (runs, wordings, broken_words, mentions, subjects, currencies, foreign_ranges, ambiguities, only_brackets), remarks, twin_labels, pairing, entries, reading |
 | Its schedules | lines, row_ends, blocks, headings, row_labels, covers, strays, scaled_headings, holds, schedules, totals |
 | Changing a letter | spans, replacements, restyling, notices, drafts, questions, total_questions |
 | What's drawn | highlights, places, samples |

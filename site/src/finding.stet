@@ -8,13 +8,20 @@ import ./covers { Cover, Covers }
 import ./foreign_ranges { ends_a_foreign_range }
 import ./labels { form_label_before, is_within_reach }
 import ./mentions { Mention }
+import ./only_brackets { compare_brackets }
 import ./pairing { is_announced, joining_words }
 import ./remarks { bracket_after_remark }
 import ./subjects { Subject, subject_of }
 import ./tokens { Tokens }
 import ./wordings { Wording, wording_at }
 
-pub data Found { wording: Wording, mention: Mention, subject: Subject }
+pub data Found {
+  wording: Wording,
+  mention: Mention,
+  subject: Subject,
+  // Where its figure begins, if it's in a bracket that ends in "Only" directly after one.
+  restates: Int? = none,
+}
 
 pub spec fn Found.is_shown_in(self, tokens: Tokens) -> Bool {
   @wording.is_shown_in(tokens)
@@ -50,6 +57,7 @@ pub fn find_numbers(tokens: Tokens, covers: Covers = Map()) -> List<Found> {
     at = wording.to
   }
 
+  compare_brackets(tokens, edit numbers)
   numbers
 }
 

@@ -69,7 +69,7 @@ pub fn Reading.new(text: Str) -> Reading {
   }
 
   var tokens = Tokens(text)
-  tokens.drop_colons_after_rupees()
+  tokens.drop_marks_after_rupees()
   row_amounts = find_row_amounts(tokens)
   var asides = shield(edit tokens, row_amounts: row_amounts)
   mark_misspellings(edit tokens)

@@ -3,9 +3,11 @@ import ./count_labels { has_count_label }
 import ./currencies { is_other_currency }
 import ./labels { ends_figure_label, follows_figure_label, form_label_before }
 import ./numerals { Numeral }
+import ./only_brackets { is_before_rupees_only }
 import ./subjects { before_a_sum }
 import ./tokens { Tokens }
 import ./vocabulary { linking_words, word_list }
+import ./wordings { wording_at }
 
 // Whatever follows one of these is a reference.
 const firm_labels = word_list("""
@@ -37,9 +39,12 @@ const most_label_words = 6
 
 // Where the reference that starts at this token ends, if one does.
 pub fn reference_end(tokens: Tokens, at: Int) -> Int? {
+  proved require 0 <= at < tokens.all.size
+
   end = tokens.cluster_end(at)
   if not tokens.all[at..end].any(token => token.kind == :numeral) { return none }
   if is_marked_as_money(tokens, at, end) or is_counted(tokens, at, end) { return none }
+  if is_spelled_out(tokens, at, end) { return none }
   if is_labelled(tokens, at, end) {
     return end_of_list(tokens, at, end_of_digit_groups(tokens, end))
   }
@@ -127,6 +132,23 @@ fn is_marked_as_money(tokens: Tokens, at: Int, end: Int) -> Bool {
       and tokens.lower(label - 1) is "of" | "per"
       and tokens.lower(label + 1) == ":"
       and tokens.lower(at).has(',')
+}
+
+// Its words make money of the figure in "Ref: ₹1,25,000 (Rupees … Only)" or "INR500000 (Rupees …
+// Only)". Letters and plain digits after a label, as in "Ref: RS2024001", are still a code.
+fn is_spelled_out(tokens: Tokens, at: Int, end: Int) -> Bool {
+  proved require 0 <= at < tokens.all.size
+
+  wording = wording_at(tokens, at) else return false
+  has_currency =
+    wording.number > at or wording.unit_end > wording.unit or tokens.follows_currency(at)
+  is_like_a_code = tokens.is_plain_digits(wording.number)
+    and tokens.lower(at) is not "₹" | "₨"
+    and is_labelled(tokens, at, end)
+  has_currency
+    and wording.to >= end
+    and not is_like_a_code
+    and is_before_rupees_only(tokens, wording.to)
 }
 
 // "No. of cheques: 1,250" and "No. of IDs: 05" are counts, but not "No. of cheques under Ref 4471".

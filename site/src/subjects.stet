@@ -5,6 +5,7 @@ import ./dates { is_year }
 import ./labels { follows_figure_label, last_label_word }
 import ./mentions { Mention }
 import ./money { Scale }
+import ./only_brackets { is_before_rupees_only }
 import ./remarks { bracket_after_remark }
 import ./tokens { Tokens }
 import ./vocabulary { linking_words, word_list }
@@ -41,7 +42,8 @@ pub const before_a_sum =
 pub fn subject_of(tokens: Tokens, wording: Wording, mention: Mention) -> Subject {
   if names_other_rupees(tokens, wording.from - 1) { return :foreign }
   if mention.shape.names_currency() {
-    return if is_rate(wording) { :rate } else { :rupees }
+    is_a_rate = is_rate(wording) and not is_before_rupees_only(tokens, wording.to)
+    return if is_a_rate { :rate } else { :rupees }
   }
 
   if is_foreign(tokens, wording, mention.shape) { return :foreign }

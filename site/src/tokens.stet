@@ -126,14 +126,18 @@ fn Tokens.has_marked_paise(self, at: Int) -> Bool {
     and @kind(at + 3) is not :scale(_)
 }
 
-// "Rupees: Five Lakh" and "Rupees:- Five Lakh" read as if their marks were a space, so no other
-// rule has to allow for them. The colon in "five lakh rupees: ..." stays, since it ends a clause.
-pub fn Tokens.drop_colons_after_rupees(edit self) {
+// "Rupees: Five", "Rupees:- Five" and "(Rupees - Five" read as if their marks were a space, so no
+// other rule has to allow for them. The colon in "five lakh rupees: ..." stays, as it ends a
+// clause.
+pub fn Tokens.drop_marks_after_rupees(edit self) {
   claim @text == old @text
 
   var marks = Set<Int>()
   for at in 0..@all.size - 1 {
-    if @lower(at) != ":" or @kind(at - 1) != :rupees { continue }
+    if @kind(at - 1) != :rupees { continue }
+    is_minus = not @is_glued(at) and @is_glued(at + 1) and @kind(at + 1) == :numeral
+    is_parting_dash = @is_dash(at) and @is_opening(at - 2) and not is_minus
+    if @lower(at) != ":" and not is_parting_dash { continue }
     if @as_written(at - 1) is "rupees" | "rupee" and @term(at - 2) is not none { continue }
     next = if @is_dash_after_colon(at + 1) { at + 2 } else { at + 1 }
     for mark in at..next { _ = marks.add(@token(mark).span.start) }

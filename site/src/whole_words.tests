@@ -3,6 +3,7 @@ import test_tabs { css }
 import ./helpers { open_with, style_switch }
 import ./mentions { Shape }
 import ./money { Paise, Style }
+import ./questions { question_about }
 import ./reading { Reading }
 import ./restyling { restyle }
 import ./writing { as_figure, write }
@@ -175,3 +176,56 @@ test "a number that's no part of the words doesn't stop a pair from agreeing" {
 }
 
 expect values("Rupees five lakh, i.e. 5,00,000 only") == [5_00_000_00]
+
+test "a bracket with more than one number, or a word that could be one, is asked about" {
+  bracket = each(
+    "(Rupees Five Lakh and a fee of Rs. 500 only)",
+    "(Rupees Five Lakh for 2 months only)",
+    "(for 2 months, Rupees Five Lakh Only)",
+    "(Rupees Five Lakh on 15/01/2027 only)",
+    "(USD 6,000 or Rupees Five Lakh Only)",
+    "(Rupees 5 Lakh, Fifty Thousand Only)",
+    "(Five Lakh Pachas Hazaar Only)",
+  )
+  letter = "₹5,00,000 {bracket}"
+  entries = Reading(letter).entries
+  expect entries.any(entry => entry.value() is none)
+  expect not entries.any(entry => entry.verdict() is :agreed(_))
+  expect restyle(letter, :international) == "₹500,000 {bracket}"
+
+  // No answer may delete the bracket's other words.
+  for entry in entries {
+    expect (question_about(entry, letter, :indian)?.choices.size else 0) == 0
+  }
+}
+
+test "one that holds no rupee amount is a remark" {
+  remark = each(
+    "by NEFT only",
+    "for two months only",
+    "for clause five only",
+    "two hundred shops only",
+    "one-time only",
+    "2 lakh shares only",
+    "USD 6,000 only",
+    "Six Thousand in dollars only",
+    "until 15/01/2027 only",
+  )
+  expect Reading("₹5,00,000 ({remark})").entries.map(entry => entry.verdict())
+    == [:alone(5_00_000_00)]
+}
+
+test "its words make money of a figure with a currency, but not of a reference" {
+  words = " (Rupees Six Only)"
+  figure = each("INR500", "₹500.0000", "Ref: ₹500", "No. ₹0.005 lakh")
+  expect Reading(figure + words).entries.map(entry => entry.verdict()) == [:disputed(500_00, 6_00)]
+  expect values(each("Ref: 1,25,000", "Ref: RS2024001", "UTR: INR 4471") + words) == [6_00]
+  expect values("Ref: ₹1,25,000{each("", " (for 2 months only)", " (USD Six Only)")}") == []
+}
+
+test "the dash after its 'Rupees' doesn't subtract a row, and stays through an answer" {
+  row = "B ₹6 (Rupees{each("-", " -", " – ")}Six Only)"
+  expect Reading("A ₹5\n{row}\nTotal ₹11").totals().map(total => total.check) == [:adds_up]
+  expect restyle(row.replace("6", "6,00,000").replace("Six", "Six Lakh"), :international)
+    == row.replace("6", "600,000").replace("Six", "Six Hundred Thousand")
+}

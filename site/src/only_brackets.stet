@@ -1,0 +1,128 @@
+// A bracket that ends in "Only", directly after a rupee figure, is compared with that figure if it
+// holds a rupee amount, whatever else it says.
+import ./currencies { is_other_currency }
+import ./finding { Found }
+import ./labels { form_label_before }
+import ./pairing { fills_brackets }
+import ./tokens { Tokens, deepest_brackets }
+import ./vocabulary { linking_words }
+
+// The positions of its opening bracket and of its "Only".
+data Bracket { opening: Int, only: Int }
+
+// Ties each such amount to its figure, or puts it in doubt if it isn't the bracket's only number.
+pub fn compare_brackets(tokens: Tokens, edit numbers: List<Found>) {
+  claim numbers.size == (old numbers).size and every at, found in numbers {
+    found.wording == (old numbers)[at].wording
+      and found.mention.span == (old numbers)[at].mention.span
+  }
+
+  for at in 0..numbers.size {
+    if not could_be_figure(numbers[at]) { continue }
+    bracket = bracket_after(tokens, numbers[at].wording.to) else continue
+    end = numbers.partition_point(found => found.wording.from < bracket.only)
+    amount = at
+      + 1
+      + (numbers[at + 1..end].find_where(
+        found => is_amount_for(tokens, numbers[at], found, bracket)
+      ) else continue)
+
+    numbers[amount].subject = :rupees
+    numbers[amount].restates = numbers[at].wording.from
+    if is_alone(tokens, numbers[amount], bracket) { continue }
+    for inside in at + 1..end {
+      if numbers[inside].could_be_rupees() and numbers[inside].mention.meaning is :sure(_) {
+        numbers[inside].mention.meaning = :unsure(:unread)
+      }
+    }
+  }
+}
+
+// Whether such a bracket, which seems to hold rupees, comes after the figure that ends here. This
+// can be asked before any number has been read.
+pub fn is_before_rupees_only(tokens: Tokens, end: Int) -> Bool {
+  bracket = bracket_after(tokens, end) else return false
+  inside = tokens.all[bracket.opening + 1..bracket.only]
+  has_currency = inside.any(token => token.kind is :rupee_sign | :rupees)
+  (inside.first()?.kind is some(:number(_)) or has_currency)
+    and inside.any(token => token.kind is :number(_) | :numeral)
+    and not has_other_currency(tokens, bracket)
+}
+
+fn could_be_figure(found: Found) -> Bool {
+  found.mention.shape.form != :words and found.subject is :rupees | :labelled_digits | :maybe_rupees
+}
+
+fn bracket_after(tokens: Tokens, end: Int) -> Bracket? {
+  opening = if tokens.is_opening(end) { end } else { tokens.after_debit_or_credit(end) }
+  if not tokens.is_opening(opening) { return none }
+  var depth = 0
+  for at in opening..tokens.all.size {
+    if tokens.gap(at) == :paragraph or depth > deepest_brackets { break }
+    if tokens.is_opening(at) { depth += 1 }
+    if tokens.is_closing(at) { depth -= 1 }
+    if depth > 0 { continue }
+    var last = at - 1
+    while tokens.lower(last) is "." | "," | "/" | "-" | "*" { last -= 1 }
+
+    return if tokens.kind(last) == :only { Bracket { opening, only: last } } else { none }
+  }
+
+  none
+}
+
+fn is_amount_for(tokens: Tokens, figure: Found, found: Found, bracket: Bracket) -> Bool {
+  is_words = found.mention.shape.form == :words
+
+  // Digits in the next column or on the next line may be a negative row. With no currency, two
+  // figures may be any two numbers.
+  if not is_words and (not tokens.is_near(bracket.opening) or figure.subject == :maybe_rupees) {
+    return false
+  }
+
+  if found.subject == :rupees { return true }
+  if not found.could_be_rupees() or figure.subject == :maybe_rupees { return false }
+  not has_other_currency(tokens, bracket)
+    and (follows_rupees(tokens, found) or is_words and is_like_a_sum(tokens, found, bracket))
+}
+
+// As in "(Rs. = Five Hundred Only)".
+fn follows_rupees(tokens: Tokens, found: Found) -> Bool {
+  at = tokens.all[..found.wording.from].find_last_where(token => token.kind != :symbol)
+  tokens.kind(at else -1) is :rupee_sign | :rupees
+}
+
+// As in "(being Five Hundred Only)", but not "(for clause five only)" or "(two hundred shops
+// only)".
+fn is_like_a_sum(tokens: Tokens, words: Found, bracket: Bracket) -> Bool {
+  (from, to) = (words.wording.from, words.wording.to)
+  from == bracket.opening + 1 and fills_brackets(tokens, words)
+    or words.wording.phrase.rupees.any(term => term is :hundred | :scale(_))
+      and not is_before_unknown_word(tokens, words)
+      and tokens.lower(to) != "-"
+}
+
+// A word that the page doesn't know, just after an amount's words, may be more of them.
+fn is_alone(tokens: Tokens, amount: Found, bracket: Bracket) -> Bool {
+  // The 18 of "(with 18% GST, in words: … Only)" is in the label, and not in the words.
+  is_labelled = form_label_before(tokens, amount.wording.from) is not none
+  start = if is_labelled { amount.wording.from } else { bracket.opening }
+  has_other_number = any at in start..bracket.only {
+    not (amount.wording.from <= at < amount.wording.to)
+      and (tokens.term(at) is not none or tokens.kind(at) is :shielded | :paise)
+  }
+
+  not has_other_number
+    and not (amount.mention.shape.form == :words and is_before_unknown_word(tokens, amount))
+}
+
+fn is_before_unknown_word(tokens: Tokens, found: Found) -> Bool {
+  next = found.wording.to
+  found.wording.tail == next
+    and tokens.kind(next) == :word
+    and not tokens.is_among(next, linking_words)
+}
+
+fn has_other_currency(tokens: Tokens, bracket: Bracket) -> Bool {
+  any at in bracket.opening..bracket.only { is_other_currency(tokens, at) }
+}
