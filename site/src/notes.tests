@@ -1,6 +1,11 @@
 // A scale that's named between two tables may belong to either.
 import test_tabs { css }
 import ./helpers { lines, open_with, style_switch }
+import ./money { Scale, Style }
+import ./notices { notices_after_restyling }
+import ./reading { Reading }
+import ./restyling { restyle }
+import ./writing { as_figure }
 
 test "the switch leaves a note below a table, and the figures on both sides" with test_tabs {
   letter = lines(
@@ -28,4 +33,45 @@ test "a heading that a blank line parts from the table above is its own table's"
     "(Rs. in million) / UPI 12.50 / IMPS 3.20 /  / (Rs. in million) / Fees 10.00 / GST 1.80"
   )
   expect tab.count(css(".toast")) == 0
+}
+
+const notes: List<Text> = [
+  "(Rs. in SCALE)", "(All figures in Rs. SCALE)", "Table 2 (₹ SCALE)", "(in SCALEs)",
+  "Rs. in SCALE", "Note: all figures are in SCALEs.", "* SCALEs of rupees", "(USD SCALE)",
+]
+
+// A lakh or more, so that the two styles differ.
+type Units = Int where 1_00_000 <= it <= 99_99_999
+type Rows = List<Units> where it.size <= 3
+
+data Table { heading: Scale?, rows: Rows, has_currency: Bool, has_rule: Bool }
+
+fn Table.lines(self, style: Style) -> List<Text> {
+  heading = [@heading].filter_map(scale => some("(Rs. in {(try scale).name})"))
+  rows = @rows.map(units => {
+    figure = as_figure(units * 100, style)
+    "Cards {if @has_currency { figure } else { figure.replace("₹", "") }}"
+  })
+
+  heading + rows + (if @has_rule { [Text("-----")] } else { [] })
+}
+
+test "a scale that's named directly below two rows changes nothing on either side of it" (
+  above: Table,
+  below: Table,
+  note: (u8, Scale),
+  has_gap: Bool,
+  from: Style,
+) {
+  to: Style = if from == :indian { :international } else { :indian }
+  upper = Table { ..above, rows: [1_25_000] + [above.rows.first() else 2_50_000] }
+  gap: List<Text> = if has_gap and below.heading is none { [""] } else { [] }
+  line = notes[note.0 % notes.size].replace("SCALE", note.1.name)
+  tables = (upper.lines(from) + [line] + gap + below.lines(from)).join("\n")
+
+  // What comes before is still restyled.
+  restyled = restyle("We paid {as_figure(5_00_000_00, from)} today.\n\n{tables}", to)
+  expect restyled == "We paid {as_figure(5_00_000_00, to)} today.\n\n{tables}"
+  expect notices_after_restyling(restyled, Reading(restyled), to)
+    .any(notice => notice.contains("either side"))
 }
