@@ -133,7 +133,13 @@ If any number matters, the switch leaves that heading and its schedule as writte
 - A row below its last total that the heading covers and that has no agreeing words, as in `Exchange rate 83.25`. It's still listed at the heading's scale. Put a later total below it, or give it its words.
 - A row with no agreeing words that could end in a date or a reference, unless the last total adds up. That's two digits after a day and a month (`Paid on 15 Jan 27`), unless there are several rows and each is named by its day. It's also four or more plain digits that have a reference's word in their label (`Invoice ...... 4471`, `Our reference with the bank: 4471`).
 
-These hold in either style, but the page mentions them only if the switch would have changed something.
+**A scale between two tables.** A note or heading that names a scale, directly below two or more rows, may belong to either side. The switch leaves it, the schedule above it and any that begins within two lines below it as written, with their headings, and says so. To have them changed, put it directly above its own rows, with a blank line before it.
+
+- Any wording counts, such as `(in lakhs)` or `Note: all figures are in crores`, but not an amount or `millions of customers`. A line of dashes or a count may come between it and the rows.
+- After a blank line it counts only if it says "above", or if a blank line follows it too and the rows above it have figures with no currency or heading.
+- The figures are still listed as if it were for the rows below it.
+
+Both kinds of schedule are left in either style. The page says so if their scale or any of their numbers is in the other style.
 
 **Where those rules were silent:**
 - A reference or a date after a row's amount may have its label, as in `Rs. 500, UTR 4471` or `Rs. 500 on 15/01/2027`.
@@ -164,6 +170,7 @@ In most of these the page says nothing, though the letter may be wrong.
 - **Other ways of subtracting** aren't read: "Deduct", "minus", or a dash after the figure.
 - **Other headings** aren't read: `(in lakh)` with no currency, `Rs. in lakh` with no brackets, `(Rs. '000)`, `(₹ lakh crore)`, or one on the row itself. Their figures are listed as plain rupees, or not at all.
 - **A heading ends with its schedule,** so figures below a break are listed as plain rupees, or not at all. The switch still changes a heading above a figure that [doesn't matter](#schedules) by its rule: six or more plain digits (`IMPS 123456`), plain digits before a remark or a date (`IMPS 320 (net)`), one that passes for a reference, a date or a count (`Vouchers 32`, `Vouchers 32.00 (net)`, `May 12`, `3.00 refunds`), or a cut-off row with a currency and a full stop (`Fees Rs. 20.00.`).
+- **A note that's further below its table,** past a line of text or most blank lines, is still taken for the next table's heading, or isn't read. So is a note below just one row. The switch may then change the note or the table without the other.
 - **A minus sign** counts in a schedule, but isn't compared within a pair, so `₹-500 (Rupees Five Hundred Only)` agrees.
 - **A small pair can stop being a pair.** Under ₹1,000, an answer or a key can leave `₹500 (₹500)` or `500 (five hundred)`. Those are right, but a later slip in one isn't noticed.
 - **A small total can stop being an amount.** With no currency or heading, a chosen sum under ₹1,000 is bare digits, and is then "Not checked".
@@ -232,9 +239,9 @@ Below, a *plain reading* is a second, simpler reader that the proofs go by, in s
 - *Proved:* if [such a number](#schedules) was found below a heading, the switch doesn't rewrite that heading. Nor does it rewrite any number in its schedule, if the heading would otherwise have changed.
 - *Only tested,* by example and on tables that are broken up at random: finding that number, and that the page quotes it. Which figures are let off by their words or a full stop is tested by example.
 
-**The switch leaves a schedule whose numbers the text can't settle.**
-- *Proved:* if such a number was found, the switch rewrites nothing from that heading down to its last row.
-- *Only tested,* by example and on drawn schedules: finding it, and that the page quotes it.
+**The switch leaves a schedule whose numbers the text can't settle, and never changes a scale that may belong to a table that it leaves.**
+- *Proved:* the switch rewrites no number and no heading in a stretch of the letter that was found to be so.
+- *Only tested,* by example and on drawn schedules: finding such a number or note, that the stretch takes in the schedules and their headings, and what the page says.
 
 **The switch never changes what a row is worth, or whether a total adds up.**
 - *Checked on every call:* the restyled letter has the same rows, with the same values and signs, and the same ones are totals. This is also what keeps a heading and its numbers together.
@@ -265,7 +272,7 @@ It's all in site/src, and only the last row has vars or views.
 |-|-|
 | Values and their spelling | money, numerals, phrases, spelling, spelling_proofs, vocabulary, writing, plain_reading |
 | Reading a letter, in order | tokens, initials, labels, count_labels, asides (dates, references), misspellings, finding (runs, wordings, broken_words, mentions, subjects, currencies, foreign_ranges, ambiguities, only_brackets), remarks, twin_labels, pairing, entries, reading |
-| Its schedules | lines, row_ends, blocks, headings, row_labels, covers, strays, scaled_headings, holds, schedules, totals |
+| Its schedules | lines, row_ends, blocks, headings, row_labels, covers, strays, scaled_headings, holds, notes, schedules, totals |
 | Changing a letter | spans, replacements, restyling, notices, drafts, questions, total_questions |
 | What's drawn | highlights, places, samples |
 | The page | editor, sending, app, toolbar, status_line, sheet, question_cards, ruler, amount_list |

@@ -17,6 +17,9 @@ pub data BlockLine {
 pub type Block {
   pub readonly above: List<Line> = [],
   pub readonly lines: List<BlockLine> = [],
+  // The next line that isn't blank, if that isn't a row, and whether a blank one comes first.
+  pub readonly below: Line? = none,
+  pub readonly is_parted_from_below: Bool = false,
   row_count: Int = 0,
   // Where each amount is among the rows.
   row_of: Map<Int, Int> = Map(),
@@ -43,8 +46,14 @@ pub fn blocks_of(tokens: Tokens, numbers: Numbers) -> List<Block> {
       block.add(tokens, numbers, line, end)
       could_resume = false
     } else {
-      could_resume = line.is_blank() and (could_resume or block.has_rows())
+      is_after_rows = could_resume or block.has_rows()
       if block.has_rows() { blocks.push(replace(edit block, Block {})) }
+      if is_after_rows and not line.is_blank() {
+        blocks[blocks.size - 1].below = line
+        blocks[blocks.size - 1].is_parted_from_below = could_resume
+      }
+
+      could_resume = is_after_rows and line.is_blank()
       block.lines.clear()
       block.above.push(line)
       if block.above.size > heading_reach { _ = block.above.remove(0) }
@@ -54,6 +63,9 @@ pub fn blocks_of(tokens: Tokens, numbers: Numbers) -> List<Block> {
   if block.has_rows() { blocks.push(block) }
   blocks
 }
+
+// The position of the token after its last line.
+pub fn Block.end(self) -> Int { @lines[@lines.size - 1].line.to }
 
 fn Block.has_rows(self) -> Bool { @row_count > 0 }
 

@@ -49,6 +49,6 @@ pub fn heading_at(tokens: Tokens, from: Int) -> Heading? {
   none
 }
 
-fn scale_of(word: Str) -> Scale? {
+pub fn scale_of(word: Str) -> Scale? {
   if scale_named(word) is some(scale) { scale } else { scale_abbreviated(word) }
 }

@@ -3,7 +3,7 @@ import ./blocks { Block }
 import ./covers { heading_of }
 import ./dates { could_be_short_year, follows_day_and_month }
 import ./mentions { have_words_for }
-import ./money { Scale }
+import ./money { Style }
 import ./references { could_be_reference }
 import ./row_ends { Numbers }
 import ./schedules { Row }
@@ -11,11 +11,12 @@ import ./spans { Span }
 import ./tokens { Tokens }
 import ./totals { check_totals }
 
-// Each has the number that may not be an amount.
-pub type Cause = year(Span) | below_total(Span) | date_or_reference(Span)
+// A span is the number that may not be an amount.
+pub type Cause = year(Span) | below_total(Span) | date_or_reference(Span) | either_side
 
-// Nothing within `reach` is restyled. `source` is the heading that names the scale.
-pub data Hold { reach: Span, source: Span, scale: Scale, cause: Cause }
+// Nothing within `reach` is restyled. `source` is the heading or note that names the scale, and
+// `style` is that scale's, if it has one and counts rupees.
+pub data Hold { reach: Span, source: Span, style: Style?, cause: Cause }
 
 // `rows` are the block's own.
 pub fn unsettled_number(tokens: Tokens, numbers: Numbers, block: Block, rows: [Row]) -> Hold? {
@@ -23,8 +24,8 @@ pub fn unsettled_number(tokens: Tokens, numbers: Numbers, block: Block, rows: [R
   scale = try heading.unit.scale
   if not heading.unit.is_rupees { return none }
   cause = try first_cause(tokens, numbers, block, rows)
-  reach = tokens.span(heading.from, block.lines[block.lines.size - 1].line.to)
-  Hold { reach, source: tokens.span(heading.from, heading.to), scale, cause }
+  reach = tokens.span(heading.from, block.end())
+  Hold { reach, source: tokens.span(heading.from, heading.to), style: scale.style, cause }
 }
 
 fn first_cause(tokens: Tokens, numbers: Numbers, block: Block, rows: [Row]) -> Cause? {

@@ -136,7 +136,7 @@ test "the page says why a number holds its schedule back" {
     ("(Rs. in lakh) / A 5 / B 2099", "“2099” could be a year. If it's an amount, give it a comma."),
     (
       "{summed} / Fees 5.00 (Rupees Six Lakh Only)",
-      "“5.00” is below its last total, and may not be an amount in lakh.",
+      "“5.00” is below its last total, and may not be in that scale.",
     ),
     (
       "(Rs. in lakh) / Paid on 15 Jan 27 / A 5 / B 6 / Total 11",

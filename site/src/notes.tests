@@ -72,6 +72,41 @@ test "a scale that's named directly below two rows changes nothing on either sid
   // What comes before is still restyled.
   restyled = restyle("We paid {as_figure(5_00_000_00, from)} today.\n\n{tables}", to)
   expect restyled == "We paid {as_figure(5_00_000_00, to)} today.\n\n{tables}"
+
+  // This many trillions are too large to read, and the page gives that as its reason.
+  reason = if upper.heading == :trillion and not upper.has_currency {
+    "open question"
+  } else {
+    "either side"
+  }
+
   expect notices_after_restyling(restyled, Reading(restyled), to)
-    .any(notice => notice.contains("either side"))
+    .any(notice => notice.contains(reason))
+}
+
+fn is_left(letter: Str) -> Bool {
+  text = lines(letter)
+  restyled = restyle(text, :international)
+  notices = notices_after_restyling(restyled, Reading(restyled), :international)
+  expect (restyled == text) == notices.any(notice => notice.contains("either side"))
+  restyled == text
+}
+
+test "so does one below a blank line, if it says 'above' or is as far from the next table" {
+  expect is_left("(Rs. in crore) / A 1.25 / B 0.32 /  / The figures above are in crores.")
+  expect is_left("A 1,125.00 / B 1,032.00 /  / (All figures in Rs. lakh) /  / Encl: 2")
+}
+
+test "a scale that can't be the upper table's doesn't hold anything back" {
+  letter = each(
+    "A 1,25,000 / (Rs. in lakh) / B 5",
+    "A 1,125.00 / B 1,032.00 /  / (Rs. in lakh) / C 5",
+    "A 1,125.00 / B 1,032.00 /  / ----- / (Rs. in lakh) / C 5",
+    "A ₹1,125 / B ₹1,032 /  / (Rs. in lakh) /  / C 5",
+    "(Rs. in lakh) / A 1 / B 2 /  / (Rs. in crore) /  / C 5",
+    "A ₹1,25,000 / B ₹500 / Amount (Rs.) / C 5",
+    "A ₹1,25,000 / B ₹500 / We hold ₹5 lakh for you.",
+    "A ₹1,25,000 / B ₹500 / Millions of customers use UPI.",
+  )
+  expect not is_left(letter)
 }

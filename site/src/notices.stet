@@ -20,8 +20,7 @@ pub fn notices_after_restyling(letter: Str, reading: Reading, style: Style) -> L
   // A hold that kept nothing from changing isn't worth a warning.
   unstyled = out_of_style(reading, style)
   for hold in reading.holds() {
-    is_felt =
-      hold.scale.restyled(style) != hold.scale or unstyled.any(span => hold.reach.overlaps(span))
+    is_felt = (hold.style else style) != style or unstyled.any(span => hold.reach.overlaps(span))
     notice = notice_of(hold, letter)
     if is_felt and not notices.has(notice) { notices.push(notice) }
   }
@@ -46,11 +45,17 @@ fn reason_for_leaving(heading: ScaledHeading, letter: Str) -> Text {
 }
 
 fn notice_of(hold: Hold, letter: Str) -> Text {
-  opening = "The schedule under “{hold.source.of_text(letter)}” wasn't restyled, since"
-  match hold.cause {
-    :year(number) =>
-      "{opening} “{number.of_text(letter)}” could be a year. If it's an amount, give it a comma."
-    :below_total(number) => "{opening} “{number.of_text(letter)}” is below its last total, and may not be an amount in {hold.scale.name}."
-    :date_or_reference(number) => "{opening} “{number.of_text(letter)}” could be part of a date or a reference. If it's an amount, give it decimals."
+  source = hold.source.of_text(letter)
+  (number, doubt) = match hold.cause {
+    :year(number) => (number, "could be a year. If it's an amount, give it a comma")
+    :below_total(number) => (number, "is below its last total, and may not be in that scale")
+    :date_or_reference(number) =>
+      (number, "could be part of a date or a reference. If it's an amount, give it decimals")
+    :either_side => {
+      return "The figures around “{source}” weren't restyled, since its scale could belong to either "
+        + "side. Put it directly above its own rows, with a blank line before it."
+    }
   }
+
+  "The schedule under “{source}” wasn't restyled, since “{number.of_text(letter)}” {doubt}."
 }

@@ -9,6 +9,7 @@ import ./holds { Hold, unsettled_number }
 import ./lines { Line }
 import ./mentions { Mention, Shape }
 import ./money { Paise }
+import ./notes { note_below }
 import ./row_ends { Numbers, RowEnd, currency_before, has_minus, is_bracketed, is_debit }
 import ./scaled_headings { ScaledHeading, scaled_heading_of }
 import ./spans { Span }
@@ -51,7 +52,10 @@ pub fn find_schedules(
   List.filled_by(blocks.size, at => {
     rows = rows_of(tokens, numbers, entries, covers, blocks[at])
     heading = scaled_heading_of(tokens, numbers, entries, asides, blocks[at..])
-    holds = [unsettled_number(tokens, numbers, blocks[at], rows)].filter_map(hold => hold)
+    holds = [
+      unsettled_number(tokens, numbers, blocks[at], rows),
+      note_below(tokens, numbers, blocks[at..], rows),
+    ].filter_map(hold => hold)
     Schedule { rows, heading, holds }
   })
 }

@@ -26,7 +26,7 @@ pub fn first_stray(
   heading: Heading,
   blocks: [Block],
 ) -> Span? {
-  own_end = blocks[0].lines[blocks[0].lines.size - 1].line.to
+  own_end = blocks[0].end()
   var to = tokens.all.size, row_amounts = Set<Int>()
   for at, block in blocks {
     if at > 0 and heading_of(tokens, block) is some(next) {
