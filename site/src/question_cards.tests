@@ -161,3 +161,18 @@ test "words pair with the figure that shares their label, and not with the one a
   tab.click(css(".choice", showing: "Keep the figure"))
   expect tab.value("Letter") == "{gross} Fifty Lakh {figure}"
 }
+
+test "the 'Cr' of 'lakh Cr' is asked about, and isn't restyled meanwhile" {
+  (answer, restyled) = each(("crore", "20 trillion"), ("credit", "2 million credit"))
+  tab = open_with("We settled Rs. 20 lakh Cr last year.")
+  expect tab.texts(css(".question h2")) == ["Is “Cr” crore or credit?"]
+  for _ in 0..2 {
+    tab.click(style_switch)
+    expect tab.value("Letter") == "We settled Rs. 20 lakh Cr last year."
+  }
+
+  tab.click(css(".choice", showing: answer))
+  expect tab.value("Letter") == "We settled Rs. 20 lakh {answer} last year."
+  tab.click(style_switch)
+  expect tab.value("Letter") == "We settled Rs. {restyled} last year."
+}
