@@ -212,3 +212,25 @@ test "but money in a subject line is still money" {
 }
 
 expect answers("Ref: NEFT 0.05 Cr") == ["Ref: NEFT 0.05 crore", "Ref: NEFT 0.05 credit"]
+
+const under_a_crore: List<(Text, Int)> = [
+  ("Rs. COUNT lakh", 1_00_000), ("₹COUNT.0L", 1_00_000), ("₹COUNT L", 1_00_000),
+  ("INR COUNT Lacs", 1_00_000), ("COUNT lakh", 1_00_000), ("₹COUNT thousand", 1_000),
+  ("₹COUNTK", 1_000), ("Rupees WORDS Lakh", 1_00_000), ("Rupees WORDS Hundred", 100),
+]
+
+test "wherever 'Cr' could multiply an amount, it's asked about, and each answer gives its value" (
+  count: Count,
+  style: Style,
+) {
+  words = write(count * 100, Shape { form: :words, casing: :title }, style)
+  for (layout, unit) in under_a_crore {
+    amount = layout.replace("COUNT", "{count}").replace("WORDS", words)
+    for mark in [" Cr", " CR", " cr", " Cr.", "-Cr"] {
+      letter = "We settled {amount}{mark} last year."
+      expect (letter, values(letter), restyle(letter, style)) == (letter, [none], letter)
+      expect (letter, answers(letter).map(answer => values(answer)))
+        == (letter, [[some(count * unit * 1_00_00_000_00)], [some(count * unit * 100)]])
+    }
+  }
+}
