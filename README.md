@@ -59,7 +59,7 @@ An amount is in one of three forms: a figure, words, or a short form such as "2.
 - Digits after a reference's label stay a reference, even in `Cheque No. in figures: 500123`, and `Date in figures: 15012027` is a date.
 - "Paise Nil", "Nil Paise" and "No Paise" are zero paise. `Paise Fifty` is read with no rupees before it if it has a label, or "Only" or a bracket closes it. A ":" or a ":-" after "Rupees" or "Rs." changes nothing.
 - "Lakh(s)", "Crore(s)", "Rupee(s)" and the like are read without their "(s)". A typeset, unbreakable or soft hyphen is a hyphen. `and 50/100`, `& 50/100` and `50/100 Only` are fifty paise.
-- "Cr", "CR" or "cr" may mean crore or credit, so the page asks about that first, and neither restyles the figure nor lets its words follow meanwhile. It asks if the figure has no decimals or exactly two, or has five characters or more (six before "cr"). `₹2.5 Cr`, `Rs. 500 Crs` and the count in `2 cr transactions` are crores.
+- "Cr", "CR" or "cr" may mean crore or credit, so the page asks about that first, and neither restyles the figure nor lets its words follow meanwhile. It asks if the figure has no decimals or exactly two, or has five characters or more (six before "cr"). It also asks after a lakh, a thousand or a hundred, as in `Rs. 20 lakh Cr` or `₹1.2L Cr`, unless the amount has a crore or a million already. `₹2.5 Cr`, `Rs. 500 Crs` and the count in `2 cr transactions` are crores.
 
 ## Where an amount ends
 
@@ -180,6 +180,7 @@ In most of these the page says nothing, though the letter may be wrong.
 - **Outside such a bracket, an amount's words end at a clause,** so `Rs. 5,00,000 (Rupees Five Lakh, and a fee of Fifty Thousand)` agrees. Words with no currency, label or bracket end at any mark.
 - **Some other numbers are taken for rupees,** and restyled: `Ref: Sett 1,25,000`, `Pakistan Rs. 5,00,000`, the second sum in `USD 2 million and 3 million`, and the first in `2 million to 3 million USD`.
 - **Other names are still taken for a scale:** one that isn't in capitals (`Mio Amore`), or whose next word is in lower case or on the next line (`MM traders`). While you type a name, the words follow its first letters as a scale, and go back once it's a name. The other way round, `Rs. 1,250 MN Loan` is read as ₹1,250, though the switch leaves its "MN".
+- **A "Cr" on the next line or after a tab** isn't part of the amount before it, so `Rs. 20 lakh` above `Cr` is ₹20 lakh.
 - **Only English words and the digits 0 to 9** are read.
 
 ## Its rules

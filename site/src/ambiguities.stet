@@ -17,6 +17,9 @@ pub fn could_mean_credit(tokens: Tokens, found: Found) -> Bool {
   parts = tokens.all[found.wording.number..found.wording.unit]
   mark = parts.find_where(token => token.lower.starts_with("cr")) else return false
   if parts[mark].lower != "cr" or parts[mark].kind != :scale(:crore) { return false }
+
+  // "₹20 lakh Cr" may be either, but "2 lakh cr transactions" can't be a credit.
+  if parts[mark - 1].kind != :numeral { return found.subject == :rupees }
   figure = parts[mark - 1].lower
   is_like_a_balance = found.subject == :rupees and (figure.cut('.').1?.size else 2) == 2
 

@@ -63,7 +63,7 @@ fn could_number_a_list(tokens: Tokens, at: Int) -> Bool {
 }
 
 fn is_part_of_amount(tokens: Tokens, at: Int) -> Bool {
-  tokens.lower(at) is "only" | "rupees" | "rs" | "inr"
+  tokens.lower(at) is "only" | "rupees" | "rs" | "inr" | "cr" | "crs"
 }
 
 // The "TO" of "RS. 1,250 MN TO THE BANK".

@@ -234,3 +234,11 @@ test "wherever 'Cr' could multiply an amount, it's asked about, and each answer 
     }
   }
 }
+
+test "after a larger scale it's a credit, and in 'Crs' or a count it's crores" {
+  expect values(each("₹2.5 crore Cr", "₹25 million Cr", "Rupees Two Crore and Fifty Lakh Cr"))
+    == [2_50_00_000_00]
+  expect values("₹2 crore, 20 lakh Cr") == [some(2_00_00_000_00), none]
+  expect restyle("₹2 lakh Crs, 2 lakh cr transactions", :international)
+    == "₹2 trillion, 2 trillion transactions"
+}

@@ -151,7 +151,7 @@ fn ways_out(entry: Entry, span: Span, written: Str, doubt: Doubt, style: Style) 
   match doubt {
     :crore_or_credit => {
       mark = written.lower_ascii().find_bytes("cr") else panic("the doubt is about a Cr")
-      (figure, rest) = (written[..mark].trim_end(), written[mark + "Cr".size..])
+      (figure, rest) = (written[..mark].trim_end().trim_suffix("-"), written[mark + "Cr".size..])
       [reword(span, "{figure} crore{rest}"), reword(span, "{figure} credit{rest}")]
     }
     :range(low_size, scale) => [reword(span, "{written[..low_size]} {scale}{written[low_size..]}")]

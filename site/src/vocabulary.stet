@@ -48,7 +48,7 @@ pub table scale_named(word: Str) -> Scale? {
   else                                 => none
 }
 
-// These only mean a scale when they follow digits.
+// These only mean a scale when they follow digits, but for the "Cr" of "lakh Cr".
 pub table scale_abbreviated(word: Str) -> Scale? {
   "k"                                   => :thousand
   "l"                                   => :lakh
