@@ -155,3 +155,13 @@ test "a total that's being typed is asked about only after a pause" with test_ta
   wait(2s)
   expect tab.texts(css(".choice strong")) == ["₹50"]
 }
+
+test "a line that ends in a colon isn't a row, and 'Deduct' subtracts" with test_tabs {
+  rows = "We have paid you Rs. 4,90,000: / Gross Rs. 5,00,000 / Deduct: fees Rs. 10,000"
+  tab = open_with(lines("{rows} / Net Rs. 4,90,000"))
+  expect tab.texts(css(".summary")) == ["4 amounts, no questions"]
+  expect tab.texts(css(".check")) == ["Adds up"]
+  tab.press_in("Letter", "ctrl+a")
+  tab.paste("Letter", lines("{rows} / Net Rs. 5,10,000"))
+  expect tab.texts(css(".choice strong")) == ["₹4,90,000"]
+}
