@@ -250,3 +250,15 @@ test "whatever its rows are called, a right total adds up, and just its money is
   expect (letter, checks(letter)) == (letter, ["adds up"])
   expect Reading(letter).entries.map(entry => entry.value() else -1) == values
 }
+
+test "a sentence that leads in with a colon, or 'Deduct' for 'Less', changes no check" (
+  opening: Drawn,
+  steps: List<Step>,
+  style: Style,
+) {
+  for colon in [":", " :-", ": "] {
+    letter = "We have paid you {opening.written(style)}{colon}\n"
+      + letter_of(steps, style).replace("Less", "Deduct")
+    expect (letter, checks(letter)) == (letter, modelled(steps))
+  }
+}
