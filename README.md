@@ -98,11 +98,11 @@ A range's second end that names no currency has the first end's, after "to", a d
 
 ## Schedules
 
-**Rows.** A row is a line that ends in an amount, a foreign sum, bare digits or "Nil", which is zero. Punctuation, a bracketed remark, a reference, a date, "Dr", "debit" or "credit" may follow. Only that last amount counts, and once, however many forms or lines it has. A schedule is a run of rows. Lines of dashes, "=" or "_", or of just "Less" or "Add", don't break it. Nor do blank lines, where the next row would be a total and the row above isn't one. Any other line does, and so does any other blank one.
+**Rows.** A row is a line that ends in an amount, a foreign sum, bare digits or "Nil", which is zero. Punctuation, a bracketed remark, a reference, a date, "Dr", "debit" or "credit" may follow, but a line that ends in ":" or ":-" isn't a row. Only that last amount counts, and once, however many forms or lines it has. A schedule is a run of rows. Lines of dashes, "=" or "_", or of just "Less" or "Add", don't break it. Nor do blank lines, where the next row would be a total and the row above isn't one. Any other line does, and so does any other blank one.
 
 A number with no currency, whose label begins "No. of", "Number of", "Total no. of" or "Total number of", is a count, even under a heading. The switch restyles it like any count. A line that ends in one isn't a row, and doesn't break a schedule.
 
-A row is subtracted if it begins with "Less", or its amount has a minus sign, stands alone in brackets, or is followed by "Dr" or "debit". Two marks still subtract. A dash that only separates a label isn't a minus. A line of just "Less" subtracts the rows under it, down to the next total or "Add". Capitals, colons and a line's number don't matter.
+A row is subtracted if it begins with "Less", or its amount has a minus sign, stands alone in brackets, or is followed by "Dr" or "debit". Two marks still subtract. A dash that only separates a label isn't a minus. A line of just "Less" subtracts the rows under it, down to the next total or "Add". "Deduct" works as "Less" does, wherever this page says "Less". Capitals, colons and a line's number don't matter.
 
 **Totals.** A row with two or more rows above it is a total if it begins with "Total", "Sub-total", "Subtotal", "Grand total" or "Net", but not "Net banking". Totals are never added in. The last covers every row above it. An earlier one may cover either those or just the rows since the previous total. A total is negative if it has a subtracted row's mark, though one that covers only subtracted rows needs none. Typing or pasting in a row never changes a total.
 
@@ -162,12 +162,12 @@ Both kinds of schedule are left in either style. The page says so if their scale
 
 In most of these the page says nothing, though the letter may be wrong.
 
-- **A total in any other layout isn't checked,** so look for "Adds up". That goes for one that's above its rows, in a sentence, named "Balance" or "Amount payable", or cut off by a subheading, a row of "NA" or a blank line after another total. If two or more rows come between a break and a total, it's checked against just those, and may be offered a wrong sum. With several columns and no scale, only the last is added up or covered by the heading.
+- **A total in any other layout isn't checked,** so look for "Adds up". That goes for one that's above its rows, in a sentence, named "Balance" or "Amount payable", or cut off by a subheading, a line that ends in a colon, a row of "NA" or a blank line after another total. If two or more rows come between a break and a total, it's checked against just those, and may be offered a wrong sum. With several columns and no scale, only the last is added up or covered by the heading.
 - **Some rows are still taken for references,** and cut their schedule: `Cheques 5,000` with no heading, and `Cheques 500`, `Chq 5,000` and `Vouchers 5,000` even with one. So is `Cheques 5,000` once an answer or a key leaves it under 1,000 with no decimals.
 - **A reference can be taken for a row** under a heading, as `Invoice 4,471` is, even after an amount on its line. Write `Invoice No. 4,471`.
 - **Any other number that ends a line is a row** under a scale, and is converted, if it's above the last total or there's no total: `Exchange rate 83.25`, `Encl: 2`, `Particulars 1999`. A "Total" with only one row above it isn't a total. A date or a reference that [holds its schedule back](#schedules) is still listed and added in.
 - **Other counts are still taken for money,** and added in: `Grand total no. of transactions: 1,25,000`, `Transactions: 1,25,000`, and a column of them. A line that ends in a count is left out even if it has money earlier, as in `UPI Rs. 500, no. of payments: 12`, so put such a count in brackets.
-- **Other ways of subtracting** aren't read: "Deduct", "minus", or a dash after the figure.
+- **Other ways of subtracting** aren't read: "Deductions", "minus", or a dash after the figure.
 - **Other headings** aren't read: `(in lakh)` with no currency, `Rs. in lakh` with no brackets, `(Rs. '000)`, `(₹ lakh crore)`, or one on the row itself. Their figures are listed as plain rupees, or not at all.
 - **A heading ends with its schedule,** so figures below a break are listed as plain rupees, or not at all. The switch still changes a heading above a figure that [doesn't matter](#schedules) by its rule: six or more plain digits (`IMPS 123456`), plain digits before a remark or a date (`IMPS 320 (net)`), one that passes for a reference, a date or a count (`Vouchers 32`, `Vouchers 32.00 (net)`, `May 12`, `3.00 refunds`), or a cut-off row with a currency and a full stop (`Fees Rs. 20.00.`).
 - **A note that's further below its table,** past a line of text or most blank lines, is still taken for the next table's heading, or isn't read. So is a note below just one row. The switch may then change the note or the table without the other.

@@ -37,6 +37,7 @@ pub fn blocks_of(tokens: Tokens, numbers: Numbers) -> List<Block> {
     if line.is_divider(tokens) {
       block.lines.push(BlockLine { line, end: none })
     } else if row_end(tokens, numbers, line) is some(end)
+        and (end.is_count or not line.leads_in(tokens))
         and not is_title(tokens, line, end, block) {
       if end.is_count { continue }
       if could_resume and blocks[blocks.size - 1].is_closed_by(tokens, numbers, line, end) {

@@ -38,7 +38,7 @@ pub fn Line.opening(self, tokens: Tokens) -> Opening {
   if @label == @to { return :other }
   second = after_symbols(tokens, @label + 1, @to)
   match (tokens.lower(@label), if second < @to { tokens.lower(second) } else { "" }) {
-    ("less", _) => :less
+    ("less" | "deduct", _) => :less
     ("add", "on" | "ons") | ("net", "banking") => :other
     ("add", _) => :add
     ("total" | "totals" | "subtotal" | "net", _) | ("sub" | "grand", "total") => :total
@@ -47,6 +47,14 @@ pub fn Line.opening(self, tokens: Tokens) -> Opening {
 }
 
 pub fn Line.is_blank(self) -> Bool { @from == @to }
+
+// Whether it ends in ":" or ":-". The colon of "500 Rupees:" has no token, so this goes by the
+// text.
+pub fn Line.leads_in(self, tokens: Tokens) -> Bool {
+  last = if tokens.is_dash_after_colon(@to - 1) { @to - 2 } else { @to - 1 }
+  rest = tokens.text[tokens.token(last).span.end..].trim_start()
+  tokens.lower(last) == ":" or tokens.kind(last) == :rupees and rest.starts_with(":")
+}
 
 // A line of dashes, "=" or "_", or of just "Less" or "Add", doesn't break a schedule.
 pub fn Line.is_divider(self, tokens: Tokens) -> Bool {

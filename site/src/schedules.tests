@@ -80,6 +80,8 @@ test "any other line breaks a schedule" {
     "* * *",
     "Less fees",
     "₹5 on account",
+    "Fees on ₹5:",
+    "Fees on 5 Rupees:-",
   )
   expect rows("₹1 / {line} / ₹2") == ["1", "2"]
 }
