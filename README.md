@@ -7,12 +7,6 @@ A letter editor that keeps rupee amounts in words and figures in agreement, in b
     stet prove          # proves the claims
     stet release        # writes the site to site/dist
 
-## A question for the owner
-
-**What should the page write when two decimals can't hold an amount?** Short forms are meant to be whole or have exactly two decimals, but ₹12.25 lakh is ₹1.225 million. Rounding that would move it by ₹5,000, and every amount has to keep its exact value. So [such a short form](#short-forms) still gets as many decimals as it needs.
-
-Two other ways are exact too, and the page takes neither. A smaller scale, as in "₹1,225 thousand", fits only some amounts and would mix a letter's scales. A full figure fits them all, but a figure beside a figure isn't a pair, so the two would no longer be compared or kept in step.
-
 ## Using it
 
 - **Write or paste a letter.** It reads `Rs. 12,50,000/-`, `INR 1,250,000.50`, `2.5 crore`, `₹5L`, `Rupees Twelve Lakh and Paise Fifty Only` and the like. The margin lists what was taken for money and what wasn't, and shows the amount at the cursor in both styles.

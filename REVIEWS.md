@@ -1,5 +1,10 @@
 # Reviews
 
+Each review is left as it was written. These have been mended since:
+
+- **The first review:** bugs 1, 2, 3 and 5. Of its questions, those on a row after the total, on "Deduct", on `INR500000` before its words, and on `₹1.225 million`, which stays.
+- **The second review:** bugs 1, 3, 5 and 7.
+
 ## 8 January 2027, at 1951f39
 
 I tried about 400 letters and edits: pairs, schedules, prose that looks like money, typing, answers, *Add words*, and most of README.md's Limits. Each bug below was seen in Chromium, by pasting the letter into the page. A slash with a space on each side stands for a new line, "BLANK" for an empty one, and "TAB" for a tab.
