@@ -124,7 +124,7 @@ If any number matters, the switch leaves that heading and its schedule as writte
 **When the text can't settle a number.** The switch leaves a scaled schedule as written, says so and quotes the number, if it has one of these:
 
 - Such a year, as in `Particulars 2026`.
-- A row below its last total that the heading covers and that has no agreeing words, as in `Exchange rate 83.25`. It's still listed at the heading's scale. Put a later total below it, or give it its words.
+- A row below its last total that the heading covers and that has no agreeing words, as in `Exchange rate 83.25`. It's still listed at the heading's scale. Put a later total below it, or give it its words. A "Total" that repeats a single row counts here too.
 - A row with no agreeing words that could end in a date or a reference, unless the last total adds up. That's two digits after a day and a month (`Paid on 15 Jan 27`), unless there are several rows and each is named by its day. It's also four or more plain digits that have a reference's word in their label (`Invoice ...... 4471`, `Our reference with the bank: 4471`).
 
 **A scale between two tables.** A note or heading that names a scale, directly below two or more rows, may belong to either side. The switch leaves it, the schedule above it and any that begins within two lines below it as written, with their headings, and says so. To have them changed, put it directly above its own rows, with a blank line before it.
@@ -159,7 +159,7 @@ In most of these the page says nothing, though the letter may be wrong.
 - **A total in any other layout isn't checked,** so look for "Adds up". That goes for one that's above its rows, in a sentence, named "Balance" or "Amount payable", or cut off by a subheading, a line that ends in a colon, a row of "NA" or a blank line after another total. If two or more rows come between a break and a total, it's checked against just those, and may be offered a wrong sum. With several columns and no scale, only the last is added up or covered by the heading.
 - **Some rows are still taken for references,** and cut their schedule: `Cheques 5,000` with no heading, and `Cheques 500`, `Chq 5,000` and `Vouchers 5,000` even with one. So is `Cheques 5,000` once an answer or a key leaves it under 1,000 with no decimals.
 - **A reference can be taken for a row** under a heading, as `Invoice 4,471` is, even after an amount on its line. Write `Invoice No. 4,471`.
-- **Any other number that ends a line is a row** under a scale, and is converted, if it's above the last total or there's no total: `Exchange rate 83.25`, `Encl: 2`, `Particulars 1999`. A "Total" with only one row above it isn't a total. A date or a reference that [holds its schedule back](#schedules) is still listed and added in.
+- **Any other number that ends a line is a row** under a scale, and is converted, if it's above the last total or there's no total: `Exchange rate 83.25`, `Encl: 2`, `Particulars 1999`. A date or a reference that [holds its schedule back](#schedules) is still listed and added in.
 - **Other counts are still taken for money,** and added in: `Grand total no. of transactions: 1,25,000`, `Transactions: 1,25,000`, and a column of them. A line that ends in a count is left out even if it has money earlier, as in `UPI Rs. 500, no. of payments: 12`, so put such a count in brackets.
 - **Other ways of subtracting** aren't read: "Deductions", "minus", or a dash after the figure.
 - **Other headings** aren't read: `(in lakh)` with no currency, `Rs. in lakh` with no brackets, `(Rs. '000)`, `(₹ lakh crore)`, or one on the row itself. Their figures are listed as plain rupees, or not at all.
@@ -254,7 +254,7 @@ For all of these, handing the letter between the rules and the screen, drawing i
 - A count such as "3 lakh transactions" or "No. of cheques: 1,250" isn't money, but the switch restyles it for the reader's sake. It leaves other currencies alone, and also "₹2.5 crore (₹25 million)", which serves both readers.
 - Switching back restores the value, but not always the wording: "two and a half crore" returns as "two crore fifty lakh", and words that are rewritten lose their "Paise Nil". Undo restores the wording.
 - Under a thousand rupees, a short form is written as a figure. With four decimals, such a figure is a rate.
-- A year of two digits is part of a date if it has an apostrophe, or if "date", "dated" or "dt" comes earlier on its line with no number between, as in `Value date: 15 Jan 27`. By itself, `15 Jan 27` is a row of 27.
+- A year of two digits is part of a date if it has an apostrophe, or if "date", "dated" or "dt" comes earlier on its line with no number between, as in `Value date: 15 Jan 27`, but not after "to date" or "till date". By itself, `15 Jan 27` is a row of 27.
 - A label such as "Ref", "No." or "UTR" reaches over dots or dashes on its line, and over "of" or "for" and up to six more words: `Cheque No. ...... 447123`, `Reference number of the payment: 44712345`.
 - A figure's commas move as you type in it, except for digits typed in front of one that has no currency.
 - Pasting a new figure over an old one asks, as any paste does.

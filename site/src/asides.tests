@@ -101,6 +101,7 @@ test "other digits after a day and a month aren't its year" {
     "Date: 15 Jan 27.50",
     "Date: 15 Jan 27 lakh",
     "Dated ₹5, 15 Jan 27",
+    "Total to date 15 Jan 27",
   )
   expect found(text) == ["date 15 Jan"]
 }

@@ -113,11 +113,13 @@ fn has_two_digits(tokens: Tokens, at: Int) -> Bool {
 }
 
 // As in "Value date:", "Dated" or "Date of issue -", on the same line and with no number between.
+// "Total to date" labels an amount.
 fn is_called_a_date(tokens: Tokens, from: Int) -> Bool {
   var at = from
   while not tokens.starts_line(at) and tokens.kind(at - 1) is :word | :symbol {
     at -= 1
-    if tokens.lower(at) is "date" | "dated" | "dt" { return true }
+    is_so_far = tokens.lower(at - 1) is "to" | "till"
+    if tokens.lower(at) is "date" | "dated" | "dt" and not is_so_far { return true }
   }
 
   false

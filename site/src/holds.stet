@@ -29,8 +29,15 @@ pub fn unsettled_number(tokens: Tokens, numbers: Numbers, block: Block, rows: [R
 }
 
 fn first_cause(tokens: Tokens, numbers: Numbers, block: Block, rows: [Row]) -> Cause? {
-  ends = block.lines.filter(each => each.restates is none).filter_map(each => each.end)
-  last_total = rows.find_last_where(row => row.is_total) else rows.size
+  row_lines = block.lines.filter(each => each.restates is none and each.end is not none)
+  ends = row_lines.filter_map(each => each.end)
+
+  // The total of a single row isn't checked, but it closes its table like any other.
+  has_lone_total = rows is [first, second, ..]
+    and first.value() == second.value()
+    and row_lines[1].line.opening(tokens) == :total
+  last_total = rows.find_last_where(row => row.is_total)
+    else if has_lone_total { 1 } else { rows.size }
 
   // Rows that come to their total are amounts, whatever they look like.
   is_summed = check_totals(rows).any(total => total.at == last_total and total.check == :adds_up)

@@ -180,3 +180,5 @@ test "the rest of the letter is still restyled" {
   expect restyle(lines("₹2 crore /  / {held} /  / {summed}"), :international)
     == lines("₹20 million /  / {held} /  / {in_millions}")
 }
+
+expect notices("(Rs. in lakh) / UPI 125.00 / Total 125.00 / Exchange rate 83.25").size == 1
