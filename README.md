@@ -72,10 +72,10 @@ A percentage is never part of the amount before it. With no currency, `57 mm`, `
 After a figure with commas, none of these is a scale, whether pasted or typed. After any other figure, the page asks.
 
 - Capitals before a name or a hyphen: `K Rao`, `MM Traders`, `BN Rao`, `TN-based`. "CR" is still asked about as crore or credit.
-- Capitals before a point and a word, if there's just one or the figure is a lakh or more: `Rs. 2,50,000 BN. Rao`.
-- One letter before a hyphen and a word: `m-wallet`.
+- One letter before a hyphen or a point, and then a word: `m-wallet`, `K. Rao`.
 - A list's letter: a `b)` that closes no bracket, or a `b.` with more on its line. The M of `(Rs. 1,250 M)` is a scale.
 - A name that begins the next line: `Thousand Lights branch`.
+- After a figure of a lakh or more, also `Bn Rao`, `BN. Rao`, `MM traders`, `mm-wave` and a list's `B.`, but not `MN in March`.
 
 ## Other currencies
 
@@ -173,7 +173,7 @@ In most of these the page says nothing, though the letter may be wrong.
 - **A remark that ends in "only" is compared** if it has a rupee amount, as in `Rs. 5,000 (GST of Rs. 900 only)`. Reword it, and don't choose either value.
 - **Outside such a bracket, an amount's words end at a clause,** so `Rs. 5,00,000 (Rupees Five Lakh, and a fee of Fifty Thousand)` agrees. Words with no currency, label or bracket end at any mark.
 - **Some other numbers are taken for rupees,** and restyled: `Ref: Sett 1,25,000`, `Pakistan Rs. 5,00,000`, the second sum in `USD 2 million and 3 million`, and the first in `2 million to 3 million USD`.
-- **Other names are still taken for a scale:** one that isn't in capitals (`Mio Amore`), or whose next word is in lower case or on the next line (`MM traders`). While you type a name, the words follow its first letters as a scale, and go back once it's a name. The other way round, `Rs. 1,250 MN Loan` is read as ₹1,250, though the switch leaves its "MN".
+- **Other names are still taken for a scale:** one whose next word is on the next line, and after a figure under a lakh, `Bn Rao`, `BN. Rao` or `MM traders`. While you type a name, the words follow its first letters as a scale, and go back once it's a name. The other way round, `Rs. 1,250 MN Loan` is read as ₹1,250, though the switch leaves its "MN".
 - **A "Cr" on the next line or after a tab** isn't part of the amount before it, so `Rs. 20 lakh` above `Cr` is ₹20 lakh.
 - **Only English words and the digits 0 to 9** are read.
 

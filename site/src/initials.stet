@@ -2,7 +2,7 @@
 import ./money { Scale }
 import ./numerals { Numeral }
 import ./tokens { Tokens }
-import ./vocabulary { linking_words, scale_named }
+import ./vocabulary { linking_words, scale_abbreviated, scale_named }
 
 // As in "₹500 K Rao", "₹500 MM Traders", "₹500 m-wallet" or "a) ₹500 b) ₹600". A scale that's
 // spelled out does so only on a new line, as "Thousand Lights" may.
@@ -14,6 +14,7 @@ pub fn could_begin_name(tokens: Tokens, at: Int) -> Bool {
       and (is_before_name(tokens, at) or is_hyphenated(tokens, at))
   }
 
+  if follows_lakhs(tokens, at) and is_before_more(tokens, at) { return true }
   if tokens.lower(at).size == 1 {
     return has_initials_at(tokens, at)
       or is_before_mark(tokens, at)
@@ -21,12 +22,28 @@ pub fn could_begin_name(tokens: Tokens, at: Int) -> Bool {
       or could_number_a_list(tokens, at)
   }
 
-  // "₹1,250 MN. Please" ends a sentence, but a scale is seldom counted in lakhs.
-  has_lakhs = (Numeral.read(tokens.lower(at - 1))?.whole else 0) >= Scale.lakh.rupees
   is_in_capitals(tokens, at)
-    and (is_before_name(tokens, at) and not is_shouted_link(tokens, at + 1)
-      or is_hyphenated(tokens, at)
-      or has_lakhs and is_before_mark(tokens, at))
+    and (is_before_name(tokens, at) and not goes_on_from_amount(tokens, at + 1)
+      or is_hyphenated(tokens, at))
+}
+
+// Only crores are often counted in lakhs, so after such a figure it takes less to show a name.
+fn follows_lakhs(tokens: Tokens, at: Int) -> Bool {
+  (Numeral.read(tokens.lower(at - 1))?.whole else 0) >= Scale.lakh.rupees
+    and scale_abbreviated(tokens.lower(at)) != :crore
+}
+
+// As in "mm-wave", "Bn Rao", "BN. Rao" or "MM traders", but not "MN in March".
+fn is_before_more(tokens: Tokens, at: Int) -> Bool {
+  next = at + 1
+  is_before_noun = tokens.kind(next) == :word
+    and tokens.is_near(next)
+    and not tokens.is_among(next, linking_words)
+    and not is_part_of_amount(tokens, next)
+  is_before_point = tokens.lower(next) == "." and tokens.is_near(next + 1)
+  is_hyphenated(tokens, at)
+    or has_capital(tokens, at) and is_before_name(tokens, at)
+    or is_in_capitals(tokens, at) and (is_before_noun or is_before_point)
 }
 
 // Capitals that stand apart, before an "&" or a word with a capital.
@@ -66,11 +83,10 @@ fn is_part_of_amount(tokens: Tokens, at: Int) -> Bool {
   tokens.lower(at) is "only" | "rupees" | "rs" | "inr" | "cr" | "crs"
 }
 
-// The "TO" of "RS. 1,250 MN TO THE BANK".
-fn is_shouted_link(tokens: Tokens, at: Int) -> Bool {
-  is_in_capitals(tokens, at)
-    and tokens.is_among(at, linking_words)
-    and tokens.lower(at) is not "a" | "and"
+// The "Dr" of "₹1,250 MN Dr", or the "TO" of "RS. 1,250 MN TO THE BANK".
+fn goes_on_from_amount(tokens: Tokens, at: Int) -> Bool {
+  is_link = tokens.is_among(at, linking_words) and tokens.lower(at) is not "a" | "and"
+  tokens.lower(at) == "dr" or is_link and is_in_capitals(tokens, at)
 }
 
 fn has_capital(tokens: Tokens, at: Int) -> Bool { tokens.as_written(at).get(0) is some('A'..='Z') }

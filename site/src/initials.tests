@@ -87,8 +87,16 @@ test "a name after a figure is never its scale, and is asked about if there are 
   }
 }
 
-test "nor is it after a figure with no currency, or with a point after the initials" {
-  letter = each("2,50,000 BN Rao", "Rs. 2,50,000 BN. Rao", "a. ₹2,50,000 b. ₹500")
+test "nor is it with no currency, and after a lakh or more it takes less to show a name" {
+  letter = each(
+    "2,50,000 BN Rao",
+    "Rs. 2,50,000 BN. Rao",
+    "Rs. 2,50,000 Bn Rao",
+    "Rs. 2,50,000 MM traders",
+    "Rs. 2,50,000 mm-wave",
+    "a. ₹2,50,000 b. ₹500",
+    "A. ₹2,50,000 B. ₹500",
+  )
   expect restyle(letter, :international) == letter.replace("2,50,000", "250,000")
 }
 
@@ -97,6 +105,8 @@ test "other letters after a figure are still its scale" {
     "Rs. 1,250 MN",
     "Rs. 1,250 MN. Please",
     "Rs. 1,250 MN Only",
+    "Rs. 1,250 MN Dr",
+    "Rs. 1,250 MN last year",
     "RS. 1,250 MN TO THE BANK",
     "Rs. 1,250 Mn Loan",
     "Rs. 1,250 mn-plus",
@@ -107,4 +117,9 @@ test "other letters after a figure are still its scale" {
     "Rs. 1,250\nMillion Only",
   )
   expect Reading(letter).entries[0].value() == 1_250_000_000_00
+}
+
+test "even after a lakh or more" {
+  letter = each("Rs. 1,25,000 mn loan", "Rs. 1,25,000 MN in March", "Rs. 12,500 Crs Loan")
+  expect Reading(letter).entries[0].value() == 1_25_000_000_000_00
 }
