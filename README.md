@@ -44,7 +44,7 @@ An amount is in one of three forms: a figure, words, or a short form such as "2.
 | A figure labelled just "Amount" comes next after words that have such a label, or is in brackets after words. | `Rupees Five Hundred Only (Amount: 500)` |
 
 - **A pair agrees only if every number in its words was read.** If a bracket that ends in "Only" has a second number, even a date or a percentage, the page asks, unless that's in a label that ends in "in words". So it does if a word that it doesn't know follows the amount's words, as in `(Five Lakh Pachas Hazaar Only)`. It then restyles no amount in that bracket.
-- Such a bracket is compared even if it holds a figure, as in `Rs. 5,000 (Rs. 500 only)`, unless a tab or a new line comes before it. It makes money of a figure with a currency that would pass for a reference or a rate: `Ref: ₹1,25,000`, `INR500000`, `₹500.0000`. `Ref: 1,25,000` and `Ref: RS2024001` stay references.
+- Such a bracket is compared even if it holds a figure, as in `Rs. 5,000 (Rs. 500 only)`, unless a tab or a new line comes before it. It makes money of a figure with a currency that would pass for a reference or a rate: `Ref: ₹1,25,000`, `INR500000`, `₹500.0000`. The switch gives `INR500000` no commas, in case it's a code. `Ref: 1,25,000` and `Ref: RS2024001` stay references.
 - A form that a pair lacks, in brackets directly after it, is the same amount, as in `Rs. 2,50,00,000 (Rs. 2.5 crore) (Rupees Two Crore Fifty Lakh Only)`. The three are compared, answered and kept in step together.
 - "Amount payable", "Amount due", "Amount paid" and "Total" work as "Amount" does, here and in the table, and a dash after any of them as a colon does. A total of things, as in `Total: 25 transactions`, isn't a figure.
 - A label takes the amount just before it, on the same line or the line above, if that one has no partner yet. Its other words don't matter. "In words", "Amount in words", "In figures" and "Amount in figures" also reach over blank lines. A labelled amount that has its other form in brackets stays with that.
@@ -171,7 +171,7 @@ In most of these the page says nothing, though the letter may be wrong.
 - **A total that's only in words, after `Total in words:`,** is the other form of the row above it, as with any such label. It's compared with that row and follows it. Give it a line in figures too.
 - **Some money is taken for something else,** so its words aren't compared. `Invoice: 5,00,000` with no heading is a reference, and `101,105` is a list. With no bracket that ends in "Only" after them, `INR500000` is a reference and `₹500.0000` is a rate.
 - **A remark that ends in "only" is compared** if it has a rupee amount, as in `Rs. 5,000 (GST of Rs. 900 only)`. Reword it, and don't choose either value.
-- **Outside such a bracket, an amount's words end at a clause,** so `Rs. 5,00,000 (Rupees Five Lakh, and a fee of Fifty Thousand)` agrees. Words with no currency, label or bracket end at any mark.
+- **Words with no "Only" after them end at a clause,** so `Rs. 5,00,000 (Rupees Five Lakh, and a fee of Fifty Thousand)` agrees. Outside a bracket that's directly after a figure, they also end at a new sentence, at a currency sign, or if another word comes last before the "Only". In a sentence, with no label or bracket, they end at any other word.
 - **Some other numbers are taken for rupees,** and restyled: `Ref: Sett 1,25,000`, `Pakistan Rs. 5,00,000`, the second sum in `USD 2 million and 3 million`, and the first in `2 million to 3 million USD`.
 - **Other names are still taken for a scale:** one whose next word is on the next line, and after a figure under a lakh, `Bn Rao`, `BN. Rao` or `MM traders`. While you type a name, the words follow its first letters as a scale, and go back once it's a name. The other way round, `Rs. 1,250 MN Loan` is read as ₹1,250, though the switch leaves its "MN".
 - **A "Cr" on the next line or after a tab** isn't part of the amount before it, so `Rs. 20 lakh` above `Cr` is ₹20 lakh.

@@ -115,8 +115,11 @@ fn shape_of(tokens: Tokens, wording: Wording) -> Shape {
 
   // "Fifty paise" will need a word for its rupees if it ever gets any.
   needs_unit = wording.phrase.rupees.is_empty() and lead.is_empty()
+
+  // Words that have broken off are still words, though digits come after the break.
+  is_broken = wording.phrase.rupees.has(:unknown) and tokens.kind(wording.number) is :number(_)
   Shape {
-    form: form_of(tokens.all[wording.number..wording.unit]),
+    form: if is_broken { :words } else { form_of(tokens.all[wording.number..wording.unit]) },
     lead,
     unit: if needs_unit {
       " rupees"

@@ -1,5 +1,6 @@
 // Marks slips such as "Five Lakh Fivty Thousand", so that the page asks about the whole amount, and
 // doesn't read just the part before the slip.
+import unicode
 import ./tokens { Tokens }
 import ./vocabulary { linking_words, number_words, scale_words }
 
@@ -43,8 +44,17 @@ fn is_unread_number_word(tokens: Tokens, at: Int) -> Bool {
     "quarter" | "quarters" => tokens.kind(at + 1) is :scale(_)
     "arab" | "kharab" | "¼" | "¾" => tokens.is_count(at - 1)
     "k" | "l" | "m" | "b" => could_be_scale_or_initial(tokens, at)
+    _ if tokens.kind(at) == :symbol => follows_in_other_digits(tokens, at)
     else => tokens.kind(at) == :word and is_run_together(tokens.lower(at))
   }
+}
+
+// As in "Five Lakh ५०".
+fn follows_in_other_digits(tokens: Tokens, at: Int) -> Bool {
+  tokens.lower(at).size > 1
+    and tokens.is_near(at)
+    and tokens.term(at - 1) is not none
+    and tokens.lower(at).char_list().all(unicode.is_digit)
 }
 
 // "Rs. 5 L. Please" is five lakh, and "Rs. 500 K. Rao" is five hundred.

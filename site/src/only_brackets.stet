@@ -43,8 +43,8 @@ pub fn compare_brackets(tokens: Tokens, edit numbers: List<Found>) {
 pub fn is_before_rupees_only(tokens: Tokens, end: Int) -> Bool {
   bracket = bracket_after(tokens, end) else return false
   inside = tokens.all[bracket.opening + 1..bracket.only]
-  has_currency = inside.any(token => token.kind is :rupee_sign | :rupees)
-  (inside.first()?.kind is some(:number(_)) or has_currency)
+  has_unit = inside.any(token => token.kind is :rupee_sign | :rupees | :scale(_))
+  (inside.first()?.kind is some(:number(_)) or has_unit)
     and inside.any(token => token.kind is :number(_) | :numeral)
     and not has_other_currency(tokens, bracket)
 }

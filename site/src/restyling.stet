@@ -297,8 +297,10 @@ fn rewrite(mention: Mention, style: Style) -> Replacement? {
   :sure(value) = mention.meaning else return none
 
   // A large amount that shows neither style is lacking its commas. Digits with no currency could be
-  // a reference after all, so they don't get any.
-  is_bare = mention.shape.form == :figures and not mention.shape.names_currency()
+  // a reference after all, so they don't get any, and nor does "INR20270108".
+  is_like_a_code = mention.shape.lead is "INR" | "RS" and mention.shape.tail.is_empty()
+  is_bare =
+    mention.shape.form == :figures and (not mention.shape.names_currency() or is_like_a_code)
   is_in_style = if mention.style is some(own) {
     own == style
   } else if mention.shape.scale?.style is not none {

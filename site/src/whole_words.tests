@@ -5,6 +5,7 @@ import ./mentions { Shape }
 import ./money { Paise, Style }
 import ./questions { question_about }
 import ./reading { Reading }
+import ./replacements { replace_all }
 import ./restyling { restyle }
 import ./writing { as_figure, write }
 
@@ -56,7 +57,7 @@ fn spelled(value: Paise, style: Style = :indian) -> Text {
 const marks = `!"#$%&'*+,-./:;<=>?@\^_|~`.char_list() + "‐‑‒–—−·•…’\u{ad}\u{200b}".char_list()
 
 const breaks = marks.flat_map(mark => ["{mark}", "{mark} ", " {mark} "])
-  + ["(s) ", " plus ", " with ", " uh ", " Rupees ", " and Rupees "]
+  + ["(s) ", " plus ", " with ", " uh ", " (s) ", " and a further ", " Rupees ", " and Rupees "]
 
 const layouts: List<Text> = [
   "FIGURE (Rupees WORDS Only)",
@@ -156,6 +157,8 @@ test "nor does it agree if a number follows its 'Only', or if there's no 'Only'"
     "\nIn words: Rupees Five Lakh,\n50 Thousand Only",
     "\nIn words: Rupees Five Lakh 050 Only",
     " Rupees Five Lakh / Fifty Thousand Only",
+    " (Rupees Five Lakh ५० Only)",
+    " (₹5 lakh) (Rupees Five Lakh, 50 Thousand Only)",
   )
   expect values("₹5,00,000{words}") == [none]
 }
@@ -228,4 +231,21 @@ test "the dash after its 'Rupees' doesn't subtract a row, and stays through an a
   expect Reading("A ₹5\n{row}\nTotal ₹11").totals().map(total => total.check) == [:adds_up]
   expect restyle(row.replace("6", "6,00,000").replace("Six", "Six Lakh"), :international)
     == row.replace("6", "600,000").replace("Six", "Six Hundred Thousand")
+}
+
+expect values("Five Lakh, 50 Thousand Only (₹50,000)") == [none]
+expect values("₹5,00,000\nIn words: Rupees Five Lakh (Fifty Thousand) Only") == [none]
+expect values("In words: Rupees Five Lakh ({each("5,00,000", "₹5 lakh")}) only") == [5_00_000_00]
+expect values("Ref: ₹1,25,000 ({each("being One", "1")} Lakh Only)") == [none]
+
+test "keeping the figure mends broken words as words" {
+  letter = "₹5,00,000 (Rupees Five Lakh, 50 Thousand Only)"
+  question = question_about(Reading(letter).entries[0], letter, :indian) else panic("no question")
+  expect question.choices.map(choice => replace_all(letter, choice.changes))
+    == ["₹5,00,000 (Rupees Five Lakh Only)"]
+}
+
+test "digits that could be a code are compared with their words, but get no commas" {
+  expect restyle("INR20270108 (Rupees Five Lakh Only)", :international)
+    == "INR20270108 (Rupees Five Hundred Thousand Only)"
 }

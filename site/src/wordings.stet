@@ -1,5 +1,5 @@
 // The grammar of one amount: its currency, its number, its paise and its closing "only".
-import ./broken_words { broken_words_end }
+import ./broken_words { broken_words_end, is_worth_keeping }
 import ./currencies { currency_start, is_before_other_currency, names_other_rupees }
 import ./labels { form_label_before }
 import ./money { Style }
@@ -41,8 +41,9 @@ pub fn wording_at(tokens: Tokens, from: Int) -> Wording? {
 
   end = broken_words_end(tokens, wording) else return wording
 
-  // Words that go on past a date or a reference can't take it in, and get a doubt of their own.
+  // Words don't take in a date, a reference or a clause. They get a doubt of their own for it.
   if tokens.all[wording.to..end].any(token => token.kind == :shielded) { return wording }
+  if any at in wording.to..end { is_worth_keeping(tokens, at) } { return wording }
   phrase = Phrase { rupees: wording.phrase.rupees + [:unknown] }
   Wording { ..wording, unit: end, unit_end: end, tail: end, to: after_tail(tokens, end), phrase }
 }
