@@ -311,8 +311,10 @@ fn words_after_remark(tokens: Tokens, numbers: [Found], at: Int) -> Int? {
 
   next = at + 1 + try numbers[at + 1..].find_where(found => found.wording.from > bracket)
   words = numbers[next]
+
+  // Words may go on in digits, as "Five Lakh 50 Thousand" does.
   is_spelled_out = words.wording.from == bracket + 1
-    and words.mention.shape.form == :words
+    and (words.mention.shape.form == :words or tokens.kind(words.wording.number) is :number(_))
     and tokens.kind(words.wording.to - 1) == :only
   if not is_spelled_out or not could_be_halves(figure, words) { return none }
 

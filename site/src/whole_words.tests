@@ -249,3 +249,5 @@ test "digits that could be a code are compared with their words, but get no comm
   expect restyle("INR20270108 (Rupees Five Lakh Only)", :international)
     == "INR20270108 (Rupees Five Hundred Thousand Only)"
 }
+
+expect values("₹1,00,000 per month (Rs. One Lakh(s) 1 Thousand Only)") == [none]
