@@ -62,7 +62,7 @@ The page asks about these, and doesn't restyle them meanwhile.
 | What | Example |
 |-|-|
 | A figure that's broken up, or has three decimals. A list whose later numbers have no currency can look the same. | `Rs. 12, 50, 000`, `INR 5 000 000`, `Rs. 5,000=50`, `Rs. 1,250.000`, `Rs. 100, 200 and 500` |
-| Words that break off, and go on before their "only", their bracket or the end of their label's line. So are words that are run together. | `Rupees Five Lakh - Fifty Thousand Only`, `Rupees Five Lakh, 50 Thousand Only`, `Rupees Twentyfive Lakh` |
+| Words that break off, and go on before their "only", their bracket or the end of their label's line, or that are run together | `Rupees Five Lakh - Fifty Thousand Only`, `Rupees Five Lakh, 50 Thousand Only`, `Rupees Twentyfive Lakh` |
 | A last number that may go with the next word | `₹5 lakh 2 working days before` |
 | Letters that may be a scale or begin a name | `Rs. 5 L. Please`, `Rs. 500 K Rao`, `Rs. 500 MM Traders`, `Rs. 500 m-wallet` |
 | A scale that may cover both ends of a range | `₹2 to 3 crore`, `from Rs. 50 to 2 crore` |
@@ -96,7 +96,7 @@ A range's second end that names no currency has the first end's, after "to", a d
 
 A number with no currency, whose label begins "No. of", "Number of", "Total no. of" or "Total number of", is a count, even under a heading. The switch restyles it like any count. A line that ends in one isn't a row, and doesn't break a schedule.
 
-A row is subtracted if it begins with "Less", or its amount has a minus sign, stands alone in brackets, or is followed by "Dr" or "debit". Two marks still subtract. A dash that only separates a label isn't a minus. A line of just "Less" subtracts the rows under it, down to the next total or "Add". "Deduct" works as "Less" does, wherever this page says "Less". Capitals, colons and a line's number don't matter.
+A row is subtracted if it begins with "Less", or its amount has a minus sign, stands alone in brackets, or is followed by "Dr" or "debit". Two marks still subtract. A dash that only separates a label isn't a minus. A line of just "Less" subtracts the rows under it, down to the next total or "Add". "Deduct" works as "Less" does, here and below. Capitals, colons and a line's number don't matter.
 
 **Totals.** A row with two or more rows above it is a total if it begins with "Total", "Sub-total", "Subtotal", "Grand total" or "Net", but not "Net banking". Totals are never added in. The last covers every row above it. An earlier one may cover either those or just the rows since the previous total. A total is negative if it has a subtracted row's mark, though one that covers only subtracted rows needs none. Typing or pasting in a row never changes a total.
 
@@ -206,7 +206,7 @@ Below, a *plain reading* is a second, simpler reader that the proofs go by, in s
 
 **Reference numbers and dates are never treated as money, and a sum that's marked as another currency is never listed as rupees or restyled.**
 - *Proved:* no amount overlaps a reference, a date or a foreign sum that was found. The switch, an answer about an amount, and the page's changes as you type all leave those as written.
-- *Only tested:* finding them, by their labels and shapes, and with every current code on either side of a number. A reference that's written just like money, such as `1,25,000`, is recognized only if a label such as "Ref" or "No." comes before it, with at most a code's capitals or one bracketed word between, as in `Ref: SETT 1,25,000`. A closing `/-` makes it money unless such a label comes directly before it. Under a heading, even plain digits that end a line are money unless they're recognized. That the switch leaves a date, a reference or a year there is tested on drawn schedules.
+- *Only tested:* finding them, by their labels and shapes, and with every current code on either side of a number. A reference that's written just like money, such as `1,25,000`, is recognized only if a label such as "Ref" or "No." comes before it, with at most a code's capitals or one bracketed word between, as in `Ref: SETT 1,25,000`, or else [dots or a few words](#where-the-brief-was-silent). A closing `/-` makes it money unless such a label comes directly before it. Under a heading, even plain digits that end a line are money unless they're recognized. That the switch leaves a date, a reference or a year there is tested on drawn schedules.
 
 **No rupee amount is lost or listed twice.**
 - *Proved:* each number that was taken for rupees is listed once, alone or with its other forms. The amounts are in the order in which they begin.

@@ -149,7 +149,8 @@ const scraps: List<Text> = [
   "crore ", "million ", "a ", "half ", "and ", "to ", "2", "2.5", "12,50,000",
   "99999999999999999999", " ", ",", "-", "/", "(", ")", "\n", "Ref ", "May ", "Cr", "fivty ", "é",
   "000", "'", "=", "%", " L ", "cr ", "Rao ", "up ", "SETT ", ": ", "¼", "in words ",
-  "in figures ", "Total", "USD ", "Nepal ", "between ", ") (", "; ", "per ",
+  "in figures ", "Total", "USD ", "Nepal ", "between ", ") (", "; ", "per ", "only)", "(s)", " MM ",
+  "15 Jan ", "...", "/100 ",
 ]
 
 test "no jumble of amount words makes reading, restyling or answering panic" (

@@ -134,7 +134,7 @@ const openings: List<Text> = [
 const fragments: List<Text> = [
   "5", "12.50", "1,250", "1,01,105", "0.005", "99999999999", "Rs. ", "USD ", "Nil", " lakh",
   " million", "five", " Only", " Dr", " Cr", " (", ")", "-", " | ", " ", "%", " Ref ", "1. ",
-  " (Rs. in lakh)", " (Rupees Five Lakh Only)", " 15/01/2027", "é",
+  " (Rs. in lakh)", " (Rupees Five Lakh Only)", " 15/01/2027", "é", "2026", "15 Jan ", ":",
 ]
 
 const scraps = openings + fragments
