@@ -2,7 +2,8 @@
 import ./dates { is_year }
 import ./headings { headings_in }
 import ./lines { Line, lines_of }
-import ./row_ends { Numbers, RowEnd, row_end }
+import ./passes { Pass }
+import ./row_ends { RowEnd, row_end }
 import ./tokens { Tokens }
 
 pub data BlockLine {
@@ -28,23 +29,24 @@ pub type Block {
 
 const heading_reach = 2
 
-pub fn blocks_of(tokens: Tokens, numbers: Numbers) -> List<Block> {
+pub fn blocks_of(pass: Pass) -> List<Block> {
+  tokens = pass.tokens
   var blocks = List<Block>(), block = Block {}
 
   // Whether only blank lines have cut off the last of `blocks`.
   var could_resume = false
-  for line in lines_of(tokens, numbers.all) {
+  for line in lines_of(tokens, pass.numbers) {
     if line.is_divider(tokens) {
       block.lines.push(BlockLine { line, end: none })
-    } else if row_end(tokens, numbers, line) is some(end)
+    } else if row_end(pass, line) is some(end)
         and (end.is_count or not line.leads_in(tokens))
         and not is_title(tokens, line, end, block) {
       if end.is_count { continue }
-      if could_resume and blocks[blocks.size - 1].is_closed_by(tokens, numbers, line, end) {
+      if could_resume and blocks[blocks.size - 1].is_closed_by(pass, line, end) {
         block = blocks.remove(blocks.size - 1)
       }
 
-      block.add(tokens, numbers, line, end)
+      block.add(pass, line, end)
       could_resume = false
     } else {
       is_after_rows = could_resume or block.has_rows()
@@ -71,24 +73,24 @@ pub fn Block.end(self) -> Int { @lines[@lines.size - 1].line.to }
 fn Block.has_rows(self) -> Bool { @row_count > 0 }
 
 // What this line would be, if it came next.
-fn Block.next(self, tokens: Tokens, numbers: Numbers, line: Line, end: RowEnd) -> BlockLine {
-  if numbers.entry_at(end) is some(entry) and @row_of.get(entry) is some(row) {
+fn Block.next(self, pass: Pass, line: Line, end: RowEnd) -> BlockLine {
+  if pass.entry_at(end) is some(entry) and @row_of.get(entry) is some(row) {
     return BlockLine { line, end, restates: row }
   }
 
-  BlockLine { line, end, is_total: line.opening(tokens) == :total and @row_count >= 2 }
+  BlockLine { line, end, is_total: line.opening(pass.tokens) == :total and @row_count >= 2 }
 }
 
 // Whether this line would be a total that the block is still without.
-fn Block.is_closed_by(self, tokens: Tokens, numbers: Numbers, line: Line, end: RowEnd) -> Bool {
-  not @ends_in_total and @next(tokens, numbers, line, end).is_total
+fn Block.is_closed_by(self, pass: Pass, line: Line, end: RowEnd) -> Bool {
+  not @ends_in_total and @next(pass, line, end).is_total
 }
 
-fn Block.add(edit self, tokens: Tokens, numbers: Numbers, line: Line, end: RowEnd) {
-  next = @next(tokens, numbers, line, end)
+fn Block.add(edit self, pass: Pass, line: Line, end: RowEnd) {
+  next = @next(pass, line, end)
   @lines.push(next)
   if next.restates is not none { return }
-  if numbers.entry_at(end) is some(entry) { @row_of[entry] = @row_count }
+  if pass.entry_at(end) is some(entry) { @row_of[entry] = @row_count }
   @row_count += 1
   @ends_in_total = next.is_total
 }

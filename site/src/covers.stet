@@ -1,12 +1,10 @@
-// Works out which numbers each heading covers. That takes a first reading of the letter without
-// its headings, to find its schedules.
+// Works out which numbers each heading covers.
 import ./blocks { Block, blocks_of }
-import ./entries { Entry }
-import ./finding { Found, find_numbers }
+import ./finding { Found }
 import ./headings { Heading, Unit, headings_in }
-import ./lines { Line, ends_line }
-import ./pairing { pair_up }
-import ./row_ends { Numbers, currency_before }
+import ./lines { Line }
+import ./passes { Pass }
+import ./row_ends { currency_before }
 import ./subjects { is_counting }
 import ./tokens { Tokens }
 import ./vocabulary { linking_words }
@@ -17,39 +15,34 @@ pub type Cover = unit(Unit) | column | year
 // What each covered number or "Nil" is, by the position of its first token.
 pub type Covers = Map<Int, Cover>
 
-pub fn find_covers(tokens: Tokens) -> Covers {
+// `pass` has read the letter without its headings, which is enough to find its schedules.
+pub fn find_covers(pass: Pass) -> Covers {
   var covers = Covers()
-  if headings_in(tokens, 0, tokens.all.size).is_empty() { return covers }
-  found = find_numbers(tokens)
-  numbers = Numbers(found, first_entries(tokens, found))
-  for block in blocks_of(tokens, numbers) {
-    heading = heading_of(tokens, block) else continue
-    ends = covered(tokens, numbers, block, heading.unit)
-    others = if heading.unit.scale is none { [] } else { second_numbers(tokens, numbers, block) }
+  for block in blocks_of(pass) {
+    heading = heading_of(pass.tokens, block) else continue
+    ends = covered(pass, block, heading.unit)
+    others = if heading.unit.scale is none { [] } else { second_numbers(pass, block) }
     cover: Cover = if others.is_empty() { :unit(heading.unit) } else { :column }
     for at in ends + others { covers[at] = cover }
   }
 
-  for at in years_among(tokens, covers) { covers[at] = :year }
-
   covers
 }
 
+pub fn could_cover_a_year(tokens: Tokens, covers: Covers) -> Bool {
+  covers.any((at, cover) => is_like_a_year(tokens, at, cover))
+}
+
 // Under a scale, plain digits from 2000 to 2099 are an amount only if they have words. Digits get
-// their words by being covered, so this reads the letter once more.
-fn years_among(tokens: Tokens, covers: Covers) -> List<Int> {
-  if not covers.any((at, cover) => is_like_a_year(tokens, at, cover)) { return [] }
-  found = find_numbers(tokens, covers)
-  entries = pair_up(tokens, found)
-  numbers = Numbers(found, entries)
+// their words by being covered, so `pass` has read the letter with these covers.
+pub fn find_years(pass: Pass, covers: Covers) -> List<Int> {
   var years = List<Int>()
-  for at, each in found {
-    from = each.wording.from
-    has_words = numbers.entry_of[at] is some(entry)
-      and entries[entry].forms.any(form => form.shape.form == :words)
-    if covers.get(from) is some(cover) and is_like_a_year(tokens, from, cover) and not has_words {
-      years.push(from)
-    }
+  for at, found in pass.numbers {
+    from = found.wording.from
+    cover = covers.get(from) else continue
+    has_words = pass.entry_of[at] is some(entry)
+      and pass.entries[entry].forms.any(form => form.shape.form == :words)
+    if is_like_a_year(pass.tokens, from, cover) and not has_words { years.push(from) }
   }
 
   years
@@ -62,21 +55,6 @@ fn is_like_a_year(tokens: Tokens, at: Int, cover: Cover) -> Bool {
     and tokens.lower(at).parse_digits(10) is some(2000..=2099)
 }
 
-// The letter's amounts, before any heading has been applied.
-pub fn first_entries(tokens: Tokens, found: [Found]) -> List<Entry> {
-  pair_up(tokens, found.map(each => as_if_covered(tokens, each)))
-}
-
-// Under a heading, digits that end a line pair with their words on the next. They have to do so
-// here too, or those words would count as a row, and a blank line could end the wrong schedule.
-fn as_if_covered(tokens: Tokens, found: Found) -> Found {
-  if found.subject == :bare_digits and ends_line(tokens, found.wording.to) {
-    Found { ..found, subject: :labelled_digits }
-  } else {
-    found
-  }
-}
-
 // The last one counts, but an "Amount (Rs.)" doesn't undo the "(Rs. in lakh)" above it.
 pub fn heading_of(tokens: Tokens, block: Block) -> Heading? {
   headings = block.above.flat_map(line => headings_in(tokens, line.from, line.to))
@@ -86,32 +64,32 @@ pub fn heading_of(tokens: Tokens, block: Block) -> Heading? {
   ) else last
 }
 
-fn covered(tokens: Tokens, numbers: Numbers, block: Block, unit: Unit) -> List<Int> {
+fn covered(pass: Pass, block: Block, unit: Unit) -> List<Int> {
   var positions = List<Int>()
   for each in block.lines {
     end = each.end else continue
-    if has_other_unit(tokens, each.line, unit) { continue }
+    if has_other_unit(pass.tokens, each.line, unit) { continue }
     if end.number is none { positions.push(end.from) }
-    for form in numbers.forms_on(each.line, end) {
-      if is_bare_figure(tokens, form) { positions.push(form.wording.from) }
+    for form in pass.forms_on(each.line, end) {
+      if is_bare_figure(pass.tokens, form) { positions.push(form.wording.from) }
     }
   }
 
   positions
 }
 
-fn second_numbers(tokens: Tokens, numbers: Numbers, block: Block) -> List<Int> {
+fn second_numbers(pass: Pass, block: Block) -> List<Int> {
   var positions = List<Int>()
   for each in block.lines {
     end = each.end else continue
-    forms = numbers.forms_on(each.line, end).map(form => form.wording.from)
-    for found in numbers.all[each.line.numbers.start..each.line.numbers.end] {
+    forms = pass.forms_on(each.line, end).map(form => form.wording.from)
+    for found in pass.numbers[each.line.numbers.start..each.line.numbers.end] {
       wording = found.wording
-      if not is_bare_figure(tokens, found) or wording.from < each.line.label { continue }
+      if not is_bare_figure(pass.tokens, found) or wording.from < each.line.label { continue }
 
       // "120 125" is found as one broken figure.
       is_two = wording.unit > wording.number + 1
-      if is_two or not forms.has(wording.from) and not is_part_of_label(tokens, found) {
+      if is_two or not forms.has(wording.from) and not is_part_of_label(pass.tokens, found) {
         positions.push(wording.from)
       }
     }

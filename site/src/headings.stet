@@ -24,7 +24,11 @@ pub fn headings_in(tokens: Tokens, from: Int, to: Int) -> List<Heading> {
   headings
 }
 
-pub fn heading_at(tokens: Tokens, from: Int) -> Heading? {
+pub fn has_a_heading(tokens: Tokens) -> Bool {
+  any at in 0..tokens.all.size { heading_at(tokens, at) is not none }
+}
+
+fn heading_at(tokens: Tokens, from: Int) -> Heading? {
   if not tokens.is_opening(from) { return none }
   var has_rupees = false, has_other = false
   var scale_at: Int? = none

@@ -4,11 +4,10 @@ import ./covers { heading_of }
 import ./dates { could_be_short_year, follows_day_and_month }
 import ./mentions { have_words_for }
 import ./money { Style }
+import ./passes { Pass }
 import ./references { could_be_reference }
-import ./row_ends { Numbers }
 import ./schedules { Row }
 import ./spans { Span }
-import ./tokens { Tokens }
 import ./totals { check_totals }
 
 // A span is the number that may not be an amount.
@@ -19,16 +18,17 @@ pub type Cause = year(Span) | below_total(Span) | date_or_reference(Span) | eith
 pub data Hold { reach: Span, source: Span, style: Style?, cause: Cause }
 
 // `rows` are the block's own.
-pub fn unsettled_number(tokens: Tokens, numbers: Numbers, block: Block, rows: [Row]) -> Hold? {
-  heading = try heading_of(tokens, block)
+pub fn unsettled_number(pass: Pass, block: Block, rows: [Row]) -> Hold? {
+  heading = try heading_of(pass.tokens, block)
   scale = try heading.unit.scale
   if not heading.unit.is_rupees { return none }
-  cause = try first_cause(tokens, numbers, block, rows)
-  reach = tokens.span(heading.from, block.end())
-  Hold { reach, source: tokens.span(heading.from, heading.to), style: scale.style, cause }
+  cause = try first_cause(pass, block, rows)
+  reach = pass.tokens.span(heading.from, block.end())
+  Hold { reach, source: pass.tokens.span(heading.from, heading.to), style: scale.style, cause }
 }
 
-fn first_cause(tokens: Tokens, numbers: Numbers, block: Block, rows: [Row]) -> Cause? {
+fn first_cause(pass: Pass, block: Block, rows: [Row]) -> Cause? {
+  tokens = pass.tokens
   row_lines = block.lines.filter(each => each.restates is none and each.end is not none)
   ends = row_lines.filter_map(each => each.end)
 
@@ -45,7 +45,7 @@ fn first_cause(tokens: Tokens, numbers: Numbers, block: Block, rows: [Row]) -> C
     and every at, row in rows { row.is_total or follows_day_and_month(tokens, ends[at].from) }
 
   for at, row in rows {
-    found = numbers.all[ends[at].number else continue]
+    found = pass.numbers[ends[at].number else continue]
     if found.subject == :year { return :year(found.mention.span) }
     figure = figure_without_words(row) else continue
     if at > last_total { return :below_total(figure) }

@@ -5,7 +5,7 @@ import ./currencies { is_other_currency }
 import ./headings { headings_in, scale_of }
 import ./holds { Hold }
 import ./lines { Line }
-import ./row_ends { Numbers }
+import ./passes { Pass }
 import ./schedules { Row }
 import ./tokens { Tokens }
 import ./vocabulary { scale_named }
@@ -14,11 +14,12 @@ import ./vocabulary { scale_named }
 const most_quoted_tokens = 20
 
 // `blocks` begins with the table above the note, and `rows` are that table's.
-pub fn note_below(tokens: Tokens, numbers: Numbers, blocks: [Block], rows: [Row]) -> Hold? {
+pub fn note_below(pass: Pass, blocks: [Block], rows: [Row]) -> Hold? {
+  tokens = pass.tokens
   upper = blocks[0]
   note = try upper.below
   if rows.size < 2 { return none }
-  word = try scale_word_in(tokens, numbers, note)
+  word = try scale_word_in(pass, note)
   heading = heading_of(tokens, upper)
   is_above_next = blocks.size > 1 and blocks[1].above.has(note)
 
@@ -49,14 +50,15 @@ fn lacks_currency(row: Row) -> Bool {
 }
 
 // Where the line names a scale that's no part of a number.
-fn scale_word_in(tokens: Tokens, numbers: Numbers, line: Line) -> Int? {
-  for heading in headings_in(tokens, line.from, line.to) {
+fn scale_word_in(pass: Pass, line: Line) -> Int? {
+  for heading in headings_in(pass.tokens, line.from, line.to) {
     if heading.scale_at is some(at) { return at }
   }
 
-  own = numbers.all[line.numbers.start..line.numbers.end]
+  own = pass.numbers[line.numbers.start..line.numbers.end]
   for at in line.from..line.to {
-    if is_a_unit(tokens, at) and not own.any(found => found.wording.from <= at < found.wording.to) {
+    if is_a_unit(pass.tokens, at)
+        and not own.any(found => found.wording.from <= at < found.wording.to) {
       return at
     }
   }

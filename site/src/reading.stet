@@ -1,15 +1,17 @@
 // All that the page understands of a letter. It's worked out afresh from the text after each
 // change.
 import ./asides { Aside, AsideKind, shield }
-import ./covers { find_covers }
+import ./covers { Covers, could_cover_a_year, find_covers, find_years }
 import ./entries { Entry, follow_the_letter }
 import ./finding { Found, are_in_order, find_numbers }
+import ./headings { has_a_heading }
 import ./holds { Hold }
 import ./mentions { Mention }
 import ./misspellings { mark_misspellings }
-import ./pairing { is_kept, pair_up }
+import ./pairing { is_kept }
+import ./passes { Pass }
 import ./replacements { Replacement, survives }
-import ./row_labels { find_row_amounts }
+import ./row_labels { find_row_amounts, possible_row_amounts }
 import ./scaled_headings { ScaledHeading }
 import ./schedules { Schedule, find_schedules }
 import ./spans { Span }
@@ -70,19 +72,47 @@ pub fn Reading.new(text: Str) -> Reading {
 
   var tokens = Tokens(text)
   tokens.drop_marks_after_rupees()
-  row_amounts = find_row_amounts(tokens)
-  var asides = shield(edit tokens, row_amounts: row_amounts)
-  mark_misspellings(edit tokens)
-  covers = find_covers(tokens)
-  numbers = find_numbers(tokens, covers)
+
+  // A heading changes how its rows are read, but it takes a reading to find the rows. So a letter
+  // with a heading gets up to three trial passes before its last one.
+  has_headings = has_a_heading(tokens)
+
+  // The first tells which of the numbers that look like references are rows.
+  var row_amounts = if has_headings { possible_row_amounts(tokens) } else { Set<Int>() }
+  if not row_amounts.is_empty() {
+    var trial = copy tokens
+    trial_asides = prepare(edit trial, row_amounts)
+    row_amounts = find_row_amounts(Pass.before_headings(trial, trial_asides), row_amounts)
+  }
+
+  var asides = prepare(edit tokens, row_amounts)
+
+  // The second tells which numbers each heading covers.
+  var covers = Covers()
+  if has_headings { covers = find_covers(Pass.before_headings(tokens, asides)) }
+
+  // The third tells which of those are years.
+  if could_cover_a_year(tokens, covers) {
+    years = find_years(Pass(tokens, asides, covers), covers)
+    for at in years { covers[at] = :year }
+  }
+
+  pass = Pass(tokens, asides, covers)
+  schedules = find_schedules(pass, covers)
+  Pass { numbers, entries, .. } = take pass
   set_aside(edit asides, numbers)
   counts = numbers.filter(found => found.subject == :count).map(found => found.mention)
   maybes = numbers
     .filter(found => found.subject is :labelled_digits | :maybe_rupees | :bare_digits)
     .map(found => found.mention)
-  entries = pair_up(tokens, numbers)
-  schedules = find_schedules(tokens, numbers, entries, asides, covers)
   Reading { entries, asides, counts, maybes, schedules }
+}
+
+// Blanks out the dates and references, which it returns, and marks the slips in what's left.
+fn prepare(edit tokens: Tokens, row_amounts: Set<Int>) -> List<Aside> {
+  asides = shield(edit tokens, row_amounts: row_amounts)
+  mark_misspellings(edit tokens)
+  asides
 }
 
 pub fn Reading.totals(self) -> List<Total> {

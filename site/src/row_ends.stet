@@ -5,6 +5,7 @@ import ./entries { Entry }
 import ./finding { Found }
 import ./labels { form_label_before }
 import ./lines { Line }
+import ./passes { Pass }
 import ./references { is_label_word }
 import ./tokens { Tokens }
 
@@ -12,47 +13,22 @@ import ./tokens { Tokens }
 // count isn't a row.
 pub data RowEnd { from: Int, to: Int, number: Int?, is_count: Bool }
 
-// `entry_of` has, for each number, the position of the amount that it's a form of.
-pub data Numbers { all: [Found], entry_of: List<Int?> }
-
 pub type Currency = rupees | other
 
-pub fn Numbers.new(all: [Found], entries: [Entry]) -> Numbers {
-  var by_start = Map<Int, Int>()
-  for at, entry in entries {
-    for form in entry.forms { by_start[form.span.start] = at }
-  }
-
-  Numbers { all, entry_of: all.map(found => by_start.get(found.mention.span.start).map(at => at)) }
-}
-
-pub fn Numbers.entry_at(self, end: RowEnd) -> Int? { @entry_of[try end.number] }
-
-// The number that ends a row, with the other forms that it has on that line.
-pub fn Numbers.forms_on(self, line: Line, end: RowEnd) -> List<Found> {
-  entry = @entry_at(end)
-  var forms = List<Found>()
-  for at in line.numbers.start..line.numbers.end {
-    if at == end.number or entry is not none and @entry_of[at] == entry { forms.push(@all[at]) }
-  }
-
-  forms
-}
-
-pub fn row_end(tokens: Tokens, numbers: Numbers, line: Line) -> RowEnd? {
+pub fn row_end(pass: Pass, line: Line) -> RowEnd? {
   // The amount in a remark counts if there's none before it, as in "Fees (about ₹500)".
   var in_remark: RowEnd? = none
   var at = line.to
   loop {
-    at = before_trailing(tokens, numbers, line, at)
+    at = before_trailing(pass, line, at)
     if at <= line.label { return in_remark }
-    if ending_at(tokens, numbers, line, at) is some(end) { return end }
-    opening = tokens.bracket_opening(at - 1) else return in_remark
+    if ending_at(pass, line, at) is some(end) { return end }
+    opening = pass.tokens.bracket_opening(at - 1) else return in_remark
     inside = Line { ..line, label: max(opening + 1, line.label), to: at - 1 }
-    if row_end(tokens, numbers, inside) is some(end) {
-      is_alone = every each in opening..end.from { tokens.kind(each) == :symbol }
-      if is_alone and not is_remark(tokens, numbers, line, end, opening) { return end }
-      if in_remark is none and (is_sum(numbers, end) or end.is_count) { in_remark = end }
+    if row_end(pass, inside) is some(end) {
+      is_alone = every each in opening..end.from { pass.tokens.kind(each) == :symbol }
+      if is_alone and not is_remark(pass, line, end, opening) { return end }
+      if in_remark is none and (is_sum(pass, end) or end.is_count) { in_remark = end }
     }
 
     at = opening
@@ -60,9 +36,10 @@ pub fn row_end(tokens: Tokens, numbers: Numbers, line: Line) -> RowEnd? {
 }
 
 // Steps back over all that may follow a row's amount, but for a bracketed remark.
-fn before_trailing(tokens: Tokens, numbers: Numbers, line: Line, from: Int) -> Int {
+fn before_trailing(pass: Pass, line: Line, from: Int) -> Int {
+  tokens = pass.tokens
   var at = from, could_be_label = false
-  while at > line.label and ending_at(tokens, numbers, line, at) is none {
+  while at > line.label and ending_at(pass, line, at) is none {
     last = at - 1
     is_label = could_be_label
       and (is_label_word(tokens, last) or tokens.lower(last) is "on" | "date" | "dated" | "dt")
@@ -84,36 +61,37 @@ fn before_trailing(tokens: Tokens, numbers: Numbers, line: Line, from: Int) -> I
 }
 
 // The amount, foreign sum, digits, labelled count or "Nil" that stops just before this token.
-fn ending_at(tokens: Tokens, numbers: Numbers, line: Line, to: Int) -> RowEnd? {
-  at = numbers.all.partition_point(found => found.wording.to <= to) - 1
-  if at >= line.numbers.start and numbers.all[at].wording.from >= line.label {
-    found = numbers.all[at]
+fn ending_at(pass: Pass, line: Line, to: Int) -> RowEnd? {
+  tokens = pass.tokens
+  at = pass.numbers.partition_point(found => found.wording.to <= to) - 1
+  if at >= line.numbers.start and pass.numbers[at].wording.from >= line.label {
+    found = pass.numbers[at]
     ends_here = found.wording.to == to
       or found.subject == :foreign and currency_start(tokens, to) <= found.wording.to
     is_digits = found.mention.shape.form == :figures and found.subject is not :rate | :count
     is_count = found.subject == :count and has_count_label(tokens, found.wording.from, to)
     end = RowEnd { from: found.wording.from, to, number: at, is_count }
-    if ends_here and (is_digits or is_count or is_sum(numbers, end)) { return end }
+    if ends_here and (is_digits or is_count or is_sum(pass, end)) { return end }
   }
 
   if tokens.lower(to - 1) != "nil" { return none }
   RowEnd { from: to - 1, to, number: none, is_count: has_count_label(tokens, to - 1, to) }
 }
 
-fn is_sum(numbers: Numbers, end: RowEnd) -> Bool {
-  end.number is some(at)
-    and (numbers.entry_of[at] is not none or numbers.all[at].subject == :foreign)
+fn is_sum(pass: Pass, end: RowEnd) -> Bool {
+  end.number is some(at) and (pass.entry_of[at] is not none or pass.numbers[at].subject == :foreign)
 }
 
 // Directly after a figure, as in "₹5,000 (₹4,500)" or "USD 600 (₹50,000)", brackets give another
 // period or currency. Words in brackets spell out whatever is before them.
-fn is_remark(tokens: Tokens, numbers: Numbers, line: Line, end: RowEnd, opening: Int) -> Bool {
-  if end.number is some(at) and numbers.all[at].mention.shape.form == :words { return true }
+fn is_remark(pass: Pass, line: Line, end: RowEnd, opening: Int) -> Bool {
+  tokens = pass.tokens
+  if end.number is some(at) and pass.numbers[at].mention.shape.form == :words { return true }
   if opening <= line.label or not tokens.is_near(opening) { return false }
-  before = ending_at(tokens, numbers, line, opening) else return false
+  before = ending_at(pass, line, opening) else return false
 
   // The digits of "Tier 2 (₹500)" belong to its label, and those of "500 (2)" point to a note.
-  is_sum(numbers, before)
+  is_sum(pass, before)
     or before.is_count
     or not tokens.is_plain_digits(before.from)
     or tokens.is_plain_digits(end.from) and tokens.lower(end.from).size <= 2

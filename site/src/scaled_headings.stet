@@ -1,13 +1,11 @@
 // What the switch needs to know about a schedule whose heading has a scale.
-import ./asides { Aside }
 import ./blocks { Block }
 import ./covers { heading_of }
-import ./entries { Entry }
 import ./finding { Found }
 import ./headings { Heading }
 import ./mentions { Casing }
 import ./money { Scale, Style }
-import ./row_ends { Numbers }
+import ./passes { Pass }
 import ./spans { Span }
 import ./strays { first_stray }
 import ./tokens { Tokens }
@@ -39,24 +37,15 @@ pub fn ScaledHeading.is_held(self, style: Style) -> Bool {
 }
 
 // The heading of the first of these blocks. This is none if no number could depend on its scale.
-pub fn scaled_heading_of(
-  tokens: Tokens,
-  numbers: Numbers,
-  entries: [Entry],
-  asides: [Aside],
-  blocks: [Block],
-) -> ScaledHeading? {
+pub fn scaled_heading_of(pass: Pass, blocks: [Block]) -> ScaledHeading? {
+  tokens = pass.tokens
   block = blocks[0]
   heading = try heading_of(tokens, block)
   word = scale_word(tokens, try heading.scale_at, try heading.unit.scale)
   (top, last) = (block.above[0], block.lines[block.lines.size - 1].line)
-  own = numbers.all[block.lines[0].line.numbers.start..last.numbers.end]
-  with_above = numbers.all[top.numbers.start..last.numbers.end]
-  stray = if heading.unit.is_rupees {
-    first_stray(tokens, numbers, entries, asides, heading, blocks)
-  } else {
-    none
-  }
+  own = pass.numbers[block.lines[0].line.numbers.start..last.numbers.end]
+  with_above = pass.numbers[top.numbers.start..last.numbers.end]
+  stray = if heading.unit.is_rupees { first_stray(pass, heading, blocks) } else { none }
 
   obstacle: Obstacle? = if own.any(found => found.subject == :column) {
     :columns

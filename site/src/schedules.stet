@@ -1,5 +1,4 @@
 // Reads each schedule's rows: what they're worth, their signs, and which of them are totals.
-import ./asides { Aside }
 import ./blocks { Block, blocks_of }
 import ./covers { Covers }
 import ./entries { Entry }
@@ -10,7 +9,8 @@ import ./lines { Line }
 import ./mentions { Mention, Shape }
 import ./money { Paise }
 import ./notes { note_below }
-import ./row_ends { Numbers, RowEnd, currency_before, has_minus, is_bracketed, is_debit }
+import ./passes { Pass }
+import ./row_ends { RowEnd, currency_before, has_minus, is_bracketed, is_debit }
 import ./scaled_headings { ScaledHeading, scaled_heading_of }
 import ./spans { Span }
 import ./tokens { Tokens }
@@ -38,51 +38,39 @@ pub spec fn Schedule.is_made_of(self, entries: [Entry]) -> Bool {
   }
 }
 
-pub fn find_schedules(
-  tokens: Tokens,
-  found: [Found],
-  entries: [Entry],
-  asides: [Aside],
-  covers: Covers,
-) -> List<Schedule> {
-  claim every schedule in result { schedule.is_made_of(entries) }
+pub fn find_schedules(pass: Pass, covers: Covers) -> List<Schedule> {
+  claim every schedule in result { schedule.is_made_of(pass.entries) }
 
-  numbers = Numbers(found, entries)
-  blocks = blocks_of(tokens, numbers)
+  blocks = blocks_of(pass)
   List.filled_by(blocks.size, at => {
-    rows = rows_of(tokens, numbers, entries, covers, blocks[at])
-    heading = scaled_heading_of(tokens, numbers, entries, asides, blocks[at..])
+    rows = rows_of(pass, covers, blocks[at])
+    heading = scaled_heading_of(pass, blocks[at..])
     holds = [
-      unsettled_number(tokens, numbers, blocks[at], rows),
-      note_below(tokens, numbers, blocks[at..], rows),
+      unsettled_number(pass, blocks[at], rows),
+      note_below(pass, blocks[at..], rows),
     ].filter_map(hold => hold)
     Schedule { rows, heading, holds }
   })
 }
 
-fn rows_of(
-  tokens: Tokens,
-  numbers: Numbers,
-  entries: [Entry],
-  covers: Covers,
-  block: Block,
-) -> List<Row> {
+fn rows_of(pass: Pass, covers: Covers, block: Block) -> List<Row> {
   claim every row in result {
-    if row.worth is :amount(entry) { entries.has(entry) }
+    if row.worth is :amount(entry) { pass.entries.has(entry) }
   }
 
   var rows = List<Row>(), is_under_less = false
   for each in block.lines {
-    (line, opening) = (each.line, each.line.opening(tokens))
+    (line, opening) = (each.line, each.line.opening(pass.tokens))
     end = each.end else {
       if opening != :other { is_under_less = opening == :less }
       continue
     }
 
-    forms = numbers.forms_on(line, end)
-    var is_marked = is_debit(tokens, end, line) or forms.any(form => has_minus(tokens, form))
-    if numbers.entry_at(end) is some(entry) {
-      is_marked = is_marked or is_bracketed(tokens, forms, entries[entry])
+    forms = pass.forms_on(line, end)
+    var is_marked =
+      is_debit(pass.tokens, end, line) or forms.any(form => has_minus(pass.tokens, form))
+    if pass.entry_at(end) is some(entry) {
+      is_marked = is_marked or is_bracketed(pass.tokens, forms, pass.entries[entry])
     }
 
     if each.restates is some(row) {
@@ -92,8 +80,8 @@ fn rows_of(
 
     if each.is_total or opening == :add { is_under_less = false }
     rows.push(Row {
-      line: tokens.span(line.from, line.to),
-      worth: worth_of(tokens, numbers, entries, covers, line, end),
+      line: pass.tokens.span(line.from, line.to),
+      worth: worth_of(pass, covers, line, end),
       is_subtracted: is_marked or opening == :less or is_under_less,
       is_total: each.is_total,
     })
@@ -102,20 +90,13 @@ fn rows_of(
   rows
 }
 
-fn worth_of(
-  tokens: Tokens,
-  numbers: Numbers,
-  entries: [Entry],
-  covers: Covers,
-  line: Line,
-  end: RowEnd,
-) -> Worth {
-  claim if result is :amount(entry) { entries.has(entry) }
+fn worth_of(pass: Pass, covers: Covers, line: Line, end: RowEnd) -> Worth {
+  claim if result is :amount(entry) { pass.entries.has(entry) }
 
-  at = end.number else return :nil(nil_at(tokens, end.from, covers))
-  if is_foreign(tokens, line, numbers.all[at]) { return :foreign }
-  if numbers.all[at].subject == :column { return :column }
-  if numbers.entry_at(end) is some(entry) { :amount(entries[entry]) } else { :bare_digits }
+  at = end.number else return :nil(nil_at(pass.tokens, end.from, covers))
+  if is_foreign(pass.tokens, line, pass.numbers[at]) { return :foreign }
+  if pass.numbers[at].subject == :column { return :column }
+  if pass.entry_at(end) is some(entry) { :amount(pass.entries[entry]) } else { :bare_digits }
 }
 
 // "USD (6,000)" and "6,000 (USD)" are listed as rupees, but mustn't be added in.

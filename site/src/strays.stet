@@ -1,15 +1,13 @@
 // A letter can't always settle where a table ends. So this looks below a scaled heading for a
 // stray: a number that a reader could take to be in its scale, but that wouldn't change with it.
-import ./asides { Aside }
 import ./blocks { Block }
 import ./covers { has_currency, heading_of, is_count_or_percentage }
 import ./currencies { currency_start }
-import ./entries { Entry }
 import ./finding { Found, repeats_foreign }
 import ./headings { Heading }
 import ./lines { Line, ends_line }
 import ./mentions { Mention, have_words_for }
-import ./row_ends { Numbers }
+import ./passes { Pass }
 import ./spans { Span }
 import ./tokens { Tokens }
 import ./wordings { Wording }
@@ -17,15 +15,9 @@ import ./wordings { Wording }
 // A PIN code has one more.
 const most_plain_digits = 5
 
-// `blocks` begins with the heading's own schedule, and `asides` are in the letter's order.
-pub fn first_stray(
-  tokens: Tokens,
-  numbers: Numbers,
-  entries: [Entry],
-  asides: [Aside],
-  heading: Heading,
-  blocks: [Block],
-) -> Span? {
+// `blocks` begins with the heading's own schedule.
+pub fn first_stray(pass: Pass, heading: Heading, blocks: [Block]) -> Span? {
+  tokens = pass.tokens
   own_end = blocks[0].end()
   var to = tokens.all.size, row_amounts = Set<Int>()
   for at, block in blocks {
@@ -39,25 +31,25 @@ pub fn first_stray(
 
       // Below the schedule, such a line is a sentence, and not a row that's been cut off.
       if at > 0 and ends_in_full_stop(tokens, each.line) { continue }
-      for form in numbers.forms_on(each.line, end) { _ = row_amounts.add(form.wording.from) }
+      for form in pass.forms_on(each.line, end) { _ = row_amounts.add(form.wording.from) }
     }
   }
 
-  first = numbers.all.partition_point(found => found.wording.from < heading.to)
-  for at in first..numbers.all.size {
-    found = numbers.all[at]
+  first = pass.numbers.partition_point(found => found.wording.from < heading.to)
+  for at in first..pass.numbers.size {
+    found = pass.numbers[at]
     from = found.wording.from
     if from >= to { break }
     is_row_amount = row_amounts.has(from)
     is_covered = found.mention.shape.scale is not none or found.subject is :column | :year
     if is_row_amount and is_covered and from < own_end { continue }
-    if has_currency(tokens, found) and has_agreeing_words(tokens, numbers, entries, at) { continue }
+    if has_currency(tokens, found) and has_agreeing_words(pass, at) { continue }
     if matters(tokens, found, is_row_amount) {
-      return first_reference(tokens, asides, heading.to, from) else found.mention.span
+      return first_reference(pass, heading.to, from) else found.mention.span
     }
   }
 
-  first_reference(tokens, asides, heading.to, to)
+  first_reference(pass, heading.to, to)
 }
 
 fn matters(tokens: Tokens, found: Found, is_row_amount: Bool) -> Bool {
@@ -79,14 +71,14 @@ fn ends_in_full_stop(tokens: Tokens, line: Line) -> Bool {
 }
 
 // Words that agree with a figure show that it isn't in the heading's scale.
-fn has_agreeing_words(tokens: Tokens, numbers: Numbers, entries: [Entry], at: Int) -> Bool {
-  forms = if numbers.entry_of[at] is some(entry) {
-    entries[entry].forms
+fn has_agreeing_words(pass: Pass, at: Int) -> Bool {
+  forms = if pass.entry_of[at] is some(entry) {
+    pass.entries[entry].forms
   } else {
-    foreign_partners(tokens, numbers.all, at)
+    foreign_partners(pass.tokens, pass.numbers, at)
   }
 
-  have_words_for(forms, numbers.all[at].mention)
+  have_words_for(forms, pass.numbers[at].mention)
 }
 
 // A foreign sum isn't among the amounts, so its other forms are looked for on either side of it.
@@ -111,7 +103,8 @@ fn are_one_sum(tokens: Tokens, first: Found, second: Found) -> Bool {
 
 // A row such as "Vouchers 32.00" passes for a reference. This is the first one that could be, among
 // the tokens from `from` up to `to`.
-fn first_reference(tokens: Tokens, asides: [Aside], from: Int, to: Int) -> Span? {
+fn first_reference(pass: Pass, from: Int, to: Int) -> Span? {
+  (tokens, asides) = (pass.tokens, pass.asides)
   stretch = tokens.span(from, to)
   for aside in asides[asides.partition_point(aside => aside.span.start < stretch.start)..] {
     if aside.span.start >= stretch.end { break }
