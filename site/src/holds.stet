@@ -22,35 +22,32 @@ pub fn unsettled_number(pass: Pass, block: Block, rows: [Row]) -> Hold? {
   heading = try heading_of(pass.tokens, block)
   scale = try heading.unit.scale
   if not heading.unit.is_rupees { return none }
-  cause = try first_cause(pass, block, rows)
+  cause = try first_cause(pass, rows)
   reach = pass.tokens.span(heading.from, block.end())
   Hold { reach, source: pass.tokens.span(heading.from, heading.to), style: scale.style, cause }
 }
 
-fn first_cause(pass: Pass, block: Block, rows: [Row]) -> Cause? {
+fn first_cause(pass: Pass, rows: [Row]) -> Cause? {
   tokens = pass.tokens
-  row_lines = block.lines.filter(each => each.restates is none and each.end is not none)
-  ends = row_lines.filter_map(each => each.end)
 
   // The total of a single row isn't checked, but it closes its table like any other.
-  has_lone_total = rows is [first, second, ..]
-    and first.value() == second.value()
-    and row_lines[1].line.opening(tokens) == :total
+  has_lone_total =
+    rows is [first, second, ..] and first.value() == second.value() and second.opening == :total
   last_total = rows.find_last_where(row => row.is_total)
     else if has_lone_total { 1 } else { rows.size }
 
   // Rows that come to their total are amounts, whatever they look like.
   is_summed = check_totals(rows).any(total => total.at == last_total and total.check == :adds_up)
-  is_by_day = rows.size > 1
-    and every at, row in rows { row.is_total or follows_day_and_month(tokens, ends[at].from) }
+  is_by_day =
+    rows.size > 1 and rows.all(row => row.is_total or follows_day_and_month(tokens, row.end.from))
 
   for at, row in rows {
-    found = pass.numbers[ends[at].number else continue]
+    found = pass.numbers[row.end.number else continue]
     if found.subject == :year { return :year(found.mention.span) }
     figure = figure_without_words(row) else continue
     if at > last_total { return :below_total(figure) }
-    is_like_an_aside = could_be_short_year(tokens, ends[at].from) and not is_by_day
-      or could_be_reference(tokens, ends[at].from)
+    is_like_an_aside = could_be_short_year(tokens, row.end.from) and not is_by_day
+      or could_be_reference(tokens, row.end.from)
     if is_like_an_aside and not is_summed { return :date_or_reference(figure) }
   }
 

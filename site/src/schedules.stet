@@ -5,7 +5,7 @@ import ./entries { Entry }
 import ./finding { Found }
 import ./headings { headings_in }
 import ./holds { Hold, unsettled_number }
-import ./lines { Line }
+import ./lines { Line, Opening }
 import ./mentions { Mention, Shape }
 import ./money { Paise }
 import ./notes { note_below }
@@ -18,8 +18,16 @@ import ./tokens { Tokens }
 // The Mention of a "Nil" says how a sum would be written in its place.
 pub type Worth = amount(Entry) | nil(Mention) | foreign | bare_digits | column
 
-// A total that `is_subtracted` has a mark of its own, which makes it negative.
-pub data Row { line: Span, worth: Worth, is_subtracted: Bool, is_total: Bool }
+pub data Row {
+  line: Span,
+  // What its line begins with, and the tokens of the number that ends it.
+  opening: Opening,
+  end: RowEnd,
+  worth: Worth,
+  // A total that's subtracted has a mark of its own, which makes it negative.
+  is_subtracted: Bool,
+  is_total: Bool,
+}
 
 pub data Schedule { rows: List<Row>, heading: ScaledHeading?, holds: List<Hold> }
 
@@ -81,6 +89,8 @@ fn rows_of(pass: Pass, covers: Covers, block: Block) -> List<Row> {
     if each.is_total or opening == :add { is_under_less = false }
     rows.push(Row {
       line: pass.tokens.span(line.from, line.to),
+      opening,
+      end,
       worth: worth_of(pass, covers, line, end),
       is_subtracted: is_marked or opening == :less or is_under_less,
       is_total: each.is_total,
