@@ -1,5 +1,6 @@
 // Finds the lines that make up each schedule, and those above it that may have its heading.
 import ./dates { is_year }
+import ./finding { Found }
 import ./headings { headings_in }
 import ./lines { Line, lines_of }
 import ./passes { Pass }
@@ -69,6 +70,10 @@ pub fn blocks_of(pass: Pass) -> List<Block> {
 
 // The position of the token after its last line.
 pub fn Block.end(self) -> Int { @lines[@lines.size - 1].line.to }
+
+pub fn Block.numbers_in(self, pass: Pass) -> [Found] {
+  pass.numbers[@lines[0].line.numbers.start..@lines[@lines.size - 1].line.numbers.end]
+}
 
 fn Block.has_rows(self) -> Bool { @row_count > 0 }
 

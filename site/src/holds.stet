@@ -1,62 +1,106 @@
-// Where the text can't settle what a scale covers, the switch leaves that stretch as it's written.
+// Whether the switch leaves a schedule as it's written, in which style, and why.
 import ./blocks { Block }
-import ./covers { heading_of }
-import ./dates { could_be_short_year, follows_day_and_month }
-import ./mentions { have_words_for }
-import ./money { Style }
+import ./finding { Found }
+import ./money { Scale, Style }
+import ./notes { note_below }
 import ./passes { Pass }
-import ./references { could_be_reference }
+import ./scaled_headings { ScaledHeading }
 import ./schedules { Row }
 import ./spans { Span }
-import ./totals { check_totals }
+import ./strays { first_stray }
+import ./tokens { Tokens }
+import ./unsettled_rows { first_unsettled }
 
-// A span is the number that may not be an amount.
-pub type Cause = year(Span) | below_total(Span) | date_or_reference(Span) | either_side
+// A span is the number that the page quotes.
+pub type Cause =
+  // A row has more than one number.
+  | columns
+  // One of its figures has a question.
+  | open_question
+  // A scale is named in a row, or beside the heading.
+  | second_scale
+  // A number below the heading could be in its scale, but wouldn't change with it.
+  | stray(Span)
+  // A row's number may not be an amount in that scale.
+  | year(Span)
+  | below_total(Span)
+  | date_or_reference(Span)
+  // A scale that's named below it may be for this schedule, or for the next.
+  | either_side
 
-// Nothing within `reach` is restyled. `source` is the heading or note that names the scale, and
-// `style` is that scale's, if it has one and counts rupees.
-pub data Hold { reach: Span, source: Span, style: Style?, cause: Cause }
+// Nothing within `reach` is restyled. `source` is the heading or note that names the scale.
+pub data Hold { reach: Span, source: Span, scale: Scale, is_rupees: Bool, cause: Cause }
 
-// `rows` are the block's own.
-pub fn unsettled_number(pass: Pass, block: Block, rows: [Row]) -> Hold? {
-  heading = try heading_of(pass.tokens, block)
-  scale = try heading.unit.scale
-  if not heading.unit.is_rupees { return none }
-  cause = try first_cause(pass, rows)
-  reach = pass.tokens.span(heading.from, block.end())
-  Hold { reach, source: pass.tokens.span(heading.from, heading.to), style: scale.style, cause }
+// A stray does harm only if the scale changes. Every other cause holds in both styles.
+pub fn Hold.applies_in(self, style: Style) -> Bool {
+  @cause is not :stray(_) or @scale.restyled(style) != @scale
 }
 
-fn first_cause(pass: Pass, rows: [Row]) -> Cause? {
-  tokens = pass.tokens
+// Whether the heading couldn't be converted together with all of its numbers. With the other
+// causes it could, but the text can't settle whether it should be.
+pub fn Hold.is_obstacle(self) -> Bool {
+  @cause is :columns | :open_question | :second_scale | :stray(_)
+}
 
-  // The total of a single row isn't checked, but it closes its table like any other.
-  has_lone_total =
-    rows is [first, second, ..] and first.value() == second.value() and second.opening == :total
-  last_total = rows.find_last_where(row => row.is_total)
-    else if has_lone_total { 1 } else { rows.size }
+// The holds on the first of these blocks, whose heading and rows these are.
+pub fn find_holds(pass: Pass, blocks: [Block], heading: ScaledHeading?, rows: [Row]) -> List<Hold> {
+  claim every hold in result { hold.fits(heading) }
 
-  // Rows that come to their total are amounts, whatever they look like.
-  is_summed = check_totals(rows).any(total => total.at == last_total and total.check == :adds_up)
-  is_by_day =
-    rows.size > 1 and rows.all(row => row.is_total or follows_day_and_month(tokens, row.end.from))
-
-  for at, row in rows {
-    found = pass.numbers[row.end.number else continue]
-    if found.subject == :year { return :year(found.mention.span) }
-    figure = figure_without_words(row) else continue
-    if at > last_total { return :below_total(figure) }
-    is_like_an_aside = could_be_short_year(tokens, row.end.from) and not is_by_day
-      or could_be_reference(tokens, row.end.from)
-    if is_like_an_aside and not is_summed { return :date_or_reference(figure) }
+  var holds = List<Hold>()
+  if heading is some(own) {
+    holds = causes_under(pass, blocks, own, rows).map(cause => Hold {
+      reach: own.reach,
+      source: own.span,
+      scale: own.word.scale,
+      is_rupees: own.is_rupees,
+      cause,
+    })
   }
 
-  none
+  if note_below(pass, blocks, rows) is some(hold) { holds.push(hold) }
+  holds
 }
 
-// A row's figure, if it's read in the heading's scale and has no words that agree with it.
-fn figure_without_words(row: Row) -> Span? {
-  :amount(entry) = row.worth else return none
-  figure = try entry.forms.first_where(form => form.shape.scale is not none)
-  if have_words_for(entry.forms, figure) { none } else { figure.span }
+// An obstacle takes in its heading's whole schedule, and goes by that heading's scale.
+pub spec fn Hold.fits(self, heading: ScaledHeading?) -> Bool {
+  not @is_obstacle() or heading is some(own) and @reach == own.reach and @scale == own.word.scale
+}
+
+fn causes_under(pass: Pass, blocks: [Block], heading: ScaledHeading, rows: [Row]) -> List<Cause> {
+  var causes = List<Cause>()
+  if obstacle_in(pass, blocks[0], heading) is some(cause) { causes.push(cause) }
+  if not heading.is_rupees { return causes }
+  if first_stray(pass, heading.to, blocks) is some(number) { causes.push(:stray(number)) }
+  if first_unsettled(pass, rows) is some(cause) { causes.push(cause) }
+  causes
+}
+
+fn obstacle_in(pass: Pass, block: Block, heading: ScaledHeading) -> Cause? {
+  own = block.numbers_in(pass)
+  if own.any(found => found.subject == :column) { return :columns }
+  if not heading.covers_an_amount { return none }
+  if own.any(found => could_be_in_scale(found) and found.mention.meaning is :unsure(_)) {
+    return :open_question
+  }
+
+  if names_another_scale(pass, block, heading) { :second_scale } else { none }
+}
+
+// The "5.00" of "5.00 Cr" is in the heading's scale if the answer is "credit".
+fn could_be_in_scale(found: Found) -> Bool {
+  shape = found.mention.shape
+  found.subject == :rupees and shape.form != :words and not shape.names_currency()
+}
+
+// A row of "Total (in lakh) 5.00" would be wrong under a new heading.
+fn names_another_scale(pass: Pass, block: Block, heading: ScaledHeading) -> Bool {
+  (tokens, top, last) = (pass.tokens, block.above[0], block.lines[block.lines.size - 1].line)
+  numbers = pass.numbers[top.numbers.start..last.numbers.end]
+  in_numbers = numbers.sum(found => count_scales(tokens, found.wording.from, found.wording.to))
+  in_heading = count_scales(tokens, heading.from, heading.to)
+  count_scales(tokens, top.from, last.to) > in_numbers + in_heading
+}
+
+fn count_scales(tokens: Tokens, from: Int, to: Int) -> Int {
+  tokens.all[from..to].count(token => token.kind is :scale(_))
 }

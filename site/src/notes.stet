@@ -5,6 +5,7 @@ import ./currencies { is_other_currency }
 import ./headings { headings_in, scale_of }
 import ./holds { Hold }
 import ./lines { Line }
+import ./money { Scale }
 import ./passes { Pass }
 import ./schedules { Row }
 import ./tokens { Tokens }
@@ -15,11 +16,13 @@ const most_quoted_tokens = 20
 
 // `blocks` begins with the table above the note, and `rows` are that table's.
 pub fn note_below(pass: Pass, blocks: [Block], rows: [Row]) -> Hold? {
+  claim if result is some(hold) { hold.cause == :either_side }
+
   tokens = pass.tokens
   upper = blocks[0]
   note = try upper.below
   if rows.size < 2 { return none }
-  word = try scale_word_in(pass, note)
+  scale = try scale_named_in(pass, note)
   heading = heading_of(tokens, upper)
   is_above_next = blocks.size > 1 and blocks[1].above.has(note)
 
@@ -31,11 +34,11 @@ pub fn note_below(pass: Pass, blocks: [Block], rows: [Row]) -> Hold? {
   if not could_be_uppers { return none }
 
   end = if is_above_next { blocks[1].end() } else { note.to }
-  is_foreign = any at in note.from..note.to { is_other_currency(tokens, at) }
   Hold {
     reach: tokens.span(heading?.from else upper.lines[0].line.from, end),
     source: tokens.span(note.from, min(note.to, note.from + most_quoted_tokens)),
-    style: if is_foreign { none } else { scale_of(tokens.lower(word))?.style },
+    scale,
+    is_rupees: not any at in note.from..note.to { is_other_currency(tokens, at) },
     cause: :either_side,
   }
 }
@@ -49,17 +52,17 @@ fn lacks_currency(row: Row) -> Bool {
   }
 }
 
-// Where the line names a scale that's no part of a number.
-fn scale_word_in(pass: Pass, line: Line) -> Int? {
+// The first scale that the line names as no part of a number.
+fn scale_named_in(pass: Pass, line: Line) -> Scale? {
   for heading in headings_in(pass.tokens, line.from, line.to) {
-    if heading.scale_at is some(at) { return at }
+    if heading.unit.scale is some(scale) { return scale }
   }
 
   own = pass.numbers[line.numbers.start..line.numbers.end]
   for at in line.from..line.to {
     if is_a_unit(pass.tokens, at)
         and not own.any(found => found.wording.from <= at < found.wording.to) {
-      return at
+      return scale_of(pass.tokens.lower(at))
     }
   }
 

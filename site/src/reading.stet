@@ -8,6 +8,7 @@ import ./headings { has_a_heading }
 import ./holds { Hold }
 import ./mentions { Mention }
 import ./misspellings { mark_misspellings }
+import ./money { Style }
 import ./pairing { is_kept }
 import ./passes { Pass }
 import ./replacements { Replacement, survives }
@@ -124,6 +125,11 @@ pub fn Reading.scaled_headings(self) -> List<ScaledHeading> {
 }
 
 pub fn Reading.holds(self) -> List<Hold> { @schedules.flat_map(schedule => schedule.holds) }
+
+// The stretches of the letter that a switch to this style leaves as they're written.
+pub fn Reading.held_in(self, style: Style) -> List<Span> {
+  @holds().filter(hold => hold.applies_in(style)).map(hold => hold.reach)
+}
 
 // Adds the numbers that aren't rupees to the dates and references.
 fn set_aside(edit asides: List<Aside>, numbers: [Found]) {

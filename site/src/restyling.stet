@@ -4,8 +4,7 @@ import ./mentions { Form, Mention }
 import ./money { Paise, Scale, Style }
 import ./reading { Reading, asides_survive, is_clear_of }
 import ./replacements { Replacement, replace_all, replaced }
-import ./scaled_headings { ScaledHeading }
-import ./schedules { Row }
+import ./schedules { Row, Schedule }
 import ./spans { Span }
 import ./writing { as_scale_word, is_word_for, says, write }
 
@@ -29,8 +28,8 @@ pub fn substance(letter: Str) -> List<Piece> {
     if mention.meaning is :sure(value) { styled.push((mention.span, :value(value))) }
   }
 
-  for heading in reading.scaled_headings() {
-    if heading.obstacle is none and heading.stray is none {
+  for schedule in reading.schedules {
+    if schedule.heading is some(heading) and not schedule.holds.any(hold => hold.is_obstacle()) {
       styled.push((heading.word.span, :scale))
     }
   }
@@ -109,26 +108,21 @@ spec fn is_rewrite(change: Replacement, reading: Reading, style: Style) -> Bool 
     lists(reading, mention)
       and restates(change, mention, style)
       and not is_already_in(mention, style)
-      and not is_held(mention, reading, style)
   }
 
-  is_scale = any heading in reading.scaled_headings() { renames(change, heading, style) }
+  is_scale = any schedule in reading.schedules { renames(change, schedule, style) }
   is_clear_of(change.span, reading.asides)
-    and not is_in_a_hold(change.span, reading)
+    and not is_held(change.span, reading, style)
     and (is_number or is_scale)
-}
-
-spec fn is_in_a_hold(span: Span, reading: Reading) -> Bool {
-  any hold in reading.holds() { hold.reach.overlaps(span) }
 }
 
 // The new word is for the same scale that the heading's figures are rewritten in, and no number
 // that could be under it is left in the old one.
-spec fn renames(change: Replacement, heading: ScaledHeading, style: Style) -> Bool {
-  change.span == heading.word.span
+spec fn renames(change: Replacement, schedule: Schedule, style: Style) -> Bool {
+  schedule.heading is some(heading)
+    and change.span == heading.word.span
     and is_word_for(change.text, heading.word.scale.restyled(style))
-    and heading.stray is none
-    and heading.obstacle is none
+    and schedule.holds.is_empty()
 }
 
 // Such a number is never rewritten, whatever its decimals. Under a lakh, both styles are the same.
@@ -137,11 +131,10 @@ spec fn is_already_in(mention: Mention, style: Style) -> Bool {
   mention.style == style or mention.style is none and is_small
 }
 
-spec fn is_held(mention: Mention, reading: Reading, style: Style) -> Bool {
-  is_in_a_hold(mention.span, reading) or any heading in reading.scaled_headings() {
-    needs_new_scale = heading.word.scale.style is some(own) and own != style
-    heading.reach.contains(mention.span)
-      and (heading.obstacle is not none or heading.stray is not none and needs_new_scale)
+spec fn is_held(span: Span, reading: Reading, style: Style) -> Bool {
+  any hold in reading.holds() {
+    needs_new_scale = hold.scale.style is some(own) and own != style
+    hold.reach.overlaps(span) and (hold.cause is not :stray(_) or needs_new_scale)
   }
 }
 
@@ -227,19 +220,20 @@ pub fn rewrites(reading: Reading, style: Style) -> List<Replacement> {
   claim every change in result { is_rewrite(change, reading, style) }
   claim misses_none(result, reading, style)
 
-  holds = reading.holds()
-  words = reading.scaled_headings()
-    .filter_map(heading => heading_rewrite(heading, style))
-    .filter(change => not holds.any(hold => hold.reach.overlaps(change.span)))
+  held = reading.held_in(style)
+  words = reading.schedules
+    .filter_map(schedule => heading_rewrite(schedule, style))
+    .filter(change => not held.any(stretch => stretch.overlaps(change.span)))
     .filter(change => not reading.asides.any(aside => aside.span.overlaps(change.span)))
   (number_rewrites(reading, style) + words).sorted_by(change => change.span.start)
 }
 
-fn heading_rewrite(heading: ScaledHeading, style: Style) -> Replacement? {
-  claim if result is some(change) { renames(change, heading, style) }
+fn heading_rewrite(schedule: Schedule, style: Style) -> Replacement? {
+  claim if result is some(change) { renames(change, schedule, style) }
 
-  (word, scale) = (heading.word, heading.word.scale.restyled(style))
-  if heading.is_held(style) or scale == word.scale { return none }
+  word = (try schedule.heading).word
+  scale = word.scale.restyled(style)
+  if not schedule.holds.is_empty() or scale == word.scale { return none }
   Replacement { span: word.span, text: as_scale_word(scale, word.casing, word.is_plural) }
 }
 
@@ -247,11 +241,9 @@ pub fn number_rewrites(reading: Reading, style: Style) -> List<Replacement> {
   claim every change in result { is_rewrite(change, reading, style) }
   claim misses_none(result, reading, style)
 
-  held = reading.scaled_headings().filter(heading => heading.is_held(style))
-  holds = reading.holds()
+  held = reading.held_in(style)
   in_order(reading, (entry, form) => not is_in_both_styles(entry, form))
-    .filter(mention => not held.any(heading => heading.reach.contains(mention.span)))
-    .filter(mention => not holds.any(hold => hold.reach.overlaps(mention.span)))
+    .filter(mention => not held.any(stretch => stretch.overlaps(mention.span)))
     .filter_map(mention => rewrite(mention, style))
 }
 
@@ -265,12 +257,12 @@ pub fn out_of_style(reading: Reading, style: Style) -> List<Span> {
 // and those in a schedule that has to stay as written.
 spec fn misses_none(changes: [Replacement], reading: Reading, style: Style) -> Bool {
   (every count in reading.counts {
-    is_covered(count, changes, style) or is_held(count, reading, style)
+    is_covered(count, changes, style) or is_held(count.span, reading, style)
   })
     and every entry in reading.entries {
       every form in entry.forms {
         is_covered(form, changes, style)
-          or is_held(form, reading, style)
+          or is_held(form.span, reading, style)
           or any other in entry.forms {
             (form.shape.form, other.shape.form) == (Form.mixture, Form.mixture)
               and form.style != other.style

@@ -163,6 +163,13 @@ test "no jumble of rows makes it panic, or lets the switch change a value or a c
   expect (letter, outcomes(after)) == (letter, outcomes(before))
   expect after.schedules.map(each => each.rows.map(row => row.value()))
     == before.schedules.map(each => each.rows.map(row => row.value()))
+
+  // No number lies across the edge of a hold, so a hold keeps back just those that are inside it.
+  numbers = before.counts + before.entries.flat_map(entry => entry.forms)
+  for hold in before.holds() {
+    expect numbers.all(each => hold.reach.overlaps(each.span) == hold.reach.contains(each.span))
+  }
+
   _ = notices_after_restyling(restyled, after, style)
   _ = stretches(letter, before)
   for total in before.totals() {

@@ -4,11 +4,10 @@ import ./covers { Covers }
 import ./entries { Entry }
 import ./finding { Found }
 import ./headings { headings_in }
-import ./holds { Hold, unsettled_number }
+import ./holds { Hold, find_holds }
 import ./lines { Line, Opening }
 import ./mentions { Mention, Shape }
 import ./money { Paise }
-import ./notes { note_below }
 import ./passes { Pass }
 import ./row_ends { RowEnd, currency_before, has_minus, is_bracketed, is_debit }
 import ./scaled_headings { ScaledHeading, scaled_heading_of }
@@ -29,7 +28,13 @@ pub data Row {
   is_total: Bool,
 }
 
-pub data Schedule { rows: List<Row>, heading: ScaledHeading?, holds: List<Hold> }
+pub type Schedule {
+  pub readonly rows: List<Row>,
+  // This is none unless it has a scale that some number could depend on.
+  pub readonly heading: ScaledHeading?,
+  pub readonly holds: List<Hold>,
+}
+  claim every hold in @holds { hold.fits(@heading) }
 
 // This is none if the row isn't clearly a number of rupees.
 pub fn Row.value(self) -> Paise? {
@@ -52,12 +57,12 @@ pub fn find_schedules(pass: Pass, covers: Covers) -> List<Schedule> {
   blocks = blocks_of(pass)
   List.filled_by(blocks.size, at => {
     rows = rows_of(pass, covers, blocks[at])
-    heading = scaled_heading_of(pass, blocks[at..])
-    holds = [
-      unsettled_number(pass, blocks[at], rows),
-      note_below(pass, blocks[at..], rows),
-    ].filter_map(hold => hold)
-    Schedule { rows, heading, holds }
+    heading = scaled_heading_of(pass, blocks[at])
+    holds = find_holds(pass, blocks[at..], heading, rows)
+
+    // A heading that covers no amount still counts if a column or a stray may be in its scale.
+    is_used = heading?.covers_an_amount == true or holds.any(hold => hold.is_obstacle())
+    Schedule { rows, heading: if is_used { heading } else { none }, holds }
   })
 }
 

@@ -4,7 +4,6 @@ import ./blocks { Block }
 import ./covers { has_currency, heading_of, is_count_or_percentage }
 import ./currencies { currency_start }
 import ./finding { Found, repeats_foreign }
-import ./headings { Heading }
 import ./lines { Line, ends_line }
 import ./mentions { Mention, have_words_for }
 import ./passes { Pass }
@@ -15,8 +14,8 @@ import ./wordings { Wording }
 // A PIN code has one more.
 const most_plain_digits = 5
 
-// `blocks` begins with the heading's own schedule.
-pub fn first_stray(pass: Pass, heading: Heading, blocks: [Block]) -> Span? {
+// `start` is the token after the heading, and `blocks` begins with that heading's own schedule.
+pub fn first_stray(pass: Pass, start: Int, blocks: [Block]) -> Span? {
   tokens = pass.tokens
   own_end = blocks[0].end()
   var to = tokens.all.size, row_amounts = Set<Int>()
@@ -35,7 +34,7 @@ pub fn first_stray(pass: Pass, heading: Heading, blocks: [Block]) -> Span? {
     }
   }
 
-  first = pass.numbers.partition_point(found => found.wording.from < heading.to)
+  first = pass.numbers.partition_point(found => found.wording.from < start)
   for at in first..pass.numbers.size {
     found = pass.numbers[at]
     from = found.wording.from
@@ -45,11 +44,11 @@ pub fn first_stray(pass: Pass, heading: Heading, blocks: [Block]) -> Span? {
     if is_row_amount and is_covered and from < own_end { continue }
     if has_currency(tokens, found) and has_agreeing_words(pass, at) { continue }
     if matters(tokens, found, is_row_amount) {
-      return first_reference(pass, heading.to, from) else found.mention.span
+      return first_reference(pass, start, from) else found.mention.span
     }
   }
 
-  first_reference(pass, heading.to, to)
+  first_reference(pass, start, to)
 }
 
 fn matters(tokens: Tokens, found: Found, is_row_amount: Bool) -> Bool {

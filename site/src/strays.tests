@@ -87,8 +87,11 @@ test "a number matters however far down it is, if it has commas or decimals or e
     (" / See (Rs.) above. /  / Payments / B 6", "6"),
   )
   letter = lines("(Rs. in lakh) / A 5 / {rest}")
-  expect Reading(letter).scaled_headings().map(heading => heading.stray?.of_text(letter))
-    == [number]
+  reading = Reading(letter)
+  strays =
+    reading.holds().filter_map(hold => if hold.cause is :stray(span) { some(span) } else { none })
+  expect reading.scaled_headings().size == 1
+    and strays.map(span => span.of_text(letter)) == [number]
   expect restyle(letter, :international) == letter
 }
 
