@@ -6,7 +6,6 @@ import ./mentions { Mention }
 import ./phrases { Phrase, Term }
 import ./spans { Span }
 import ./tokens { Tokens }
-import ./vocabulary { linking_words }
 import ./wordings { Wording }
 
 // In paise. The ₹5,000 of "₹5,000 to 2 crore" is too many to be a count of crores.
@@ -112,15 +111,13 @@ pub fn has_point_for_comma(wording: Wording) -> Bool {
 // The last number of "₹5 lakh 2 working days" or "five lakh, two day limit" may be rupees, or may
 // go with the words after it.
 pub fn could_end_in_a_count(tokens: Tokens, wording: Wording) -> Bool {
-  is_before_word = wording.to == wording.unit
-    and tokens.kind(wording.to) == :word
-    and tokens.is_near(wording.to)
-    and not tokens.is_among(wording.to, linking_words)
+  is_before_noun = wording.to == wording.unit
+    and tokens.is_near_noun(wording.to)
     and not is_before_other_currency(tokens, wording.to)
   parts = tokens.all[wording.number..wording.unit]
   scale = parts.find_last_where(token => token.kind is :scale(_) | :hundred) else return false
   next = parts.get(scale + 1) else return false
-  is_before_word and (next.kind == :numeral or next.lower == ",")
+  is_before_noun and (next.kind == :numeral or next.lower == ",")
 }
 
 // The scale of "₹500 MM Traders" may be a firm's initials.

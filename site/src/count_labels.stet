@@ -29,7 +29,7 @@ pub fn has_count_label(tokens: Tokens, from: Int, to: Int) -> Bool {
 
 // A percentage, or a number such as those of "Tier 2 merchants" and "payments over 2,000:".
 fn is_inside_label(tokens: Tokens, from: Int, to: Int) -> Bool {
-  is_before_word = tokens.kind(to) == :word and tokens.is_near(to) and tokens.is_plain_digits(from)
+  is_before_word = tokens.is_near_word(to) and tokens.is_plain_digits(from)
   tokens.lower(to) == "%"
     or not is_announced(tokens, from) and (tokens.lower(to) == ":" or is_before_word)
 }
@@ -66,12 +66,12 @@ fn ends_clause(tokens: Tokens, at: Int) -> Bool {
     "," => tokens.kind(at - 1) != :word or tokens.is_among(at + 1, linking_words)
     "." if tokens.lower(at - 1) == "." or tokens.kind(at + 1) == :symbol => false
     "." if tokens.kind(at - 1) == :word and tokens.lower(at - 1).size <= 4 =>
-      is_lower_word(tokens, at - 1) and tokens.as_written(at + 1) != tokens.lower(at + 1)
+      is_lower_word(tokens, at - 1) and not tokens.is_in_lower_case(at + 1)
     "." => tokens.kind(at - 1) != :rupee_sign
     else => false
   }
 }
 
 fn is_lower_word(tokens: Tokens, at: Int) -> Bool {
-  tokens.kind(at) == :word and tokens.as_written(at) == tokens.lower(at)
+  tokens.kind(at) == :word and tokens.is_in_lower_case(at)
 }

@@ -102,10 +102,8 @@ fn second_numbers(pass: Pass, block: Block) -> List<Int> {
 fn is_part_of_label(tokens: Tokens, found: Found) -> Bool {
   if is_count_or_percentage(tokens, found) { return true }
   (at, next) = (found.wording.from, found.wording.to)
-  is_before_noun = tokens.kind(next) == :word
-    and tokens.is_near(next)
+  is_before_noun = tokens.is_near_noun(next)
     and not tokens.is_debit_or_credit(next)
-    and not tokens.is_among(next, linking_words)
     and tokens.lower(next) != "nil"
   is_name = tokens.lower(next) == ":" and not tokens.is_among(at - 1, linking_words)
   tokens.is_plain_digits(at) and tokens.lower(at).size <= 2 and (is_before_noun or is_name)

@@ -1,7 +1,7 @@
 // Finds the sign, code or name that marks a number as another currency.
 import ./mentions { Shape }
 import ./tokens { Tokens }
-import ./vocabulary { linking_words, word_list }
+import ./vocabulary { word_list }
 import ./wordings { Wording }
 
 // ISO 4217, with a few that were withdrawn lately, and without INR and the words ALL and TOP. In
@@ -117,10 +117,9 @@ fn is_us(tokens: Tokens, at: Int) -> Bool {
 // The code goes with the next number in "2.5 crore USD 300,000", but not in "5,000 USD two days
 // ago".
 fn begins_a_sum(tokens: Tokens, at: Int) -> Bool {
-  is_before_noun = tokens.kind(at + 1) == :word
-    and tokens.is_near(at + 1)
-    and not tokens.is_among(at + 1, linking_words)
-  tokens.is_count(at) and tokens.is_near(at) and not (is_small_count(tokens, at) and is_before_noun)
+  tokens.is_count(at)
+    and tokens.is_near(at)
+    and not (is_small_count(tokens, at) and tokens.is_near_noun(at + 1))
 }
 
 fn is_small_count(tokens: Tokens, at: Int) -> Bool {

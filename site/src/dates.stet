@@ -1,7 +1,7 @@
 // Finds dates, times and years.
 import ./labels { form_label_before }
 import ./tokens { Tokens }
-import ./vocabulary { linking_words, word_list }
+import ./vocabulary { word_list }
 
 const months = word_list("""
   january february march april may june july august september october november december
@@ -125,13 +125,11 @@ fn is_called_a_date(tokens: Tokens, from: Int) -> Bool {
   false
 }
 
-// "In 2026" or "the 2026 rupee settlement".
+// "In 2026" or "the 2026 rupee settlement", whose noun may wrap on to the next line.
 fn is_lone_year(tokens: Tokens, at: Int) -> Bool {
   if not is_year(tokens.lower(at)) or tokens.follows_currency(at) { return false }
   if tokens.is_among(at - 1, before_a_year) { return tokens.kind(at + 1) is not :scale(_) }
-  tokens.lower(at + 1) is "inr" | "rupee"
-    and tokens.kind(at + 2) == :word
-    and not tokens.is_among(at + 2, linking_words)
+  tokens.lower(at + 1) is "inr" | "rupee" and tokens.is_noun(at + 2)
 }
 
 // Whether a label such as "Date of issue in figures" or "Year in words" comes just before this
@@ -140,7 +138,7 @@ pub fn follows_date_label(tokens: Tokens, at: Int) -> Bool {
   ending = form_label_before(tokens, at) else return false
   var names_date = false, word = ending
   while not tokens.starts_line(word)
-      and (tokens.kind(word - 1) == :word or tokens.lower(word - 1) is "(" | "[") {
+      and (tokens.kind(word - 1) == :word or tokens.is_opening(word - 1)) {
     word -= 1
     if tokens.lower(word) is "amount" | "total" | "sum" { return false }
     if tokens.lower(word) is "date" | "dated" | "year" { names_date = true }

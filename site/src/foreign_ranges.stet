@@ -2,7 +2,6 @@
 import ./currencies { currency_start }
 import ./finding { Found }
 import ./tokens { Tokens }
-import ./vocabulary { linking_words }
 
 pub fn ends_a_foreign_range(tokens: Tokens, earlier: [Found], high: Found) -> Bool {
   if not could_be_second_end(tokens, high) { return false }
@@ -27,9 +26,8 @@ fn could_be_second_end(tokens: Tokens, found: Found) -> Bool {
   (from, to) = (found.wording.from, found.wording.to)
   has_joint = tokens.lower(from - 1) is "to" | "upto" | "and" or tokens.is_dash(from - 1)
   if not has_joint or tokens.gap(from) == :paragraph { return false }
-  is_before_noun =
-    tokens.kind(to) == :word and tokens.is_near(to) and not tokens.is_among(to, linking_words)
-  not found.mention.shape.names_currency() and (found.subject == :rupees or not is_before_noun)
+  not found.mention.shape.names_currency()
+    and (found.subject == :rupees or not tokens.is_near_noun(to))
 }
 
 // "2 million US dollars - 16.6 crore" closes its first sum, and then gives it in rupees.

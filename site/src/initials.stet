@@ -10,7 +10,7 @@ pub fn could_begin_name(tokens: Tokens, at: Int) -> Bool {
   if tokens.is_glued(at) or tokens.kind(at - 1) != :numeral { return false }
   if scale_named(tokens.lower(at)) is not none {
     return tokens.starts_line(at)
-      and has_capital(tokens, at)
+      and tokens.has_capital(at)
       and (is_before_name(tokens, at) or is_hyphenated(tokens, at))
   }
 
@@ -22,7 +22,7 @@ pub fn could_begin_name(tokens: Tokens, at: Int) -> Bool {
       or could_number_a_list(tokens, at)
   }
 
-  is_in_capitals(tokens, at)
+  tokens.is_in_capitals(at)
     and (is_before_name(tokens, at) and not goes_on_from_amount(tokens, at + 1)
       or is_hyphenated(tokens, at))
 }
@@ -36,24 +36,21 @@ fn follows_lakhs(tokens: Tokens, at: Int) -> Bool {
 // As in "mm-wave", "Bn Rao", "BN. Rao" or "MM traders", but not "MN in March".
 fn is_before_more(tokens: Tokens, at: Int) -> Bool {
   next = at + 1
-  is_before_noun = tokens.kind(next) == :word
-    and tokens.is_near(next)
-    and not tokens.is_among(next, linking_words)
-    and not is_part_of_amount(tokens, next)
+  is_before_noun = tokens.is_near_noun(next) and not is_part_of_amount(tokens, next)
   is_before_point = tokens.lower(next) == "." and tokens.is_near(next + 1)
   is_hyphenated(tokens, at)
-    or has_capital(tokens, at) and is_before_name(tokens, at)
-    or is_in_capitals(tokens, at) and (is_before_noun or is_before_point)
+    or tokens.has_capital(at) and is_before_name(tokens, at)
+    or tokens.is_in_capitals(at) and (is_before_noun or is_before_point)
 }
 
 // Capitals that stand apart, before an "&" or a word with a capital.
 pub fn has_initials_at(tokens: Tokens, at: Int) -> Bool {
-  not tokens.is_glued(at) and is_in_capitals(tokens, at) and is_before_name(tokens, at)
+  not tokens.is_glued(at) and tokens.is_in_capitals(at) and is_before_name(tokens, at)
 }
 
 fn is_before_name(tokens: Tokens, at: Int) -> Bool {
   tokens.is_near(at + 1)
-    and (tokens.lower(at + 1) == "&" or has_capital(tokens, at + 1))
+    and (tokens.lower(at + 1) == "&" or tokens.has_capital(at + 1))
     and not is_part_of_amount(tokens, at + 1)
 }
 
@@ -67,14 +64,14 @@ fn is_hyphenated(tokens: Tokens, at: Int) -> Bool {
 }
 
 fn is_before_mark(tokens: Tokens, at: Int) -> Bool {
-  tokens.lower(at + 1) is "/" | "." and tokens.is_near(at + 2) and tokens.kind(at + 2) == :word
+  tokens.lower(at + 1) is "/" | "." and tokens.is_near_word(at + 2)
 }
 
 // The bracket of "(₹1,250 M)" closes another, and the point of "₹1,250 M." ends a sentence.
 fn could_number_a_list(tokens: Tokens, at: Int) -> Bool {
   match tokens.lower(at + 1) {
     ")" => tokens.bracket_opening(at + 1, can_wrap: true) is none
-    "." => not has_capital(tokens, at) and tokens.gap(at + 2) == :space
+    "." => not tokens.has_capital(at) and tokens.gap(at + 2) == :space
     else => false
   }
 }
@@ -86,11 +83,5 @@ fn is_part_of_amount(tokens: Tokens, at: Int) -> Bool {
 // The "Dr" of "₹1,250 MN Dr", or the "TO" of "RS. 1,250 MN TO THE BANK".
 fn goes_on_from_amount(tokens: Tokens, at: Int) -> Bool {
   is_link = tokens.is_among(at, linking_words) and tokens.lower(at) is not "a" | "and"
-  tokens.lower(at) == "dr" or is_link and is_in_capitals(tokens, at)
-}
-
-fn has_capital(tokens: Tokens, at: Int) -> Bool { tokens.as_written(at).get(0) is some('A'..='Z') }
-
-fn is_in_capitals(tokens: Tokens, at: Int) -> Bool {
-  tokens.as_written(at) == tokens.lower(at).upper_ascii()
+  tokens.lower(at) == "dr" or is_link and tokens.is_in_capitals(at)
 }

@@ -33,7 +33,7 @@ fn formal_words_end(tokens: Tokens, from: Int) -> Int? {
 
 fn is_unknown(tokens: Tokens, at: Int) -> Bool {
   is_zero_paise = tokens.lower(at) is "no" | "nil" and tokens.kind(at + 1) == :paise
-  tokens.kind(at) == :word and not tokens.is_among(at, linking_words) and not is_zero_paise
+  tokens.is_noun(at) and not is_zero_paise
 }
 
 // These aren't read, and "two point five crore" mustn't pass for five crore.
@@ -59,8 +59,7 @@ fn follows_in_other_digits(tokens: Tokens, at: Int) -> Bool {
 
 // "Rs. 5 L. Please" is five lakh, and "Rs. 500 K. Rao" is five hundred.
 fn could_be_scale_or_initial(tokens: Tokens, at: Int) -> Bool {
-  tokens.kind(at) == :word
-    and tokens.is_near(at)
+  tokens.is_near_word(at)
     and tokens.kind(at - 1) == :numeral
     and tokens.follows_currency(at - 1)
     and not tokens.lower(at - 1).has(',')

@@ -69,11 +69,11 @@ fn scale_named_in(pass: Pass, line: Line) -> Scale? {
   none
 }
 
-// As in "in Cr", "Unit: lakh" or "lakhs of rupees", but not "millions of customers".
+// As in "in Cr", "Unit: lakh" or "lakhs of rupees". Any other word after it shows a sentence, and
+// not just a noun, as in "millions of customers" or "millions are paid".
 fn is_a_unit(tokens: Tokens, at: Int) -> Bool {
   if scale_of(tokens.lower(at)) is none or tokens.lower(at).size == 1 { return false }
   if tokens.lower(at - 1) == "in" or tokens.follows_currency(at) { return true }
   next = if tokens.lower(at + 1) == "of" { at + 2 } else { at + 1 }
-  is_before_noun = tokens.kind(next) == :word and tokens.is_near(next)
-  scale_named(tokens.lower(at)) is not none and not is_before_noun
+  scale_named(tokens.lower(at)) is not none and not tokens.is_near_word(next)
 }

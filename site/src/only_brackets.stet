@@ -5,7 +5,6 @@ import ./finding { Found }
 import ./labels { form_label_before }
 import ./pairing { fills_brackets }
 import ./tokens { Tokens, deepest_brackets }
-import ./vocabulary { linking_words }
 
 // The positions of its opening bracket and of its "Only".
 data Bracket { opening: Int, only: Int }
@@ -116,11 +115,9 @@ fn is_alone(tokens: Tokens, amount: Found, bracket: Bracket) -> Bool {
     and not (amount.mention.shape.form == :words and is_before_unknown_word(tokens, amount))
 }
 
+// The bracket may wrap, so the word counts on the next line too.
 fn is_before_unknown_word(tokens: Tokens, found: Found) -> Bool {
-  next = found.wording.to
-  found.wording.tail == next
-    and tokens.kind(next) == :word
-    and not tokens.is_among(next, linking_words)
+  found.wording.tail == found.wording.to and tokens.is_noun(found.wording.to)
 }
 
 fn has_other_currency(tokens: Tokens, bracket: Bracket) -> Bool {

@@ -4,7 +4,6 @@ import ./dates { follows_date_label }
 import ./entries { Entry, follow_the_letter }
 import ./finding { Found, are_in_order }
 import ./labels { amount_labels, form_label_before, is_within_reach }
-import ./mentions { Mention }
 import ./references { follows_reference_label }
 import ./remarks { bracket_after_remark }
 import ./subjects { counts_nothing }
@@ -180,7 +179,7 @@ fn third_form(tokens: Tokens, numbers: [Found], first: Int, second: Int) -> Int?
   // The pair ends with its own closing bracket, if it has one.
   end = other.wording.to
   closing = try tokens.all[end..third.wording.from].find_where(
-    token => token.lower is "(" | "[" | ")" | "]"
+    token => token.is_opening() or token.is_closing()
   )
   if not tokens.is_closing(end + closing) { return none }
   pair = Found { ..other, wording: Wording { ..other.wording, to: end + closing + 1 } }
@@ -266,7 +265,7 @@ pub fn joining_words(tokens: Tokens, first: Found, second: Found) -> Text? {
 fn joiner_start(tokens: Tokens, first: Found, second: Found) -> Int {
   if first.mention.shape.form == second.mention.shape.form { return first.wording.to }
   for at in tokens.after_debit_or_credit(first.wording.to)..second.wording.from {
-    if tokens.lower(at) is "(" | "[" { return at }
+    if tokens.is_opening(at) { return at }
     if tokens.kind(at) != :symbol { break }
   }
 
@@ -345,8 +344,7 @@ fn bond_between(tokens: Tokens, first: Found, second: Found) -> Bond {
   words = joining_words(tokens, first, second) else return :loose
 
   between = tokens.all[from..to]
-  depth = between.count(token => token.lower is "(" | "[")
-    - between.count(token => token.lower is ")" | "]")
+  depth = between.count(token => token.is_opening()) - between.count(token => token.is_closing())
   is_same_line = not any each in from..=to { tokens.starts_line(each) }
   if announcements.has(words) {
     // A label never takes an amount from its partner, so it's left to `partner_by_label`.
@@ -376,7 +374,7 @@ fn bond_between(tokens: Tokens, first: Found, second: Found) -> Bond {
 }
 
 fn opens_before_words(between: [Token]) -> Bool {
-  between.first_where(token => token.kind != :symbol or token.lower is "(" | "[")?.kind == :symbol
+  between.first_where(token => token.kind != :symbol or token.is_opening())?.kind == :symbol
 }
 
 fn could_be_halves(first: Found, second: Found) -> Bool {
@@ -402,7 +400,7 @@ pub fn fills_brackets(tokens: Tokens, found: Found) -> Bool {
     and tokens.is_glued(next + 1)
     and tokens.kind(next + 1) == :word
   is_count = found.subject != :rupees and (is_joined or tokens.lower(next) == "%")
-  tokens.lower(next) is ")" | "]"
+  tokens.is_closing(next)
     or is_formal(found)
     or found.mention.shape.form == :words
       and not is_count

@@ -59,7 +59,7 @@ pub fn reference_end(tokens: Tokens, at: Int) -> Int? {
 
 // Whether this could be a part of a reference's label, as each word of "A/c No." or "Ref: SETT" is.
 pub fn is_label_word(tokens: Tokens, at: Int) -> Bool {
-  is_capitals = tokens.kind(at) == :word and tokens.as_written(at) == tokens.lower(at).upper_ascii()
+  is_capitals = tokens.kind(at) == :word and tokens.is_in_capitals(at)
   tokens.is_among(at, firm_labels)
     or tokens.is_among(at, loose_labels)
     or tokens.lower(at) == "a" and tokens.lower(at + 1) == "/"
@@ -126,8 +126,7 @@ fn is_marked_as_money(tokens: Tokens, at: Int, end: Int) -> Bool {
   label = label_before(tokens, at)
   has_one_figure = tokens.all[at..end].find_where(token => token.kind == :numeral) == end - at - 1
   if not has_one_figure or tokens.is_among(label, firm_labels) { return false }
-  has_stroke = tokens.lower(end) == "/" and tokens.lower(end + 1) is "-" | "–" | "="
-  has_stroke
+  tokens.is_closing_stroke(end)
     or tokens.lower(label - 2) is "amount" | "value" | "limit"
       and tokens.lower(label - 1) is "of" | "per"
       and tokens.lower(label + 1) == ":"
@@ -255,7 +254,7 @@ fn is_prefix(tokens: Tokens, next: Int, digits: Int) -> Bool {
   is_like_currency = tokens.lower(at) is "rs" | "inr" and tokens.is_plain_digits(digits)
   tokens.is_near(next)
     and (tokens.kind(at) == :word or is_like_currency)
-    and tokens.as_written(at) == tokens.lower(at).upper_ascii()
+    and tokens.is_in_capitals(at)
     and not tokens.is_among(at, never_in_a_code)
     and not is_other_currency(tokens, at)
 }
@@ -263,7 +262,7 @@ fn is_prefix(tokens: Tokens, next: Int, digits: Int) -> Bool {
 // "Account number (in figures)" still labels a reference, unlike "Amount of cheque in figures".
 pub fn follows_reference_label(tokens: Tokens, at: Int) -> Bool {
   ending = form_label_before(tokens, at) else return false
-  start = if tokens.lower(ending - 1) is "(" | "[" { ending - 1 } else { ending }
+  start = if tokens.is_opening(ending - 1) { ending - 1 } else { ending }
   tokens.is_among(label_before(tokens, start), firm_labels)
 }
 
@@ -330,8 +329,7 @@ fn is_code(tokens: Tokens, at: Int, end: Int) -> Bool {
       tokens.is_plain_digits(at + 1) and not tokens.is_unit(end)
     // "2.5cr", "5lakh/month" and "a 2.5-crore limit", but not "12CR".
     [:numeral, :scale(_) | :rupees, ..] | [:numeral, :symbol, :scale(_), ..] if has_one_numeral => {
-      is_shouted = tokens.as_written(at + 1) == tokens.lower(at + 1).upper_ascii()
-        and tokens.kind(at + 1) != :symbol
+      is_shouted = tokens.is_in_capitals(at + 1) and tokens.kind(at + 1) != :symbol
       is_shouted and tokens.is_plain_digits(at) and not tokens.follows_currency(at)
     }
     // The ranges "2-3 crore" and "₹500-600", and the fraction in "1/2 crore".

@@ -129,7 +129,8 @@ fn is_minus_before(tokens: Tokens, at: Int) -> Bool {
 
   is_clear_of_label = not tokens.is_glued(sign)
     or tokens.follows_currency(sign)
-    or tokens.lower(sign - 1) is "(" | "[" | "|" | "="
+    or tokens.is_opening(sign - 1)
+    or tokens.lower(sign - 1) is "|" | "="
   tokens.is_dash(sign) and tokens.is_glued(at) and is_clear_of_label
 }
 

@@ -44,6 +44,8 @@ pub fn scaled_heading_of(pass: Pass, block: Block) -> ScaledHeading? {
 fn scale_word(tokens: Tokens, at: Int, scale: Scale) -> ScaleWord {
   (written, lower) = (tokens.as_written(at), tokens.lower(at))
   is_in_full = scale_named(lower) is not none
+
+  // Unlike an amount's words, this may be one letter, whose capital only begins a word.
   casing: Casing = if written == written.lower_ascii() {
     :lower
   } else if written.size > 1 and written == written.upper_ascii() {

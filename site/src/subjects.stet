@@ -103,10 +103,7 @@ pub fn is_counting(tokens: Tokens, after: Int) -> Bool {
 // Unlike an amount, a total may be of anything, as in "Total: 25 instalments".
 fn totals_things(tokens: Tokens, wording: Wording) -> Bool {
   next = wording.to
-  is_plural = tokens.kind(next) == :word
-    and tokens.is_near(next)
-    and tokens.lower(next).ends_with("s")
-    and not tokens.is_among(next, linking_words)
+  is_plural = tokens.is_near_noun(next) and tokens.lower(next).ends_with("s")
   label = last_label_word(tokens, wording.from) else return false
   tokens.lower(label) == "total" and (is_plural or is_counting(tokens, next))
 }

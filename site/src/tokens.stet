@@ -7,7 +7,7 @@ import ./numerals { Numeral, has_sound_commas }
 import ./phrases { Term }
 import ./runs { longest_run }
 import ./spans { Span }
-import ./vocabulary { number_named, scale_abbreviated, scale_named }
+import ./vocabulary { linking_words, number_named, scale_abbreviated, scale_named }
 
 pub type Kind =
   | numeral
@@ -212,15 +212,39 @@ pub fn Tokens.is_near(self, at: Int) -> Bool { @gap(at) is :glued | :space }
 pub fn Tokens.starts_line(self, at: Int) -> Bool { at == 0 or @gap(at) is :line | :paragraph }
 pub fn Tokens.is_count(self, at: Int) -> Bool { @kind(at) is :numeral | :number(_) }
 
-pub fn Tokens.is_opening(self, at: Int) -> Bool { @lower(at) is "(" | "[" }
-pub fn Tokens.is_closing(self, at: Int) -> Bool { @lower(at) is ")" | "]" }
+// These take square brackets too. A rule that looks for "(" or ")" itself takes only round ones.
+pub fn Token.is_opening(self) -> Bool { @lower is "(" | "[" }
+pub fn Token.is_closing(self) -> Bool { @lower is ")" | "]" }
+pub fn Tokens.is_opening(self, at: Int) -> Bool { @token(at).is_opening() }
+pub fn Tokens.is_closing(self, at: Int) -> Bool { @token(at).is_closing() }
+
 pub fn Tokens.is_dash(self, at: Int) -> Bool { @lower(at) is "-" | "–" | "—" }
 
 pub fn Tokens.is_dash_after_colon(self, at: Int) -> Bool {
   @is_dash(at) and @is_near(at) and @lower(at - 1) == ":"
 }
 
+// The "/-" or "/=" that closes a figure.
+pub fn Tokens.is_closing_stroke(self, at: Int) -> Bool {
+  @lower(at) == "/" and @lower(at + 1) is "-" | "–" | "="
+}
+
 pub fn Tokens.is_among(self, at: Int, words: [Text]) -> Bool { words.has(@token(at).lower) }
+
+// Any word that isn't part of an amount, in the same column and line as the token before it.
+pub fn Tokens.is_near_word(self, at: Int) -> Bool { @kind(at) == :word and @is_near(at) }
+
+// Any word that isn't part of an amount and isn't a linking word passes for a noun.
+pub fn Tokens.is_noun(self, at: Int) -> Bool {
+  @kind(at) == :word and not @is_among(at, linking_words)
+}
+
+// Most rules go by this, since a noun in the next column or line says nothing about a number.
+pub fn Tokens.is_near_noun(self, at: Int) -> Bool { @is_near(at) and @is_noun(at) }
+
+pub fn Tokens.has_capital(self, at: Int) -> Bool { @as_written(at).get(0) is some('A'..='Z') }
+pub fn Tokens.is_in_capitals(self, at: Int) -> Bool { @as_written(at) == @lower(at).upper_ascii() }
+pub fn Tokens.is_in_lower_case(self, at: Int) -> Bool { @as_written(at) == @lower(at) }
 
 // A numeral that makes no sense, such as 1.250.000, becomes a term that has no value.
 pub fn Tokens.term(self, at: Int) -> Term? {
@@ -255,7 +279,7 @@ pub fn Tokens.is_unit(self, at: Int) -> Bool {
 
 // Whether this is the "Rupees" of "Rupees in words:" or "Rupees (in figures):".
 pub fn Tokens.opens_label(self, at: Int) -> Bool {
-  next = if @lower(at + 1) is "(" | "[" and @lower(at + 4) is ")" | "]" { at + 2 } else { at + 1 }
+  next = if @is_opening(at + 1) and @is_closing(at + 4) { at + 2 } else { at + 1 }
   @as_written(at) is "Rupees" | "RUPEES"
     and @lower(next) == "in"
     and @lower(next + 1) is "words" | "figures"

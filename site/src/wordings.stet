@@ -6,7 +6,6 @@ import ./money { Style }
 import ./phrases { Phrase }
 import ./runs { follows_joint, is_run, number_run, terms_of }
 import ./tokens { Tokens }
-import ./vocabulary { linking_words }
 
 // The token positions of an amount's parts. Any part but the number may be empty.
 //
@@ -143,14 +142,12 @@ fn without_stray_count(tokens: Tokens, take run: List<Int>, has_currency: Bool) 
   next = run[run.size - 1] + 1
   if not has_currency and is_before_other_currency(tokens, next) { return run }
   word = tokens.lower(next)
-  is_word = tokens.kind(next) == :word and tokens.is_near(next)
   is_singular = tokens.lower(stray) is "one" | "1"
-  is_counted = not tokens.is_among(next, linking_words) and (is_singular or word.ends_with("s"))
+  is_counted = tokens.is_near_noun(next) and (is_singular or word.ends_with("s"))
+  is_part = word == "of" and tokens.is_near_word(next)
   is_compound = word == "-" and tokens.is_glued(next + 1) and tokens.kind(next + 1) == :word
   is_percent = word is "%" | "percent" or word == "per" and tokens.lower(next + 1) == "cent"
-  if is_compound or is_percent or is_word and (is_counted or word == "of") {
-    run.truncate(last_scale + 1)
-  }
+  if is_compound or is_percent or is_counted or is_part { run.truncate(last_scale + 1) }
 
   run
 }
@@ -245,8 +242,8 @@ fn paise_first_at(tokens: Tokens, at: Int) -> (List<Int>, Int)? {
   if tokens.starts_line(at + 1) and not follows_joint(tokens, at) { return none }
 
   // In "fifty paise nil balance", the nil belongs to the word after it.
-  is_before_word = tokens.kind(at + 2) == :word and tokens.is_near(at + 2)
-  if tokens.lower(at + 1) == "nil" and (follows_joint(tokens, at) or not is_before_word) {
+  if tokens.lower(at + 1) == "nil"
+      and (follows_joint(tokens, at) or not tokens.is_near_word(at + 2)) {
     return ([], at + 2)
   }
 
@@ -260,7 +257,6 @@ fn after_tail(tokens: Tokens, from: Int) -> Int {
   proved require 0 <= from <= tokens.all.size
   claim tokens.shows(from, result)
 
-  has_stroke = tokens.lower(from) == "/" and tokens.lower(from + 1) is "-" | "–" | "="
-  at = if has_stroke { from + 2 } else { from }
+  at = if tokens.is_closing_stroke(from) { from + 2 } else { from }
   if tokens.kind(at) == :only and tokens.gap(at) != :paragraph { at + 1 } else { at }
 }
