@@ -1,4 +1,5 @@
 // Labels that announce a count, such as "No. of transactions:".
+import ./brackets { opening_of }
 import ./references { is_label_word }
 import ./tokens { Tokens }
 import ./vocabulary { linking_words }
@@ -11,7 +12,7 @@ pub fn has_count_label(tokens: Tokens, from: Int, to: Int) -> Bool {
   var at = if is_below { from - 1 } else { from }, has_words = false
   while not tokens.starts_line(at) {
     // The label in "UPI (no. of payments: 12) 5,000" ends with its bracket.
-    at = tokens.bracket_opening(at - 1) else at - 1
+    at = opening_of(tokens, at - 1) else at - 1
     if tokens.lower(at) == "of" and opens_count_label(tokens, at) { return true }
     if ends_clause(tokens, at) { return false }
 

@@ -3,6 +3,7 @@ import ./ambiguities {
   as_range, could_end_in_a_count, could_end_in_a_name, could_mean_credit, ends_a_fraction,
   has_point_for_comma,
 }
+import ./brackets { opening_of }
 import ./broken_words { broken_words_end }
 import ./covers { Cover, Covers }
 import ./foreign_ranges { ends_a_foreign_range }
@@ -122,7 +123,7 @@ fn spells_out_foreign(tokens: Tokens, earlier: [Found], found: Found) -> Bool {
   if not could_be_foreign { return false }
 
   // A remark may have numbers in it, but no sum.
-  remark = tokens.bracket_opening(bracket - 1) else bracket
+  remark = opening_of(tokens, bracket - 1) else bracket
   sum = earlier.last_where(
     other => other.wording.from < remark or other.subject is :rupees | :foreign
   ) else return false

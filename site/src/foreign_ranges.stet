@@ -1,4 +1,5 @@
 // The second end of "USD 2 million to 3 million" is dollars too.
+import ./brackets { opening_of }
 import ./currencies { currency_start }
 import ./finding { Found }
 import ./tokens { Tokens }
@@ -9,7 +10,7 @@ pub fn ends_a_foreign_range(tokens: Tokens, earlier: [Found], high: Found) -> Bo
   after_low = if tokens.lower(joint - 1) == "up" { joint - 1 } else { joint }
 
   // A remark and a currency may follow the first end, as in "2 million dollars (net) to 3 million".
-  end = currency_start(tokens, tokens.bracket_opening(after_low - 1) else after_low)
+  end = currency_start(tokens, opening_of(tokens, after_low - 1) else after_low)
   low = earlier.last_where(found => found.wording.from < end) else return false
   if low.subject != :foreign or low.wording.to < end { return false }
   match tokens.lower(joint) {

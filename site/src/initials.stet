@@ -1,4 +1,5 @@
 // Tells whether what looks like a figure's scale could begin a name, or number a list.
+import ./brackets { opening_of }
 import ./money { Scale }
 import ./numerals { Numeral }
 import ./tokens { Tokens }
@@ -70,7 +71,7 @@ fn is_before_mark(tokens: Tokens, at: Int) -> Bool {
 // The bracket of "(₹1,250 M)" closes another, and the point of "₹1,250 M." ends a sentence.
 fn could_number_a_list(tokens: Tokens, at: Int) -> Bool {
   match tokens.lower(at + 1) {
-    ")" => tokens.bracket_opening(at + 1, can_wrap: true) is none
+    ")" => opening_of(tokens, at + 1, within: :paragraph) is none
     "." => not tokens.has_capital(at) and tokens.gap(at + 2) == :space
     else => false
   }

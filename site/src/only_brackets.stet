@@ -1,10 +1,11 @@
 // A bracket that ends in "Only", directly after a rupee figure, is compared with that figure if it
 // holds a rupee amount, whatever else it says.
+import ./brackets { closing_of }
 import ./currencies { is_other_currency }
 import ./finding { Found }
 import ./labels { form_label_before }
 import ./pairing { fills_brackets }
-import ./tokens { Tokens, deepest_brackets }
+import ./tokens { Tokens }
 
 // The positions of its opening bracket and of its "Only".
 data Bracket { opening: Int, only: Int }
@@ -54,20 +55,11 @@ fn could_be_figure(found: Found) -> Bool {
 
 fn bracket_after(tokens: Tokens, end: Int) -> Bracket? {
   opening = if tokens.is_opening(end) { end } else { tokens.after_debit_or_credit(end) }
-  if not tokens.is_opening(opening) { return none }
-  var depth = 0
-  for at in opening..tokens.all.size {
-    if tokens.gap(at) == :paragraph or depth > deepest_brackets { break }
-    if tokens.is_opening(at) { depth += 1 }
-    if tokens.is_closing(at) { depth -= 1 }
-    if depth > 0 { continue }
-    var last = at - 1
-    while tokens.lower(last) is "." | "," | "/" | "-" | "*" { last -= 1 }
+  if tokens.gap(opening) == :paragraph { return none }
+  var last = (try closing_of(tokens, opening, within: :paragraph)) - 1
+  while tokens.lower(last) is "." | "," | "/" | "-" | "*" { last -= 1 }
 
-    return if tokens.kind(last) == :only { Bracket { opening, only: last } } else { none }
-  }
-
-  none
+  if tokens.kind(last) == :only { Bracket { opening, only: last } } else { none }
 }
 
 fn is_amount_for(tokens: Tokens, figure: Found, found: Found, bracket: Bracket) -> Bool {

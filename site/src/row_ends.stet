@@ -1,4 +1,5 @@
 // Finds the number that a line ends in, and the marks that subtract it.
+import ./brackets { opening_of }
 import ./count_labels { has_count_label }
 import ./currencies { currency_start, is_other_currency }
 import ./entries { Entry }
@@ -23,7 +24,7 @@ pub fn row_end(pass: Pass, line: Line) -> RowEnd? {
     at = before_trailing(pass, line, at)
     if at <= line.label { return in_remark }
     if ending_at(pass, line, at) is some(end) { return end }
-    opening = pass.tokens.bracket_opening(at - 1) else return in_remark
+    opening = opening_of(pass.tokens, at - 1) else return in_remark
     inside = Line { ..line, label: max(opening + 1, line.label), to: at - 1 }
     if row_end(pass, inside) is some(end) {
       is_alone = every each in opening..end.from { pass.tokens.kind(each) == :symbol }
@@ -46,7 +47,7 @@ fn before_trailing(pass: Pass, line: Line, from: Int) -> Int {
     is_punctuation = tokens.kind(last) == :symbol
       and tokens.lower(last) != "%"
       and not tokens.is_opening(last)
-      and tokens.bracket_opening(last) is none
+      and opening_of(tokens, last) is none
     if tokens.kind(last) == :shielded {
       could_be_label = true
     } else if not (is_label or is_punctuation or tokens.is_debit_or_credit(last))

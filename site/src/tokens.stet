@@ -42,10 +42,6 @@ pub type Tokens { pub readonly text: Text, pub readonly all: List<Token> }
   // No rule can find a word in a date or a reference.
   claim every token in @all { token.kind != :shielded or token.lower == "" }
 
-// A remark may have brackets of its own, as in "(under clause 4(a)(ii))". Far deeper than that they
-// are unmatched, and following each one to the end of a long line would be slow.
-pub const deepest_brackets = 4
-
 // The largest amount has seven commas.
 const most_groups = 7
 
@@ -320,22 +316,6 @@ pub fn Tokens.cluster_end(self, from: Int) -> Int {
   }
 
   at
-}
-
-// Where the bracket that closes at this token opens, if that's on the same line. One that can wrap
-// may open anywhere in its paragraph.
-pub fn Tokens.bracket_opening(self, closing: Int, can_wrap: Bool = false) -> Int? {
-  if not @is_closing(closing) { return none }
-  var depth = 0
-  for at in reverse 0..=closing {
-    if @is_closing(at) { depth += 1 }
-    if @is_opening(at) { depth -= 1 }
-    if depth == 0 { return at }
-    is_at_start = if can_wrap { @gap(at) == :paragraph } else { @starts_line(at) }
-    if is_at_start or depth > deepest_brackets { break }
-  }
-
-  none
 }
 
 // The text from the token at `from` up to, but not including, the one at `to`.
