@@ -1,6 +1,6 @@
 // Cuts a letter into lines, and tells what each one begins with.
-import ./currencies { is_other_currency }
 import ./finding { Found }
+import ./line_numbers { after_symbols, row_label_start }
 import ./spans { Span }
 import ./tokens { Tokens }
 
@@ -22,7 +22,7 @@ pub fn lines_of(tokens: Tokens, numbers: [Found]) -> List<Line> {
     }
 
     if not tokens.starts_line(at) { continue }
-    lines.push(Line { from, label: label_start(tokens, from, at), to: at, numbers: own })
+    lines.push(Line { from, label: row_label_start(tokens, from, at), to: at, numbers: own })
     from = at
     own.start = own.end
     if at < tokens.all.size and tokens.gap(at) == :paragraph {
@@ -77,33 +77,4 @@ pub fn ends_line(tokens: Tokens, from: Int) -> Bool {
   }
 
   true
-}
-
-// Steps over a bullet, and the "7.", "(b)", "7" or "7.1" that numbers a line.
-fn label_start(tokens: Tokens, from: Int, to: Int) -> Int {
-  at = after_symbols(tokens, from, to)
-  next = after_symbols(tokens, min(at + 1, to), to)
-  if next == to or tokens.is_debit_or_credit(next) { return at }
-
-  // "01" has been set aside as a reference.
-  number = tokens.as_written(at).lower_ascii()
-  (whole, part) = number.cut('.')
-  is_numbered = if whole.parse_digits(10) is not none {
-    is_before_label =
-      tokens.kind(next) is :word | :misspelt | :shielded and not is_other_currency(tokens, next)
-    is_marked = not tokens.is_opening(at - 1) and tokens.lower(at + 1) is "." | ")"
-    whole.size <= 3 and (part?.size else 0) <= 1 and (is_before_label or is_marked)
-  } else {
-    is_letter = number.size == 1 or number.bytes.all(byte => byte is 'i' | 'v' | 'x')
-    is_letter and (next > at + 1 or not tokens.is_near(next))
-  }
-
-  if is_numbered { next } else { at }
-}
-
-fn after_symbols(tokens: Tokens, from: Int, to: Int) -> Int {
-  var at = from
-  while at < to and tokens.kind(at) == :symbol { at += 1 }
-
-  at
 }

@@ -1,6 +1,7 @@
 // Labels that are the same but for "words" and "figures", as on two lines of a form.
 import ./finding { Found }
 import ./labels { form_label_before, is_within_reach }
+import ./line_numbers { twin_label_start }
 import ./tokens { Tokens }
 
 // `name` is the "net amount" of "Net amount in words", and `ending` is the position of its "in".
@@ -46,7 +47,7 @@ fn label_ending_at(tokens: Tokens, ending: Int, after_amount: Int) -> Label? {
   }
 
   var words = List<Text>()
-  for at in after_line_number(tokens, start)..ending {
+  for at in twin_label_start(tokens, start)..ending {
     if tokens.kind(at) != :symbol { words.push(tokens.as_written(at).lower_ascii()) }
   }
 
@@ -58,18 +59,4 @@ fn label_ending_at(tokens: Tokens, ending: Int, after_amount: Int) -> Label? {
 fn ends_clause(tokens: Tokens, at: Int) -> Bool {
   tokens.lower(at) == ";"
     or tokens.lower(at) == "." and tokens.kind(at - 1) == :word and tokens.lower(at - 1).size > 4
-}
-
-// Steps over the "7." or "(b)" that numbers a line.
-fn after_line_number(tokens: Tokens, from: Int) -> Int {
-  at = if tokens.is_opening(from) { from + 1 } else { from }
-  number = tokens.as_written(at).lower_ascii()
-  is_number = tokens.is_plain_digits(at) and number.size <= 2
-    or tokens.kind(at) == :word
-      and (number.size == 1 or number.bytes.all(byte => byte is 'i' | 'v' | 'x'))
-  if tokens.starts_line(from) and is_number and tokens.lower(at + 1) is "." | ")" {
-    at + 2
-  } else {
-    from
-  }
 }

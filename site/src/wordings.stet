@@ -2,6 +2,7 @@
 import ./broken_words { broken_words_end, is_worth_keeping }
 import ./currencies { currency_start, is_before_other_currency, names_other_rupees }
 import ./labels { form_label_before }
+import ./line_numbers { has_list_mark }
 import ./money { Style }
 import ./phrases { Phrase }
 import ./runs { follows_joint, is_run, number_run, terms_of }
@@ -116,7 +117,7 @@ fn after_currency(tokens: Tokens, from: Int) -> Int {
 fn starts_number(tokens: Tokens, at: Int, has_currency: Bool) -> Bool {
   // The "2" that numbers the next paragraph isn't the figure for an "INR" that ended this one.
   is_cut_off = tokens.gap(at) == :paragraph
-    or tokens.gap(at) == :line and tokens.lower(at).size <= 2 and tokens.lower(at + 1) is "." | ")"
+    or tokens.gap(at) == :line and tokens.lower(at).size <= 2 and has_list_mark(tokens, at)
   if has_currency and (is_cut_off or follows_foreign_line(tokens, at)) { return false }
   match tokens.kind(at) {
     :numeral | :number(_) | :half | :misspelt => true
