@@ -1,7 +1,6 @@
 // Ways of writing in which the plain reading could be far too large or too small.
 import ./currencies { is_before_other_currency }
 import ./finding { Found }
-import ./initials { could_begin_name }
 import ./mentions { Mention }
 import ./phrases { Phrase, Term }
 import ./spans { Span }
@@ -118,9 +117,4 @@ pub fn could_end_in_a_count(tokens: Tokens, wording: Wording) -> Bool {
   scale = parts.find_last_where(token => token.kind is :scale(_) | :hundred) else return false
   next = parts.get(scale + 1) else return false
   is_before_noun and (next.kind == :numeral or next.lower == ",")
-}
-
-// The scale of "₹500 MM Traders" may be a firm's initials.
-pub fn could_end_in_a_name(tokens: Tokens, wording: Wording) -> Bool {
-  tokens.kind(wording.to - 1) is :scale(_) and could_begin_name(tokens, wording.to - 1)
 }

@@ -1,7 +1,6 @@
 // Goes through a letter and picks out every number that isn't a date or a reference.
 import ./ambiguities {
-  as_range, could_end_in_a_count, could_end_in_a_name, could_mean_credit, ends_a_fraction,
-  has_point_for_comma,
+  as_range, could_end_in_a_count, could_mean_credit, ends_a_fraction, has_point_for_comma,
 }
 import ./brackets { opening_of }
 import ./broken_words { broken_words_end }
@@ -12,6 +11,7 @@ import ./mentions { Mention }
 import ./only_brackets { compare_brackets }
 import ./pairing { is_announced, joining_words }
 import ./remarks { bracket_after_remark }
+import ./scale_or_name { is_doubtful_scale }
 import ./subjects { Subject, subject_of }
 import ./tokens { Tokens }
 import ./wordings { Wording, wording_at }
@@ -71,7 +71,7 @@ fn Found.new(tokens: Tokens, wording: Wording, cover: Cover?) -> Found {
   is_unclear = ends_a_fraction(tokens, wording)
     or has_point_for_comma(wording) and scale is none
     or could_end_in_a_count(tokens, wording)
-    or could_end_in_a_name(tokens, wording)
+    or is_doubtful_scale(tokens, wording.to - 1)
   if is_unclear {
     mention.meaning = :unsure(:flaw(:garbled))
   } else if mention.meaning is :sure(_) and broken_words_end(tokens, wording) is not none {

@@ -1,6 +1,7 @@
 // Marks slips such as "Five Lakh Fivty Thousand", so that the page asks about the whole amount, and
 // doesn't read just the part before the slip.
 import unicode
+import ./scale_or_name { is_doubtful_letter }
 import ./tokens { Tokens }
 import ./vocabulary { linking_words, number_words, scale_words }
 
@@ -43,7 +44,7 @@ fn is_unread_number_word(tokens: Tokens, at: Int) -> Bool {
       tokens.kind(at + 1) is :number(_) or tokens.is_count(at - 1) and tokens.is_count(at + 1)
     "quarter" | "quarters" => tokens.kind(at + 1) is :scale(_)
     "arab" | "kharab" | "¼" | "¾" => tokens.is_count(at - 1)
-    "k" | "l" | "m" | "b" => could_be_scale_or_initial(tokens, at)
+    "k" | "l" | "m" | "b" => is_doubtful_letter(tokens, at)
     _ if tokens.kind(at) == :symbol => follows_in_other_digits(tokens, at)
     else => tokens.kind(at) == :word and is_run_together(tokens.lower(at))
   }
@@ -55,15 +56,6 @@ fn follows_in_other_digits(tokens: Tokens, at: Int) -> Bool {
     and tokens.is_near(at)
     and tokens.term(at - 1) is not none
     and tokens.lower(at).char_list().all(unicode.is_digit)
-}
-
-// "Rs. 5 L. Please" is five lakh, and "Rs. 500 K. Rao" is five hundred.
-fn could_be_scale_or_initial(tokens: Tokens, at: Int) -> Bool {
-  tokens.is_near_word(at)
-    and tokens.kind(at - 1) == :numeral
-    and tokens.follows_currency(at - 1)
-    and not tokens.lower(at - 1).has(',')
-    and tokens.lower(at + 1) != "/"
 }
 
 // As in "twentyfive", "fiftythousand" or "lakhand".

@@ -1,6 +1,6 @@
 // Finds how far a number goes on, as in "two crore, fifty lakh and five".
-import ./initials { could_begin_name }
-import ./phrases { Phrase, Term }
+import ./phrases { Term }
+import ./scale_or_name { is_name_on_next_line }
 import ./tokens { Tokens }
 
 // The longest amount takes 26 words, so a run of this many is nonsense however it goes on.
@@ -78,10 +78,7 @@ fn after_joints(tokens: Tokens, last: Int) -> Int {
 // Words may wrap on to the next line, but not if they began their own, as they do in a list.
 fn can_span_gap(tokens: Tokens, first: Int, at: Int) -> Bool {
   if tokens.gap(at) != :line { return tokens.is_near(at) }
-  if tokens.kind(at) is :scale(_) | :hundred {
-    return not (tokens.lower(at - 1).has(',') and could_begin_name(tokens, at))
-  }
-
+  if tokens.kind(at) is :scale(_) | :hundred { return not is_name_on_next_line(tokens, at) }
   tokens.kind(first) != :numeral and not tokens.starts_line(first)
 }
 

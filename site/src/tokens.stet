@@ -1,11 +1,9 @@
 // Cuts a letter into words, runs of digits and symbols.
 import unicode
-import ./currencies { is_other_currency }
-import ./initials { could_begin_name, has_initials_at }
 import ./money { Scale }
 import ./numerals { Numeral, has_sound_commas }
 import ./phrases { Term }
-import ./runs { longest_run }
+import ./scale_or_name { is_abbreviated_scale }
 import ./spans { Span }
 import ./vocabulary { linking_words, number_named, scale_abbreviated, scale_named }
 
@@ -335,7 +333,10 @@ fn Tokens.meaning(self, at: Int) -> Kind {
   word = @lower(at)
   if number_named(word) is some(number) { return :number(number) }
   if scale_named(word) is some(scale) { return :scale(scale) }
-  if scale_abbreviated(word) is some(scale) and @can_be_abbreviation(at) { return :scale(scale) }
+  if scale_abbreviated(word) is some(scale) and is_abbreviated_scale(self, at) {
+    return :scale(scale)
+  }
+
   match word {
     "hundred" => :hundred
     "half" | "½" => :half
@@ -347,37 +348,6 @@ fn Tokens.meaning(self, at: Int) -> Kind {
     "only" => :only
     else => @kind(at)
   }
-}
-
-// One letter is a scale in "₹5L", but not in "Flat 5L", "₹500 M/s Rao" or "₹500 K Rao". With no
-// currency, nor are the letters in "57 mm", "Chennai 600001 TN" or "12 MN Road".
-fn Tokens.can_be_abbreviation(self, at: Int) -> Bool {
-  if @lower(at) is "cr" | "crs" and @is_near(at) and @could_count_crores(at) { return true }
-  if @kind(at - 1) != :numeral or not @is_near(at) { return false }
-  is_name = could_begin_name(self, at)
-  if @lower(at).size == 1 { return @follows_currency(at - 1) and not is_name }
-
-  // After any other figure it's kept, to be asked about. So is "CR", which has its own question.
-  if is_name and @lower(at - 1).has(',') and @lower(at) != "cr" { return false }
-  has_currency = @follows_currency(at - 1)
-    or is_other_currency(self, at - 2)
-    or @lower(at + 1) is "rupees" | "inr"
-  is_address = @as_written(at) == "TN" or @is_plain_digits(at - 1) and has_initials_at(self, at)
-  has_currency or not (@lower(at) == "mm" or is_address)
-}
-
-// Whether a number such as "20 lakh" ends just before this token. A crore can't multiply one that
-// has a crore or a million in it.
-fn Tokens.could_count_crores(self, end: Int) -> Bool {
-  last = if @lower(end - 1) == "-" and @is_glued(end - 1) { end - 2 } else { end - 1 }
-  if @kind(last) is not :scale(:thousand | :lakh) | :hundred { return false }
-  for at in reverse last - longest_run..last {
-    is_joint = @lower(at) is "-" | "," | "and" | "&" and @kind(at + 1) is :number(_)
-    if @term(at) is none and not is_joint or not @is_near(at + 1) { break }
-    if @kind(at) is :scale(scale) and scale is not :thousand | :lakh { return false }
-  }
-
-  true
 }
 
 fn first_piece(text: Str) -> (Str, Kind)? {
