@@ -1,5 +1,7 @@
+import ./meanings { tokens_of }
+
 fn found(text: Str) -> List<Text> {
-  var tokens = Tokens(text)
+  var tokens = tokens_of(text)
   shield(edit tokens).map(aside => "{aside.kind.name} {aside.span.of_text(text)}")
 }
 

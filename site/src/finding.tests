@@ -1,4 +1,8 @@
-fn subjects(text: Str) -> List<Subject> { find_numbers(Tokens(text)).map(found => found.subject) }
+import ./meanings { tokens_of }
+
+fn subjects(text: Str) -> List<Subject> {
+  find_numbers(tokens_of(text)).map(found => found.subject)
+}
 
 test "a rupee sign, a large scale or sound commas make a number money" {
   text = each(

@@ -48,12 +48,10 @@ pub fn Line.opening(self, tokens: Tokens) -> Opening {
 
 pub fn Line.is_blank(self) -> Bool { @from == @to }
 
-// Whether it ends in ":" or ":-". The colon of "500 Rupees:" has no token, so this goes by the
-// text.
+// Whether it ends in ":" or ":-". The colon of "500 Rupees:" has no token of its own.
 pub fn Line.leads_in(self, tokens: Tokens) -> Bool {
   last = if tokens.is_dash_after_colon(@to - 1) { @to - 2 } else { @to - 1 }
-  rest = tokens.text[tokens.token(last).span.end..].trim_start()
-  tokens.lower(last) == ":" or tokens.kind(last) == :rupees and rest.starts_with(":")
+  tokens.lower(last) == ":" or tokens.kind(last) == :rupees and tokens.token(last).has_colon
 }
 
 // A line of dashes, "=" or "_", or of just "Less" or "Add", doesn't break a schedule.

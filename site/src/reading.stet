@@ -6,6 +6,7 @@ import ./entries { Entry, follow_the_letter }
 import ./finding { Found, are_in_order, find_numbers }
 import ./headings { has_a_heading }
 import ./holds { Hold }
+import ./meanings { tokens_of }
 import ./mentions { Mention }
 import ./misspellings { mark_misspellings }
 import ./money { Style }
@@ -71,8 +72,7 @@ pub fn Reading.new(text: Str) -> Reading {
       and (found.subject != :count or result.counts.has(found.mention))
   }
 
-  var tokens = Tokens(text)
-  tokens.drop_marks_after_rupees()
+  var tokens = tokens_of(text)
 
   // A heading changes how its rows are read, but it takes a reading to find the rows. So a letter
   // with a heading gets up to three trial passes before its last one.

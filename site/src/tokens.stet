@@ -1,11 +1,10 @@
-// Cuts a letter into words, runs of digits and symbols.
+// Cuts a letter into words, runs of digits and symbols, and answers small questions about them.
 import unicode
 import ./money { Scale }
-import ./numerals { Numeral, has_sound_commas }
+import ./numerals { Numeral }
 import ./phrases { Term }
-import ./scale_or_name { is_abbreviated_scale }
 import ./spans { Span }
-import ./vocabulary { linking_words, number_named, scale_abbreviated, scale_named }
+import ./vocabulary { linking_words, scale_named }
 
 pub type Kind =
   | numeral
@@ -29,7 +28,14 @@ pub type Kind =
 // What separates a token from the one before it. `wide` is a tab or the gap between columns.
 pub type Gap = glued | space | wide | line | paragraph
 
-pub data Token { span: Span, lower: Text, kind: Kind, gap: Gap }
+pub data Token {
+  span: Span,
+  lower: Text,
+  kind: Kind,
+  gap: Gap,
+  // Whether a colon comes next, even if that colon's own token has been dropped.
+  has_colon: Bool = false,
+}
 
 pub type Tokens { pub readonly text: Text, pub readonly all: List<Token> }
   // The tokens are separate stretches of the text, in its order.
@@ -40,11 +46,9 @@ pub type Tokens { pub readonly text: Text, pub readonly all: List<Token> }
   // No rule can find a word in a date or a reference.
   claim every token in @all { token.kind != :shielded or token.lower == "" }
 
-// The largest amount has seven commas.
-const most_groups = 7
-
 const edge = Token { span: Span { start: 0, end: 0 }, lower: "", kind: :edge, gap: :paragraph }
 
+// Each token is just a word, a numeral or a symbol so far. `tokens_of` gives them their meanings.
 pub fn Tokens.new(text: Str) -> Tokens {
   claim result.text == text
 
@@ -57,93 +61,42 @@ pub fn Tokens.new(text: Str) -> Tokens {
     (piece, kind) = first_piece(ahead) else break
     start = text.size - ahead.size
     span = Span { start, end: start + piece.size }
-    tokens.all.push(Token { span, lower: spelling_of(piece), kind, gap: gap_of(blank) })
     rest = ahead[piece.size..]
+    has_colon = rest.trim_start().starts_with(":")
+    tokens.all.push(Token { span, lower: spelling_of(piece), kind, gap: gap_of(blank), has_colon })
   }
 
-  tokens.find_meanings()
-  tokens.join_broken_figures()
   tokens
 }
 
-// "Rs. 12, 50, 000" becomes one numeral that makes no sense, so that it's asked about. In pieces,
-// it would be twelve rupees and a reference.
-fn Tokens.join_broken_figures(edit self) {
+pub fn Tokens.set_kind(edit self, at: Int, kind: Kind) {
+  proved require kind != :shielded
   claim @text == old @text
 
-  var at = 0
-  while at < @all.size {
-    if @broken_figure_end(at) is some(end) {
-      span = @span(at, end)
-      @all.remove_range(at + 1, end)
-      @all[at].span = span
-      @all[at].lower = span.of_text(@text)
-    }
-
-    at += 1
-  }
+  @all[at].kind = kind
 }
 
-// The pieces count as one figure if they would be a sound one with commas between them.
-fn Tokens.broken_figure_end(self, from: Int) -> Int? {
-  claim if result is some(end) { 0 <= from < end <= @all.size and @kind(from) == :numeral }
-
-  if @kind(from) != :numeral { return none }
-  marks = if @is_dash_after_colon(from - 1) { from - 2 } else { from - 1 }
-  has_currency = @follows_currency(if @lower(marks) is ":" | "-" | "−" { marks } else { from })
-  if has_currency and @has_marked_paise(from) { return from + 3 }
-  var figure = Text(@lower(from)), at = from + 1, has_zeros = false
-  var end: Int? = none
-  for _ in 0..most_groups {
-    next = if @lower(at) is "," | "'" | "’" and @is_near(at) { at + 1 } else { at }
-    if @kind(next) != :numeral or not @is_near(next) or figure.has('.') { break }
-    figure.add(",{@lower(next)}")
-    has_zeros = has_zeros or @lower(next).starts_with("0")
-    at = next + 1
-
-    // With no currency before it, "March 5, 250 rupees" has to stay two numbers.
-    is_money = has_currency or has_zeros and @is_unit(at)
-    if is_money and has_sound_commas(figure) { end = at }
-  }
-
-  end
-}
-
-// As in "5,00,000=50" or "5,00,000-00", but not "5,000/12 months" or "50,000-10 lakh".
-fn Tokens.has_marked_paise(self, at: Int) -> Bool {
-  is_mark = @lower(at + 1) is "=" | "-" or @lower(at + 1) == "/" and @lower(at + 2) == "00"
-  is_mark
-    and @lower(at).has(',')
-    and @is_glued(at + 1)
-    and @is_glued(at + 2)
-    and @is_plain_digits(at + 2)
-    and @lower(at + 2).size == 2
-    and @kind(at + 3) is not :scale(_)
-}
-
-// "Rupees: Five", "Rupees:- Five" and "(Rupees - Five" read as if their marks were a space, so no
-// other rule has to allow for them. The colon in "five lakh rupees: ..." stays, as it ends a
-// clause.
-pub fn Tokens.drop_marks_after_rupees(edit self) {
+// Makes one numeral of the tokens from `from` up to `to`.
+pub fn Tokens.join(edit self, from: Int, to: Int) {
+  proved require 0 <= from < to <= @all.size and @kind(from) == :numeral
   claim @text == old @text
 
-  var marks = Set<Int>()
-  for at in 0..@all.size - 1 {
-    if @kind(at - 1) != :rupees { continue }
-    is_minus = not @is_glued(at) and @is_glued(at + 1) and @kind(at + 1) == :numeral
-    is_parting_dash = @is_dash(at) and @is_opening(at - 2) and not is_minus
-    if @lower(at) != ":" and not is_parting_dash { continue }
-    if @as_written(at - 1) is "rupees" | "rupee" and @term(at - 2) is not none { continue }
-    next = if @is_dash_after_colon(at + 1) { at + 2 } else { at + 1 }
-    for mark in at..next { _ = marks.add(@token(mark).span.start) }
-    if @is_glued(next) { @all[next].gap = :space }
+  span = @span(from, to)
+  @all.remove_range(from + 1, to)
+  @all[from].span = span
+  @all[from].lower = span.of_text(@text)
+}
+
+// Takes out the tokens at these positions, as if each were a space.
+pub fn Tokens.drop(edit self, positions: [Int]) {
+  claim @text == old @text
+
+  for at in positions {
+    if @is_glued(at + 1) { @all[at + 1].gap = :space }
   }
 
-  if marks.is_empty() { return }
-  @all.retain(token => not marks.has(token.span.start))
-
-  // Only now does the "L" of "Rupees: 5L" follow a rupee figure.
-  @find_meanings()
+  starts = Set.of(positions.map(at => @all[at].span.start))
+  @all.retain(token => not starts.has(token.span.start))
 }
 
 // Hides the tokens from `from` up to `to` from every rule that reads amounts.
@@ -319,35 +272,6 @@ pub fn Tokens.cluster_end(self, from: Int) -> Int {
 // The text from the token at `from` up to, but not including, the one at `to`.
 pub fn Tokens.span(self, from: Int, to: Int) -> Span {
   Span { start: @token(from).span.start, end: @token(to - 1).span.end }
-}
-
-fn Tokens.find_meanings(edit self) {
-  claim @text == old @text
-
-  for at in 0..@all.size { @all[at].kind = @meaning(at) }
-}
-
-fn Tokens.meaning(self, at: Int) -> Kind {
-  claim if result == :shielded { @kind(at) == :shielded }
-
-  word = @lower(at)
-  if number_named(word) is some(number) { return :number(number) }
-  if scale_named(word) is some(scale) { return :scale(scale) }
-  if scale_abbreviated(word) is some(scale) and is_abbreviated_scale(self, at) {
-    return :scale(scale)
-  }
-
-  match word {
-    "hundred" => :hundred
-    "half" | "½" => :half
-    "₹" | "₨" | "rs" | "inr" => :rupee_sign
-    // "Re. 1" is one rupee, but "Re. 4471" is a subject line.
-    "re" if @lower(at + 1) == "." and @lower(at + 2) is "1" | "1.00" => :rupee_sign
-    "rupee" | "rupees" => :rupees
-    "paisa" | "paise" => :paise
-    "only" => :only
-    else => @kind(at)
-  }
 }
 
 fn first_piece(text: Str) -> (Str, Kind)? {

@@ -1,15 +1,8 @@
+import ./meanings { tokens_of }
+
 fn pieces(text: Str) -> List<Text> { Tokens(text).all.map(token => token.lower) }
 
-fn kinds(text: Str) -> List<Kind> { Tokens(text).all.map(token => token.kind) }
-
 expect pieces("Rs.12,50,000.50/-, paid.") == ["rs", ".", "12,50,000.50", "/", "-", ",", "paid", "."]
-expect kinds("₹\u{a0}2.5cr") == [:rupee_sign, :numeral, :scale(:crore)]
-expect kinds("RUPEES Ninety Lacs Only") == [:rupees, :number(90), :scale(:lakh), :only]
-
-test "a single letter is a scale only after a rupee figure" {
-  expect kinds(each("₹5L", "Rs. 5 L")).has(:scale(:lakh))
-  expect not kinds(each("Flat 5L", "₹500 M/s Rao", "₹500 K. Rao")).any(kind => kind is :scale(_))
-}
 
 test "gaps tell spaces, columns, lines and paragraphs apart" {
   gaps = Tokens("a b\tc\nd\n\ne.").all.map(token => token.gap)
@@ -22,7 +15,7 @@ test "tokens hold all of a text but its blanks, in order" (text: Text) {
 }
 
 test "a noun is any word but a linking word or a part of an amount, and is near only in its column" {
-  tokens = Tokens("5 cheques of lakh\tdrafts\nfees")
+  tokens = tokens_of("5 cheques of lakh\tdrafts\nfees")
   expect [1, 2, 3, 4, 5].filter(at => tokens.is_noun(at)) == [1, 4, 5]
   expect [1, 2, 3, 4, 5].filter(at => tokens.is_near_noun(at)) == [1]
   expect [1, 2, 3, 4, 5].filter(at => tokens.is_near_word(at)) == [1, 2]

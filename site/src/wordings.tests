@@ -1,6 +1,8 @@
 // The first amount's own text, and its value in paise.
+import ./meanings { tokens_of }
+
 fn first(text: Str) -> (Text, Int) {
-  tokens = Tokens(text)
+  tokens = tokens_of(text)
   for at in 0..tokens.all.size {
     wording = wording_at(tokens, at) else continue
     return (Text(tokens.span(wording.from, wording.to).of_text(text)), wording.phrase.value())

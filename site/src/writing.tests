@@ -1,9 +1,9 @@
+import ./meanings { tokens_of }
 import ./mentions { Mention }
-import ./tokens { Tokens }
 import ./wordings { wording_at }
 
 fn mention(text: Str) -> Mention {
-  tokens = Tokens(text)
+  tokens = tokens_of(text)
   Mention(tokens, wording_at(tokens, 0) else panic("there's no amount"))
 }
 
