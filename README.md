@@ -266,7 +266,7 @@ It's all in site/src, and only the last row has vars or views.
 | Job | Files |
 |-|-|
 | Values and their spelling | money, numerals, phrases, spelling, spelling_proofs, vocabulary, writing, plain_reading |
-| Reading a letter, in order | tokens, brackets, line_numbers, meanings (broken_figures, scale_or_name), labels, count_labels, asides (dates, references), misspellings, finding (runs, wordings, broken_words, mentions, subjects, currencies, foreign_ranges, ambiguities, only_brackets), remarks, twin_labels, pairing, entries, reading |
+| Reading a letter, in order | tokens, brackets, line_numbers, meanings (broken_figures, scale_or_name), labels, count_labels, asides (dates, references), misspellings, finding (runs, wordings, whole_words, mentions, subjects, currencies, foreign_ranges, ambiguities, only_brackets), remarks, twin_labels, pairing, entries, reading |
 | Its schedules | passes, lines, row_ends, blocks, headings, row_labels, covers, scaled_headings, holds (strays, unsettled_rows, notes), schedules, totals |
 | Changing a letter | spans, replacements, restyling, notices, drafts, questions, total_questions |
 | What's drawn | highlights, places, samples |

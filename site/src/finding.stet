@@ -3,17 +3,17 @@ import ./ambiguities {
   as_range, could_end_in_a_count, could_mean_credit, ends_a_fraction, has_point_for_comma,
 }
 import ./brackets { opening_of }
-import ./broken_words { broken_words_end }
 import ./covers { Cover, Covers }
 import ./foreign_ranges { ends_a_foreign_range }
 import ./labels { form_label_before, is_within_reach }
 import ./mentions { Mention }
-import ./only_brackets { compare_brackets }
+import ./only_brackets { Comparison, comparison_for }
 import ./pairing { is_announced, joining_words }
 import ./remarks { bracket_after_remark }
 import ./scale_or_name { is_doubtful_scale }
 import ./subjects { Subject, subject_of }
 import ./tokens { Tokens }
+import ./whole_words { is_alone_in }
 import ./wordings { Wording, wording_at }
 
 pub data Found {
@@ -58,8 +58,27 @@ pub fn find_numbers(tokens: Tokens, covers: Covers = Map()) -> List<Found> {
     at = wording.to
   }
 
-  compare_brackets(tokens, edit numbers)
+  // A bracket can be judged only once all that's in it has been found.
+  for figure in 0..numbers.size { compare_bracket(edit numbers, tokens, figure) }
+
   numbers
+}
+
+// Ties the amount in a bracket that ends in "Only" to the figure before it. If that isn't the
+// bracket's only number, all of them are put in doubt.
+fn compare_bracket(edit numbers: List<Found>, tokens: Tokens, figure: Int) {
+  claim numbers.size == (old numbers).size and every at, found in numbers {
+    found.wording == (old numbers)[at].wording
+      and found.mention.span == (old numbers)[at].mention.span
+  }
+
+  Comparison { bracket, amount, end } = comparison_for(tokens, numbers, figure) else return
+  numbers[amount].subject = :rupees
+  numbers[amount].restates = numbers[figure].wording.from
+  if is_alone_in(tokens, numbers[amount], bracket) { return }
+  for inside in figure + 1..end {
+    if numbers[inside].could_be_rupees() { numbers[inside].mention.doubt_as_unread() }
+  }
 }
 
 fn Found.new(tokens: Tokens, wording: Wording, cover: Cover?) -> Found {
@@ -74,8 +93,8 @@ fn Found.new(tokens: Tokens, wording: Wording, cover: Cover?) -> Found {
     or is_doubtful_scale(tokens, wording.to - 1)
   if is_unclear {
     mention.meaning = :unsure(:flaw(:garbled))
-  } else if mention.meaning is :sure(_) and broken_words_end(tokens, wording) is not none {
-    mention.meaning = :unsure(:unread)
+  } else if wording.is_cut_short {
+    mention.doubt_as_unread()
   }
 
   subject: Subject = match cover {

@@ -67,6 +67,11 @@ pub fn Mention.value(self) -> Paise? {
   }
 }
 
+// Any doubt that it has already goes ahead of this one.
+pub fn Mention.doubt_as_unread(edit self) {
+  if @meaning is :sure(_) { @meaning = :unsure(:unread) }
+}
+
 // Whether there are words among these forms, and they all clearly agree with the figure.
 pub fn have_words_for(forms: [Mention], figure: Mention) -> Bool {
   words = forms.filter(form => form.shape.form == :words)

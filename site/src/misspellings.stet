@@ -3,9 +3,8 @@
 import unicode
 import ./scale_or_name { is_doubtful_letter }
 import ./tokens { Tokens }
-import ./vocabulary { linking_words, number_words, scale_words }
-
-const most_formal_tokens = 60
+import ./vocabulary { number_words, scale_words }
+import ./whole_words { formal_words_end }
 
 pub fn mark_misspellings(edit tokens: Tokens) {
   claim tokens.hides_the_same_as(old tokens)
@@ -17,19 +16,6 @@ pub fn mark_misspellings(edit tokens: Tokens) {
       if is_unknown(tokens, inside) { tokens.mark_misspelt(inside) }
     }
   }
-}
-
-// "(Rupees … Only)" holds nothing but an amount, unless it reads as a clause, with a "by" or a
-// "per".
-fn formal_words_end(tokens: Tokens, from: Int) -> Int? {
-  if tokens.lower(from) != "(" or tokens.kind(from + 1) != :rupees { return none }
-  for at in from + 1..from + most_formal_tokens {
-    if tokens.kind(at) == :only { return at }
-    is_clause = tokens.is_among(at, linking_words) and tokens.lower(at) is not "and" | "a"
-    if is_clause or tokens.lower(at) is "(" | ")" or tokens.gap(at) == :paragraph { break }
-  }
-
-  none
 }
 
 fn is_unknown(tokens: Tokens, at: Int) -> Bool {

@@ -3,39 +3,23 @@
 import ./brackets { closing_of }
 import ./currencies { is_other_currency }
 import ./finding { Found }
-import ./labels { form_label_before }
 import ./pairing { fills_brackets }
 import ./tokens { Tokens }
+import ./whole_words { is_before_unknown_word }
 
 // The positions of its opening bracket and of its "Only".
-data Bracket { opening: Int, only: Int }
+pub data Bracket { opening: Int, only: Int }
 
-// Ties each such amount to its figure, or puts it in doubt if it isn't the bracket's only number.
-pub fn compare_brackets(tokens: Tokens, edit numbers: List<Found>) {
-  claim numbers.size == (old numbers).size and every at, found in numbers {
-    found.wording == (old numbers)[at].wording
-      and found.mention.span == (old numbers)[at].mention.span
-  }
+// The bracket holds the numbers after its figure, up to `end`. `amount` is the one to compare.
+pub data Comparison { bracket: Bracket, amount: Int, end: Int }
 
-  for at in 0..numbers.size {
-    if not could_be_figure(numbers[at]) { continue }
-    bracket = bracket_after(tokens, numbers[at].wording.to) else continue
-    end = numbers.partition_point(found => found.wording.from < bracket.only)
-    amount = at
-      + 1
-      + (numbers[at + 1..end].find_where(
-        found => is_amount_for(tokens, numbers[at], found, bracket)
-      ) else continue)
-
-    numbers[amount].subject = :rupees
-    numbers[amount].restates = numbers[at].wording.from
-    if is_alone(tokens, numbers[amount], bracket) { continue }
-    for inside in at + 1..end {
-      if numbers[inside].could_be_rupees() and numbers[inside].mention.meaning is :sure(_) {
-        numbers[inside].mention.meaning = :unsure(:unread)
-      }
-    }
-  }
+pub fn comparison_for(tokens: Tokens, numbers: [Found], figure: Int) -> Comparison? {
+  if not could_be_figure(numbers[figure]) { return none }
+  bracket = try bracket_after(tokens, numbers[figure].wording.to)
+  end = numbers.partition_point(found => found.wording.from < bracket.only)
+  inside = numbers[figure + 1..end]
+  offset = try inside.find_where(found => is_amount_for(tokens, numbers[figure], found, bracket))
+  Comparison { bracket, amount: figure + 1 + offset, end }
 }
 
 // Whether such a bracket, which seems to hold rupees, comes after the figure that ends here. This
@@ -89,27 +73,8 @@ fn is_like_a_sum(tokens: Tokens, words: Found, bracket: Bracket) -> Bool {
   (from, to) = (words.wording.from, words.wording.to)
   from == bracket.opening + 1 and fills_brackets(tokens, words)
     or words.wording.phrase.rupees.any(term => term is :hundred | :scale(_))
-      and not is_before_unknown_word(tokens, words)
+      and not is_before_unknown_word(tokens, words.wording)
       and tokens.lower(to) != "-"
-}
-
-// A word that the page doesn't know, just after an amount's words, may be more of them.
-fn is_alone(tokens: Tokens, amount: Found, bracket: Bracket) -> Bool {
-  // The 18 of "(with 18% GST, in words: … Only)" is in the label, and not in the words.
-  is_labelled = form_label_before(tokens, amount.wording.from) is not none
-  start = if is_labelled { amount.wording.from } else { bracket.opening }
-  has_other_number = any at in start..bracket.only {
-    not (amount.wording.from <= at < amount.wording.to)
-      and (tokens.term(at) is not none or tokens.kind(at) is :shielded | :paise)
-  }
-
-  not has_other_number
-    and not (amount.mention.shape.form == :words and is_before_unknown_word(tokens, amount))
-}
-
-// The bracket may wrap, so the word counts on the next line too.
-fn is_before_unknown_word(tokens: Tokens, found: Found) -> Bool {
-  found.wording.tail == found.wording.to and tokens.is_noun(found.wording.to)
 }
 
 fn has_other_currency(tokens: Tokens, bracket: Bracket) -> Bool {

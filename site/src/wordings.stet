@@ -1,5 +1,4 @@
 // The grammar of one amount: its currency, its number, its paise and its closing "only".
-import ./broken_words { broken_words_end, is_worth_keeping }
 import ./currencies { currency_start, is_before_other_currency, names_other_rupees }
 import ./labels { form_label_before }
 import ./line_numbers { has_list_mark }
@@ -7,6 +6,7 @@ import ./money { Style }
 import ./phrases { Phrase }
 import ./runs { follows_joint, is_run, number_run, terms_of }
 import ./tokens { Tokens }
+import ./whole_words { ending_of }
 
 // The token positions of an amount's parts. Any part but the number may be empty.
 //
@@ -20,7 +20,11 @@ pub data Wording {
   tail: Int,
   to: Int,
   phrase: Phrase,
+  // Whether more of its number may come after `to`.
+  is_cut_short: Bool = false,
 }
+
+pub fn Wording.has_tail(self) -> Bool { @tail < @to }
 
 pub spec fn Wording.is_shown_in(self, tokens: Tokens) -> Bool {
   @from < @to and tokens.shows(@from, @to)
@@ -39,13 +43,21 @@ pub fn wording_at(tokens: Tokens, from: Int) -> Wording? {
     try paise_alone(tokens, from, number)
   }
 
-  end = broken_words_end(tokens, wording) else return wording
-
-  // Words don't take in a date, a reference or a clause. They get a doubt of their own for it.
-  if tokens.all[wording.to..end].any(token => token.kind == :shielded) { return wording }
-  if any at in wording.to..end { is_worth_keeping(tokens, at) } { return wording }
-  phrase = Phrase { rupees: wording.phrase.rupees + [:unknown] }
-  Wording { ..wording, unit: end, unit_end: end, tail: end, to: after_tail(tokens, end), phrase }
+  match ending_of(tokens, wording) {
+    :whole => wording
+    :cut_short => Wording { ..wording, is_cut_short: true }
+    :broken(end) => {
+      phrase = Phrase { rupees: wording.phrase.rupees + [:unknown] }
+      Wording {
+        ..wording,
+        unit: end,
+        unit_end: end,
+        tail: end,
+        to: after_tail(tokens, end),
+        phrase,
+      }
+    }
+  }
 }
 
 // "Paise Fifty" is an amount after a label, or if "only" or a bracket closes it. The "paise two" of
@@ -157,7 +169,7 @@ fn without_stray_count(tokens: Tokens, take run: List<Int>, has_currency: Bool) 
 // two.
 fn is_listed(tokens: Tokens, whole: Wording) -> Bool {
   if tokens.lower(whole.from - 1) == "between" { return tokens.lower(whole.to) != "and" }
-  if whole.tail < whole.to or follows_joint(tokens, whole.from) { return false }
+  if whole.has_tail() or follows_joint(tokens, whole.from) { return false }
   tokens.lower(whole.to) == "respectively" or tokens.lower(whole.to + 1) == "respectively"
 }
 
