@@ -1,11 +1,6 @@
 import test_tabs { css }
-import ./helpers { in_lakh, lines, open_with, style_switch }
-import ./money { Paise }
+import ./helpers { in_lakh, lines, open_with, style_switch, values }
 import ./reading { Reading }
-
-fn values(letter: Str) -> List<Paise?> {
-  Reading(lines(letter)).entries.map(entry => entry.value())
-}
 
 test "under rupees, the digits that end a row are an amount" {
   heading = each(
@@ -17,34 +12,36 @@ test "under rupees, the digits that end a row are an amount" {
     "(Rs.) 2026 2027",
     "Amount (USD) | Amount (Rs.)",
   )
-  expect values("{heading} / Tier 2 cities 500 / PNB 750.05 Dr / Fees (20)")
+  expect values(lines("{heading} / Tier 2 cities 500 / PNB 750.05 Dr / Fees (20)"))
     == [500_00, 750_05, 20_00]
 }
 
 test "a heading reaches two lines down, and past dashes" {
-  expect values("(Rs.) / {each("", "Particulars", "--- / Particulars / --- / Less")} / BOB 500")
-    == [500_00]
-  expect values("(Rs.) / {each(" / ", "Receipts / Particulars", "Receipts / ")} / BOB 500") == []
+  expect values(
+    lines("(Rs.) / {each("", "Particulars", "--- / Particulars / --- / Less")} / BOB 500")
+  ) == [500_00]
+  expect values(lines("(Rs.) / {each(" / ", "Receipts / Particulars", "Receipts / ")} / BOB 500"))
+    == []
 }
 
 test "it covers only its own schedule" {
-  expect values("(Rs.) / BOB 500 / {each("", "Receipts")} / PNB 750") == [500_00]
+  expect values(lines("(Rs.) / BOB 500 / {each("", "Receipts")} / PNB 750")) == [500_00]
 }
 
 test "other brackets aren't a heading" {
   line = each("(in lakh)", "(Rs. in words)", "(USD/INR)", "(Rs. per month)", "Amount in Rs", "(Rs.")
-  expect values("{line} / BOB 500") == []
+  expect values(lines("{line} / BOB 500")) == []
 }
 
 test "references, dates, percentages and foreign sums stay what they are" {
   line = each("UTR 500123", "Paid 15.01.2027", "GST 18%", "Visa USD 500", "Visa USD (500)")
-  expect values("Amount (Rs.) / {line}") == []
+  expect values(lines("Amount (Rs.) / {line}")) == []
 }
 
 test "under another currency, the digits and their words are foreign" {
   heading = each("Amount (USD)", "(in US dollars)", "(US$)", "(€)", "(Sri Lankan Rupees)")
   letter = "{heading} / A 1,250,000 (One Million Two Hundred Fifty Thousand Only) / B Rs. 5 / C 500"
-  expect values(letter) == [5_00]
+  expect values(lines(letter)) == [5_00]
   expect Reading(lines(letter)).asides.map(aside => aside.kind) == [:foreign, :foreign, :foreign]
 }
 
@@ -59,18 +56,20 @@ test "under a scale, they're read at their full value" {
     ("(Rs. in thousands)", 12_500_00),
     ("(INR mn)", 1_25_00_000_00),
   )
-  expect values("{heading} / UPI {each("12.5", "12.50", "12.500", "(12.50)")}") == [some(value)]
+  expect values(lines("{heading} / UPI {each("12.5", "12.50", "12.500", "(12.50)")}"))
+    == [some(value)]
 }
 
 test "a number with its own currency or scale isn't multiplied" {
-  expect values("(Rs. in lakh) / A Rs. 500 / B 2 crore / C 50 paise / D Rs. (1,000) / E 3")
+  expect values(lines("(Rs. in lakh) / A Rs. 500 / B 2 crore / C 50 paise / D Rs. (1,000) / E 3"))
     == [500_00, 2_00_00_000_00, 50, 1_000_00, 3_00_000_00]
 }
 
-expect values("(Rs. in lakh) / A 0.00000001 / B 12,50.00") == [none, none]
+expect values(lines("(Rs. in lakh) / A 0.00000001 / B 12,50.00")) == [none, none]
 
-expect values("(USD million) / A 1.25 / In words: One Million Two Hundred Fifty Thousand Only")
-  == []
+expect values(
+  lines("(USD million) / A 1.25 / In words: One Million Two Hundred Fifty Thousand Only")
+) == []
 
 test "with a second number in one row, none of the schedule's is listed" {
   row = each(
@@ -85,7 +84,7 @@ test "with a second number in one row, none of the schedule's is listed" {
     "12 | 15",
     "(12) (15)",
   )
-  expect values("({each("Rs. in lakh", "USD million")}) / IMPS 1,320.25 / {row}") == []
+  expect values(lines("({each("Rs. in lakh", "USD million")}) / IMPS 1,320.25 / {row}")) == []
 }
 
 test "but a label may have a line's number, a percentage, a count, a date or a reference" {
@@ -103,7 +102,7 @@ test "but a label may have a line's number, a percentage, a count, a date or a r
     "15/01/2027",
     "Batch 4471:",
   )
-  expect values("(Rs. in lakh) / {label} 1,250.50") == [12_50_50_000_00]
+  expect values(lines("(Rs. in lakh) / {label} 1,250.50")) == [12_50_50_000_00]
 }
 
 test "a schedule in lakh is listed, paired, summed and answered at its full value" with test_tabs {

@@ -1,77 +1,64 @@
+import ./helpers { after_typing, pick, type_in }
 import ./writing { as_figure, as_words }
 
 const pair = "Pay ₹12,50,000 (Rupees Twelve Lakh Fifty Thousand Only) today."
 
-// Presses keys with the caret just after `place`. A "<" is Backspace.
-fn Draft.press(edit self, place: Str, keys: Str, style: Style = :indian) {
-  var caret = @text.cut_text(place).0.size + place.size
-  for key in keys.chars {
-    var before = @text[..caret]
-    if key == '<' { _ = before.next_back() }
-    typed = if key == '<' { Text(before) } else { "{before}{key}" }
-    @take_key(typed + @text[caret..], typed.size, style)
-    @follow(style)
-    caret = @caret
-  }
-}
-
-fn after(text: Str, place: Str, keys: Str, style: Style = :indian) -> Text {
-  var draft = Draft(text)
-  draft.press(place, keys, style)
-  draft.text
-}
-
 test "the words follow the figure, whose commas move as it grows" {
-  expect after(pair, "₹12", "34")
+  expect after_typing(pair, "₹12", "34")
     == "Pay ₹12,34,50,000 (Rupees Twelve Crore Thirty-Four Lakh Fifty Thousand Only) today."
-  expect after(pair, ",000", "<<<")
+  expect after_typing(pair, ",000", "<<<")
     == "Pay ₹1,250 (Rupees One Thousand Two Hundred Fifty Only) today."
-  expect after(pair, ",000", ".05")
+  expect after_typing(pair, ",000", ".05")
     == "Pay ₹12,50,000.05 (Rupees Twelve Lakh Fifty Thousand and Five Paise Only) today."
 }
 
 test "the figure follows the words" {
-  expect after(pair, "Lakh", "<<<<Crore")
+  expect after_typing(pair, "Lakh", "<<<<Crore")
     == "Pay ₹12,00,50,000 (Rupees Twelve Crore Fifty Thousand Only) today."
-  expect after("five lakh (Rs. 5,00,000/-)", "lakh", " forty") == "five lakh forty (Rs. 5,00,040/-)"
-  expect after("₹2,50,00,000 (2.5 crore)", "2.", "7") == "₹2,75,00,000 (2.75 crore)"
+  expect after_typing("five lakh (Rs. 5,00,000/-)", "lakh", " forty")
+    == "five lakh forty (Rs. 5,00,040/-)"
+  expect after_typing("₹2,50,00,000 (2.5 crore)", "2.", "7") == "₹2,75,00,000 (2.75 crore)"
 }
 
 test "a pair keeps its own style, and a small one takes the letter's" {
-  expect after("₹100,000 (one hundred thousand)", ",000", "0") == "₹1,000,000 (one million)"
-  expect after("₹10,000 (ten thousand)", ",000", "00", :international) == "₹1,000,000 (one million)"
-  expect after("just 500 (Rupees Five Hundred)", "500", "000") == "just 5,00,000 (Rupees Five Lakh)"
+  expect after_typing("₹100,000 (one hundred thousand)", ",000", "0") == "₹1,000,000 (one million)"
+  expect after_typing("₹10,000 (ten thousand)", ",000", "00", :international)
+    == "₹1,000,000 (one million)"
+  expect after_typing("just 500 (Rupees Five Hundred)", "500", "000")
+    == "just 5,00,000 (Rupees Five Lakh)"
 }
 
 test "deleting one half a key at a time leaves the other as it was" {
-  expect after(pair, "Only)", "<".repeat(41)) == "Pay ₹12,50,000 today."
-  expect after(pair, ",000", "<".repeat(8))
+  expect after_typing(pair, "Only)", "<".repeat(41)) == "Pay ₹12,50,000 today."
+  expect after_typing(pair, ",000", "<".repeat(8))
     == "Pay  (Rupees Twelve Lakh Fifty Thousand Only) today."
 }
 
 test "a half can be emptied and typed again" {
-  expect after(pair, ",000", "<<<<<<<7,00,000") == "Pay ₹7,00,000 (Rupees Seven Lakh Only) today."
+  expect after_typing(pair, ",000", "<<<<<<<7,00,000")
+    == "Pay ₹7,00,000 (Rupees Seven Lakh Only) today."
 }
 
 test "commas that someone types stay where they were put" {
-  expect after(pair, ",000", "<<<<<<<7,00,00")
+  expect after_typing(pair, ",000", "<<<<<<<7,00,00")
     == "Pay ₹7,00,00 (Rupees Seventy Thousand Only) today."
 }
 
 test "typing out a new pair never changes its first half" {
   text = each("Rupees Five Hundred Only (₹5000)", "₹5,00,000, i.e. Rupees Five Lakh Fifty Thousand")
-  expect after("", "", text) == text
+  expect after_typing("", "", text) == text
 }
 
 test "a pair that disagrees doesn't follow, since either half may be right" {
-  expect after("₹50 (Rupees Six Hundred)", "₹50", "0") == "₹500 (Rupees Six Hundred)"
+  expect after_typing("₹50 (Rupees Six Hundred)", "₹50", "0") == "₹500 (Rupees Six Hundred)"
 }
 
 test "a half that's filled in never changes the other, even if they agree in passing" {
   form = "Amount in words: Rupees Five Lakh Only\nAmount in figures: Rs. "
-  expect after(form, "Rs. ", "5000000") == "{form}5000000"
-  expect after("₹5 (Rupees Five Hundred Only)", "₹5", "000") == "₹5000 (Rupees Five Hundred Only)"
-  expect after("₹5000 (five hundred)", "₹5000", "<<") == "₹50 (five hundred)"
+  expect after_typing(form, "Rs. ", "5000000") == "{form}5000000"
+  expect after_typing("₹5 (Rupees Five Hundred Only)", "₹5", "000")
+    == "₹5000 (Rupees Five Hundred Only)"
+  expect after_typing("₹5000 (five hundred)", "₹5000", "<<") == "₹50 (five hundred)"
 }
 
 type Zeros = Int where 0 <= it <= 6
@@ -89,22 +76,23 @@ test "until a pair has agreed and the caret has moved, keys change only what the
   // The figure is blank or wrong, and is then lengthened, shortened or typed afresh.
   wrong = if had == meant { "" } else { digits + "0".repeat(had) }
   start = "{as_words(value, :indian)} (Rs. "
-  retyped = after("{start}{wrong})", "Rs. {wrong}", "<".repeat(wrong.size) + figure)
+  retyped = after_typing("{start}{wrong})", "Rs. {wrong}", "<".repeat(wrong.size) + figure)
   expect retyped == "{start}{figure})"
 
   words = as_words(value + Int(count) * 100, :indian).trim_prefix("Rupees ").trim_suffix(" Only")
   blank = "{as_figure(value, :indian)} (Rupees "
-  expect after("{blank} Only)", blank, words) == "{blank}{words} Only)"
+  expect after_typing("{blank} Only)", blank, words) == "{blank}{words} Only)"
 }
 
 test "words typed beside a figure don't disturb its pair" {
-  expect after("₹500 (five hundred)", "₹500", "0 for 2 days") == "₹5,000 for 2 days (five thousand)"
-  expect after("₹500 (five hundred)", "₹500", " plus ₹20") == "₹500 plus ₹20 (five hundred)"
+  expect after_typing("₹500 (five hundred)", "₹500", "0 for 2 days")
+    == "₹5,000 for 2 days (five thousand)"
+  expect after_typing("₹500 (five hundred)", "₹500", " plus ₹20") == "₹500 plus ₹20 (five hundred)"
 }
 
 test "a date that's typed in front of a figure gets no commas" {
   pair_of_lakhs = "5,00,000 (Rupees Five Lakh Only)"
-  expect after(pair_of_lakhs, "", "15 Jan: ") == "15 Jan: {pair_of_lakhs}"
+  expect after_typing(pair_of_lakhs, "", "15 Jan: ") == "15 Jan: {pair_of_lakhs}"
 }
 
 test "whatever is typed in front of a pair goes in as it is" (
@@ -116,36 +104,37 @@ test "whatever is typed in front of a pair goes in as it is" (
   for lead in ["", "₹", "Rs. "] {
     letter = "{as_figure(value, style).replace("₹", lead)} ({as_words(value, style)})"
     for typed in ["{number}. ", "{number}/A: ", "{number % 28 + 1}/01/2027 paid "] {
-      expect after(letter, "", typed, style) == typed + letter
+      expect after_typing(letter, "", typed, style) == typed + letter
     }
   }
 }
 
 test "cutting a half in two doesn't pass a part of its value to the other" {
-  expect after(pair, "Lakh", "\n\n").starts_with("Pay ₹12,50,000 (")
-  expect after(pair, "₹12,50", " ").ends_with("(Rupees Twelve Lakh Fifty Thousand Only) today.")
+  expect after_typing(pair, "Lakh", "\n\n").starts_with("Pay ₹12,50,000 (")
+  expect after_typing(pair, "₹12,50", " ")
+    .ends_with("(Rupees Twelve Lakh Fifty Thousand Only) today.")
 }
 
 test "half-typed words can be finished after moving the caret" {
   var draft = Draft(pair)
-  draft.press("Fifty", "<<<<<Forti")
-  draft.press("Twelve", "<<<<<en")
-  draft.press("Forti", "<y")
+  type_in(edit draft, "Fifty", "<<<<<Forti")
+  type_in(edit draft, "Twelve", "<<<<<en")
+  type_in(edit draft, "Forti", "<y")
   expect draft.text == "Pay ₹10,40,000 (Rupees Ten Lakh Forty Thousand Only) today."
 }
 
 test "a remark that replaces one half isn't followed" {
-  expect after("Rupees Ten Only (₹10)", "₹10", "<<<plus a fee of ₹2")
+  expect after_typing("Rupees Ten Only (₹10)", "₹10", "<<<plus a fee of ₹2")
     == "Rupees Ten Only (plus a fee of ₹2)"
 }
 
 test "words that have become another currency aren't rewritten" {
-  expect after("5,000 (five thousand)", "5,000", "0 USD") == "50,000 USD (fifty thousand)"
+  expect after_typing("5,000 (five thousand)", "5,000", "0 USD") == "50,000 USD (fifty thousand)"
 }
 
 fn after_input(kind: Str, added: Str, is_composing: Bool = false) -> Draft {
   var draft = Draft("₹6 (six)")
-  draft.press("six", "ty")
+  type_in(edit draft, "six", "ty")
   text = "₹60 (sixty{added})"
   draft.take_input(Input { text, caret: text.size - 1, kind, added, is_composing }, :indian)
   draft
@@ -170,17 +159,17 @@ test "the other half follows a key at once, but waits for an input method's word
 
 test "a pair that has been mended follows once the caret has moved" {
   var draft = Draft("₹5000 (five hundred)")
-  draft.press("₹5000", "<")
-  draft.press("₹5", "1")
+  type_in(edit draft, "₹5000", "<")
+  type_in(edit draft, "₹5", "1")
   expect draft.text == "₹5,100 (five thousand one hundred)"
 }
 
-expect after("₹500 (five hundred).", ").", "<<<<<<<<<lakh)") == "₹5,00,000 (five lakh)"
+expect after_typing("₹500 (five hundred).", ").", "<<<<<<<<<lakh)") == "₹5,00,000 (five lakh)"
 
 test "each half can be edited in turn" {
   var draft = Draft(pair)
-  draft.press("₹12", "<3")
-  draft.press("Fifty", "<<<<<Ten")
+  type_in(edit draft, "₹12", "<3")
+  type_in(edit draft, "Fifty", "<<<<<Ten")
   expect draft.text == "Pay ₹13,10,000 (Rupees Thirteen Lakh Ten Thousand Only) today."
 }
 
@@ -188,12 +177,12 @@ test "whichever digits are typed in a figure, its pair agrees and nothing else m
   digits: List<u8>,
 ) {
   keys = digits[..min(digits.size, 8)].map(digit => "{digit % 10}").join("")
-  text = after("Ref 12. {pair} Fee ₹7 (seven).", each("₹1", "₹12,", ",000"), keys)
+  text = after_typing("Ref 12. {pair} Fee ₹7 (seven).", each("₹1", "₹12,", ",000"), keys)
   expect Reading(text).entries.map(entry => entry.verdict()) is [:agreed(_), :agreed(7_00)]
   expect text.starts_with("Ref 12. Pay ₹") and text.ends_with(" Only) today. Fee ₹7 (seven).")
 }
 
-expect after("five only₹5", "only", "<0<") == "five onl₹5"
+expect after_typing("five only₹5", "only", "<0<") == "five onl₹5"
 
 const keyboard = "<<<<019,. ()₹aL\n".char_list()
 
@@ -211,18 +200,18 @@ test "no keys, wherever they're pressed, make it panic" (bursts: Bursts) {
     )
   )
   for (place, picks) in bursts {
-    keys = picks.map(pick => "{keyboard[pick % keyboard.size]}").join("")
-    draft.press(Text(draft.text.first_chars(place % 64)), keys)
+    keys = picks.map(drawn => "{pick(keyboard, drawn)}").join("")
+    type_in(edit draft, Text(draft.text.first_chars(place % 64)), keys)
   }
 }
 
 test "under a scale, each form follows the other at its full value" {
   row = "(Rs. in lakh)\nUPI"
   letter = "{row} 570.75 (Rupees Five Crore Seventy Lakh Seventy-Five Thousand Only)"
-  expect after(letter, "57", "2")
+  expect after_typing(letter, "57", "2")
     == "{row} 5,720.75 (Rupees Fifty-Seven Crore Twenty Lakh Seventy-Five Thousand Only)"
-  expect after(letter, ".75", "<<<") == "{row} 570 (Rupees Five Crore Seventy Lakh Only)"
-  expect after(letter, "Thousand", " Ten")
+  expect after_typing(letter, ".75", "<<<") == "{row} 570 (Rupees Five Crore Seventy Lakh Only)"
+  expect after_typing(letter, "Thousand", " Ten")
     == "{row} 570.7501 (Rupees Five Crore Seventy Lakh Seventy-Five Thousand Ten Only)"
 }
 
@@ -230,6 +219,6 @@ test "under a scale, each form follows the other at its full value" {
 test "a figure that leaves its heading doesn't pass its bare digits to its words" {
   letter =
     "(Rs. in lakh)\nNet in figures: 1,570\nNet in words: Rupees Fifteen Crore Seventy Lakh Only"
-  expect after(letter, "1,570", " approx") == letter.replace("1,570", "1,570 approx")
-  expect after(letter, "figures: ", "₹") == letter.replace("1,570", "₹1,570")
+  expect after_typing(letter, "1,570", " approx") == letter.replace("1,570", "1,570 approx")
+  expect after_typing(letter, "figures: ", "₹") == letter.replace("1,570", "₹1,570")
 }

@@ -1,4 +1,8 @@
 import test_tabs { BrowserTab, open_tab }
+import ./drafts { Draft }
+import ./entries { Verdict }
+import ./money { Paise, Style }
+import ./reading { Reading }
 
 pub const style_switch = "Million style, for a foreign reader"
 
@@ -18,6 +22,37 @@ pub fn press_from_end(tab: BrowserTab, distance: Int, keys: [Str]) {
 
 // A slash with a space on each side stands for a new line.
 pub fn lines(letter: Str) -> Text { letter.replace(" / ", "\n") }
+
+// The choice that a drawn byte stands for.
+pub fn pick<T>(choices: [T], drawn: u8) -> read T { choices[drawn % choices.size] }
+
+// The value of each amount, which is none if it has a question.
+pub fn values(letter: Str) -> List<Paise?> { Reading(letter).entries.map(entry => entry.value()) }
+
+pub fn verdicts(letter: Str) -> List<Verdict> {
+  Reading(letter).entries.map(entry => entry.verdict())
+}
+
+// Presses keys with the caret just after `place`. A "<" is Backspace.
+pub fn type_in(edit draft: Draft, place: Str, keys: Str, style: Style = :indian) {
+  var caret = draft.text.cut_text(place).0.size + place.size
+  for key in keys.chars {
+    var before = draft.text[..caret]
+    if key == '<' { _ = before.next_back() }
+    typed = if key == '<' { Text(before) } else { "{before}{key}" }
+    draft.take_key(typed + draft.text[caret..], typed.size, style)
+    draft.follow(style)
+    caret = draft.caret
+  }
+}
+
+pub fn after_typing(letter: Str, place: Str, keys: Str, style: Style = :indian) -> Text {
+  var draft = Draft(letter)
+  type_in(edit draft, place, keys, style)
+  draft.text
+}
+
+pub const summed = "(Rs. in lakh) / UPI 125.00 / IMPS 32.00 / Total 157.00"
 
 pub const mixed_marks = "Total sales - Rs. 5,00,000 / Refunds (Rs. 25,000) / Net banking ₹1.5 lakh"
   + " / Less: fees -Rs. 1,000 / Wallets Nil / Reversal Rs. 500 Dr / ------"

@@ -1,14 +1,13 @@
 // The words beside an amount can look like a part of it. The check of a restyled letter can't tell,
 // since it reads both letters in the same way, so these tests know what each letter means.
+import ./helpers { values }
 import ./mentions { Shape }
-import ./money { Paise, Style }
+import ./money { Style }
 import ./questions { question_about }
 import ./reading { Reading }
 import ./replacements { replace_all }
 import ./restyling { restyle }
 import ./writing { as_figure, write }
-
-fn values(letter: Str) -> List<Paise?> { Reading(letter).entries.map(entry => entry.value()) }
 
 fn answers(letter: Str) -> List<Text> {
   question = question_about(Reading(letter).entries[0], letter, :indian) else return []

@@ -1,6 +1,6 @@
 // A scale that's named between two tables may belong to either.
 import test_tabs { css }
-import ./helpers { lines, open_with, style_switch }
+import ./helpers { lines, open_with, pick, style_switch }
 import ./money { Scale, Style }
 import ./notices { notices_after_restyling }
 import ./reading { Reading }
@@ -66,7 +66,7 @@ test "a scale that's named directly below two rows changes nothing on either sid
   to: Style = if from == :indian { :international } else { :indian }
   upper = Table { ..above, rows: [1_25_000] + [above.rows.first() else 2_50_000] }
   gap: List<Text> = if has_gap and below.heading is none { [""] } else { [] }
-  line = notes[note.0 % notes.size].replace("SCALE", note.1.name)
+  line = pick(notes, note.0).replace("SCALE", note.1.name)
   tables = (upper.lines(from) + [line] + gap + below.lines(from)).join("\n")
 
   // What comes before is still restyled.

@@ -1,13 +1,11 @@
-import ./drafts { Draft }
 import ./entries { Verdict }
+import ./helpers { after_typing, pick, verdicts }
 import ./money { Paise, Style }
 import ./questions { question_about }
 import ./reading { Reading }
 import ./replacements { replace_all }
 import ./restyling { Piece, restyle, rewrites, substance }
 import ./writing { as_figure, as_words }
-
-fn verdicts(text: Str) -> List<Verdict> { Reading(text).entries.map(entry => entry.verdict()) }
 
 test "a label that ends in 'in words' pairs its amount with the one before" {
   label = each(
@@ -110,13 +108,13 @@ const labelled_layouts: List<Text> = [
 test "each label of an amount ties any figure to its words, with a colon or a dash" (
   rupees: u32,
   style: Style,
-  pick: u8,
+  drawn: u8,
 ) {
   value = (7 + Int(rupees)) * 100
   grouped = as_figure(value, style).trim_prefix("₹")
   figures = [grouped, "{value / 100}", "Rs{grouped}", "Rs. {grouped}/-"]
-  figure = figures[pick % figures.size]
-  layout = labelled_layouts[pick % labelled_layouts.size]
+  figure = pick(figures, drawn)
+  layout = pick(labelled_layouts, drawn)
   is_figure_first = layout.cut_text("WORDS").0.contains("FIGURE")
   verdict: Verdict = if is_figure_first { :disputed(value, 6_00) } else { :disputed(6_00, value) }
   for name in ["Amount", "Amount payable", "Amount due", "AMOUNT PAID", "Total"] {
@@ -329,7 +327,7 @@ data Manner { name: Picks, has_colon: Bool, no_paise: u8, style: Style }
 
 // In the middle of a label, "2027 Rupees" would be an amount of its own.
 fn Manner.label(self) -> Text {
-  label = @name.map(pick => label_parts[pick % label_parts.size]).join(" ")
+  label = @name.map(drawn => pick(label_parts, drawn)).join(" ")
   label.replace("2027 Rupees ", "2027, Rupees ").replace("4471 Rupees ", "4471, Rupees ")
 }
 
@@ -337,10 +335,7 @@ fn Manner.letter(self, layout: Str, figure: Paise, words: Paise) -> Text {
   var written = as_words(words, @style)
   if @has_colon { written = written.replace("Rupees", "Rupees:") }
   if words % 100 == 0 {
-    written = written.replace(
-      " Only",
-      ways_to_say_no_paise[@no_paise % ways_to_say_no_paise.size] + " Only",
-    )
+    written = written.replace(" Only", pick(ways_to_say_no_paise, @no_paise) + " Only")
   }
 
   layout
@@ -386,23 +381,12 @@ test "a pair in any layout gives both values, which restyling keeps and either a
   }
 }
 
-fn typed(letter: Str, at: Int, keys: Str, style: Style) -> Text {
-  var draft = Draft(letter, at)
-  for key in keys.chars {
-    text = "{draft.text[..draft.caret]}{key}{draft.text[draft.caret..]}"
-    draft.take_key(text, draft.caret + 1, style)
-    draft.follow(style)
-  }
-
-  draft.text
-}
-
 test "in any layout each half follows the other, and nothing around them changes" (manner: Manner) {
   set_time_limit(120s)
   for layout in layouts {
     letter = manner.letter(layout, 6_000_00, 6_000_00)
     for (place, keys) in [("000", "0"), ("Six", "ty")] {
-      after = typed(letter, letter.cut_text(place).0.size + place.size, keys, manner.style)
+      after = after_typing(letter, place, keys, manner.style)
       expect (after, verdicts(after)) == (after, [:agreed(60_000_00)])
       expect surroundings(after) == surroundings(letter)
     }

@@ -1,9 +1,7 @@
-import ./entries { Verdict }
+import ./helpers { verdicts }
 import ./mentions { Doubt }
 import ./money { Paise, Style }
 import ./writing { as_figure, as_words }
-
-fn verdicts(text: Str) -> List<Verdict> { Reading(text).entries.map(entry => entry.verdict()) }
 
 test "a figure is paired with its written form" {
   text = each(

@@ -1,3 +1,4 @@
+import ./helpers { pick }
 import ./questions { question_about }
 import ./writing { as_figure, as_mixture, as_words }
 
@@ -157,7 +158,7 @@ test "no jumble of amount words makes reading, restyling or answering panic" (
   picks: List<u8>,
   style: Style,
 ) {
-  letter = picks.map(pick => scraps[pick % scraps.size]).join("")
+  letter = picks.map(drawn => pick(scraps, drawn)).join("")
   _ = restyle(letter, style)
   for entry in Reading(letter).entries {
     question = question_about(entry, letter, style) else continue

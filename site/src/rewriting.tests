@@ -2,6 +2,7 @@
 // the new text among its neighbors.
 import ./drafts { Draft }
 import ./entries { Verdict }
+import ./helpers { pick, verdicts }
 import ./mentions { Shape }
 import ./money { Paise, Style }
 import ./questions { question_about }
@@ -51,13 +52,11 @@ fn Digits.value(self) -> Paise { Int(@first) * 10.pow(Int(@places % 15)) + @last
 data Pair { figure: u8, other: u8, layout: u8, style: Style }
 
 fn Pair.letter(self, figure: Paise, other: Paise) -> Text {
-  pair = layouts[@layout % layouts.size]
-    .replace("FIGURE", write(figure, figures[@figure % figures.size], @style))
-    .replace("OTHER", write(other, other_forms[@other % other_forms.size], @style))
+  pair = pick(layouts, @layout)
+    .replace("FIGURE", write(figure, pick(figures, @figure), @style))
+    .replace("OTHER", write(other, pick(other_forms, @other), @style))
   opening + pair + closing
 }
-
-fn verdicts(letter: Str) -> List<Verdict> { Reading(letter).entries.map(entry => entry.verdict()) }
 
 fn expect_to_read(letter: Str, verdict: Verdict) {
   expect (letter, verdicts(letter)) == (letter, [verdict])
@@ -67,8 +66,7 @@ fn expect_to_read(letter: Str, verdict: Verdict) {
 // Under a thousand, a short form is just a figure, and a figure has no commas to mark it as money.
 fn Pair.can_hold(self, value: Paise) -> Bool {
   value >= 1_000_00
-    or figures[@figure % figures.size].names_currency()
-      and other_forms[@other % other_forms.size].form == :words
+    or pick(figures, @figure).names_currency() and pick(other_forms, @other).form == :words
 }
 
 test "in any manner, a dispute outlasts restyling, and either answer settles it" (
@@ -79,7 +77,7 @@ test "in any manner, a dispute outlasts restyling, and either answer settles it"
 ) {
   (figure, other) = (one.value(), another.value())
   if figure == other or not pair.can_hold(min(figure, other)) { return }
-  is_figure_first = not layouts[pair.layout % layouts.size].cut_text("FIGURE").0.contains("OTHER")
+  is_figure_first = not pick(layouts, pair.layout).cut_text("FIGURE").0.contains("OTHER")
   (first, second) = if is_figure_first { (figure, other) } else { (other, figure) }
   letter = pair.letter(figure, other)
   expect_to_read(letter, :disputed(first, second))
@@ -106,7 +104,7 @@ test "paise alone are compared with 'Paise' first too, and either answer settles
   if figure == paise { return }
   count = write(paise * 100, Shape { form: :words, casing: :title }, :indian)
   for words in ["Paise {count} Only", "PAISE {paise} ONLY", "Rupees Paise {count} Only"] {
-    pair = layouts[layout % layouts.size]
+    pair = pick(layouts, layout)
       .replace("FIGURE", write(figure, figures[0], :indian))
       .replace("OTHER", words)
     letter = opening + pair + closing

@@ -1,5 +1,5 @@
 import test_tabs { css }
-import ./helpers { in_lakh, lines, open_with, style_switch }
+import ./helpers { in_lakh, lines, open_with, pick, style_switch }
 import ./highlights { stretches }
 import ./money { Style }
 import ./notices { notices_after_restyling }
@@ -155,8 +155,8 @@ test "no jumble of rows makes it panic, or lets the switch change a value or a c
   picks: Picks,
   style: Style,
 ) {
-  letter = "{titles[heading % titles.size]}\nA 1,000\nA 2,000"
-    + picks.map(pick => scraps[pick % scraps.size]).join("")
+  letter =
+    "{pick(titles, heading)}\nA 1,000\nA 2,000" + picks.map(drawn => pick(scraps, drawn)).join("")
   before = Reading(letter)
   restyled = restyle(letter, style)
   after = Reading(restyled)

@@ -1,5 +1,5 @@
 import test_tabs { css }
-import ./helpers { in_lakh, lines, open_with, style_switch }
+import ./helpers { in_lakh, lines, open_with, style_switch, summed }
 import ./money { Scale, Style }
 import ./notices { notices_after_restyling }
 import ./numerals { Numeral }
@@ -29,8 +29,6 @@ test "a table that a subheading cuts short stays, and the rest is restyled" with
   expect tab.value("Letter") == lines("{cut_short} /  / We hold ₹7.50 million.")
   expect tab.has_text(css(".toast"), "under “(Rs. in lakh)” wasn't restyled, since “20.00”")
 }
-
-const summed = "(Rs. in lakh) / UPI 125.00 / IMPS 32.00 / Total 157.00"
 
 test "the switch leaves a table, and quotes the first number that it would miss" with test_tabs {
   (letter, number) = each(

@@ -1,6 +1,7 @@
 import ./asides { AsideKind }
+import ./helpers { pick }
 import ./mentions { Form, Shape }
-import ./money { Paise, Style }
+import ./money { Style }
 import ./reading { Reading }
 import ./restyling { restyle }
 import ./writing { as_figure, write }
@@ -82,10 +83,10 @@ test "a sum in any other currency, however it's written, is never rupees or rest
   units: u32,
   form: Form,
   style: Style,
-  pick: u8,
+  drawn: u8,
 ) {
   sum = write(Int(units) * 100, Shape { form, casing: :title }, style)
-  for currency in [iso_codes[pick % iso_codes.size], names_in_full[pick % names_in_full.size]] {
+  for currency in [pick(iso_codes, drawn), pick(names_in_full, drawn)] {
     for layout in foreign_layouts {
       expect_to_be_left_alone(layout.replace("SUM", sum).replace("CURRENCY", currency))
     }
@@ -105,12 +106,12 @@ test "nor is the second end of a foreign range" (
   other: u16,
   form: Form,
   style: Style,
-  pick: u8,
+  drawn: u8,
 ) {
   shape = Shape { form, casing: :title }
   low = write((1 + Int(one)) * 1_00_000_00, shape, style)
   high = write((1 + Int(other)) * 1_00_000_00, shape, style)
-  for currency in [iso_codes[pick % iso_codes.size], names_in_full[pick % names_in_full.size]] {
+  for currency in [pick(iso_codes, drawn), pick(names_in_full, drawn)] {
     for range in ranges {
       for first in ["{currency} {low}", "{low} {currency}"] {
         sum = range.replace("LOW", first).replace("HIGH", high)

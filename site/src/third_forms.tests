@@ -1,5 +1,5 @@
 // An amount may be given as a figure, a short form and words, in any order.
-import ./drafts { Draft }
+import ./helpers { after_typing, pick, values }
 import ./mentions { Form }
 import ./money { Paise, Style }
 import ./questions { question_about }
@@ -27,20 +27,18 @@ const orders: List<List<Form>> = [
 
 data Trio { layout: u8, order: u8 }
 
-fn Trio.letter(self, values: [Paise], style: Style) -> Text {
-  var trio = layouts[@layout % layouts.size]
-  for at, form in orders[@order % orders.size] {
+fn Trio.letter(self, worths: [Paise], style: Style) -> Text {
+  var trio = Text(pick(layouts, @layout))
+  for at, form in pick(orders, @order) {
     trio = trio.replace(["ONE", "TWO", "THREE"][at], match form {
-      :figures => as_figure(values[at], style)
-      :mixture => as_mixture(values[at], style)
-      :words => as_words(values[at], style)
+      :figures => as_figure(worths[at], style)
+      :mixture => as_mixture(worths[at], style)
+      :words => as_words(worths[at], style)
     })
   }
 
   "Ref: 12,50,000 of 15/01/2027.\n{trio}; USD 2,500,000."
 }
-
-fn values(letter: Str) -> List<Paise?> { Reading(letter).entries.map(entry => entry.value()) }
 
 test "if any of three forms differs, each value is offered, and each answer settles them all" (
   trio: Trio,
@@ -70,29 +68,16 @@ test "if any of three forms differs, each value is offered, and each answer sett
   }
 }
 
-// Presses keys with the caret just after `place`. A "<" is Backspace.
-fn typed(letter: Str, place: Str, keys: Str) -> Text {
-  var draft = Draft(letter, letter.cut_text(place).0.size + place.size)
-  for key in keys.chars {
-    before = draft.text[..draft.caret]
-    start = if key == '<' { Text(before[..before.size - 1]) } else { "{before}{key}" }
-    draft.take_key(start + draft.text[draft.caret..], start.size, :indian)
-    draft.follow(:indian)
-  }
-
-  draft.text
-}
-
 test "whichever form is typed in, the other two follow" {
   trio = Trio { layout: u8(each(0..5)), order: u8(each(0..6)) }
   letter = trio.letter([6_00_000_00; 3], :indian)
   for (place, keys) in [("6,00,000", "0"), ("₹6 lakh", "<<<<<0 lakh"), ("Six", "ty")] {
-    expect typed(letter, place, keys) == trio.letter([60_00_000_00; 3], :indian)
+    expect after_typing(letter, place, keys) == trio.letter([60_00_000_00; 3], :indian)
   }
 }
 
 test "they follow even a key that leaves two of them in one form" {
-  expect typed("₹6,00,000 (₹6 lakh) (Rupees Six Lakh Only)", "lakh", "<<<<<")
+  expect after_typing("₹6,00,000 (₹6 lakh) (Rupees Six Lakh Only)", "lakh", "<<<<<")
     == "₹6 (₹6) (Rupees Six Only)"
 }
 

@@ -1,4 +1,4 @@
-import ./helpers { lines }
+import ./helpers { lines, pick }
 import ./money { Paise, Style }
 import ./reading { Reading }
 import ./writing { as_figure, as_mixture, as_words }
@@ -189,7 +189,7 @@ fn Item.line(self, style: Style) -> Text {
 
   // Under a scale, the 2 of a note would be a second number.
   layout = @mark.layout.replace("note 2", "cleared")
-  "{row_names[@name % row_names.size]} {layout.replace("SUM", figure)}"
+  "{pick(row_names, @name)} {layout.replace("SUM", figure)}"
 }
 
 const count_labels: List<Text> = [
@@ -203,7 +203,7 @@ type Numbering = with_commas | plain | short_form | small
 data Count { label: u8, units: Units, numbering: Numbering }
 
 fn Count.line(self, style: Style) -> Text {
-  count_labels[@label % count_labels.size] + match @numbering {
+  pick(count_labels, @label) + match @numbering {
     :with_commas => as_figure(@units * 100, style).replace("₹", "")
     :plain => "{@units * @units}"
     :short_form => as_mixture(@units * 100, style).replace("₹", "")

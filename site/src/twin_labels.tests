@@ -1,6 +1,7 @@
 // A form gives each amount on two lines, whose labels are the same but for "words" and "figures".
 import ./drafts { Draft }
-import ./money { Paise, Style }
+import ./helpers { pick }
+import ./money { Style }
 import ./questions { question_about }
 import ./reading { Reading }
 import ./replacements { replace_all }
@@ -28,7 +29,7 @@ test "whatever is above or below them, two such lines are one pair" (blocks: Blo
       meant.push([words])
     }
 
-    label = names[block.name % names.size] + endings[block.ending % endings.size]
+    label = pick(names, block.name) + pick(endings, block.ending)
     in_figures = "{label.replace("FORM", "figures")}{as_figure(figure * 100, style)}\n"
     in_words = "{label.replace("FORM", "words")}{as_words(words * 100, style)}\n"
     letter.add(if block.is_figure_first { in_figures + in_words } else { in_words + in_figures })

@@ -1,11 +1,10 @@
 import test_tabs { css }
-import ./helpers { lines, open_with, style_switch }
+import ./helpers { lines, open_with, pick, style_switch, summed }
 import ./money { Style }
 import ./notices { notices_after_restyling }
 import ./reading { Reading }
 import ./restyling { restyle }
 
-const summed = "(Rs. in lakh) / UPI 125.00 / IMPS 32.00 / Total 157.00"
 const in_millions = "(Rs. in million) / UPI 12.50 / IMPS 3.20 / Total 15.70"
 
 test "a date and references below a scaled schedule stay as written" with test_tabs {
@@ -76,8 +75,6 @@ type NotMoney =
   | date(label: u8, layout: u8, year: TwoDigits)
   | reference(label: u8, joint: u8, number: Serial)
   | year(layout: u8, year: TwoDigits)
-
-fn pick(choices: [Text], at: u8) -> Str { choices[at % choices.size] }
 
 fn NotMoney.line(self) -> Text {
   match self {

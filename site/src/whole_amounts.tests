@@ -1,12 +1,11 @@
 // Pasted text is often damaged. The page may then read an amount or ask about it, but it mustn't
 // stand behind a value that's only a part of what was written.
-import ./money { Paise, Style }
+import ./helpers { values }
+import ./money { Style }
 import ./questions { question_about }
 import ./reading { Reading }
 import ./replacements { replace_all }
 import ./writing { as_figure, as_words }
-
-fn values(letter: Str) -> List<Paise?> { Reading(letter).entries.map(entry => entry.value()) }
 
 const breaks: List<Text> = ["", "   ", "\t", "\n", " - ", "–", ", ", ". ", "; ", " and "]
 

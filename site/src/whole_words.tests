@@ -1,6 +1,6 @@
 // A pair agrees only if every number in its words was read.
 import test_tabs { css }
-import ./helpers { open_with, style_switch }
+import ./helpers { open_with, pick, style_switch, values }
 import ./mentions { Shape }
 import ./money { Paise, Style }
 import ./questions { question_about }
@@ -33,7 +33,7 @@ test "a typeset hyphen doesn't cut words in two" with test_tabs {
 }
 
 test "a bracket that ends in 'Only' is compared with the figure before it" with test_tabs {
-  (letter, values) = each(
+  (letter, offered) = each(
     ("Rs. 5,00,000 (Rupees Five Lakh, 50 Thousand Only)", "₹5,00,000"),
     ("Rs. 5,00,000 (Rupees Five Lakh & 50/100 Only)", "₹5,00,000 ₹5,00,000.50"),
     ("Rs. 50,00,000 (Rupees - Five Lakh Only)", "₹50,00,000 ₹5,00,000"),
@@ -41,7 +41,7 @@ test "a bracket that ends in 'Only' is compared with the figure before it" with 
   )
   tab = open_with(letter)
   expect tab.texts(css(".summary")) == ["1 question to answer"]
-  expect tab.texts(css(".choice strong")).join(" ") == values
+  expect tab.texts(css(".choice strong")).join(" ") == offered
   expect not tab.screen().contains("Pair agrees")
 }
 
@@ -74,19 +74,19 @@ test "whatever comes between two parts of its words, a pair never agrees with ju
   lakhs: Count,
   thousands: Count,
   has_digits: Bool,
-  pick: u8,
+  drawn: u8,
 ) {
   (high, low) = (lakhs * 1_00_000_00, thousands * 1_000_00)
   rest = if has_digits { "{thousands} Thousand" } else { spelled(low) }
-  words = spelled(high) + breaks[pick % breaks.size] + rest
+  words = spelled(high) + pick(breaks, drawn) + rest
   for layout in layouts {
     for figure in [high, low, high + low] {
       letter = layout.replace("FIGURE", as_figure(figure, :indian)).replace("WORDS", words)
-      values = Reading(letter).entries.map(entry => entry.value())
+      found = values(letter)
 
       // It's read whole and agrees, or else there's a question.
-      is_right = figure == high + low and values == [some(figure)]
-      expect (letter, is_right or values.has(none)) == (letter, true)
+      is_right = figure == high + low and found == [some(figure)]
+      expect (letter, is_right or found.has(none)) == (letter, true)
 
       // The switch rewrites all of the words, or none.
       restyled = restyle(letter, :international)
@@ -116,14 +116,10 @@ test "a bracket that ends in 'Only' is compared with any rupee figure, whatever 
   style: Style,
 ) {
   (figure, words) = ((1_000 + Int(one)) * 100, (1_000 + Int(other)) * 100)
-  before = figure_layouts[picks.0 % figure_layouts.size].replace(
-    "SUM",
-    as_figure(figure, style).trim_prefix("₹"),
-  )
+  before = pick(figure_layouts, picks.0).replace("SUM", as_figure(figure, style).trim_prefix("₹"))
   for value in [figure, words] {
     for amount in [spelled(value, style), Text(as_figure(value, style).trim_prefix("₹"))] {
-      letter = "{before} ({openings[picks.1 % openings.size]}{amount}"
-        + "{closings[picks.2 % closings.size]})"
+      letter = "{before} ({pick(openings, picks.1)}{amount}" + "{pick(closings, picks.2)})"
       expect (letter, Reading(letter).entries.map(entry => entry.forms.map(form => form.value())))
         == (letter, [[some(figure), some(value)]])
     }
@@ -144,8 +140,6 @@ test "a form's plurals and a PDF's hyphens are read wherever they are" {
 }
 
 expect Reading("15\u{2010}01\u{2010}2027").asides.map(aside => aside.kind) == [:date]
-
-fn values(letter: Str) -> List<Paise?> { Reading(letter).entries.map(entry => entry.value()) }
 
 test "nor does it agree if a number follows its 'Only', or if there's no 'Only'" {
   words = each(
