@@ -78,7 +78,7 @@ fn scale_names(terms: [Term]) -> Text {
 
 fn could_be_ends(tokens: Tokens, low: Found, high: Found) -> Bool {
   (first, second) = (low.mention.shape, high.mention.shape)
-  is_open = first.unit.is_empty() and first.tail.is_empty() and first.form != :mixture
+  is_open = first.unit.is_empty() and first.tail.is_empty() and first.form != :short_form
   is_alike = (first.form == :words) == (second.form == :words)
   joint = if tokens.lower(low.wording.to) == "up" { low.wording.to + 1 } else { low.wording.to }
   if not is_open or not is_alike or high.wording.from != joint + 1 { return false }

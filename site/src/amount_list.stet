@@ -6,7 +6,7 @@ import ./highlights { tone_of }
 import ./money { Paise }
 import ./schedules { Row }
 import ./totals { Total }
-import ./writing { as_figure, as_mixture }
+import ./writing { as_figure }
 
 pub view Amounts() {
   <section class="panel">

@@ -12,7 +12,7 @@ pub data BlockLine {
   // This is none for a rule across the page, or a line of just "Less" or "Add".
   end: RowEnd?,
   // The position of an earlier row, if this line only gives another form of its amount.
-  restates: Int? = none,
+  same_as_row: Int? = none,
   is_total: Bool = false,
 }
 
@@ -80,7 +80,7 @@ fn Block.has_rows(self) -> Bool { @row_count > 0 }
 // What this line would be, if it came next.
 fn Block.next(self, pass: Pass, line: Line, end: RowEnd) -> BlockLine {
   if pass.entry_at(end) is some(entry) and @row_of.get(entry) is some(row) {
-    return BlockLine { line, end, restates: row }
+    return BlockLine { line, end, same_as_row: row }
   }
 
   BlockLine { line, end, is_total: line.opening(pass.tokens) == :total and @row_count >= 2 }
@@ -94,7 +94,7 @@ fn Block.is_closed_by(self, pass: Pass, line: Line, end: RowEnd) -> Bool {
 fn Block.add(edit self, pass: Pass, line: Line, end: RowEnd) {
   next = @next(pass, line, end)
   @lines.push(next)
-  if next.restates is not none { return }
+  if next.same_as_row is not none { return }
   if pass.entry_at(end) is some(entry) { @row_of[entry] = @row_count }
   @row_count += 1
   @ends_in_total = next.is_total

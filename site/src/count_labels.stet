@@ -14,11 +14,13 @@ pub fn has_count_label(tokens: Tokens, from: Int, to: Int) -> Bool {
     // The label in "UPI (no. of payments: 12) 5,000" ends with its bracket.
     at = opening_of(tokens, at - 1) else at - 1
     if tokens.lower(at) == "of" and opens_count_label(tokens, at) { return true }
-    if ends_clause(tokens, at) { return false }
+    if ends_count_label(tokens, at) { return false }
 
     // In "No. of refunds: 12 worth 5,000", the label is used up. Further columns still share it.
     is_number = tokens.is_count(at) or tokens.kind(at) == :shielded or tokens.lower(at) == "nil"
-    if has_words and is_number and (is_announced(tokens, at) or not is_announced(tokens, from)) {
+    if has_words
+        and is_number
+        and (is_where_label_ends(tokens, at) or not is_where_label_ends(tokens, from)) {
       return false
     }
 
@@ -32,11 +34,11 @@ pub fn has_count_label(tokens: Tokens, from: Int, to: Int) -> Bool {
 fn is_inside_label(tokens: Tokens, from: Int, to: Int) -> Bool {
   is_before_word = tokens.is_near_word(to) and tokens.is_plain_digits(from)
   tokens.lower(to) == "%"
-    or not is_announced(tokens, from) and (tokens.lower(to) == ":" or is_before_word)
+    or not is_where_label_ends(tokens, from) and (tokens.lower(to) == ":" or is_before_word)
 }
 
 // Whether a mark, a new column or a plural comes just before this token, as where a label ends.
-fn is_announced(tokens: Tokens, at: Int) -> Bool {
+fn is_where_label_ends(tokens: Tokens, at: Int) -> Bool {
   not tokens.is_near(at)
     or tokens.lower(at - 1) is ":" | "=" | "|"
     or tokens.is_dash(at - 1)
@@ -61,7 +63,7 @@ fn opens_count_label(tokens: Tokens, of: Int) -> Bool {
 }
 
 // The point of "txns. paid" doesn't end one, and nor does the comma of "cheques, drafts".
-fn ends_clause(tokens: Tokens, at: Int) -> Bool {
+fn ends_count_label(tokens: Tokens, at: Int) -> Bool {
   match tokens.lower(at) {
     ";" | "?" | "!" => true
     "," => tokens.kind(at - 1) != :word or tokens.is_among(at + 1, linking_words)

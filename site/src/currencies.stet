@@ -50,10 +50,10 @@ fn ends_other_rupees(tokens: Tokens, at: Int) -> Bool {
   tokens.kind(at) == :rupees and names_other_rupees(tokens, at - 1)
 }
 
-pub fn is_foreign(tokens: Tokens, wording: Wording, shape: Shape) -> Bool {
+pub fn is_marked_foreign(tokens: Tokens, wording: Wording, shape: Shape) -> Bool {
   // TWD and LAK look like slips for "two" and "lakh", so the number may have taken one in.
-  is_code(tokens, wording.from)
-    or is_code(tokens, wording.tail - 1)
+  is_currency_code(tokens, wording.from)
+    or is_currency_code(tokens, wording.tail - 1)
     or is_after_other_currency(tokens, wording, shape)
     or is_before_other_currency(tokens, wording.to)
 }
@@ -130,12 +130,14 @@ pub fn is_other_currency(tokens: Tokens, at: Int) -> Bool {
   is_sign(tokens, at) or is_name(tokens, at)
 }
 
-fn is_code(tokens: Tokens, at: Int) -> Bool {
+fn is_currency_code(tokens: Tokens, at: Int) -> Bool {
   word = tokens.as_written(at)
   word.size == 3 and word[2] is 'A'..='Z' and codes.any(code => code == word)
 }
 
-fn is_sign(tokens: Tokens, at: Int) -> Bool { tokens.is_among(at, signs) or is_code(tokens, at) }
+fn is_sign(tokens: Tokens, at: Int) -> Bool {
+  tokens.is_among(at, signs) or is_currency_code(tokens, at)
+}
 
 fn is_name(tokens: Tokens, at: Int) -> Bool {
   tokens.is_among(at, names) or tokens.lower(at) == "won" and tokens.lower(at - 1) == "korean"

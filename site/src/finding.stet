@@ -20,8 +20,9 @@ pub data Found {
   wording: Wording,
   mention: Mention,
   subject: Subject,
-  // Where its figure begins, if it's in a bracket that ends in "Only" directly after one.
-  restates: Int? = none,
+  // The position of its figure's first token, if it's in a bracket that ends in "Only" directly
+  // after one.
+  figure_token: Int? = none,
 }
 
 pub spec fn Found.is_shown_in(self, tokens: Tokens) -> Bool {
@@ -74,7 +75,7 @@ fn compare_bracket(edit numbers: List<Found>, tokens: Tokens, figure: Int) {
 
   Comparison { bracket, amount, end } = comparison_for(tokens, numbers, figure) else return
   numbers[amount].subject = :rupees
-  numbers[amount].restates = numbers[figure].wording.from
+  numbers[amount].figure_token = numbers[figure].wording.from
   if is_alone_in(tokens, numbers[amount], bracket) { return }
   for inside in figure + 1..end {
     if numbers[inside].could_be_rupees() { numbers[inside].mention.doubt_as_unread() }

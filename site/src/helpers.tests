@@ -1,8 +1,10 @@
 import test_tabs { BrowserTab, open_tab }
 import ./drafts { Draft }
 import ./entries { Verdict }
+import ./mentions { Shape }
 import ./money { Paise, Style }
 import ./reading { Reading }
+import ./writing { write }
 
 pub const style_switch = "Million style, for a foreign reader"
 
@@ -31,6 +33,10 @@ pub fn values(letter: Str) -> List<Paise?> { Reading(letter).entries.map(entry =
 
 pub fn verdicts(letter: Str) -> List<Verdict> {
   Reading(letter).entries.map(entry => entry.verdict())
+}
+
+pub fn as_short_form(value: Paise, style: Style) -> Text {
+  write(value, Shape { form: :short_form, lead: "₹" }, style)
 }
 
 // Presses keys with the caret just after `place`. A "<" is Backspace.

@@ -68,14 +68,14 @@ pub spec fn Hold.fits(self, heading: ScaledHeading?) -> Bool {
 
 fn causes_under(pass: Pass, blocks: [Block], heading: ScaledHeading, rows: [Row]) -> List<Cause> {
   var causes = List<Cause>()
-  if obstacle_in(pass, blocks[0], heading) is some(cause) { causes.push(cause) }
+  if obstacle_under(pass, blocks[0], heading) is some(cause) { causes.push(cause) }
   if not heading.is_rupees { return causes }
   if first_stray(pass, heading.to, blocks) is some(number) { causes.push(:stray(number)) }
   if first_unsettled(pass, rows) is some(cause) { causes.push(cause) }
   causes
 }
 
-fn obstacle_in(pass: Pass, block: Block, heading: ScaledHeading) -> Cause? {
+fn obstacle_under(pass: Pass, block: Block, heading: ScaledHeading) -> Cause? {
   own = block.numbers_in(pass)
   if own.any(found => found.subject == :column) { return :columns }
   if not heading.covers_an_amount { return none }

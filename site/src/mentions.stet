@@ -9,7 +9,7 @@ import ./wordings { Wording }
 
 pub table Form | noun: Str {
   figures      | "figure"
-  mixture      | "short form"
+  short_form   | "short form"
   words        | "words"
 }
 
@@ -148,7 +148,7 @@ fn with_blank_before(tokens: Tokens, from: Int, to: Int) -> Str {
 fn form_of(parts: [Token]) -> Form {
   if not parts.any(token => token.kind == :numeral) { return :words }
   has_words = parts.any(token => token.kind is :number(_) | :hundred | :scale(_) | :misspelt)
-  if has_words { :mixture } else { :figures }
+  if has_words { :short_form } else { :figures }
 }
 
 fn casing_of(tokens: Tokens, wording: Wording) -> Casing {

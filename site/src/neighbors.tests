@@ -93,7 +93,7 @@ test "the next number in a sentence is never added to an amount" (
   style: Style,
 ) {
   value = (100 + Int(thousands)) * 1_000_00
-  short = write(value, Shape { form: :mixture, lead: "₹" }, style)
+  short = write(value, Shape { form: :short_form, lead: "₹" }, style)
   words = write(value, Shape { form: :words, lead: "Rupees " }, style)
   spelled = write(count * 100, Shape { form: :words }, style)
   for thing in [

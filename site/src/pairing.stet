@@ -339,7 +339,7 @@ fn is_bracketed_negative(tokens: Tokens, numbers: [Found], at: Int) -> Bool {
 }
 
 fn bond_between(tokens: Tokens, first: Found, second: Found) -> Bond {
-  if second.restates == first.wording.from { return :bracketed }
+  if second.figure_token == first.wording.from { return :bracketed }
   (from, to) = (first.wording.to, second.wording.from)
   words = joining_words(tokens, first, second) else return :loose
 
@@ -379,10 +379,10 @@ fn opens_before_words(between: [Token]) -> Bool {
 
 fn could_be_halves(first: Found, second: Found) -> Bool {
   // Two figures, as in "₹5,000 (₹4,500)", compare two periods, unless the bracket ends in "Only".
-  // Two mixtures give both styles.
+  // Two short forms give both styles.
   form = first.mention.shape.form
-  is_tied = second.restates == first.wording.from
-  if form == second.mention.shape.form and form != :mixture and not is_tied { return false }
+  is_tied = second.figure_token == first.wording.from
+  if form == second.mention.shape.form and form != :short_form and not is_tied { return false }
   match (first.subject, second.subject) {
     (:rupees | :labelled_digits, :rupees | :labelled_digits | :maybe_rupees) => true
     (:maybe_rupees, :rupees | :labelled_digits) => true

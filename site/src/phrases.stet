@@ -1,4 +1,4 @@
-// The arithmetic of an amount. Digits, words and mixtures all come down to a Phrase.
+// The arithmetic of an amount. Digits, words and short forms all come down to a Phrase.
 import ./money { Paise, Scale, paise_per_rupee, too_many_paise }
 import ./numerals { Numeral, ten_to }
 

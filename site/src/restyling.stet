@@ -264,7 +264,7 @@ spec fn misses_none(changes: [Replacement], reading: Reading, style: Style) -> B
         is_covered(form, changes, style)
           or is_held(form.span, reading, style)
           or any other in entry.forms {
-            (form.shape.form, other.shape.form) == (Form.mixture, Form.mixture)
+            (form.shape.form, other.shape.form) == (Form.short_form, Form.short_form)
               and form.style != other.style
           }
       }
@@ -311,8 +311,8 @@ fn rewrite(mention: Mention, style: Style) -> Replacement? {
 
 // "₹2.5 crore (₹25 million)" already serves both readers.
 fn is_in_both_styles(entry: Entry, form: Mention) -> Bool {
-  form.shape.form == :mixture
-    and entry.forms.any(other => other.shape.form == :mixture and other.style != form.style)
+  form.shape.form == :short_form
+    and entry.forms.any(other => other.shape.form == :short_form and other.style != form.style)
 }
 
 fn in_order(reading: Reading, includes: fn(Entry, Mention) -> Bool) -> List<Mention> {

@@ -1,6 +1,6 @@
-import ./helpers { pick }
+import ./helpers { as_short_form, pick }
 import ./questions { question_about }
-import ./writing { as_figure, as_mixture, as_words }
+import ./writing { as_figure, as_words }
 
 test "each way of writing goes to the other style and back" {
   (indian, international) = each(
@@ -99,7 +99,7 @@ test "restyling never makes a pair's question go away" {
   expect restyle("₹5,00,000{other}", :international) == "₹500,000{other}"
 }
 
-type Manner = figure | mixture | words | pair | bare
+type Manner = figure | short_form | words | pair | bare
 
 table Link    | text: Str {
   sentence    | ". We owe "
@@ -116,10 +116,10 @@ fn letter_of(amounts: [(Paise, Manner, Link)], style: Style) -> Text {
   for (value, manner, link) in amounts {
     letter.add(match manner {
       :figure => as_figure(value, style)
-      :mixture => as_mixture(value, style)
+      :short_form => as_short_form(value, style)
       :words => as_words(value, style)
       :pair => "{as_figure(value, style)} ({as_words(value, style)})"
-      :bare => "some {as_mixture(value, style).trim_prefix("₹")} rupees"
+      :bare => "some {as_short_form(value, style).trim_prefix("₹")} rupees"
     })
 
     letter.add(link.text)

@@ -28,8 +28,8 @@ const other_forms: List<Shape> = [
   Shape { form: :words, lead: "INR ", casing: :upper, has_hyphens: false },
   Shape { form: :words, unit: " rupees" },
   Shape { form: :words },
-  Shape { form: :mixture, lead: "₹" },
-  Shape { form: :mixture },
+  Shape { form: :short_form, lead: "₹" },
+  Shape { form: :short_form },
 ]
 
 const layouts: List<Text> = [

@@ -86,7 +86,7 @@ fn rows_of(pass: Pass, covers: Covers, block: Block) -> List<Row> {
       is_marked = is_marked or is_bracketed(pass.tokens, forms, pass.entries[entry])
     }
 
-    if each.restates is some(row) {
+    if each.same_as_row is some(row) {
       if is_marked { rows[row].is_subtracted = true }
       continue
     }
@@ -109,13 +109,13 @@ fn worth_of(pass: Pass, covers: Covers, line: Line, end: RowEnd) -> Worth {
   claim if result is :amount(entry) { pass.entries.has(entry) }
 
   at = end.number else return :nil(nil_at(pass.tokens, end.from, covers))
-  if is_foreign(pass.tokens, line, pass.numbers[at]) { return :foreign }
+  if is_foreign_row(pass.tokens, line, pass.numbers[at]) { return :foreign }
   if pass.numbers[at].subject == :column { return :column }
   if pass.entry_at(end) is some(entry) { :amount(pass.entries[entry]) } else { :bare_digits }
 }
 
 // "USD (6,000)" and "6,000 (USD)" are listed as rupees, but mustn't be added in.
-fn is_foreign(tokens: Tokens, line: Line, found: Found) -> Bool {
+fn is_foreign_row(tokens: Tokens, line: Line, found: Found) -> Bool {
   if found.subject == :foreign { return true }
   not found.mention.shape.names_currency()
     and (currency_before(tokens, found.wording.from) == :other

@@ -1,12 +1,11 @@
 // The pattern of the short forms that the page writes, and which of them it leaves as written.
 import test_tabs { css }
-import ./helpers { lines, open_with, press_from_end, style_switch }
+import ./helpers { as_short_form, lines, open_with, press_from_end, style_switch }
 import ./money { Paise, Style }
 import ./questions { question_about }
 import ./reading { Reading }
 import ./replacements { replace_all }
 import ./restyling { restyle }
-import ./writing { as_mixture }
 
 test "the switch writes whole numbers or two decimals, in both styles" with test_tabs {
   tab = open_with("We settled ₹75 lakh, ₹2.5 crore, ₹1.25 crore and ₹150 crore.")
@@ -111,7 +110,7 @@ test "it has more than two decimals only if the last of them isn't zero" (
   style: Style,
 ) {
   value: Paise = Int(digits) * 10.pow(zeros)
-  decimals = as_mixture(value, style).cut(' ').0.cut('.').1 else return
+  decimals = as_short_form(value, style).cut(' ').0.cut('.').1 else return
   expect decimals.size == 2 and decimals != "00"
     or decimals.size > 2 and not decimals.ends_with("0")
 }

@@ -21,7 +21,7 @@ table largest_scale(style: Style, rupees: Int) -> Scale? {
   :international | _                   => :trillion
 }
 
-// A mixture such as "25 million" or "2.50 crore". Nothing is ever rounded, so it takes more than
+// A short form such as "25 million" or "2.50 crore". Nothing is ever rounded, so it takes more than
 // two decimals if it needs them to be exact.
 pub fn in_short(value: Paise, style: Style) -> Phrase {
   claim if result.rupees is [:digits(numeral), :scale(scale)] {

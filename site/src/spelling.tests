@@ -5,7 +5,7 @@ test "twelve and a half lakh is spelled in each style's own words" {
     == [:word(1), :scale(:million), :word(2), :hundred, :word(50), :scale(:thousand)]
 }
 
-test "a mixture takes the largest scale that it fills, and is whole or has two decimals" {
+test "a short form takes the largest scale that it fills, and is whole or has two decimals" {
   expect in_short(2_50_00_000_00, :indian).rupees
     == [:digits(Numeral { whole: 2, fraction: 50, places: 2 }), :scale(:crore)]
   expect in_short(2_50_00_000_00, :international).rupees

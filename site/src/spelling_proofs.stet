@@ -12,7 +12,7 @@ pub proof fn figures_keep_the_value(value: Paise, shows_zero_paise: Bool) {
   claim in_figures(value, shows_zero_paise).value() == value
 }
 
-pub proof fn mixtures_keep_the_value(value: Paise, style: Style) {
+pub proof fn short_forms_keep_the_value(value: Paise, style: Style) {
   claim in_short(value, style).value() == value
 
   if in_short(value, style).rupees is [:digits(count), :scale(scale)] {

@@ -1,6 +1,6 @@
 // Tells from its surroundings what a number is about.
 import ./count_labels { has_count_label }
-import ./currencies { is_foreign, names_other_rupees }
+import ./currencies { is_marked_foreign, names_other_rupees }
 import ./dates { is_year }
 import ./labels { follows_figure_label, last_label_word }
 import ./mentions { Mention }
@@ -46,7 +46,7 @@ pub fn subject_of(tokens: Tokens, wording: Wording, mention: Mention) -> Subject
     return if is_a_rate { :rate } else { :rupees }
   }
 
-  if is_foreign(tokens, wording, mention.shape) { return :foreign }
+  if is_marked_foreign(tokens, wording, mention.shape) { return :foreign }
   if has_count_label(tokens, wording.from, wording.to) { return :count }
   if looks_like_money(tokens, wording, mention) {
     return if is_counting(tokens, wording.to) { :count } else { :rupees }
@@ -57,12 +57,13 @@ pub fn subject_of(tokens: Tokens, wording: Wording, mention: Mention) -> Subject
     and not totals_things(tokens, wording)
   if mention.shape.form == :figures and is_labelled { return :labelled_digits }
 
-  is_announced = tokens.starts_line(wording.from) or tokens.is_among(wording.from - 1, before_a_sum)
+  is_where_a_sum_goes =
+    tokens.starts_line(wording.from) or tokens.is_among(wording.from - 1, before_a_sum)
   is_before_bracket = tokens.lower(tokens.after_debit_or_credit(wording.to)) == "("
   is_before_remark = tokens.is_among(wording.from - 1, before_a_sum)
     and counts_nothing(tokens, wording.to)
     and bracket_after_remark(tokens, wording.to) is not none
-  could_be_figure = (is_announced and is_before_bracket or is_before_remark)
+  could_be_figure = (is_where_a_sum_goes and is_before_bracket or is_before_remark)
     and not is_year(tokens.lower(wording.number))
   if could_be_figure or not tokens.is_plain_digits(wording.number) {
     :maybe_rupees
@@ -111,10 +112,10 @@ fn totals_things(tokens: Tokens, wording: Wording) -> Bool {
 // "2.5 crore" is money with no more said, but "two thousand" and "thanks a million" aren't.
 fn is_large(tokens: Tokens, wording: Wording, mention: Mention) -> Bool {
   if not tokens.is_count(wording.number) { return false }
-  is_mixture = mention.shape.form == :mixture
+  is_short_form = mention.shape.form == :short_form
   (mention.value() else 0) >= Scale.lakh.paise()
     or wording.phrase.rupees.any(
-      term => term is :scale(scale) and (is_mixture or scale != :thousand)
+      term => term is :scale(scale) and (is_short_form or scale != :thousand)
     )
 }
 

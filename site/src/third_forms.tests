@@ -1,12 +1,12 @@
 // An amount may be given as a figure, a short form and words, in any order.
-import ./helpers { after_typing, pick, values }
+import ./helpers { after_typing, as_short_form, pick, values }
 import ./mentions { Form }
 import ./money { Paise, Style }
 import ./questions { question_about }
 import ./reading { Reading }
 import ./replacements { replace_all }
 import ./restyling { restyle }
-import ./writing { as_figure, as_mixture, as_words }
+import ./writing { as_figure, as_words }
 
 const layouts: List<Text> = [
   "ONE (TWO) (THREE)",
@@ -17,12 +17,12 @@ const layouts: List<Text> = [
 ]
 
 const orders: List<List<Form>> = [
-  [:figures, :mixture, :words],
-  [:figures, :words, :mixture],
-  [:mixture, :figures, :words],
-  [:mixture, :words, :figures],
-  [:words, :figures, :mixture],
-  [:words, :mixture, :figures],
+  [:figures, :short_form, :words],
+  [:figures, :words, :short_form],
+  [:short_form, :figures, :words],
+  [:short_form, :words, :figures],
+  [:words, :figures, :short_form],
+  [:words, :short_form, :figures],
 ]
 
 data Trio { layout: u8, order: u8 }
@@ -32,7 +32,7 @@ fn Trio.letter(self, worths: [Paise], style: Style) -> Text {
   for at, form in pick(orders, @order) {
     trio = trio.replace(["ONE", "TWO", "THREE"][at], match form {
       :figures => as_figure(worths[at], style)
-      :mixture => as_mixture(worths[at], style)
+      :short_form => as_short_form(worths[at], style)
       :words => as_words(worths[at], style)
     })
   }

@@ -1,7 +1,7 @@
-import ./helpers { lines, pick }
+import ./helpers { as_short_form, lines, pick }
 import ./money { Paise, Style }
 import ./reading { Reading }
-import ./writing { as_figure, as_mixture, as_words }
+import ./writing { as_figure, as_words }
 
 // What's said of each total. One that's wrong has its sums, in paise.
 fn checks(letter: Str) -> List<Text> {
@@ -74,7 +74,7 @@ table Stroke | mark: Str {
   underscore | "_"
 }
 
-type Manner = figure | mixture | pair
+type Manner = figure | short_form | pair
 type Lakhs = Int where 0 <= it <= 3
 
 // Few values, so that a total is often right.
@@ -89,7 +89,7 @@ fn Drawn.value(self) -> Paise {
 fn Drawn.written(self, style: Style) -> Text {
   @mark.layout.replace("SUM", match @manner {
     :figure => as_figure(@value(), style)
-    :mixture => as_mixture(@value(), style)
+    :short_form => as_short_form(@value(), style)
     :pair => "{as_figure(@value(), style)} ({as_words(@value(), style)})"
   })
 }
@@ -206,7 +206,7 @@ fn Count.line(self, style: Style) -> Text {
   pick(count_labels, @label) + match @numbering {
     :with_commas => as_figure(@units * 100, style).replace("₹", "")
     :plain => "{@units * @units}"
-    :short_form => as_mixture(@units * 100, style).replace("₹", "")
+    :short_form => as_short_form(@units * 100, style).replace("₹", "")
     :small => (@units % 100).zero_pad(2)
   }
 }

@@ -42,7 +42,7 @@ fn label_ending_at(tokens: Tokens, ending: Int, after_amount: Int) -> Label? {
   var start = ending
   while start > after_amount
       and not tokens.starts_line(start)
-      and not ends_clause(tokens, start - 1) {
+      and not ends_earlier_sentence(tokens, start - 1) {
     start -= 1
   }
 
@@ -56,7 +56,7 @@ fn label_ending_at(tokens: Tokens, ending: Int, after_amount: Int) -> Label? {
 }
 
 // The point of "no." or "Rs." doesn't end anything.
-fn ends_clause(tokens: Tokens, at: Int) -> Bool {
+fn ends_earlier_sentence(tokens: Tokens, at: Int) -> Bool {
   tokens.lower(at) == ";"
     or tokens.lower(at) == "." and tokens.kind(at - 1) == :word and tokens.lower(at - 1).size > 4
 }

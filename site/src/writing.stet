@@ -6,8 +6,8 @@ import ./phrases { Term }
 import ./plain_reading {
   are_words_for, decimals_in, folded, is_figure_for, is_known_in, number_for, words_of,
 }
-import ./spelling { are_words_of, number_in }
-import ./spelling_proofs { spell, words_read_plainly }
+import ./spelling { number_in }
+import ./spelling_proofs { words_read_plainly }
 import ./vocabulary { is_name_for, name_of }
 
 //     lead      rupees   unit   joint   paise           tail
@@ -67,7 +67,7 @@ spec fn is_in_digits(words: [List<u8>], value: Int, shape: Shape, style: Style) 
   }
 
   if words.size == 1 { return is_figure_for(words[0], 100, value, style) }
-  shape.form == :mixture
+  shape.form == :short_form
     and words.size == 2
     and number_for(words[1]) >= 1000
     and is_known_in(number_for(words[1]), style)
@@ -126,13 +126,9 @@ fn parts_of(value: Paise, shape: Shape, style: Style) -> Parts {
   }
 }
 
-// These three are the page's own manner, for where the letter has none to copy.
+// These two are the page's own manner, for where the letter has none to copy.
 pub fn as_figure(value: Paise, style: Style) -> Text {
   write(value, Shape { form: :figures, lead: "₹" }, style)
-}
-
-pub fn as_mixture(value: Paise, style: Style) -> Text {
-  write(value, Shape { form: :mixture, lead: "₹" }, style)
 }
 
 pub fn as_words(value: Paise, style: Style) -> Text {
@@ -165,7 +161,7 @@ fn rupees_of(value: Paise, shape: Shape, style: Style) -> Text {
     :figures if shape.scale is some(scale) =>
       in_digits(spelling.in_scale(value, scale).rupees, style)
     :figures => in_digits(spelling.in_figures(value, shape.shows_zero_paise).rupees, style)
-    :mixture => in_digits(spelling.in_short(value, style).rupees, style)
+    :short_form => in_digits(spelling.in_short(value, style).rupees, style)
     :words => {
       proof words_read_plainly(value, style)
       terms = spelling.in_words(value, style).rupees

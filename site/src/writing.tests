@@ -1,3 +1,4 @@
+import ./helpers { as_short_form }
 import ./meanings { tokens_of }
 import ./mentions { Mention }
 import ./wordings { wording_at }
@@ -16,7 +17,7 @@ expect as_words(1_23_45_678_01, :international)
 expect as_words(260_00_000_00_00_000_00, :indian) == "Rupees Two Hundred Sixty Lakh Crore Only"
 expect as_words(50, :indian) == "Rupees Zero and Fifty Paise Only"
 expect as_words(0, :indian) == "Rupees Zero Only"
-expect as_mixture(1_23_45_678_91, :international) == "₹12.34567891 million"
+expect as_short_form(1_23_45_678_91, :international) == "₹12.34567891 million"
 
 test "a new value is written in the manner of the old one" {
   (before, after) = each(
