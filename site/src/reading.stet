@@ -77,26 +77,10 @@ pub fn Reading.new(text: Str) -> Reading {
   // A heading changes how its rows are read, but it takes a reading to find the rows. So a letter
   // with a heading gets up to three trial passes before its last one.
   has_headings = has_a_heading(tokens)
-
-  // The first tells which of the numbers that look like references are rows.
-  var row_amounts = if has_headings { possible_row_amounts(tokens) } else { Set<Int>() }
-  if not row_amounts.is_empty() {
-    var trial = copy tokens
-    trial_asides = prepare(edit trial, row_amounts)
-    row_amounts = find_row_amounts(Pass.before_headings(trial, trial_asides), row_amounts)
-  }
-
+  row_amounts = if has_headings { trial_for_row_amounts(tokens) } else { Set<Int>() }
   var asides = prepare(edit tokens, row_amounts)
-
-  // The second tells which numbers each heading covers.
-  var covers = Covers()
-  if has_headings { covers = find_covers(Pass.before_headings(tokens, asides)) }
-
-  // The third tells which of those are years.
-  if could_cover_a_year(tokens, covers) {
-    years = find_years(Pass(tokens, asides, covers), covers)
-    for at in years { covers[at] = :year }
-  }
+  all_covers = if has_headings { trial_for_covers(tokens, asides) } else { Covers() }
+  covers = trial_for_years(tokens, asides, all_covers)
 
   pass = Pass(tokens, asides, covers)
   schedules = find_schedules(pass, covers)
@@ -107,6 +91,29 @@ pub fn Reading.new(text: Str) -> Reading {
     .filter(found => found.subject is :labelled_digits | :maybe_rupees | :bare_digits)
     .map(found => found.mention)
   Reading { entries, asides, counts, maybes, schedules }
+}
+
+// Which of the numbers that look like references are rows, as in "Cheques 50,000".
+fn trial_for_row_amounts(tokens: Tokens) -> Set<Int> {
+  candidates = possible_row_amounts(tokens)
+  if candidates.is_empty() { return candidates }
+  var trial = copy tokens
+  asides = prepare(edit trial, candidates)
+  find_row_amounts(Pass.before_headings(trial, asides), candidates)
+}
+
+// Which numbers each heading covers.
+fn trial_for_covers(tokens: Tokens, asides: [Aside]) -> Covers {
+  find_covers(Pass.before_headings(tokens, asides))
+}
+
+// The same covers, but with the years among them marked.
+fn trial_for_years(tokens: Tokens, asides: [Aside], take covers: Covers) -> Covers {
+  if not could_cover_a_year(tokens, covers) { return covers }
+  years = find_years(Pass(tokens, asides, covers), covers)
+  for at in years { covers[at] = :year }
+
+  covers
 }
 
 // Blanks out the dates and references, which it returns, and marks the slips in what's left.
