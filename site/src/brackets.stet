@@ -23,8 +23,10 @@ fn other_end(tokens: Tokens, from: Int, step: Int, within: Extent) -> Int? {
     gap = tokens.gap(max(at, at + step))
     if gap == :paragraph or gap == :line and within == :line { break }
     at += step
-    if tokens.is_opening(at) { depth += step }
-    if tokens.is_closing(at) { depth -= step }
+    token = tokens.token(at)
+    if token.kind != :symbol { continue }
+    if token.is_opening() { depth += step }
+    if token.is_closing() { depth -= step }
     if depth == 0 { return at }
     if depth > deepest_brackets { break }
   }

@@ -61,9 +61,12 @@ pub fn Tokens.new(text: Str) -> Tokens {
     (piece, kind) = first_piece(ahead) else break
     start = text.size - ahead.size
     span = Span { start, end: start + piece.size }
+    if piece == ":" and blank.trim_start().is_empty() and not tokens.all.is_empty() {
+      tokens.all[tokens.all.size - 1].has_colon = true
+    }
+
+    tokens.all.push(Token { span, lower: spelling_of(piece), kind, gap: gap_of(blank) })
     rest = ahead[piece.size..]
-    has_colon = rest.trim_start().starts_with(":")
-    tokens.all.push(Token { span, lower: spelling_of(piece), kind, gap: gap_of(blank), has_colon })
   }
 
   tokens
