@@ -154,34 +154,72 @@ Both kinds of schedule are left in either style. The page says so if their scale
 
 ## Limits
 
-In most of these the page says nothing, though the letter may be wrong.
+In most of these the page says nothing, though the letter may be wrong. In an example, a slash with a space on each side stands for a new line.
 
-- **A total in any other layout isn't checked,** so look for "Adds up". That goes for one that's above its rows, in a sentence, named "Balance" or "Amount payable", or cut off by a subheading, a line that ends in a colon, a row of "NA" or a blank line after another total. If two or more rows come between a break and a total, it's checked against just those, and may be offered a wrong sum. With several columns and no scale, only the last is added up or covered by the heading.
-- **Some rows are still taken for references,** and cut their schedule: `Cheques 5,000` with no heading, and `Cheques 500`, `Chq 5,000` and `Vouchers 5,000` even with one. So is `Cheques 5,000` once an answer or a key leaves it under 1,000 with no decimals.
-- **A reference can be taken for a row** under a heading, as `Invoice 4,471` is, even after an amount on its line. Write `Invoice No. 4,471`.
-- **Any other number that ends a line is a row** under a scale, and is converted, if it's above the last total or there's no total: `Exchange rate 83.25`, `Encl: 2`, `Particulars 1999`. A date or a reference that [holds its schedule back](#schedules) is still listed and added in.
-- **Other counts are still taken for money,** and added in: `Grand total no. of transactions: 1,25,000`, `Transactions: 1,25,000`, and a column of them. A line that ends in a count is left out even if it has money earlier, as in `UPI Rs. 500, no. of payments: 12`, so put such a count in brackets.
-- **Other ways of subtracting** aren't read: "Deductions", "minus", or a dash after the figure.
-- **Other headings** aren't read: `(in lakh)` with no currency, `Rs. in lakh` with no brackets, `(Rs. '000)`, `(₹ lakh crore)`, or one on the row itself. Their figures are listed as plain rupees, or not at all.
-- **A heading ends with its schedule,** so figures below a break are listed as plain rupees, or not at all. The switch still changes a heading above a figure that [doesn't matter](#schedules) by its rule: six or more plain digits (`IMPS 123456`), plain digits before a remark or a date (`IMPS 320 (net)`), one that passes for a reference, a date or a count (`Vouchers 32`, `Vouchers 32.00 (net)`, `May 12`, `3.00 refunds`), or a cut-off row with a currency and a full stop (`Fees Rs. 20.00.`).
+### A letter can be lost
+
+- **All tabs share one letter.** *New letter* or a paste in a second tab replaces the first tab's too. One key in the first tab then ends Undo in both.
+- **A save can fail,** as when the browser's storage is full. A notice says so, but typing goes on, and a reload loses it.
+
+### The switch can change a value
+
+- **Two amounts can be read as one.** `fifty lakh and one crore` becomes `fifty trillion ten million`, and `fifty lakh-two crore` goes the same way. `Rs. 5,00,000` takes in a `50 paise` that follows it after "and" or on the next line. `Rs. 5 lakh 4471` becomes `Rs. 504.471 thousand`.
+- **A scale that a list shares is lost.** `Rs. 20 and Rs. 30 lakh respectively` becomes `Rs. 20 and Rs. 3 million respectively`.
+- **A heading can change above a figure that doesn't.** That happens to any figure that [isn't a stray](#schedules) by the rule:
+  - One that passes for a reference, a date or a count: `Vouchers 32`, `Vouchers 32.00 (net)`, `UPI-125`, `May 12`, `3.00 refunds`, or the figure that begins the first row when the last column is headed "Ref No."
+  - Below a break, six or more plain digits (`IMPS 123456`), plain digits before a remark or a date (`IMPS 320 (net)`), or a row with a currency and a full stop (`Fees Rs. 20.00.`).
+  - A second table under one `(Rs. in lakh)`, if it has its own `Amount (Rs.)`.
+  - An amount such as `Rs. 5.00` before a last column of counts. The counts are converted in its place.
+- **Any other number that ends a line is a row** under a scale, and is converted, if it's above the last total or there's no total: `Exchange rate 83.25`, `Encl: 2`, `Day 1`, `Particulars 1999`. So is a reference such as `Invoice 4,471`, which is a row under any heading, even after an amount on its line. Write `Invoice No. 4,471`.
 - **A note that's further below its table,** past a line of text or most blank lines, is still taken for the next table's heading, or isn't read. So is a note below just one row. The switch may then change the note or the table without the other.
+- **Other names are still taken for a scale:** one whose next word is on the next line, and after a figure under a lakh, `Bn Rao`, `BN. Rao` or `MM traders`. While you type a name, the words follow its first letters as a scale, and go back once it's a name. The other way round, `Rs. 1,250 MN Loan` is read as ₹1,250, though the switch leaves its "MN".
+
+### An answer can write a wrong value
+
+- **A double click on an answer about "Cr" also answers the next question.** `Rs. 500 Cr (Rupees Five Thousand Only)` then becomes `Rs. 5,000 credit`.
+- **A sum under ₹1,000 is written as bare digits** in a total with no currency. Under `(Rs. in lakh)`, choosing ₹500 for `Total 2 lakh` writes `Total 500`, which is ₹5 crore, and the page asks again. With no heading, the total is then "Not checked".
+- ***Add words* can make a right total look wrong.** `Fees Rs. 500 (Rs. 400)` adds ₹500, but `Fees Rs. 500 (Rupees Five Hundred Only) (Rs. 400)` subtracts ₹400. The sum that's then offered is wrong.
+- **An answer can delete words.** The only one for `Rs. 5,00,000 (Rupees Five Lakh excluding GST Only)` drops "excluding GST".
+- **A remark that ends in "only" is compared** if it has a rupee amount, as in `Rs. 5,000 (GST of Rs. 900 only)`. Reword it, and don't choose either value.
+
+### A total can be checked wrongly, or not at all
+
+- **A total in any other layout isn't checked,** so look for "Adds up". That goes for one that's above its rows, in a sentence, named "Balance" or "Amount payable", or cut off by a subheading, a line that ends in a colon, a row of "NA" or a blank line after another total. If two or more rows come between a break and a total, it's checked against just those, and may be offered a wrong sum.
+- **With several columns** and no scale, only the last is added up or covered by the heading, even if it holds cheque numbers.
+- **Some rows are added in twice:** a sub-total named "Gross", and a row such as `Of which P2M: 25.00`.
+- **A row that begins "Less than" is subtracted,** as in the slab `Less than Rs. 2,000: Rs. 500`.
+- **Other ways of subtracting** aren't read: "Deductions", "minus", a dash after the figure, or a mark before it or its label, as in `Debit Rs. 500`, `Fees Dr. Rs. 500` and `(-) Fees Rs. 500`.
+- **A total of only subtracted rows adds up with no mark,** even if it's named `Net payable to you`.
+- **Some rows are still taken for references,** and cut their schedule: `Cheques 5,000` with no heading, and `Cheques 500`, `Chq 5,000` and `Vouchers 5,000` even with one. So is `Cheques 5,000` once an answer or a key leaves it under 1,000 with no decimals.
+- **A date or a reference that [holds its schedule back](#schedules)** is still listed and added in.
+- **Other counts are still taken for money,** and added in: `Grand total no. of transactions: 1,25,000`, `Transactions: 1,25,000`, and a column of them. A line that ends in a count is left out even if it has money earlier, as in `UPI Rs. 500, no. of payments: 12`, so put such a count in brackets.
+- **A total that's only in words, after `Total in words:`,** is the other form of the row above it, as with any such label. It's compared with that row and follows it. Give it a line in figures too.
+
+### A pair can go uncompared
+
+- **Words aren't compared across any other text,** such as `p.m.`, `+ GST` or `(USD 60,000)` after the figure.
+- **Some money is taken for something else,** so its words aren't compared. `Invoice: 5,00,000` with no heading is a reference, and `101,105` is a list. With no bracket that ends in "Only" after them, `INR500000` is a reference and `₹500.0000` is a rate.
+- **Words with no "Only" after them end at a clause,** so `Rs. 5,00,000 (Rupees Five Lakh, and a fee of Fifty Thousand)` agrees. Outside a bracket that's directly after a figure, they also end at a new sentence, at a currency sign, or if another word comes last before the "Only". In a sentence, with no label or bracket, they end at any other word.
 - **A minus sign** counts in a schedule, but isn't compared within a pair, so `₹-500 (Rupees Five Hundred Only)` agrees.
 - **A small pair can stop being a pair.** Under ₹1,000, an answer or a key can leave `₹500 (₹500)` or `500 (five hundred)`. Those are right, but a later slip in one isn't noticed.
-- **A small total can stop being an amount.** With no currency or heading, a chosen sum under ₹1,000 is bare digits, and is then "Not checked".
-- **A total that's only in words, after `Total in words:`,** is the other form of the row above it, as with any such label. It's compared with that row and follows it. Give it a line in figures too.
-- **Some money is taken for something else,** so its words aren't compared. `Invoice: 5,00,000` with no heading is a reference, and `101,105` is a list. With no bracket that ends in "Only" after them, `INR500000` is a reference and `₹500.0000` is a rate.
-- **A remark that ends in "only" is compared** if it has a rupee amount, as in `Rs. 5,000 (GST of Rs. 900 only)`. Reword it, and don't choose either value.
-- **Words with no "Only" after them end at a clause,** so `Rs. 5,00,000 (Rupees Five Lakh, and a fee of Fifty Thousand)` agrees. Outside a bracket that's directly after a figure, they also end at a new sentence, at a currency sign, or if another word comes last before the "Only". In a sentence, with no label or bracket, they end at any other word.
-- **Some other numbers are taken for rupees,** and restyled: `Ref: Sett 1,25,000`, `Pakistan Rs. 5,00,000`, the second sum in `USD 2 million and 3 million`, and the first in `2 million to 3 million USD`.
-- **Other names are still taken for a scale:** one whose next word is on the next line, and after a figure under a lakh, `Bn Rao`, `BN. Rao` or `MM traders`. While you type a name, the words follow its first letters as a scale, and go back once it's a name. The other way round, `Rs. 1,250 MN Loan` is read as ₹1,250, though the switch leaves its "MN".
-- **A "Cr" on the next line or after a tab** isn't part of the amount before it, so `Rs. 20 lakh` above `Cr` is ₹20 lakh.
+
+### A number can be misread
+
+- **Some foreign sums are taken for rupees,** and restyled:
+  - Those with a bracket, a hyphen, a point or a new line between the currency and the number: `USD (1,500,000)`, `1,500,000 (USD)`, `10-million-dollar`, `USD. 2,500,000`, `USD / 2 million`.
+  - Those with a local sign: `RM`, `RMB`, `Dhs.`, `NRs.`, `Pakistan Rs. 5,00,000`.
+  - A table under `Amounts in USD`, the second sum in `USD 2 million and 3 million`, and the first in `2 million to 3 million USD`.
+- **So are some references and counts:** `Ref: Sett 1,25,000`, `1,25,000 approved transactions`.
+- **A scale can be missed.** `Rs. 25 (Twenty-Five) Lakh` is ₹25. A scale after a tab isn't part of the amount before it, and nor is a "Cr" on the next line, so `Rs. 20 lakh` above `Cr` is ₹20 lakh.
+- **Other headings** aren't read: `(in lakh)` with no currency, `Rs. in lakh` with no brackets, `(Rs. '000)`, `(₹ lakh crore)`, or one on the row itself. Their figures are listed as plain rupees, or not at all.
+- **A heading ends with its schedule,** so figures below a break are listed as plain rupees, or not at all.
 - **Only English words and the digits 0 to 9** are read.
 
 ## Its rules
 
 Each rule in bold is what the page is meant to do. The lines under it say which part is proved. Three gaps apply to all of them:
 
-- **Reading your letter is only tested.** The proofs start from what the page took for an amount, a reference, a date, a count, another currency, a pair, a row or a heading, and from the value that it read. If it misreads something, the switch can change a date or write a wrong value with no warning. [Limits](#limits) and [REVIEWS.md](REVIEWS.md) have the known cases.
+- **Reading your letter is only tested.** The proofs start from what the page took for an amount, a reference, a date, a count, another currency, a pair, a row or a heading, and from the value that it read. If it misreads something, the switch can change a date or write a wrong value with no warning. [Limits](#limits) has the known cases.
 - **An amount that the page writes is proved right by itself, and not in its sentence.** A heading above it or a word beside it may change its meaning. The switch reads the letter again to check for that. Typing and answers don't.
 - **A panic isn't ruled out.** It ends that one key or click.
 
