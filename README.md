@@ -1,35 +1,129 @@
 # Amounts in Words and Figures
 
-A letter editor that keeps rupee amounts in words and figures in agreement, in both lakh-and-crore and million styles. It runs in the browser, with no server. It's written in Stet, whose pages are experimental, and has been tried only in Chromium.
+This is a letter editor for people who write to banks about rupee amounts, at home and abroad. It checks that each figure agrees with its words and that each total adds up, and it asks when they don't. One switch restyles the whole letter from lakhs and crores to millions, or back. A lakh is a hundred thousand, a crore is ten million, and a paisa is a hundredth of a rupee.
+
+## Running it
+
+The page runs in the browser, with no server. It's written in Stet, whose pages are experimental, and it has been tried only in Chromium. Run these commands from this folder.
 
     stet run --watch    # serves it at http://127.0.0.1:8080
     stet test           # runs the tests
     stet prove          # proves the claims
     stet release        # writes the site to site/dist
 
+## What is proved, and what is only tested
+
+It's proved that, once the page has read a letter:
+
+- Each amount that the switch writes has exactly the value that was read, to the paisa.
+- The switch, the answers about an amount and the page's changes as you type leave alone every reference, date and foreign sum that was found.
+- A pair agrees only if all of its forms clearly give one value. If they differ, there's a question that offers each value.
+- A total adds up only if its rows come to it exactly.
+
+**Reading the letter is only tested.** That covers which text is an amount, a date or a reference, what each amount is worth, which amounts are a pair, and which lines are rows. If the page misreads something, the switch can change a date or write a wrong value with no warning, and [Limits](#limits) has the known cases. Drawing the page, Undo and saving are only tested too. [The proofs in detail](#the-proofs-in-detail) goes through each rule.
+
+## An example
+
+Open the page, with the switch on *Lakh and crore*, and paste this over the sample letter.
+
+    Dear Ms Okafor,
+
+    We have paid Rs. 12,50,000 (Rupees Twelve Lakh Fifteen Thousand Only).
+    The payment went on 15/01/2027, under UTR 4471.
+    Your daily limit stays at ₹2.5 crore.
+
+The margin asks "These disagree. Which is right?" It offers *Keep the figure*, which is ₹12,50,000, and *Keep the words*, which is ₹12,15,000.
+
+Choose *Keep the figure*. "Fifteen" becomes "Fifty", and the margin says "Pair agrees". Now flip the switch to *Million*, and the letter reads:
+
+    Dear Ms Okafor,
+
+    We have paid Rs. 1,250,000 (Rupees One Million Two Hundred Fifty Thousand Only).
+    The payment went on 15/01/2027, under UTR 4471.
+    Your daily limit stays at ₹25 million.
+
 ## Using it
 
-- **Write or paste a letter.** It reads `Rs. 12,50,000/-`, `INR 1,250,000.50`, `2.5 crore`, `₹5L`, `Rupees Twelve Lakh and Paise Fifty Only` and the like. The margin lists what was taken for money and what wasn't, and shows the amount at the cursor in both styles.
-- **Type in either half of a green pair, and the other follows.** *Add words* makes a pair, and so do the wordings [below](#what-makes-a-pair).
+- **Write or paste a letter.** The margin lists what was taken for money and what wasn't, and shows the amount at the cursor in both styles.
+- **Type in either half of a green pair, and the other follows.** *Add words* makes a pair, and so do the wordings [below](#pairs).
 - **Write a [schedule](#schedules),** such as gross, less fees, net. The margin says whether its total adds up.
-- **Flip the switch** to restyle the whole letter. Currency signs and capitals stay as you wrote them.
-- **Answer the questions.** It asks about a pair that disagrees, a total that differs from its rows, commas that fit neither style, a misspelled number, "₹2 to 3 crore", a "Cr" that may mean credit, and [an amount whose end isn't clear](#where-an-amount-ends). Try *Sample: a letter with slips* in the ⋯ menu.
+- **Flip [the switch](#the-switch)** to restyle the whole letter.
+- **Answer the questions.** The page asks about a pair that disagrees, a total that differs from its rows, and [an amount that isn't clear](#amounts-that-arent-clear). Try *Sample: a letter with slips* in the ⋯ menu.
 - **Start afresh** with *New letter* or a sample. Each asks first, unless the letter is blank or an unchanged sample.
 - **Copy, download or print it.** Each warns you if a question is open, and again if another tab has changed the letter meanwhile, though the browser's own Copy and Print don't. The letter is kept in this browser, and Undo covers the page's changes as well as yours. Undo and Redo do nothing while a dialog is open.
 
-## Short forms
+## Amounts
 
-A short form that the page writes is a whole number or has exactly two decimals: `₹25 million`, `₹7.50 million`, `₹1.25 crore`. That goes for both styles, when the switch restyles an amount or a count, when a short form follows its partner, and when you answer a question about a pair or a total.
+An amount is in one of three forms: a *figure*, *words*, or a *short form* such as "2.5 crore". The page reads `Rs. 12,50,000/-`, `INR 1,250,000.50`, `2.5 crore`, `₹5L`, `Rupees Twelve Lakh and Paise Fifty Only` and the like.
 
-- **Nothing is rounded.** It's in the largest scale that the amount fills, and if two decimals of that can't hold the amount, it has just as many as it needs: `₹12.25 lakh` becomes `₹1.225 million`.
-- **None is rewritten just for its decimals.** One that you type or paste stays as you wrote it, and the switch leaves one that's in the chosen style already. They're read with any number of decimals.
-- An answer about "Cr" or a range only adds a word to your digits, so `₹2.5 to 3 crore` becomes `₹2.5 crore to 3 crore`.
-- One that lacks its commas isn't in either style, so the switch writes `₹1500.5 crore` afresh, as `₹1,500.50 crore`.
-- Figures under a [schedule's heading](#schedules) aren't short forms, and have their own rule.
+- "2.5 crore" or "12,50,000" with no currency is rupees, unless another currency or a counted thing is beside it. Digits with no commas need a currency, a heading, or their words beside them.
+- A short form is read with any number of decimals. A figure under a thousand rupees that has four decimals is a rate.
+- A percentage is never part of the amount before it.
+- "Paise Nil", "Nil Paise" and "No Paise" are zero paise. `Paise Fifty` is read with no rupees before it if it has a label, or "Only" or a bracket closes it. A ":" or a ":-" after "Rupees" or "Rs." changes nothing.
+- "Lakh(s)", "Crore(s)", "Rupee(s)" and the like are read without their "(s)". A typeset, unbreakable or soft hyphen is a hyphen. `and 50/100`, `& 50/100` and `50/100 Only` are fifty paise.
 
-## What makes a pair
+### Amounts that aren't clear
 
-An amount is in one of three forms: a figure, words, or a short form such as "2.5 crore". Two amounts in different forms are a pair in these wordings. **In any other, they're listed separately and aren't compared,** so look for "Pair agrees" in the margin.
+The page asks about these, and doesn't restyle them meanwhile.
+
+| What | Example |
+|-|-|
+| Commas that fit neither style | `₹1,18,00` |
+| A misspelled number | `Five Lakh Fivty Thousand` |
+| A figure that's broken up, or has three decimals. A list whose later numbers have no currency can look the same. | `Rs. 12, 50, 000`, `INR 5 000 000`, `Rs. 5,000=50`, `Rs. 1,250.000`, `Rs. 100, 200 and 500` |
+| Words that break off, and go on before their "only", their bracket or the end of their label's line, or that are run together | `Rupees Five Lakh - Fifty Thousand Only`, `Rupees Five Lakh, 50 Thousand Only`, `Rupees Twentyfive Lakh` |
+| A last number that may go with the next word | `₹5 lakh 2 working days before` |
+| Letters that may be a scale or begin a name | `Rs. 5 L. Please`, `Rs. 500 K Rao`, `Rs. 500 MM Traders`, `Rs. 500 m-wallet` |
+| A scale that may cover both ends of a range | `₹2 to 3 crore`, `from Rs. 50 to 2 crore` |
+| A "Cr" that may mean crore or credit | `Rs. 500 Cr`, `Rs. 20 lakh Cr`, `₹1.2L Cr` |
+
+The page asks about "Cr", "CR" or "cr" before it compares a pair, and the figure's words don't follow meanwhile. It asks if the figure has no decimals or exactly two, or has five characters or more (six before "cr"). It also asks after a lakh, a thousand or a hundred, unless the amount has a crore or a million already. `₹2.5 Cr`, `Rs. 500 Crs` and the count in `2 cr transactions` are crores.
+
+An answer about "Cr" or a range only adds a word to your digits, so `₹2.5 to 3 crore` becomes `₹2.5 crore to 3 crore`.
+
+### A scale or a name
+
+With no currency, `57 mm`, `600001 TN` and `12 MN Road` aren't money. After a figure with commas, none of the following is a scale, whether pasted or typed. After any other figure, the page asks.
+
+- Capitals before a name or a hyphen: `K Rao`, `MM Traders`, `BN Rao`, `TN-based`. "CR" is still asked about as crore or credit.
+- One letter before a hyphen or a point, and then a word: `m-wallet`, `K. Rao`.
+- A list's letter: a `b)` that closes no bracket, or a `b.` with more on its line. The M of `(Rs. 1,250 M)` is a scale.
+- A name that begins the next line: `Thousand Lights branch`.
+- After a figure of a lakh or more, also `Bn Rao`, `BN. Rao`, `MM traders`, `mm-wave` and a list's `B.`, but not `MN in March`.
+
+## Numbers that aren't rupees
+
+These are listed under "Not rupee amounts". The switch restyles a count for the reader's sake, and leaves the rest as written.
+
+### References and dates
+
+- A reference that's written just like money, such as `1,25,000`, needs a label such as "Ref", "No." or "UTR" before it. A code's capitals or one bracketed word may come between, as in `Ref: SETT 1,25,000`. A closing `/-` makes it money unless such a label comes directly before it.
+- Such a label also reaches over dots or dashes on its line, and over "of" or "for" and up to six more words: `Cheque No. ...... 447123`, `Reference number of the payment: 44712345`.
+- Digits after a reference's label stay a reference, even in `Cheque No. in figures: 500123`, and `Date in figures: 15012027` is a date.
+- A year of two digits is part of a date if it has an apostrophe, or if "date", "dated" or "dt" comes earlier on its line with no number between, as in `Value date: 15 Jan 27`, but not after "to date" or "till date". By itself, `15 Jan 27` is a row of 27.
+
+### Counts
+
+"3 lakh transactions" is a count. So is a number with no currency whose label begins "No. of", "Number of", "Total no. of" or "Total number of", as in "No. of cheques: 1,250", even under a heading.
+
+That label may begin after punctuation or a number, as in `UPI (no. of payments: 12) 5,000`, and may be on the line above if it ends in a colon. It ends with its bracket, its sentence or its count, so the 5,000 of `No. of refunds: 12 worth 5,000` is money. Further columns share it, and "Nil" after it is a count too.
+
+### Other currencies
+
+A number that names no rupees is another currency if one of these stands directly before or after it.
+
+- **Codes:** every current ISO 4217 code, in capitals, but INR, the English words ALL and TOP, and BOB, SVC and DOP, which are two banks and the post office. The lately withdrawn ANG, BGN, CUC, HRK, SLL and ZWL count too. USD, EUR, GBP, JPY, CHF, AED, SAR, SGD, HKD, AUD, CAD, CNY, NPR, LKR, PKR and BDT needn't be in capitals.
+- **Signs:** $, €, £, ¥, ₩, ₦, ₱, ₽, ₺, ₪, ฿ and ৳.
+- **Names,** singular or plural: dollar, euro, pound, sterling, yen, yuan, renminbi, dirham, riyal, rial, dinar, franc, taka, baht, ringgit, rupiah, rand, peso, rouble or ruble, krona, krone, shilling and shekel, and also lira, naira, Korean won and cents. After a number, the name may begin with one of the countries in site/src/currencies.stet, as in "2 million Hong Kong dollars".
+- **Other rupees:** Nepalese, Nepali, Pakistani, Sri Lankan and Mauritian. So are Nepal, Pakistan, Sri Lanka and Mauritius Rupees, with "Rupees" in full on the country's line.
+
+A colon or a dash may follow a currency that comes first. It has to be on the number's line, unless the number is in words that end in "only" or a bracket. The same sum in its other form, in brackets or after a label, is that currency too, unless it says "Rupees".
+
+A range's second end that names no currency has the first end's, after "to", a dash or "between … and". `2 million US dollars - 16.6 crore` isn't a range, since it closes a sum in millions and goes on in lakhs and crores.
+
+## Pairs
+
+Two amounts in different forms are a pair in these wordings. **In any other, they're listed separately and aren't compared,** so look for "Pair agrees" in the margin.
 
 | Wording | Example |
 |-|-|
@@ -50,107 +144,97 @@ An amount is in one of three forms: a figure, words, or a short form such as "2.
 - A label takes the amount just before it, on the same line or the line above, if that one has no partner yet. Its other words don't matter. "In words", "Amount in words", "In figures" and "Amount in figures" also reach over blank lines. A labelled amount that has its other form in brackets stays with that.
 - In comparing two labels, capitals, punctuation, a line's number and an earlier sentence or amount on the line don't count. If either of two such lines has another form in brackets, all the forms are one amount.
 - Digits with no commas or currency, directly after a label that ends in "amount" or "in figures", pair with their words whether or not they agree. So do those that begin a line, or follow a word such as "of", "pay" or "total", and have their words in brackets. Elsewhere, as in `Balance: 5000`, they may be a reference, and pair only if they agree.
-- Digits after a reference's label stay a reference, even in `Cheque No. in figures: 500123`, and `Date in figures: 15012027` is a date.
-- "Paise Nil", "Nil Paise" and "No Paise" are zero paise. `Paise Fifty` is read with no rupees before it if it has a label, or "Only" or a bracket closes it. A ":" or a ":-" after "Rupees" or "Rs." changes nothing.
-- "Lakh(s)", "Crore(s)", "Rupee(s)" and the like are read without their "(s)". A typeset, unbreakable or soft hyphen is a hyphen. `and 50/100`, `& 50/100` and `50/100 Only` are fifty paise.
-- "Cr", "CR" or "cr" may mean crore or credit, so the page asks about that first, and neither restyles the figure nor lets its words follow meanwhile. It asks if the figure has no decimals or exactly two, or has five characters or more (six before "cr"). It also asks after a lakh, a thousand or a hundred, as in `Rs. 20 lakh Cr` or `₹1.2L Cr`, unless the amount has a crore or a million already. `₹2.5 Cr`, `Rs. 500 Crs` and the count in `2 cr transactions` are crores.
 
-## Where an amount ends
+### Typing in a pair
 
-The page asks about these, and doesn't restyle them meanwhile.
+- As you type in one form of a pair that agrees, the others follow. They don't in a pair that you've just filled in or mended by typing, until you type somewhere else in it.
+- Nothing follows a paste, so pasting a new figure over an old one raises a question.
+- A figure's commas move as you type in it, except for digits typed in front of one that has no currency.
+- If a word or a currency that you type takes a figure out of its heading's scale, its words don't follow.
 
-| What | Example |
-|-|-|
-| A figure that's broken up, or has three decimals. A list whose later numbers have no currency can look the same. | `Rs. 12, 50, 000`, `INR 5 000 000`, `Rs. 5,000=50`, `Rs. 1,250.000`, `Rs. 100, 200 and 500` |
-| Words that break off, and go on before their "only", their bracket or the end of their label's line, or that are run together | `Rupees Five Lakh - Fifty Thousand Only`, `Rupees Five Lakh, 50 Thousand Only`, `Rupees Twentyfive Lakh` |
-| A last number that may go with the next word | `₹5 lakh 2 working days before` |
-| Letters that may be a scale or begin a name | `Rs. 5 L. Please`, `Rs. 500 K Rao`, `Rs. 500 MM Traders`, `Rs. 500 m-wallet` |
-| A scale that may cover both ends of a range | `₹2 to 3 crore`, `from Rs. 50 to 2 crore` |
+## The switch
 
-A percentage is never part of the amount before it. With no currency, `57 mm`, `600001 TN` and `12 MN Road` aren't money.
+The switch restyles the amounts and counts that have a clear value. Currency signs and capitals stay as you wrote them. It leaves "₹2.5 crore (₹25 million)", which serves both readers, and [some schedules](#when-the-switch-leaves-a-schedule).
 
-After a figure with commas, none of these is a scale, whether pasted or typed. After any other figure, the page asks.
+Switching back restores the value, but not always the wording: "two and a half crore" returns as "two crore fifty lakh", and words that are rewritten lose their "Paise Nil". Undo restores the wording.
 
-- Capitals before a name or a hyphen: `K Rao`, `MM Traders`, `BN Rao`, `TN-based`. "CR" is still asked about as crore or credit.
-- One letter before a hyphen or a point, and then a word: `m-wallet`, `K. Rao`.
-- A list's letter: a `b)` that closes no bracket, or a `b.` with more on its line. The M of `(Rs. 1,250 M)` is a scale.
-- A name that begins the next line: `Thousand Lights branch`.
-- After a figure of a lakh or more, also `Bn Rao`, `BN. Rao`, `MM traders`, `mm-wave` and a list's `B.`, but not `MN in March`.
+### Short forms
 
-## Other currencies
+A short form that the page writes is a whole number or has exactly two decimals: `₹25 million`, `₹7.50 million`, `₹1.25 crore`. That goes for both styles, when the switch restyles an amount or a count, when a short form follows its partner, and when you answer a question about a pair or a total.
 
-A number that names no rupees is another currency if one of these stands directly before or after it. It's listed under "Not rupee amounts", and the switch leaves it as written.
-
-- **Codes:** every current ISO 4217 code, in capitals, but INR, the English words ALL and TOP, and BOB, SVC and DOP, which are two banks and the post office. The lately withdrawn ANG, BGN, CUC, HRK, SLL and ZWL count too. USD, EUR, GBP, JPY, CHF, AED, SAR, SGD, HKD, AUD, CAD, CNY, NPR, LKR, PKR and BDT needn't be in capitals.
-- **Signs:** $, €, £, ¥, ₩, ₦, ₱, ₽, ₺, ₪, ฿ and ৳.
-- **Names,** singular or plural: dollar, euro, pound, sterling, yen, yuan, renminbi, dirham, riyal, rial, dinar, franc, taka, baht, ringgit, rupiah, rand, peso, rouble or ruble, krona, krone, shilling and shekel, and also lira, naira, Korean won and cents. After a number, the name may begin with one of the countries in site/src/currencies.stet, as in "2 million Hong Kong dollars".
-- **Other rupees:** Nepalese, Nepali, Pakistani, Sri Lankan and Mauritian. So are Nepal, Pakistan, Sri Lanka and Mauritius Rupees, with "Rupees" in full on the country's line.
-
-A colon or a dash may follow a currency that comes first. It has to be on the number's line, unless the number is in words that end in "only" or a bracket. The same sum in its other form, in brackets or after a label, is that currency too, unless it says "Rupees".
-
-A range's second end that names no currency has the first end's, after "to", a dash or "between … and". `2 million US dollars - 16.6 crore` isn't a range, since it closes a sum in millions and goes on in lakhs and crores.
+- **Nothing is rounded.** It's in the largest scale that the amount fills, and if two decimals of that can't hold the amount, it has just as many as it needs: `₹12.25 lakh` becomes `₹1.225 million`. Under a thousand rupees, it's written as a figure.
+- **None is rewritten just for its decimals.** One that you type or paste stays as you wrote it, and the switch leaves one that's in the chosen style already.
+- One that lacks its commas isn't in either style, so the switch writes `₹1500.5 crore` afresh, as `₹1,500.50 crore`.
+- Figures under a [schedule's heading](#headings) aren't short forms, and have their own rule.
 
 ## Schedules
 
-**Rows.** A row is a line that ends in an amount, a foreign sum, bare digits or "Nil", which is zero. Punctuation, a bracketed remark, a reference, a date, "Dr", "debit" or "credit" may follow, but a line that ends in ":" or ":-" isn't a row. Only that last amount counts, and once, however many forms or lines it has. A schedule is a run of rows. Lines of dashes, "=" or "_", or of just "Less" or "Add", don't break it. Nor do blank lines, where the next row would be a total and the row above isn't one. Any other line does, and so does any other blank one.
+A schedule is a run of rows. Lines of dashes, "=" or "_", lines of just "Less" or "Add", and lines that end in a labelled count aren't rows, and don't break it. Nor do blank lines, where the next row would be a total and the row above isn't one. Any other line does, and so does any other blank one.
 
-A number with no currency, whose label begins "No. of", "Number of", "Total no. of" or "Total number of", is a count, even under a heading. The switch restyles it like any count. A line that ends in one isn't a row, and doesn't break a schedule.
+### Rows
 
-A row is subtracted if it begins with "Less", or its amount has a minus sign, stands alone in brackets, or is followed by "Dr" or "debit". Two marks still subtract. A dash that only separates a label isn't a minus. A line of just "Less" subtracts the rows under it, down to the next total or "Add". "Deduct" works as "Less" does, here and below. Capitals, colons and a line's number don't matter.
+A row is a line that ends in an amount, a foreign sum, bare digits or "Nil", which is zero. Only that last amount counts, and once, however many forms or lines it has.
 
-**Totals.** A row with two or more rows above it is a total if it begins with "Total", "Sub-total", "Subtotal", "Grand total" or "Net", but not "Net banking". Totals are never added in. The last covers every row above it. An earlier one may cover either those or just the rows since the previous total. A total is negative if it has a subtracted row's mark, though one that covers only subtracted rows needs none. Typing or pasting in a row never changes a total.
+- Punctuation, a bracketed remark, a reference, a date, "Dr", "debit" or "credit" may follow. The reference or date may have its label, as in `Rs. 500, UTR 4471` or `Rs. 500 on 15/01/2027`. But a line that ends in ":" or ":-" isn't a row.
+- A bracketed amount directly after another is a remark, so `Rs. 5,000 (Rs. 4,500)` adds ₹5,000 and `USD 600 (Rs. 50,000)` is foreign. After a label, a colon or a tab, it's the row's amount and is subtracted.
+- A row is subtracted if it begins with "Less", or its amount has a minus sign, stands alone in brackets, or is followed by "Dr" or "debit". Two marks still subtract.
+- A line of just "Less" subtracts the rows under it, down to the next total, or the next line or row that begins with "Add".
+- "Deduct" works wherever "Less" does. Capitals, colons and a line's number don't matter.
+- A dash is a minus if it touches its amount and not the label, as in `Fees -Rs. 500` and `Fees Rs. -500`. So are "−" and "(-)". The dashes of `Fees - 500`, `Fees:-500` and `Rs. 500/-` aren't.
+
+### Totals
+
+A row with two or more rows above it is a total if it begins with "Total", "Sub-total", "Subtotal", "Grand total" or "Net", but not "Net banking". Totals are never added in. The last covers every row above it, and so does one with no rows since the previous total. Any other may cover either every row above it or just those since the previous total. A total is negative if it has a subtracted row's mark, though one that covers only subtracted rows needs none. Typing or pasting in a row never changes a total.
 
 - If it's right, the margin says "Adds up".
 - If not, the page asks, showing the total, each sum that it could be, and the difference. Choosing a sum rewrites all of the total's forms and nothing else. A sum of the other sign is shown but can't be chosen.
 - The margin says "Not checked", and why, if the total or a row above it has an open question about its own amount, is foreign, or is bare digits that aren't an amount.
+- A total that's "Nil", foreign or bare digits is shown under "Other totals". A sum that's chosen for "Nil" is written in its place.
 
-**Headings.** A heading is a currency in brackets, with or without a scale, on either of the two lines above a schedule: `Amount (Rs.)`, `(₹ in lakh)`, `(INR crore)`, `(USD million)`. It covers each number that ends a row and has no currency or scale of its own, commas or not. References, dates and percentages stay what they are.
+### Headings
+
+A heading is a currency in brackets, with or without a scale, on either of the two lines above a schedule: `Amount (Rs.)`, `(₹ in lakh)`, `(INR crore)`, `(USD million)`. It may have words such as "All amounts in", and a scale such as "Cr" or "mn". Lines of dashes, "=", "_", "Less" or "Add", and those that end in a count, aren't among its two lines. Of two headings the last counts, unless only the other has a scale.
+
+It covers each number that ends a row and has no currency or scale of its own, commas or not. References, dates and percentages stay what they are.
 
 - Under rupees, those numbers are amounts. Under another currency, they're foreign sums.
-- Under a scale, rupees are listed, paired, typed in, answered and summed at their full value. The switch changes the heading and its numbers together: lakh or crore to million, and million or billion to lakh. They get two decimals, or more if the value needs them.
+- Under a scale, rupees are listed, paired, typed in, answered and summed at their full value. The switch changes the heading and its numbers together: lakh or crore to million, and million or billion to lakh. They get two decimals, or more if the value needs them. It leaves "thousand", and a heading that covers no number.
 - Under a scale, plain digits from 2000 to 2099 are a year, and not an amount, unless they have words. A total below one is "Not checked". Write `2,026` or `2026.00` for the amount.
-- If a row under a scale has a second such number, as with several columns, none of that schedule's numbers is listed. The switch leaves the schedule as written, and the page says so.
+- If a row under a scale has a second number, as with several columns, none of that schedule's numbers is listed. A second number is any other figure with no currency or scale, but not a line's number, a count, or the small number in `Tier 2 cities` or `Tranche 2:`.
+- A number that ends a line after "cheque", "draft", "invoice", "account" or "A/c", singular or plural, is that row's amount if it has commas, or two or more decimals. So `Cheques 50,000` is a row, and may have punctuation, "Dr" or a remark after it. Plain digits there stay a reference. So does a number before a date, another reference or a figure that's alone in brackets, as in `Invoice 4,471 dated 15/01/2027`, or one whose label has "Ref" or "No." anywhere, as in `Ref: our invoice 4,471`.
 
-In a schedule with a heading, a number that ends a line after "cheque", "draft", "invoice", "account" or "A/c", singular or plural, is that row's amount if it has commas, or two or more decimals. Plain digits there, and anything after "No." or "Ref", stay references.
+### When the switch leaves a schedule
 
-**When the switch leaves a heading.** A letter can't always settle where a table ends. So before it changes a scale, the switch looks from that heading down to the next schedule with its own heading, or the letter's end, for a number that wouldn't be converted. These matter:
+A letter can't always settle what a scale covers. In each of these cases the switch leaves a scaled schedule and its heading as written, and restyles the rest of the letter.
 
-- A number with no currency or scale that has commas or decimals, or has five digits or fewer and ends its line, punctuation aside. Dates, percentages and counts don't matter.
+| Cause | It's left | The page says why |
+|-|-|-|
+| A row has a second number. | In either style | Always |
+| One of its figures has a question. | In either style | Always |
+| Its scale is named twice, as in `Total (in lakh)`. | In either style | Always |
+| There's a stray number below its heading. | Only if the switch would change the heading, so not one that's foreign, in thousands or in the chosen style already | Whenever it's left, quoting the first |
+| A row may not be an amount in that scale. | In either style | If the scale or any of its numbers is in the other style, quoting the row's number |
+| A scale is named between two tables. | In either style | If the scale or any of their numbers is in the other style |
+
+**A stray** is a number that could be in the heading's scale, but wouldn't be converted. The switch looks for one from the heading down to the next schedule with its own heading, or the letter's end. To have the schedule changed, make that number one of its rows, give it its own scale, or put it in a schedule with its own heading. These are strays:
+
+- A number with no currency or scale that has commas or decimals, or has five digits or fewer and ends its line, apart from punctuation, "Dr", "debit" or "credit". That includes a line's number such as `1.1`, and a figure whose "Cr" is still in question, but not a date, a percentage or a count.
 - A reference that has commas or decimals and ends its line, as in `Vouchers 32.00`.
-- A row's own amount, if it's a figure with a currency but no scale, as in `Total Rs. 157.00`. It doesn't matter if its words agree with it, or if it's below that schedule and a full stop ends its line.
+- A row's own amount, if it's a figure with a currency but no scale, as in `Total Rs. 157.00`. Any line that ends in a figure is a row, so `Fees Rs. 5,000` or `Visa USD 600` is a stray however far down it is. Two things let such a figure off:
+  - Its words agree with it. A short form isn't a figure's words, and if a figure has words twice, both have to agree. A foreign figure's words count too, in brackets or after a label, as in `USD 600 (Six Hundred Only)`.
+  - It's below the schedule, and a full stop ends its line. `We hold Rs. 5,000.` directly under the last row is still one of the rows, so put a blank line between them. The point of "Dr.", "Cr." or "Rs." isn't taken for a full stop, and nor is a row of dots.
 
-If any number matters, the switch leaves that heading and its schedule as written, and the page says so, quoting the first. The rest of the letter is restyled. To have it changed, make that number a row of the schedule, give it its own scale, or put it in a schedule with its own heading.
+**A row may not be an amount** if it's one of these:
 
-**When the text can't settle a number.** The switch leaves a scaled schedule as written, says so and quotes the number, if it has one of these:
-
-- Such a year, as in `Particulars 2026`.
+- A [year](#headings), as in `Particulars 2026`.
 - A row below its last total that the heading covers and that has no agreeing words, as in `Exchange rate 83.25`. It's still listed at the heading's scale. Put a later total below it, or give it its words. A "Total" that repeats a single row counts here too.
 - A row with no agreeing words that could end in a date or a reference, unless the last total adds up. That's two digits after a day and a month (`Paid on 15 Jan 27`), unless there are several rows and each is named by its day. It's also four or more plain digits that have a reference's word in their label (`Invoice ...... 4471`, `Our reference with the bank: 4471`).
 
-**A scale between two tables.** A note or heading that names a scale, directly below two or more rows, may belong to either side. The switch leaves it, the schedule above it and any that begins within two lines below it as written, with their headings, and says so. To have them changed, put it directly above its own rows, with a blank line before it.
+**A scale between two tables** is a note or heading that names a scale, directly below two or more rows. It may belong to either side. So the switch leaves it, the schedule above it and any that begins within two lines below it, with their headings. To have them changed, put it directly above its own rows, with a blank line before it.
 
 - Any wording counts, such as `(in lakhs)` or `Note: all figures are in crores`, but not an amount or `millions of customers`. A line of dashes or a count may come between it and the rows.
 - After a blank line it counts only if it says "above", or if a blank line follows it too and the rows above it have figures with no currency or heading.
 - The figures are still listed as if it were for the rows below it.
-
-Both kinds of schedule are left in either style. The page says so if their scale or any of their numbers is in the other style.
-
-**Where those rules were silent:**
-- A reference or a date after a row's amount may have its label, as in `Rs. 500, UTR 4471` or `Rs. 500 on 15/01/2027`.
-- A bracketed amount directly after another is a remark, so `Rs. 5,000 (Rs. 4,500)` adds ₹5,000 and `USD 600 (Rs. 50,000)` is foreign. After a label, a colon or a tab, it's the row's amount and is subtracted.
-- A dash is a minus if it touches its amount and not the label, as in `Fees -Rs. 500` and `Fees Rs. -500`. So are "−" and "(-)". The dashes of `Fees - 500`, `Fees:-500` and `Rs. 500/-` aren't.
-- A row that begins with "Add" ends a "Less" too. A total with no rows since the previous one covers every row above it.
-- A total that's "Nil", foreign or bare digits is shown under "Other totals". A sum that's chosen for "Nil" is written in its place.
-- A heading may have words such as "All amounts in", and a scale such as "Cr" or "mn". Lines of dashes, "=", "_", "Less" or "Add", and those that end in a count, aren't among its two lines. Of two headings the last counts, unless only the other has a scale. The switch leaves "thousand", and a heading that covers no number.
-- The number in `Cheques 50,000` may have punctuation, "Dr" or a remark after it. It stays a reference before a date, another reference or a figure that's alone in brackets, as in `Invoice 4,471 dated 15/01/2027`, and if its label has "Ref" or "No." anywhere, as in `Ref: our invoice 4,471`.
-- A count's label may begin after punctuation or a number, as in `UPI (no. of payments: 12) 5,000`, and may be on the line above if it ends in a colon. It ends with its bracket, its sentence or its count, so the 5,000 of `No. of refunds: 12 worth 5,000` is money. Further columns share it, and "Nil" after it is a count too.
-- A second number is any other figure with no currency or scale, but not a line's number, a count, or the small number in `Tier 2 cities` or `Tranche 2:`.
-- The switch also leaves a scaled schedule, and says why, while one of its figures has a question, or if its scale is named twice, as in `Total (in lakh)`.
-- Any line that ends in a figure is a row, so `Fees Rs. 5,000` or `Visa USD 600` below a scaled heading holds it back, however far down. So does a line's number such as `1.1`, and a figure whose "Cr" is still in question. A number before "Dr", "debit" or "credit" still ends its line.
-- `We hold Rs. 5,000.` directly under a schedule's last row is one of its rows, so it still holds it back. Put a blank line between them. The point of "Dr.", "Cr." or "Rs." isn't taken for a full stop, and nor is a row of dots.
-- A short form isn't a figure's words, and if a figure has words twice, both have to agree. A foreign figure's words count too, in brackets or after a label, as in `USD 600 (Six Hundred Only)`.
-- Those numbers don't hold back a schedule whose heading the switch wouldn't change: one that's foreign, in thousands, or in the chosen style already.
-- If a word or a currency that you type takes a figure out of its heading's scale, its words don't follow.
 
 ## Limits
 
@@ -165,7 +249,7 @@ In most of these the page says nothing, though the letter may be wrong. In an ex
 
 - **Two amounts can be read as one.** `fifty lakh and one crore` becomes `fifty trillion ten million`, and `fifty lakh-two crore` goes the same way. `Rs. 5,00,000` takes in a `50 paise` that follows it after "and" or on the next line. `Rs. 5 lakh 4471` becomes `Rs. 504.471 thousand`.
 - **A scale that a list shares is lost.** `Rs. 20 and Rs. 30 lakh respectively` becomes `Rs. 20 and Rs. 3 million respectively`.
-- **A heading can change above a figure that doesn't.** That happens to any figure that [isn't a stray](#schedules) by the rule:
+- **A heading can change above a figure that doesn't.** That happens to any figure that [isn't a stray](#when-the-switch-leaves-a-schedule) by the rule:
   - One that passes for a reference, a date or a count: `Vouchers 32`, `Vouchers 32.00 (net)`, `UPI-125`, `May 12`, `3.00 refunds`, or the figure that begins the first row when the last column is headed "Ref No."
   - Below a break, six or more plain digits (`IMPS 123456`), plain digits before a remark or a date (`IMPS 320 (net)`), or a row with a currency and a full stop (`Fees Rs. 20.00.`).
   - A second table under one `(Rs. in lakh)`, if it has its own `Amount (Rs.)`.
@@ -191,7 +275,7 @@ In most of these the page says nothing, though the letter may be wrong. In an ex
 - **Other ways of subtracting** aren't read: "Deductions", "minus", a dash after the figure, or a mark before it or its label, as in `Debit Rs. 500`, `Fees Dr. Rs. 500` and `(-) Fees Rs. 500`.
 - **A total of only subtracted rows adds up with no mark,** even if it's named `Net payable to you`.
 - **Some rows are still taken for references,** and cut their schedule: `Cheques 5,000` with no heading, and `Cheques 500`, `Chq 5,000` and `Vouchers 5,000` even with one. So is `Cheques 5,000` once an answer or a key leaves it under 1,000 with no decimals.
-- **A date or a reference that [holds its schedule back](#schedules)** is still listed and added in.
+- **A date or a reference that [holds its schedule back](#when-the-switch-leaves-a-schedule)** is still listed and added in.
 - **Other counts are still taken for money,** and added in: `Grand total no. of transactions: 1,25,000`, `Transactions: 1,25,000`, and a column of them. A line that ends in a count is left out even if it has money earlier, as in `UPI Rs. 500, no. of payments: 12`, so put such a count in brackets.
 - **A total that's only in words, after `Total in words:`,** is the other form of the row above it, as with any such label. It's compared with that row and follows it. Give it a line in figures too.
 
@@ -215,11 +299,11 @@ In most of these the page says nothing, though the letter may be wrong. In an ex
 - **A heading ends with its schedule,** so figures below a break are listed as plain rupees, or not at all.
 - **Only English words and the digits 0 to 9** are read.
 
-## Its rules
+## The proofs in detail
 
 Each rule in bold is what the page is meant to do. The lines under it say which part is proved. Three gaps apply to all of them:
 
-- **Reading your letter is only tested.** The proofs start from what the page took for an amount, a reference, a date, a count, another currency, a pair, a row or a heading, and from the value that it read. If it misreads something, the switch can change a date or write a wrong value with no warning. [Limits](#limits) has the known cases.
+- **Reading your letter is only tested.** The proofs start from what the page took for an amount, a reference, a date, a count, another currency, a pair, a row or a heading, and from the value that it read.
 - **An amount that the page writes is proved right by itself, and not in its sentence.** A heading above it or a word beside it may change its meaning. The switch reads the letter again to check for that. Typing and answers don't.
 - **A panic isn't ruled out.** It ends that one key or click.
 
@@ -244,7 +328,7 @@ Below, a *plain reading* is a second, simpler reader that the proofs go by, in s
 
 **Reference numbers and dates are never treated as money, and a sum that's marked as another currency is never listed as rupees or restyled.**
 - *Proved:* no amount overlaps a reference, a date or a foreign sum that was found. The switch, an answer about an amount, and the page's changes as you type all leave those as written.
-- *Only tested:* finding them, by their labels and shapes, and with every current code on either side of a number. A reference that's written just like money, such as `1,25,000`, is recognized only if a label such as "Ref" or "No." comes before it, with at most a code's capitals or one bracketed word between, as in `Ref: SETT 1,25,000`, or else [dots or a few words](#where-the-brief-was-silent). A closing `/-` makes it money unless such a label comes directly before it. Under a heading, even plain digits that end a line are money unless they're recognized. That the switch leaves a date, a reference or a year there is tested on drawn schedules.
+- *Only tested:* finding them, by their labels and shapes, and with every current code on either side of a number. Under a heading, even plain digits that end a line are money unless they're recognized. That the switch leaves a date, a reference or a year there is tested on drawn schedules.
 
 **No rupee amount is lost or listed twice.**
 - *Proved:* each number that was taken for rupees is listed once, alone or with its other forms. The amounts are in the order in which they begin.
@@ -268,47 +352,35 @@ Below, a *plain reading* is a second, simpler reader that the proofs go by, in s
 - *Proved:* all that's ever added is a "Nil" or a listed amount, and no listed amount overlaps a reference, a date, a count or a foreign sum that was found.
 - *Only tested,* by example and on drawn schedules: telling a count, or a row for cheques, by its label.
 
-**The switch never changes a heading's scale while it leaves a number that matters.**
-- *Proved:* if [such a number](#schedules) was found below a heading, the switch doesn't rewrite that heading. Nor does it rewrite any number in its schedule, if the heading would otherwise have changed.
-- *Only tested,* by example and on tables that are broken up at random: finding that number, and that the page quotes it. Which figures are let off by their words or a full stop is tested by example.
-
-**The switch leaves a schedule whose numbers the text can't settle, and never changes a scale that may belong to a table that it leaves.**
-- *Proved:* the switch rewrites no number and no heading in a stretch of the letter that was found to be so.
-- *Only tested,* by example and on drawn schedules: finding such a number or note, that the stretch takes in the schedules and their headings, and what the page says.
+**The switch leaves a schedule for each of [those causes](#when-the-switch-leaves-a-schedule).**
+- *Proved:* if any cause was found for a schedule, the switch doesn't rewrite its heading. Nor does it rewrite any number or other heading in the stretch of the letter that the cause holds back. A stray holds its numbers back only if the heading would otherwise have changed.
+- *Only tested,* by example, on drawn schedules and on tables that are broken up at random: finding each cause, that its stretch takes in the schedules and their headings, and what the page says. Which figures are let off by their words or a full stop is tested by example.
 
 **The switch never changes what a row is worth, or whether a total adds up.**
 - *Checked on every call:* the restyled letter has the same rows, with the same values and signs, and the same ones are totals. This is also what keeps a heading and its numbers together.
 
-**As one form of an amount is typed, the others follow.** A pair that disagrees doesn't follow. Nor does one that you've just filled in or mended by typing, until you type somewhere else in it.
+**As one form of an amount is typed, the others follow.**
 - *Proved:* following starts only with a key inside a pair that agrees. Apart from the key itself, only the commas of one number and the amount's other forms change.
 - *Proved:* each other form is rewritten to say the new value on a plain reading. While the page can read no value in the form that you're editing, they go back to what they were. One that has itself become a reference, a date or another currency stays as it is.
 - *Only tested,* and not with a phone's keyboard: that following does start, that it doesn't when a pair agrees only in passing, when it ends, which number in the edited form is followed, and where the caret goes.
 
 For all of these, handing the letter between the rules and the screen, drawing it, *Add words*, Undo, saving and asking before a letter is replaced are *only tested.* The compiler checks that every confirmation is asked through the one function that holds back Undo and Redo.
 
-## Where the brief was silent
-
-- "2.5 crore" or "12,50,000" with no currency is rupees, unless another currency or a counted thing is beside it. Digits with no commas need a currency, a heading, or their words beside them.
-- A count such as "3 lakh transactions" or "No. of cheques: 1,250" isn't money, but the switch restyles it for the reader's sake. It leaves other currencies alone, and also "₹2.5 crore (₹25 million)", which serves both readers.
-- Switching back restores the value, but not always the wording: "two and a half crore" returns as "two crore fifty lakh", and words that are rewritten lose their "Paise Nil". Undo restores the wording.
-- Under a thousand rupees, a short form is written as a figure. With four decimals, such a figure is a rate.
-- A year of two digits is part of a date if it has an apostrophe, or if "date", "dated" or "dt" comes earlier on its line with no number between, as in `Value date: 15 Jan 27`, but not after "to date" or "till date". By itself, `15 Jan 27` is a row of 27.
-- A label such as "Ref", "No." or "UTR" reaches over dots or dashes on its line, and over "of" or "for" and up to six more words: `Cheque No. ...... 447123`, `Reference number of the payment: 44712345`.
-- A figure's commas move as you type in it, except for digits typed in front of one that has no currency.
-- Pasting a new figure over an old one asks, as any paste does.
-
 ## The code
 
-It's all in site/src, and only the last row has vars or views.
+It's all in site/src, and only the last row has vars or views. Start at `Reading.new` in reading.stet, which lists each pass over a letter. Names in brackets are files that serve the one before them.
 
 | Job | Files |
 |-|-|
 | Values and their spelling | money, numerals, phrases, spelling, spelling_proofs, vocabulary, writing, plain_reading |
-| Reading a letter, in order | tokens, brackets, line_numbers, meanings (broken_figures, scale_or_name), labels, count_labels, asides (dates, references), misspellings, finding (runs, wordings, whole_words, mentions, subjects, currencies, foreign_ranges, ambiguities, only_brackets), remarks, twin_labels, pairing, entries, reading |
-| Its schedules | passes, lines, row_ends, blocks, headings, row_labels, covers, scaled_headings, holds (strays, unsettled_rows, notes), schedules, totals |
+| Tokens, and small questions about them | tokens, meanings (broken_figures, scale_or_name), brackets, line_numbers, labels, count_labels |
+| Reading a letter, in order | asides (dates, references), misspellings, finding (runs, wordings, whole_words, mentions, subjects, currencies, foreign_ranges, ambiguities, only_brackets), pairing (remarks, twin_labels), entries, passes, reading |
+| Its schedules | lines, row_ends, blocks, headings, row_labels, covers, scaled_headings, holds (strays, unsettled_rows, notes), schedules, totals |
 | Changing a letter | spans, replacements, restyling, notices, drafts, questions, total_questions |
 | What's drawn | highlights, places, samples |
 | The page | editor, sending, app, toolbar, status_line, sheet, question_cards, ruler, amount_list |
+
+A file's tests are beside it, and helpers.tests has what they share. A test file with no code of its own begins by saying what it's about.
 
 The page uses Stet's look, icons, menus, dialog, toasts, tooltips, shortcuts and extra/undo. It leaves out:
 - extra/code_view's `CodeField`, whose lines don't wrap and whose marks are all of one kind.

@@ -56,3 +56,21 @@ test "going to an amount far down a long letter brings it into view, and it stay
 }
 
 test "random use doesn't break it" { open_tab("/").run_random_steps(40) }
+
+test "the example in README.md runs as shown" {
+  opening = "Dear Ms Okafor,\n\nWe have paid"
+  middle = "The payment went on 15/01/2027, under UTR 4471.\nYour daily limit stays at"
+  tab = open_with(
+    "{opening} Rs. 12,50,000 (Rupees Twelve Lakh Fifteen Thousand Only).\n{middle} ₹2.5 crore."
+  )
+  expect tab.texts(css(".question h2")) == ["These disagree. Which is right?"]
+  expect tab.texts(css(".choice .label")) == ["Keep the figure", "Keep the words"]
+  expect tab.texts(css(".choice strong")) == ["₹12,50,000", "₹12,15,000"]
+  tab.click(css(".choice", showing: "Keep the figure"))
+  expect tab.value("Letter").contains("Rs. 12,50,000 (Rupees Twelve Lakh Fifty Thousand Only)")
+  expect tab.texts(css(".verdict")) == ["Pair agrees"]
+  tab.click(style_switch)
+  expect tab.value("Letter")
+    == "{opening} Rs. 1,250,000 (Rupees One Million Two Hundred Fifty Thousand Only).\n"
+      + "{middle} ₹25 million."
+}
