@@ -3,7 +3,7 @@ import ./entries { Entry }
 import ./mentions { Doubt, Mention }
 import ./money { Paise, Style }
 import ./phrases { Flaw }
-import ./reading { Reading, asides_survive }
+import ./reading { Reading, are_forms_clear_of, asides_survive, is_clear_of }
 import ./replacements { Replacement, replace_all }
 import ./spans { Span }
 import ./writing { as_figure, says, write }
@@ -42,6 +42,10 @@ pub proof fn answers_spare_the_asides(letter: Str, entry: Entry, style: Style, c
   claim if replace_all(letter, choice.changes) returns after {
     asides_survive(letter, choice.changes, after)
   }
+
+  // Each change is to one of the amount's forms, and no form touches an aside.
+  prove are_forms_clear_of(entry, Reading(letter).asides)
+  prove every change in choice.changes { is_clear_of(change.span, Reading(letter).asides) }
 }
 
 pub fn question_about(entry: Entry, letter: Str, style: Style) -> Question? {
